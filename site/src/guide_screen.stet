@@ -1,0 +1,29 @@
+// The first screen.
+import icons { Icon }
+import ../../src/account
+import ../../src/book
+import ./shell { Shell }
+
+view GuideScreen() at "/" in Shell {
+  live details = await Server.book.details()
+  live is_librarian = await Server.account.is_librarian()
+
+  if @details is some(novel) {
+    <hgroup><h1>{novel.title}</h1><p>{novel.author}</p></hgroup>
+  } else {
+    <NoBook is_librarian={@is_librarian}/>
+  }
+}
+
+view NoBook(is_librarian: Bool) {
+  <div class="empty">
+    <Icon name={icons.sailboat}/>
+    <h1>"No book yet"</h1>
+    if is_librarian {
+      <p>"Say which novel the circle is reading, and how many chapters it has."</p>
+      <a class="button primary" href="/book">"Describe the book"</a>
+    } else {
+      <p>"The librarian hasn't put the book on board yet."</p>
+    }
+  </div>
+}

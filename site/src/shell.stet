@@ -1,0 +1,56 @@
+// The frame around every screen that needs an account.
+import avatar { Avatar }
+import icons { Icon }
+import router
+import widgets/dialog
+import widgets/menus
+import widgets/toasts
+import ../../src/account
+import ./layout { Layout }
+
+pub view Shell(children: view()) in Layout {
+  live name = await Server.account.my_name()
+  live is_librarian = await Server.account.is_librarian()
+
+  // Shows what the rest of the circle writes meanwhile.
+  task live { await Server.follow_changes() }
+
+  <div class="shell">
+    <header>
+      <a class="brand" href="/"><Icon name={icons.sailboat}/>"Companion"</a>
+      <nav>
+        <NavLink href="/" is_current={section() is "" | "guide"}>
+          <Icon name={icons.book_open}/>"Guide"
+        </NavLink>
+      </nav>
+      <div class="row"><AccountMenu name={@name} is_librarian={@is_librarian}/></div>
+    </header>
+    <main class="flow">children()</main>
+  </div>
+  <dialog.ConfirmDialog/>
+  <toasts.ToastList/>
+}
+
+// The first part of the address.
+fn section() -> Text { router.segments().first() else "" }
+
+view NavLink(is_current: Bool, children: view(), ...a) {
+  <a aria-current={if is_current { "page" }} ...>
+    children()
+  </a>
+}
+
+view AccountMenu(name: Str, is_librarian: Bool) {
+  <menus.Menu aria-label="Your menu" class="ghost">
+    view label() {
+      <Avatar name={name}/>
+      <span class="wide-only">{name}</span>
+    }
+    <menus.MenuLink href="/account">"Your account"</menus.MenuLink>
+    if is_librarian {
+      <menus.MenuLink href="/book">"The book"</menus.MenuLink>
+      <menus.MenuLink href="/people">"People"</menus.MenuLink>
+    }
+    <menus.MenuItem on.click={Server.sign_out("/")}>"Sign out"</menus.MenuItem>
+  </menus.Menu>
+}
