@@ -15,9 +15,20 @@ h2 { font-size: 1.35rem }
 .brand { font-family: var(--font-story); font-size: 1.2rem }
 .slim { max-width: 32rem }
 
+/* The book and the bookmark */
+
+.cover { border: 1px solid var(--border); border-radius: calc(var(--radius) * 1.5); overflow: hidden; background: var(--card) }
+.cover > .row { --gap: .75rem 1.25rem; padding: 1rem 1.5rem }
+.ribbon > svg { fill: #b8452f; color: #b8452f }
+.stepper { display: flex; gap: .75rem; align-items: center; justify-content: center }
+.stepper input { width: 7rem; height: 4rem; text-align: center; font: 2rem var(--font-story) }
+
 /* Signing in */
 
 .welcome { display: grid; gap: 2rem; max-width: 60rem; margin-inline: auto; padding: 2rem 1rem }
+.welcome h1 { font-size: clamp(2rem, 5vw, 3.25rem); line-height: 1.1 }
+.welcome > .stack:first-child p { font: 1.25rem/1.5 var(--font-story) }
+@media (min-width: 50rem) { .welcome { grid-template-columns: 1fr 24rem; gap: 4rem; align-items: center; padding-top: 4rem } }
 .sign-in { width: 100%; max-width: 24rem; margin-inline: auto }
 .signed-out { visibility: hidden }
 .sign-in-again { width: 26rem; border: 0; background: none; box-shadow: none }

@@ -1,5 +1,7 @@
-// What the server saves, and the rules that it follows. Rows are held in memory, and each change is
-// synced to a log on disk before the reply is sent.
+// What the server saves. rules.stet says how it may change.
+part rules
+
+import calls
 import server/members
 import server/saved_state
 import server/store
@@ -14,12 +16,16 @@ pub type BookTitle = Text
 
 pub type Chapter = Int where 1 <= it <= 500, "Enter a number from 1 to 500."
 
+// The last chapter that a reader has finished, or 0 if there's none.
+pub type Bookmark = Int where 0 <= it <= 500, "Enter a number from 0 to 500."
+
 pub data Book { title: BookTitle, author: UserName, chapters: Chapter }
 
 pub type State {
   // By user id. Show these to others, and not email addresses.
   pub names: store.Table<Text, UserName> = store.Table(),
   pub book: Book? = none,  // none until a librarian has described it
+  pub bookmarks: store.Table<Text, Bookmark> = store.Table(),  // by user id
 }
 
 pub State is store.Tables
@@ -37,22 +43,20 @@ pub const store_options: saved_state.Options = saved_state.Options {
   },
 }
 
-pub State is saved_state.Stored {
-  keeps_members = true
-  keeps_jobs = true
-  staff_role = Role.librarian.rank()  // The lowest rank for an export that takes `Staff`.
+pub fn State.last_chapter(self) -> Int { @book?.chapters else 0 }
 
-  // This runs after every change, whichever mutation, job or sign-up made it. If a rule is broken,
-  // nothing is saved. `stet prove` shows that no mutation breaks a `keeps_rule`.
-  fn rules(before: State, after: State, edit tx: saved_state.Tx) {
-    State { names, book } = after
-    is_librarian = tx.role >= Role.librarian.rank()
-
-    only_own_name = names.all_changes(before.names, (member_id, _, _) => member_id == tx.user_id)
-    tx.guard_rule("only a librarian can set someone else's name", only_own_name or is_librarian)
-
-    kept_book =
-      tx.keeps_rule("only a librarian changes the book", book == before.book or is_librarian)
-    proved require kept_book
+pub fn State.check_in_book(self, chapter: Int) {
+  book = @book else fail calls.invalid("The librarian hasn't described the book yet.")
+  if chapter > book.chapters {
+    fail calls.invalid("The book ends at chapter {book.chapters}.")
   }
 }
+
+pub fn State.bookmark_of(self, reader_id: Str) -> Bookmark {
+  // The rules and the code both call this, so only this claim would notice a mistake in it.
+  claim result == (@bookmarks.row(reader_id) else 0)
+
+  @bookmarks.get(reader_id) else 0
+}
+
+pub fn State.furthest_bookmark(self) -> Int { @bookmarks.all().values().max() else 0 }

@@ -2,8 +2,12 @@
 // rule were weakened or removed.
 
 fn sample_state() -> State {
-  State { book: Book { title: "Salt", author: "Vik", chapters: 20 } }
+  var sample = State { book: book_of(20) }
+  for id in ["ann", "bo", "liv"] { sample.bookmarks.put(id, 10) }
+  sample
 }
+
+fn book_of(chapters: Chapter) -> Book { Book { title: "Salt", author: "Vik", chapters } }
 
 // Liv is the librarian, and everyone else is a reader.
 fn is_allowed(user_id: Str, make_edit: fn(edit State)) -> Bool {
@@ -21,7 +25,20 @@ test "only a librarian can set someone else's name" {
 }
 
 test "only a librarian changes the book" {
-  longer = Book { title: "Salt", author: "Vik", chapters: 30 }
+  longer = book_of(30)
   expect is_allowed("liv", current => { current.book = longer })
   expect not is_allowed("ann", current => { current.book = longer })
+}
+
+test "only she can move her bookmark" {
+  expect is_allowed("ann", current => current.bookmarks.put("ann", 6))
+  expect not is_allowed(each("bo", "liv"), current => current.bookmarks.put(each("ann", "cy"), 6))
+  expect not is_allowed("liv", current => current.bookmarks.remove("ann"))
+}
+
+test "no bookmark is past the end of the book" {
+  expect is_allowed("ann", current => current.bookmarks.put("ann", 20))
+  expect not is_allowed("ann", current => current.bookmarks.put("ann", 21))
+  expect is_allowed("liv", current => { current.book = book_of(10) })
+  expect not is_allowed("liv", current => { current.book = book_of(9) })
 }

@@ -6,10 +6,13 @@ import widgets/dialog
 import widgets/menus
 import widgets/toasts
 import ../../src/account
+import ../../src/bookmarks
+import ./bookmark_dialog { BookmarkButton }
 import ./layout { Layout }
 
 pub view Shell(children: view()) in Layout {
   live name = await Server.account.my_name()
+  live progress = await Server.bookmarks.mine()
   live is_librarian = await Server.account.is_librarian()
 
   // Shows what the rest of the circle writes meanwhile.
@@ -23,7 +26,14 @@ pub view Shell(children: view()) in Layout {
           <Icon name={icons.book_open}/>"Guide"
         </NavLink>
       </nav>
-      <div class="row"><AccountMenu name={@name} is_librarian={@is_librarian}/></div>
+      <div class="row">
+        if @progress.chapters > 0 {
+          <BookmarkButton progress={@progress} class="ribbon">
+            if @progress.bookmark == 0 { "Not started" } else { "Chapter {@progress.bookmark}" }
+          </BookmarkButton>
+        }
+        <AccountMenu name={@name} is_librarian={@is_librarian}/>
+      </div>
     </header>
     <main class="flow">children()</main>
   </div>

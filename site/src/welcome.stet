@@ -1,7 +1,9 @@
 // What a visitor sees at any address.
+import ./fjord { Fjord }
 import ./sign_in { SignInForm }
 
 pub view Welcome() {
+  <Fjord bookmark={2} chapters={5}/>
   <main class="welcome">
     <div class="stack">
       <h1>"The Spoiler Safe Companion"</h1>

@@ -1,0 +1,22 @@
+// A reader's own place in the book. Nothing here takes another reader's id.
+import calls { Seen }
+import server/backend { User }
+import ./state { Bookmark, State }
+
+// `chapters` is 0 until the book has been described.
+pub data Progress { bookmark: Int, chapters: Int }
+
+export query mine(user: User, db: State) -> Progress {
+  Progress { bookmark: db.bookmark_of(user.id), chapters: db.last_chapter() }
+}
+
+// `from` keeps a late request, or a screen that's out of date, from undoing a newer move.
+export mutation move(user: User, edit db: State, from: Seen<Int>, to: Bookmark) {
+  from.check_unchanged(
+    db.bookmark_of(user.id),
+    message: "You've moved your bookmark somewhere else meanwhile. Check it, and try again.",
+  )
+
+  db.check_in_book(to)
+  db.bookmarks.put(user.id, to)
+}

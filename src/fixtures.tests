@@ -1,0 +1,28 @@
+// What the scenes share: a book, and people who have read some of it.
+import calls { Edit, Seen }
+import server/scenarios { TestClient }
+import ./account { joined, signed_in }
+import ./book { Details }
+import ./bookmarks
+
+// Describes a book of 40 chapters, and returns the librarian.
+pub fn open_library(bookmark: Int = 40) -> TestClient {
+  librarian = signed_in("admin")
+  details = Details { title: "The Salt Road", author: "Marit Vik", chapters: 40 }
+  saved = librarian.send(Server.book.details())
+  _ = librarian.send(Server.book.describe(Edit.of(saved, some(details))))
+  read_to(librarian, bookmark)
+  librarian
+}
+
+pub fn reader_at(name: Str, bookmark: Int) -> TestClient {
+  reader = joined(name)
+  read_to(reader, bookmark)
+  reader
+}
+
+pub fn bookmark_of(reader: TestClient) -> Int { reader.send(Server.bookmarks.mine()).bookmark }
+
+pub fn read_to(reader: TestClient, chapter: Int) {
+  reader.send(Server.bookmarks.move(Seen.of(bookmark_of(reader)), chapter))
+}

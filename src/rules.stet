@@ -1,0 +1,35 @@
+// The rules that every change has to follow, whichever mutation, job or sign-up makes it. If one is
+// broken, nothing is saved. `stet prove` shows that no mutation breaks a `keeps_rule`.
+part of state
+
+pub State is saved_state.Stored {
+  keeps_members = true
+  keeps_jobs = true
+  staff_role = Role.librarian.rank()  // The lowest rank for an export that takes `Staff`.
+
+  fn rules(before: State, after: State, edit tx: saved_state.Tx) {
+    State { names, book, bookmarks } = after
+    is_librarian = tx.role >= Role.librarian.rank()
+
+    only_own_name = names.all_changes(before.names, (member_id, _, _) => member_id == tx.user_id)
+    tx.guard_rule("only a librarian can set someone else's name", only_own_name or is_librarian)
+
+    kept_book =
+      tx.keeps_rule("only a librarian changes the book", book == before.book or is_librarian)
+    proved require kept_book
+
+    only_own_bookmark =
+      bookmarks.all_changes(before.bookmarks, (reader_id, _, _) => reader_id == tx.user_id)
+    kept_own_bookmark = tx.keeps_rule("only she can move her bookmark", only_own_bookmark)
+    proved require kept_own_bookmark
+  }
+
+  fn invariants(before: State, after: State, edit checks: saved_state.Checks) {
+    // This can be broken by moving a bookmark, or by shortening the book.
+    last = after.last_chapter()
+    is_in_book = after.bookmarks.all_new_values(before.bookmarks, it => it, it => it <= last)
+      and (last >= before.last_chapter() or after.furthest_bookmark() <= last)
+    kept_in_book = checks.keeps_rule("no bookmark is past the end of the book", is_in_book)
+    proved require kept_in_book
+  }
+}
