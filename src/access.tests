@@ -2,7 +2,7 @@ import server/access_test { Customer }
 import server/scenarios { anonymous }
 import server/two_worlds
 import ./account { joined, signed_in }
-import ./fixtures { open_library, read_to }
+import ./fixtures { open_library, read_to, write_note }
 import ./main { play }
 import ./people { invited }
 
@@ -45,6 +45,7 @@ const only_for_admins = """
 fn set_up_users(name: Str) -> Customer {
   (user, signed_out, admin) = (joined(name), joined("old-{name}"), open_library())
   read_to(user, name.size)
+  _ = write_note(user, "Nils", 1, "A note by {name}")
   expect signed_out.post("/_calls/sign_out", "").status() == 204
   ((clerk, _), (leaver, leaver_id)) =
     (invited("clerk-{name}", :librarian), invited("left-{name}", :librarian))

@@ -1,9 +1,11 @@
 // What the scenes share: a book, and people who have read some of it.
 import calls { Edit, Seen }
 import server/scenarios { TestClient }
+import ../share/subjects { Kind }
 import ./account { joined, signed_in }
 import ./book { Details }
 import ./bookmarks
+import ./notes { Version, Wording }
 
 // Describes a book of 40 chapters, and returns the librarian.
 pub fn open_library(bookmark: Int = 40) -> TestClient {
@@ -25,4 +27,24 @@ pub fn bookmark_of(reader: TestClient) -> Int { reader.send(Server.bookmarks.min
 
 pub fn read_to(reader: TestClient, chapter: Int) {
   reader.send(Server.bookmarks.move(Seen.of(bookmark_of(reader)), chapter))
+}
+
+pub fn wording(name: Str, chapter: Int, text: Str, kind: Kind = :character) -> Wording {
+  Wording { kind, name, chapter, text }
+}
+
+// Returns the new note's id.
+pub fn write_note(
+  writer: TestClient,
+  name: Str,
+  chapter: Int,
+  text: Str,
+  kind: Kind = :character,
+) -> Text {
+  writer.send(Server.notes.write(wording(name, chapter, text, kind))).id
+}
+
+// A note as its writer sees it now.
+pub fn seen(writer: TestClient, id: Str) -> Seen<Version> {
+  Seen.of(writer.send(Server.notes.version(id)))
 }

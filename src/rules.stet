@@ -8,20 +8,34 @@ pub State is saved_state.Stored {
   staff_role = Role.librarian.rank()  // The lowest rank for an export that takes `Staff`.
 
   fn rules(before: State, after: State, edit tx: saved_state.Tx) {
-    State { names, book, bookmarks } = after
-    is_librarian = tx.role >= Role.librarian.rank()
+    State { names, book, bookmarks, notes } = after
+    by_librarian = tx.role >= Role.librarian.rank()
+    bookmark = before.bookmark_of(tx.user_id)
 
     only_own_name = names.all_changes(before.names, (member_id, _, _) => member_id == tx.user_id)
-    tx.guard_rule("only a librarian can set someone else's name", only_own_name or is_librarian)
+    tx.guard_rule("only a librarian can set someone else's name", only_own_name or by_librarian)
 
     kept_book =
-      tx.keeps_rule("only a librarian changes the book", book == before.book or is_librarian)
+      tx.keeps_rule("only a librarian changes the book", book == before.book or by_librarian)
     proved require kept_book
 
     only_own_bookmark =
       bookmarks.all_changes(before.bookmarks, (reader_id, _, _) => reader_id == tx.user_id)
     kept_own_bookmark = tx.keeps_rule("only she can move her bookmark", only_own_bookmark)
     proved require kept_own_bookmark
+
+    only_read_chapters = notes.all_old_rows(before.notes, note => note.chapter() <= bookmark)
+      and notes.all_new_values(before.notes, note => note.written_for, it => it <= bookmark)
+    kept_read_chapters =
+      tx.keeps_rule("nobody writes or touches a note beyond her bookmark", only_read_chapters)
+    proved require kept_read_chapters
+
+    only_own_words = notes.all_changes(before.notes, (_, old_note, new_note) => {
+      respects_writer(old_note, new_note, tx.user_id, by_librarian)
+    })
+
+    kept_own_words = tx.keeps_rule("a note's words are its writer's own", only_own_words)
+    proved require kept_own_words
   }
 
   fn invariants(before: State, after: State, edit checks: saved_state.Checks) {
@@ -31,5 +45,15 @@ pub State is saved_state.Stored {
       and (last >= before.last_chapter() or after.furthest_bookmark() <= last)
     kept_in_book = checks.keeps_rule("no bookmark is past the end of the book", is_in_book)
     proved require kept_in_book
+  }
+}
+
+// A note is none before it's written, and after it's removed.
+fn respects_writer(old_note: Note?, new_note: Note?, user_id: Str, by_librarian: Bool) -> Bool {
+  match (old_note, new_note) {
+    (none, some(now)) => now.writer_id == user_id
+    (some(was), some(now)) => was.writer_id == user_id and now.writer_id == user_id
+    (some(was), none) => was.writer_id == user_id or by_librarian
+    (none, none) => true
   }
 }

@@ -1,10 +1,13 @@
-// What the server saves. rules.stet says how it may change.
+// What the server saves. rules.stet says how it may change, and access.stet who may see what.
+part access
 part rules
 
 import calls
+import server/backend { User }
 import server/members
 import server/saved_state
 import server/store
+import ../share/subjects { Kind }
 import ./roles { Role }
 
 // A form shows the message that follows each `where`.
@@ -21,11 +24,32 @@ pub type Bookmark = Int where 0 <= it <= 500, "Enter a number from 0 to 500."
 
 pub data Book { title: BookTitle, author: UserName, chapters: Chapter }
 
+pub type SubjectName = Text
+  where not it.is_blank() and it.char_count() <= 60, "Enter a name of up to 60 characters."
+
+pub type NoteText = Text
+  where not it.is_blank() and it.char_count() <= 500, "Write a note of up to 500 characters."
+
+// Characters and places have no table. Each note carries the name of the one that it's about, so a
+// name is hidden whenever its notes are, and writing about it can't clash with a hidden row.
+pub data Note {
+  writer_id: Text,
+  written_at: Moment,
+  kind: Kind,
+  name: SubjectName,
+  text: NoteText,
+  written_for: Chapter,
+}
+
+// The chapter that a reader has to have finished to see this note.
+pub fn Note.chapter(self) -> Chapter { @written_for }
+
 pub type State {
   // By user id. Show these to others, and not email addresses.
   pub names: store.Table<Text, UserName> = store.Table(),
   pub book: Book? = none,  // none until a librarian has described it
   pub bookmarks: store.Table<Text, Bookmark> = store.Table(),  // by user id
+  notes: store.Table<Text, Note> = store.Table(),  // by id
 }
 
 pub State is store.Tables
@@ -60,3 +84,9 @@ pub fn State.bookmark_of(self, reader_id: Str) -> Bookmark {
 }
 
 pub fn State.furthest_bookmark(self) -> Int { @bookmarks.all().values().max() else 0 }
+
+// ## Changing the private tables
+
+pub fn State.add_note(edit self, id: Str, take note: Note) { @notes.insert(id, note) }
+pub fn State.put_note(edit self, id: Str, take note: Note) { @notes.put(id, note) }
+pub fn State.remove_note(edit self, id: Str) { @notes.remove(id) }

@@ -1,13 +1,19 @@
 // These tests break each rule on purpose. The mutations never do, so nothing else would notice if a
 // rule were weakened or removed.
 
+// Everyone has finished chapter 10 of 20. Ann has written notes for chapters 3, 8 and 15.
 fn sample_state() -> State {
   var sample = State { book: book_of(20) }
   for id in ["ann", "bo", "liv"] { sample.bookmarks.put(id, 10) }
+  for chapter in [3, 8, 15] { sample.notes.put("{chapter}", note_by("ann", chapter)) }
   sample
 }
 
 fn book_of(chapters: Chapter) -> Book { Book { title: "Salt", author: "Vik", chapters } }
+
+fn note_by(writer_id: Str, written_for: Chapter, text: NoteText = "Rows.") -> Note {
+  Note { writer_id, written_at: Moment.epoch(), kind: :character, name: "Nils", text, written_for }
+}
 
 // Liv is the librarian, and everyone else is a reader.
 fn is_allowed(user_id: Str, make_edit: fn(edit State)) -> Bool {
@@ -41,4 +47,25 @@ test "no bookmark is past the end of the book" {
   expect not is_allowed("ann", current => current.bookmarks.put("ann", 21))
   expect is_allowed("liv", current => { current.book = book_of(10) })
   expect not is_allowed("liv", current => { current.book = book_of(9) })
+}
+
+test "nobody writes or touches a note beyond her bookmark" {
+  expect is_allowed("ann", current => current.notes.put(each("new", "3"), note_by("ann", 10)))
+  expect not is_allowed("ann", current => current.notes.put(each("new", "3"), note_by("ann", 11)))
+  expect not is_allowed("ann", current => current.notes.put("15", note_by("ann", 10)))
+  expect not is_allowed(each("ann", "liv"), current => current.notes.remove("15"))
+}
+
+test "a note's words are its writer's own" {
+  other = each("bo", "liv")
+  expect is_allowed("ann", current => current.notes.put("3", note_by("ann", 3, "Sails.")))
+  expect not is_allowed(other, current => current.notes.put("3", note_by("ann", 3, "Sails.")))
+  expect not is_allowed(other, current => current.notes.put("3", note_by(other, 3)))
+  expect not is_allowed(other, current => current.notes.put("new", note_by("ann", 3)))
+  expect not is_allowed("ann", current => current.notes.put("3", note_by(other, 3)))
+}
+
+test "only its writer or a librarian removes a note" {
+  expect is_allowed(each("ann", "liv"), current => current.notes.remove("3"))
+  expect not is_allowed("bo", current => current.notes.remove("3"))
 }

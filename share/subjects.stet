@@ -1,0 +1,6 @@
+// What notes are about.
+
+pub table Kind | label: Str  | plural: Str {
+  character    | "Character" | "Characters"
+  place        | "Place"     | "Places"
+}

@@ -1,0 +1,47 @@
+// Who may see and do what. The table of notes is private, so queries and mutations can only get
+// its rows from these functions, and none of them gives out a note that's beyond the bookmark.
+part of state
+
+pub fn is_librarian(user: User) -> Bool { user.role >= Role.librarian.rank() }
+
+pub type NoteAction = read | revise | remove
+
+// Returns why someone may not do `action` to a note that she can see, or none if she may. The first
+// row that matches wins.
+pub table refusal(action: NoteAction, is_writer: Bool, is_librarian: Bool) -> Str? {
+  :read              | _     | _     => none
+  :revise or :remove | true  | _     => none
+  :revise            | false | _     => "Only a note's writer can change it."
+  :remove            | false | true  => none
+  :remove            | false | false => "Only a note's writer or a librarian can remove it."
+}
+
+// A note that's beyond the bookmark gets the same answer as one that doesn't exist.
+pub fn State.note(self, user: User, id: Str, action: NoteAction) -> Note {
+  claim if succeeds {
+    @notes.row(id) == result and result.chapter() <= @bookmark_of(user.id)
+  }
+
+  if not @has_reached(user.id, id) {
+    fail calls.not_found("That note isn't in your guide. It may have been moved or removed.")
+  }
+
+  found = @notes.get(id) else panic("has_reached has just found it")
+  if refusal(action, found.writer_id == user.id, is_librarian(user)) is some(reason) {
+    fail calls.forbidden(reason)
+  }
+
+  found
+}
+
+fn State.has_reached(self, reader_id: Str, note_id: Str) -> Bool {
+  @notes.get(note_id) is some(note) and note.chapter() <= @bookmark_of(reader_id)
+}
+
+pub fn State.check_has_finished(self, user: User, chapter: Chapter) {
+  if chapter > @bookmark_of(user.id) {
+    fail calls.invalid(
+      "You can only write about a chapter that you've finished. Move your bookmark first."
+    )
+  }
+}

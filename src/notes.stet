@@ -1,0 +1,76 @@
+// Writing, revising and removing a note.
+import calls { Edit, Seen }
+import codec
+import unicode
+import server/backend { After, Tx, User }
+import ../share/subjects { Kind }
+import ./state { Chapter, Note, NoteText, State, SubjectName }
+import ./words
+
+// The part of a note that its writer chooses.
+pub data Wording { kind: Kind, name: SubjectName, chapter: Chapter, text: NoteText }
+
+// A note as someone saw it when she decided what to do with it.
+pub data Version { id: Text, wording: Wording, chapter: Int }
+
+// Where a new note went. `key` is its name's, as in the address of that name's page.
+pub data Written { id: Text, kind: Kind, key: Text }
+
+pub fn Wording.new(note: Note) -> Wording {
+  Wording { kind: note.kind, name: note.name, chapter: note.written_for, text: note.text }
+}
+
+pub fn Version.new(id: Str, note: Note) -> Version {
+  Version { id, wording: Wording(note), chapter: note.chapter() }
+}
+
+// Returns the note if it's still as the user saw it, and she may do `action` to it.
+pub fn as_seen(db: State, user: User, seen: Seen<Version>, action: state.NoteAction) -> Note {
+  note = db.note(user, seen.value.id, action)
+  seen.check_unchanged(Version(seen.value.id, note))
+  note
+}
+
+fn checked(db: State, user: User, wording: Wording) -> Wording {
+  db.check_has_finished(user, wording.chapter)
+  if words.key_of(wording.name).is_empty() {
+    fail calls.invalid("A name needs at least one letter or digit.")
+  }
+
+  name = SubjectName.of(unicode.trim(wording.name)) else panic("it has a letter or a digit")
+  text = NoteText.of(unicode.trim(wording.text)) else fail calls.invalid("The note is blank.")
+  Wording { ..wording, name, text }
+}
+
+export query version(user: User, db: State, id: Text) -> Version {
+  Version(id, db.note(user, id, :revise))
+}
+
+// The id is random, since gaps between counted ones would tell a reader how many notes are hidden.
+export mutation write(_user: User, wording: Wording) -> After<NewNote, Written> {
+  After(NewNote { id: codec.hex(Random.bytes(16)), wording })
+}
+
+data NewNote { id: Text, wording: Wording }
+
+NewNote is backend.Change {
+  fn save(self, user: User, edit db: State, edit tx: Tx) -> Written {
+    Wording { kind, name, chapter, text } = checked(db, user, @wording)
+    note = Note { writer_id: user.id, kind, name, text, written_for: chapter, written_at: tx.now }
+    db.add_note(@id, note)
+    Written { id: @id, kind, key: words.key_of(name) }
+  }
+}
+
+export mutation revise(user: User, edit db: State, id: Text, change: Edit<Wording>) -> Wording {
+  saved = db.note(user, id, :revise)
+  Wording { kind, name, chapter, text } = checked(db, user, change.over(Wording(saved)))
+  revised = Note { ..saved, kind, name, text, written_for: chapter }
+  db.put_note(id, revised)
+  Wording(revised)
+}
+
+export mutation remove(user: User, edit db: State, seen: Seen<Version>) {
+  _ = as_seen(db, user, seen, :remove)
+  db.remove_note(seen.value.id)
+}

@@ -1,0 +1,30 @@
+// Splitting text into words, so that names can be compared however they were typed.
+import unicode
+
+// `key` is the same for a word in any case. `start` and `end` are offsets in bytes.
+pub data Word { key: Text, start: Size, end: Size }
+
+pub fn split(text: Str) -> List<Word> {
+  var words = List<Word>(), rest: Str = text
+  loop {
+    (_, from_word) = unicode.split_prefix_where(rest, c => not unicode.is_word_char(c))
+    (word, after) = unicode.split_prefix_where(from_word, unicode.is_word_char)
+    if word.is_empty() { return words }
+    words.push(Word {
+      key: unicode.name_key(word),
+      start: text.size - from_word.size,
+      end: text.size - after.size,
+    })
+
+    rest = after
+  }
+}
+
+// Two names with the same key are the same name. It's also the last part of the name's address.
+pub fn key_of(name: Str) -> Text { split(name).map(word => word.key).join("-") }
+
+expect key_of("  Old  NILS ") == "old-nils"
+expect key_of("St. Olav's") == key_of("St Olav’s")
+expect key_of("Åse") == key_of("A\u{30a}SE")
+expect key_of("Åse") != key_of("Ase")
+expect key_of("?!") == ""
