@@ -11,7 +11,7 @@
 }
 
 h1 { font-size: 2rem; overflow-wrap: anywhere }
-h2 { font-size: 1.35rem }
+h2 { font: 700 1.5rem/1.25 var(--font-story) }
 .brand { font-family: var(--font-story); font-size: 1.2rem }
 .slim { max-width: 32rem }
 
@@ -22,6 +22,26 @@ h2 { font-size: 1.35rem }
 .ribbon > svg { fill: #b8452f; color: #b8452f }
 .stepper { display: flex; gap: .75rem; align-items: center; justify-content: center }
 .stepper input { width: 7rem; height: 4rem; text-align: center; font: 2rem var(--font-story) }
+
+/* Characters and places */
+
+.story { font: 1.15rem/1.5 var(--font-story); overflow-wrap: anywhere }
+.count { font: .95rem var(--font-sans); color: var(--muted-foreground); margin-inline-start: .25rem }
+.toolbar select { width: auto }
+
+.emblem { flex: none; width: 2.5rem; height: 2.5rem; font-size: .95rem }
+.emblem.place { display: grid; place-items: center; border-radius: var(--radius); background: var(--success-soft); color: var(--success) }
+
+.entries { display: grid; grid-template-columns: repeat(auto-fill, minmax(min(18rem, 100%), 1fr)); gap: 1rem; padding: 0; list-style: none }
+.entries > li { position: relative; display: flex; flex-direction: column; gap: .6rem; margin: 0 }
+.entries > li:hover { border-color: var(--ring) }
+.entries small { margin-top: auto }
+.entry-name { display: flex; gap: .75rem; align-items: center }
+.entry-name h3 { font: 700 1.25rem/1.2 var(--font-story); overflow-wrap: anywhere }
+.entry-name a { color: inherit; text-decoration: none }
+.entry-name a::after { content: ""; position: absolute; inset: 0 }
+.entry-name .badge { margin-inline-start: auto }
+.gist { display: -webkit-box; -webkit-box-orient: vertical; -webkit-line-clamp: 3; overflow: hidden; font-size: 1.05rem }
 
 /* Signing in */
 

@@ -4,6 +4,35 @@ part of state
 
 pub fn is_librarian(user: User) -> Bool { user.role >= Role.librarian.rank() }
 
+// ## Reading
+
+pub data Reached { id: Text, note: Note }
+
+// All that one reader may know. Only this module can make one.
+pub type Reading {
+  pub readonly reader_id: Text,
+  pub readonly is_librarian: Bool,
+  pub readonly bookmark: Int,
+  pub readonly names: Map<Text, UserName>,
+  pub readonly notes: List<Reached>,
+}
+
+pub fn State.reading(self, user: User) -> Reading {
+  claim every it in result.notes { it.note.chapter() <= @bookmark_of(user.id) }
+
+  bookmark = @bookmark_of(user.id)
+  notes = @notes.all().to_list().filter(((_, note)) => note.chapter() <= bookmark)
+  Reading {
+    reader_id: user.id,
+    is_librarian: is_librarian(user),
+    bookmark,
+    names: @names.all().to_map(),
+    notes: notes.map(((id, note)) => Reached { id, note }),
+  }
+}
+
+// ## Acting on a note
+
 pub type NoteAction = read | revise | remove
 
 // Returns why someone may not do `action` to a note that she can see, or none if she may. The first

@@ -5,6 +5,7 @@ import ./account
 import ./account_mail
 import ./book
 import ./bookmarks
+import ./entries
 import ./notes
 import ./people
 import ./reset
@@ -22,6 +23,7 @@ pub fn add(edit router: backend.Router) {
   account.add_routes(edit router)
   book.add_routes(edit router)
   bookmarks.add_routes(edit router)
+  entries.add_routes(edit router)
   notes.add_routes(edit router)
   people.add_routes(edit router)
   reset.add_routes(edit router)

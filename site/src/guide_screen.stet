@@ -3,20 +3,31 @@ import icons { Icon }
 import ../../src/account
 import ../../src/book
 import ../../src/bookmarks { Progress }
+import ../../src/entries
 import ./bookmark_dialog { BookmarkButton, describe_place }
+import ./entry_list { EntryList, Order }
 import ./fjord { Fjord }
 import ./shell { Shell }
 
-view GuideScreen() at "/" in Shell {
+view GuideScreen(edit order: Order = :appearance) at "/" in Shell {
   live details = await Server.book.details()
   live progress = await Server.bookmarks.mine()
   live is_librarian = await Server.account.is_librarian()
+  live summaries = await Server.entries.list()
 
-  if @details is some(novel) {
-    <Cover novel={novel} progress={@progress}/>
-  } else {
-    <NoBook is_librarian={@is_librarian}/>
+  if @details is none { <NoBook is_librarian={@is_librarian}/> }
+
+  novel = @details else return
+
+  <Cover novel={novel} progress={@progress}/>
+  if @progress.bookmark > 0 {
+    <div class="row toolbar">
+      <select aria-label="Order" value={edit @order}>
+        for choice in Order.all { <option value={choice.name}>{choice.label}</option> }
+      </select>
+    </div>
   }
+  <EntryList summaries={@summaries} bookmark={@progress.bookmark} order={@order}/>
 }
 
 view Cover(novel: book.Details, progress: Progress) {

@@ -1,0 +1,33 @@
+// How a character or a place is drawn and linked to.
+import avatar { Avatar }
+import icons { Icon }
+import ../../share/subjects { Subject }
+import ../../src/entries { Summary }
+
+pub fn address_of(subject: Subject) -> Href { "/guide/{subject.kind.name}/{subject.key}" }
+
+pub view Emblem(subject: Subject) {
+  match subject.kind {
+    :character => <Avatar name={subject.name} class="emblem" aria-hidden="true"/>
+    :place => <span class="emblem place"><Icon name={icons.mountain}/></span>
+  }
+}
+
+// A subject is new if the story introduces it in the chapter `bookmark`.
+pub view EntryCards(summaries: [Summary], bookmark: Int) {
+  <ul class="entries">
+    for summary in summaries key (summary.subject.kind, summary.subject.key) {
+      <li class="card">
+        <div class="entry-name">
+          <Emblem subject={summary.subject}/>
+          <h3><a href={address_of(summary.subject)}>{summary.subject.name}</a></h3>
+          if summary.first_chapter == bookmark { <span class="badge warning">"New"</span> }
+        </div>
+        <p class="story gist">{summary.gist}</p>
+        <small class="muted">
+          "Since chapter {summary.first_chapter} · {summary.note_count.with_noun("note", "notes")}"
+        </small>
+      </li>
+    }
+  </ul>
+}

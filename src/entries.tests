@@ -1,0 +1,60 @@
+import test_tabs { css }
+import server/scenarios { becomes_true }
+import ./fixtures { open_library, read_to, reader_at, write_note }
+import ./main { play }
+
+test "the guide lists and counts only what the reader has reached" with scenarios, test_tabs {
+  play(() => {
+    (librarian, ann) = (open_library(), reader_at("ann", 0))
+    _ = write_note(librarian, "Signe", 2, "Keeps the light.")
+    _ = write_note(librarian, "Signe", 6, "Hides a letter.")
+    _ = write_note(librarian, "Utvær", 5, "An island.", kind: :place)
+    _ = write_note(librarian, "Aksel", 6, "Her brother.")
+
+    tab = ann.open_tab("/")
+    expect tab.is_visible("It's all fog from here")
+    read_to(ann, 1)
+    expect becomes_true(15s, () => tab.is_visible("No notes up to chapter 1"))
+    read_to(ann, 5)
+    expect becomes_true(15s, () => tab.texts(css("h3")) == ["Signe", "Utvær"])
+    expect tab.texts(css("main h2")) == ["Characters 1", "Places 1"]
+    expect tab.texts(css(".entries small"))
+      == ["Since chapter 2 · 1 note", "Since chapter 5 · 1 note"]
+    read_to(ann, 6)
+    expect becomes_true(15s, () => tab.texts(css("main h2")) == ["Characters 2", "Places 1"])
+    expect tab.texts(css(".entries small"))[0] == "Since chapter 2 · 2 notes"
+    expect tab.texts(css(".gist")) == ["Keeps the light.", "Her brother.", "An island."]
+    expect tab.texts(css(".entry-name:has(.badge) h3")) == ["Aksel"]
+    read_to(ann, 2)
+    expect becomes_true(15s, () => tab.texts(css("h3")) == ["Signe"])
+  })
+}
+
+test "the guide can be put in three orders" with scenarios, test_tabs {
+  play(() => {
+    librarian = open_library()
+    for (name, chapter) in [("Signe", 3), ("Nils", 1), ("Aksel", 2), ("Nils", 2)] {
+      _ = write_note(librarian, name, chapter, "A note.")
+    }
+
+    tab = librarian.open_tab("/")
+    expect tab.texts(css("h3")) == ["Nils", "Aksel", "Signe"]
+    tab.type("Order", "alphabetical")
+    expect tab.texts(css("h3")) == ["Aksel", "Nils", "Signe"]
+    tab.type("Order", "recent")
+    expect tab.texts(css("h3")) == ["Signe", "Nils", "Aksel"]
+  })
+}
+
+test "writing about a name that's still hidden works as if it were new, and they merge later"
+    with scenarios {
+  play(() => {
+    (librarian, ann) = (open_library(), reader_at("ann", 3))
+    _ = write_note(librarian, "OLD NILS", 9, "Drowns.")
+    _ = write_note(librarian, "Old Nils", 1, "A farm.", kind: :place)
+    _ = write_note(ann, "Old Nils", 3, "Rows the ferry.")
+    expect ann.send(Server.entries.list()).map(it => it.note_count) == [1, 1]
+    merged = librarian.send(Server.entries.list())
+    expect merged.map(it => it.note_count) == [1, 2] and merged[1].subject.name == "Old Nils"
+  })
+}

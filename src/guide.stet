@@ -1,0 +1,29 @@
+// Assembles the guide from what one reader has reached. This is never given anything else, so
+// whatever it lists or counts is safe to show her.
+import ../share/subjects { Kind, Subject }
+import ./state { Reached, Reading }
+import ./words
+
+// All that's known of one subject. There's at least one note, and they're in the story's order.
+pub data Entry { subject: Subject, notes: List<Reached> }
+
+pub fn Entry.first_chapter(self) -> Int { @notes[0].note.chapter() }
+
+// The entries are in the order that the story introduces them.
+pub type Guide { pub readonly reading: Reading, pub readonly entries: Map<(Kind, Text), Entry> }
+
+pub fn Guide.new(take reading: Reading) -> Guide {
+  var entries = Map<(Kind, Text), Entry>()
+  for reached in in_story_order(reading.notes) {
+    // The earliest note decides how a name is spelled.
+    (kind, name) = (reached.note.kind, reached.note.name)
+    subject = Subject { kind, key: words.key_of(name), name }
+    entries.get_or_insert((kind, subject.key), Entry { subject, notes: [] }).notes.push(reached)
+  }
+
+  Guide { reading, entries }
+}
+
+pub fn in_story_order(notes: [Reached]) -> List<Reached> {
+  notes.sorted_by(it => (it.note.chapter(), it.note.written_at))
+}
