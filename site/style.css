@@ -43,6 +43,36 @@ h2 { font: 700 1.5rem/1.25 var(--font-story) }
 .entry-name .badge { margin-inline-start: auto }
 .gist { display: -webkit-box; -webkit-box-orient: vertical; -webkit-line-clamp: 3; overflow: hidden; font-size: 1.05rem }
 
+.entry-heading { display: flex; gap: 1rem; align-items: center }
+.entry-heading hgroup { flex: 1 1 12rem }
+.entry-heading .emblem { width: 4rem; height: 4rem; font-size: 1.5rem }
+.entry-heading .emblem svg { width: 2rem; height: 2rem }
+.with-aside { display: grid; grid-template-columns: minmax(0, 1fr); gap: 2rem 3rem; align-items: start }
+@media (min-width: 56rem) { .with-aside { grid-template-columns: minmax(0, 1fr) 19rem } }
+
+/* Notes */
+
+.notes { display: grid; gap: .75rem; padding: 0; list-style: none }
+.notes > li {
+  display: grid;
+  grid-template-columns: 3.25rem minmax(0, 1fr) auto;
+  gap: 1rem;
+  align-items: start;
+  margin: 0;
+  padding: 1rem;
+  border: 1px solid var(--border);
+  border-radius: var(--radius);
+  background: var(--card);
+}
+.chapter { display: grid; text-align: center; font: 700 1.6rem/1.1 var(--font-story); color: var(--primary-text); text-decoration: none }
+.chapter small { font: .7rem var(--font-sans); color: var(--muted-foreground) }
+.note { display: grid; gap: .35rem }
+.note h3 { font: 700 1.15rem var(--font-story); overflow-wrap: anywhere }
+.note h3 a { color: inherit; text-decoration: none }
+.note h3 a:hover { text-decoration: underline }
+.note > .story { white-space: pre-line }
+.byline { display: flex; flex-wrap: wrap; gap: .35rem .6rem; align-items: center; font-size: .875rem; color: var(--muted-foreground) }
+
 /* Signing in */
 
 .welcome { display: grid; gap: 2rem; max-width: 60rem; margin-inline: auto; padding: 2rem 1rem }

@@ -37,12 +37,17 @@ pub type NoteAction = read | revise | remove
 
 // Returns why someone may not do `action` to a note that she can see, or none if she may. The first
 // row that matches wins.
-pub table refusal(action: NoteAction, is_writer: Bool, is_librarian: Bool) -> Str? {
+table refusal(action: NoteAction, is_writer: Bool, is_librarian: Bool) -> Str? {
   :read              | _     | _     => none
   :revise or :remove | true  | _     => none
   :revise            | false | _     => "Only a note's writer can change it."
   :remove            | false | true  => none
   :remove            | false | false => "Only a note's writer or a librarian can remove it."
+}
+
+// The page offers only what the server would allow.
+pub fn Reading.may(self, action: NoteAction, note: Note) -> Bool {
+  refusal(action, note.writer_id == @reader_id, @is_librarian) is none
 }
 
 // A note that's beyond the bookmark gets the same answer as one that doesn't exist.

@@ -1,6 +1,8 @@
-// The guide's list of characters and places.
+// The guide's list of characters and places, and the page of each.
+import calls
 import server/backend { User }
-import ../share/subjects { Subject }
+import ../share/subjects { Kind, Subject }
+import ./cards { Card }
 import ./guide { Entry, Guide }
 import ./state { State }
 
@@ -25,4 +27,13 @@ pub fn Summary.new(entry: Entry) -> Summary {
 
 export query list(user: User, db: State) -> List<Summary> {
   Guide(db.reading(user)).entries.map((_, entry) => Summary(entry))
+}
+
+pub data EntryPage { summary: Summary, notes: List<Card> }
+
+export query one(user: User, db: State, kind: Kind, key: Text) -> EntryPage {
+  guide = Guide(db.reading(user))
+  entry = guide.entries.get((kind, key))
+    else fail calls.not_found("There's nobody and nowhere by that name in your guide.")
+  EntryPage { summary: Summary(entry), notes: entry.notes.map(it => Card(guide, it)) }
 }

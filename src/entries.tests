@@ -1,5 +1,5 @@
 import test_tabs { css }
-import server/scenarios { becomes_true }
+import server/scenarios { becomes_true, wait }
 import ./fixtures { open_library, read_to, reader_at, write_note }
 import ./main { play }
 
@@ -56,5 +56,44 @@ test "writing about a name that's still hidden works as if it were new, and they
     expect ann.send(Server.entries.list()).map(it => it.note_count) == [1, 1]
     merged = librarian.send(Server.entries.list())
     expect merged.map(it => it.note_count) == [1, 2] and merged[1].subject.name == "Old Nils"
+  })
+}
+
+test "a subject's page has its notes in the story's order, with their writers"
+    with scenarios, test_tabs {
+  play(() => {
+    (librarian, ann) = (open_library(), reader_at("ann", 9))
+    _ = write_note(librarian, "Åse Brekke", 9, "Sells the boat.")
+    _ = write_note(librarian, "Åse Brekke", 10, "Leaves.")
+    _ = write_note(ann, "Åse Brekke", 2, "A widow.")
+    wait(1m)
+    _ = write_note(librarian, "Åse Brekke", 2, "Has a dog.")
+
+    tab = ann.open_tab("/")
+    tab.click("Åse Brekke")
+    expect tab.is_visible("Character · in the guide since chapter 2")
+    expect tab.texts(css(".note > .story")) == ["A widow.", "Has a dog.", "Sells the boat."]
+    expect tab.texts(css(".chapter")) == ["Chapter 2", "Chapter 2", "Chapter 9"]
+    expect tab.texts(css(".writer")) == ["You", "Librarian", "Librarian"]
+
+    tab.click("Options for “A widow.”")
+    tab.click("Remove…")
+    tab.click("Remove")
+    expect tab.texts(css(".note > .story")) == ["Has a dog.", "Sells the boat."]
+  })
+}
+
+test "a link to someone who's still to come looks like a link to nobody" with scenarios, test_tabs {
+  play(() => {
+    (librarian, ann) = (open_library(), reader_at("ann", 6))
+    _ = write_note(librarian, "Aksel", 6, "Her brother.")
+    tab = ann.open_tab("/guide/character/aksel")
+    expect tab.is_visible("Her brother.")
+    read_to(ann, 5)
+    expect becomes_true(15s, () => not tab.screen().contains("Aksel"))
+    hidden = tab.texts(css("main"))
+    tab.visit("/guide/character/nobody")
+    expect tab.texts(css("main")) == hidden
+    expect tab.is_visible("There's nobody and nowhere by that name in your guide.")
   })
 }

@@ -1,7 +1,7 @@
 // Assembles the guide from what one reader has reached. This is never given anything else, so
 // whatever it lists or counts is safe to show her.
 import ../share/subjects { Kind, Subject }
-import ./state { Reached, Reading }
+import ./state { Note, Reached, Reading }
 import ./words
 
 // All that's known of one subject. There's at least one note, and they're in the story's order.
@@ -22,6 +22,11 @@ pub fn Guide.new(take reading: Reading) -> Guide {
   }
 
   Guide { reading, entries }
+}
+
+pub fn Guide.subject_of(self, note: Note) -> Subject {
+  entry = @entries.get((note.kind, words.key_of(note.name))) else panic("each note has an entry")
+  entry.subject
 }
 
 pub fn in_story_order(notes: [Reached]) -> List<Reached> {

@@ -1,0 +1,54 @@
+// One note, and what the reader may do with it.
+import calls
+import icons { Icon }
+import widgets/dialog
+import widgets/menus
+import ../../src/cards { Card }
+import ../../src/notes
+import ./subject_views { address_of }
+
+// On a subject's own page, each note is headed by its chapter. Elsewhere it needs the name too.
+pub view NoteList(cards: [Card], shows_subject: Bool = false) {
+  <ol class="notes">
+    for card in cards { <NoteCard card={card} shows_subject={shows_subject}/> }
+  </ol>
+}
+
+view NoteCard(card: Card, shows_subject: Bool) {
+  <li tabindex="-1">
+    <span class="chapter"><small>"Chapter "</small>{card.version.chapter}</span>
+    <div class="note">
+      if shows_subject {
+        <h3><a href={address_of(card.subject)}>{card.subject.name}</a></h3>
+      }
+      <p class="story">{card.version.wording.text}</p>
+      <div class="byline">
+        <span class="writer">
+          if card.is_mine { "You" } else { {card.writer} }
+        </span>
+      </div>
+    </div>
+    if card.may_remove { <NoteMenu card={card}/> }
+  </li>
+}
+
+view NoteMenu(card: Card) {
+  live text = card.version.wording.text
+  live decision = calls.deciding_on(card.version)
+
+  action remove() {
+    skip if running
+
+    question = "Remove this note for everyone?"
+    if await dialog.confirm(question, detail: @text, accept: "Remove", is_destructive: true) {
+      await Server.notes.remove(@decision.seen)
+    }
+  }
+
+  <menus.Menu aria-label="Options for “{@text}”" class="ghost icon">
+    view label() { <Icon name={icons.ellipsis}/> }
+    if card.may_remove {
+      <menus.MenuItem on.click={remove()}><Icon name={icons.trash}/>"Remove…"</menus.MenuItem>
+    }
+  </menus.Menu>
+}
