@@ -73,6 +73,11 @@ h2 { font: 700 1.5rem/1.25 var(--font-story) }
 .note > .story { white-space: pre-line }
 .byline { display: flex; flex-wrap: wrap; gap: .35rem .6rem; align-items: center; font-size: .875rem; color: var(--muted-foreground) }
 
+.note-form { max-width: 42rem }
+.note-form > div:not([class]) { display: grid; gap: .35rem }
+.note-form select { width: 12rem }
+.note-form textarea { min-height: 7rem }
+
 /* Signing in */
 
 .welcome { display: grid; gap: 2rem; max-width: 60rem; margin-inline: auto; padding: 2rem 1rem }

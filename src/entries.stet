@@ -29,6 +29,10 @@ export query list(user: User, db: State) -> List<Summary> {
   Guide(db.reading(user)).entries.map((_, entry) => Summary(entry))
 }
 
+export query names(user: User, db: State) -> List<Subject> {
+  Guide(db.reading(user)).entries.map((_, entry) => entry.subject)
+}
+
 pub data EntryPage { summary: Summary, notes: List<Card> }
 
 export query one(user: User, db: State, kind: Kind, key: Text) -> EntryPage {

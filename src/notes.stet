@@ -13,8 +13,8 @@ pub data Wording { kind: Kind, name: SubjectName, chapter: Chapter, text: NoteTe
 // A note as someone saw it when she decided what to do with it.
 pub data Version { id: Text, wording: Wording, chapter: Int }
 
-// Where a new note went. `key` is its name's, as in the address of that name's page.
-pub data Written { id: Text, kind: Kind, key: Text }
+// Which page a note is on. `key` is its name's.
+pub data Whereabouts { id: Text, kind: Kind, key: Text }
 
 pub fn Wording.new(note: Note) -> Wording {
   Wording { kind: note.kind, name: note.name, chapter: note.written_for, text: note.text }
@@ -22,6 +22,10 @@ pub fn Wording.new(note: Note) -> Wording {
 
 pub fn Version.new(id: Str, note: Note) -> Version {
   Version { id, wording: Wording(note), chapter: note.chapter() }
+}
+
+fn Whereabouts.new(id: Str, note: Note) -> Whereabouts {
+  Whereabouts { id, kind: note.kind, key: words.key_of(note.name) }
 }
 
 // Returns the note if it's still as the user saw it, and she may do `action` to it.
@@ -46,19 +50,23 @@ export query version(user: User, db: State, id: Text) -> Version {
   Version(id, db.note(user, id, :revise))
 }
 
+export query whereabouts(user: User, db: State, id: Text) -> Whereabouts {
+  Whereabouts(id, db.note(user, id, :read))
+}
+
 // The id is random, since gaps between counted ones would tell a reader how many notes are hidden.
-export mutation write(_user: User, wording: Wording) -> After<NewNote, Written> {
+export mutation write(_user: User, wording: Wording) -> After<NewNote, Whereabouts> {
   After(NewNote { id: codec.hex(Random.bytes(16)), wording })
 }
 
 data NewNote { id: Text, wording: Wording }
 
 NewNote is backend.Change {
-  fn save(self, user: User, edit db: State, edit tx: Tx) -> Written {
+  fn save(self, user: User, edit db: State, edit tx: Tx) -> Whereabouts {
     Wording { kind, name, chapter, text } = checked(db, user, @wording)
     note = Note { writer_id: user.id, kind, name, text, written_for: chapter, written_at: tx.now }
     db.add_note(@id, note)
-    Written { id: @id, kind, key: words.key_of(name) }
+    Whereabouts(@id, note)
   }
 }
 

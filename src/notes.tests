@@ -1,4 +1,6 @@
-import server/scenarios { anonymous, kill, start }
+import test_tabs { css }
+import server/scenarios { anonymous, kill, start, wait }
+import ./entries
 import ./fixtures { open_library, read_to, reader_at, seen, wording, write_note }
 import ./main { play }
 
@@ -57,5 +59,76 @@ test "a note beyond the bookmark can't be touched, even by its writer or a libra
     expect librarian.send(removal) fails e and e.kind is :not_found
     expect ann.send(removal) fails e and e.kind is :not_found
     expect seen(ann, id) fails e and e.kind is :not_found
+  })
+}
+
+// ## Through the page
+
+test "a reader writes a note, adds another to the same name, and revises it"
+    with scenarios, test_tabs {
+  play(() => {
+    _ = open_library()
+    tab = reader_at("ann", 7).open_tab("/")
+    tab.click("Write a note")
+    expect tab.value("Which chapter reveals it?") == "7"
+    tab.click("Place")
+    tab.type("Name", "Utvær")
+    tab.type("What do we learn?", "An island.")
+    tab.type("Which chapter reveals it?", "3")
+    tab.click("Add to the guide")
+    expect tab.is_visible("Place · in the guide since chapter 3")
+
+    tab.click("Add a note")
+    expect tab.value("Name") == "Utvær" and tab.is_checked("Place")
+    tab.type("What do we learn?", "x".repeat(501))
+    tab.click("Add to the guide")
+    expect tab.is_visible("Write a note of up to 500 characters.")
+    tab.type("What do we learn?", "Has a light.")
+    tab.click("Add to the guide")
+    expect tab.texts(css(".note > .story")) == ["An island.", "Has a light."]
+
+    tab.click("Options for “Has a light.”")
+    tab.click("Revise")
+    tab.type("Name", "The lighthouse")
+    tab.click("Save")
+    expect tab.address() == "/guide/place/the-lighthouse"
+    expect tab.texts(css(".note > .story")) == ["Has a light."]
+  })
+}
+
+test "the form suggests only the names that the writer has reached" with scenarios, test_tabs {
+  play(() => {
+    librarian = open_library()
+    _ = write_note(librarian, "Skarvik", 2, "A village.", kind: :place)
+    _ = write_note(librarian, "Skipper Holm", 8, "A smuggler.")
+    tab = reader_at("ann", 7).open_tab("/write")
+    tab.type("Name", "sk")
+    expect tab.texts(css("[role=option]")) == ["Skarvik Place"]
+    tab.click(css("[role=option]"))
+    expect tab.value("Name") == "Skarvik" and tab.is_checked("Place")
+  })
+}
+
+test "someone who hasn't finished a chapter is told why she can't write" with scenarios, test_tabs {
+  play(() => {
+    _ = open_library()
+    tab = reader_at("ann", 0).open_tab("/write")
+    expect tab.is_visible("You can write about a chapter once you've finished it.")
+    tab.click("Move my bookmark")
+    tab.click("Move it")
+    expect tab.value("Which chapter reveals it?") == "1"
+  })
+}
+
+test "a note is added once, whatever the network does" with scenarios, test_tabs {
+  play(() => {
+    (_, ann) = (open_library(), reader_at("ann", 7))
+    tab = ann.open_tab("/write?name=Nils")
+    tab.type("What do we learn?", "Rows.")
+    tab.set_network(each(:lost_request(1), :lost_reply(1), :repeat(5s)))
+    tab.click("Add to the guide")
+    wait(45s)
+    expect ann.send(Server.entries.list()).map(it => it.note_count) == [1]
+    expect tab.address() == "/guide/character/nils"
   })
 }

@@ -7,6 +7,7 @@ import ./account_screen
 import ./book_screen
 import ./entry_screen
 import ./guide_screen
+import ./note_screens
 import ./people_screen
 import ./reset_screens
 import ./welcome { Welcome }

@@ -1,4 +1,5 @@
 // What's known of one character or place.
+import icons { Icon }
 import ../../share/subjects { Kind }
 import ../../src/entries
 import ./note_card { NoteList }
@@ -16,6 +17,9 @@ view EntryScreen(kind: Kind, name_key: Text) at "/guide/{kind}/{name_key}" in Sh
       <h1>{@subject.name}</h1>
       <p>"{kind.label} · in the guide since chapter {@entry.summary.first_chapter}"</p>
     </hgroup>
+    <a class="button primary" href="/write?kind={kind.name}&name={@subject.name}">
+      <Icon name={icons.feather}/>"Add a note"
+    </a>
   </header>
   <div class="with-aside">
     <div class="stack">

@@ -25,6 +25,7 @@ view GuideScreen(edit order: Order = :appearance) at "/" in Shell {
       <select aria-label="Order" value={edit @order}>
         for choice in Order.all { <option value={choice.name}>{choice.label}</option> }
       </select>
+      <a class="button end" href="/write"><Icon name={icons.feather}/>"Write a note"</a>
     </div>
   }
   <EntryList summaries={@summaries} bookmark={@progress.bookmark} order={@order}/>

@@ -47,6 +47,9 @@ view NoteMenu(card: Card) {
 
   <menus.Menu aria-label="Options for “{@text}”" class="ghost icon">
     view label() { <Icon name={icons.ellipsis}/> }
+    if card.is_mine {
+      <menus.MenuLink href="/notes/{card.id}"><Icon name={icons.pencil}/>"Revise"</menus.MenuLink>
+    }
     if card.may_remove {
       <menus.MenuItem on.click={remove()}><Icon name={icons.trash}/>"Remove…"</menus.MenuItem>
     }

@@ -1,0 +1,61 @@
+// The fields of a note, for writing one and for revising it.
+import editing { Draft }
+import text_search
+import widgets/combobox
+import ../../share/subjects { Kind, Subject }
+import ../../src/notes { Wording }
+
+// `known` are the subjects in the writer's own guide.
+pub view NoteFields(edit draft: Draft<Wording>, known: [Subject], bookmark: Int) {
+  <fieldset class="row">
+    <legend>"This note is about a"</legend>
+    for kind in Kind.all {
+      <label>
+        <input type="radio" name="kind" value={kind.name} checked={edit @draft.kind}/>{kind.label}
+      </label>
+    }
+  </fieldset>
+  <NameField draft={edit @draft} known={known}/>
+  <div>
+    <label for="note-text">"What do we learn?"</label>
+    <textarea id="note-text" class="story" rows="4" required value={edit @draft.text}></textarea>
+    <small class="muted">"{@draft.text.text().char_count()} of 500 characters"</small>
+  </div>
+  <div>
+    <label for="note-chapter">"Which chapter reveals it?"</label>
+    <select id="note-chapter" value={edit @draft.chapter}>
+      for chapter in reverse 1..=bookmark { <option value="{chapter}">"Chapter {chapter}"</option> }
+    </select>
+    <small class="muted">
+      "Nobody sees the note until she has finished that chapter. If you aren't sure, choose the later one."
+    </small>
+  </div>
+}
+
+view NameField(edit draft: Draft<Wording>, known: [Subject]) {
+  live typed = @draft.name.text()
+  live matches = known.filter(it => text_search.contains(it.name, @typed))
+
+  <div>
+    <label for="note-name">"Name"</label>
+    <combobox.Combobox
+      id="note-name"
+      required
+      autocomplete="off"
+      form-part={edit @draft.name}
+      text={@typed}
+      options={@matches[..min(@matches.size, 8)]}
+      no_options=""
+      on.input={editing.enter(edit @draft.name, value)}
+      on.pick={
+        editing.enter(edit @draft.name, value.name)
+        @draft.kind.set(value.kind)
+      }
+    >
+      view row(subject) {
+        "{subject.name} " <small class="muted">{subject.kind.label}</small>
+      }
+    </combobox.Combobox>
+    <small class="muted">"Use the name that the book has given by that chapter."</small>
+  </div>
+}
