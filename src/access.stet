@@ -1,12 +1,14 @@
-// Who may see and do what. The table of notes is private, so queries and mutations can only get
-// its rows from these functions, and none of them gives out a note that's beyond the bookmark.
+// Who may see and do what. The tables about notes are private, so queries and mutations can only
+// get their rows from these functions, and none of them gives out a note that's beyond the
+// bookmark.
 part of state
 
 pub fn is_librarian(user: User) -> Bool { user.role >= Role.librarian.rank() }
 
 // ## Reading
 
-pub data Reached { id: Text, note: Note }
+pub data Reached { id: Text, note: Note, is_replaced: Bool }
+pub data Replacement { earlier_id: Text, later_id: Text, marked_by: Text }
 
 // All that one reader may know. Only this module can make one.
 pub type Reading {
@@ -15,6 +17,7 @@ pub type Reading {
   pub readonly bookmark: Int,
   pub readonly names: Map<Text, UserName>,
   pub readonly notes: List<Reached>,
+  pub readonly replacements: List<Replacement>,
 }
 
 pub fn State.reading(self, user: User) -> Reading {
@@ -22,13 +25,28 @@ pub fn State.reading(self, user: User) -> Reading {
 
   bookmark = @bookmark_of(user.id)
   notes = @notes.all().to_list().filter(((_, note)) => note.chapter() <= bookmark)
+  replacements = @replacements_reached(user.id)
+  replaced = Set.of(replacements.map(it => it.earlier_id))
   Reading {
     reader_id: user.id,
     is_librarian: is_librarian(user),
     bookmark,
     names: @names.all().to_map(),
-    notes: notes.map(((id, note)) => Reached { id, note }),
+    notes: notes.map(((id, note)) => Reached { id, note, is_replaced: replaced.has(id) }),
+    replacements,
   }
+}
+
+// A mark shows only once she has reached both of its notes.
+fn State.replacements_reached(self, reader_id: Str) -> List<Replacement> {
+  @marks.all()
+    .to_list()
+    .filter(((key, _)) => @has_reached(reader_id, key.0) and @has_reached(reader_id, key.1))
+    .map(((key, mark)) => Replacement {
+      earlier_id: key.0,
+      later_id: key.1,
+      marked_by: mark.marked_by,
+    })
 }
 
 // ## Acting on a note
@@ -78,4 +96,31 @@ pub fn State.check_has_finished(self, user: User, chapter: Chapter) {
       "You can only write about a chapter that you've finished. Move your bookmark first."
     )
   }
+}
+
+// ## Replacing a note
+
+pub fn State.mark_replacement(edit self, user: User, earlier_id: Str, later_id: Str) {
+  begins = @note(user, earlier_id, :read).chapter()
+  if @note(user, later_id, :read).chapter() <= begins {
+    fail calls.invalid("A replacement has to come after chapter {begins}, where the belief begins.")
+  }
+
+  if @marks.has((earlier_id, later_id)) { return }
+  @marks.insert((earlier_id, later_id), Mark { marked_by: user.id })
+}
+
+pub fn Reading.may_unmark(self, replacement: Replacement) -> Bool {
+  replacement.marked_by == @reader_id or @is_librarian
+}
+
+pub fn State.unmark_replacement(edit self, user: User, earlier_id: Str, later_id: Str) {
+  _ = @note(user, earlier_id, :read)
+  _ = @note(user, later_id, :read)
+  mark = @marks.get((earlier_id, later_id)) else return
+  if mark.marked_by != user.id and not is_librarian(user) {
+    fail calls.forbidden("Only whoever marked this replacement, or a librarian, can undo it.")
+  }
+
+  @marks.remove((earlier_id, later_id))
 }

@@ -15,7 +15,7 @@ test "each route keeps users apart" with scenarios {
     :shared("/_calls/account/join"),
     :shared("/_calls/reset/*"),
     :shared("/_calls/book/details"),
-    :shared("/_calls/entries/* /_calls/notes/whereabouts"),
+    :shared("/_calls/entries/* /_calls/notes/whereabouts /_calls/replacements/*"),
   ])
 }
 

@@ -2,7 +2,10 @@
 import ../share/subjects { Subject }
 import ./guide { Guide }
 import ./notes { Version }
-import ./state { Reached }
+import ./state { Reached, Replacement }
+
+// The note at the other end of a replacement.
+pub data Link { key id: Text, subject: Subject, chapter: Int, text: Text, may_unmark: Bool }
 
 pub data Card {
   key id: Text,
@@ -11,10 +14,13 @@ pub data Card {
   writer: Text,
   is_mine: Bool,
   may_remove: Bool,
+  replaces: List<Link>,
+  replaced_by: Link?,  // the earliest, if there are several
 }
 
 pub fn Card.new(guide: Guide, reached: Reached) -> Card {
-  Reached { id, note } = reached
+  Reached { id, note, .. } = reached
+  replacements = guide.reading.replacements
   Card {
     id,
     version: Version(id, note),
@@ -22,5 +28,24 @@ pub fn Card.new(guide: Guide, reached: Reached) -> Card {
     writer: guide.reading.names.get(note.writer_id) else "",
     is_mine: note.writer_id == guide.reading.reader_id,
     may_remove: guide.reading.may(:remove, note),
+    replaces: replacements
+      .filter(it => it.later_id == id)
+      .map(it => link(guide, it, it.earlier_id))
+      .sorted_by(it => it.chapter),
+    replaced_by: replacements
+      .filter(it => it.earlier_id == id)
+      .map(it => link(guide, it, it.later_id))
+      .min_by(it => it.chapter),
+  }
+}
+
+fn link(guide: Guide, replacement: Replacement, id: Str) -> Link {
+  note = guide.note(id)
+  Link {
+    id,
+    subject: guide.subject_of(note),
+    chapter: note.chapter(),
+    text: note.text,
+    may_unmark: guide.reading.may_unmark(replacement),
   }
 }

@@ -41,7 +41,11 @@ pub fn write_note(
   text: Str,
   kind: Kind = :character,
 ) -> Text {
-  writer.send(Server.notes.write(wording(name, chapter, text, kind))).id
+  writer.send(Server.notes.write(none, wording(name, chapter, text, kind))).id
+}
+
+pub fn replace_note(writer: TestClient, id: Str, name: Str, chapter: Int, text: Str) -> Text {
+  writer.send(Server.notes.write(id, wording(name, chapter, text))).id
 }
 
 // A note as its writer sees it now.

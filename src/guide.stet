@@ -9,8 +9,13 @@ pub data Entry { subject: Subject, notes: List<Reached> }
 
 pub fn Entry.first_chapter(self) -> Int { @notes[0].note.chapter() }
 
-// The entries are in the order that the story introduces them.
-pub type Guide { pub readonly reading: Reading, pub readonly entries: Map<(Kind, Text), Entry> }
+pub fn Entry.standing(self) -> List<Reached> { @notes.filter(it => not it.is_replaced) }
+
+pub type Guide {
+  pub readonly reading: Reading,
+  pub readonly entries: Map<(Kind, Text), Entry>,  // in the order that the story introduces them
+  notes: Map<Text, Note>,
+}
 
 pub fn Guide.new(take reading: Reading) -> Guide {
   var entries = Map<(Kind, Text), Entry>()
@@ -21,7 +26,12 @@ pub fn Guide.new(take reading: Reading) -> Guide {
     entries.get_or_insert((kind, subject.key), Entry { subject, notes: [] }).notes.push(reached)
   }
 
-  Guide { reading, entries }
+  notes = Map.of(reading.notes, it => (it.id, it.note))
+  Guide { reading, entries, notes }
+}
+
+pub fn Guide.note(self, id: Str) -> read Note {
+  @notes.get(id) else panic("a reading refers only to its own notes")
 }
 
 pub fn Guide.subject_of(self, note: Note) -> Subject {

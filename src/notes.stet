@@ -55,17 +55,22 @@ export query whereabouts(user: User, db: State, id: Text) -> Whereabouts {
 }
 
 // The id is random, since gaps between counted ones would tell a reader how many notes are hidden.
-export mutation write(_user: User, wording: Wording) -> After<NewNote, Whereabouts> {
-  After(NewNote { id: codec.hex(Random.bytes(16)), wording })
+export mutation write(
+  _user: User,
+  replaces: Text?,
+  wording: Wording,
+) -> After<NewNote, Whereabouts> {
+  After(NewNote { id: codec.hex(Random.bytes(16)), wording, replaces })
 }
 
-data NewNote { id: Text, wording: Wording }
+data NewNote { id: Text, wording: Wording, replaces: Text? }
 
 NewNote is backend.Change {
   fn save(self, user: User, edit db: State, edit tx: Tx) -> Whereabouts {
     Wording { kind, name, chapter, text } = checked(db, user, @wording)
     note = Note { writer_id: user.id, kind, name, text, written_for: chapter, written_at: tx.now }
     db.add_note(@id, note)
+    if @replaces is some(earlier_id) { db.mark_replacement(user, earlier_id, @id) }
     Whereabouts(@id, note)
   }
 }

@@ -7,7 +7,7 @@ import ./main { play }
 test "a note is saved without stray spaces, and outlasts a restart" with scenarios {
   play(() => {
     (_, ann) = (open_library(), reader_at("ann", 5))
-    written = ann.send(Server.notes.write(wording(" Old Nils ", 5, "Rows the ferry.\n")))
+    written = ann.send(Server.notes.write(none, wording(" Old Nils ", 5, "Rows the ferry.\n")))
     expect written.key == "old-nils"
     kill()
     start([])

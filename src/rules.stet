@@ -8,7 +8,7 @@ pub State is saved_state.Stored {
   staff_role = Role.librarian.rank()  // The lowest rank for an export that takes `Staff`.
 
   fn rules(before: State, after: State, edit tx: saved_state.Tx) {
-    State { names, book, bookmarks, notes } = after
+    State { names, book, bookmarks, notes, marks } = after
     by_librarian = tx.role >= Role.librarian.rank()
     bookmark = before.bookmark_of(tx.user_id)
 
@@ -36,6 +36,25 @@ pub State is saved_state.Stored {
 
     kept_own_words = tx.keeps_rule("a note's words are its writer's own", only_own_words)
     proved require kept_own_words
+
+    only_earlier_beliefs = marks.all_changes(before.marks, (key, _, mark) => {
+      mark is none or (mark?.marked_by == tx.user_id and after.are_in_order(key.0, key.1, bookmark))
+    })
+
+    kept_earlier_beliefs =
+      tx.keeps_rule("a reader marks a note as replacing an earlier one", only_earlier_beliefs)
+    proved require kept_earlier_beliefs
+
+    only_own_marks = marks.all_changes(before.marks, (key, mark, _) => {
+      mark is none
+        or mark?.marked_by == tx.user_id
+        or by_librarian
+        or not notes.has(key.0)
+        or not notes.has(key.1)
+    })
+
+    kept_own_marks = tx.keeps_rule("only its maker or a librarian undoes a mark", only_own_marks)
+    proved require kept_own_marks
   }
 
   fn invariants(before: State, after: State, edit checks: saved_state.Checks) {
@@ -56,4 +75,10 @@ fn respects_writer(old_note: Note?, new_note: Note?, user_id: Str, by_librarian:
     (some(was), none) => was.writer_id == user_id or by_librarian
     (none, none) => true
   }
+}
+
+fn State.are_in_order(self, earlier_id: Str, later_id: Str, bookmark: Int) -> Bool {
+  @notes.get(earlier_id) is some(earlier)
+    and @notes.get(later_id) is some(later)
+    and earlier.chapter() < later.chapter() <= bookmark
 }

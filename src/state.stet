@@ -44,12 +44,17 @@ pub data Note {
 // The chapter that a reader has to have finished to see this note.
 pub fn Note.chapter(self) -> Chapter { @written_for }
 
+pub data Mark { marked_by: Text }
+
 pub type State {
   // By user id. Show these to others, and not email addresses.
   pub names: store.Table<Text, UserName> = store.Table(),
   pub book: Book? = none,  // none until a librarian has described it
   pub bookmarks: store.Table<Text, Bookmark> = store.Table(),  // by user id
   notes: store.Table<Text, Note> = store.Table(),  // by id
+
+  // By the id of the earlier note, and then of the one that replaces it.
+  marks: store.Table<(Text, Text), Mark> = store.Table(),
 }
 
 pub State is store.Tables
@@ -89,4 +94,10 @@ pub fn State.furthest_bookmark(self) -> Int { @bookmarks.all().values().max() el
 
 pub fn State.add_note(edit self, id: Str, take note: Note) { @notes.insert(id, note) }
 pub fn State.put_note(edit self, id: Str, take note: Note) { @notes.put(id, note) }
-pub fn State.remove_note(edit self, id: Str) { @notes.remove(id) }
+
+pub fn State.remove_note(edit self, id: Str) {
+  @notes.remove(id)
+  for key in @marks.all().keys() {
+    if key.0 == id or key.1 == id { @marks.remove(key) }
+  }
+}

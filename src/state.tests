@@ -1,11 +1,13 @@
 // These tests break each rule on purpose. The mutations never do, so nothing else would notice if a
 // rule were weakened or removed.
 
-// Everyone has finished chapter 10 of 20. Ann has written notes for chapters 3, 8 and 15.
+// Everyone has finished chapter 10 of 20. Ann has written notes for chapters 2, 3, 8 and 15, and
+// Bo has marked the one for 8 as replacing the one for 2.
 fn sample_state() -> State {
   var sample = State { book: book_of(20) }
   for id in ["ann", "bo", "liv"] { sample.bookmarks.put(id, 10) }
-  for chapter in [3, 8, 15] { sample.notes.put("{chapter}", note_by("ann", chapter)) }
+  for chapter in [2, 3, 8, 15] { sample.notes.put("{chapter}", note_by("ann", chapter)) }
+  sample.marks.put(("2", "8"), Mark { marked_by: "bo" })
   sample
 }
 
@@ -68,4 +70,23 @@ test "a note's words are its writer's own" {
 test "only its writer or a librarian removes a note" {
   expect is_allowed(each("ann", "liv"), current => current.notes.remove("3"))
   expect not is_allowed("bo", current => current.notes.remove("3"))
+}
+
+test "a reader marks a note as replacing an earlier one" {
+  mark = Mark { marked_by: "bo" }
+  expect is_allowed("bo", current => current.marks.put(("3", "8"), mark))
+  expect not is_allowed("ann", current => current.marks.put(("3", "8"), mark))
+  expect not is_allowed(
+    "bo",
+    current => current.marks.put(("3", each("2", "3", "15", "gone")), mark),
+  )
+}
+
+test "only its maker or a librarian undoes a mark, unless one of its notes goes" {
+  expect is_allowed(each("bo", "liv"), current => current.marks.remove(("2", "8")))
+  expect not is_allowed("ann", current => current.marks.remove(("2", "8")))
+  expect is_allowed("ann", current => {
+    current.remove_note(each("2", "8"))
+    expect current.marks.size() == 0
+  })
 }

@@ -34,7 +34,7 @@ view WriteScreen(kind: Kind = :character, name: Text = "") at "/write" in Shell 
     class="card note-form"
     edits={edit @draft}
     key={1}
-    on.submit={show(await Server.notes.write(form))}
+    on.submit={show(await Server.notes.write(none, form))}
   >
     <NoteFields draft={edit @draft} known={@known} bookmark={@progress.bookmark}/>
     <footer>

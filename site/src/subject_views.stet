@@ -23,7 +23,7 @@ pub view EntryCards(summaries: [Summary], bookmark: Int) {
           <h3><a href={address_of(summary.subject)}>{summary.subject.name}</a></h3>
           if summary.first_chapter == bookmark { <span class="badge warning">"New"</span> }
         </div>
-        <p class="story gist">{summary.gist}</p>
+        <p class="story gist">{summary.gist else "What we believed has since been replaced."}</p>
         <small class="muted">
           "Since chapter {summary.first_chapter} · {summary.note_count.with_noun("note", "notes")}"
         </small>

@@ -1,0 +1,92 @@
+import calls { Seen }
+import server/scenarios { TestClient }
+import ./entries
+import ./fixtures { open_library, read_to, reader_at, replace_note, seen, write_note }
+import ./main { play }
+
+// What stands on Aksel's page, and what's folded away as an earlier belief.
+fn beliefs(reader: TestClient) -> (List<Text>, List<Text>) {
+  page = reader.send(Server.entries.one(:character, "aksel"))
+  (
+    page.notes.map(it => it.version.wording.text),
+    page.earlier_beliefs.map(it => it.version.wording.text),
+  )
+}
+
+test "each belief stands until the chapter of its replacement" with scenarios {
+  play(() => {
+    (librarian, ann) = (open_library(), reader_at("ann", 11))
+    drowned = write_note(librarian, "Aksel", 3, "Drowned.")
+    fled = replace_note(librarian, drowned, "Aksel", 12, "Fled.")
+    _ = replace_note(librarian, fled, "Aksel", 20, "Jailed.")
+
+    expect beliefs(ann) == (["Drowned."], [])
+    read_to(ann, each(12, 19))
+    expect beliefs(ann) == (["Fled."], ["Drowned."])
+    read_to(ann, 20)
+    expect beliefs(ann) == (["Jailed."], ["Drowned.", "Fled."])
+    summary = copy ann.send(Server.entries.list())[0]
+    expect summary.gist == "Jailed." and summary.note_count == 1 and summary.first_chapter == 3
+    read_to(ann, 3)
+    expect beliefs(ann) == (["Drowned."], [])
+  })
+}
+
+test "the earliest of two replacements counts, and removing both brings the belief back"
+    with scenarios {
+  play(() => {
+    (librarian, ann) = (open_library(), reader_at("ann", 12))
+    drowned = write_note(librarian, "Aksel", 3, "Drowned.")
+    jailed = replace_note(librarian, drowned, "Aksel", 20, "Jailed.")
+    fled = replace_note(ann, drowned, "Aksel", 12, "Fled.")
+    belief = copy librarian.send(Server.entries.one(:character, "aksel")).earlier_beliefs[0]
+    expect belief.replaced_by?.chapter == 12
+
+    ann.send(Server.notes.remove(seen(ann, fled)))
+    expect beliefs(ann) == (["Drowned."], []) and beliefs(librarian) == (["Jailed."], ["Drowned."])
+    librarian.send(Server.notes.remove(seen(librarian, jailed)))
+    expect beliefs(librarian) == (["Drowned."], [])
+  })
+}
+
+test "a belief can be removed by a writer who hasn't reached its replacement" with scenarios {
+  play(() => {
+    (librarian, ann) = (open_library(), reader_at("ann", 3))
+    drowned = write_note(ann, "Aksel", 3, "Drowned.")
+    _ = replace_note(librarian, drowned, "Aksel", 12, "Fled.")
+    ann.send(Server.notes.remove(seen(ann, drowned)))
+    expect beliefs(librarian) == (["Fled."], [])
+  })
+}
+
+test "a replacement has to come later, and a refused one isn't saved as a plain note"
+    with scenarios {
+  play(() => {
+    (librarian, ann) = (open_library(), reader_at("ann", 8))
+    drowned = write_note(librarian, "Aksel", 3, "Drowned.")
+    hidden = write_note(librarian, "Aksel", 9, "Writes.")
+    expect replace_note(ann, drowned, "Aksel", each(2, 3), "Fled.") fails e
+      and e.message == "A replacement has to come after chapter 3, where the belief begins."
+    expect replace_note(ann, hidden, "Aksel", 8, "Fled.") fails e and e.kind is :not_found
+    expect beliefs(ann) == (["Drowned."], [])
+  })
+}
+
+test "any reader marks two notes, and only she or a librarian takes it back" with scenarios {
+  play(() => {
+    (librarian, ann, bo) = (open_library(), reader_at("ann", 12), reader_at("bo", 12))
+    drowned = write_note(bo, "Aksel", 3, "Drowned.")
+    fled = write_note(bo, "Aksel", 12, "Fled.")
+    marking = Server.replacements.mark(seen(bo, drowned), seen(bo, fled))
+    ann.send(marking)
+    bo.send(marking)  // It's still Ann's.
+    expect beliefs(bo) == (["Fled."], ["Drowned."])
+
+    unmarking = Server.replacements.unmark(drowned, fled)
+    expect bo.send(unmarking) fails e and e.kind is :forbidden
+    read_to(bo, 11)
+    expect bo.send(each(marking, copy unmarking)) fails e and e.kind is :not_found
+    each(copy ann, librarian).send(unmarking)
+    expect beliefs(ann) == (["Drowned.", "Fled."], [])
+  })
+}
