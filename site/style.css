@@ -73,6 +73,12 @@ h2 { font: 700 1.5rem/1.25 var(--font-story) }
 .note > .story { white-space: pre-line }
 .byline { display: flex; flex-wrap: wrap; gap: .35rem .6rem; align-items: center; font-size: .875rem; color: var(--muted-foreground) }
 
+.notes > .replaced { border-style: dashed; background: none }
+.replaced .chapter, .replaced .story, .replaces .story { color: var(--muted-foreground) }
+.replaces { border: 0; padding: 0; font-size: .875rem }
+.replaces summary { padding: 0; font-weight: 400; color: var(--primary-text) }
+.earlier-beliefs .notes { margin-top: .75rem }
+
 .note-form { max-width: 42rem }
 .note-form > div:not([class]) { display: grid; gap: .35rem }
 .note-form select { width: 12rem }

@@ -1,4 +1,5 @@
 import calls { Seen }
+import test_tabs { css }
 import server/scenarios { TestClient }
 import ./entries
 import ./fixtures { open_library, read_to, reader_at, replace_note, seen, write_note }
@@ -88,5 +89,61 @@ test "any reader marks two notes, and only she or a librarian takes it back" wit
     expect bo.send(each(marking, copy unmarking)) fails e and e.kind is :not_found
     each(copy ann, librarian).send(unmarking)
     expect beliefs(ann) == (["Drowned.", "Fled."], [])
+  })
+}
+
+// ## Through the page
+
+const standing = ".with-aside > .stack > .notes .note > .story"
+
+test "a reader writes a replacement, of which someone behind her sees no sign"
+    with scenarios, test_tabs {
+  play(() => {
+    _ = write_note(open_library(), "The stranger", 3, "A peddler.")
+    behind = reader_at("bo", 4).open_tab("/guide/character/the-stranger")
+    before = behind.screen()
+
+    tab = reader_at("ann", 5).open_tab("/guide/character/the-stranger")
+    tab.click("Options for “A peddler.”")
+    tab.click("Write what replaces it")
+    expect tab.texts(css("#note-chapter option")) == ["Chapter 5", "Chapter 4"]
+    tab.type("Name", "Aksel")
+    tab.type("What do we learn?", "He was the stranger.")
+    tab.click("Add to the guide")
+    expect tab.texts(css(standing)) == ["He was the stranger."]
+    tab.click("Replaces what we believed in chapter 3")
+    expect tab.is_visible("A peddler.")
+
+    tab.visit("/guide/character/the-stranger")
+    expect tab.is_visible("All that we believed has since been replaced.")
+    expect not tab.is_visible("A peddler.")
+    tab.click("What we used to believe")
+    expect tab.is_visible("Replaced in chapter 5") and tab.is_visible("See Aksel")
+
+    behind.reload()
+    expect behind.screen() == before
+  })
+}
+
+test "a reader marks a note that's already there, and takes that back" with scenarios, test_tabs {
+  play(() => {
+    librarian = open_library()
+    for (chapter, text) in [(3, "Drowned."), (12, "Fled."), (12, "Is thin.")] {
+      _ = write_note(librarian, "Aksel", chapter, text)
+    }
+
+    tab = reader_at("ann", 12).open_tab("/guide/character/aksel")
+    tab.click("Options for “Fled.”")
+    tab.click("It replaces an earlier note…")
+    expect tab.texts(css("dialog li .story")) == ["Drowned."]
+    tab.click("Replace “Drowned.”")
+    expect tab.texts(css(standing)).sorted() == ["Fled.", "Is thin."]
+    tab.click("Replaces what we believed in chapter 3")
+    tab.click("It doesn't replace that")
+    expect tab.texts(css(standing)).sorted() == ["Drowned.", "Fled.", "Is thin."]
+
+    tab.click("Options for “Fled.”")
+    tab.click("Write what replaces it")
+    expect tab.is_visible("Only a later chapter can replace it, and you haven't finished one.")
   })
 }

@@ -2,7 +2,7 @@
 import icons { Icon }
 import ../../share/subjects { Kind }
 import ../../src/entries
-import ./note_card { NoteList }
+import ./note_card { EarlierBeliefs, NoteList }
 import ./shell { Shell }
 import ./subject_views { Emblem }
 
@@ -24,7 +24,11 @@ view EntryScreen(kind: Kind, name_key: Text) at "/guide/{kind}/{name_key}" in Sh
   <div class="with-aside">
     <div class="stack">
       <h2>"What we know"</h2>
+      if @entry.notes.is_empty() {
+        <p class="muted">"All that we believed has since been replaced."</p>
+      }
       <NoteList cards={@entry.notes}/>
+      <EarlierBeliefs cards={@entry.earlier_beliefs}/>
     </div>
   </div>
 }

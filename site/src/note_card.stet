@@ -5,6 +5,7 @@ import widgets/dialog
 import widgets/menus
 import ../../src/cards { Card }
 import ../../src/notes
+import ./replacement_views { MarkDialog, ReplacedBadge, ReplacedBelief }
 import ./subject_views { address_of }
 
 // On a subject's own page, each note is headed by its chapter. Elsewhere it needs the name too.
@@ -14,8 +15,16 @@ pub view NoteList(cards: [Card], shows_subject: Bool = false) {
   </ol>
 }
 
+pub view EarlierBeliefs(cards: [Card], shows_subject: Bool = false) {
+  if cards.is_empty() { return }
+  <details class="earlier-beliefs">
+    <summary>"What we used to believe"</summary>
+    <NoteList cards={cards} shows_subject={shows_subject}/>
+  </details>
+}
+
 view NoteCard(card: Card, shows_subject: Bool) {
-  <li tabindex="-1">
+  <li tabindex="-1" class.replaced={card.replaced_by is not none}>
     <span class="chapter"><small>"Chapter "</small>{card.version.chapter}</span>
     <div class="note">
       if shows_subject {
@@ -26,15 +35,18 @@ view NoteCard(card: Card, shows_subject: Bool) {
         <span class="writer">
           if card.is_mine { "You" } else { {card.writer} }
         </span>
+        <ReplacedBadge card={card}/>
       </div>
+      for earlier in card.replaces { <ReplacedBelief earlier={earlier} later_id={card.id}/> }
     </div>
-    if card.may_remove { <NoteMenu card={card}/> }
+    <NoteMenu card={card}/>
   </li>
 }
 
 view NoteMenu(card: Card) {
   live text = card.version.wording.text
   live decision = calls.deciding_on(card.version)
+  var is_marking = false
 
   action remove() {
     skip if running
@@ -47,6 +59,12 @@ view NoteMenu(card: Card) {
 
   <menus.Menu aria-label="Options for “{@text}”" class="ghost icon">
     view label() { <Icon name={icons.ellipsis}/> }
+    <menus.MenuLink href="/notes/{card.id}/replace">
+      <Icon name={icons.feather}/>"Write what replaces it"
+    </menus.MenuLink>
+    <menus.MenuItem on.click={@is_marking = true}>
+      <Icon name={icons.replace}/>"It replaces an earlier note…"
+    </menus.MenuItem>
     if card.is_mine {
       <menus.MenuLink href="/notes/{card.id}"><Icon name={icons.pencil}/>"Revise"</menus.MenuLink>
     }
@@ -54,4 +72,7 @@ view NoteMenu(card: Card) {
       <menus.MenuItem on.click={remove()}><Icon name={icons.trash}/>"Remove…"</menus.MenuItem>
     }
   </menus.Menu>
+  if @is_marking {
+    <MarkDialog later={card} on.close={@is_marking = false}/>
+  }
 }

@@ -5,8 +5,8 @@ import widgets/combobox
 import ../../share/subjects { Kind, Subject }
 import ../../src/notes { Wording }
 
-// `known` are the subjects in the writer's own guide.
-pub view NoteFields(edit draft: Draft<Wording>, known: [Subject], bookmark: Int) {
+// `known` are the subjects in the writer's own guide, and `first` is the earliest chapter to offer.
+pub view NoteFields(edit draft: Draft<Wording>, known: [Subject], bookmark: Int, first: Int = 1) {
   <fieldset class="row">
     <legend>"This note is about a"</legend>
     for kind in Kind.all {
@@ -24,7 +24,9 @@ pub view NoteFields(edit draft: Draft<Wording>, known: [Subject], bookmark: Int)
   <div>
     <label for="note-chapter">"Which chapter reveals it?"</label>
     <select id="note-chapter" value={edit @draft.chapter}>
-      for chapter in reverse 1..=bookmark { <option value="{chapter}">"Chapter {chapter}"</option> }
+      for chapter in reverse first..=bookmark {
+        <option value="{chapter}">"Chapter {chapter}"</option>
+      }
     </select>
     <small class="muted">
       "Nobody sees the note until she has finished that chapter. If you aren't sure, choose the later one."

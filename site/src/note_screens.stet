@@ -1,42 +1,86 @@
-// Writing a new note, and revising one.
+// Writing a new note, writing one that replaces another, and revising one.
 import editing { Draft }
 import router
-import ../../share/subjects { Kind }
-import ../../src/bookmarks
+import ../../share/subjects { Kind, Subject }
+import ../../src/bookmarks { Progress }
 import ../../src/entries
-import ../../src/notes { Whereabouts, Wording }
+import ../../src/notes { Version, Whereabouts, Wording }
+import ../../src/replacements
 import ./bookmark_dialog { BookmarkButton }
 import ./note_fields { NoteFields }
 import ./shell { Shell }
 
-// The chapter starts at the bookmark, which is the one choice that can't be too early.
 view WriteScreen(kind: Kind = :character, name: Text = "") at "/write" in Shell {
   live progress = await Server.bookmarks.mine()
   live known = await Server.entries.names()
-  var draft = Draft<Wording>.blank().preset((edit new) => {
-    new.kind.set(kind)
-    editing.enter(edit new.name, name)
-    editing.enter(edit new.chapter, "{@progress.bookmark}")
-  })
 
   <title>"Write a note"</title>
   <h1>"Write a note"</h1>
   if @progress.bookmark == 0 {
-    <p>"You can write about a chapter once you've finished it."</p>
-    if @progress.chapters > 0 {
-      <p>
-        <BookmarkButton progress={@progress} class="primary">"Move my bookmark"</BookmarkButton>
-      </p>
-    }
-    return
+    <ReadOnFirst progress={@progress}>
+      "You can write about a chapter once you've finished it."
+    </ReadOnFirst>
+  } else {
+    <NewNoteForm kind={kind} name={name} known={@known} bookmark={@progress.bookmark}/>
   }
+}
+
+view ReplaceScreen(id: Text) at "/notes/{id}/replace" in Shell {
+  live earlier = await Server.replacements.earlier_note(id)
+  live progress = await Server.bookmarks.mine()
+  live known = await Server.entries.names()
+  live belief = @earlier.wording
+
+  <title>"Replace a belief"</title>
+  <hgroup>
+    <h1>"Replace a belief"</h1>
+    <p>
+      "Readers keep this note from chapter {@earlier.chapter} until they reach the chapter of yours."
+    </p>
+  </hgroup>
+  <blockquote class="story note-form">{@belief.text}</blockquote>
+  if @progress.bookmark <= @earlier.chapter {
+    <ReadOnFirst progress={@progress}>
+      "Only a later chapter can replace it, and you haven't finished one."
+    </ReadOnFirst>
+  } else {
+    <NewNoteForm
+      kind={@belief.kind}
+      name={@belief.name}
+      known={@known}
+      bookmark={@progress.bookmark}
+      earlier={@earlier}
+    />
+  }
+}
+
+view ReadOnFirst(progress: Progress, children: view()) {
+  <p>children()</p>
+  if progress.bookmark < progress.chapters {
+    <p><BookmarkButton progress={progress} class="primary">"Move my bookmark"</BookmarkButton></p>
+  }
+}
+
+// The chapter starts at the bookmark, which is the one choice that can't be too early.
+view NewNoteForm(kind: Kind, name: Str, known: [Subject], bookmark: Int, earlier: Version? = none) {
+  var draft = Draft<Wording>.blank().preset((edit new) => {
+    new.kind.set(kind)
+    editing.enter(edit new.name, name)
+    editing.enter(edit new.chapter, "{bookmark}")
+  })
+
   <form
     class="card note-form"
     edits={edit @draft}
     key={1}
-    on.submit={show(await Server.notes.write(none, form))}
+    on.submit={show(await Server.notes.write(earlier?.id, form))}
   >
-    <NoteFields draft={edit @draft} known={@known} bookmark={@progress.bookmark}/>
+    <NoteFields
+      draft={edit @draft}
+      known={known}
+      bookmark={bookmark}
+      first={(earlier?.chapter else 0) + 1}
+    />
     <footer>
       <button type="button" on.click={router.push("/")}>"Cancel"</button>
       <button class="primary">"Add to the guide"</button>
