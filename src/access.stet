@@ -51,7 +51,7 @@ fn State.replacements_reached(self, reader_id: Str) -> List<Replacement> {
 
 // ## Acting on a note
 
-pub type NoteAction = read | revise | remove
+pub type NoteAction = read | revise | remove | move
 
 // Returns why someone may not do `action` to a note that she can see, or none if she may. The first
 // row that matches wins.
@@ -61,6 +61,8 @@ table refusal(action: NoteAction, is_writer: Bool, is_librarian: Bool) -> Str? {
   :revise            | false | _     => "Only a note's writer can change it."
   :remove            | false | true  => none
   :remove            | false | false => "Only a note's writer or a librarian can remove it."
+  :move              | _     | true  => none
+  :move              | _     | false => "Only a librarian can move a note."
 }
 
 // The page offers only what the server would allow.

@@ -2,7 +2,8 @@ import server/access_test { Customer }
 import server/scenarios { anonymous }
 import server/two_worlds
 import ./account { joined, signed_in }
-import ./fixtures { open_library, read_to, write_note }
+import ./desk
+import ./fixtures { open_library, read_to, replace_note, seen, write_note }
 import ./main { play }
 import ./people { invited }
 
@@ -16,6 +17,7 @@ test "each route keeps users apart" with scenarios {
     :shared("/_calls/reset/*"),
     :shared("/_calls/book/details"),
     :shared("/_calls/entries/* /_calls/notes/whereabouts /_calls/replacements/*"),
+    :shared_input("POST /_calls/notes/write", "replaces"),
   ])
 }
 
@@ -46,14 +48,16 @@ const only_for_admins = """
 fn set_up_users(name: Str) -> Customer {
   (user, signed_out, admin) = (joined(name), joined("old-{name}"), open_library())
   read_to(user, name.size)
-  _ = write_note(user, "Nils", 1, "A note by {name}")
+  belief = write_note(user, "Nils", 1, "A note by {name}")
+  correction = replace_note(user, belief, "Nils", 2, "A correction by {name}")
+  admin.send(Server.desk.move(seen(admin, correction), 3))
   expect signed_out.post("/_calls/sign_out", "").status() == 204
   ((clerk, _), (leaver, leaver_id)) =
     (invited("clerk-{name}", :librarian), invited("left-{name}", :librarian))
   Customer {
     people: [user],
     staff: [copy admin, copy clerk],  // They may see every user's data.
-    staff_only: ["/_calls/people/* /_calls/book/describe"],
+    staff_only: ["/_calls/people/* /_calls/book/describe /_calls/desk/*"],
     refused: [(signed_out, "/_calls/account/my_name"), (clerk, only_for_admins)],
     leavers: [(leaver, admin.new_call(Server.people.set_disabled(leaver_id, true)))],
   }

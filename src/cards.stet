@@ -14,6 +14,7 @@ pub data Card {
   writer: Text,
   is_mine: Bool,
   may_remove: Bool,
+  may_move: Bool,
   replaces: List<Link>,
   replaced_by: Link?,  // the earliest, if there are several
 }
@@ -28,6 +29,7 @@ pub fn Card.new(guide: Guide, reached: Reached) -> Card {
     writer: guide.reading.names.get(note.writer_id) else "",
     is_mine: note.writer_id == guide.reading.reader_id,
     may_remove: guide.reading.may(:remove, note),
+    may_move: guide.reading.may(:move, note),
     replaces: replacements
       .filter(it => it.later_id == id)
       .map(it => link(guide, it, it.earlier_id))

@@ -6,6 +6,7 @@ import ./account { joined, signed_in }
 import ./book { Details }
 import ./bookmarks
 import ./notes { Version, Wording }
+import ./replacements
 
 // Describes a book of 40 chapters, and returns the librarian.
 pub fn open_library(bookmark: Int = 40) -> TestClient {
@@ -48,7 +49,7 @@ pub fn replace_note(writer: TestClient, id: Str, name: Str, chapter: Int, text: 
   writer.send(Server.notes.write(id, wording(name, chapter, text))).id
 }
 
-// A note as its writer sees it now.
-pub fn seen(writer: TestClient, id: Str) -> Seen<Version> {
-  Seen.of(writer.send(Server.notes.version(id)))
+// A note as it is now, for a call that decides on it.
+pub fn seen(reader: TestClient, id: Str) -> Seen<Version> {
+  Seen.of(reader.send(Server.replacements.earlier_note(id)))
 }

@@ -35,6 +35,7 @@ test "only its writer revises a note, and only she or a librarian removes it" wi
     id = write_note(ann, "Nils", 2, "Rows.")
     revise =
       Server.notes.revise(id, Edit.of(wording("Nils", 2, "Rows."), wording("Nils", 1, "Sails.")))
+    expect bo.send(Server.notes.version(id)) fails e and e.kind is :forbidden
     expect bo.send(revise) fails e and e.kind is :forbidden
     expect librarian.send(revise) fails e and e.kind is :forbidden
     expect bo.send(Server.notes.remove(seen(ann, id))) fails e and e.kind is :forbidden

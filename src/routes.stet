@@ -5,6 +5,7 @@ import ./account
 import ./account_mail
 import ./book
 import ./bookmarks
+import ./desk
 import ./entries
 import ./notes
 import ./people
@@ -24,6 +25,7 @@ pub fn add(edit router: backend.Router) {
   account.add_routes(edit router)
   book.add_routes(edit router)
   bookmarks.add_routes(edit router)
+  desk.add_routes(edit router)
   entries.add_routes(edit router)
   notes.add_routes(edit router)
   people.add_routes(edit router)

@@ -37,6 +37,13 @@ pub State is saved_state.Stored {
     kept_own_words = tx.keeps_rule("a note's words are its writer's own", only_own_words)
     proved require kept_own_words
 
+    moves_nothing = notes.all_changes(before.notes, (_, old_note, new_note) => {
+      new_note is none or new_note?.held_until == old_note?.held_until
+    })
+
+    kept_moves = tx.keeps_rule("only a librarian moves a note", moves_nothing or by_librarian)
+    proved require kept_moves
+
     only_earlier_beliefs = marks.all_changes(before.marks, (key, _, mark) => {
       mark is none or (mark?.marked_by == tx.user_id and after.are_in_order(key.0, key.1, bookmark))
     })
@@ -71,7 +78,10 @@ pub State is saved_state.Stored {
 fn respects_writer(old_note: Note?, new_note: Note?, user_id: Str, by_librarian: Bool) -> Bool {
   match (old_note, new_note) {
     (none, some(now)) => now.writer_id == user_id
-    (some(was), some(now)) => was.writer_id == user_id and now.writer_id == user_id
+    (some(was), some(now)) => {
+      is_only_moved = now == Note { ..was, held_until: now.held_until }
+      is_only_moved or (was.writer_id == user_id and now.writer_id == user_id)
+    }
     (some(was), none) => was.writer_id == user_id or by_librarian
     (none, none) => true
   }

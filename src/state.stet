@@ -39,10 +39,16 @@ pub data Note {
   name: SubjectName,
   text: NoteText,
   written_for: Chapter,
+  held_until: Chapter? = none,  // where a librarian has moved it
 }
 
 // The chapter that a reader has to have finished to see this note.
-pub fn Note.chapter(self) -> Chapter { @written_for }
+pub fn Note.chapter(self) -> Chapter {
+  claim result >= @written_for and result >= (@held_until else 0)
+  claim result == @written_for or result == @held_until
+
+  max(@written_for, @held_until else @written_for)
+}
 
 pub data Mark { marked_by: Text }
 

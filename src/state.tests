@@ -90,3 +90,12 @@ test "only its maker or a librarian undoes a mark, unless one of its notes goes"
     expect current.marks.size() == 0
   })
 }
+
+test "only a librarian moves a note, and that's all that she changes" {
+  moved = Note { ..note_by("ann", 3), held_until: 12 }
+  expect is_allowed("liv", current => current.notes.put("3", moved))
+  expect not is_allowed(each("ann", "bo"), current => current.notes.put("3", moved))
+  expect not is_allowed("ann", current => current.notes.put("new", moved))
+  expect not is_allowed("liv", current => current.notes.put("3", Note { ..moved, text: "Sails." }))
+  expect not is_allowed("liv", current => current.notes.put("3", note_by("ann", 1)))
+}

@@ -5,6 +5,7 @@ import widgets/dialog
 import widgets/menus
 import ../../src/cards { Card }
 import ../../src/notes
+import ./move_dialog { MoveDialog }
 import ./replacement_views { MarkDialog, ReplacedBadge, ReplacedBelief }
 import ./subject_views { address_of }
 
@@ -35,6 +36,9 @@ view NoteCard(card: Card, shows_subject: Bool) {
         <span class="writer">
           if card.is_mine { "You" } else { {card.writer} }
         </span>
+        if card.version.chapter > card.version.wording.chapter {
+          <span class="badge">"Moved from chapter {card.version.wording.chapter}"</span>
+        }
         <ReplacedBadge card={card}/>
       </div>
       for earlier in card.replaces { <ReplacedBelief earlier={earlier} later_id={card.id}/> }
@@ -47,6 +51,7 @@ view NoteMenu(card: Card) {
   live text = card.version.wording.text
   live decision = calls.deciding_on(card.version)
   var is_marking = false
+  var is_moving = false
 
   action remove() {
     skip if running
@@ -68,10 +73,18 @@ view NoteMenu(card: Card) {
     if card.is_mine {
       <menus.MenuLink href="/notes/{card.id}"><Icon name={icons.pencil}/>"Revise"</menus.MenuLink>
     }
+    if card.may_move {
+      <menus.MenuItem on.click={@is_moving = true}>
+        <Icon name={icons.arrow_right_to_line}/>"Move to another chapter…"
+      </menus.MenuItem>
+    }
     if card.may_remove {
       <menus.MenuItem on.click={remove()}><Icon name={icons.trash}/>"Remove…"</menus.MenuItem>
     }
   </menus.Menu>
+  if @is_moving {
+    <MoveDialog card={card} decision={@decision} on.close={@is_moving = false}/>
+  }
   if @is_marking {
     <MarkDialog later={card} on.close={@is_marking = false}/>
   }

@@ -96,6 +96,11 @@ view ReviseScreen(id: Text) at "/notes/{id}" in Shell {
 
   <title>"Revise your note"</title>
   <h1>"Revise your note"</h1>
+  if @saved.chapter > @saved.wording.chapter {
+    <p class="alert note-form">
+      "A librarian has moved this note to chapter {@saved.chapter}. It won't appear before that, whichever chapter you choose."
+    </p>
+  }
   <form
     class="card note-form"
     edits={edit @draft}

@@ -1,0 +1,95 @@
+import calls { Edit }
+import tasks
+import test_tabs { css }
+import server/scenarios { TestClient, becomes_true }
+import ./entries
+import ./fixtures { open_library, read_to, reader_at, replace_note, seen, wording, write_note }
+import ./main { play }
+
+fn gists(reader: TestClient) -> List<Text?> {
+  reader.send(Server.entries.list()).map(it => it.gist)
+}
+
+test "a moved note takes its name out of the guide of a reader who is looking at it"
+    with scenarios, test_tabs {
+  play(() => {
+    (librarian, ann) = (open_library(20), reader_at("ann", 30))
+    _ = write_note(ann, "Aksel", 3, "Is alive.")
+    behind = reader_at("bo", 11).open_tab("/")
+    expect behind.is_visible("Aksel")
+
+    tab = librarian.open_tab("/guide/character/aksel")
+    tab.click("Options for “Is alive.”")
+    tab.click("Move to another chapter…")
+    tab.type("Show it from chapter", "2")
+    tab.click("Move the note")
+    expect tab.is_visible("Its writer chose chapter 3, so it can't appear sooner.")
+    tab.type("Show it from chapter", "21")
+    expect tab.has_text(css("dialog"), "That's beyond your own bookmark")
+    tab.type("Show it from chapter", "12")
+    tab.click("Move the note")
+    expect tab.texts(css(".chapter")) == ["Chapter 12"] and tab.is_visible("Moved from chapter 3")
+    expect becomes_true(15s, () => not behind.screen().contains("Aksel"))
+  })
+}
+
+test "only a librarian moves a note, within the book, and can put it back" with scenarios {
+  play(() => {
+    (librarian, ann, bo) = (open_library(), reader_at("ann", 30), reader_at("bo", 3))
+    id = write_note(ann, "Aksel", 3, "Is alive.")
+    expect each(copy ann, copy bo).send(Server.desk.move(seen(ann, id), 12)) fails e
+      and e.kind is :forbidden
+    expect librarian.send(Server.desk.move(seen(ann, id), 41)) fails e
+      and e.message == "The book ends at chapter 40."
+    librarian.send(Server.desk.move(seen(ann, id), 40))
+    expect gists(ann).is_empty()
+
+    librarian.send(Server.desk.move(seen(librarian, id), 3))
+    expect gists(bo) == [some("Is alive.")]
+  })
+}
+
+test "revising a note doesn't undo the librarian's move" with scenarios {
+  play(() => {
+    (librarian, ann, bo) = (open_library(), reader_at("ann", 30), reader_at("bo", 11))
+    id = write_note(ann, "Aksel", 3, "Is alive.")
+    librarian.send(Server.desk.move(seen(ann, id), 12))
+    change = Edit.of(wording("Aksel", 3, "Is alive."), wording("Aksel", 1, "Lives!"))
+    _ = ann.send(Server.notes.revise(id, change))
+    expect gists(bo).is_empty()
+    read_to(bo, 12)
+    expect gists(bo) == [some("Lives!")]
+  })
+}
+
+test "a belief lasts longer if its replacement is moved, and stays replaced if it's moved itself"
+    with scenarios {
+  play(() => {
+    (librarian, ann) = (open_library(), reader_at("ann", 10))
+    drowned = write_note(librarian, "Aksel", 3, "Drowned.")
+    fled = replace_note(librarian, drowned, "Aksel", 8, "Fled.")
+    librarian.send(Server.desk.move(seen(librarian, fled), 11))
+    expect gists(ann) == [some("Drowned.")]
+
+    librarian.send(Server.desk.move(seen(librarian, drowned), 15))
+    read_to(ann, 11)
+    expect ann.send(Server.entries.one(:character, "aksel")).notes[0].replaces.is_empty()
+    read_to(ann, 15)
+    expect gists(ann) == [some("Fled.")]
+    expect ann.send(Server.entries.one(:character, "aksel")).earlier_beliefs.size == 1
+  })
+}
+
+test "of several moves of the same note at once, one is made and the rest are refused"
+    with scenarios {
+  play(() => {
+    simulate(only: [], () => {
+      librarian = open_library()
+      id = write_note(librarian, "Aksel", 3, "Is alive.")
+      shown = seen(librarian, id)
+      replies = tasks.map_index(3, i => librarian.post_call(Server.desk.move(shown, 10 + i)))
+      expect replies.count(reply => reply.status() == 200 or reply.status() == 204) == 1
+      expect replies[seen(librarian, id).value.chapter - 10].status() < 300
+    })
+  })
+}
