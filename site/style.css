@@ -79,6 +79,10 @@ h2 { font: 700 1.5rem/1.25 var(--font-story) }
 .replaces summary { padding: 0; font-weight: 400; color: var(--primary-text) }
 .earlier-beliefs .notes { margin-top: .75rem }
 
+.report { display: flex; gap: .5rem; align-items: center; padding: .4rem .75rem; border-radius: var(--radius); font-size: .9rem; background: var(--warning-soft) }
+.report svg { flex: none; color: var(--warning) }
+.report span { flex: 1 }
+
 .note-form { max-width: 42rem }
 .note-form > div:not([class]) { display: grid; gap: .35rem }
 .note-form select { width: 12rem }

@@ -9,6 +9,7 @@ pub fn is_librarian(user: User) -> Bool { user.role >= Role.librarian.rank() }
 
 pub data Reached { id: Text, note: Note, is_replaced: Bool }
 pub data Replacement { earlier_id: Text, later_id: Text, marked_by: Text }
+pub data OpenReport { note_id: Text, reporter_id: Text, belongs_in: Chapter? }
 
 // All that one reader may know. Only this module can make one.
 pub type Reading {
@@ -18,6 +19,7 @@ pub type Reading {
   pub readonly names: Map<Text, UserName>,
   pub readonly notes: List<Reached>,
   pub readonly replacements: List<Replacement>,
+  pub readonly reports: List<OpenReport>,
 }
 
 pub fn State.reading(self, user: User) -> Reading {
@@ -34,6 +36,7 @@ pub fn State.reading(self, user: User) -> Reading {
     names: @names.all().to_map(),
     notes: notes.map(((id, note)) => Reached { id, note, is_replaced: replaced.has(id) }),
     replacements,
+    reports: @reports_shown(user),
   }
 }
 
@@ -46,6 +49,21 @@ fn State.replacements_reached(self, reader_id: Str) -> List<Replacement> {
       earlier_id: key.0,
       later_id: key.1,
       marked_by: mark.marked_by,
+    })
+}
+
+fn State.reports_shown(self, user: User) -> List<OpenReport> {
+  claim every it in result {
+    it.reporter_id == user.id or user.role >= Role.librarian.rank()
+  }
+
+  @reports.all()
+    .to_list()
+    .filter(((key, _)) => @has_reached(user.id, key.0) and may_handle_report(user, key.1))
+    .map(((key, report)) => OpenReport {
+      note_id: key.0,
+      reporter_id: key.1,
+      belongs_in: report.belongs_in,
     })
 }
 
@@ -125,4 +143,25 @@ pub fn State.unmark_replacement(edit self, user: User, earlier_id: Str, later_id
   }
 
   @marks.remove((earlier_id, later_id))
+}
+
+// ## Reporting a note
+
+fn may_handle_report(user: User, reporter_id: Str) -> Bool {
+  reporter_id == user.id or is_librarian(user)
+}
+
+pub fn State.add_report(edit self, user: User, note_id: Str, belongs_in: Chapter?) {
+  _ = @note(user, note_id, :read)
+  @reports.put((note_id, user.id), Report { belongs_in })
+}
+
+// The answer doesn't depend on whether there's such a report, so it can't be used to look for one.
+pub fn State.close_report(edit self, user: User, note_id: Str, reporter_id: Str) {
+  _ = @note(user, note_id, :read)
+  if not may_handle_report(user, reporter_id) {
+    fail calls.forbidden("Only a librarian can dismiss someone else's report.")
+  }
+
+  @reports.remove((note_id, reporter_id))
 }

@@ -6,6 +6,7 @@ import ./desk
 import ./fixtures { open_library, read_to, replace_note, seen, write_note }
 import ./main { play }
 import ./people { invited }
+import ./reports
 
 // This fails if a user can see or change what's another's, or use what's only for staff. It finds
 // each export by itself, so keep it when you replace the example. If the app is meant to share
@@ -17,6 +18,8 @@ test "each route keeps users apart" with scenarios {
     :shared("/_calls/reset/*"),
     :shared("/_calls/book/details"),
     :shared("/_calls/entries/* /_calls/notes/whereabouts /_calls/replacements/*"),
+    :shared("/_calls/reports/send"),
+    :shared_input("POST /_calls/reports/close", "note_id"),
     :shared_input("POST /_calls/notes/write", "replaces"),
   ])
 }
@@ -51,6 +54,7 @@ fn set_up_users(name: Str) -> Customer {
   belief = write_note(user, "Nils", 1, "A note by {name}")
   correction = replace_note(user, belief, "Nils", 2, "A correction by {name}")
   admin.send(Server.desk.move(seen(admin, correction), 3))
+  user.send(Server.reports.send(seen(user, belief), 2))
   expect signed_out.post("/_calls/sign_out", "").status() == 204
   ((clerk, _), (leaver, leaver_id)) =
     (invited("clerk-{name}", :librarian), invited("left-{name}", :librarian))

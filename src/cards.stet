@@ -2,10 +2,12 @@
 import ../share/subjects { Subject }
 import ./guide { Guide }
 import ./notes { Version }
-import ./state { Reached, Replacement }
+import ./state { OpenReport, Reached, Replacement }
 
 // The note at the other end of a replacement.
 pub data Link { key id: Text, subject: Subject, chapter: Int, text: Text, may_unmark: Bool }
+
+pub data ShownReport { key reporter_id: Text, reporter: Text, is_mine: Bool, belongs_in: Int? }
 
 pub data Card {
   key id: Text,
@@ -17,6 +19,7 @@ pub data Card {
   may_move: Bool,
   replaces: List<Link>,
   replaced_by: Link?,  // the earliest, if there are several
+  reports: List<ShownReport>,
 }
 
 pub fn Card.new(guide: Guide, reached: Reached) -> Card {
@@ -26,7 +29,7 @@ pub fn Card.new(guide: Guide, reached: Reached) -> Card {
     id,
     version: Version(id, note),
     subject: guide.subject_of(note),
-    writer: guide.reading.names.get(note.writer_id) else "",
+    writer: guide.name_of(note.writer_id),
     is_mine: note.writer_id == guide.reading.reader_id,
     may_remove: guide.reading.may(:remove, note),
     may_move: guide.reading.may(:move, note),
@@ -38,6 +41,7 @@ pub fn Card.new(guide: Guide, reached: Reached) -> Card {
       .filter(it => it.earlier_id == id)
       .map(it => link(guide, it, it.later_id))
       .min_by(it => it.chapter),
+    reports: guide.reading.reports.filter(it => it.note_id == id).map(it => shown(guide, it)),
   }
 }
 
@@ -49,5 +53,14 @@ fn link(guide: Guide, replacement: Replacement, id: Str) -> Link {
     chapter: note.chapter(),
     text: note.text,
     may_unmark: guide.reading.may_unmark(replacement),
+  }
+}
+
+fn shown(guide: Guide, report: OpenReport) -> ShownReport {
+  ShownReport {
+    reporter_id: report.reporter_id,
+    reporter: guide.name_of(report.reporter_id),
+    is_mine: report.reporter_id == guide.reading.reader_id,
+    belongs_in: report.belongs_in,
   }
 }

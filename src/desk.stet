@@ -16,6 +16,7 @@ export mutation move(user: User, edit db: State, seen: Seen<Version>, to: Chapte
   }
 
   db.put_note(seen.value.id, moved(note, to))
+  if to > note.chapter() { db.answer_reports(seen.value.id, to) }
 }
 
 fn moved(note: Note, to: Chapter) -> Note {

@@ -34,6 +34,8 @@ pub fn Guide.note(self, id: Str) -> read Note {
   @notes.get(id) else panic("a reading refers only to its own notes")
 }
 
+pub fn Guide.name_of(self, reader_id: Str) -> Text { @reading.names.get(reader_id) else "" }
+
 pub fn Guide.subject_of(self, note: Note) -> Subject {
   entry = @entries.get((note.kind, words.key_of(note.name))) else panic("each note has an entry")
   entry.subject

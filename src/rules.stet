@@ -8,7 +8,7 @@ pub State is saved_state.Stored {
   staff_role = Role.librarian.rank()  // The lowest rank for an export that takes `Staff`.
 
   fn rules(before: State, after: State, edit tx: saved_state.Tx) {
-    State { names, book, bookmarks, notes, marks } = after
+    State { names, book, bookmarks, notes, marks, reports } = after
     by_librarian = tx.role >= Role.librarian.rank()
     bookmark = before.bookmark_of(tx.user_id)
 
@@ -62,6 +62,14 @@ pub State is saved_state.Stored {
 
     kept_own_marks = tx.keeps_rule("only its maker or a librarian undoes a mark", only_own_marks)
     proved require kept_own_marks
+
+    only_own_reports = reports.all_changes(before.reports, (key, _, report) => {
+      key.1 == tx.user_id or (report is none and (by_librarian or not notes.has(key.0)))
+    })
+
+    kept_own_reports =
+      tx.keeps_rule("a report is its reporter's, until a librarian closes it", only_own_reports)
+    proved require kept_own_reports
   }
 
   fn invariants(before: State, after: State, edit checks: saved_state.Checks) {

@@ -51,6 +51,7 @@ pub fn Note.chapter(self) -> Chapter {
 }
 
 pub data Mark { marked_by: Text }
+pub data Report { belongs_in: Chapter? }
 
 pub type State {
   // By user id. Show these to others, and not email addresses.
@@ -61,6 +62,9 @@ pub type State {
 
   // By the id of the earlier note, and then of the one that replaces it.
   marks: store.Table<(Text, Text), Mark> = store.Table(),
+
+  // By the id of the note, and then of the reader who has reported it.
+  reports: store.Table<(Text, Text), Report> = store.Table(),
 }
 
 pub State is store.Tables
@@ -105,5 +109,14 @@ pub fn State.remove_note(edit self, id: Str) {
   @notes.remove(id)
   for key in @marks.all().keys() {
     if key.0 == id or key.1 == id { @marks.remove(key) }
+  }
+
+  for key in @reports.all().under(id).keys() { @reports.remove(key) }
+}
+
+// Closes the reports that asked for no later a chapter than this.
+pub fn State.answer_reports(edit self, note_id: Str, chapter: Chapter) {
+  for (key, report) in @reports.all().under(note_id).to_list() {
+    if (report.belongs_in else chapter) <= chapter { @reports.remove(key) }
   }
 }

@@ -2,12 +2,13 @@
 // rule were weakened or removed.
 
 // Everyone has finished chapter 10 of 20. Ann has written notes for chapters 2, 3, 8 and 15, and
-// Bo has marked the one for 8 as replacing the one for 2.
+// Bo has marked the one for 8 as replacing the one for 2, and has reported it.
 fn sample_state() -> State {
   var sample = State { book: book_of(20) }
   for id in ["ann", "bo", "liv"] { sample.bookmarks.put(id, 10) }
   for chapter in [2, 3, 8, 15] { sample.notes.put("{chapter}", note_by("ann", chapter)) }
   sample.marks.put(("2", "8"), Mark { marked_by: "bo" })
+  sample.reports.put(("8", "bo"), Report { belongs_in: none })
   sample
 }
 
@@ -98,4 +99,19 @@ test "only a librarian moves a note, and that's all that she changes" {
   expect not is_allowed("ann", current => current.notes.put("new", moved))
   expect not is_allowed("liv", current => current.notes.put("3", Note { ..moved, text: "Sails." }))
   expect not is_allowed("liv", current => current.notes.put("3", note_by("ann", 1)))
+}
+
+test "a report is its reporter's, until a librarian closes it or its note goes" {
+  report = Report { belongs_in: 12 }
+  expect is_allowed("bo", current => current.reports.put((each("3", "8"), "bo"), report))
+  expect not is_allowed(
+    each("ann", "liv"),
+    current => current.reports.put((each("3", "8"), "bo"), report),
+  )
+  expect is_allowed(each("bo", "liv"), current => current.reports.remove(("8", "bo")))
+  expect not is_allowed("ann", current => current.reports.remove(("8", "bo")))
+  expect is_allowed("ann", current => {
+    current.remove_note("8")
+    expect current.reports.size() == 0
+  })
 }

@@ -9,7 +9,7 @@ import ../../src/notes { Version }
 
 pub view MoveDialog(card: Card, decision: calls.deciding_on<Version>, on.close) {
   live progress = Server.bookmarks.mine()
-  var to: Int? = none
+  var to = card.reports.filter_map(it => it.belongs_in).max()
 
   <dialog.Dialog aria-label="Move this note" on.close={on.close()}>
     <form

@@ -7,6 +7,7 @@ import ../../src/cards { Card }
 import ../../src/notes
 import ./move_dialog { MoveDialog }
 import ./replacement_views { MarkDialog, ReplacedBadge, ReplacedBelief }
+import ./report_views { ReportDialog, ReportLine }
 import ./subject_views { address_of }
 
 // On a subject's own page, each note is headed by its chapter. Elsewhere it needs the name too.
@@ -42,6 +43,7 @@ view NoteCard(card: Card, shows_subject: Bool) {
         <ReplacedBadge card={card}/>
       </div>
       for earlier in card.replaces { <ReplacedBelief earlier={earlier} later_id={card.id}/> }
+      for report in card.reports { <ReportLine report={report} note_id={card.id}/> }
     </div>
     <NoteMenu card={card}/>
   </li>
@@ -52,6 +54,7 @@ view NoteMenu(card: Card) {
   live decision = calls.deciding_on(card.version)
   var is_marking = false
   var is_moving = false
+  var is_reporting = false
 
   action remove() {
     skip if running
@@ -77,6 +80,10 @@ view NoteMenu(card: Card) {
       <menus.MenuItem on.click={@is_moving = true}>
         <Icon name={icons.arrow_right_to_line}/>"Move to another chapter…"
       </menus.MenuItem>
+    } else if not card.is_mine {
+      <menus.MenuItem on.click={@is_reporting = true}>
+        <Icon name={icons.flag}/>"Report a spoiler…"
+      </menus.MenuItem>
     }
     if card.may_remove {
       <menus.MenuItem on.click={remove()}><Icon name={icons.trash}/>"Remove…"</menus.MenuItem>
@@ -84,6 +91,9 @@ view NoteMenu(card: Card) {
   </menus.Menu>
   if @is_moving {
     <MoveDialog card={card} decision={@decision} on.close={@is_moving = false}/>
+  }
+  if @is_reporting {
+    <ReportDialog card={card} decision={@decision} on.close={@is_reporting = false}/>
   }
   if @is_marking {
     <MarkDialog later={card} on.close={@is_marking = false}/>
