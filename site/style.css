@@ -71,6 +71,7 @@ h2 { font: 700 1.5rem/1.25 var(--font-story) }
 .note h3 a { color: inherit; text-decoration: none }
 .note h3 a:hover { text-decoration: underline }
 .note > .story { white-space: pre-line }
+.note-actions { display: flex; flex-wrap: wrap; gap: .25rem; align-items: center; justify-content: end }
 .byline { display: flex; flex-wrap: wrap; gap: .35rem .6rem; align-items: center; font-size: .875rem; color: var(--muted-foreground) }
 
 .notes > .replaced { border-style: dashed; background: none }

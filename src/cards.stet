@@ -1,6 +1,6 @@
 // A note as the page shows it.
 import ../share/subjects { Subject }
-import ./guide { Guide }
+import ./guide { Guide, in_story_order }
 import ./notes { Version }
 import ./state { OpenReport, Reached, Replacement }
 
@@ -43,6 +43,11 @@ pub fn Card.new(guide: Guide, reached: Reached) -> Card {
       .min_by(it => it.chapter),
     reports: guide.reading.reports.filter(it => it.note_id == id).map(it => shown(guide, it)),
   }
+}
+
+// The notes that `wanted` picks, in the story's order.
+pub fn matching(guide: Guide, wanted: fn(Reached) -> Bool) -> List<Card> {
+  in_story_order(guide.reading.notes.filter(wanted)).map(it => Card(guide, it))
 }
 
 fn link(guide: Guide, replacement: Replacement, id: Str) -> Link {

@@ -1,8 +1,28 @@
 // What a librarian does about notes that give things away.
 import calls { Seen }
-import server/backend { User }
+import server/backend { Staff, User }
+import ./cards { Card }
+import ./guide { Guide }
 import ./notes { Version }
-import ./state { Chapter, Note, State }
+import ./state { Chapter, Note, Reading, State }
+
+pub data Work { reported: List<Card>, moved: List<Card> }
+
+export query work(staff: Staff, db: State) -> Work {
+  guide = Guide(db.reading(User.of_staff(staff)))
+  reported = reported_ids(guide.reading)
+  Work {
+    reported: cards.matching(guide, it => reported.has(it.id)),
+    moved: cards.matching(guide, it => it.note.chapter() > it.note.written_for),
+  }
+}
+
+// How many reported notes are waiting for this user. It's 0 unless she's a librarian.
+export query waiting(user: User, db: State) -> Int {
+  if state.is_librarian(user) { reported_ids(db.reading(user)).size } else { 0 }
+}
+
+fn reported_ids(reading: Reading) -> Set<Text> { Set.of(reading.reports.map(it => it.note_id)) }
 
 // The chapter may be beyond her own bookmark, and the note then leaves her guide too.
 export mutation move(user: User, edit db: State, seen: Seen<Version>, to: Chapter) {

@@ -5,6 +5,7 @@ import server/scenarios { TestClient, becomes_true }
 import ./entries
 import ./fixtures { open_library, read_to, reader_at, replace_note, seen, wording, write_note }
 import ./main { play }
+import ./reports
 
 fn gists(reader: TestClient) -> List<Text?> {
   reader.send(Server.entries.list()).map(it => it.gist)
@@ -91,5 +92,50 @@ test "of several moves of the same note at once, one is made and the rest are re
       expect replies.count(reply => reply.status() == 200 or reply.status() == 204) == 1
       expect replies[seen(librarian, id).value.chapter - 10].status() < 300
     })
+  })
+}
+
+test "the desk lists and counts reported notes up to the librarian's own bookmark"
+    with scenarios, test_tabs {
+  play(() => {
+    (librarian, ann, bo) = (open_library(20), reader_at("ann", 40), reader_at("bo", 40))
+    early = seen(ann, write_note(ann, "Aksel", 3, "Is alive."))
+    _ = write_note(ann, "Signe", 2, "Keeps the light.")
+    ann.send(Server.reports.send(early, 9))
+    bo.send(Server.reports.send(early, 12))
+    bo.send(Server.reports.send(seen(ann, write_note(ann, "Holm", 21, "Did it.")), none))
+    expect bo.send(Server.desk.work()) fails e and e.kind is :forbidden
+    expect bo.send(Server.desk.waiting()) == 0
+
+    tab = librarian.open_tab("/desk")
+    expect tab.texts(css("nav .badge")) == ["1"] and tab.texts(css("#reported h3")) == ["Aksel"]
+    expect tab.is_visible("bo says that this belongs in chapter 12.")
+    tab.click("Move “Is alive.”")
+    expect tab.value("Show it from chapter") == "12"
+    tab.click("Move the note")
+    expect tab.is_visible("No reports are waiting.") and tab.count(css("nav .badge")) == 0
+    expect tab.texts(css("#moved h3")) == ["Aksel"]
+
+    read_to(librarian, 21)
+    expect becomes_true(15s, () => tab.texts(css("#reported h3")) == ["Holm"])
+    tab.click(css(".report button"))
+    expect tab.is_visible("No reports are waiting.")
+  })
+}
+
+test "a note isn't moved unread if its writer revises it while the dialog is open"
+    with scenarios, test_tabs {
+  play(() => {
+    (librarian, ann) = (open_library(), reader_at("ann", 30))
+    id = write_note(ann, "Aksel", 3, "Is alive.")
+    tab = librarian.open_tab("/guide/character/aksel")
+    tab.click("Options for “Is alive.”")
+    tab.click("Move to another chapter…")
+    tab.type("Show it from chapter", "12")
+    change = Edit.of(wording("Aksel", 3, "Is alive."), wording("Aksel", 3, "Has red hair."))
+    _ = ann.send(Server.notes.revise(id, change))
+    expect becomes_true(15s, () => tab.has_text(css("dialog"), "Has red hair."))
+    tab.click("Move the note")
+    expect tab.has_text(css("body"), "has changed since") and seen(ann, id).value.chapter == 3
   })
 }

@@ -45,11 +45,11 @@ view NoteCard(card: Card, shows_subject: Bool) {
       for earlier in card.replaces { <ReplacedBelief earlier={earlier} later_id={card.id}/> }
       for report in card.reports { <ReportLine report={report} note_id={card.id}/> }
     </div>
-    <NoteMenu card={card}/>
+    <NoteActions card={card}/>
   </li>
 }
 
-view NoteMenu(card: Card) {
+view NoteActions(card: Card) {
   live text = card.version.wording.text
   live decision = calls.deciding_on(card.version)
   var is_marking = false
@@ -65,30 +65,37 @@ view NoteMenu(card: Card) {
     }
   }
 
-  <menus.Menu aria-label="Options for “{@text}”" class="ghost icon">
-    view label() { <Icon name={icons.ellipsis}/> }
-    <menus.MenuLink href="/notes/{card.id}/replace">
-      <Icon name={icons.feather}/>"Write what replaces it"
-    </menus.MenuLink>
-    <menus.MenuItem on.click={@is_marking = true}>
-      <Icon name={icons.replace}/>"It replaces an earlier note…"
-    </menus.MenuItem>
-    if card.is_mine {
-      <menus.MenuLink href="/notes/{card.id}"><Icon name={icons.pencil}/>"Revise"</menus.MenuLink>
+  <div class="note-actions">
+    if card.may_move and not card.reports.is_empty() {
+      <button class="small" aria-label="Move “{@text}”" on.click={@is_moving = true}>
+        "Move…"
+      </button>
     }
-    if card.may_move {
-      <menus.MenuItem on.click={@is_moving = true}>
-        <Icon name={icons.arrow_right_to_line}/>"Move to another chapter…"
+    <menus.Menu aria-label="Options for “{@text}”" class="ghost icon">
+      view label() { <Icon name={icons.ellipsis}/> }
+      <menus.MenuLink href="/notes/{card.id}/replace">
+        <Icon name={icons.feather}/>"Write what replaces it"
+      </menus.MenuLink>
+      <menus.MenuItem on.click={@is_marking = true}>
+        <Icon name={icons.replace}/>"It replaces an earlier note…"
       </menus.MenuItem>
-    } else if not card.is_mine {
-      <menus.MenuItem on.click={@is_reporting = true}>
-        <Icon name={icons.flag}/>"Report a spoiler…"
-      </menus.MenuItem>
-    }
-    if card.may_remove {
-      <menus.MenuItem on.click={remove()}><Icon name={icons.trash}/>"Remove…"</menus.MenuItem>
-    }
-  </menus.Menu>
+      if card.is_mine {
+        <menus.MenuLink href="/notes/{card.id}"><Icon name={icons.pencil}/>"Revise"</menus.MenuLink>
+      }
+      if card.may_move {
+        <menus.MenuItem on.click={@is_moving = true}>
+          <Icon name={icons.arrow_right_to_line}/>"Move to another chapter…"
+        </menus.MenuItem>
+      } else if not card.is_mine {
+        <menus.MenuItem on.click={@is_reporting = true}>
+          <Icon name={icons.flag}/>"Report a spoiler…"
+        </menus.MenuItem>
+      }
+      if card.may_remove {
+        <menus.MenuItem on.click={remove()}><Icon name={icons.trash}/>"Remove…"</menus.MenuItem>
+      }
+    </menus.Menu>
+  </div>
   if @is_moving {
     <MoveDialog card={card} decision={@decision} on.close={@is_moving = false}/>
   }

@@ -7,6 +7,7 @@ import widgets/menus
 import widgets/toasts
 import ../../src/account
 import ../../src/bookmarks
+import ../../src/desk
 import ./bookmark_dialog { BookmarkButton }
 import ./layout { Layout }
 
@@ -14,6 +15,7 @@ pub view Shell(children: view()) in Layout {
   live name = await Server.account.my_name()
   live progress = await Server.bookmarks.mine()
   live is_librarian = await Server.account.is_librarian()
+  live waiting = await Server.desk.waiting()
 
   // Shows what the rest of the circle writes meanwhile.
   task live { await Server.follow_changes() }
@@ -25,6 +27,12 @@ pub view Shell(children: view()) in Layout {
         <NavLink href="/" is_current={section() is "" | "guide"}>
           <Icon name={icons.book_open}/>"Guide"
         </NavLink>
+        if @is_librarian {
+          <NavLink href="/desk" is_current={section() is "desk" | "book" | "people"}>
+            <Icon name={icons.lamp_desk}/>"Desk"
+            if @waiting > 0 { <span class="badge warning">{@waiting}</span> }
+          </NavLink>
+        }
       </nav>
       <div class="row">
         if @progress.chapters > 0 {
