@@ -50,6 +50,11 @@ h2 { font: 700 1.5rem/1.25 var(--font-story) }
 .with-aside { display: grid; grid-template-columns: minmax(0, 1fr); gap: 2rem 3rem; align-items: start }
 @media (min-width: 56rem) { .with-aside { grid-template-columns: minmax(0, 1fr) 19rem } }
 
+.subject-links { display: grid; gap: .6rem; padding: 0; list-style: none }
+.subject-links li { display: flex; gap: .75rem; align-items: center; margin: 0 }
+.subject-links a { font: 1.15rem var(--font-story); color: inherit; text-decoration: none; overflow-wrap: anywhere }
+.subject-links a:hover { text-decoration: underline }
+
 /* Notes */
 
 .notes { display: grid; gap: .75rem; padding: 0; list-style: none }

@@ -1,6 +1,7 @@
 // A note as the page shows it.
 import ../share/subjects { Subject }
 import ./guide { Guide, in_story_order }
+import ./mentions { Passage }
 import ./notes { Version }
 import ./state { OpenReport, Reached, Replacement }
 
@@ -13,6 +14,7 @@ pub data Card {
   key id: Text,
   version: Version,
   subject: Subject,
+  passages: List<Passage>,
   writer: Text,
   is_mine: Bool,
   may_remove: Bool,
@@ -29,6 +31,7 @@ pub fn Card.new(guide: Guide, reached: Reached) -> Card {
     id,
     version: Version(id, note),
     subject: guide.subject_of(note),
+    passages: mentions.passages(note.text, guide.mentions_in(note)),
     writer: guide.name_of(note.writer_id),
     is_mine: note.writer_id == guide.reading.reader_id,
     may_remove: guide.reading.may(:remove, note),

@@ -1,6 +1,6 @@
 import test_tabs { css }
 import server/scenarios { becomes_true, wait }
-import ./fixtures { open_library, read_to, reader_at, write_note }
+import ./fixtures { open_library, read_to, reader_at, replace_note, write_note }
 import ./main { play }
 
 test "the guide lists and counts only what the reader has reached" with scenarios, test_tabs {
@@ -95,5 +95,29 @@ test "a link to someone who's still to come looks like a link to nobody" with sc
     tab.visit("/guide/character/nobody")
     expect tab.texts(css("main")) == hidden
     expect tab.is_visible("There's nobody and nowhere by that name in your guide.")
+  })
+}
+
+test "a name is a link, and a connection, only once the reader has reached it"
+    with scenarios, test_tabs {
+  play(() => {
+    (librarian, ann) = (open_library(), reader_at("ann", 4))
+    _ = write_note(librarian, "Signe", 1, "Signe lives on Utvær with a cat, Mons.")
+    _ = write_note(librarian, "Utvær", 2, "An island.", kind: :place)
+    _ = write_note(librarian, "Mons", 5, "A cat.")
+    _ = write_note(librarian, "Holm", 5, "Owes Signe money.")
+    rumor = write_note(librarian, "Nils", 3, "Loves Signe.")
+    _ = replace_note(librarian, rumor, "Nils", 5, "Loves nobody.")
+
+    tab = ann.open_tab("/guide/character/signe")
+    expect tab.texts(css(".with-aside > .stack > .notes .story a")) == ["Utvær"]
+    expect tab.texts(css("aside a")) == ["Utvær", "Nils"]
+    expect tab.texts(css("#mentions .story")) == ["Loves Signe."]
+
+    read_to(ann, 5)
+    expect becomes_true(15s, () => tab.texts(css("#mentions .story")) == ["Owes Signe money."])
+    expect tab.texts(css("aside a")) == ["Utvær", "Mons", "Holm"]
+    tab.click(css(".story a", text: "Mons"))
+    expect tab.texts(css("h1")) == ["Mons"]
   })
 }

@@ -1,6 +1,7 @@
 // Assembles the guide from what one reader has reached. This is never given anything else, so
 // whatever it lists or counts is safe to show her.
 import ../share/subjects { Kind, Subject }
+import ./mentions { Finder, Mention }
 import ./state { Note, Reached, Reading }
 import ./words
 
@@ -15,6 +16,7 @@ pub type Guide {
   pub readonly reading: Reading,
   pub readonly entries: Map<(Kind, Text), Entry>,  // in the order that the story introduces them
   notes: Map<Text, Note>,
+  finder: Finder,
 }
 
 pub fn Guide.new(take reading: Reading) -> Guide {
@@ -27,7 +29,8 @@ pub fn Guide.new(take reading: Reading) -> Guide {
   }
 
   notes = Map.of(reading.notes, it => (it.id, it.note))
-  Guide { reading, entries, notes }
+  finder = Finder(entries.map((_, entry) => entry.subject))
+  Guide { reading, entries, notes, finder }
 }
 
 pub fn Guide.note(self, id: Str) -> read Note {
@@ -36,9 +39,17 @@ pub fn Guide.note(self, id: Str) -> read Note {
 
 pub fn Guide.name_of(self, reader_id: Str) -> Text { @reading.names.get(reader_id) else "" }
 
+pub fn Guide.subjects(self) -> List<Subject> { @entries.map((_, entry) => entry.subject) }
+
 pub fn Guide.subject_of(self, note: Note) -> Subject {
   entry = @entries.get((note.kind, words.key_of(note.name))) else panic("each note has an entry")
   entry.subject
+}
+
+// The other subjects that a note names.
+pub fn Guide.mentions_in(self, note: Note) -> List<Mention> {
+  own = @subject_of(note)
+  @finder.find(note.text).filter(it => it.subject.key != own.key)
 }
 
 pub fn in_story_order(notes: [Reached]) -> List<Reached> {

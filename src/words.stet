@@ -2,7 +2,7 @@
 import unicode
 
 // `key` is the same for a word in any case. `start` and `end` are offsets in bytes.
-pub data Word { key: Text, start: Size, end: Size }
+pub data Word { key: Text, is_capitalized: Bool, start: Size, end: Size }
 
 pub fn split(text: Str) -> List<Word> {
   var words = List<Word>(), rest: Str = text
@@ -12,6 +12,7 @@ pub fn split(text: Str) -> List<Word> {
     if word.is_empty() { return words }
     words.push(Word {
       key: unicode.name_key(word),
+      is_capitalized: not unicode.split_prefix_where(word, unicode.is_upper).0.is_empty(),
       start: text.size - from_word.size,
       end: text.size - after.size,
     })

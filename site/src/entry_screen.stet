@@ -4,7 +4,7 @@ import ../../share/subjects { Kind }
 import ../../src/entries
 import ./note_card { EarlierBeliefs, NoteList }
 import ./shell { Shell }
-import ./subject_views { Emblem }
+import ./subject_views { Emblem, SubjectLinks }
 
 view EntryScreen(kind: Kind, name_key: Text) at "/guide/{kind}/{name_key}" in Shell {
   live entry = await Server.entries.one(kind, name_key)
@@ -29,6 +29,19 @@ view EntryScreen(kind: Kind, name_key: Text) at "/guide/{kind}/{name_key}" in Sh
       }
       <NoteList cards={@entry.notes}/>
       <EarlierBeliefs cards={@entry.earlier_beliefs}/>
+      if not @entry.mentioned_in.is_empty() {
+        <section class="stack" id="mentions">
+          <h2>"Also mentioned in"</h2>
+          <NoteList cards={@entry.mentioned_in} shows_subject={true}/>
+        </section>
+      }
     </div>
+    <aside class="stack">
+      <h2>"Connections"</h2>
+      if @entry.connections.is_empty() {
+        <p class="muted">"When a note names another character or place, they're linked here."</p>
+      }
+      <SubjectLinks subjects={@entry.connections}/>
+    </aside>
   </div>
 }

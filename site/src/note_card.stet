@@ -32,7 +32,14 @@ view NoteCard(card: Card, shows_subject: Bool) {
       if shows_subject {
         <h3><a href={address_of(card.subject)}>{card.subject.name}</a></h3>
       }
-      <p class="story">{card.version.wording.text}</p>
+      <p class="story">
+        for i, passage in card.passages key i {
+          match passage.subject {
+            some(subject) => <a href={address_of(subject)}>{passage.text}</a>
+            none => "{passage.text}"
+          }
+        }
+      </p>
       <div class="byline">
         <span class="writer">
           if card.is_mine { "You" } else { {card.writer} }

@@ -31,3 +31,11 @@ pub view EntryCards(summaries: [Summary], bookmark: Int) {
     }
   </ul>
 }
+
+pub view SubjectLinks(subjects: [Subject]) {
+  <ul class="subject-links">
+    for subject in subjects key (subject.kind, subject.key) {
+      <li><Emblem subject={subject}/><a href={address_of(subject)}>{subject.name}</a></li>
+    }
+  </ul>
+}

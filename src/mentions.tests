@@ -1,0 +1,24 @@
+fn finder() -> Finder {
+  names = ["Nils", "Old Nils", "Nils Holm", "Hope", "The lighthouse", "Åse"]
+  Finder(names.map(name => Subject { kind: :character, key: words.key_of(name), name }))
+}
+
+// Puts brackets round each name that's found.
+fn marked(text: Str) -> Text {
+  parts = passages(text, finder().find(text))
+  parts.map(it => if it.subject is none { it.text } else { "[{it.text}]" }).join("")
+}
+
+expect marked("") == ""
+expect marked("Åse's son saw NILS.") == "[Åse]'s son saw [NILS]."
+expect marked("Nilsen isn't Nils") == "Nilsen isn't [Nils]"
+expect marked("Old Nils met Nils Holm") == "[Old Nils] met [Nils Holm]"
+expect marked("Old Nils Holm") == "[Old Nils] Holm"
+expect marked("I hope Hope is at the lighthouse") == "I hope [Hope] is at [the lighthouse]"
+
+test "splitting a text into passages loses none of it" (pieces: List<(Text, Bool)>) {
+  text = pieces
+    .map(((piece, is_old)) => if is_old { "{piece} Old Åse" } else { "{piece}Nils " })
+    .join("")
+  expect passages(text, finder().find(text)).map(it => it.text).join("") == text
+}
