@@ -91,6 +91,8 @@ h2 { font: 700 1.5rem/1.25 var(--font-story) }
 
 .note-form { max-width: 42rem }
 .note-form > div:not([class]) { display: grid; gap: .35rem }
+.warnings { display: grid; gap: .35rem }
+.warnings:empty { position: absolute }
 .note-form select { width: 12rem }
 .note-form textarea { min-height: 7rem }
 

@@ -1,5 +1,6 @@
 // A note as the page shows it.
 import ../share/subjects { Subject }
+import ./early_names { EarlyName }
 import ./guide { Guide, in_story_order }
 import ./mentions { Passage }
 import ./notes { Version }
@@ -22,20 +23,23 @@ pub data Card {
   replaces: List<Link>,
   replaced_by: Link?,  // the earliest, if there are several
   reports: List<ShownReport>,
+  early_names: List<EarlyName>,  // only for someone who could do something about them
 }
 
 pub fn Card.new(guide: Guide, reached: Reached) -> Card {
   Reached { id, note, .. } = reached
   replacements = guide.reading.replacements
+  is_mine = note.writer_id == guide.reading.reader_id
+  may_move = guide.reading.may(:move, note)
   Card {
     id,
     version: Version(id, note),
     subject: guide.subject_of(note),
     passages: mentions.passages(note.text, guide.mentions_in(note)),
     writer: guide.name_of(note.writer_id),
-    is_mine: note.writer_id == guide.reading.reader_id,
+    is_mine,
     may_remove: guide.reading.may(:remove, note),
-    may_move: guide.reading.may(:move, note),
+    may_move,
     replaces: replacements
       .filter(it => it.later_id == id)
       .map(it => link(guide, it, it.earlier_id))
@@ -45,6 +49,7 @@ pub fn Card.new(guide: Guide, reached: Reached) -> Card {
       .map(it => link(guide, it, it.later_id))
       .min_by(it => it.chapter),
     reports: guide.reading.reports.filter(it => it.note_id == id).map(it => shown(guide, it)),
+    early_names: if is_mine or may_move { early_names.in_note(guide, note) } else { [] },
   }
 }
 

@@ -2,17 +2,22 @@
 import calls { Seen }
 import server/backend { Staff, User }
 import ./cards { Card }
+import ./early_names
 import ./guide { Guide }
 import ./notes { Version }
 import ./state { Chapter, Note, Reading, State }
 
-pub data Work { reported: List<Card>, moved: List<Card> }
+pub data Work { reported: List<Card>, early: List<Card>, moved: List<Card> }
 
 export query work(staff: Staff, db: State) -> Work {
   guide = Guide(db.reading(User.of_staff(staff)))
   reported = reported_ids(guide.reading)
   Work {
     reported: cards.matching(guide, it => reported.has(it.id)),
+    early: cards.matching(
+      guide,
+      it => not reported.has(it.id) and not early_names.in_note(guide, it.note).is_empty(),
+    ),
     moved: cards.matching(guide, it => it.note.chapter() > it.note.written_for),
   }
 }

@@ -46,6 +46,14 @@ pub fn Guide.subject_of(self, note: Note) -> Subject {
   entry.subject
 }
 
+pub fn Guide.entry_of(self, subject: Subject) -> read Entry {
+  @entries.get((subject.kind, subject.key)) else panic("each subject has an entry")
+}
+
+pub fn Guide.subjects_named(self, text: Str) -> List<Subject> {
+  @finder.find(text).map(it => it.subject)
+}
+
 // The other subjects that a note names.
 pub fn Guide.mentions_in(self, note: Note) -> List<Mention> {
   own = @subject_of(note)

@@ -6,6 +6,7 @@ import ./account_mail
 import ./book
 import ./bookmarks
 import ./desk
+import ./early_names
 import ./entries
 import ./notes
 import ./people
@@ -27,6 +28,7 @@ pub fn add(edit router: backend.Router) {
   book.add_routes(edit router)
   bookmarks.add_routes(edit router)
   desk.add_routes(edit router)
+  early_names.add_routes(edit router)
   entries.add_routes(edit router)
   notes.add_routes(edit router)
   people.add_routes(edit router)

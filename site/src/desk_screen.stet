@@ -27,6 +27,9 @@ view DeskScreen() at "/desk" in Shell {
   <Tray id="reported" title="Reported by readers" cards={@work.reported}>
     "No reports are waiting."
   </Tray>
+  <Tray id="early" title="Names that may come too early" cards={@work.early}>
+    "No note uses a name before the guide introduces it."
+  </Tray>
   <Tray id="moved" title="Already moved" cards={@work.moved}>"No notes have been moved."</Tray>
 }
 

@@ -9,7 +9,7 @@ import ../../src/notes { Version }
 
 pub view MoveDialog(card: Card, decision: calls.deciding_on<Version>, on.close) {
   live progress = Server.bookmarks.mine()
-  var to = card.reports.filter_map(it => it.belongs_in).max()
+  var to = suggested_chapter(card)
 
   <dialog.Dialog aria-label="Move this note" on.close={on.close()}>
     <form
@@ -44,6 +44,11 @@ pub view MoveDialog(card: Card, decision: calls.deciding_on<Version>, on.close) 
       </footer>
     </form>
   </dialog.Dialog>
+}
+
+fn suggested_chapter(card: Card) -> Int? {
+  reported = card.reports.filter_map(it => it.belongs_in)
+  (reported + card.early_names.map(it => it.first_chapter)).max()
 }
 
 fn advice(card: Card, progress: Progress, to: Int?) -> Text {

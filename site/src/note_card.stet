@@ -7,7 +7,7 @@ import ../../src/cards { Card }
 import ../../src/notes
 import ./move_dialog { MoveDialog }
 import ./replacement_views { MarkDialog, ReplacedBadge, ReplacedBelief }
-import ./report_views { ReportDialog, ReportLine }
+import ./report_views { EarlyNameLine, ReportDialog, ReportLine }
 import ./subject_views { address_of }
 
 // On a subject's own page, each note is headed by its chapter. Elsewhere it needs the name too.
@@ -51,6 +51,7 @@ view NoteCard(card: Card, shows_subject: Bool) {
       </div>
       for earlier in card.replaces { <ReplacedBelief earlier={earlier} later_id={card.id}/> }
       for report in card.reports { <ReportLine report={report} note_id={card.id}/> }
+      for early in card.early_names { <EarlyNameLine early={early}/> }
     </div>
     <NoteActions card={card}/>
   </li>
@@ -73,7 +74,7 @@ view NoteActions(card: Card) {
   }
 
   <div class="note-actions">
-    if card.may_move and not card.reports.is_empty() {
+    if card.may_move and not (card.reports.is_empty() and card.early_names.is_empty()) {
       <button class="small" aria-label="Move “{@text}”" on.click={@is_moving = true}>
         "Move…"
       </button>

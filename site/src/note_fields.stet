@@ -1,9 +1,12 @@
 // The fields of a note, for writing one and for revising it.
+import calls
 import editing { Draft }
 import text_search
 import widgets/combobox
 import ../../share/subjects { Kind, Subject }
+import ../../src/early_names
 import ../../src/notes { Wording }
+import ./report_views { EarlyNameLine }
 
 // `known` are the subjects in the writer's own guide, and `first` is the earliest chapter to offer.
 pub view NoteFields(edit draft: Draft<Wording>, known: [Subject], bookmark: Int, first: Int = 1) {
@@ -31,6 +34,26 @@ pub view NoteFields(edit draft: Draft<Wording>, known: [Subject], bookmark: Int,
     <small class="muted">
       "Nobody sees the note until she has finished that chapter. If you aren't sure, choose the later one."
     </small>
+  </div>
+  <EarlyNameWarning
+    name={@draft.name.text()}
+    text={@draft.text.text()}
+    chapter={@draft.chapter.value() else bookmark}
+  />
+}
+
+view EarlyNameWarning(name: Str, text: Str, chapter: Int) {
+  live latest = Server.early_names.in_draft(name, text, chapter)
+  live kept = calls.keep_previous(@latest)
+  live found = @kept.value else []
+
+  <div role="status" class="warnings">
+    for early in @found { <EarlyNameLine early={early}/> }
+    if not @found.is_empty() {
+      <small class="muted">
+        "If the book hasn't given the name by chapter {chapter}, choose a later one."
+      </small>
+    }
   </div>
 }
 

@@ -1,8 +1,9 @@
-// Reporting a note that gives something away.
+// Reports and warnings that a note gives something away.
 import calls
 import icons { Icon }
 import widgets/dialog
 import ../../src/cards { Card, ShownReport }
+import ../../src/early_names { EarlyName }
 import ../../src/notes { Version }
 import ../../src/reports
 
@@ -44,5 +45,12 @@ pub view ReportLine(report: ShownReport, note_id: Str) {
     <button class="link" on.click={await Server.reports.close(note_id, report.reporter_id)}>
       if report.is_mine { "Withdraw" } else { "Dismiss" }
     </button>
+  </div>
+}
+
+pub view EarlyNameLine(early: EarlyName) {
+  <div class="report early-name">
+    <Icon name={icons.triangle_alert}/>
+    <span>"{early.name} isn't in the guide until chapter {early.first_chapter}."</span>
   </div>
 }

@@ -1,0 +1,39 @@
+// Spotting a note that uses a name before the chapter where the guide introduces it. That's only a
+// hint, since the book may give the name sooner than anyone has written about it.
+import server/backend { User }
+import ../share/subjects { Subject }
+import ./guide { Guide }
+import ./state { Note, State }
+import ./words
+
+pub data EarlyName { key name: Text, first_chapter: Int }
+
+// Those of `subjects` that have no note by `chapter`, once each.
+fn among(guide: Guide, subjects: [Subject], chapter: Int) -> List<EarlyName> {
+  var early = Map<Text, EarlyName>()
+  for subject in subjects {
+    first_chapter = guide.entry_of(subject).first_chapter()
+    if first_chapter > chapter {
+      early[subject.key] = EarlyName { name: subject.name, first_chapter }
+    }
+  }
+
+  early.values()
+}
+
+pub fn in_note(guide: Guide, note: Note) -> List<EarlyName> {
+  among(guide, guide.subjects_named(note.text), note.chapter())
+}
+
+// For a note that's being typed. This knows only the names that its writer has reached.
+export query in_draft(
+  user: User,
+  db: State,
+  name: Text,
+  text: Text,
+  chapter: Int,
+) -> List<EarlyName> {
+  guide = Guide(db.reading(user))
+  key = words.key_of(name)
+  among(guide, guide.subjects().filter(it => it.key == key) + guide.subjects_named(text), chapter)
+}

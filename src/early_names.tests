@@ -1,0 +1,41 @@
+import test_tabs { css }
+import server/scenarios
+import ./fixtures { open_library, reader_at, write_note }
+import ./main { play }
+
+test "a writer is warned of a name that comes before its chapter, if she has reached it"
+    with scenarios, test_tabs {
+  play(() => {
+    librarian = open_library()
+    _ = write_note(librarian, "Aksel", 12, "Her brother.")
+    _ = write_note(librarian, "Holm", 21, "A smuggler.")
+
+    tab = reader_at("ann", 20).open_tab("/write?name=Signe")
+    tab.type("What do we learn?", "Misses Aksel, and fears Holm and Aksel's debts.")
+    tab.type("Which chapter reveals it?", "12")
+    expect tab.count(css(".early-name")) == 0
+    tab.type("Which chapter reveals it?", "11")
+    expect tab.texts(css(".early-name")) == ["Aksel isn't in the guide until chapter 12."]
+    tab.type("What do we learn?", "Wears a hood.")
+    expect tab.count(css(".early-name")) == 0
+    tab.type("Name", "aksel")
+    expect tab.texts(css(".early-name")) == ["Aksel isn't in the guide until chapter 12."]
+  })
+}
+
+test "the desk lists a note with an early name until it's moved" with scenarios, test_tabs {
+  play(() => {
+    (librarian, ann) = (open_library(), reader_at("ann", 20))
+    _ = write_note(ann, "Aksel", 12, "Her brother.")
+    _ = write_note(ann, "Signe", 11, "Misses Aksel.")
+    _ = write_note(ann, "Nils", 12, "Rows Aksel home.")
+
+    tab = librarian.open_tab("/desk")
+    expect tab.texts(css("#early h3")) == ["Signe"]
+    expect tab.texts(css(".early-name")) == ["Aksel isn't in the guide until chapter 12."]
+    tab.click("Move “Misses Aksel.”")
+    expect tab.value("Show it from chapter") == "12"
+    tab.click("Move the note")
+    expect tab.count(css("#early li")) == 0
+  })
+}
