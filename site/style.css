@@ -27,6 +27,7 @@ h2 { font: 700 1.5rem/1.25 var(--font-story) }
 
 .story { font: 1.15rem/1.5 var(--font-story); overflow-wrap: anywhere }
 .count { font: .95rem var(--font-sans); color: var(--muted-foreground); margin-inline-start: .25rem }
+.toolbar .search { flex: 1 1 16rem; max-width: 28rem }
 .toolbar select { width: auto }
 
 .emblem { flex: none; width: 2.5rem; height: 2.5rem; font-size: .95rem }

@@ -18,7 +18,7 @@ test "each route keeps users apart" with scenarios {
     :shared("/_calls/reset/*"),
     :shared("/_calls/book/details"),
     :shared(
-      "/_calls/entries/* /_calls/early_names/* /_calls/notes/whereabouts /_calls/replacements/*"
+      "/_calls/entries/* /_calls/search/* /_calls/early_names/* /_calls/notes/whereabouts /_calls/replacements/*"
     ),
     :shared("/_calls/reports/send"),
     :shared_input("POST /_calls/reports/close", "note_id"),

@@ -4,16 +4,19 @@ import ../../src/account
 import ../../src/book
 import ../../src/bookmarks { Progress }
 import ../../src/entries
+import ../../src/search { Terms }
 import ./bookmark_dialog { BookmarkButton, describe_place }
 import ./entry_list { EntryList, Order }
 import ./fjord { Fjord }
+import ./search_results { SearchResults }
 import ./shell { Shell }
 
-view GuideScreen(edit order: Order = :appearance) at "/" in Shell {
+view GuideScreen(edit find: Terms = "", edit order: Order = :appearance) at "/" in Shell {
   live details = await Server.book.details()
   live progress = await Server.bookmarks.mine()
   live is_librarian = await Server.account.is_librarian()
   live summaries = await Server.entries.list()
+  live results = await Server.search.find(@find)
 
   if @details is none { <NoBook is_librarian={@is_librarian}/> }
 
@@ -22,13 +25,29 @@ view GuideScreen(edit order: Order = :appearance) at "/" in Shell {
   <Cover novel={novel} progress={@progress}/>
   if @progress.bookmark > 0 {
     <div class="row toolbar">
-      <select aria-label="Order" value={edit @order}>
-        for choice in Order.all { <option value={choice.name}>{choice.label}</option> }
+      <div class="input search">
+        <Icon name={icons.search}/>
+        <input
+          type="search"
+          aria-label="Search the guide"
+          placeholder="Search up to chapter {@progress.bookmark}"
+          maxlength="100"
+          value={edit @find}
+        />
+      </div>
+      <select aria-label="Order" disabled={not @find.is_blank()} value={edit @order}>
+        for choice in Order.all {
+          <option value={choice.name}>{choice.label}</option>
+        }
       </select>
       <a class="button end" href="/write"><Icon name={icons.feather}/>"Write a note"</a>
     </div>
   }
-  <EntryList summaries={@summaries} bookmark={@progress.bookmark} order={@order}/>
+  if @find.is_blank() {
+    <EntryList summaries={@summaries} bookmark={@progress.bookmark} order={@order}/>
+  } else {
+    <SearchResults results={@results} terms={@find} bookmark={@progress.bookmark}/>
+  }
 }
 
 view Cover(novel: book.Details, progress: Progress) {

@@ -5,15 +5,19 @@ import widgets/dialog
 import widgets/menus
 import ../../src/cards { Card }
 import ../../src/notes
+import ./highlight { Highlighted }
 import ./move_dialog { MoveDialog }
 import ./replacement_views { MarkDialog, ReplacedBadge, ReplacedBelief }
 import ./report_views { EarlyNameLine, ReportDialog, ReportLine }
 import ./subject_views { address_of }
 
 // On a subject's own page, each note is headed by its chapter. Elsewhere it needs the name too.
-pub view NoteList(cards: [Card], shows_subject: Bool = false) {
+// `terms` are the words of a search, to mark.
+pub view NoteList(cards: [Card], shows_subject: Bool = false, terms: Str = "") {
   <ol class="notes">
-    for card in cards { <NoteCard card={card} shows_subject={shows_subject}/> }
+    for card in cards {
+      <NoteCard card={card} shows_subject={shows_subject} terms={terms}/>
+    }
   </ol>
 }
 
@@ -25,21 +29,14 @@ pub view EarlierBeliefs(cards: [Card], shows_subject: Bool = false) {
   </details>
 }
 
-view NoteCard(card: Card, shows_subject: Bool) {
+view NoteCard(card: Card, shows_subject: Bool, terms: Str) {
   <li tabindex="-1" class.replaced={card.replaced_by is not none}>
     <span class="chapter"><small>"Chapter "</small>{card.version.chapter}</span>
     <div class="note">
       if shows_subject {
         <h3><a href={address_of(card.subject)}>{card.subject.name}</a></h3>
       }
-      <p class="story">
-        for i, passage in card.passages key i {
-          match passage.subject {
-            some(subject) => <a href={address_of(subject)}>{passage.text}</a>
-            none => "{passage.text}"
-          }
-        }
-      </p>
+      <NoteText card={card} terms={terms}/>
       <div class="byline">
         <span class="writer">
           if card.is_mine { "You" } else { {card.writer} }
@@ -55,6 +52,19 @@ view NoteCard(card: Card, shows_subject: Bool) {
     </div>
     <NoteActions card={card}/>
   </li>
+}
+
+view NoteText(card: Card, terms: Str) {
+  <p class="story">
+    for i, passage in card.passages key i {
+      match passage.subject {
+        some(subject) => <a href={address_of(subject)}>
+          <Highlighted text={passage.text} terms={terms}/>
+        </a>
+        none => <Highlighted text={passage.text} terms={terms}/>
+      }
+    }
+  </p>
 }
 
 view NoteActions(card: Card) {

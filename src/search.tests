@@ -1,0 +1,44 @@
+import test_tabs { css }
+import server/scenarios { becomes_true }
+import ./fixtures { open_library, read_to, reader_at, replace_note, write_note }
+import ./main { play }
+
+test "a search finds what stands at the bookmark, and nothing beyond it" with scenarios, test_tabs {
+  play(() => {
+    (librarian, ann) = (open_library(), reader_at("ann", 5))
+    _ = write_note(librarian, "Signe", 1, "Keeps the light.")
+    _ = write_note(librarian, "The lighthouse", 2, "Is white.", kind: :place)
+    _ = write_note(librarian, "Lightfoot", 6, "A smuggler.")
+    rumor = write_note(librarian, "Nils", 3, "Put out the LIGHT.")
+    _ = replace_note(librarian, rumor, "Nils", 6, "Is innocent.")
+
+    tab = ann.open_tab("/")
+    tab.type("Search the guide", "light")
+    expect tab.texts(css("main h2")) == ["Names 1", "Notes 3"]
+    expect tab.texts(css(".entries h3")) == ["The lighthouse"]
+    expect tab.texts(css(".note > .story"))
+      == ["Keeps the light.", "Is white.", "Put out the LIGHT."]
+    expect tab.texts(css("mark")) == ["light", "LIGHT"]
+    tab.type("Search the guide", "keeps signe")
+    expect tab.texts(css("main h2")) == ["Notes 1"]
+    tab.type("Search the guide", each("lightfoot", "innocent", "xyz"))
+    expect tab.texts(css("main h2")) == ["Nothing up to chapter 5"]
+
+    tab.type("Search the guide", "light")
+    read_to(ann, 6)
+    expect becomes_true(15s, () => tab.texts(css("main h2")) == ["Names 2", "Notes 3"])
+    expect tab.texts(css(".note > .story")) == ["Keeps the light.", "Is white.", "A smuggler."]
+  })
+}
+
+test "hidden notes don't use up a long list of results" with scenarios {
+  play(() => {
+    librarian = open_library()
+    for chapter in [9, 2] {
+      for _ in 0..51 { _ = write_note(librarian, "Signe", chapter, "Waits.") }
+    }
+
+    results = reader_at("ann", 2).send(Server.search.find("waits"))
+    expect results.notes.size == 50 and results.note_count == 51
+  })
+}
