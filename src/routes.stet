@@ -5,6 +5,7 @@ import ./account
 import ./account_mail
 import ./book
 import ./bookmarks
+import ./chapters
 import ./desk
 import ./early_names
 import ./entries
@@ -28,6 +29,7 @@ pub fn add(edit router: backend.Router) {
   account.add_routes(edit router)
   book.add_routes(edit router)
   bookmarks.add_routes(edit router)
+  chapters.add_routes(edit router)
   desk.add_routes(edit router)
   early_names.add_routes(edit router)
   entries.add_routes(edit router)

@@ -5,6 +5,7 @@ import site
 import ./layout { Layout }
 import ./account_screen
 import ./book_screen
+import ./chapter_screen
 import ./desk_screen
 import ./entry_screen
 import ./guide_screen

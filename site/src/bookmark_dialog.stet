@@ -1,7 +1,9 @@
 // Moving a bookmark always takes a second press, since what a slip reveals can't be unread.
 import calls
 import icons { Icon }
+import router
 import widgets/dialog
+import widgets/toasts
 import ../../src/bookmarks { Progress }
 
 pub view BookmarkButton(progress: Progress, children: view(), ...button) {
@@ -28,7 +30,9 @@ view BookmarkDialog(progress: Progress, on.close) {
   <dialog.Dialog aria-label="Your bookmark" on.close={on.close()}>
     <form
       on.submit={
-        await Server.bookmarks.move(@decision.seen, @target else return)
+        (from, to) = (progress.bookmark, @target else return)
+        await Server.bookmarks.move(@decision.seen, to)
+        if to > from { offer_news(from + 1, to) } else { offer_news.stop() }
         await on.close()
       }
     >
@@ -52,6 +56,17 @@ view BookmarkDialog(progress: Progress, on.close) {
       </footer>
     </form>
   </dialog.Dialog>
+}
+
+action offer_news(first: Int, last: Int) {
+  restart if running
+
+  if await toasts.show_with_button(
+    "The fog has lifted from {chapter_range(first, last)}.",
+    "See what's new",
+  ) {
+    router.push("/chapters?number={first}")
+  }
 }
 
 fn consequence(progress: Progress, target: Int?) -> Text {

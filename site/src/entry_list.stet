@@ -36,7 +36,7 @@ fn in_order(take summaries: List<Summary>, order: Order) -> List<Summary> {
   sorted
 }
 
-view NoEntries(bookmark: Int) {
+pub view NoEntries(bookmark: Int) {
   <div class="empty">
     <Icon name={icons.cloud_fog}/>
     if bookmark == 0 {

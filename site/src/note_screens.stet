@@ -10,7 +10,11 @@ import ./bookmark_dialog { BookmarkButton }
 import ./note_fields { NoteFields }
 import ./shell { Shell }
 
-view WriteScreen(kind: Kind = :character, name: Text = "") at "/write" in Shell {
+view WriteScreen(
+  kind: Kind = :character,
+  name: Text = "",
+  chapter: Int? = none,
+) at "/write" in Shell {
   live progress = await Server.bookmarks.mine()
   live known = await Server.entries.names()
 
@@ -21,7 +25,13 @@ view WriteScreen(kind: Kind = :character, name: Text = "") at "/write" in Shell 
       "You can write about a chapter once you've finished it."
     </ReadOnFirst>
   } else {
-    <NewNoteForm kind={kind} name={name} known={@known} bookmark={@progress.bookmark}/>
+    <NewNoteForm
+      kind={kind}
+      name={name}
+      chapter={chapter}
+      known={@known}
+      bookmark={@progress.bookmark}
+    />
   }
 }
 
@@ -61,12 +71,20 @@ view ReadOnFirst(progress: Progress, children: view()) {
   }
 }
 
-// The chapter starts at the bookmark, which is the one choice that can't be too early.
-view NewNoteForm(kind: Kind, name: Str, known: [Subject], bookmark: Int, earlier: Version? = none) {
+// Unless she has come from a chapter's page, the chapter starts at her bookmark, which is the one
+// choice that can't be too early.
+view NewNoteForm(
+  kind: Kind,
+  name: Str,
+  known: [Subject],
+  bookmark: Int,
+  chapter: Int? = none,
+  earlier: Version? = none,
+) {
   var draft = Draft<Wording>.blank().preset((edit new) => {
     new.kind.set(kind)
     editing.enter(edit new.name, name)
-    editing.enter(edit new.chapter, "{bookmark}")
+    editing.enter(edit new.chapter, "{(chapter else bookmark).clamp(1, bookmark)}")
   })
 
   <form

@@ -27,6 +27,9 @@ pub view Shell(children: view()) in Layout {
         <NavLink href="/" is_current={section() is "" | "guide"}>
           <Icon name={icons.book_open}/>"Guide"
         </NavLink>
+        <NavLink href="/chapters" is_current={section() == "chapters"}>
+          <Icon name={icons.list_ordered}/>"Chapters"
+        </NavLink>
         if @is_librarian {
           <NavLink href="/desk" is_current={section() is "desk" | "book" | "people"}>
             <Icon name={icons.lamp_desk}/>"Desk"
