@@ -97,6 +97,12 @@ h2 { font: 700 1.5rem/1.25 var(--font-story) }
 .note-form select { width: 12rem }
 .note-form textarea { min-height: 7rem }
 
+/* The circle */
+
+.reader, .place-in-book { display: inline-flex; gap: .75rem; align-items: center }
+.place-in-book progress { width: clamp(5rem, 18vw, 14rem) }
+.place-in-book span { min-width: 4.5rem }
+
 /* Signing in */
 
 .welcome { display: grid; gap: 2rem; max-width: 60rem; margin-inline: auto; padding: 2rem 1rem }

@@ -16,7 +16,7 @@ test "each route keeps users apart" with scenarios {
   access_test.run(play, set_up_users, [
     :shared("/_calls/account/join"),
     :shared("/_calls/reset/*"),
-    :shared("/_calls/book/details /_calls/chapters/*"),
+    :shared("/_calls/book/details /_calls/chapters/* /_calls/circle/readers"),
     :shared(
       "/_calls/entries/* /_calls/search/* /_calls/early_names/* /_calls/notes/whereabouts /_calls/replacements/*"
     ),

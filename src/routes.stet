@@ -6,6 +6,7 @@ import ./account_mail
 import ./book
 import ./bookmarks
 import ./chapters
+import ./circle
 import ./desk
 import ./early_names
 import ./entries
@@ -30,6 +31,7 @@ pub fn add(edit router: backend.Router) {
   book.add_routes(edit router)
   bookmarks.add_routes(edit router)
   chapters.add_routes(edit router)
+  circle.add_routes(edit router)
   desk.add_routes(edit router)
   early_names.add_routes(edit router)
   entries.add_routes(edit router)

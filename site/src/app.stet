@@ -6,6 +6,7 @@ import ./layout { Layout }
 import ./account_screen
 import ./book_screen
 import ./chapter_screen
+import ./circle_screens
 import ./desk_screen
 import ./entry_screen
 import ./guide_screen

@@ -30,6 +30,12 @@ pub view Shell(children: view()) in Layout {
         <NavLink href="/chapters" is_current={section() == "chapters"}>
           <Icon name={icons.list_ordered}/>"Chapters"
         </NavLink>
+        <NavLink href="/my-notes" is_current={section() == "my-notes"}>
+          <Icon name={icons.feather}/>"My notes"
+        </NavLink>
+        <NavLink href="/circle" is_current={section() == "circle"}>
+          <Icon name={icons.users}/>"Circle"
+        </NavLink>
         if @is_librarian {
           <NavLink href="/desk" is_current={section() is "desk" | "book" | "people"}>
             <Icon name={icons.lamp_desk}/>"Desk"

@@ -1,0 +1,48 @@
+// Who else is reading, and what this reader has written.
+import fields
+import server/backend { User }
+import ./cards { Card }
+import ./guide { Guide }
+import ./state { database, State }
+
+// `safe_chapter` is the last one that both she and the user have finished. `note_count` counts only
+// the notes that stand in the user's own guide.
+pub data Reader {
+  id: Text,
+  name: Text,
+  is_me: Bool,
+  bookmark: Int,
+  safe_chapter: Int,
+  note_count: Int,
+}
+
+pub Reader is fields.Fields
+
+// Those who have set a bookmark, and haven't been disabled. A query that takes `db` can't look at
+// the accounts, so this one reads the store itself.
+export query readers(user: User) -> List<Reader> {
+  accounts = database.members()
+  with_bookmarks(user, database.state()).filter(it => accounts.get(it.id)?.disabled == false)
+}
+
+pub fn with_bookmarks(user: User, db: State) -> List<Reader> {
+  reading = db.reading(user)
+  db.bookmarks.all().to_list().map(((id, bookmark)) => Reader {
+    id,
+    name: reading.names.get(id) else "",
+    is_me: id == user.id,
+    bookmark,
+    safe_chapter: min(bookmark, reading.bookmark),
+    note_count: reading.notes.count(it => it.note.writer_id == id and not it.is_replaced),
+  })
+}
+
+pub data OwnNotes { notes: List<Card>, earlier_beliefs: List<Card> }
+
+export query my_notes(user: User, db: State) -> OwnNotes {
+  guide = Guide(db.reading(user))
+  OwnNotes {
+    notes: cards.matching(guide, it => it.note.writer_id == user.id and not it.is_replaced),
+    earlier_beliefs: cards.matching(guide, it => it.note.writer_id == user.id and it.is_replaced),
+  }
+}
