@@ -12,7 +12,10 @@
 
 h1 { font-size: 2rem; overflow-wrap: anywhere }
 h2 { font: 700 1.5rem/1.25 var(--font-story) }
+.empty h1, .empty h2 { font-size: 1.5rem; color: var(--foreground) }
 .brand { font-family: var(--font-story); font-size: 1.2rem }
+main.flow > .stack, main.flow > .toolbar { margin-top: 1.75rem }
+main.flow section { border-color: var(--border); border-top-width: 1px }
 .slim { max-width: 32rem }
 
 /* The book and the bookmark */
@@ -36,9 +39,10 @@ h2 { font: 700 1.5rem/1.25 var(--font-story) }
 .entries { display: grid; grid-template-columns: repeat(auto-fill, minmax(min(18rem, 100%), 1fr)); gap: 1rem; padding: 0; list-style: none }
 .entries > li { position: relative; display: flex; flex-direction: column; gap: .6rem; margin: 0 }
 .entries > li:hover { border-color: var(--ring) }
-.entries small { margin-top: auto }
+.entries > li > * { margin-block: 0 }
+.entries > li > small { margin-top: auto }
 .entry-name { display: flex; gap: .75rem; align-items: center }
-.entry-name h3 { font: 700 1.25rem/1.2 var(--font-story); overflow-wrap: anywhere }
+.entry-name h3 { margin: 0; font: 700 1.25rem/1.2 var(--font-story); overflow-wrap: anywhere }
 .entry-name a { color: inherit; text-decoration: none }
 .entry-name a::after { content: ""; position: absolute; inset: 0 }
 .entry-name .badge { margin-inline-start: auto }
@@ -73,6 +77,7 @@ h2 { font: 700 1.5rem/1.25 var(--font-story) }
 .chapter { display: grid; text-align: center; font: 700 1.6rem/1.1 var(--font-story); color: var(--primary-text); text-decoration: none }
 .chapter small { font: .7rem var(--font-sans); color: var(--muted-foreground) }
 .note { display: grid; gap: .35rem }
+.note > * { margin-block: 0 }
 .note h3 { font: 700 1.15rem var(--font-story); overflow-wrap: anywhere }
 .note h3 a { color: inherit; text-decoration: none }
 .note h3 a:hover { text-decoration: underline }
@@ -84,21 +89,38 @@ h2 { font: 700 1.5rem/1.25 var(--font-story) }
 .replaced .chapter, .replaced .story, .replaces .story { color: var(--muted-foreground) }
 .replaces { border: 0; padding: 0; font-size: .875rem }
 .replaces summary { padding: 0; font-weight: 400; color: var(--primary-text) }
+.earlier-beliefs { border: 0 }
+.earlier-beliefs > summary { color: var(--muted-foreground); font: 700 1.15rem var(--font-story) }
 .earlier-beliefs .notes { margin-top: .75rem }
 
-.report { display: flex; gap: .5rem; align-items: center; padding: .4rem .75rem; border-radius: var(--radius); font-size: .9rem; background: var(--warning-soft) }
+.report { display: flex; flex-wrap: wrap; gap: .1rem .5rem; align-items: center; padding: .4rem .75rem; border-radius: var(--radius); font-size: .9rem; background: var(--warning-soft) }
 .report svg { flex: none; color: var(--warning) }
-.report span { flex: 1 }
+.report span { flex: 1 1 10rem }
+
+/* On a phone, a note's words get the whole width, under its chapter and its buttons. */
+@media (max-width: 40rem) {
+  .notes > li { grid-template-columns: 1fr auto; gap: 0; align-items: center; padding-top: .5rem }
+  .chapter { display: block; text-align: start; font-size: 1.25rem }
+  .chapter small { font-size: .85rem }
+  .note { grid-area: 2 / 1 / 3 / 3 }
+  .toolbar .search { max-width: none }
+  .toolbar select { flex: 1 1 8rem; min-width: 0 }
+  .cover > .row { padding: 1rem }
+  .cover hgroup { flex-basis: 100% }
+  .cover .end { margin: 0; flex: 1 }
+}
 
 .note-form { max-width: 42rem }
 .note-form > div:not([class]) { display: grid; gap: .35rem }
 .warnings { display: grid; gap: .35rem }
 .warnings:empty { position: absolute }
+.note-form > div > small { margin: 0 }
 .note-form select { width: 12rem }
 .note-form textarea { min-height: 7rem }
 
 /* The circle */
 
+.reader { padding-block: .35rem }
 .reader, .place-in-book { display: inline-flex; gap: .75rem; align-items: center }
 .place-in-book progress { width: clamp(5rem, 18vw, 14rem) }
 .place-in-book span { min-width: 4.5rem }

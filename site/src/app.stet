@@ -1,6 +1,7 @@
 // The page. Each screen is a view with an address. To add one, write it in a file of its own and
 // import that file here.
 import calls { CallError }
+import icons { Icon }
 import site
 import ./layout { Layout }
 import ./account_screen
@@ -26,8 +27,11 @@ view ErrorPage(error: CallError) at else in Layout {
     <Welcome/>
   } else {
     <main class="flow narrow">
-      <h1>{error.message}</h1>
-      <a href="/">"Back to the guide"</a>
+      <div class="empty">
+        <Icon name={icons.cloud_fog}/>
+        <h1>{error.message}</h1>
+        <a class="button primary" href="/">"Back to the guide"</a>
+      </div>
     </main>
   }
 }

@@ -48,6 +48,9 @@ view BookmarkDialog(progress: Progress, on.close) {
         </button>
       </div>
       <p role="status" class="muted">{consequence(progress, @target)}</p>
+      <small class="muted">
+        "The circle can see where your bookmark is, but only you can move it."
+      </small>
       <footer>
         <button type="button" on.click={on.close()}>"Cancel"</button>
         <button class="primary" disabled={@target is none or @target == progress.bookmark}>

@@ -16,8 +16,7 @@ view CircleScreen() at "/circle" in Shell {
     data_table.column("safe_chapter", "Safe to talk about"),
     data_table.column("note_count", "Notes in your guide"),
   ]
-  live table =
-    data_table.table(@readers, reader => reader.id, @columns, default_sort: "-bookmark,name")
+  live table = data_table.table(@readers, reader => reader.id, @columns, default_sort: "-bookmark")
 
   <title>"The circle"</title>
   <hgroup>

@@ -25,16 +25,14 @@ view GuideScreen(edit find: Terms = "", edit order: Order = :appearance) at "/" 
   <Cover novel={novel} progress={@progress}/>
   if @progress.bookmark > 0 {
     <div class="row toolbar">
-      <div class="input search">
-        <Icon name={icons.search}/>
-        <input
-          type="search"
-          aria-label="Search the guide"
-          placeholder="Search up to chapter {@progress.bookmark}"
-          maxlength="100"
-          value={edit @find}
-        />
-      </div>
+      <input
+        type="search"
+        class="search"
+        aria-label="Search the guide"
+        placeholder="Search up to chapter {@progress.bookmark}"
+        maxlength="100"
+        value={edit @find}
+      />
       <select aria-label="Order" disabled={not @find.is_blank()} value={edit @order}>
         for choice in Order.all {
           <option value={choice.name}>{choice.label}</option>

@@ -32,7 +32,7 @@ pub view NoteFields(edit draft: Draft<Wording>, known: [Subject], bookmark: Int,
       }
     </select>
     <small class="muted">
-      "Nobody sees the note until she has finished that chapter. If you aren't sure, choose the later one."
+      "Readers see it once they've finished that chapter. If in doubt, choose a later one."
     </small>
   </div>
   <EarlyNameWarning
@@ -81,6 +81,8 @@ view NameField(edit draft: Draft<Wording>, known: [Subject]) {
         "{subject.name} " <small class="muted">{subject.kind.label}</small>
       }
     </combobox.Combobox>
-    <small class="muted">"Use the name that the book has given by that chapter."</small>
+    <small class="muted">
+      "Use the name that the book has given by the chapter you choose below."
+    </small>
   </div>
 }
