@@ -1,12 +1,12 @@
 // Spotting a note that uses a name before the chapter where the guide introduces it. That's only a
 // hint, since the book may give the name sooner than anyone has written about it.
 import server/backend { User }
-import ../share/subjects { Subject }
+import ../share/subjects { Kind, Subject }
 import ./guide { Guide }
 import ./state { Note, State }
 import ./words
 
-pub data EarlyName { key name: Text, first_chapter: Int }
+pub data EarlyName { key name: Text, kind: Kind, first_chapter: Int }
 
 // Those of `subjects` that have no note by `chapter`, once each.
 fn among(guide: Guide, subjects: [Subject], chapter: Int) -> List<EarlyName> {
@@ -14,7 +14,7 @@ fn among(guide: Guide, subjects: [Subject], chapter: Int) -> List<EarlyName> {
   for subject in subjects {
     first_chapter = guide.entry_of(subject).first_chapter()
     if first_chapter > chapter {
-      early[subject.key] = EarlyName { name: subject.name, first_chapter }
+      early[subject.key] = EarlyName { name: subject.name, kind: subject.kind, first_chapter }
     }
   }
 

@@ -13,13 +13,13 @@ test "a writer is warned of a name that comes before its chapter, if she has rea
     tab = reader_at("ann", 20).open_tab("/write?name=Signe")
     tab.type("What do we learn?", "Misses Aksel, and fears Holm and Aksel's debts.")
     tab.type("Which chapter reveals it?", "12")
-    expect tab.count(css(".early-name")) == 0
+    expect tab.count(css(".early-name span")) == 0
     tab.type("Which chapter reveals it?", "11")
-    expect tab.texts(css(".early-name")) == ["Aksel isn't in the guide until chapter 12."]
+    expect tab.texts(css(".early-name span")) == ["Aksel isn't in the guide until chapter 12."]
     tab.type("What do we learn?", "Wears a hood.")
-    expect tab.count(css(".early-name")) == 0
+    expect tab.count(css(".early-name span")) == 0
     tab.type("Name", "aksel")
-    expect tab.texts(css(".early-name")) == ["Aksel isn't in the guide until chapter 12."]
+    expect tab.texts(css(".early-name span")) == ["Aksel isn't in the guide until chapter 12."]
   })
 }
 
@@ -32,10 +32,27 @@ test "the desk lists a note with an early name until it's moved" with scenarios,
 
     tab = librarian.open_tab("/desk")
     expect tab.texts(css("#early h3")) == ["Signe"]
-    expect tab.texts(css(".early-name")) == ["Aksel isn't in the guide until chapter 12."]
+    expect tab.texts(css(".early-name span")) == ["Aksel isn't in the guide until chapter 12."]
     tab.click("Move “Misses Aksel.”")
     expect tab.value("Show it from chapter") == "12"
     tab.click("Move the note")
     expect tab.count(css("#early li")) == 0
+  })
+}
+
+test "if the book does give the name sooner, a note on it clears the warning"
+    with scenarios, test_tabs {
+  play(() => {
+    librarian = open_library()
+    _ = write_note(librarian, "Utvær", 12, "Is abandoned.", kind: :place)
+    _ = write_note(librarian, "Signe", 1, "Lives on Utvær.")
+
+    tab = librarian.open_tab("/desk")
+    tab.click("Introduce the name sooner")
+    tab.type("What do we learn?", "An island.")
+    tab.click("Add to the guide")
+    expect tab.is_visible("Place · in the guide since chapter 1")
+    tab.visit("/desk")
+    expect tab.is_visible("No note uses a name before the guide introduces it.")
   })
 }

@@ -48,9 +48,10 @@ pub view ReportLine(report: ShownReport, note_id: Str) {
   </div>
 }
 
-pub view EarlyNameLine(early: EarlyName) {
+pub view EarlyNameLine(early: EarlyName, children: view()) {
   <div class="report early-name">
     <Icon name={icons.triangle_alert}/>
     <span>"{early.name} isn't in the guide until chapter {early.first_chapter}."</span>
+    children()
   </div>
 }
