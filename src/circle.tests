@@ -43,3 +43,14 @@ test "a writer's own list loses a note that's moved beyond her bookmark" with sc
     expect tab.texts(css("h1")) == ["Your notes 1"]
   })
 }
+
+test "a new name shows on the notes that she has already written" with scenarios, test_tabs {
+  play(() => {
+    librarian = open_library()
+    _ = write_note(librarian, "Nils", 1, "Rows.")
+    tab = librarian.open_tab("/account")
+    tab.type("Your name, as the circle sees it", "Liv")
+    tab.click("Save name")
+    expect reader_at("ann", 1).open_tab("/guide/character/nils").texts(css(".writer")) == ["Liv"]
+  })
+}
