@@ -23,48 +23,81 @@ pub type Reading {
 }
 
 pub fn State.reading(self, user: User) -> Reading {
-  claim every it in result.notes { it.note.chapter() <= @bookmark_of(user.id) }
-
-  bookmark = @bookmark_of(user.id)
-  notes = @notes.all().to_list().filter(((_, note)) => note.chapter() <= bookmark)
-  replacements = @replacements_reached(user.id)
-  replaced = Set.of(replacements.map(it => it.earlier_id))
-  Reading {
-    reader_id: user.id,
-    is_librarian: is_librarian(user),
-    bookmark,
-    names: @names.all().to_map(),
-    notes: notes.map(((id, note)) => Reached { id, note, is_replaced: replaced.has(id) }),
-    replacements,
-    reports: @reports_shown(user),
+  // She gets just the notes that she has reached, as they were saved.
+  claim every it in result.notes {
+    @notes.row(it.id) == it.note and it.note.chapter() <= @bookmark_of(user.id)
   }
-}
 
-// A mark shows only once she has reached both of its notes.
-fn State.replacements_reached(self, reader_id: Str) -> List<Replacement> {
-  @marks.all()
-    .to_list()
-    .filter(((key, _)) => @has_reached(reader_id, key.0) and @has_reached(reader_id, key.1))
-    .map(((key, mark)) => Replacement {
-      earlier_id: key.0,
-      later_id: key.1,
-      marked_by: mark.marked_by,
-    })
-}
+  claim every (id, note) in @notes.entries() {
+    if note.chapter() <= @bookmark_of(user.id) {
+      any it in result.notes { it.id == id }
+    }
+  }
 
-fn State.reports_shown(self, user: User) -> List<OpenReport> {
-  claim every it in result {
+  // Each is replaced just if she has reached a note that's marked as replacing it.
+  claim every it in result.notes {
+    it.is_replaced == any (key, _) in @marks.entries() {
+      key.0 == it.id
+        and @notes.row(key.1) is some(later)
+        and later.chapter() <= @bookmark_of(user.id)
+    }
+  }
+
+  // Whatever the librarian does, no note reaches her before the chapter that its writer chose.
+  claim every it in result.notes { it.note.written_for <= @bookmark_of(user.id) }
+
+  // A reader is shown no report but her own.
+  claim every it in result.reports {
     it.reporter_id == user.id or user.role >= Role.librarian.rank()
   }
 
-  @reports.all()
-    .to_list()
-    .filter(((key, _)) => @has_reached(user.id, key.0) and may_handle_report(user, key.1))
-    .map(((key, report)) => OpenReport {
+  marks = @marks_reached(user.id)
+  Reading {
+    reader_id: user.id,
+    is_librarian: is_librarian(user),
+    bookmark: @bookmark_of(user.id),
+    names: @names.all().to_map(),
+    notes: with_replaced(@notes_reached(user.id), marks),
+    replacements: marks.map(((key, mark)) => Replacement {
+      earlier_id: key.0,
+      later_id: key.1,
+      marked_by: mark.marked_by,
+    }),
+    reports: @reports_reached(user).map(((key, report)) => OpenReport {
       note_id: key.0,
       reporter_id: key.1,
       belongs_in: report.belongs_in,
-    })
+    }),
+  }
+}
+
+fn with_replaced(notes: [(Text, Note)], marks: [((Text, Text), Mark)]) -> List<Reached> {
+  claim result.size == notes.size
+  claim every i, it in result { it.id == notes[i].0 and identical(it.note, notes[i].1) }
+  claim every it in result {
+    it.is_replaced == any (key, _) in marks { key.0 == it.id }
+  }
+
+  replaced = Set.of(marks.map(((key, _)) => key.0))
+  notes.map(((id, note)) => Reached { id, note, is_replaced: replaced.has(id) })
+}
+
+fn State.notes_reached(self, reader_id: Str) -> List<(Text, Note)> {
+  bookmark = @bookmark_of(reader_id)
+  @notes.all().to_list().filter(((_, note)) => note.chapter() <= bookmark)
+}
+
+// A mark shows only once she has reached both of its notes.
+fn State.marks_reached(self, reader_id: Str) -> List<((Text, Text), Mark)> {
+  @marks.all()
+    .to_list()
+    .filter(((key, _)) => @has_reached(reader_id, key.0) and @has_reached(reader_id, key.1))
+}
+
+fn State.reports_reached(self, user: User) -> List<((Text, Text), Report)> {
+  @reports.all()
+    .to_list()
+    .filter(((key, _)) => @has_reached(user.id, key.0) and may_handle_report(user, key.1))
 }
 
 // ## Acting on a note
