@@ -1,5 +1,6 @@
 // What the server saves. rules.stet says how it may change, and access.stet who may see what.
 part access
+part look_alike
 part rules
 
 import calls

@@ -1,0 +1,74 @@
+// What it means for two stores to differ only beyond someone's bookmark, and the proof that she
+// then gets the same Reading from both. None of this runs. no_spoilers.stet builds on it.
+part of state
+
+// The two may have any different notes beyond her bookmark, and any marks and reports about those.
+pub spec fn State.looks_like(self, other: State, reader_id: Str) -> Bool {
+  identical(@names, other.names)
+    and identical(@book, other.book)
+    and identical(@bookmarks, other.bookmarks)
+    and (every id: Text { identical(@known(reader_id, id), other.known(reader_id, id)) })
+    and (every key: (Text, Text) {
+      if @known(reader_id, key.0) is not none and @known(reader_id, key.1) is not none {
+        identical(@marks.row(key), other.marks.row(key))
+      }
+    })
+    and (every key: (Text, Text) {
+      if @known(reader_id, key.0) is not none {
+        identical(@reports.row(key), other.reports.row(key))
+      }
+    })
+}
+
+// This doesn't call the code's own tests, or a mistake in one would change the rule along with it.
+spec fn State.known(self, reader_id: Str, id: Str) -> Note? {
+  note = try @notes.row(id)
+  bookmark = @bookmarks.row(reader_id) else 0
+  if note.written_for <= bookmark and (note.held_until else 0) <= bookmark { note } else { none }
+}
+
+proof fn notes_are_in_order(db: State, reader_id: Str) {
+  claim db.notes_reached(reader_id).strictly_sorted((a, b) => a.0 < b.0)
+
+  prove db.notes.entries().strictly_sorted((a, b) => a.0 < b.0)
+}
+
+proof fn same_notes(one: State, other: State, reader_id: Str) {
+  require one.looks_like(other, reader_id)
+  claim identical(one.notes_reached(reader_id), other.notes_reached(reader_id))
+
+  notes_are_in_order(one, reader_id)
+  notes_are_in_order(other, reader_id)
+  same_members_sorted(
+    one.notes_reached(reader_id),
+    other.notes_reached(reader_id),
+    (a, b) => a.0 < b.0,
+  )
+}
+
+proof fn same_marks(one: State, other: State, reader_id: Str) {
+  require one.looks_like(other, reader_id)
+  claim identical(one.marks_reached(reader_id), other.marks_reached(reader_id))
+
+  same_members_sorted(
+    one.marks_reached(reader_id),
+    other.marks_reached(reader_id),
+    (a, b) => a.0 < b.0,
+  )
+}
+
+proof fn same_reports(one: State, other: State, user: User) {
+  require one.looks_like(other, user.id)
+  claim identical(one.reports_reached(user), other.reports_reached(user))
+
+  same_members_sorted(one.reports_reached(user), other.reports_reached(user), (a, b) => a.0 < b.0)
+}
+
+pub proof fn same_reading(one: State, other: State, user: User) {
+  require one.looks_like(other, user.id)
+  claim identical(one.reading(user), other.reading(user))
+
+  same_notes(one, other, user.id)
+  same_marks(one, other, user.id)
+  same_reports(one, other, user)
+}
