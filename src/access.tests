@@ -3,14 +3,16 @@ import server/scenarios { anonymous }
 import server/two_worlds
 import ./account { joined, signed_in }
 import ./desk
-import ./fixtures { open_library, read_to, replace_note, seen, write_note }
+import ./early_names
+import ./fixtures { open_library, read_to, reader_at, replace_note, seen, wording, write_note }
 import ./main { play }
+import ./notes
 import ./people { invited }
+import ./replacements
 import ./reports
 
 // This fails if a user can see or change what's another's, or use what's only for staff. It finds
-// each export by itself, so keep it when you replace the example. If the app is meant to share
-// something, list that here.
+// each export by itself. What the whole circle is meant to share is listed here.
 test "each route keeps users apart" with scenarios {
   set_time_limit(5m)
   access_test.run(play, set_up_users, [
@@ -27,8 +29,7 @@ test "each route keeps users apart" with scenarios {
 }
 
 // The test above lets a `:shared` route send anything. This one plays a scene twice, changing only
-// a secret, and fails if any route then sends an outsider something different. Copy it for each
-// thing that your app hides, such as a private title or a bid.
+// a secret, and fails if any route then sends an outsider something different.
 test "only staff can tell what a member's email address is" with scenarios {
   set_time_limit(5m)
   two_worlds.run(play, worlds => {
@@ -39,6 +40,54 @@ test "only staff can tell what a member's email address is" with scenarios {
       () => admin.post_call(Server.people.invite("Ann", "ann@example.com", :reader)),
       () => admin.post_call(Server.people.invite("Ann", "amy@example.com", :reader)),
     )
+  })
+}
+
+// The queries are proved not to, in no_spoilers.stet. This adds the mutations and the server's own
+// replies, such as the ids that it makes.
+test "nothing that a reader or a librarian does tells her what's beyond her bookmark"
+    with scenarios {
+  set_time_limit(5m)
+  two_worlds.run(
+    play,
+    worlds => {
+      (librarian, ann, ahead) = (open_library(5), reader_at("ann", 5), reader_at("bo", 30))
+      belief = write_note(ann, "Aksel", 3, "Drowned.")
+      _ = write_note(ann, "Signe", 1, "Fears Holm.")
+      _ = worlds.secretly(owner: ahead, outsiders: [ann, librarian], () => {
+        culprit = write_note(ahead, "Holm", 6, "Sank Aksel's boat.")
+        ahead.send(Server.reports.send(seen(ahead, culprit), 20))
+        ahead.post_call(Server.notes.write(belief, wording("Aksel", 6, "Fled.")))
+      })
+
+      for outsider in [copy ann, copy librarian] {
+        _ = write_note(outsider, "Holm", 4, "Is rich.")
+        doubt = replace_note(outsider, belief, "Aksel", 5, "Is missing.")
+        outsider.send(Server.replacements.mark(seen(outsider, belief), seen(outsider, doubt)))
+        _ = outsider.send(Server.early_names.in_draft("Holm", "Sank Aksel's boat.", 1))
+        outsider.send(Server.reports.send(seen(outsider, doubt), 6))
+        _ = outsider.post_call(Server.desk.move(seen(outsider, doubt), 6))
+      }
+
+      librarian.send(Server.desk.move(seen(librarian, belief), 4))
+      ann.send(Server.notes.remove(seen(ann, belief)))
+    },
+    except: ["POST /_calls/bookmarks/move"],
+  )
+}
+
+test "a note's writer can't tell that it has been reported" with scenarios {
+  set_time_limit(5m)
+  two_worlds.run(play, worlds => {
+    (_, ann, bo) = (open_library(), reader_at("ann", 5), reader_at("bo", 5))
+    shown = seen(ann, write_note(ann, "Aksel", 3, "Is alive."))
+    _ = worlds.secretly(
+      owner: bo,
+      outsiders: [ann],
+      () => bo.post_call(Server.reports.send(shown, 9)),
+    )
+    _ = ann.post_call(Server.desk.move(shown, 9))
+    _ = write_note(ann, "Aksel", 4, "Is thin.")
   })
 }
 

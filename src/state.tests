@@ -1,6 +1,9 @@
 // These tests break each rule on purpose. The mutations never do, so nothing else would notice if a
 // rule were weakened or removed.
 
+// For other modules' tests, which can't build a State.
+pub fn empty_state() -> State { State {} }
+
 // Everyone has finished chapter 10 of 20. Ann has written notes for chapters 2, 3, 8 and 15, and
 // Bo has marked the one for 8 as replacing the one for 2, and has reported it.
 fn sample_state() -> State {
