@@ -107,7 +107,8 @@ main.flow section { border-color: var(--border); border-top-width: 1px }
   .toolbar select { flex: 1 1 8rem; min-width: 0 }
   .cover > .row { padding: 1rem }
   .cover hgroup { flex-basis: 100% }
-  .cover .end { margin: 0; flex: 1 }
+  .cover .end { margin: 0; flex-basis: 100% }
+  .cover > .row > button { flex: 1 }
 }
 
 .note-form { max-width: 42rem }

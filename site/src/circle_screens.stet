@@ -14,7 +14,7 @@ view CircleScreen() at "/circle" in Shell {
     data_table.column("name", "Reader"),
     data_table.column("bookmark", "Bookmark"),
     data_table.column("safe_chapter", "Safe to talk about"),
-    data_table.column("note_count", "Notes in your guide"),
+    data_table.column("note_count", "Notes in your guide", cell_class: "wide-only"),
   ]
   live table = data_table.table(@readers, reader => reader.id, @columns, default_sort: "-bookmark")
 

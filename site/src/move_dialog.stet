@@ -55,6 +55,6 @@ fn advice(card: Card, progress: Progress, to: Int?) -> Text {
   if (to else 0) > progress.bookmark {
     "That's beyond your own bookmark, so you won't see the note again until you get there."
   } else {
-    "It appears from chapter {card.version.chapter} now."
+    "At the moment it appears from chapter {card.version.chapter}."
   }
 }
