@@ -23,6 +23,9 @@ main.flow section { border-color: var(--border); border-top-width: 1px }
 .cover { border: 1px solid var(--border); border-radius: calc(var(--radius) * 1.5); overflow: hidden; background: var(--card) }
 .cover > .row { --gap: .75rem 1.25rem; padding: 1rem 1.5rem }
 .ribbon > svg { fill: #b8452f; color: #b8452f }
+/* The dialog can be opened from the top bar, whose text doesn't wrap. */
+dialog { white-space: normal }
+dialog form > p { margin: 0 }
 .stepper { display: flex; gap: .75rem; align-items: center; justify-content: center }
 .stepper input { width: 7rem; height: 4rem; text-align: center; font: 2rem var(--font-story) }
 
@@ -89,6 +92,7 @@ main.flow section { border-color: var(--border); border-top-width: 1px }
 .replaced .chapter, .replaced .story, .replaces .story { color: var(--muted-foreground) }
 .replaces { border: 0; padding: 0; font-size: .875rem }
 .replaces summary { padding: 0; font-weight: 400; color: var(--primary-text) }
+.replaces > summary, .earlier-beliefs > summary { width: fit-content; gap: .6rem }
 .earlier-beliefs { border: 0 }
 .earlier-beliefs > summary { color: var(--muted-foreground); font: 700 1.15rem var(--font-story) }
 .earlier-beliefs .notes { margin-top: .75rem }

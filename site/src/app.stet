@@ -26,12 +26,10 @@ view ErrorPage(error: CallError) at else in Layout {
   if error.kind is :signed_out and not Server.session_ended {
     <Welcome/>
   } else {
-    <main class="flow narrow">
-      <div class="empty">
-        <Icon name={icons.cloud_fog}/>
-        <h1>{error.message}</h1>
-        <a class="button primary" href="/">"Back to the guide"</a>
-      </div>
-    </main>
+    <div class="empty">
+      <Icon name={icons.cloud_fog}/>
+      <h1>{error.message}</h1>
+      <a class="button primary" href="/">"Back to the guide"</a>
+    </div>
   }
 }

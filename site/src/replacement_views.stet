@@ -50,7 +50,7 @@ pub view MarkDialog(later: Card, on.close) {
           }
         </ul>
       }
-      <footer><button on.click={on.close()}>"Cancel"</button></footer>
+      <div class="row"><button class="end" on.click={on.close()}>"Cancel"</button></div>
     </div>
   </dialog.Dialog>
 }
