@@ -18,6 +18,13 @@ main.flow > .stack, main.flow > .toolbar { margin-top: 1.75rem }
 main.flow section { border-color: var(--border); border-top-width: 1px }
 .slim { max-width: 32rem }
 
+/* The top bar has to fit a librarian's five links on a tablet. */
+
+.my-name { max-width: 9rem; overflow: hidden; text-overflow: ellipsis }
+@media (max-width: 70rem) { .my-name { display: none } }
+@media (max-width: 24rem), (min-width: 48rem) and (max-width: 62rem) { .brand > span { display: none } }
+@media (min-width: 48rem) and (max-width: 56rem) { .shell > header nav svg { display: none } }
+
 /* The book and the bookmark */
 
 .cover { border: 1px solid var(--border); border-radius: calc(var(--radius) * 1.5); overflow: hidden; background: var(--card) }

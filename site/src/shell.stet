@@ -22,7 +22,9 @@ pub view Shell(children: view()) in Layout {
 
   <div class="shell">
     <header>
-      <a class="brand" href="/"><Icon name={icons.sailboat}/>"Companion"</a>
+      <a class="brand" href="/" aria-label="Companion">
+        <Icon name={icons.sailboat}/><span>"Companion"</span>
+      </a>
       <nav>
         <NavLink href="/" is_current={section() is "" | "guide"}>
           <Icon name={icons.book_open}/>"Guide"
@@ -71,7 +73,7 @@ view AccountMenu(name: Str, is_librarian: Bool) {
   <menus.Menu aria-label="Your menu" class="ghost">
     view label() {
       <Avatar name={name}/>
-      <span class="wide-only">{name}</span>
+      <span class="my-name">{name}</span>
     }
     <menus.MenuLink href="/account">"Your account"</menus.MenuLink>
     if is_librarian {
