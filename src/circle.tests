@@ -35,12 +35,17 @@ test "a writer's own list loses a note that's moved beyond her bookmark" with sc
     tab = ann.open_tab("/my-notes")
     expect tab.is_visible("The notes that you write will be gathered here.")
     guess = write_note(ann, "Holm", 9, "Did it.")
-    _ = write_note(ann, "Nils", 1, "Rows.")
+    ferry = write_note(ann, "Nils", 1, "Rows.")
     _ = write_note(librarian, "Signe", 1, "Keeps the light.")
     expect becomes_true(15s, () => tab.texts(css("h3")) == ["Nils", "Holm"])
     librarian.send(Server.desk.move(seen(librarian, guess), 11))
     expect becomes_true(15s, () => tab.texts(css("h3")) == ["Nils"])
     expect tab.texts(css("h1")) == ["Your notes 1"]
+
+    _ = replace_note(librarian, ferry, "Nils", 2, "Sails.")
+    expect becomes_true(15s, () => tab.texts(css("h1")) == ["Your notes 0"])
+    tab.click("What we used to believe")
+    expect tab.texts(css(".note > .story")) == ["Rows."]
   })
 }
 

@@ -1,7 +1,9 @@
 import test_tabs { css }
 import server/scenarios
-import ./fixtures { open_library, reader_at, write_note }
+import ./desk
+import ./fixtures { open_library, reader_at, seen, write_note }
 import ./main { play }
+import ./reports
 
 test "a writer is warned of a name that comes before its chapter, if she has reached it"
     with scenarios, test_tabs {
@@ -37,6 +39,17 @@ test "the desk lists a note with an early name until it's moved" with scenarios,
     expect tab.value("Show it from chapter") == "12"
     tab.click("Move the note")
     expect tab.count(css("#early li")) == 0
+  })
+}
+
+test "a note that's reported too is on the desk only once" with scenarios {
+  play(() => {
+    (librarian, ann) = (open_library(), reader_at("ann", 20))
+    _ = write_note(librarian, "Aksel", 12, "Her brother.")
+    id = write_note(librarian, "Signe", 11, "Misses Aksel.")
+    ann.send(Server.reports.send(seen(ann, id), none))
+    work = librarian.send(Server.desk.work())
+    expect work.reported.size == 1 and work.early.is_empty()
   })
 }
 

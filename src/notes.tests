@@ -63,6 +63,14 @@ test "a note beyond the bookmark can't be touched, even by its writer or a libra
   })
 }
 
+test "ids don't count the notes, so gaps between them give nothing away" with scenarios {
+  play(() => {
+    librarian = open_library()
+    ids = List.filled_by(12, _ => write_note(librarian, "Nils", 1, "Rows."))
+    expect Set.of(ids.map(id => id.first_bytes(8))).size == 12 and ids != ids.sorted()
+  })
+}
+
 // ## Through the page
 
 test "a reader writes a note, adds another to the same name, and revises it"

@@ -1,8 +1,7 @@
-import calls { Seen }
 import test_tabs { css }
 import server/scenarios { TestClient }
 import ./entries
-import ./fixtures { open_library, read_to, reader_at, replace_note, seen, write_note }
+import ./fixtures { open_library, read_to, reader_at, replace_note, seen, wording, write_note }
 import ./main { play }
 
 // What stands on Aksel's page, and what's folded away as an earlier belief.
@@ -89,6 +88,19 @@ test "any reader marks two notes, and only she or a librarian takes it back" wit
     expect bo.send(each(marking, copy unmarking)) fails e and e.kind is :not_found
     each(copy ann, librarian).send(unmarking)
     expect beliefs(ann) == (["Drowned.", "Fled."], [])
+  })
+}
+
+test "a replacement is saved whole and once, even if the server crashes or its disk fails"
+    with scenarios {
+  play(() => {
+    librarian = open_library()
+    drowned = write_note(librarian, "Aksel", 3, "Drowned.")
+    retrying = librarian.with_header("idempotency-key", "first-try")
+    writing = Server.notes.write(drowned, wording("Aksel", 12, "Fled."))
+    _ = simulate(() => retrying.post_call(writing))
+    _ = retrying.send(writing)
+    expect beliefs(librarian) == (["Fled."], ["Drowned."])
   })
 }
 
