@@ -8,6 +8,8 @@ Nobody could be asked, so each has an answer for now.
 - **Does a bookmark at chapter 7 include chapter 7?** Yes. It's the last chapter that she has finished, and it starts at 0.
 - **What becomes of a replaced note once she reaches its replacement?** It leaves the guide, the search and the counts. She can still unfold it, marked as an earlier belief.
 - **May the librarian move a note earlier?** Only back toward the chapter that its writer chose, so a slip of hers can't spoil anything.
+- **What if a note's text names someone who has no notes until a later chapter?** It's shown as written, since the book may well give the name sooner than anyone wrote about it. Its writer and the librarians are warned, once they've reached that name.
+- **Is there more than one novel?** No, a site has one. Changing the book's title keeps its notes and bookmarks.
 - **Who may join?** Anyone who can reach the site and has an email address. share/joining.stet makes it by invitation only.
 
 ## Rules that always hold
@@ -24,3 +26,16 @@ A *visitor* can only join or sign in. A *reader* keeps a bookmark, reads the gui
 8. A note can only be marked as replacing one from an earlier chapter. Only whoever marked it, or a librarian, can take that back.
 9. Only librarians see what I've reported, and nobody can report in my name.
 10. Only a librarian can change the book's details.
+
+## Other rules
+
+- A character or a place is in my guide from the first note about it that I've reached, and that note decides its spelling.
+- Names that differ only in case, spacing or punctuation are the same name. Accents count, except in a search. Two characters with one name need telling apart, as Old Nils and Young Nils.
+- A note links to a name that it gives in full. If the name's last word has a capital, it needs one in the note too.
+- A name has up to 60 characters, a note up to 500, and a book up to 500 chapters. A search lists its first 50 notes, and counts them all.
+- Any reader may mark anyone's notes as replacing each other, even under different names. If several replace one note, the earliest counts.
+- A mark outlasts a move or a revision. If that puts a belief at or after its replacement, it's only ever shown as an earlier belief. Removing a replacement brings the belief back.
+- A bookmark can go back, which hides those chapters again. Everyone in the circle can see where it is, until its reader is disabled.
+- A report has no words, only an optional chapter, which a librarian sees even if it's beyond her bookmark. The note stays visible meanwhile. Moving it later closes the reports that asked for no more than that.
+- A librarian may move a note beyond her own bookmark, and then can't see it or move it back until she gets there.
+- The book can't be shortened past anyone's bookmark. Notes don't stop it, since that would reveal them, so any beyond the new end wait until it's lengthened.
