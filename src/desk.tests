@@ -84,13 +84,13 @@ test "a belief lasts longer if its replacement is moved, and stays replaced if i
 test "of several moves of the same note at once, one is made and the rest are refused"
     with scenarios {
   play(() => {
+    librarian = open_library()
+    id = write_note(librarian, "Aksel", 3, "Is alive.")
+    shown = seen(librarian, id)
     simulate(only: [], () => {
-      librarian = open_library()
-      id = write_note(librarian, "Aksel", 3, "Is alive.")
-      shown = seen(librarian, id)
       replies = tasks.map_index(3, i => librarian.post_call(Server.desk.move(shown, 10 + i)))
-      expect replies.count(reply => reply.status() == 200 or reply.status() == 204) == 1
-      expect replies[seen(librarian, id).value.chapter - 10].status() < 300
+      expect replies.count(reply => reply.status() == 200) == 1
+      expect replies[seen(librarian, id).value.chapter - 10].status() == 200
     })
   })
 }

@@ -1,3 +1,4 @@
+import tasks
 import test_tabs { css }
 import server/scenarios { TestClient }
 import ./entries
@@ -91,6 +92,32 @@ test "any reader marks two notes, and only she or a librarian takes it back" wit
   })
 }
 
+test "two readers replace a belief while its writer removes it, and each is told what was saved"
+    with scenarios {
+  play(() => {
+    librarian = open_library()
+    readers = ["ann", "bo", "cy"].map(name => reader_at(name, 12))
+    drowned = write_note(readers[0], "Aksel", 3, "Drowned.")
+    _ = write_note(librarian, "Aksel", 1, "A fisherman.")
+    removal = Server.notes.remove(seen(librarian, drowned))
+    writing = Server.notes.write(drowned, wording("Aksel", 12, "Fled."))
+    simulate(only: [], () => {
+      statuses = tasks.map_index(3, i => {
+        if i == 0 {
+          readers[i].post_call(removal).status()
+        } else {
+          readers[i].post_call(writing).status()
+        }
+      })
+
+      expect statuses[0] == 200 and statuses.all(it => it == 200 or it == 404)
+      (standing, replaced) = beliefs(librarian)
+      expect standing.count(it => it == "Fled.") == statuses[1..].count(it => it == 200)
+      expect replaced.is_empty() and not standing.has("Drowned.")
+    })
+  })
+}
+
 test "a replacement is saved whole and once, even if the server crashes or its disk fails"
     with scenarios {
   play(() => {
@@ -106,7 +133,7 @@ test "a replacement is saved whole and once, even if the server crashes or its d
 
 // ## Through the page
 
-const standing = ".with-aside > .stack > .notes .note > .story"
+const standing_notes = ".with-aside > .stack > .notes .note > .story"
 
 test "a reader writes a replacement, of which someone behind her sees no sign"
     with scenarios, test_tabs {
@@ -122,7 +149,7 @@ test "a reader writes a replacement, of which someone behind her sees no sign"
     tab.type("Name", "Aksel")
     tab.type("What do we learn?", "He was the stranger.")
     tab.click("Add to the guide")
-    expect tab.texts(css(standing)) == ["He was the stranger."]
+    expect tab.texts(css(standing_notes)) == ["He was the stranger."]
     tab.click("Replaces what we believed in chapter 3")
     expect tab.is_visible("A peddler.")
 
@@ -149,10 +176,10 @@ test "a reader marks a note that's already there, and takes that back" with scen
     tab.click("It replaces an earlier note…")
     expect tab.texts(css("dialog li .story")) == ["Drowned."]
     tab.click("Replace “Drowned.”")
-    expect tab.texts(css(standing)).sorted() == ["Fled.", "Is thin."]
+    expect tab.texts(css(standing_notes)).sorted() == ["Fled.", "Is thin."]
     tab.click("Replaces what we believed in chapter 3")
     tab.click("It doesn't replace that")
-    expect tab.texts(css(standing)).sorted() == ["Drowned.", "Fled.", "Is thin."]
+    expect tab.texts(css(standing_notes)).sorted() == ["Drowned.", "Fled.", "Is thin."]
 
     tab.click("Options for “Fled.”")
     tab.click("Write what replaces it")
