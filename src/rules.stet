@@ -30,6 +30,25 @@ pub State is saved_state.Stored {
       tx.keeps_rule("nobody writes or touches a note beyond her bookmark", only_read_chapters)
     proved require kept_read_chapters
 
+    // A belief's marks go with it, even those whose replacements she hasn't reached. Refusing would
+    // tell her that it has one.
+    only_reached_marks = marks.all_changes(before.marks, (key, _, mark) => {
+      (mark is none and not (notes.has(key.0) and notes.has(key.1)))
+        or not (before.is_beyond(key.0, bookmark) or before.is_beyond(key.1, bookmark))
+    })
+
+    kept_reached_marks =
+      tx.keeps_rule("nobody touches a mark on a note beyond her bookmark", only_reached_marks)
+    proved require kept_reached_marks
+
+    only_reached_reports = reports.all_changes(before.reports, (key, _, report) => {
+      not before.is_beyond(key.0, bookmark) and (report is none or notes.has(key.0))
+    })
+
+    kept_reached_reports =
+      tx.keeps_rule("nobody touches a report on a note beyond her bookmark", only_reached_reports)
+    proved require kept_reached_reports
+
     only_own_words = notes.all_changes(before.notes, (_, old_note, new_note) => {
       respects_writer(old_note, new_note, tx.user_id, by_librarian)
     })
@@ -93,6 +112,10 @@ fn respects_writer(old_note: Note?, new_note: Note?, user_id: Str, by_librarian:
     (some(was), none) => was.writer_id == user_id or by_librarian
     (none, none) => true
   }
+}
+
+fn State.is_beyond(self, note_id: Str, bookmark: Int) -> Bool {
+  @notes.get(note_id) is some(note) and note.chapter() > bookmark
 }
 
 fn State.are_in_order(self, earlier_id: Str, later_id: Str, bookmark: Int) -> Bool {

@@ -4,14 +4,17 @@
 // For other modules' tests, which can't build a State.
 pub fn empty_state() -> State { State {} }
 
-// Everyone has finished chapter 10 of 20. Ann has written notes for chapters 2, 3, 8 and 15, and
-// Bo has marked the one for 8 as replacing the one for 2, and has reported it.
+// Everyone has finished chapter 10 of 20. Ann has written notes for chapters 2, 3, 5, 8 and 15.
+// Bo has marked the one for 8 as replacing the one for 2, and has reported it. While she was
+// further on, she also marked the one for 15 as replacing the one for 5, and reported that.
 fn sample_state() -> State {
   var sample = State { book: book_of(20) }
   for id in ["ann", "bo", "liv"] { sample.bookmarks.put(id, 10) }
-  for chapter in [2, 3, 8, 15] { sample.notes.put("{chapter}", note_by("ann", chapter)) }
+  for chapter in [2, 3, 5, 8, 15] { sample.notes.put("{chapter}", note_by("ann", chapter)) }
   sample.marks.put(("2", "8"), Mark { marked_by: "bo" })
   sample.reports.put(("8", "bo"), Report { belongs_in: none })
+  sample.marks.put(("5", "15"), Mark { marked_by: "bo" })
+  sample.reports.put(("15", "bo"), Report { belongs_in: none })
   sample
 }
 
@@ -91,7 +94,7 @@ test "only its maker or a librarian undoes a mark, unless one of its notes goes"
   expect not is_allowed("ann", current => current.marks.remove(("2", "8")))
   expect is_allowed("ann", current => {
     current.remove_note(each("2", "8"))
-    expect current.marks.size() == 0
+    expect current.marks.all().keys() == [("5", "15")]
   })
 }
 
@@ -115,6 +118,36 @@ test "a report is its reporter's, until a librarian closes it or its note goes" 
   expect not is_allowed("ann", current => current.reports.remove(("8", "bo")))
   expect is_allowed("ann", current => {
     current.remove_note("8")
-    expect current.reports.size() == 0
+    expect current.reports.all().keys() == [("15", "bo")]
+  })
+}
+
+test "nobody touches a mark on a note beyond her bookmark, unless its other note goes" {
+  expect not is_allowed(each("bo", "liv"), current => current.marks.remove(("5", "15")))
+  expect is_allowed(each("ann", "liv"), current => current.remove_note("5"))
+}
+
+test "nobody touches a report on a note beyond her bookmark" {
+  report = Report { belongs_in: 18 }
+  expect not is_allowed(each("bo", "liv"), current => current.reports.remove(("15", "bo")))
+  expect not is_allowed("bo", current => current.reports.put((each("15", "gone"), "bo"), report))
+  expect not is_allowed("ann", current => current.reports.put(("15", "ann"), report))
+}
+
+test "a librarian closes a note's reports as she moves it beyond her own bookmark" {
+  expect is_allowed("liv", current => {
+    current.notes.put("8", Note { ..note_by("ann", 8), held_until: 12 })
+    current.reports.remove(("8", "bo"))
+  })
+}
+
+test "moving a bookmark doesn't open a note to the rest of the same change" {
+  expect not is_allowed("bo", current => {
+    current.bookmarks.put("bo", 15)
+    if each(true, false) {
+      current.marks.remove(("5", "15"))
+    } else {
+      current.reports.remove(("15", "bo"))
+    }
   })
 }
