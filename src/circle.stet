@@ -1,6 +1,8 @@
 // Who else is reading, and what this reader has written.
 import fields
 import server/backend { User }
+import server/members { Members }
+import server/saved_state { Database }
 import ./cards { Card }
 import ./guide { Guide }
 import ./state { database, State }
@@ -21,11 +23,23 @@ pub Reader is fields.Fields
 // Those who have set a bookmark, and haven't been disabled. A query that takes `db` can't look at
 // the accounts, so this one reads the store itself.
 export query readers(user: User) -> List<Reader> {
-  accounts = database.members()
-  with_bookmarks(user, database.state()).filter(it => accounts.get(it.id)?.disabled == false)
+  // A proof can't call this twice on stores of its choice, so it's proved to add nothing to
+  // `readers_in`, which no_spoilers.stet does call.
+  claim succeeds
+    and any Database<State>.state(_) returned db {
+      any Database<State>.members(_) returned accounts {
+        identical(result, readers_in(user, db, accounts))
+      }
+    }
+
+  readers_in(user, database.state(), database.members())
 }
 
-pub fn with_bookmarks(user: User, db: State) -> List<Reader> {
+pub fn readers_in(user: User, db: State, accounts: Members) -> List<Reader> {
+  with_bookmarks(user, db).filter(it => accounts.get(it.id)?.disabled == false)
+}
+
+fn with_bookmarks(user: User, db: State) -> List<Reader> {
   reading = db.reading(user)
   db.bookmarks.all().to_list().map(((id, bookmark)) => Reader {
     id,

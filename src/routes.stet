@@ -16,7 +16,7 @@ import ./replacements
 import ./reports
 import ./reset
 import ./search
-import ./state { database }
+import ./state { database, State }
 
 // To keep one user from filling the server, add `calls_per_tenant` (`stet doc OVERLOAD`).
 pub fn config() -> http.Config {
@@ -27,7 +27,7 @@ pub fn config() -> http.Config {
 
 // A file's add_routes serves its queries and mutations.
 pub fn add(edit router: backend.Router) {
-  account.add_routes(edit router)
+  add_account_routes(edit router)
   book.add_routes(edit router)
   bookmarks.add_routes(edit router)
   chapters.add_routes(edit router)
@@ -36,11 +36,20 @@ pub fn add(edit router: backend.Router) {
   early_names.add_routes(edit router)
   entries.add_routes(edit router)
   notes.add_routes(edit router)
-  people.add_routes(edit router)
   replacements.add_routes(edit router)
   reports.add_routes(edit router)
-  reset.add_routes(edit router)
   search.add_routes(edit router)
+}
+
+// These use the accounts and the mail, so no_spoilers.stet can't call them. They have no way to
+// reach a note, a mark or a report.
+fn add_account_routes(edit router: backend.Router) {
+  claim never uses State.reading
+  claim never uses State.note
+
+  account.add_routes(edit router)
+  people.add_routes(edit router)
+  reset.add_routes(edit router)
   backend.add_sign_out(edit router, database)
   router.background(() => account_mail.send_codes(database))
   router.background(() => account_mail.send_links(database))

@@ -1,0 +1,54 @@
+import server/scenarios
+import ./main { play }
+
+// routes.stet claims that these can't reach a note.
+const account_routes: List<Text> = [
+  "account/change_password",
+  "account/is_admin",
+  "account/is_librarian",
+  "account/join",
+  "account/sign_in",
+  "people/invite",
+  "people/list",
+  "people/set_disabled",
+  "people/set_role",
+  "people/withdraw",
+  "reset/send_link",
+  "reset/set_password",
+  "sign_out",
+]
+
+// access.tests checks these in two worlds.
+const mutation_routes: List<Text> = [
+  "account/rename",
+  "book/describe",
+  "bookmarks/move",
+  "desk/move",
+  "notes/remove",
+  "notes/revise",
+  "notes/write",
+  "replacements/mark",
+  "replacements/unmark",
+  "reports/close",
+  "reports/send",
+]
+
+// Stet's own. All that they send from the store is what a query has returned.
+const built_in_routes: List<Text> = [
+  "GET /*",
+  "GET /assets/*",
+  "GET /healthz",
+  "POST /_calls/live",
+  "POST /_calls/session",
+]
+
+// If this fails for a new export, add it to no_spoilers.stet, and not to the lists above.
+test "the proofs leave out no route that could reach a note" with scenarios {
+  play(() => {
+    exports = Query.all.map(it => Text(it.route)) + mutation_routes + account_routes
+    listed = exports.map(it => "POST /_calls/{it}") + built_in_routes
+    served = scenarios.served_routes().map(((method, path)) => "{method} {path}")
+    expect served.filter(it => not listed.has(it)) == []
+    expect listed.sorted() == served.sorted()
+  })
+}
