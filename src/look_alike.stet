@@ -3,18 +3,20 @@
 part of state
 
 // The two may have any different notes beyond her bookmark, and any marks and reports about those.
-pub spec fn State.looks_like(self, other: State, reader_id: Str) -> Bool {
+// Unless she's a librarian, they may also differ in all that other readers have reported.
+pub spec fn State.looks_like(self, other: State, user: User) -> Bool {
   identical(@names, other.names)
     and identical(@book, other.book)
     and identical(@bookmarks, other.bookmarks)
-    and (every id: Text { identical(@known(reader_id, id), other.known(reader_id, id)) })
+    and (every id: Text { identical(@known(user.id, id), other.known(user.id, id)) })
     and (every key: (Text, Text) {
-      if @known(reader_id, key.0) is not none and @known(reader_id, key.1) is not none {
+      if @known(user.id, key.0) is not none and @known(user.id, key.1) is not none {
         identical(@marks.row(key), other.marks.row(key))
       }
     })
     and (every key: (Text, Text) {
-      if @known(reader_id, key.0) is not none {
+      if @known(user.id, key.0) is not none
+          and (key.1 == user.id or user.role >= Role.librarian.rank()) {
         identical(@reports.row(key), other.reports.row(key))
       }
     })
@@ -33,42 +35,34 @@ proof fn notes_are_in_order(db: State, reader_id: Str) {
   prove db.notes.entries().strictly_sorted((a, b) => a.0 < b.0)
 }
 
-proof fn same_notes(one: State, other: State, reader_id: Str) {
-  require one.looks_like(other, reader_id)
-  claim identical(one.notes_reached(reader_id), other.notes_reached(reader_id))
+proof fn same_notes(one: State, other: State, user: User) {
+  require one.looks_like(other, user)
+  claim identical(one.notes_reached(user.id), other.notes_reached(user.id))
 
-  notes_are_in_order(one, reader_id)
-  notes_are_in_order(other, reader_id)
-  same_members_sorted(
-    one.notes_reached(reader_id),
-    other.notes_reached(reader_id),
-    (a, b) => a.0 < b.0,
-  )
+  notes_are_in_order(one, user.id)
+  notes_are_in_order(other, user.id)
+  same_members_sorted(one.notes_reached(user.id), other.notes_reached(user.id), (a, b) => a.0 < b.0)
 }
 
-proof fn same_marks(one: State, other: State, reader_id: Str) {
-  require one.looks_like(other, reader_id)
-  claim identical(one.marks_reached(reader_id), other.marks_reached(reader_id))
+proof fn same_marks(one: State, other: State, user: User) {
+  require one.looks_like(other, user)
+  claim identical(one.marks_reached(user.id), other.marks_reached(user.id))
 
-  same_members_sorted(
-    one.marks_reached(reader_id),
-    other.marks_reached(reader_id),
-    (a, b) => a.0 < b.0,
-  )
+  same_members_sorted(one.marks_reached(user.id), other.marks_reached(user.id), (a, b) => a.0 < b.0)
 }
 
 proof fn same_reports(one: State, other: State, user: User) {
-  require one.looks_like(other, user.id)
+  require one.looks_like(other, user)
   claim identical(one.reports_reached(user), other.reports_reached(user))
 
   same_members_sorted(one.reports_reached(user), other.reports_reached(user), (a, b) => a.0 < b.0)
 }
 
 pub proof fn same_reading(one: State, other: State, user: User) {
-  require one.looks_like(other, user.id)
+  require one.looks_like(other, user)
   claim identical(one.reading(user), other.reading(user))
 
-  same_notes(one, other, user.id)
-  same_marks(one, other, user.id)
+  same_notes(one, other, user)
+  same_marks(one, other, user)
   same_reports(one, other, user)
 }

@@ -57,7 +57,7 @@ pub fn no_query_spoils(
   asked: Query,
   arguments: QueryArguments,
 ) -> ProofOnly<Bool> fails nothing {
-  proved require one.looks_like(other, user.id)
+  proved require one.looks_like(other, user)
   proved require if asked is :desk_work { identical(User.of_staff(staff), user) }
   claim result
 
