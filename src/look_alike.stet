@@ -22,6 +22,17 @@ pub spec fn State.looks_like(self, other: State, user: User) -> Bool {
     })
 }
 
+// No row has this id, as is true of one that has just been drawn at random.
+pub spec fn State.is_unused(self, id: Str) -> Bool {
+  @notes.row(id) is none
+    and (every key: (Text, Text) {
+      if key.0 == id or key.1 == id { @marks.row(key) is none }
+    })
+    and (every key: (Text, Text) {
+      if key.0 == id { @reports.row(key) is none }
+    })
+}
+
 // This doesn't call the code's own tests, or a mistake in one would change the rule along with it.
 spec fn State.known(self, reader_id: Str, id: Str) -> Note? {
   note = try @notes.row(id)

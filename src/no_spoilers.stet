@@ -1,23 +1,28 @@
-// Proves that nothing beyond a reader's bookmark makes any difference to what a query tells her,
-// whether that's a list, a search, a count or a refusal. Nothing calls this code.
-import server/backend { Staff, User }
+// Proves that nothing beyond a reader's bookmark makes any difference to what the server tells her,
+// whether that's a list, a search, a count, a refusal or the reply to a change. Nothing calls this
+// code.
+import calls { Edit, Seen }
+import server/backend { Staff, Tx, User }
 import server/members { Members }
 import ../share/subjects { Kind }
 import ./account
-import ./book
+import ./book { Details }
 import ./bookmarks
 import ./chapters
 import ./circle
 import ./desk
 import ./early_names
 import ./entries
-import ./notes
+import ./notes { NewNote, Version, Whereabouts, Wording }
 import ./replacements
+import ./reports
 import ./search { Terms }
-import ./state { State }
+import ./state { Bookmark, Chapter, State, UserName }
 
-// no_spoilers.tests fails if the server has a route that isn't listed, and the proof doesn't
-// compile until it has an arm for each row.
+// ## Queries
+
+// no_spoilers.tests fails if a route is in neither this table nor `Mutation`, and each proof needs
+// an arm for every row.
 pub table Query   | route: Str {
   my_name         | "account/my_name"
   book_details    | "book/details"
@@ -82,6 +87,100 @@ pub fn no_query_spoils(
     :search => agree(one, other, db => search.find(user, db, terms))
   }
 }
+
+// ## Mutations
+
+pub table Mutation | route: Str {
+  rename           | "account/rename"
+  describe_book    | "book/describe"
+  move_bookmark    | "bookmarks/move"
+  move_note        | "desk/move"
+  remove           | "notes/remove"
+  revise           | "notes/revise"
+  write            | "notes/write"
+  mark             | "replacements/mark"
+  unmark           | "replacements/unmark"
+  close_report     | "reports/close"
+  report           | "reports/send"
+}
+
+pub data MutationArguments {
+  id: Text,
+  other_id: Text,
+  seen: Seen<Version>,
+  other_seen: Seen<Version>,
+  name: Edit<UserName>,
+  details: Edit<Details?>,
+  wording: Edit<Wording>,
+  new_note: NewNote,
+  from: Seen<Int>,
+  bookmark: Bookmark,
+  chapter: Chapter,
+  belongs_in: Chapter?,
+}
+
+type Reply = done | name(UserName) | details(Details?) | wording(Wording) | written(Whereabouts)
+
+// Returns the reply, and all that the mutation would save.
+fn send(
+  before: State,
+  user: User,
+  staff: Staff,
+  given_tx: Tx,
+  sent: Mutation,
+  given: MutationArguments,
+) -> (Reply, State, Tx) {
+  var db = copy before, tx = copy given_tx, reply = Reply.done
+  match sent {
+    :rename => reply = :name(account.rename(user, edit db, given.name))
+    :describe_book => reply = :details(book.describe(staff, edit db, given.details))
+    :move_bookmark => bookmarks.move(user, edit db, given.from, given.bookmark)
+    :move_note => desk.move(user, edit db, given.seen, given.chapter)
+    :remove => notes.remove(user, edit db, given.seen)
+    :revise => reply = :wording(notes.revise(user, edit db, given.id, given.wording))
+    :write => reply = :written(given.new_note.save(user, edit db, edit tx))
+    :mark => replacements.mark(user, edit db, given.seen, given.other_seen)
+    :unmark => replacements.unmark(user, edit db, given.id, given.other_id)
+    :close_report => reports.close(user, edit db, given.id, given.other_id)
+    :report => reports.send(user, edit db, given.seen, given.belongs_in)
+  }
+
+  (reply, db, tx)
+}
+
+// She gets the same reply or refusal from both stores. Afterwards they still look alike, unless she
+// has moved her bookmark on, so no series of changes and queries can tell them apart either.
+pub fn no_mutation_spoils(
+  one: State,
+  other: State,
+  user: User,
+  staff: Staff,
+  tx: Tx,
+  sent: Mutation,
+  given: MutationArguments,
+) -> ProofOnly<Bool> fails nothing {
+  proved require one.looks_like(other, user)
+  proved require if sent is :write {
+    one.is_unused(given.new_note.id) and other.is_unused(given.new_note.id)
+  }
+
+  claim result
+
+  first = outcome(one, db => send(db, user, staff, tx, sent, given))
+  second = outcome(other, db => send(db, user, staff, tx, sent, given))
+  (:replied((reply, after, _)), :replied((other_reply, other_after, _))) = (first, second) else {
+    // At least one was refused, which saves nothing.
+    prove identical(first, second) by { cases sent }
+    return proof_only(identical(first, second))
+  }
+
+  reads_on = sent is :move_bookmark and given.bookmark > one.bookmark_of(user.id)
+  prove identical(reply, other_reply) by { cases sent }
+  prove reads_on or after.looks_like(other_after, user) by { cases sent }
+  proof_only(identical(reply, other_reply) and (reads_on or after.looks_like(other_after, user)))
+}
+
+// ## Comparing outcomes
 
 fn agree<T, E>(one: State, other: State, query: fn(State) -> T fails E) -> ProofOnly<Bool> {
   (first, second) = (outcome(one, query), outcome(other, query))

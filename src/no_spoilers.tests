@@ -18,21 +18,6 @@ const account_routes: List<Text> = [
   "sign_out",
 ]
 
-// access.tests checks these in two worlds.
-const mutation_routes: List<Text> = [
-  "account/rename",
-  "book/describe",
-  "bookmarks/move",
-  "desk/move",
-  "notes/remove",
-  "notes/revise",
-  "notes/write",
-  "replacements/mark",
-  "replacements/unmark",
-  "reports/close",
-  "reports/send",
-]
-
 // Stet's own. All that they send from the store is what a query has returned.
 const built_in_routes: List<Text> = [
   "GET /*",
@@ -45,8 +30,8 @@ const built_in_routes: List<Text> = [
 // If this fails for a new export, add it to no_spoilers.stet, and not to the lists above.
 test "the proofs leave out no route that could reach a note" with scenarios {
   play(() => {
-    exports = Query.all.map(it => Text(it.route)) + mutation_routes + account_routes
-    listed = exports.map(it => "POST /_calls/{it}") + built_in_routes
+    proved = Query.all.map(it => Text(it.route)) + Mutation.all.map(it => Text(it.route))
+    listed = (proved + account_routes).map(it => "POST /_calls/{it}") + built_in_routes
     served = scenarios.served_routes().map(((method, path)) => "{method} {path}")
     expect served.filter(it => not listed.has(it)) == []
     expect listed.sorted() == served.sorted()

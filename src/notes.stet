@@ -3,6 +3,7 @@ import calls { Edit, Seen }
 import codec
 import unicode
 import server/backend { After, Tx, User }
+import server/saved_state
 import ../share/subjects { Kind }
 import ./state { Chapter, Note, NoteText, State, SubjectName }
 import ./words
@@ -60,12 +61,15 @@ export mutation write(
   replaces: Text?,
   wording: Wording,
 ) -> After<NewNote, Whereabouts> {
+  // So the reply comes from `save` alone, which no_spoilers.stet calls.
+  claim never uses saved_state.Store
+
   After(NewNote { id: codec.hex(Random.bytes(16)), wording, replaces })
 }
 
-data NewNote { id: Text, wording: Wording, replaces: Text? }
+pub data NewNote { id: Text, wording: Wording, replaces: Text? }
 
-NewNote is backend.Change {
+pub NewNote is backend.Change {
   fn save(self, user: User, edit db: State, edit tx: Tx) -> Whereabouts {
     Wording { kind, name, chapter, text } = checked(db, user, @wording)
     note = Note { writer_id: user.id, kind, name, text, written_for: chapter, written_at: tx.now }

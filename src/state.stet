@@ -107,17 +107,54 @@ pub fn State.add_note(edit self, id: Str, take note: Note) { @notes.insert(id, n
 pub fn State.put_note(edit self, id: Str, take note: Note) { @notes.put(id, note) }
 
 pub fn State.remove_note(edit self, id: Str) {
+  // Its marks and reports go with it, and nothing else does.
+  claim identical(self, State { ..old self, notes: @notes, marks: @marks, reports: @reports })
+  claim @notes.row(id) is none and @notes.differs_only_at(old @notes, id)
+  claim every key: (Text, Text) {
+    identical(
+      @marks.row(key),
+      if key.0 == id or key.1 == id { none } else { (old @marks).row(key) },
+    )
+  }
+
+  claim every key: (Text, Text) {
+    identical(@reports.row(key), if key.0 == id { none } else { (old @reports).row(key) })
+  }
+
   @notes.remove(id)
   for key in @marks.all().keys() {
     if key.0 == id or key.1 == id { @marks.remove(key) }
   }
 
-  for key in @reports.all().under(id).keys() { @reports.remove(key) }
+  reported = @reports.all().under(id).keys()
+  for done, key in reported {
+    invariant every it: (Text, Text) {
+      identical(
+        @reports.row(it),
+        if reported[..done].has(it) { none } else { (old @reports).row(it) },
+      )
+    }
+
+    @reports.remove(key)
+  }
 }
 
 // Closes the reports that asked for no later a chapter than this.
 pub fn State.answer_reports(edit self, note_id: Str, chapter: Chapter) {
-  for (key, report) in @reports.all().under(note_id).to_list() {
+  claim identical(self, State { ..old self, reports: @reports })
+  claim every key: (Text, Text) {
+    was = (old @reports).row(key)
+    is_answered = key.0 == note_id and (was?.belongs_in else chapter) <= chapter
+    identical(@reports.row(key), if is_answered { none } else { was })
+  }
+
+  open = @reports.all().under(note_id).to_list()
+  for done, (key, report) in open {
+    invariant every it: (Text, Text) {
+      is_closed = any (k, r) in open[..done] { k == it and (r.belongs_in else chapter) <= chapter }
+      identical(@reports.row(it), if is_closed { none } else { (old @reports).row(it) })
+    }
+
     if (report.belongs_in else chapter) <= chapter { @reports.remove(key) }
   }
 }
