@@ -1,12 +1,13 @@
+import calls { Edit, ExportCall, Seen }
 import server/access_test { Customer }
-import server/scenarios { anonymous }
+import server/scenarios { TestClient, anonymous }
 import server/two_worlds
 import ./account { joined, signed_in }
 import ./desk
 import ./early_names
 import ./fixtures { open_library, read_to, reader_at, replace_note, seen, wording, write_note }
 import ./main { play }
-import ./notes
+import ./notes { Version, Wording }
 import ./people { invited }
 import ./replacements
 import ./reports
@@ -43,8 +44,8 @@ test "only staff can tell what a member's email address is" with scenarios {
   })
 }
 
-// The queries are proved not to, in no_spoilers.stet. This adds the mutations and the server's own
-// replies, such as the ids that it makes.
+// no_spoilers.stet proves this of the queries and the mutations. This test and the next add what
+// the server does round them, such as the ids that it makes and the headers that it sends.
 test "nothing that a reader or a librarian does tells her what's beyond her bookmark"
     with scenarios {
   set_time_limit(5m)
@@ -74,6 +75,63 @@ test "nothing that a reader or a librarian does tells her what's beyond her book
     },
     except: ["POST /_calls/bookmarks/move"],
   )
+}
+
+// They know these notes' ids and words, from before they moved their bookmarks back. The secret
+// stays beyond chapter 5, so they move their bookmarks in the scene, and not wherever they like.
+test "nobody can tell what has become of the notes that she has moved her bookmark back from"
+    with scenarios {
+  set_time_limit(5m)
+  two_worlds.run(
+    play,
+    worlds => {
+      (librarian, ann, (ahead, _)) =
+        (open_library(), reader_at("ann", 9), invited("bo", :librarian))
+      read_to(ahead, 30)
+      belief = write_note(ann, "Aksel", 3, "Drowned.")
+      known = ["Holm", "Nils", "Signe"].map(
+        name => seen(ann, replace_note(ahead, belief, name, 6, "Hid Aksel."))
+      )
+      for shown in known { ann.send(Server.reports.send(shown, 8)) }
+      for outsider in [copy ann, copy librarian] { read_to(outsider, 4) }
+      _ = worlds.secretly(owner: ahead, outsiders: [ann, librarian], () => {
+        _ = ahead.send(revision(known[0]))
+        ahead.send(Server.replacements.unmark(belief, known[0].value.id))
+        ahead.send(Server.desk.move(known[1], 20))
+        ahead.post_call(Server.notes.remove(known[2]))
+      })
+
+      for outsider in [copy ann, copy librarian] {
+        for chapter in [0, 5] { read_to(outsider, chapter) }
+        expect read_to(outsider, 41) fails e and e.message == "The book ends at chapter 40."
+        for shown in known { try_every_change(outsider, shown, belief) }
+        _ = outsider.send(Server.early_names.in_draft("Holm", "Signe met Mons.", 1))
+      }
+
+      ann.send(Server.notes.remove(seen(ann, belief)))
+    },
+    except: ["POST /_calls/bookmarks/move"],
+  )
+}
+
+fn revision(shown: Seen<Version>) -> ExportCall<Wording> {
+  Server.notes.revise(shown.value.id, Edit.of(shown.value.wording, wording("Mons", 7, "A cat.")))
+}
+
+fn try_every_change(outsider: TestClient, hidden: Seen<Version>, belief: Str) {
+  id = hidden.value.id
+  replies = [
+    outsider.post_call(revision(hidden)),
+    outsider.post_call(Server.desk.move(hidden, 7)),
+    outsider.post_call(Server.notes.remove(hidden)),
+    outsider.post_call(Server.notes.write(id, wording("Holm", 5, "Is rich."))),
+    outsider.post_call(Server.replacements.mark(seen(outsider, belief), hidden)),
+    outsider.post_call(Server.replacements.unmark(belief, id)),
+    outsider.post_call(Server.reports.send(hidden, none)),
+    outsider.post_call(Server.reports.close(id, "someone")),
+  ]
+
+  expect replies.all(reply => reply.status() == 404)
 }
 
 test "a note's writer can't tell that it has been reported" with scenarios {
