@@ -22,7 +22,24 @@ pub type Reading {
   pub readonly reports: List<OpenReport>,
 }
 
+// The notes that she has reached, each of which is replaced once she has also reached a note that's
+// marked as replacing it. The queries' claims say what they show in terms of this.
+pub spec fn State.reached_by(self, reader_id: Str) -> [Reached] {
+  @notes.entries()
+    .filter(((id, _)) => @known(reader_id, id) is not none)
+    .map(((id, note)) => Reached {
+      id,
+      note,
+      is_replaced: any (key, _) in @marks.entries() {
+        key.0 == id and @known(reader_id, key.1) is not none
+      },
+    })
+}
+
 pub fn State.reading(self, user: User) -> Reading {
+  claim identical(result.notes, @reached_by(user.id))
+  claim result.bookmark == @bookmark_of(user.id)
+
   // She gets just the notes that she has reached, as they were saved.
   claim every it in result.notes {
     @notes.row(it.id) == it.note and it.note.chapter() <= @bookmark_of(user.id)

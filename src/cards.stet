@@ -26,7 +26,30 @@ pub data Card {
   early_names: List<EarlyName>,  // only for someone who could do something about them
 }
 
+pub spec fn Card.shows(self, reached: Reached) -> Bool {
+  Reached { id, note, .. } = reached
+  @id == id
+    and @version.id == id
+    and @version.chapter == note.chapter()
+    and @version.wording.text == note.text
+}
+
+// There's one card for each of `notes` that `wanted` picks, and no other.
+pub spec fn show_just(cards: [Card], notes: [Reached], wanted: fn(Reached) -> Bool) -> Bool {
+  cards.size == notes.count(wanted)
+    and (every it in notes {
+      if wanted(it) {
+        any card in cards { card.shows(it) }
+      }
+    })
+    and (every card in cards {
+      any it in notes { wanted(it) and card.shows(it) }
+    })
+}
+
 pub fn Card.new(guide: Guide, reached: Reached) -> Card {
+  claim result.shows(reached)
+
   Reached { id, note, .. } = reached
   replacements = guide.reading.replacements
   is_mine = note.writer_id == guide.reading.reader_id
@@ -55,6 +78,8 @@ pub fn Card.new(guide: Guide, reached: Reached) -> Card {
 
 // The notes that `wanted` picks, in the story's order.
 pub fn matching(guide: Guide, wanted: fn(Reached) -> Bool) -> List<Card> {
+  claim show_just(result, guide.reading.notes, wanted)
+
   in_story_order(guide.reading.notes.filter(wanted)).map(it => Card(guide, it))
 }
 

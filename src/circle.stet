@@ -36,6 +36,11 @@ export query readers(user: User) -> List<Reader> {
 }
 
 pub fn readers_in(user: User, db: State, accounts: Members) -> List<Reader> {
+  claim every reader in result {
+    reader.note_count
+      == db.reached_by(user.id).count(it => it.note.writer_id == reader.id and not it.is_replaced)
+  }
+
   with_bookmarks(user, db).filter(it => accounts.get(it.id)?.disabled == false)
 }
 
@@ -54,6 +59,20 @@ fn with_bookmarks(user: User, db: State) -> List<Reader> {
 pub data OwnNotes { notes: List<Card>, earlier_beliefs: List<Card> }
 
 export query my_notes(user: User, db: State) -> OwnNotes {
+  spec reached = db.reached_by(user.id)
+  claim succeeds
+    and cards.show_just(
+      result.notes,
+      reached,
+      it => it.note.writer_id == user.id and not it.is_replaced,
+    )
+  claim succeeds
+    and cards.show_just(
+      result.earlier_beliefs,
+      reached,
+      it => it.note.writer_id == user.id and it.is_replaced,
+    )
+
   guide = Guide(db.reading(user))
   OwnNotes {
     notes: cards.matching(guide, it => it.note.writer_id == user.id and not it.is_replaced),

@@ -20,6 +20,8 @@ pub type Guide {
 }
 
 pub fn Guide.new(take reading: Reading) -> Guide {
+  claim identical(result.reading, reading)
+
   var entries = Map<(Kind, Text), Entry>()
   for reached in in_story_order(reading.notes) {
     // The earliest note decides how a name is spelled.
