@@ -76,11 +76,24 @@ pub fn Card.new(guide: Guide, reached: Reached) -> Card {
   }
 }
 
+pub fn of(guide: Guide, notes: [Reached]) -> List<Card> {
+  claim result.size == notes.size and every i, card in result { card.shows(notes[i]) }
+  claim every it in notes {
+    any card in result { card.shows(it) }
+  }
+
+  claim every card in result {
+    any it in notes { card.shows(it) }
+  }
+
+  notes.map(it => Card(guide, it))
+}
+
 // The notes that `wanted` picks, in the story's order.
 pub fn matching(guide: Guide, wanted: fn(Reached) -> Bool) -> List<Card> {
   claim show_just(result, guide.reading.notes, wanted)
 
-  in_story_order(guide.reading.notes.filter(wanted)).map(it => Card(guide, it))
+  of(guide, in_story_order(guide.reading.notes.filter(wanted)))
 }
 
 fn link(guide: Guide, replacement: Replacement, id: Str) -> Link {

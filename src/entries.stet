@@ -3,8 +3,8 @@ import calls
 import server/backend { User }
 import ../share/subjects { Kind, Subject }
 import ./cards { Card }
-import ./guide { Entry, Guide }
-import ./state { State }
+import ./guide { Entry, Guide, count_gathered, is_about }
+import ./state { Note, Reached, State }
 
 // `gist` is the first note that stands, which usually says who or where this is.
 pub data Summary {
@@ -15,7 +15,23 @@ pub data Summary {
   latest_chapter: Int,
 }
 
-pub fn Summary.new(entry: Entry) -> Summary {
+// It counts the subject's notes that stand, and quotes one of them if there are any.
+pub spec fn Summary.sums_up(self, notes: [Reached]) -> Bool {
+  @note_count == notes.count(it => stands_under(it, @subject)) and match @gist {
+    some(text) => any it in notes { stands_under(it, @subject) and it.note.text == text }
+    none => @note_count == 0
+  }
+}
+
+spec fn stands_under(reached: Reached, subject: Subject) -> Bool {
+  is_about(reached, subject.kind, subject.key) and not reached.is_replaced
+}
+
+pub fn Summary.new(guide: Guide, entry: Entry) -> Summary {
+  proved require entry.gathers(guide.reading.notes)
+  claim result.subject == entry.subject and result.sums_up(guide.reading.notes)
+
+  proof count_gathered(entry, guide.reading.notes, it => not it.is_replaced)
   standing = entry.standing()
   Summary {
     subject: entry.subject,
@@ -27,7 +43,22 @@ pub fn Summary.new(entry: Entry) -> Summary {
 }
 
 export query list(user: User, db: State) -> List<Summary> {
-  Guide(db.reading(user)).entries.map((_, entry) => Summary(entry))
+  spec reached = db.reached_by(user.id)
+  claim succeeds and every summary in result { summary.sums_up(reached) }
+  claim succeeds and every it in reached {
+    any summary in result { is_about(it, summary.subject.kind, summary.subject.key) }
+  }
+
+  // No subject is listed twice, or without a note that she has reached.
+  claim succeeds and every i, summary in result {
+    (kind, key) = (summary.subject.kind, summary.subject.key)
+    (any it in reached { is_about(it, kind, key) }) and every j in 0..i {
+      result[j].subject.kind != kind or result[j].subject.key != key
+    }
+  }
+
+  guide = Guide(db.reading(user))
+  guide.entries.map((_, entry) => Summary(guide, entry))
 }
 
 export query names(user: User, db: State) -> List<Subject> { Guide(db.reading(user)).subjects() }
@@ -43,22 +74,66 @@ pub data EntryPage {
 }
 
 export query one(user: User, db: State, kind: Kind, key: Text) -> EntryPage {
-  guide = Guide(db.reading(user))
+  spec reached = db.reached_by(user.id)
+  claim succeeds == any it in reached { is_about(it, kind, key) }
+  claim if succeeds {
+    cards.show_just(result.notes, reached, it => is_about(it, kind, key) and not it.is_replaced)
+  }
+
+  claim if succeeds {
+    cards.show_just(
+      result.earlier_beliefs,
+      reached,
+      it => is_about(it, kind, key) and it.is_replaced,
+    )
+  }
+
+  claim if succeeds {
+    result.summary.sums_up(reached)
+      and result.summary.subject.kind == kind
+      and result.summary.subject.key == key
+  }
+
+  page_of(Guide(db.reading(user)), kind, key)
+}
+
+fn page_of(guide: Guide, kind: Kind, key: Text) -> EntryPage {
+  claim if succeeds {
+    cards.show_just(
+      result.mentioned_in,
+      guide.reading.notes,
+      it => not it.is_replaced and names_subject(guide, it.note, result.summary.subject),
+    )
+  }
+
   entry = guide.entries.get((kind, key))
     else fail calls.not_found("There's nobody and nowhere by that name in your guide.")
-  notes = entry.standing().map(it => Card(guide, it))
-  mentioned_in = cards.matching(guide, it => {
-    not it.is_replaced
-      and guide.mentions_in(it.note).any(mention => mention.subject == entry.subject)
-  })
-
+  notes = cards_in(guide, entry)
+  mentioned_in =
+    cards.matching(guide, it => not it.is_replaced and names_subject(guide, it.note, entry.subject))
   named = notes.flat_map(card => card.passages.filter_map(it => it.subject))
   connected = Set.of(named + mentioned_in.map(card => card.subject))
   EntryPage {
-    summary: Summary(entry),
+    summary: Summary(guide, entry),
     notes,
-    earlier_beliefs: entry.notes.filter(it => it.is_replaced).map(it => Card(guide, it)),
+    earlier_beliefs: cards_in(guide, entry, is_replaced: true),
     mentioned_in,
     connections: guide.subjects().filter(it => connected.has(it)),
   }
+}
+
+fn names_subject(guide: Guide, note: Note, subject: Subject) -> Bool {
+  guide.mentions_in(note).any(mention => mention.subject == subject)
+}
+
+fn cards_in(guide: Guide, entry: Entry, is_replaced: Bool = false) -> List<Card> {
+  proved require entry.gathers(guide.reading.notes)
+  claim cards.show_just(
+    result,
+    guide.reading.notes,
+    it => is_about(it, entry.subject.kind, entry.subject.key) and it.is_replaced == is_replaced,
+  )
+
+  proof count_gathered(entry, guide.reading.notes, it => it.is_replaced == is_replaced)
+  cards.of(guide, entry.notes.filter(it => it.is_replaced == is_replaced))
 }

@@ -12,18 +12,55 @@ pub fn Entry.first_chapter(self) -> Int { @notes[0].note.chapter() }
 
 pub fn Entry.standing(self) -> List<Reached> { @notes.filter(it => not it.is_replaced) }
 
+pub spec fn is_about(reached: Reached, kind: Kind, key: Str) -> Bool {
+  reached.note.kind == kind and words.key_of(reached.note.name) == key
+}
+
+// It has each of `notes` that's about its subject, once, and no other.
+pub spec fn Entry.gathers(self, notes: [Reached]) -> Bool {
+  is_permutation(@notes, notes.filter(it => is_about(it, @subject.kind, @subject.key)))
+}
+
+pub proof fn count_gathered(entry: Entry, notes: [Reached], wanted: fn(Reached) -> Bool) {
+  require entry.gathers(notes)
+  claim entry.notes.count(wanted)
+    == notes.count(it => is_about(it, entry.subject.kind, entry.subject.key) and wanted(it))
+  claim every it in entry.notes {
+    notes.has(it) and is_about(it, entry.subject.kind, entry.subject.key)
+  }
+
+  claim every it in notes {
+    if is_about(it, entry.subject.kind, entry.subject.key) { entry.notes.has(it) }
+  }
+}
+
 pub type Guide {
   pub readonly reading: Reading,
   pub readonly entries: Map<(Kind, Text), Entry>,  // in the order that the story introduces them
   notes: Map<Text, Note>,
   finder: Finder,
 }
+  // Each note is in its subject's entry, and there's no entry without one.
+  claim every it in @reading.notes { @entries.has((it.note.kind, words.key_of(it.note.name))) }
+  claim every key, entry in @entries {
+    key == (entry.subject.kind, entry.subject.key)
+      and entry.notes.size > 0
+      and entry.gathers(@reading.notes)
+  }
 
 pub fn Guide.new(take reading: Reading) -> Guide {
   claim identical(result.reading, reading)
 
   var entries = Map<(Kind, Text), Entry>()
-  for reached in in_story_order(reading.notes) {
+  story = in_story_order(reading.notes)
+  for done, reached in story {
+    invariant every it in story[..done] { entries.has((it.note.kind, words.key_of(it.note.name))) }
+    invariant every key, entry in entries {
+      key == (entry.subject.kind, entry.subject.key)
+        and entry.notes.size > 0
+        and identical(entry.notes[..], story[..done].filter(it => is_about(it, key.0, key.1)))
+    }
+
     // The earliest note decides how a name is spelled.
     (kind, name) = (reached.note.kind, reached.note.name)
     subject = Subject { kind, key: words.key_of(name), name }

@@ -68,7 +68,7 @@ pub fn no_query_spoils(
 
   proof state.same_reading(one, other, user)
   QueryArguments { id, kind, name, text, terms, chapter, number } = arguments
-  match asked {
+  is_same = match asked {
     :my_name => agree(one, other, db => account.my_name(user, db))
     :book_details => agree(one, other, db => book.details(user, db))
     :my_bookmark => agree(one, other, db => bookmarks.mine(user, db))
@@ -86,6 +86,9 @@ pub fn no_query_spoils(
     :earlier_note => agree(one, other, db => replacements.earlier_note(user, db, id))
     :search => agree(one, other, db => search.find(user, db, terms))
   }
+
+  prove is_same by { cases asked }
+  is_same
 }
 
 // ## Mutations
