@@ -21,6 +21,9 @@ pub type Reading {
   pub readonly replacements: List<Replacement>,
   pub readonly reports: List<OpenReport>,
 }
+  claim every it in @notes {
+    it.is_replaced == any mark in @replacements { mark.earlier_id == it.id }
+  }
 
 // The notes that she has reached, each of which is replaced once she has also reached a note that's
 // marked as replacing it. The queries' claims say what they show in terms of this.

@@ -50,6 +50,12 @@ pub spec fn show_just(cards: [Card], notes: [Reached], wanted: fn(Reached) -> Bo
 pub fn Card.new(guide: Guide, reached: Reached) -> Card {
   claim result.shows(reached)
 
+  // The page draws the passages, and strikes them out if there's a replacement.
+  claim mentions.joined(result.passages) == reached.note.text.bytes
+  claim if guide.reading.notes.has(reached) {
+    (result.replaced_by is not none) == reached.is_replaced
+  }
+
   Reached { id, note, .. } = reached
   replacements = guide.reading.replacements
   is_mine = note.writer_id == guide.reading.reader_id

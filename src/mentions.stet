@@ -55,9 +55,15 @@ fn Finder.longest_name(self, run: [Word]) -> Mention? {
 // A stretch of a note's text, which links to `subject` if it's a name.
 pub data Passage { text: Text, subject: Subject? = none }
 
+pub spec fn joined(parts: [Passage]) -> [u8] { parts.flat_map(it => it.text.bytes) }
+
 pub fn passages(text: Str, mentions: [Mention]) -> List<Passage> {
+  claim joined(result) == text.bytes
+
   var parts = List<Passage>(), done = 0
   for mention in mentions {
+    invariant 0 <= done <= text.size and joined(parts) == text.bytes[..done]
+
     parts.push(Passage { text: text[done..mention.start] })
     parts.push(Passage { text: text[mention.start..mention.end], subject: mention.subject })
     done = mention.end
