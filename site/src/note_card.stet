@@ -89,6 +89,12 @@ view NoteActions(card: Card) {
     }
   }
 
+  // The question quotes the note, so it mustn't stay once that has left her guide.
+  task withdraw_question {
+    on_exit(() => remove.stop())
+    await until false
+  }
+
   <div class="note-actions">
     if card.may_move and not (card.reports.is_empty() and card.early_names.is_empty()) {
       <button class="small" aria-label="Move “{@text}”" on.click={@is_moving = true}>
