@@ -4,6 +4,7 @@ import ./main { play }
 // routes.stet claims that these can't reach a note.
 const account_routes: List<Text> = [
   "account/change_password",
+  "account/forget_screens",
   "account/is_admin",
   "account/is_librarian",
   "account/join",

@@ -129,3 +129,25 @@ test "a dialog or a form about a note goes with the note" {
     expect not is_spoiled(tab) and tab.count(css("dialog")) == 0
   })
 }
+
+test "Back and Forward don't bring back a screen from further on, even for a moment" {
+  play(() => {
+    (_, ann) = read_to_the_twist()
+    tab = ann.open_tab("/guide/character/holm")
+    tab.click("Circle")
+    tab.click("Guide")
+    expect is_spoiled(tab)
+    tab.back()
+    if each(true, false) { go_back_here(tab) } else { go_back_elsewhere(ann, tab) }
+    tab.set_network(each(:ok, :offline))
+    always(
+      () => not is_spoiled(tab),
+      () => {
+        if each(true, false) { tab.back() } else { tab.forward() }
+        wait(40s)
+      },
+    )
+
+    expect tab.address() != "/circle"
+  })
+}

@@ -20,6 +20,16 @@ pub view Shell(children: view()) in Layout {
   // Shows what the rest of the circle writes meanwhile.
   task live { await Server.follow_changes() }
 
+  // Her bookmark may go back on another device. Back would then show what this tab had before.
+  var last_bookmark = @progress.bookmark
+  task forget_later_chapters {
+    restart on @progress.bookmark
+
+    has_gone_back = @progress.bookmark < @last_bookmark
+    @last_bookmark = @progress.bookmark
+    if has_gone_back { await Server.account.forget_screens() }
+  }
+
   <div class="shell">
     <header>
       <a class="brand" href="/" aria-label="Companion">
