@@ -132,7 +132,8 @@ test "someone who hasn't finished a chapter is told why she can't write" with sc
 test "a note is added once, whatever the network does" with scenarios, test_tabs {
   play(() => {
     (_, ann) = (open_library(), reader_at("ann", 7))
-    tab = ann.open_tab("/write?name=Nils")
+    tab = ann.open_tab("/write")
+    tab.type("Name", "Nils")
     tab.type("What do we learn?", "Rows.")
     tab.set_network(each(:lost_request(1), :lost_reply(1), :repeat(5s)))
     tab.click("Add to the guide")

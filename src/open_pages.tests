@@ -2,6 +2,7 @@
 // someone who is further behind has signed in on it. The server can't take back what it has sent.
 import test_tabs { BrowserTab, css }
 import server/scenarios { TestClient, becomes_true, wait }
+import ./account { sign_in_by_form, signed_in }
 import ./desk
 import ./entries
 import ./fixtures { open_library, read_to, reader_at, replace_note, seen, write_note }
@@ -73,6 +74,34 @@ test "a search's results lose it, and the belief that it replaced is found again
     expect tab.texts(css(".note > .story")) == ["Fled from Holm."]
     if each(true, false) { go_back_here(tab) } else { go_back_elsewhere(ann, tab) }
     expect tab.texts(css(".note > .story")) == ["Drowned."] and not is_spoiled(tab)
+  })
+}
+
+test "a search that she made further on is cleared, and one from earlier is kept" {
+  play(() => {
+    (_, ann) = read_to_the_twist()
+    tab = ann.open_tab("/")
+    tab.type("Search the guide", "holm")
+    if each(true, false) { go_back_here(tab) } else { go_back_elsewhere(ann, tab) }
+    expect not is_spoiled(tab) and tab.texts(css("h3")) == ["Aksel"]
+    expect not tab.address().contains("holm")
+
+    tab.type("Search the guide", "aksel")
+    read_to(ann, 9)
+    tab.reload()
+    expect tab.value("Search the guide") == "aksel"
+    expect tab.texts(css(".note > .story")) == ["Fled from Holm."]
+  })
+}
+
+test "a form that she hasn't begun loses the name that it was opened for" {
+  play(() => {
+    (_, ann) = read_to_the_twist()
+    tab = ann.open_tab("/guide/character/holm")
+    tab.click("Add a note")
+    expect tab.value("Name") == "Holm"
+    if each(true, false) { go_back_here(tab) } else { go_back_elsewhere(ann, tab) }
+    expect not is_spoiled(tab) and tab.value("Which chapter reveals it?") == "4"
   })
 }
 
@@ -149,5 +178,86 @@ test "Back and Forward don't bring back a screen from further on, even for a mom
     )
 
     expect tab.address() != "/circle"
+  })
+}
+
+// ## Someone who is behind her signs in
+
+// Leaves a search, a page and a half-written note in the tab's history, and returns how many steps
+// it has taken.
+fn browse(tab: BrowserTab) -> Int {
+  tab.type("Search the guide", "smuggler holm")
+  tab.click(css("h3 a", text: "Holm"))
+  tab.click("Add a note")
+  tab.type("What do we learn?", "Fled too.")
+  tab.click("My notes")
+  tab.click("Chapters")
+  tab.click("Circle")
+  5
+}
+
+test "after she signs out, neither a visitor nor the next reader finds anything with Back" {
+  play(() => {
+    (_, ann) = read_to_the_twist()
+    _ = reader_at("bo", 4)
+    tab = ann.open_tab("/")
+    steps = browse(tab)
+    tab.click("Your menu")
+    tab.click("Sign out")
+    is_bo = each(true, false)
+    always(
+      () => not is_spoiled(tab),
+      () => {
+        if is_bo { sign_in_by_form(tab, "bo", "a-password") }
+        for _ in 0..steps {
+          tab.back()
+          wait(3s)
+        }
+      },
+    )
+
+    // That was all the way back to her search, which only a reader's page clears from the address.
+    expect if is_bo { tab.address() == "/" } else { tab.address().starts_with("/?find=smuggler") }
+    expect tab.texts(css("h3")) == if is_bo { ["Aksel"] } else { [] }
+  })
+}
+
+// These tabs stay at their addresses, with whatever she had open in them.
+test "a tab that she has left open shows nothing once her session ends, or to the next reader" {
+  set_time_limit(3m)  // It needs Chromium.
+  play(() => {
+    (_, ann) = read_to_the_twist()
+    _ = reader_at("bo", 4)
+    tab = ann.open_tab("/")
+    tab.type("Search the guide", "holm")
+    depth = each(0..4)
+    if depth > 0 { tab.click(css(".entries a")) }
+    if depth == 2 {
+      tab.click("Options for “A smuggler.”")
+      tab.click("Remove…")
+    } else if depth == 3 {
+      tab.click("Add a note")
+      tab.type("What do we learn?", "Fled too.")
+    }
+
+    expect is_spoiled(tab)
+    if each(true, false) {
+      other_tab = ann.open_tab("/circle")
+      other_tab.click("Your menu")
+      other_tab.click("Sign out")
+    } else {
+      signed_in("ann").send(Server.account.change_password("a-password", "another-password"))
+    }
+
+    expect becomes_true(40s, () => tab.is_visible("Sign in"))
+    always(
+      () => not is_spoiled(tab),
+      () => {
+        sign_in_by_form(tab, "bo", "a-password")
+        wait(3s)
+      },
+    )
+
+    expect tab.texts(css(".ribbon")) == ["Chapter 4"]
   })
 }

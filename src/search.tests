@@ -31,6 +31,23 @@ test "a search finds what stands at the bookmark, and nothing beyond it" with sc
   })
 }
 
+test "a search keeps what's typed on a slow connection, and is still there after Back"
+    with scenarios, test_tabs {
+  play(() => {
+    librarian = open_library()
+    _ = write_note(librarian, "Signe", 1, "Keeps the light.")
+    _ = write_note(librarian, "Nils", 1, "Keeps goats.")
+    tab = librarian.open_tab("/")
+    tab.set_network(:late_reply(1s), only: "/_calls/search/find")
+    tab.type("Search the guide", "keeps light")
+    expect tab.value("Search the guide") == "keeps light"
+    expect becomes_true(5s, () => tab.texts(css("h3")) == ["Signe"])
+    tab.click("Signe")
+    tab.back()
+    expect tab.value("Search the guide") == "keeps light" and tab.texts(css("h3")) == ["Signe"]
+  })
+}
+
 test "hidden notes don't use up a long list of results" with scenarios {
   play(() => {
     librarian = open_library()

@@ -11,12 +11,27 @@ import ./fjord { Fjord }
 import ./search_results { SearchResults }
 import ./shell { Shell }
 
-view GuideScreen(edit find: Terms = "", edit order: Order = :appearance) at "/" in Shell {
+// `found_at` is the bookmark at which `find` was typed. The address outlasts a move back and a
+// sign-out, so words that were typed further on are dropped.
+view GuideScreen(
+  edit find: Terms = "",
+  edit found_at: Int = 0,
+  edit order: Order = :appearance,
+) at "/" in Shell {
   live details = await Server.book.details()
   live progress = await Server.bookmarks.mine()
   live is_librarian = await Server.account.is_librarian()
   live summaries = await Server.entries.list()
   live results = await Server.search.find(@find)
+  live is_from_further_on = @found_at > @progress.bookmark
+  live terms = if @is_from_further_on { "" } else { Text(@find) }
+
+  task clear_address {
+    run while @is_from_further_on
+
+    @find = ""
+    @found_at = 0
+  }
 
   if @details is none { <NoBook is_librarian={@is_librarian}/> }
 
@@ -31,9 +46,13 @@ view GuideScreen(edit find: Terms = "", edit order: Order = :appearance) at "/" 
         aria-label="Search the guide"
         placeholder="Search up to chapter {@progress.bookmark}"
         maxlength="100"
-        value={edit @find}
+        value={@terms}
+        on.input={
+          @find = Terms.of(value) else return
+          @found_at = if value.is_empty() { 0 } else { @progress.bookmark }
+        }
       />
-      <select aria-label="Order" disabled={not @find.is_blank()} value={edit @order}>
+      <select aria-label="Order" disabled={not @terms.is_blank()} value={edit @order}>
         for choice in Order.all {
           <option value={choice.name}>{choice.label}</option>
         }
@@ -41,10 +60,10 @@ view GuideScreen(edit find: Terms = "", edit order: Order = :appearance) at "/" 
       <a class="button end" href="/write"><Icon name={icons.feather}/>"Write a note"</a>
     </div>
   }
-  if @find.is_blank() {
+  if @terms.is_blank() {
     <EntryList summaries={@summaries} bookmark={@progress.bookmark} order={@order}/>
   } else {
-    <SearchResults results={@results} terms={@find} bookmark={@progress.bookmark}/>
+    <SearchResults results={@results} terms={@terms} bookmark={@progress.bookmark}/>
   }
 }
 

@@ -18,6 +18,9 @@ view WriteScreen(
   live progress = await Server.bookmarks.mine()
   live known = await Server.entries.names()
 
+  // The address may be from further on, or from whoever was signed in before.
+  live known_name = if @known.any(it => it.name == name) { Text(name) } else { "" }
+
   <title>"Write a note"</title>
   <h1>"Write a note"</h1>
   if @progress.bookmark == 0 {
@@ -27,7 +30,7 @@ view WriteScreen(
   } else {
     <NewNoteForm
       kind={kind}
-      name={name}
+      name={@known_name}
       chapter={chapter}
       known={@known}
       bookmark={@progress.bookmark}
