@@ -147,6 +147,16 @@ pub fn State.note(self, user: User, id: Str, action: NoteAction) -> Note {
     @notes.row(id) == result and result.chapter() <= @bookmark_of(user.id)
   }
 
+  spec is_writer = @notes.row(id)?.writer_id == user.id
+  spec has_rank = user.role >= Role.librarian.rank()
+  claim succeeds
+    == (@known(user.id, id) is not none and match action {
+      :read => true
+      :revise => is_writer
+      :remove => is_writer or has_rank
+      :move => has_rank
+    })
+
   if not @has_reached(user.id, id) {
     fail calls.not_found("That note isn't in your guide. It may have been moved or removed.")
   }
@@ -174,6 +184,13 @@ pub fn State.check_has_finished(self, user: User, chapter: Chapter) {
 // ## Replacing a note
 
 pub fn State.mark_replacement(edit self, user: User, earlier_id: Str, later_id: Str) {
+  // Any reader may mark two notes that she has reached, if they're in order.
+  claim succeeds
+    == ((old self).known(user.id, earlier_id) is some(earlier)
+      and (old self).known(user.id, later_id) is some(later)
+      and earlier.chapter() < later.chapter())
+  claim if succeeds { @marks.row((earlier_id, later_id)) is not none }
+
   begins = @note(user, earlier_id, :read).chapter()
   if @note(user, later_id, :read).chapter() <= begins {
     fail calls.invalid("A replacement has to come after chapter {begins}, where the belief begins.")
@@ -188,6 +205,8 @@ pub fn Reading.may_unmark(self, replacement: Replacement) -> Bool {
 }
 
 pub fn State.unmark_replacement(edit self, user: User, earlier_id: Str, later_id: Str) {
+  claim if succeeds { @marks.row((earlier_id, later_id)) is none }
+
   _ = @note(user, earlier_id, :read)
   _ = @note(user, later_id, :read)
   mark = @marks.get((earlier_id, later_id)) else return

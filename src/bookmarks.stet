@@ -12,6 +12,11 @@ export query mine(user: User, db: State) -> Progress {
 
 // `from` keeps a late request, or a screen that's out of date, from undoing a newer move.
 export mutation move(user: User, edit db: State, from: Seen<Int>, to: Bookmark) {
+  // The rules would be kept by a server that refused every move, so this says when one is made.
+  claim succeeds
+    == (from.value == old db.bookmark_of(user.id) and db.book is some(book) and to <= book.chapters)
+  claim if succeeds { db.bookmark_of(user.id) == to }
+
   from.check_unchanged(
     db.bookmark_of(user.id),
     message: "You've moved your bookmark somewhere else meanwhile. Check it, and try again.",

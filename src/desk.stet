@@ -31,6 +31,13 @@ fn reported_ids(reading: Reading) -> Set<Text> { Set.of(reading.reports.map(it =
 
 // The chapter may be beyond her own bookmark, and the note then leaves her guide too.
 export mutation move(user: User, edit db: State, seen: Seen<Version>, to: Chapter) {
+  // Afterwards, it's in the guide of just those readers who have reached that chapter.
+  claim if succeeds {
+    every reader_id: Text {
+      (db.known(reader_id, seen.value.id) is not none) == (db.bookmark_of(reader_id) >= to)
+    }
+  }
+
   note = notes.as_seen(db, user, seen, :move)
   db.check_in_book(to)
   if to < note.written_for {

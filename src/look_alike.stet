@@ -34,7 +34,7 @@ pub spec fn State.is_unused(self, id: Str) -> Bool {
 }
 
 // This doesn't call the code's own tests, or a mistake in one would change the rule along with it.
-spec fn State.known(self, reader_id: Str, id: Str) -> Note? {
+pub spec fn State.known(self, reader_id: Str, id: Str) -> Note? {
   note = try @notes.row(id)
   bookmark = @bookmarks.row(reader_id) else 0
   if note.written_for <= bookmark and (note.held_until else 0) <= bookmark { note } else { none }

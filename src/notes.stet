@@ -71,6 +71,13 @@ pub data NewNote { id: Text, wording: Wording, replaces: Text? }
 
 pub NewNote is backend.Change {
   fn save(self, user: User, edit db: State, edit tx: Tx) -> Whereabouts {
+    // It's in the guide of just those readers who have reached the chapter that she chose.
+    claim if succeeds {
+      every reader_id: Text {
+        (db.known(reader_id, @id) is not none) == (db.bookmark_of(reader_id) >= @wording.chapter)
+      }
+    }
+
     Wording { kind, name, chapter, text } = checked(db, user, @wording)
     note = Note { writer_id: user.id, kind, name, text, written_for: chapter, written_at: tx.now }
     db.add_note(@id, note)
@@ -80,6 +87,16 @@ pub NewNote is backend.Change {
 }
 
 export mutation revise(user: User, edit db: State, id: Text, change: Edit<Wording>) -> Wording {
+  // No reader gets it sooner than the chapter that she now chooses, or than a librarian's move.
+  claim if succeeds {
+    every reader_id: Text {
+      if db.known(reader_id, id) is some(note) {
+        db.bookmark_of(reader_id) >= result.chapter
+          and note.held_until == (old db).known(user.id, id)?.held_until
+      }
+    }
+  }
+
   saved = db.note(user, id, :revise)
   Wording { kind, name, chapter, text } = checked(db, user, change.over(Wording(saved)))
   revised = Note { ..saved, kind, name, text, written_for: chapter }
