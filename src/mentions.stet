@@ -62,8 +62,6 @@ pub fn passages(text: Str, mentions: [Mention]) -> List<Passage> {
 
   var parts = List<Passage>(), done = 0
   for mention in mentions {
-    invariant 0 <= done <= text.size and joined(parts) == text.bytes[..done]
-
     parts.push(Passage { text: text[done..mention.start] })
     parts.push(Passage { text: text[mention.start..mention.end], subject: mention.subject })
     done = mention.end

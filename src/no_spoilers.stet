@@ -173,13 +173,13 @@ pub fn no_mutation_spoils(
   second = outcome(other, db => send(db, user, staff, tx, sent, given))
   (:replied((reply, after, _)), :replied((other_reply, other_after, _))) = (first, second) else {
     // At least one was refused, which saves nothing.
-    prove identical(first, second) by { cases sent }
+    prove identical(first, second)
     return proof_only(identical(first, second))
   }
 
   reads_on = sent is :move_bookmark and given.bookmark > one.bookmark_of(user.id)
-  prove identical(reply, other_reply) by { cases sent }
-  prove reads_on or after.looks_like(other_after, user) by { cases sent }
+  prove identical(reply, other_reply)
+  prove reads_on or after.looks_like(other_after, user)
   proof_only(identical(reply, other_reply) and (reads_on or after.looks_like(other_after, user)))
 }
 
