@@ -32,6 +32,7 @@ pub spec fn Card.shows(self, reached: Reached) -> Bool {
     and @version.id == id
     and @version.chapter == note.chapter()
     and @version.wording.text == note.text
+    and mentions.joined(@passages) == note.text.bytes
 }
 
 // There's one card for each of `notes` that `wanted` picks, and no other.
@@ -50,8 +51,7 @@ pub spec fn show_just(cards: [Card], notes: [Reached], wanted: fn(Reached) -> Bo
 pub fn Card.new(guide: Guide, reached: Reached) -> Card {
   claim result.shows(reached)
 
-  // The page draws the passages, and strikes them out if there's a replacement.
-  claim mentions.joined(result.passages) == reached.note.text.bytes
+  // The page fades a note that has a replacement.
   claim if guide.reading.notes.has(reached) {
     (result.replaced_by is not none) == reached.is_replaced
   }

@@ -63,6 +63,7 @@ export mutation write(
 ) -> After<NewNote, Whereabouts> {
   // So the reply comes from `save` alone, which no_spoilers.stet calls.
   claim never uses saved_state.Store
+  claim succeeds and result.value.wording == wording and result.value.replaces == replaces
 
   After(NewNote { id: codec.hex(Random.bytes(16)), wording, replaces })
 }
