@@ -9,6 +9,8 @@ Nobody could be asked, so each has an answer for now.
 - **What becomes of a replaced note once she reaches its replacement?** It leaves the guide, the search and the counts. She can still unfold it, marked as an earlier belief.
 - **May the librarian move a note earlier?** Only back toward the chapter that its writer chose, so a slip of hers can't spoil anything.
 - **What if a note's text names someone who has no notes until a later chapter?** It's shown as written, since the book may well give the name sooner than anyone wrote about it. Its writer and the librarians are warned, once they've reached that name.
+- **May a name be in a page's address?** Yes, as in /guide/character/holm. The page shows nothing of it to a reader who is behind, but the browser's address bar and its list of visited pages do. Readers who share a device need a browser profile each.
+- **What about her own unsaved typing, when her bookmark goes back?** It stays in its form, or is quoted in a notice if the form has gone, since losing it seemed worse. Nobody else is shown it.
 - **Is there more than one novel?** No, a site has one. Changing the book's title keeps its notes and bookmarks.
 - **Who may join?** Anyone who can reach the site and has an email address. share/joining.stet makes it by invitation only.
 
@@ -20,7 +22,7 @@ A *visitor* can only join or sign in. A *reader* keeps a bookmark, reads the gui
 2. Asking for something beyond my bookmark gets the same answer as asking for something that doesn't exist.
 3. A replaced note stays in my guide until I reach the chapter of its replacement, and nothing hints that it will be replaced.
 4. Only I can move my bookmark, and it's never past the end of the book.
-5. I can only write about chapters that I've finished, and can't touch a note that's beyond my bookmark.
+5. I can only write about chapters that I've finished, and can't touch a note that's beyond my bookmark, or a mark or a report on one. If I remove a note, all its marks go with it.
 6. Nobody else can write in my name or change my words. Only I or a librarian can remove my note.
 7. A note never appears before the chapter that its writer chose. Only a librarian can move it to a later one, and its writer can't undo that.
 8. A note can only be marked as replacing one from an earlier chapter. Only whoever marked it, or a librarian, can take that back.
@@ -36,6 +38,8 @@ A *visitor* can only join or sign in. A *reader* keeps a bookmark, reads the gui
 - Any reader may mark anyone's notes as replacing each other, even under different names. If several replace one note, the earliest counts.
 - A mark outlasts a move or a revision. If that puts a belief at or after its replacement, it's only ever shown as an earlier belief. Removing a replacement brings the belief back.
 - A bookmark can go back, which hides those chapters again. Everyone in the circle can see where it is, until its reader is disabled.
+- A search is cleared if it was typed at a later bookmark than the reader's, whoever typed it. A link to the form for a note only fills in a name that's in her guide.
+- An open page follows a bookmark that's moved on another device within a few seconds, if it's online. If a librarian moves a note, Back can still show a screen from the last five minutes that had it, until the server answers.
 - A report has no words, only an optional chapter, which a librarian sees even if it's beyond her bookmark. The note stays visible meanwhile. Moving it later closes the reports that asked for no more than that.
 - A librarian may move a note beyond her own bookmark, and then can't see it or move it back until she gets there.
 - The book can't be shortened past anyone's bookmark. Notes don't stop it, since that would reveal them, so any beyond the new end wait until it's lengthened.

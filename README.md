@@ -12,24 +12,36 @@ Open http://127.0.0.1:8081, sign in as that first librarian, and describe the bo
 
 ## What's proved
 
-These are about the server, and trust Stet's store and its sign-in.
+These are about the server. They trust Stet's store and its sign-in, and say nothing of a call that panics or of how long a reply takes.
 
-- **Nothing beyond a reader's bookmark changes what she's told when she reads.** Take two stores that differ only in notes that she hasn't reached, and in the marks and reports on those. Every list, page, search, count and refusal is the same from both, for a librarian too. That covers today's queries, which src/no_spoilers.stet lists.
-- **Her guide is built from exactly the notes that she has reached,** and one counts as replaced just when she has also reached a note that's marked as replacing it. None comes before the chapter that its writer chose. Unless she's a librarian, she's given no report but her own.
+- **Nothing beyond a reader's bookmark changes what she's told** (src/no_spoilers.stet). Take two stores that differ only in notes that she hasn't reached and the marks and reports on those, and, unless she's a librarian, in other readers' reports.
+  - Every list, page, search, count and refusal is the same from both, for a librarian too.
+  - So is the reply to every change that she makes. The stores then still look the same to her, unless she has moved her bookmark on. That supposes that a new note's random id isn't in use.
+  - The routes for accounts aren't compared, and can't call the functions that give out notes. A test fails if any other route is left out of the proof.
+- **A replaced note stays until she reaches its replacement, and no longer.** A note *stands* if she has reached it, and hasn't reached one that's marked as replacing it.
+  - A subject's page, a chapter's recap and her own list have each of their notes that stands, once and with its whole text. They fold away just those that are replaced.
+  - A search has each standing note that matches, or 50 of them if there are more, and no other note.
+  - The counts in the list of names, a search, the chapters and the circle are of just the notes that stand. A subject's summary quotes one of those, if it has any.
+  - A subject is listed once, and has a page, just when she has reached a note about it.
+  - Whether two names are the same, whether a note matches a search, and which names it mentions are only tested.
 - **No change can break these,** including one that's added later (src/rules.stet):
   - Only she moves her bookmark, and it's never past the end of the book.
-  - Nobody writes for a chapter that she hasn't finished, or changes or removes a note that's beyond her bookmark.
+  - Nobody writes for a chapter that she hasn't finished, or changes or removes a note that's beyond her bookmark, or a mark or a report on one. The exception is a mark whose other note is gone.
   - A note's words are its writer's own. Only she or a librarian removes it, and only a librarian holds it back to a later chapter or changes the book.
   - A note is only marked as replacing one from an earlier chapter. Marks and reports are made in one's own name, and only their maker or a librarian removes them while their notes exist.
+- **A change does what she asked.** A bookmark moves to any chapter of the book, unless it has been moved meanwhile. A note that has been written or moved is in the guide of just the readers who have reached that chapter, and no note comes before the chapter that its writer chose.
+
+That only a librarian sets someone else's name is checked at each change, and isn't proved.
 
 ## What's only tested
 
-- Turning those notes into lists, pages, search results and counts, which is also compared with a plain model. Finding the names in a note.
-- That the reply to a change gives nothing away. One scene is played with hidden notes and without them, and the replies are compared.
-- That allowed changes are saved, and only once, through stale screens, races, lost replies and crashes.
-- Accounts, and all that the page draws.
+- The order of lists, a subject's connections, the names that a search finds, the warnings about early names, and which notes are on the desk. The list, the pages and the counts are also compared with a plain model.
+- What the server adds to a reply, such as its headers, and that new ids don't count the notes. Scenes are played with and without hidden notes, and with those moved, revised and removed, and the replies are compared.
+- That other allowed changes are accepted, and that each is saved only once, through stale screens, races, lost replies and crashes.
+- What an open page still shows after its reader's bookmark goes back, or after someone who is behind her signs in: its screens, title, search, suggestions and dialogs, and Back (src/open_pages.tests, in which one test needs Chromium). NOTES.md says what does stay.
+- Accounts, and all else that the page draws.
 
-No program can tell that a note's words give away more than its chapter does. The warnings about early names, the reports and the librarian are for that. Nothing hides how long a reply takes.
+No program can tell that a note's words give away more than its chapter does. The warnings about early names, the reports and the librarian are for that.
 
 ## Finding your way
 
