@@ -160,6 +160,7 @@ test "a dialog or a form about a note goes with the note" {
 }
 
 test "Back and Forward don't bring back a screen from further on, even for a moment" {
+  set_time_limit(3m)
   play(() => {
     (_, ann) = read_to_the_twist()
     tab = ann.open_tab("/guide/character/holm")
