@@ -8,6 +8,7 @@ import ./entries
 import ./fixtures { open_library, read_to, reader_at, replace_note, seen, write_note }
 import ./main { play }
 import ./reports
+import ./search
 
 with scenarios, test_tabs
 
@@ -128,6 +129,19 @@ test "what she's typing stays, but its warning goes, and it isn't given an earli
     expect tab.count(css(".early-name")) == 0 and tab.value("What do we learn?") == "Fears Holm."
     tab.click("Add to the guide")
     expect ann.send(Server.entries.names()).map(it => it.name) == ["Aksel"]
+  })
+}
+
+test "what she has typed isn't given an earlier chapter by a reload" {
+  play(() => {
+    (_, ann) = read_to_the_twist()
+    tab = ann.open_tab("/write?name=Aksel")
+    tab.type("What do we learn?", "Is the killer.")
+    go_back_elsewhere(ann, tab)
+    tab.reload()
+    expect tab.screen().contains("Is the killer.")
+    tab.click("Add to the guide")
+    expect reader_at("bo", 4).send(Server.search.find("killer")).note_count == 0
   })
 }
 
