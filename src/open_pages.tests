@@ -32,12 +32,14 @@ fn is_spoiled(tab: BrowserTab) -> Bool {
   spoilers.any(word => shown.contains(word))
 }
 
-// Moves her bookmark back to chapter 4 from another device, and gives the tab time to hear of it.
-fn go_back_elsewhere(reader: TestClient, tab: BrowserTab) {
-  read_to(reader, 4)
-  expect becomes_true(15s, () => tab.texts(css(".ribbon")) == ["Chapter 4"])
+// Moves her bookmark from another device, and gives the tab time to hear of it.
+fn move_elsewhere(reader: TestClient, tab: BrowserTab, to: Int) {
+  read_to(reader, to)
+  expect becomes_true(15s, () => tab.texts(css(".ribbon")) == ["Chapter {to}"])
   wait(3s)  // The desk is only asked for every two seconds.
 }
+
+fn go_back_elsewhere(reader: TestClient, tab: BrowserTab) { move_elsewhere(reader, tab, 4) }
 
 fn go_back_here(tab: BrowserTab) {
   tab.click(css(".ribbon"))
@@ -142,6 +144,52 @@ test "what she has typed isn't given an earlier chapter by a reload" {
     expect tab.screen().contains("Is the killer.")
     tab.click("Add to the guide")
     expect reader_at("bo", 4).send(Server.search.find("killer")).note_count == 0
+  })
+}
+
+type Return = reload | back | new_tab
+
+// Her bookmark is at 9 when she opens the form. It may move before she types, and again after.
+test "however she comes back to a note, its text is for the chapter that she typed it for" {
+  set_time_limit(3m)
+  play(() => {
+    (_, ann) = read_to_the_twist()
+    belief = copy ann.send(Server.entries.one(:character, "aksel")).earlier_beliefs[0].id
+    address = each("/write?name=Aksel", "/write?name=Aksel&chapter=7", "/notes/{belief}/replace")
+    (typed_at, returns_at) = each((9, 9), (9, 4), (14, 9))
+    var tab = ann.open_tab(address)
+    move_elsewhere(ann, tab, typed_at)
+    tab.type("What do we learn?", "Is the killer.")
+    chapter = tab.value("Which chapter reveals it?")
+    move_elsewhere(ann, tab, returns_at)
+    match each(Return.all) {
+      :reload => tab.reload()
+      :back => {
+        tab.click("Circle")
+        tab.back()
+      }
+      :new_tab => {
+        tab.close()
+        tab = ann.open_tab(address)
+      }
+    }
+
+    if tab.value("What do we learn?") != "" {
+      expect tab.value("Which chapter reveals it?") == chapter
+    } else {
+      expect tab.screen().contains("You had typed: “Is the killer.”")
+    }
+  })
+}
+
+test "a reload keeps her text in its form, if the chapter is still the same" {
+  play(() => {
+    (_, ann) = read_to_the_twist()
+    tab = ann.open_tab("/write?name=Aksel")
+    move_elsewhere(ann, tab, each(9, 14))
+    tab.type("What do we learn?", "Is the killer.")
+    tab.reload()
+    expect tab.value("What do we learn?") == "Is the killer."
   })
 }
 
