@@ -10,7 +10,7 @@ Nobody could be asked, so each has an answer for now.
 - **May the librarian move a note earlier?** Only back toward the chapter that its writer chose, so a slip of hers can't spoil anything.
 - **What if a note's text names someone who has no notes until a later chapter?** It's shown as written, since the book may well give the name sooner than anyone wrote about it. Its writer and the librarians are warned, once they've reached that name.
 - **May a name be in a page's address?** Yes, as in /guide/character/holm. The page shows nothing of it to a reader who is behind, but the browser's address bar and its list of visited pages do. Readers who share a device need a browser profile each.
-- **What about her own unsaved typing, when her bookmark goes back?** It stays in its form, or is quoted in a notice if the form has gone, since losing it seemed worse. Nobody else is shown it.
+- **What about her own unsaved typing, when her bookmark goes back?** It stays in its form, or is quoted in a notice if the form has gone or would now give it another chapter, since losing it seemed worse. Nobody else is shown it.
 - **Is there more than one novel?** No, a site has one. Changing the book's title keeps its notes and bookmarks.
 - **Who may join?** Anyone who can reach the site and has an email address. share/joining.stet makes it by invitation only.
 

@@ -1,5 +1,6 @@
 // Writing a new note, writing one that replaces another, and revising one.
 import editing { Draft }
+import form_state
 import router
 import ../../share/subjects { Kind, Subject }
 import ../../src/bookmarks { Progress }
@@ -84,16 +85,28 @@ view NewNoteForm(
   chapter: Int? = none,
   earlier: Version? = none,
 ) {
+  live suggested = (chapter else bookmark).clamp(1, bookmark)
   var draft = Draft<Wording>.blank().preset((edit new) => {
     new.kind.set(kind)
     editing.enter(edit new.name, name)
-    editing.enter(edit new.chapter, "{(chapter else bookmark).clamp(1, bookmark)}")
+    editing.enter(edit new.chapter, "{@suggested}")
   })
 
+  // A reload or Back restores only the fields that she changed. With this as the form's key, her
+  // text is quoted instead if it would otherwise come back under another chapter.
+  var begun_for = @suggested
+  task follow_preset {
+    run while not form_state.is_dirty("new-note")
+    restart on @suggested
+
+    @begun_for = @suggested
+  }
+
   <form
+    id="new-note"
     class="card note-form"
     edits={edit @draft}
-    key={1}
+    key={@begun_for}
     on.submit={show(await Server.notes.write(earlier?.id, form))}
   >
     <NoteFields
