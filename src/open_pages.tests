@@ -244,6 +244,23 @@ test "Back and Forward don't bring back a screen from further on, even for a mom
   })
 }
 
+// ## A spoiler is taken out of her guide
+
+test "Back doesn't bring back a name that a librarian has moved" {
+  play(() => {
+    (librarian, ann) = (open_library(), reader_at("ann", 4))
+    id = write_note(librarian, "Holm", 2, "A smuggler.")
+    tab = ann.open_tab("/")
+    tab.click("Circle")
+    librarian.send(Server.desk.move(seen(librarian, id), 12))
+    wait(15s)
+    tab.set_network(:offline)
+    tab.back()
+    wait(1m)
+    expect not is_spoiled(tab)
+  })
+}
+
 // ## Someone who is behind her signs in
 
 // Leaves a search, a page and a half-written note in the tab's history, and returns how many steps
