@@ -1,12 +1,15 @@
-// What a page that's already open still shows once its reader's bookmark has gone back, or once
-// someone who is further behind has signed in on it. The server can't take back what it has sent.
+// What a page that's already open still shows once its reader's bookmark has gone back, a spoiler
+// has been taken out, or someone who is further behind has signed in on it. The server can't take
+// back what it has sent.
+import calls { Edit, Seen }
 import test_tabs { BrowserTab, css }
 import server/scenarios { TestClient, becomes_true, wait }
 import ./account { sign_in_by_form, signed_in }
 import ./desk
 import ./entries
-import ./fixtures { open_library, read_to, reader_at, replace_note, seen, write_note }
+import ./fixtures { open_library, read_to, reader_at, replace_note, seen, wording, write_note }
 import ./main { play }
+import ./notes { Version, Wording }
 import ./reports
 import ./search
 
@@ -259,6 +262,47 @@ test "Back doesn't bring back a name that a librarian has moved" {
     wait(1m)
     expect not is_spoiled(tab)
   })
+}
+
+type Remedy = move | postpone | reword | rename | remove
+
+test "whatever is done about a spoiler, Back doesn't show it again, even for a moment" {
+  set_time_limit(3m)
+  play(() => {
+    (librarian, ann) = (open_library(), reader_at("ann", 4))
+    remedy = each(Remedy.all)
+    was = if remedy is :rename { wording("Holm", 2, "Rows.") } else { wording("Aksel", 2, "Fled.") }
+    written = librarian.send(Server.notes.write(none, was))
+    tab = ann.open_tab(each("/", "/chapters?number=2", "/guide/character/{written.key}"))
+    expect is_spoiled(tab)
+    tab.click("Circle")
+
+    shown = seen(librarian, written.id)
+    match remedy {
+      :move => librarian.send(Server.desk.move(shown, 12))
+      :postpone => revise(librarian, shown, wording("Aksel", 12, "Fled."))
+      :reword => revise(librarian, shown, wording("Aksel", 2, "Drowned."))
+      :rename => revise(librarian, shown, wording("A stranger", 2, "Rows."))
+      :remove => librarian.send(Server.notes.remove(shown))
+    }
+
+    // Another note takes its place, so no count of hers need change.
+    if remedy is :move | :postpone | :remove { _ = write_note(librarian, "Aksel", 2, "Drowned.") }
+    wait(15s)
+    always(
+      () => not is_spoiled(tab),
+      () => {
+        tab.back()
+        wait(5s)
+      },
+    )
+
+    expect tab.address() != "/circle"
+  })
+}
+
+fn revise(writer: TestClient, shown: Seen<Version>, now: Wording) {
+  _ = writer.send(Server.notes.revise(shown.value.id, Edit.of(shown.value.wording, now)))
 }
 
 // ## Someone who is behind her signs in
