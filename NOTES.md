@@ -39,7 +39,7 @@ A *visitor* can only join or sign in. A *reader* keeps a bookmark, reads the gui
 - A mark outlasts a move or a revision. If that puts a belief at or after its replacement, it's only ever shown as an earlier belief. Removing a replacement brings the belief back.
 - A bookmark can go back, which hides those chapters again. Everyone in the circle can see where it is, until its reader is disabled.
 - A search is cleared if it was typed at a later bookmark than the reader's, whoever typed it. A link to the form for a note only fills in a name that's in her guide.
-- An open page follows a bookmark that's moved on another device within a few seconds, if it's online. If a librarian moves a note, Back can still show a screen from the last five minutes that had it, until the server answers.
+- If it's online, an open page follows within a few seconds when a bookmark is moved on another device, or a note is moved, revised or removed. Back then asks the server, and doesn't show the screen as it was. A page that's offline keeps what it had.
 - A report has no words, only an optional chapter, which a librarian sees even if it's beyond her bookmark. The note stays visible meanwhile. Moving it later closes the reports that asked for no more than that.
 - A librarian may move a note beyond her own bookmark, and then can't see it or move it back until she gets there.
 - The book can't be shortened past anyone's bookmark. Notes don't stop it, since that would reveal them, so any beyond the new end wait until it's lengthened.

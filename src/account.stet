@@ -25,7 +25,10 @@ export query is_admin(user: User) -> Bool { user.role >= Role.admin.rank() }
 
 // This does nothing here. But once a tab has called a mutation, Back and Forward ask the server
 // again, and don't show a screen's last results (`stet doc WEB.unasked`).
-export mutation forget_screens(_user: User) { safe to repeat }
+export mutation forget_screens(_user: User) {
+  safe to repeat
+  run in background
+}
 
 // The page calls this twice: the first call mails a code, and the second brings it. Without that, a
 // stranger could take someone's address, and be given their role by an admin who goes by it. The

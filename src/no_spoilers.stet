@@ -12,6 +12,7 @@ import ./chapters
 import ./circle
 import ./desk
 import ./early_names
+import ./edition
 import ./entries
 import ./notes { NewNote, Version, Whereabouts, Wording }
 import ./replacements
@@ -33,6 +34,7 @@ pub table Query   | route: Str {
   waiting_reports | "desk/waiting"
   desk_work       | "desk/work"
   early_names     | "early_names/in_draft"
+  edition         | "edition/current"
   entry_list      | "entries/list"
   names           | "entries/names"
   entry           | "entries/one"
@@ -78,6 +80,7 @@ pub fn no_query_spoils(
     :waiting_reports => agree(one, other, db => desk.waiting(user, db))
     :desk_work => agree(one, other, db => desk.work(staff, db))
     :early_names => agree(one, other, db => early_names.in_draft(user, db, name, text, chapter))
+    :edition => agree(one, other, db => edition.current(user, db))
     :entry_list => agree(one, other, db => entries.list(user, db))
     :names => agree(one, other, db => entries.names(user, db))
     :entry => agree(one, other, db => entries.one(user, db, kind, name))

@@ -39,7 +39,7 @@ fn is_spoiled(tab: BrowserTab) -> Bool {
 fn move_elsewhere(reader: TestClient, tab: BrowserTab, to: Int) {
   read_to(reader, to)
   expect becomes_true(15s, () => tab.texts(css(".ribbon")) == ["Chapter {to}"])
-  wait(3s)  // The desk is only asked for every two seconds.
+  wait(500ms)  // The desk is asked for again once the edition has changed.
 }
 
 fn go_back_elsewhere(reader: TestClient, tab: BrowserTab) { move_elsewhere(reader, tab, 4) }
@@ -298,6 +298,22 @@ test "whatever is done about a spoiler, Back doesn't show it again, even for a m
     )
 
     expect tab.address() != "/circle"
+  })
+}
+
+test "if the call that makes Back forget is lost, it still forgets, and she gets no notice" {
+  play(() => {
+    (librarian, ann) = (open_library(), reader_at("ann", 4))
+    id = write_note(librarian, "Holm", 2, "A smuggler.")
+    tab = ann.open_tab("/")
+    tab.click("Circle")
+    tab.set_network(:lost_request(1000), only: "/_calls/account/forget_screens")
+    librarian.send(Server.desk.move(seen(librarian, id), 12))
+    always(() => not tab.is_visible("Dismiss"), () => wait(1m))
+    tab.set_network(:offline)
+    tab.back()
+    wait(1m)
+    expect not is_spoiled(tab)
   })
 }
 

@@ -9,6 +9,7 @@ import ./chapters
 import ./circle
 import ./desk
 import ./early_names
+import ./edition
 import ./entries
 import ./notes
 import ./people
@@ -34,6 +35,7 @@ pub fn add(edit router: backend.Router) {
   circle.add_routes(edit router)
   desk.add_routes(edit router)
   early_names.add_routes(edit router)
+  edition.add_routes(edit router)
   entries.add_routes(edit router)
   notes.add_routes(edit router)
   replacements.add_routes(edit router)

@@ -54,6 +54,7 @@ def check():
     assert len(timed("entries/list")) == NAMES
     assert len(timed("entries/one", kind="character", key="person-7")["notes"]) == 9
     timed("early_names/in_draft", name="Person 7", text="Met Person 9.", chapter=1)
+    timed("edition/current")
     timed("desk/waiting")
     timed("desk/work")
     timed("circle/my_notes")

@@ -8,6 +8,7 @@ import widgets/toasts
 import ../../src/account
 import ../../src/bookmarks
 import ../../src/desk
+import ../../src/edition
 import ./bookmark_dialog { BookmarkButton }
 import ./layout { Layout }
 
@@ -16,18 +17,22 @@ pub view Shell(children: view()) in Layout {
   live progress = await Server.bookmarks.mine()
   live is_librarian = await Server.account.is_librarian()
   live waiting = await Server.desk.waiting()
+  live current_edition = await Server.edition.current()
 
   // Shows what the rest of the circle writes meanwhile.
   task live { await Server.follow_changes() }
 
-  // Her bookmark may go back on another device. Back would then show what this tab had before.
-  var last_bookmark = @progress.bookmark
-  task forget_later_chapters {
-    restart on @progress.bookmark
+  // Her bookmark may go back on another device, or someone may take a spoiler out of her guide.
+  // Back would then show what this tab had before.
+  var last_edition = @current_edition
+  task forget_last_edition {
+    restart on @current_edition
 
-    has_gone_back = @progress.bookmark < @last_bookmark
-    @last_bookmark = @progress.bookmark
-    if has_gone_back { await Server.account.forget_screens() }
+    if @current_edition == @last_edition { return }
+    @last_edition = @current_edition
+
+    // Calling it is enough, and she has nothing to do about a failure.
+    await Server.account.forget_screens() catch _ {}
   }
 
   <div class="shell">

@@ -1,0 +1,16 @@
+// How an open page can tell that the screens in its history are out of date.
+import xxh
+import server/backend { User }
+import ./state { Note, State }
+
+// A checksum, which changes when her bookmark or any note that she has reached does.
+export query current(user: User, db: State) -> Text {
+  reading = db.reading(user)
+  var checksum = xxh.Xxh64.new()
+  for reached in reading.notes {
+    Note { kind, name, text, .. } = reached.note
+    checksum.add("{reached.id} {reached.note.chapter()} {kind.name} {name}\n{text}\n")
+  }
+
+  "{reading.bookmark}-{checksum.digest()}"
+}
