@@ -1,6 +1,7 @@
 import tasks
 import test_tabs { css }
 import server/scenarios { TestClient }
+import ./desk
 import ./entries
 import ./fixtures { open_library, read_to, reader_at, replace_note, seen, wording, write_note }
 import ./main { play }
@@ -70,6 +71,23 @@ test "a replacement has to come later, and a refused one isn't saved as a plain 
       and e.message == "A replacement has to come after chapter 3, where the belief begins."
     expect replace_note(ann, hidden, "Aksel", 8, "Fled.") fails e and e.kind is :not_found
     expect beliefs(ann) == (["Drowned."], [])
+  })
+}
+
+test "two notes can't replace each other, even once a move has turned them round" with scenarios {
+  play(() => {
+    (librarian, ann) = (open_library(), reader_at("ann", 20))
+    drowned = write_note(librarian, "Aksel", 3, "Drowned.")
+    fled = replace_note(librarian, drowned, "Aksel", 8, "Fled.")
+    librarian.send(Server.desk.move(seen(librarian, drowned), 15))
+    marking = Server.replacements.mark(seen(ann, fled), seen(ann, drowned))
+    reply = ann.post_call(marking)
+    expect beliefs(ann) == (["Fled."], ["Drowned."])
+    expect reply.status() == 400 and reply.contains("the other way round")
+
+    librarian.send(Server.replacements.unmark(drowned, fled))
+    ann.send(marking)
+    expect beliefs(ann) == (["Drowned."], ["Fled."])
   })
 }
 
