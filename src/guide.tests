@@ -1,7 +1,10 @@
 // Compares what a reader is shown with a plain model of the rules, on generated stories.
-import server/backend
+import calls { Edit, Seen }
+import server/backend { User }
 import ./chapters
 import ./entries
+import ./notes { Version, Wording }
+import ./replacements
 import ./search
 import ./state { State }
 
@@ -93,5 +96,63 @@ test "the list, the pages, the search and the counts agree with the model" (
   expect counts.size == bookmark
   for i, count in counts {
     expect count == standing.count(it => plans[it].chapter() == i + 1)
+  }
+}
+
+// ## Any order of marks, moves and revisions
+
+type Slot = Int where 0 <= it <= 3
+type Step = mark(Slot, Slot) | move(Slot, Few) | revise(Slot, Few)
+
+// Any step may be refused.
+fn take_step(edit db: State, user: User, step: Step) {
+  match step {
+    :mark(earlier, later) => {
+      (first, second) = (seen_at(db, user, earlier), seen_at(db, user, later))
+      replacements.mark(user, edit db, first, second)
+    }
+    :move(slot, to) => {
+      note = db.note(user, "{slot}", :read)
+      db.put_note("{slot}", Note { ..note, held_until: some(to) })
+    }
+    :revise(slot, chapter) => {
+      was = seen_at(db, user, slot).value.wording
+      _ = notes.revise(user, edit db, "{slot}", Edit.of(was, Wording { ..was, chapter }))
+    }
+  }
+}
+
+fn seen_at(db: State, user: User, slot: Slot) -> Seen<Version> {
+  Seen.of(replacements.earlier_note(user, db, "{slot}"))
+}
+
+// The notes that stand, those that they replace, those that these replace, and so on.
+fn accounted_for(reading: Reading) -> Set<Text> {
+  var found = Set.of(reading.notes.filter(it => not it.is_replaced).map(it => it.id))
+  for _ in reading.notes {
+    for mark in reading.replacements {
+      if found.has(mark.later_id) { found.add(mark.earlier_id) }
+    }
+  }
+
+  found
+}
+
+test "a note never leaves the guide unless another stands in its place" (
+  chained: Slot,
+  steps: List<Step>,
+) {
+  var db = state.empty_state()
+  db.bookmarks.put("writer", 6)
+  user = backend.fake_user("writer")
+  for i in 0..4 {
+    plan = Plan { about: :aksel, written_for: i + 1, moved_to: none, replaces: none }
+    db.add_note("{i}", note_from(plan, i))
+    if 0 < i <= chained { db.mark_replacement(user, "{i - 1}", "{i}") }
+  }
+
+  for step in steps {
+    take_step(edit db, user, step) catch _ { continue }
+    expect accounted_for(db.reading(user)).size == 4
   }
 }
