@@ -37,6 +37,7 @@ A *visitor* can only join or sign in. A *reader* keeps a bookmark, reads the gui
 - A name has up to 60 characters, a note up to 500, and a book up to 500 chapters. A search lists its first 50 notes, and counts them all.
 - Any reader may mark anyone's notes as replacing each other, even under different names. If several replace one note, the earliest counts.
 - A mark outlasts a move or a revision. If that puts a belief at or after its replacement, it's only ever shown as an earlier belief. Removing a replacement brings the belief back.
+- A mark is refused if notes that she has reached would then replace each other in a ring.
 - A bookmark can go back, which hides those chapters again. Everyone in the circle can see where it is, until its reader is disabled.
 - A search is cleared if it was typed at a later bookmark than the reader's, whoever typed it. A link to the form for a note only fills in a name that's in her guide.
 - If it's online, an open page follows within a few seconds when a bookmark is moved on another device, or a note is moved, revised or removed. Back then asks the server, and doesn't show the screen as it was. A page that's offline keeps what it had.

@@ -172,6 +172,7 @@ pub fn no_mutation_spoils(
 
   claim result
 
+  proof state.same_reading(one, other, user)
   first = outcome(one, db => send(db, user, staff, tx, sent, given))
   second = outcome(other, db => send(db, user, staff, tx, sent, given))
   (:replied((reply, after, _)), :replied((other_reply, other_after, _))) = (first, second) else {

@@ -91,6 +91,20 @@ test "two notes can't replace each other, even once a move has turned them round
   })
 }
 
+test "nor can three, though a mark that skips one of them is fine" with scenarios {
+  play(() => {
+    librarian = open_library()
+    drowned = write_note(librarian, "Aksel", 3, "Drowned.")
+    fled = replace_note(librarian, drowned, "Aksel", 8, "Fled.")
+    jailed = replace_note(librarian, fled, "Aksel", 12, "Jailed.")
+    librarian.send(Server.replacements.mark(seen(librarian, drowned), seen(librarian, jailed)))
+    librarian.send(Server.replacements.unmark(drowned, jailed))
+    librarian.send(Server.desk.move(seen(librarian, drowned), 15))
+    closing = Server.replacements.mark(seen(librarian, jailed), seen(librarian, drowned))
+    expect librarian.send(closing) fails e and e.message.contains("the other way round")
+  })
+}
+
 test "any reader marks two notes, and only she or a librarian takes it back" with scenarios {
   play(() => {
     (librarian, ann, bo) = (open_library(), reader_at("ann", 12), reader_at("bo", 12))
