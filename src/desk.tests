@@ -34,6 +34,23 @@ test "a moved note takes its name out of the guide of a reader who is looking at
   })
 }
 
+test "a librarian who mistypes the chapter is told so, and can try again"
+    with scenarios, test_tabs {
+  play(() => {
+    librarian = open_library()
+    id = write_note(librarian, "Aksel", 3, "Is alive.")
+    tab = librarian.open_tab("/guide/character/aksel")
+    tab.click("Options for “Is alive.”")
+    tab.click("Move to another chapter…")
+    tab.type("Show it from chapter", each("0", "-3", "1212"))
+    tab.click("Move the note")
+    expect tab.is_visible("Enter a number from 1 to 500.")
+    tab.type("Show it from chapter", "12")
+    tab.click("Move the note")
+    expect seen(librarian, id).value.chapter == 12
+  })
+}
+
 test "only a librarian moves a note, within the book, and can put it back" with scenarios {
   play(() => {
     (librarian, ann, bo) = (open_library(), reader_at("ann", 30), reader_at("bo", 3))
