@@ -1,5 +1,7 @@
 // The page. Each screen is a view with an address. To add one, write it in a file of its own and
 // import that file here.
+must only panic explicitly  // So a number that someone mistypes has to get an answer.
+
 import calls { CallError }
 import icons { Icon }
 import site
