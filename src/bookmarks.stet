@@ -4,7 +4,7 @@ import server/backend { User }
 import ./state { Bookmark, State }
 
 // `chapters` is 0 until the book has been described.
-pub data Progress { bookmark: Int, chapters: Int }
+pub data Progress { bookmark: Bookmark, chapters: Bookmark }
 
 export query mine(user: User, db: State) -> Progress {
   Progress { bookmark: db.bookmark_of(user.id), chapters: db.last_chapter() }

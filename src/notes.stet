@@ -12,7 +12,7 @@ import ./words
 pub data Wording { kind: Kind, name: SubjectName, chapter: Chapter, text: NoteText }
 
 // A note as someone saw it when she decided what to do with it.
-pub data Version { id: Text, wording: Wording, chapter: Int }
+pub data Version { id: Text, wording: Wording, chapter: Chapter }
 
 // Which page a note is on. `key` is its name's.
 pub data Whereabouts { id: Text, kind: Kind, key: Text }

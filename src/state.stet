@@ -83,7 +83,7 @@ pub const store_options: saved_state.Options = saved_state.Options {
   },
 }
 
-pub fn State.last_chapter(self) -> Int { @book?.chapters else 0 }
+pub fn State.last_chapter(self) -> Bookmark { @book?.chapters else 0 }
 
 pub fn State.check_in_book(self, chapter: Int) {
   book = @book else fail calls.invalid("The librarian hasn't described the book yet.")

@@ -5,6 +5,7 @@ import router
 import widgets/dialog
 import widgets/toasts
 import ../../src/bookmarks { Progress }
+import ../../src/state { Bookmark }
 
 pub view BookmarkButton(progress: Progress, children: view(), ...button) {
   var is_open = false
@@ -20,10 +21,10 @@ pub view BookmarkButton(progress: Progress, children: view(), ...button) {
 
 view BookmarkDialog(progress: Progress, on.close) {
   var typed: Int? = min(progress.bookmark + 1, progress.chapters)
-  live target = if @typed is some(it) and 0 <= it <= progress.chapters { some(it) } else { none }
-  live decision = calls.deciding_on(progress.bookmark)
+  live target = if @typed is some(it) and it <= progress.chapters { Bookmark.of(it) } else { none }
+  live decision = calls.deciding_on(Int(progress.bookmark))
 
-  fn step(amount: Int) {
+  fn step(amount: i8) {
     @typed = ((@target else progress.bookmark) + amount).clamp(0, progress.chapters)
   }
 
@@ -72,7 +73,7 @@ action offer_news(first: Int, last: Int) {
   }
 }
 
-fn consequence(progress: Progress, target: Int?) -> Text {
+fn consequence(progress: Progress, target: Bookmark?) -> Text {
   to = target else return "Enter a number from 0 to {progress.chapters}."
   from = progress.bookmark
   if to > from {

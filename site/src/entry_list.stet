@@ -30,7 +30,7 @@ fn in_order(take summaries: List<Summary>, order: Order) -> List<Summary> {
   match order {
     :appearance => {}
     :alphabetical => locale.sort_by(edit sorted, it => it.subject.name)
-    :recent => sorted.sort_by(it => -it.latest_chapter)
+    :recent => sorted.sort_with((a, b) => a.latest_chapter > b.latest_chapter)
   }
 
   sorted

@@ -1,6 +1,7 @@
 // The book as a fjord. The boat is at the reader's bookmark, and the rest is in fog.
+import ../../src/state { Bookmark }
 
-pub view Fjord(bookmark: Int, chapters: Int) {
+pub view Fjord(bookmark: Bookmark, chapters: Bookmark) {
   live percent = 100 * bookmark / max(chapters, 1)
 
   <div class="fjord" aria-hidden="true" style.--read="{@percent}%">

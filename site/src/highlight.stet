@@ -15,13 +15,17 @@ fn pieces(text: Str, terms: Str) -> List<Piece> {
   var found = List<Piece>(), done = 0
   for span in spans.sorted_by(it => it.start) {
     if span.start < done { continue }
-    found.push(Piece { text: text[done..span.start], is_match: false })
-    found.push(Piece { text: text[span.start..span.end], is_match: true })
+    found.push(piece_of(text, done, span.start, is_match: false))
+    found.push(piece_of(text, span.start, span.end, is_match: true))
     done = span.end
   }
 
-  found.push(Piece { text: text[done..], is_match: false })
+  found.push(piece_of(text, done, text.size, is_match: false))
   found
+}
+
+fn piece_of(text: Str, start: Int, end: Int, is_match: Bool) -> Piece {
+  Piece { text: text.slice(start, end) else panic("a match covers whole characters"), is_match }
 }
 
 expect pieces("Café light", "lig cafe afe").map(it => it.text) == ["", "Café", " ", "lig", "ht"]

@@ -6,6 +6,7 @@ import ../../src/bookmarks { Progress }
 import ../../src/cards { Card }
 import ../../src/desk
 import ../../src/notes { Version }
+import ../../src/state { Chapter }
 
 pub view MoveDialog(card: Card, decision: calls.deciding_on<Version>, on.close) {
   live progress = Server.bookmarks.mine()
@@ -14,7 +15,8 @@ pub view MoveDialog(card: Card, decision: calls.deciding_on<Version>, on.close) 
   <dialog.Dialog aria-label="Move this note" on.close={on.close()}>
     <form
       on.submit={
-        chapter = @to else fail calls.invalid("Enter a chapter's number.")
+        chapter = Chapter.of(@to else 0)
+          else fail calls.invalid("Enter a number from 1 to 500.", field: "to")
         await Server.desk.move(decision.seen, chapter)
         toasts.show("The note now appears from chapter {chapter}.", kind: :success)
         await on.close()

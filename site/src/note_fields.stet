@@ -59,7 +59,7 @@ view EarlyNameWarning(name: Str, text: Str, chapter: Int) {
 
 view NameField(edit draft: Draft<Wording>, known: [Subject]) {
   live typed = @draft.name.text()
-  live matches = known.filter(it => text_search.contains(it.name, @typed))
+  live matches = suggestions(known, @typed)
 
   <div>
     <label for="note-name">"Name"</label>
@@ -69,7 +69,7 @@ view NameField(edit draft: Draft<Wording>, known: [Subject]) {
       autocomplete="off"
       form-part={edit @draft.name}
       text={@typed}
-      options={@matches[..min(@matches.size, 8)]}
+      options={@matches}
       no_options=""
       on.input={editing.enter(edit @draft.name, value)}
       on.pick={
@@ -85,4 +85,10 @@ view NameField(edit draft: Draft<Wording>, known: [Subject]) {
       "Use the name that the book has given by the chapter you choose below."
     </small>
   </div>
+}
+
+fn suggestions(known: [Subject], typed: Str) -> List<Subject> {
+  var matches = known.filter(it => text_search.contains(it.name, typed))
+  matches.truncate(8)
+  matches
 }

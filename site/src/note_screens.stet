@@ -85,7 +85,7 @@ view NewNoteForm(
   chapter: Int? = none,
   earlier: Version? = none,
 ) {
-  live suggested = (chapter else bookmark).clamp(1, bookmark)
+  live suggested = min(max(chapter else bookmark, 1), bookmark)
   var draft = Draft<Wording>.blank().preset((edit new) => {
     new.kind.set(kind)
     editing.enter(edit new.name, name)
