@@ -25,6 +25,20 @@ test "a writer is warned of a name that comes before its chapter, if she has rea
   })
 }
 
+test "a note on a place isn't warned about a later character who shares its name"
+    with scenarios, test_tabs {
+  play(() => {
+    librarian = open_library()
+    _ = write_note(librarian, "Holm", 1, "A farm.", kind: :place)
+    _ = write_note(librarian, "Holm", 9, "A smuggler.")
+
+    tab = librarian.open_tab("/write?kind=place&name=Holm&chapter=2")
+    expect tab.texts(css(".early-name span")) == []
+    tab.click("Character")
+    expect tab.texts(css(".early-name span")) == ["Holm isn't in the guide until chapter 9."]
+  })
+}
+
 test "the desk lists a note with an early name until it's moved" with scenarios, test_tabs {
   play(() => {
     (librarian, ann) = (open_library(), reader_at("ann", 20))
