@@ -39,6 +39,29 @@ test "a note on a place isn't warned about a later character who shares its name
   })
 }
 
+test "a draft is warned just when it would bring its subject, or a new name, forward"
+    with scenarios, test_tabs {
+  play(() => {
+    librarian = open_library()
+    (person, farm) = each((some(3), some(6)), (some(6), some(3)), (some(6), none), (none, some(6)))
+    if person is some(first) { _ = write_note(librarian, "Holm", first, "A smuggler.") }
+    if farm is some(first) {
+      _ = write_note(librarian, "Holm", first, "A farm.", kind: :place)
+    }
+
+    tab = librarian.open_tab("/write?name=Holm")
+    for (kind, own, other) in [("Character", person, farm), ("Place", farm, person)] {
+      tab.click(kind)
+      begins = own else other else 0
+      for chapter in [2, 3, 5, 6] {
+        tab.type("Which chapter reveals it?", "{chapter}")
+        warning: Text = "Holm isn't in the guide until chapter {begins}."
+        expect tab.texts(css(".early-name span")) == if chapter < begins { [warning] } else { [] }
+      }
+    }
+  })
+}
+
 test "the desk lists a note with an early name until it's moved" with scenarios, test_tabs {
   play(() => {
     (librarian, ann) = (open_library(), reader_at("ann", 20))
