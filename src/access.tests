@@ -65,7 +65,7 @@ test "nothing that a reader or a librarian does tells her what's beyond her book
         _ = write_note(outsider, "Holm", 4, "Is rich.")
         doubt = replace_note(outsider, belief, "Aksel", 5, "Is missing.")
         outsider.send(Server.replacements.mark(seen(outsider, belief), seen(outsider, doubt)))
-        _ = outsider.send(Server.early_names.in_draft("Holm", "Sank Aksel's boat.", 1))
+        _ = outsider.send(Server.early_names.in_draft(:character, "Holm", "Sank Aksel's boat.", 1))
         outsider.send(Server.reports.send(seen(outsider, doubt), 6))
         _ = outsider.post_call(Server.desk.move(seen(outsider, doubt), 6))
       }
@@ -105,7 +105,7 @@ test "nobody can tell what has become of the notes that she has moved her bookma
         for chapter in [0, 5] { read_to(outsider, chapter) }
         expect read_to(outsider, 41) fails e and e.message == "The book ends at chapter 40."
         for shown in known { try_every_change(outsider, shown, belief) }
-        _ = outsider.send(Server.early_names.in_draft("Holm", "Signe met Mons.", 1))
+        _ = outsider.send(Server.early_names.in_draft(:character, "Holm", "Signe met Mons.", 1))
       }
 
       ann.send(Server.notes.remove(seen(ann, belief)))

@@ -29,11 +29,20 @@ pub fn in_note(guide: Guide, note: Note) -> List<EarlyName> {
 export query in_draft(
   user: User,
   db: State,
+  kind: Kind,
   name: Text,
   text: Text,
   chapter: Int,
 ) -> List<EarlyName> {
   guide = Guide(db.reading(user))
   key = words.key_of(name)
-  among(guide, guide.subjects().filter(it => it.key == key) + guide.subjects_named(text), chapter)
+  var subjects = guide.subjects_named(text).filter(it => it.key != key)
+
+  // If only the other kind has this name, the note would still bring the name forward.
+  namesakes = guide.subjects().filter(it => it.key == key)
+  if (namesakes.first_where(it => it.kind == kind) else namesakes.first()) is some(own) {
+    subjects.insert(0, own)
+  }
+
+  among(guide, subjects, chapter)
 }

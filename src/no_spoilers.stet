@@ -79,7 +79,8 @@ pub fn no_query_spoils(
     :readers => agree(one, other, db => circle.readers_in(user, db, accounts))
     :waiting_reports => agree(one, other, db => desk.waiting(user, db))
     :desk_work => agree(one, other, db => desk.work(staff, db))
-    :early_names => agree(one, other, db => early_names.in_draft(user, db, name, text, chapter))
+    :early_names =>
+      agree(one, other, db => early_names.in_draft(user, db, kind, name, text, chapter))
     :edition => agree(one, other, db => edition.current(user, db))
     :entry_list => agree(one, other, db => entries.list(user, db))
     :names => agree(one, other, db => entries.names(user, db))

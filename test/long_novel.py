@@ -53,7 +53,7 @@ def check():
     write_guide()
     assert len(timed("entries/list")) == NAMES
     assert len(timed("entries/one", kind="character", key="person-7")["notes"]) == 9
-    timed("early_names/in_draft", name="Person 7", text="Met Person 9.", chapter=1)
+    timed("early_names/in_draft", kind="character", name="Person 7", text="Met Person 9.", chapter=1)
     timed("edition/current")
     timed("desk/waiting")
     timed("desk/work")

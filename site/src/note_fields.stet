@@ -36,14 +36,15 @@ pub view NoteFields(edit draft: Draft<Wording>, known: [Subject], bookmark: Int,
     </small>
   </div>
   <EarlyNameWarning
+    kind={@draft.kind.value() else :character}
     name={@draft.name.text()}
     text={@draft.text.text()}
     chapter={@draft.chapter.value() else bookmark}
   />
 }
 
-view EarlyNameWarning(name: Str, text: Str, chapter: Int) {
-  live latest = Server.early_names.in_draft(name, text, chapter)
+view EarlyNameWarning(kind: Kind, name: Str, text: Str, chapter: Int) {
+  live latest = Server.early_names.in_draft(kind, name, text, chapter)
   live kept = calls.keep_previous(@latest)
   live found = @kept.value else []
 
