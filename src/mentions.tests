@@ -22,3 +22,7 @@ test "splitting a text into passages loses none of it" (pieces: List<(Text, Bool
     .join("")
   expect passages(text, finder().find(text)).map(it => it.text).join("") == text
 }
+
+// Many emoji end in U+FE0F, which is a combining mark.
+expect marked("I ❤️Nils") == "I ❤️[Nils]"
+expect words.key_of("Nils ☠️") == words.key_of("Nils")
