@@ -1,3 +1,5 @@
+import unicode
+
 fn finder() -> Finder {
   names = ["Nils", "Old Nils", "Nils Holm", "Hope", "The lighthouse", "Åse"]
   Finder(names.map(name => Subject { kind: :character, key: words.key_of(name), name }))
@@ -26,3 +28,13 @@ test "splitting a text into passages loses none of it" (pieces: List<(Text, Bool
 // Many emoji end in U+FE0F, which is a combining mark.
 expect marked("I ❤️Nils") == "I ❤️[Nils]"
 expect words.key_of("Nils ☠️") == words.key_of("Nils")
+
+test "no character but a letter or a digit, with any marks on it, changes the name after it" (
+  sign: Char,
+  has_mark: Bool,
+) {
+  if unicode.is_word_char(sign) and unicode.mark_category(sign) is none { return }
+  decoration = if has_mark { "{sign}\u{fe0f}" } else { "{sign}" }
+  expect marked("{decoration}Nils {decoration}") == "{decoration}[Nils] {decoration}"
+  expect words.key_of("{decoration}Nils {decoration}") == "nils"
+}
