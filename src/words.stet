@@ -7,7 +7,7 @@ pub data Word { key: Text, is_capitalized: Bool, start: Size, end: Size }
 pub fn split(text: Str) -> List<Word> {
   var words = List<Word>(), rest: Str = text
   loop {
-    (_, from_word) = unicode.split_prefix_where(rest, c => not unicode.is_word_char(c))
+    (_, from_word) = unicode.split_prefix_where(rest, c => not begins_word(c))
     (word, after) = unicode.split_prefix_where(from_word, unicode.is_word_char)
     if word.is_empty() { return words }
     words.push(Word {
@@ -20,6 +20,9 @@ pub fn split(text: Str) -> List<Word> {
     rest = after
   }
 }
+
+// A combining mark belongs to the character before it, which may be an emoji.
+fn begins_word(c: Char) -> Bool { unicode.is_word_char(c) and unicode.mark_category(c) is none }
 
 // Two names with the same key are the same name. It's also the last part of the name's address.
 pub fn key_of(name: Str) -> Text { split(name).map(word => word.key).join("-") }
