@@ -38,6 +38,8 @@ export mutation move(user: User, edit db: State, seen: Seen<Version>, to: Chapte
     }
   }
 
+  claim db.keeps_all_but(old db, seen.value.id)
+
   note = notes.as_seen(db, user, seen, :move)
   db.check_in_book(to)
   if to < note.written_for {

@@ -40,6 +40,15 @@ pub spec fn State.known(self, reader_id: Str, id: Str) -> Note? {
   if note.written_for <= bookmark and (note.held_until else 0) <= bookmark { note } else { none }
 }
 
+pub spec fn State.has_mark(self, earlier_id: Str, later_id: Str) -> Bool {
+  @marks.row((earlier_id, later_id)) is not none
+}
+
+// Every mark is as it was, and so is every note but this one.
+pub spec fn State.keeps_all_but(self, before: State, id: Str) -> Bool {
+  @notes.differs_only_at(before.notes, id) and identical(@marks, before.marks)
+}
+
 proof fn notes_are_in_order(db: State, reader_id: Str) {
   claim db.notes_reached(reader_id).strictly_sorted((a, b) => a.0 < b.0)
 

@@ -47,6 +47,14 @@ fn checked(db: State, user: User, wording: Wording) -> Wording {
   Wording { ..wording, name, text }
 }
 
+// The note has the wording that was typed, apart from spaces at either end.
+spec fn says(note: Note, typed: Wording) -> Bool {
+  note.kind == typed.kind
+    and note.written_for == typed.chapter
+    and note.name == unicode.trim(typed.name)
+    and note.text == unicode.trim(typed.text)
+}
+
 export query version(user: User, db: State, id: Text) -> Version {
   Version(id, db.note(user, id, :revise))
 }
@@ -79,6 +87,12 @@ pub NewNote is backend.Change {
       }
     }
 
+    claim if succeeds {
+      db.known(user.id, @id) is some(note) and says(note, @wording)
+    }
+
+    claim if succeeds and @replaces is some(earlier_id) { db.has_mark(earlier_id, @id) }
+
     Wording { kind, name, chapter, text } = checked(db, user, @wording)
     note = Note { writer_id: user.id, kind, name, text, written_for: chapter, written_at: tx.now }
     db.add_note(@id, note)
@@ -98,6 +112,15 @@ export mutation revise(user: User, edit db: State, id: Text, change: Edit<Wordin
     }
   }
 
+  // What's saved and returned is what she typed, and not only consistent with itself.
+  claim if succeeds {
+    any Edit<Wording>.over(_) returned typed {
+      db.known(user.id, id) is some(note) and says(note, typed) and result == Wording(note)
+    }
+  }
+
+  claim db.keeps_all_but(old db, id)
+
   saved = db.note(user, id, :revise)
   Wording { kind, name, chapter, text } = checked(db, user, change.over(Wording(saved)))
   revised = Note { ..saved, kind, name, text, written_for: chapter }
@@ -106,6 +129,10 @@ export mutation revise(user: User, edit db: State, id: Text, change: Edit<Wordin
 }
 
 export mutation remove(user: User, edit db: State, seen: Seen<Version>) {
+  claim if succeeds {
+    every reader_id: Text { db.known(reader_id, seen.value.id) is none }
+  }
+
   _ = as_seen(db, user, seen, :remove)
   db.remove_note(seen.value.id)
 }

@@ -50,6 +50,16 @@ test "only its writer revises a note, and only she or a librarian removes it" wi
   })
 }
 
+test "a writer who finds that her note comes too early can put it off" with scenarios {
+  play(() => {
+    (_, ann, bo) = (open_library(), reader_at("ann", 9), reader_at("bo", 8))
+    id = write_note(ann, "Nils", 2, "Drowns.")
+    later = Edit.of(wording("Nils", 2, "Drowns."), wording("Nils", 9, "Drowns."))
+    expect ann.send(Server.notes.revise(id, later)).chapter == 9
+    expect bo.send(Server.entries.list()).is_empty()
+  })
+}
+
 test "a note beyond the bookmark can't be touched, even by its writer or a librarian"
     with scenarios {
   play(() => {

@@ -11,6 +11,8 @@ export query earlier_note(user: User, db: State, id: Text) -> Version {
 }
 
 export mutation mark(user: User, edit db: State, earlier: Seen<Version>, later: Seen<Version>) {
+  claim if succeeds { db.has_mark(earlier.value.id, later.value.id) }
+
   _ = notes.as_seen(db, user, earlier, :read)
   _ = notes.as_seen(db, user, later, :read)
 
@@ -34,5 +36,7 @@ fn leads_to(reading: Reading, from_id: Text, to_id: Text) -> Bool {
 }
 
 export mutation unmark(user: User, edit db: State, earlier_id: Text, later_id: Text) {
+  claim if succeeds { not db.has_mark(earlier_id, later_id) }
+
   db.unmark_replacement(user, earlier_id, later_id)
 }

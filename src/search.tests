@@ -56,6 +56,7 @@ test "hidden notes don't use up a long list of results" with scenarios {
     }
 
     results = reader_at("ann", 2).send(Server.search.find("waits"))
+    expect Set.of(results.notes.map(it => it.id)).size == 50
     expect results.notes.size == 50 and results.note_count == 51
   })
 }
