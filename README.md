@@ -12,7 +12,7 @@ Open http://127.0.0.1:8081, sign in as that first librarian, and describe the bo
 
 ## What's proved
 
-These are about the server. They trust Stet's store and its sign-in, and say nothing of a call that panics or of how long a reply takes.
+These are about the server, unless they say otherwise. They trust Stet's store and its sign-in, and say nothing of a call that panics or of how long a reply takes.
 
 - **Nothing beyond a reader's bookmark changes what she's told** (src/no_spoilers.stet). Take two stores that differ only in notes that she hasn't reached and the marks and reports on those, and, unless she's a librarian, in other readers' reports.
   - Every list, page, search, count and refusal is the same from both, for a librarian too.
@@ -20,7 +20,7 @@ These are about the server. They trust Stet's store and its sign-in, and say not
   - The routes for accounts aren't compared, and can't call the functions that give out notes. A test fails if any other route is left out of the proof.
 - **A replaced note stays until she reaches its replacement, and no longer.** A note *stands* if she has reached it, and hasn't reached one that's marked as replacing it.
   - A subject's page, a chapter's recap and her own list have each of their notes that stands, once and with its whole text. They fold away just those that are replaced.
-  - A search has each standing note that matches, or 50 of them if there are more, and no other note.
+  - A search has each standing note that matches, and no other note. If over 50 match it has 50, and that those all differ is only tested.
   - The counts in the list of names, a search, the chapters and the circle are of just the notes that stand. A subject's summary quotes one of those, if it has any.
   - A subject is listed once, and has a page, just when she has reached a note about it.
   - Whether two names are the same, whether a note matches a search, and which names it mentions are only tested.
@@ -28,17 +28,25 @@ These are about the server. They trust Stet's store and its sign-in, and say not
   - Only she moves her bookmark, and it's never past the end of the book.
   - Nobody writes for a chapter that she hasn't finished, or changes or removes a note that's beyond her bookmark, or a mark or a report on one. The exception is a mark whose other note is gone.
   - A note's words are its writer's own. Only she or a librarian removes it, and only a librarian holds it back to a later chapter or changes the book.
-  - A note is only marked as replacing one from an earlier chapter. Marks and reports are made in one's own name, and only their maker or a librarian removes them while their notes exist.
-- **A change does what she asked.** A bookmark moves to any chapter of the book, unless it has been moved meanwhile. A note that has been written or moved is in the guide of just the readers who have reached that chapter, and no note comes before the chapter that its writer chose.
+  - A mark is only made from a note to one in a later chapter, though a move or a revision may then turn them round. Marks and reports are made in one's own name, and only their maker or a librarian removes them while their notes exist.
+- **A change that's accepted does what she asked.**
+  - A bookmark moves to any chapter of the book, unless it has been moved meanwhile.
+  - A note that has been written or moved is in the guide of just the readers who have reached that chapter, and no note comes before the chapter that its writer chose.
+  - A note that's written or revised has the kind, name, chapter and text that she typed. One that's removed is in nobody's guide.
+  - A mark is there once it's made, alone or with a new note, and gone once it's taken back. A move or a revision changes no mark, and no other note.
 
 That only a librarian sets someone else's name is checked at each change, and isn't proved.
+
+In the page's own code, no number or position can be out of range. The exception is where a search's matches are marked, which is checked each time.
 
 ## What's only tested
 
 - The order of lists, a subject's connections, the names that a search finds, the warnings about early names, and which notes are on the desk. The list, the pages and the counts are also compared with a plain model.
 - What the server adds to a reply, such as its headers, and that new ids don't count the notes. Scenes are played with and without hidden notes, and with those moved, revised and removed, and the replies are compared.
 - That other allowed changes are accepted, and that each is saved only once, through stale screens, races, lost replies and crashes.
-- What an open page still shows after its reader's bookmark goes back, or after someone who is behind her signs in: its screens, title, search, suggestions and dialogs, and Back (src/open_pages.tests, in which one test needs Chromium). NOTES.md says what does stay.
+- That a mark is refused if it would close a ring of notes that she has reached.
+- What an open page still shows after its reader's bookmark goes back, a spoiler is taken out, or someone who is behind her signs in: its screens, title, search, suggestions and dialogs, and Back (src/open_pages.tests, in which one test needs Chromium). NOTES.md says what does stay.
+- That a half-written note never comes back under another chapter.
 - Accounts, and all else that the page draws.
 
 No program can tell that a note's words give away more than its chapter does. The warnings about early names, the reports and the librarian are for that.
