@@ -1,0 +1,108 @@
+// What the browser's list of visited pages, or a link that she sends, tells someone else.
+import calls { Edit }
+import test_tabs { BrowserTab, css }
+import server/scenarios { TestClient }
+import ./fixtures { open_library, seen, wording }
+import ./main { play }
+import ./notes { Wording }
+import ./replacements
+
+// It has a mention, a name that comes too early, and a belief that the next note replaces.
+fn story(first: Str, second: Str, place: Str) -> List<Wording> {
+  [
+    wording(first, 1, "Lives at {place}."),
+    wording(second, 2, "Was {first} all along."),
+    wording(place, 3, "Is home to {second}.", kind: :place),
+  ]
+}
+
+fn without_digits(address: Str) -> Text {
+  var rest = ""
+  for c in address.chars {
+    if not c.is_digit() { rest.push_char(c) }
+  }
+
+  rest
+}
+
+// An attribute can only be read from one element at a time, so this walks down to each link.
+fn links_in(tab: BrowserTab, parent: Str) -> List<Text> {
+  var links = List<Text>(), position = 0
+  total = tab.count(css("{parent} a"))
+  while links.size < total {
+    position += 1
+    child: Text = "{parent} > :nth-child({position})"
+    if tab.count(css("{child}[href]")) == 0 {
+      links.append(links_in(tab, child))
+    } else {
+      links.push(tab.attribute(css(child), "href") else panic("it has just been found"))
+    }
+  }
+
+  links
+}
+
+// The address and the title of every screen that links lead to, including any that's added later.
+fn linked_screens(reader: TestClient) -> List<Text> {
+  tab = reader.open_tab("/")
+  var found: List<Text> = ["/"], screens = List<Text>()
+  while screens.size < found.size {
+    tab.visit(found[screens.size])
+    screens.push(history_entry(tab))
+    for link in links_in(tab, "body") {
+      if not found.has(link) { found.push(link) }
+    }
+  }
+
+  tab.close()
+  screens.sorted()
+}
+
+// The same for where a search, a menu or a form takes her.
+fn other_screens(reader: TestClient, note: Wording) -> List<Text> {
+  tab = reader.open_tab("/")
+  tab.type("Search the guide", note.name)
+  var screens: List<Text> = [history_entry(tab)]
+  menu: Text = "Options for “{note.text}”"
+  presses: List<Text> = [
+    css(".entries a"),
+    menu,
+    "Revise",
+    "Cancel",
+    menu,
+    "Revise",
+    "Save",
+    menu,
+    "Write what replaces it",
+  ]
+  for target in presses {
+    tab.click(target)
+    screens.push(history_entry(tab))
+  }
+
+  tab.close()
+  screens
+}
+
+fn history_entry(tab: BrowserTab) -> Text { "{without_digits(tab.address())} {tab.title()}" }
+
+test "whatever the names are, the titles are the same, and the addresses differ only in digits"
+    with scenarios, test_tabs {
+  set_time_limit(3m)
+  play(() => {
+    librarian = open_library(3)
+    before = story("Signe", "Aksel", "Skarvik")
+    after = each(story("Holm", "Old Nils", "Utvær"), story("Ada", "Иван", "St. Olav's"))
+    ids = before.map(it => librarian.send(Server.notes.write(none, it)).id)
+    librarian.send(Server.replacements.mark(seen(librarian, ids[0]), seen(librarian, ids[1])))
+    (linked, others) = (linked_screens(librarian), other_screens(librarian, before[1]))
+    expect linked.count(it => it.starts_with("/guide/")) == 3
+
+    for i, id in ids {
+      _ = librarian.send(Server.notes.revise(id, Edit.of(before[i], after[i])))
+    }
+
+    expect linked_screens(librarian) == linked
+    expect other_screens(librarian, after[1]) == others
+  })
+}
