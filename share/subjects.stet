@@ -1,4 +1,5 @@
 // What notes are about.
+import sha256
 
 pub table Kind | label: Str  | plural: Str {
   character    | "Character" | "Characters"
@@ -7,3 +8,12 @@ pub table Kind | label: Str  | plural: Str {
 
 // A character or a place. Notes are about the same one if their kinds and their names' keys match.
 pub data Subject { kind: Kind, key: Text, name: Text }
+
+// What stands for a subject in an address, which anyone may get to see. It comes from the name and
+// not from a note, so it outlasts any of them. It has only digits, since hex could spell Ada.
+pub fn tag_of(kind: Kind, key: Str) -> Text {
+  digest = sha256.sha256("{kind.name}/{key}")
+  digest[..12].map(byte => byte.zero_pad(3)).join("")
+}
+
+pub fn Subject.tag(self) -> Text { tag_of(@kind, @key) }

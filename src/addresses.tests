@@ -2,7 +2,7 @@
 import calls { Edit }
 import test_tabs { BrowserTab, css }
 import server/scenarios { TestClient }
-import ./fixtures { open_library, seen, wording }
+import ./fixtures { open_library, page_for, reader_at, seen, wording, write_note }
 import ./main { play }
 import ./notes { Wording }
 import ./replacements
@@ -106,3 +106,27 @@ test "whatever the names are, the titles are the same, and the addresses differ 
     expect other_screens(librarian, after[1]) == others
   })
 }
+
+test "Holm's address is like a made-up one for Bo, and outlasts any of his notes for Ann"
+    with scenarios, test_tabs {
+  play(() => {
+    (librarian, ann, bo) = (open_library(), reader_at("ann", 20), reader_at("bo", 5))
+    first = write_note(librarian, "Holm", 12, "A smuggler.")
+    second = write_note(librarian, "HOLM", 14, "Owns a boat.")
+    tab = ann.open_tab("/")
+    tab.click("Holm")
+
+    (sent, made_up) =
+      (bo.open_tab(tab.address()), bo.open_tab(each(page_for("Nobody"), "/guide/x")))
+    expect sent.is_visible("There's nobody and nowhere by that name in your guide.")
+    expect sent.title() == made_up.title() and sent.texts(css("body")) == made_up.texts(css("body"))
+
+    (removed, spelling) = each((first, "HOLM"), (second, "Holm"))
+    librarian.send(Server.notes.remove(seen(librarian, removed)))
+    tab.reload()
+    expect tab.texts(css("h1")) == [spelling]
+  })
+}
+
+// Otherwise someone who knows the farm's address could tell that a character is named after it.
+expect page_for("Holm") != page_for("Holm", kind: :place)

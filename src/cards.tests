@@ -1,18 +1,18 @@
 import test_tabs { css }
 import server/scenarios { TestClient }
 import ./entries
-import ./fixtures { open_library, reader_at, replace_note, write_note }
+import ./fixtures { open_library, page_for, reader_at, replace_note, tag_for, write_note }
 import ./main { play }
 
 // What someone is offered for the one note on Signe that stands.
 fn menu_for(reader: TestClient) -> List<Text> {
-  tab = reader.open_tab("/guide/character/signe")
+  tab = reader.open_tab(page_for("Signe"))
   tab.click("Options for “Misses Aksel.”")
   tab.texts(css("[role=menuitem]"))
 }
 
 fn card_for(reader: TestClient) -> Card {
-  copy reader.send(Server.entries.one(:character, "signe")).notes[0]
+  copy reader.send(Server.entries.one(tag_for("Signe"))).notes[0]
 }
 
 test "a note offers its writer, a librarian and anyone else just what each may do"

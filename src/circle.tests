@@ -1,7 +1,7 @@
 import test_tabs { css }
 import server/scenarios { becomes_true }
 import ./desk
-import ./fixtures { open_library, read_to, reader_at, replace_note, seen, write_note }
+import ./fixtures { open_library, page_for, read_to, reader_at, replace_note, seen, write_note }
 import ./main { play }
 import ./people { invited }
 
@@ -56,6 +56,6 @@ test "a new name shows on the notes that she has already written" with scenarios
     tab = librarian.open_tab("/account")
     tab.type("Your name, as the circle sees it", "Liv")
     tab.click("Save name")
-    expect reader_at("ann", 1).open_tab("/guide/character/nils").texts(css(".writer")) == ["Liv"]
+    expect reader_at("ann", 1).open_tab(page_for("Nils")).texts(css(".writer")) == ["Liv"]
   })
 }

@@ -3,7 +3,9 @@ import tasks
 import test_tabs { css }
 import server/scenarios { TestClient, becomes_true }
 import ./entries
-import ./fixtures { open_library, read_to, reader_at, replace_note, seen, wording, write_note }
+import ./fixtures {
+  open_library, page_for, read_to, reader_at, replace_note, seen, tag_for, wording, write_note,
+}
 import ./main { play }
 import ./reports
 
@@ -19,7 +21,7 @@ test "a moved note takes its name out of the guide of a reader who is looking at
     behind = reader_at("bo", 11).open_tab("/")
     expect behind.is_visible("Aksel")
 
-    tab = librarian.open_tab("/guide/character/aksel")
+    tab = librarian.open_tab(page_for("Aksel"))
     tab.click("Options for “Is alive.”")
     tab.click("Move to another chapter…")
     tab.type("Show it from chapter", "2")
@@ -39,7 +41,7 @@ test "a librarian who mistypes the chapter is told so, and can try again"
   play(() => {
     librarian = open_library()
     id = write_note(librarian, "Aksel", 3, "Is alive.")
-    tab = librarian.open_tab("/guide/character/aksel")
+    tab = librarian.open_tab(page_for("Aksel"))
     tab.click("Options for “Is alive.”")
     tab.click("Move to another chapter…")
     tab.type("Show it from chapter", each("0", "-3", "1212"))
@@ -91,10 +93,10 @@ test "a belief lasts longer if its replacement is moved, and stays replaced if i
 
     librarian.send(Server.desk.move(seen(librarian, drowned), 15))
     read_to(ann, 11)
-    expect ann.send(Server.entries.one(:character, "aksel")).notes[0].replaces.is_empty()
+    expect ann.send(Server.entries.one(tag_for("Aksel"))).notes[0].replaces.is_empty()
     read_to(ann, 15)
     expect gists(ann) == [some("Fled.")]
-    expect ann.send(Server.entries.one(:character, "aksel")).earlier_beliefs.size == 1
+    expect ann.send(Server.entries.one(tag_for("Aksel"))).earlier_beliefs.size == 1
   })
 }
 
@@ -145,7 +147,7 @@ test "a note isn't moved unread if its writer revises it while the dialog is ope
   play(() => {
     (librarian, ann) = (open_library(), reader_at("ann", 30))
     id = write_note(ann, "Aksel", 3, "Is alive.")
-    tab = librarian.open_tab("/guide/character/aksel")
+    tab = librarian.open_tab(page_for("Aksel"))
     tab.click("Options for “Is alive.”")
     tab.click("Move to another chapter…")
     tab.type("Show it from chapter", "12")

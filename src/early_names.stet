@@ -6,16 +6,14 @@ import ./guide { Guide }
 import ./state { Note, State }
 import ./words
 
-pub data EarlyName { key name: Text, kind: Kind, first_chapter: Int }
+pub data EarlyName { subject: Subject, first_chapter: Int }
 
 // Those of `subjects` that have no note by `chapter`, once each.
 fn among(guide: Guide, subjects: [Subject], chapter: Int) -> List<EarlyName> {
   var early = Map<Text, EarlyName>()
   for subject in subjects {
     first_chapter = guide.entry_of(subject).first_chapter()
-    if first_chapter > chapter {
-      early[subject.key] = EarlyName { name: subject.name, kind: subject.kind, first_chapter }
-    }
+    if first_chapter > chapter { early[subject.key] = EarlyName { subject, first_chapter } }
   }
 
   early.values()

@@ -1,7 +1,7 @@
 import test_tabs { css }
 import server/scenarios
 import ./desk
-import ./fixtures { open_library, reader_at, seen, write_note }
+import ./fixtures { open_library, reader_at, seen, tag_for, write_note }
 import ./main { play }
 import ./reports
 
@@ -12,7 +12,7 @@ test "a writer is warned of a name that comes before its chapter, if she has rea
     _ = write_note(librarian, "Aksel", 12, "Her brother.")
     _ = write_note(librarian, "Holm", 21, "A smuggler.")
 
-    tab = reader_at("ann", 20).open_tab("/write?name=Signe")
+    tab = reader_at("ann", 20).open_tab("/write")
     tab.type("What do we learn?", "Misses Aksel, and fears Holm and Aksel's debts.")
     tab.type("Which chapter reveals it?", "12")
     expect tab.count(css(".early-name span")) == 0
@@ -32,7 +32,7 @@ test "a note on a place isn't warned about a later character who shares its name
     _ = write_note(librarian, "Holm", 1, "A farm.", kind: :place)
     _ = write_note(librarian, "Holm", 9, "A smuggler.")
 
-    tab = librarian.open_tab("/write?kind=place&name=Holm&chapter=2")
+    tab = librarian.open_tab("/write?about={tag_for("Holm", kind: :place)}&chapter=2")
     expect tab.texts(css(".early-name span")) == []
     tab.click("Character")
     expect tab.texts(css(".early-name span")) == ["Holm isn't in the guide until chapter 9."]
@@ -49,7 +49,8 @@ test "a draft is warned just when it would bring its subject, or a new name, for
       _ = write_note(librarian, "Holm", first, "A farm.", kind: :place)
     }
 
-    tab = librarian.open_tab("/write?name=Holm")
+    tab = librarian.open_tab("/write")
+    tab.type("Name", "Holm")
     for (kind, own, other) in [("Character", person, farm), ("Place", farm, person)] {
       tab.click(kind)
       begins = own else other else 0

@@ -1,10 +1,11 @@
 // The guide's list of characters and places, and the page of each.
 import calls
 import server/backend { User }
-import ../share/subjects { Kind, Subject }
+import ../share/subjects { Subject, tag_of }
 import ./cards { Card }
 import ./guide { Entry, Guide, count_gathered, is_about }
 import ./state { Note, Reached, State }
+import ./words
 
 // `gist` is the first note that stands, which usually says who or where this is.
 pub data Summary {
@@ -73,14 +74,16 @@ pub data EntryPage {
   connections: List<Subject>,
 }
 
-export query one(user: User, db: State, kind: Kind, key: Text) -> EntryPage {
+export query one(user: User, db: State, tag: Text) -> EntryPage {
   spec reached = db.reached_by(user.id)
-  claim succeeds == any it in reached { is_about(it, kind, key) }
+  claim succeeds == any it in reached { tag_of(it.note.kind, words.key_of(it.note.name)) == tag }
   claim if succeeds {
+    Subject { kind, key, .. } = result.summary.subject
     cards.show_just(result.notes, reached, it => is_about(it, kind, key) and not it.is_replaced)
   }
 
   claim if succeeds {
+    Subject { kind, key, .. } = result.summary.subject
     cards.show_just(
       result.earlier_beliefs,
       reached,
@@ -89,15 +92,13 @@ export query one(user: User, db: State, kind: Kind, key: Text) -> EntryPage {
   }
 
   claim if succeeds {
-    result.summary.sums_up(reached)
-      and result.summary.subject.kind == kind
-      and result.summary.subject.key == key
+    result.summary.sums_up(reached) and result.summary.subject.tag() == tag
   }
 
-  page_of(Guide(db.reading(user)), kind, key)
+  page_of(Guide(db.reading(user)), tag)
 }
 
-fn page_of(guide: Guide, kind: Kind, key: Text) -> EntryPage {
+fn page_of(guide: Guide, tag: Str) -> EntryPage {
   claim if succeeds {
     cards.show_just(
       result.mentioned_in,
@@ -106,8 +107,9 @@ fn page_of(guide: Guide, kind: Kind, key: Text) -> EntryPage {
     )
   }
 
-  entry = guide.entries.get((kind, key))
+  found = guide.entries.keys().first_where(((kind, key)) => tag_of(kind, key) == tag)
     else fail calls.not_found("There's nobody and nowhere by that name in your guide.")
+  entry = guide.entries.get(found) else panic("that's one of its keys")
   notes = cards_in(guide, entry)
   mentioned_in =
     cards.matching(guide, it => not it.is_replaced and names_subject(guide, it.note, entry.subject))

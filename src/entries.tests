@@ -1,6 +1,6 @@
 import test_tabs { css }
 import server/scenarios { becomes_true, wait }
-import ./fixtures { open_library, read_to, reader_at, replace_note, write_note }
+import ./fixtures { open_library, page_for, read_to, reader_at, replace_note, write_note }
 import ./main { play }
 
 test "the guide lists and counts only what the reader has reached" with scenarios, test_tabs {
@@ -87,12 +87,12 @@ test "a link to someone who's still to come looks like a link to nobody" with sc
   play(() => {
     (librarian, ann) = (open_library(), reader_at("ann", 6))
     _ = write_note(librarian, "Aksel", 6, "Her brother.")
-    tab = ann.open_tab("/guide/character/aksel")
+    tab = ann.open_tab(page_for("Aksel"))
     expect tab.is_visible("Her brother.")
     read_to(ann, 5)
     expect becomes_true(15s, () => not tab.screen().contains("Aksel"))
     hidden = tab.texts(css("main"))
-    tab.visit("/guide/character/nobody")
+    tab.visit(page_for("Nobody"))
     expect tab.texts(css("main")) == hidden
     expect tab.is_visible("There's nobody and nowhere by that name in your guide.")
   })
@@ -109,7 +109,7 @@ test "a name is a link, and a connection, only once the reader has reached it"
     rumor = write_note(librarian, "Nils", 3, "Loves Signe.")
     _ = replace_note(librarian, rumor, "Nils", 5, "Loves nobody.")
 
-    tab = ann.open_tab("/guide/character/signe")
+    tab = ann.open_tab(page_for("Signe"))
     expect tab.texts(css(".with-aside > .stack > .notes .story a")) == ["Utvær"]
     expect tab.texts(css("aside a")) == ["Utvær", "Nils"]
     expect tab.texts(css("#mentions .story")) == ["Loves Signe."]

@@ -1,12 +1,13 @@
 // What the scenes share: a book, and people who have read some of it.
 import calls { Edit, Seen }
 import server/scenarios { TestClient }
-import ../share/subjects { Kind }
+import ../share/subjects { Kind, tag_of }
 import ./account { joined, signed_in }
 import ./book { Details }
 import ./bookmarks
 import ./notes { Version, Wording }
 import ./replacements
+import ./words
 
 // Describes a book of 40 chapters, and returns the librarian.
 pub fn open_library(bookmark: Int = 40) -> TestClient {
@@ -53,3 +54,7 @@ pub fn replace_note(writer: TestClient, id: Str, name: Str, chapter: Int, text: 
 pub fn seen(reader: TestClient, id: Str) -> Seen<Version> {
   Seen.of(reader.send(Server.replacements.earlier_note(id)))
 }
+
+pub fn tag_for(name: Str, kind: Kind = :character) -> Text { tag_of(kind, words.key_of(name)) }
+
+pub fn page_for(name: Str, kind: Kind = :character) -> Text { "/guide/{tag_for(name, kind)}" }

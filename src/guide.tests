@@ -3,6 +3,7 @@ import calls { Edit, Seen }
 import server/backend { User }
 import ./chapters
 import ./entries
+import ./fixtures { tag_for }
 import ./notes { Version, Wording }
 import ./replacements
 import ./search
@@ -87,7 +88,7 @@ test "the list, the pages, the search and the counts agree with the model" (
 
     ids = standing.filter(i => plans[i].about == person).map(i => "{i}")
     expect summary?.note_count == ids.size
-    expect entries.one(ann, db, :character, person.name).notes.map(it => it.id).sorted()
+    expect entries.one(ann, db, tag_for(person.name)).notes.map(it => it.id).sorted()
       == ids.sorted()
   }
 

@@ -84,7 +84,7 @@ pub fn no_query_spoils(
     :edition => agree(one, other, db => edition.current(user, db))
     :entry_list => agree(one, other, db => entries.list(user, db))
     :names => agree(one, other, db => entries.names(user, db))
-    :entry => agree(one, other, db => entries.one(user, db, kind, name))
+    :entry => agree(one, other, db => entries.one(user, db, id))
     :version => agree(one, other, db => notes.version(user, db, id))
     :whereabouts => agree(one, other, db => notes.whereabouts(user, db, id))
     :earlier_note => agree(one, other, db => replacements.earlier_note(user, db, id))

@@ -4,7 +4,7 @@ import codec
 import unicode
 import server/backend { After, Tx, User }
 import server/saved_state
-import ../share/subjects { Kind }
+import ../share/subjects { Kind, tag_of }
 import ./state { Chapter, Note, NoteText, State, SubjectName }
 import ./words
 
@@ -14,8 +14,8 @@ pub data Wording { kind: Kind, name: SubjectName, chapter: Chapter, text: NoteTe
 // A note as someone saw it when she decided what to do with it.
 pub data Version { id: Text, wording: Wording, chapter: Chapter }
 
-// Which page a note is on. `key` is its name's.
-pub data Whereabouts { id: Text, kind: Kind, key: Text }
+// Which page a note is on. `tag` is its subject's.
+pub data Whereabouts { id: Text, tag: Text }
 
 pub fn Wording.new(note: Note) -> Wording {
   Wording { kind: note.kind, name: note.name, chapter: note.written_for, text: note.text }
@@ -26,7 +26,7 @@ pub fn Version.new(id: Str, note: Note) -> Version {
 }
 
 fn Whereabouts.new(id: Str, note: Note) -> Whereabouts {
-  Whereabouts { id, kind: note.kind, key: words.key_of(note.name) }
+  Whereabouts { id, tag: tag_of(note.kind, words.key_of(note.name)) }
 }
 
 // Returns the note if it's still as the user saw it, and she may do `action` to it.

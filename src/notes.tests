@@ -1,14 +1,14 @@
 import test_tabs { css }
 import server/scenarios { anonymous, kill, start, wait }
 import ./entries
-import ./fixtures { open_library, read_to, reader_at, seen, wording, write_note }
+import ./fixtures { open_library, page_for, read_to, reader_at, seen, tag_for, wording, write_note }
 import ./main { play }
 
 test "a note is saved without stray spaces, and outlasts a restart" with scenarios {
   play(() => {
     (_, ann) = (open_library(), reader_at("ann", 5))
     written = ann.send(Server.notes.write(none, wording(" Old Nils ", 5, "Rows the ferry.\n")))
-    expect written.key == "old-nils"
+    expect written.tag == tag_for("Old Nils")
     kill()
     start([])
     expect seen(ann, written.id).value.wording == wording("Old Nils", 5, "Rows the ferry.")
@@ -110,7 +110,7 @@ test "a reader writes a note, adds another to the same name, and revises it"
     tab.click("Revise")
     tab.type("Name", "The lighthouse")
     tab.click("Save")
-    expect tab.address() == "/guide/place/the-lighthouse"
+    expect tab.address() == page_for("The lighthouse", kind: :place)
     expect tab.texts(css(".note > .story")) == ["Has a light."]
   })
 }
@@ -149,6 +149,6 @@ test "a note is added once, whatever the network does" with scenarios, test_tabs
     tab.click("Add to the guide")
     wait(45s)
     expect ann.send(Server.entries.list()).map(it => it.note_count) == [1]
-    expect tab.address() == "/guide/character/nils"
+    expect tab.address() == page_for("Nils")
   })
 }

@@ -7,7 +7,9 @@ import server/scenarios { TestClient, becomes_true, wait }
 import ./account { sign_in_by_form, signed_in }
 import ./desk
 import ./entries
-import ./fixtures { open_library, read_to, reader_at, replace_note, seen, wording, write_note }
+import ./fixtures {
+  open_library, page_for, read_to, reader_at, replace_note, seen, tag_for, wording, write_note,
+}
 import ./main { play }
 import ./notes { Version, Wording }
 import ./reports
@@ -17,6 +19,8 @@ with scenarios, test_tabs
 
 // All that a reader at chapter 4 mustn't see.
 const spoilers: List<Text> = ["holm", "fled", "smuggler"]
+
+const about_aksel: Text = "/write?about={tag_for("Aksel")}"
 
 // Returns the librarian and Ann, who have both finished chapter 9.
 fn read_to_the_twist() -> (TestClient, TestClient) {
@@ -58,8 +62,8 @@ test "each screen and its title lose what's now beyond her bookmark" {
     (librarian, ann) = read_to_the_twist()
     (reader, address) = each(
       (copy ann, "/"),
-      (copy ann, "/guide/character/aksel"),
-      (copy ann, "/guide/character/holm"),
+      (copy ann, page_for("Aksel")),
+      (copy ann, page_for("Holm")),
       (copy ann, "/chapters"),
       (copy ann, "/chapters?number=8"),
       (copy ann, "/my-notes"),
@@ -103,7 +107,7 @@ test "a search that she made further on is cleared, and one from earlier is kept
 test "a form that she hasn't begun loses the name that it was opened for" {
   play(() => {
     (_, ann) = read_to_the_twist()
-    tab = ann.open_tab("/guide/character/holm")
+    tab = ann.open_tab(page_for("Holm"))
     tab.click("Add a note")
     expect tab.value("Name") == "Holm"
     if each(true, false) { go_back_here(tab) } else { go_back_elsewhere(ann, tab) }
@@ -140,7 +144,7 @@ test "what she's typing stays, but its warning goes, and it isn't given an earli
 test "what she has typed isn't given an earlier chapter by a reload" {
   play(() => {
     (_, ann) = read_to_the_twist()
-    tab = ann.open_tab("/write?name=Aksel")
+    tab = ann.open_tab(about_aksel)
     tab.type("What do we learn?", "Is the killer.")
     go_back_elsewhere(ann, tab)
     tab.reload()
@@ -157,8 +161,8 @@ test "however she comes back to a note, its text is for the chapter that she typ
   set_time_limit(3m)
   play(() => {
     (_, ann) = read_to_the_twist()
-    belief = copy ann.send(Server.entries.one(:character, "aksel")).earlier_beliefs[0].id
-    address = each("/write?name=Aksel", "/write?name=Aksel&chapter=7", "/notes/{belief}/replace")
+    belief = copy ann.send(Server.entries.one(tag_for("Aksel"))).earlier_beliefs[0].id
+    address = each(about_aksel, "{about_aksel}&chapter=7", "/notes/{belief}/replace")
     (typed_at, returns_at) = each((9, 9), (9, 4), (14, 9))
     var tab = ann.open_tab(address)
     move_elsewhere(ann, tab, typed_at)
@@ -188,7 +192,7 @@ test "however she comes back to a note, its text is for the chapter that she typ
 test "a reload keeps her text in its form, if the chapter is still the same" {
   play(() => {
     (_, ann) = read_to_the_twist()
-    tab = ann.open_tab("/write?name=Aksel")
+    tab = ann.open_tab(about_aksel)
     move_elsewhere(ann, tab, each(9, 14))
     tab.type("What do we learn?", "Is the killer.")
     tab.reload()
@@ -208,14 +212,14 @@ test "a dialog or a form about a note goes with the note" {
       (reader_at("cy", 9), "Report a spoiler…"),
     )
 
-    tab = reader.open_tab("/guide/character/aksel")
+    tab = reader.open_tab(page_for("Aksel"))
     tab.click("Options for “Fled from Holm.”")
     tab.click(choice)
     expect is_spoiled(tab)
     if each(true, false) {
       go_back_elsewhere(reader, tab)
     } else {
-      fled = copy reader.send(Server.entries.one(:character, "aksel")).notes[0].id
+      fled = copy reader.send(Server.entries.one(tag_for("Aksel"))).notes[0].id
       librarian.send(Server.desk.move(seen(librarian, fled), 12))
       wait(15s)
     }
@@ -228,7 +232,7 @@ test "Back and Forward don't bring back a screen from further on, even for a mom
   set_time_limit(3m)
   play(() => {
     (_, ann) = read_to_the_twist()
-    tab = ann.open_tab("/guide/character/holm")
+    tab = ann.open_tab(page_for("Holm"))
     tab.click("Circle")
     tab.click("Guide")
     expect is_spoiled(tab)
@@ -273,7 +277,7 @@ test "whatever is done about a spoiler, Back doesn't show it again, even for a m
     remedy = each(Remedy.all)
     was = if remedy is :rename { wording("Holm", 2, "Rows.") } else { wording("Aksel", 2, "Fled.") }
     written = librarian.send(Server.notes.write(none, was))
-    tab = ann.open_tab(each("/", "/chapters?number=2", "/guide/character/{written.key}"))
+    tab = ann.open_tab(each("/", "/chapters?number=2", "/guide/{written.tag}"))
     expect is_spoiled(tab)
     tab.click("Circle")
 

@@ -3,12 +3,14 @@ import test_tabs { css }
 import server/scenarios { TestClient }
 import ./desk
 import ./entries
-import ./fixtures { open_library, read_to, reader_at, replace_note, seen, wording, write_note }
+import ./fixtures {
+  open_library, page_for, read_to, reader_at, replace_note, seen, tag_for, wording, write_note,
+}
 import ./main { play }
 
 // What stands on Aksel's page, and what's folded away as an earlier belief.
 fn beliefs(reader: TestClient) -> (List<Text>, List<Text>) {
-  page = reader.send(Server.entries.one(:character, "aksel"))
+  page = reader.send(Server.entries.one(tag_for("Aksel")))
   (
     page.notes.map(it => it.version.wording.text),
     page.earlier_beliefs.map(it => it.version.wording.text),
@@ -41,7 +43,7 @@ test "the earliest of two replacements counts, and removing both brings the beli
     drowned = write_note(librarian, "Aksel", 3, "Drowned.")
     jailed = replace_note(librarian, drowned, "Aksel", 20, "Jailed.")
     fled = replace_note(ann, drowned, "Aksel", 12, "Fled.")
-    belief = copy librarian.send(Server.entries.one(:character, "aksel")).earlier_beliefs[0]
+    belief = copy librarian.send(Server.entries.one(tag_for("Aksel"))).earlier_beliefs[0]
     expect belief.replaced_by?.chapter == 12
 
     ann.send(Server.notes.remove(seen(ann, fled)))
@@ -171,10 +173,10 @@ test "a reader writes a replacement, of which someone behind her sees no sign"
     with scenarios, test_tabs {
   play(() => {
     _ = write_note(open_library(), "The stranger", 3, "A peddler.")
-    behind = reader_at("bo", 4).open_tab("/guide/character/the-stranger")
+    behind = reader_at("bo", 4).open_tab(page_for("The stranger"))
     before = behind.screen()
 
-    tab = reader_at("ann", 5).open_tab("/guide/character/the-stranger")
+    tab = reader_at("ann", 5).open_tab(page_for("The stranger"))
     tab.click("Options for “A peddler.”")
     tab.click("Write what replaces it")
     expect tab.texts(css("#note-chapter option")) == ["Chapter 5", "Chapter 4"]
@@ -185,7 +187,7 @@ test "a reader writes a replacement, of which someone behind her sees no sign"
     tab.click("Replaces what we believed in chapter 3")
     expect tab.is_visible("A peddler.")
 
-    tab.visit("/guide/character/the-stranger")
+    tab.visit(page_for("The stranger"))
     expect tab.is_visible("All that we believed has since been replaced.")
     expect not tab.is_visible("A peddler.")
     tab.click("What we used to believe")
@@ -203,7 +205,7 @@ test "a reader marks a note that's already there, and takes that back" with scen
       _ = write_note(librarian, "Aksel", chapter, text)
     }
 
-    tab = reader_at("ann", 12).open_tab("/guide/character/aksel")
+    tab = reader_at("ann", 12).open_tab(page_for("Aksel"))
     tab.click("Options for “Fled.”")
     tab.click("It replaces an earlier note…")
     expect tab.texts(css("dialog li .story")) == ["Drowned."]

@@ -3,17 +3,17 @@ import server/scenarios { TestClient }
 import ./cards { ShownReport }
 import ./desk
 import ./entries
-import ./fixtures { open_library, read_to, reader_at, seen, write_note }
+import ./fixtures { open_library, page_for, read_to, reader_at, seen, tag_for, write_note }
 import ./main { play }
 
 fn reports_shown(reader: TestClient) -> List<ShownReport> {
-  reader.send(Server.entries.one(:character, "aksel")).notes[0].reports
+  reader.send(Server.entries.one(tag_for("Aksel"))).notes[0].reports
 }
 
 test "a reader reports a note, and withdraws the report" with scenarios, test_tabs {
   play(() => {
     _ = write_note(open_library(), "Aksel", 3, "Is alive.")
-    tab = reader_at("ann", 30).open_tab("/guide/character/aksel")
+    tab = reader_at("ann", 30).open_tab(page_for("Aksel"))
     tab.click("Options for “Is alive.”")
     tab.click("Report a spoiler…")
     tab.type("Which chapter does it belong in?", "3")

@@ -24,7 +24,7 @@ pub fn split(text: Str) -> List<Word> {
 // A combining mark belongs to the character before it, which may be an emoji.
 fn begins_word(c: Char) -> Bool { unicode.is_word_char(c) and unicode.mark_category(c) is none }
 
-// Two names with the same key are the same name. It's also the last part of the name's address.
+// Two names with the same key are the same name.
 pub fn key_of(name: Str) -> Text { split(name).map(word => word.key).join("-") }
 
 expect key_of("  Old  NILS ") == "old-nils"

@@ -1,6 +1,6 @@
 #!/usr/bin/env python3
 """Fills the built server with a long novel's guide, and checks what it shows halfway through."""
-import http.client, json, os, subprocess, time
+import hashlib, http.client, json, os, subprocess, time
 
 CHAPTERS, NAMES, NOTES, BOOKMARK = 500, 400, 4000, 250
 PORT = int(os.environ["PORT"])
@@ -24,6 +24,11 @@ def timed(export, **arguments):
     result = call(export, **arguments)
     print(f"{export}: {1000 * (time.monotonic() - start):.0f} ms")
     return result
+
+
+# If the server's tags ever differ from these, the links that readers have kept will break.
+def tag_of(key):
+    return "".join(f"{byte:03}" for byte in hashlib.sha256(f"character/{key}".encode()).digest()[:12])
 
 
 def sign_in():
@@ -52,7 +57,7 @@ def check():
     call("bookmarks/move", **{"from": 0, "to": CHAPTERS})
     write_guide()
     assert len(timed("entries/list")) == NAMES
-    assert len(timed("entries/one", kind="character", key="person-7")["notes"]) == 9
+    assert len(timed("entries/one", tag=tag_of("person-7"))["notes"]) == 9
     timed("early_names/in_draft", kind="character", name="Person 7", text="Met Person 9.", chapter=1)
     timed("edition/current")
     timed("desk/waiting")

@@ -1,23 +1,23 @@
 // What's known of one character or place.
 import icons { Icon }
-import ../../share/subjects { Kind }
 import ../../src/entries
 import ./note_card { EarlierBeliefs, NoteList }
 import ./shell { Shell }
 import ./subject_views { Emblem, SubjectLinks }
 
-view EntryScreen(kind: Kind, name_key: Text) at "/guide/{kind}/{name_key}" in Shell {
-  live entry = await Server.entries.one(kind, name_key)
+view EntryScreen(tag: Text) at "/guide/{tag}" in Shell {
+  live entry = await Server.entries.one(tag)
   live subject = @entry.summary.subject
 
-  <title>{@subject.name}</title>
+  // The browser's list of visited pages keeps the title, so the name stays out of it.
+  <title>{@subject.kind.label}</title>
   <header class="entry-heading">
     <Emblem subject={@subject}/>
     <hgroup>
       <h1>{@subject.name}</h1>
-      <p>"{kind.label} · in the guide since chapter {@entry.summary.first_chapter}"</p>
+      <p>"{@subject.kind.label} · in the guide since chapter {@entry.summary.first_chapter}"</p>
     </hgroup>
-    <a class="button primary" href="/write?kind={kind.name}&name={@subject.name}">
+    <a class="button primary" href="/write?about={tag}">
       <Icon name={icons.feather}/>"Add a note"
     </a>
   </header>

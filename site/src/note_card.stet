@@ -48,9 +48,9 @@ view NoteCard(card: Card, shows_subject: Bool, terms: Str) {
       </div>
       for earlier in card.replaces { <ReplacedBelief earlier={earlier} later_id={card.id}/> }
       for report in card.reports { <ReportLine report={report} note_id={card.id}/> }
-      for early in card.early_names {
+      for early in card.early_names key early.subject.key {
         <EarlyNameLine early={early}>
-          <a href="/write?kind={early.kind.name}&name={early.name}&chapter={card.version.chapter}">
+          <a href="/write?about={early.subject.tag()}&chapter={card.version.chapter}">
             "Introduce the name sooner"
           </a>
         </EarlyNameLine>

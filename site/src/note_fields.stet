@@ -49,7 +49,7 @@ view EarlyNameWarning(kind: Kind, name: Str, text: Str, chapter: Int) {
   live found = @kept.value else []
 
   <div role="status" class="warnings">
-    for early in @found { <EarlyNameLine early={early}/> }
+    for early in @found key early.subject.key { <EarlyNameLine early={early}/> }
     if not @found.is_empty() {
       <small class="muted">
         "If the book hasn't given the name by chapter {chapter}, choose a later one."

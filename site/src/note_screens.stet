@@ -11,16 +11,13 @@ import ./bookmark_dialog { BookmarkButton }
 import ./note_fields { NoteFields }
 import ./shell { Shell }
 
-view WriteScreen(
-  kind: Kind = :character,
-  name: Text = "",
-  chapter: Int? = none,
-) at "/write" in Shell {
+// `about` is the tag of a subject to fill in.
+view WriteScreen(about: Text? = none, chapter: Int? = none) at "/write" in Shell {
   live progress = await Server.bookmarks.mine()
   live known = await Server.entries.names()
 
   // The address may be from further on, or from whoever was signed in before.
-  live known_name = if @known.any(it => it.name == name) { Text(name) } else { "" }
+  live subject = @known.first_where(it => it.tag() == about)
 
   <title>"Write a note"</title>
   <h1>"Write a note"</h1>
@@ -30,8 +27,8 @@ view WriteScreen(
     </ReadOnFirst>
   } else {
     <NewNoteForm
-      kind={kind}
-      name={@known_name}
+      kind={@subject?.kind else :character}
+      name={@subject?.name else ""}
       chapter={chapter}
       known={@known}
       bookmark={@progress.bookmark}
@@ -152,4 +149,4 @@ view ReviseScreen(id: Text) at "/notes/{id}" in Shell {
   </form>
 }
 
-fn show(note: Whereabouts) { router.replace("/guide/{note.kind.name}/{note.key}") }
+fn show(note: Whereabouts) { router.replace("/guide/{note.tag}") }

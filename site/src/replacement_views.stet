@@ -29,7 +29,7 @@ pub view ReplacedBadge(card: Card) {
 }
 
 pub view MarkDialog(later: Card, on.close) {
-  live entry = Server.entries.one(later.subject.kind, later.subject.key)
+  live entry = Server.entries.one(later.subject.tag())
 
   <dialog.Dialog aria-label="Mark a replacement" on.close={on.close()}>
     <div class="stack">

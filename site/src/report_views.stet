@@ -51,7 +51,7 @@ pub view ReportLine(report: ShownReport, note_id: Str) {
 pub view EarlyNameLine(early: EarlyName, children: view()) {
   <div class="report early-name">
     <Icon name={icons.triangle_alert}/>
-    <span>"{early.name} isn't in the guide until chapter {early.first_chapter}."</span>
+    <span>"{early.subject.name} isn't in the guide until chapter {early.first_chapter}."</span>
     children()
   </div>
 }

@@ -4,7 +4,7 @@ import icons { Icon }
 import ../../share/subjects { Subject }
 import ../../src/entries { Summary }
 
-pub fn address_of(subject: Subject) -> Href { "/guide/{subject.kind.name}/{subject.key}" }
+pub fn address_of(subject: Subject) -> Href { "/guide/{subject.tag()}" }
 
 pub view Emblem(subject: Subject) {
   match subject.kind {
