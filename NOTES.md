@@ -2,7 +2,9 @@
 
 ## Open questions
 
-There are none.
+Nobody could be asked, so each has an answer for now.
+
+- **May someone test a guess against a subject's address?** Yes. If Bo already suspects "Holm", he can work out its address and compare the two. A secret key wouldn't stop that, since he can write a note on Holm and see where it lands.
 
 ## Rules that always hold
 
@@ -20,6 +22,7 @@ A *visitor* can only join or sign in. A *reader* keeps a bookmark, reads the gui
 10. Only a librarian can change the book's details.
 11. Only I, or a librarian who may change my account, can change my name.
 12. Nothing beyond a librarian's bookmark changes what her dialogs list, count or answer, and they touch no note beyond it.
+13. No address or title that the app makes spells out a name from the guide, or what was searched for.
 
 ## Other rules
 
@@ -37,7 +40,8 @@ A *visitor* can only join or sign in. A *reader* keeps a bookmark, reads the gui
 - A mark is refused if notes that she has reached would then replace each other in a ring. A ring can still form through a note that she hasn't reached, and is mended by taking back any of its marks.
 - A bookmark can go back, which hides those chapters again. Everyone in the circle can see where it is, until its reader is disabled.
 - Her own unsaved typing stays when her bookmark goes back. It's in its form, or is quoted in a notice if the form has gone or would now give it another chapter. Nobody else is shown it.
-- A search is cleared if it was typed at a later bookmark than the reader's, whoever typed it. A link to the form for a note only fills in a name that's in her guide.
+- A subject's address is a row of digits that's worked out from its kind and its name. It opens the subject for anyone who has it in her guide, whichever of its notes are removed, and for anyone else it's like an address for nobody. Its tab is titled "Character" or "Place".
+- Back and Forward bring a search back. It's cleared by a reload or a sign-out, or if it was typed at a later bookmark than hers is now. A link to the form for a note only fills in a name that's in her guide.
 - If it's online, an open page follows within a few seconds when a bookmark is moved on another device, or a note is moved, revised or removed. Back then asks the server, and doesn't show the screen as it was. A page that's offline keeps what it had.
 - A report has no words, only an optional chapter, which a librarian sees even if it's beyond her bookmark. The note stays visible meanwhile. Moving it later closes the reports that asked for no more than that.
 - A librarian may move a note beyond her own bookmark, and then can't see it or move it back until she gets there. She can move one back only as far as the chapter that its writer chose.

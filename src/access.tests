@@ -5,12 +5,15 @@ import server/two_worlds
 import ./account { joined, signed_in }
 import ./desk
 import ./early_names
-import ./fixtures { open_library, read_to, reader_at, replace_note, seen, wording, write_note }
+import ./fixtures {
+  open_library, read_to, reader_at, replace_note, seen, tag_for, wording, write_note,
+}
 import ./main { play }
 import ./notes { Version, Wording }
 import ./people { invited }
 import ./replacements
 import ./reports
+import ./entries
 
 // This fails if a user can see or change what's another's, or use what's only for staff. It finds
 // each export by itself. What the whole circle is meant to share is listed here.
@@ -62,6 +65,7 @@ test "nothing that a reader or a librarian does tells her what's beyond her book
       })
 
       for outsider in [copy ann, copy librarian] {
+        _ = outsider.post_call(Server.entries.one(tag_for("Holm")))
         _ = write_note(outsider, "Holm", 4, "Is rich.")
         doubt = replace_note(outsider, belief, "Aksel", 5, "Is missing.")
         outsider.send(Server.replacements.mark(seen(outsider, belief), seen(outsider, doubt)))

@@ -32,10 +32,9 @@ fn read_to_the_twist() -> (TestClient, TestClient) {
   (librarian, ann)
 }
 
-// This looks at the title and the fields too. It skips the screen's first line, which is the
-// address.
+// This looks at the address, the title and the fields too.
 fn is_spoiled(tab: BrowserTab) -> Bool {
-  shown = "{tab.title()} {tab.screen().cut('\n').1 else ""}".lower_ascii()
+  shown = "{tab.title()} {tab.screen()}".lower_ascii()
   spoilers.any(word => shown.contains(word))
 }
 
@@ -80,7 +79,10 @@ test "each screen and its title lose what's now beyond her bookmark" {
 test "a search's results lose it, and the belief that it replaced is found again" {
   play(() => {
     (_, ann) = read_to_the_twist()
-    tab = ann.open_tab("/?find=aksel")
+    tab = ann.open_tab("/")
+    move_elsewhere(ann, tab, 4)
+    tab.type("Search the guide", "aksel")
+    move_elsewhere(ann, tab, 9)
     expect tab.texts(css(".note > .story")) == ["Fled from Holm."]
     if each(true, false) { go_back_here(tab) } else { go_back_elsewhere(ann, tab) }
     expect tab.texts(css(".note > .story")) == ["Drowned."] and not is_spoiled(tab)
@@ -94,13 +96,32 @@ test "a search that she made further on is cleared, and one from earlier is kept
     tab.type("Search the guide", "holm")
     if each(true, false) { go_back_here(tab) } else { go_back_elsewhere(ann, tab) }
     expect not is_spoiled(tab) and tab.texts(css("h3")) == ["Aksel"]
-    expect not tab.address().contains("holm")
+    expect tab.address() == "/"
 
     tab.type("Search the guide", "aksel")
-    read_to(ann, 9)
-    tab.reload()
+    move_elsewhere(ann, tab, 9)
     expect tab.value("Search the guide") == "aksel"
     expect tab.texts(css(".note > .story")) == ["Fled from Holm."]
+  })
+}
+
+test "Back doesn't bring back a search that she made further on, even after a reload" {
+  play(() => {
+    (_, ann) = read_to_the_twist()
+    tab = ann.open_tab("/")
+    tab.type("Search the guide", "holm")
+    tab.click("Circle")
+    if each(true, false) { go_back_here(tab) } else { go_back_elsewhere(ann, tab) }
+    if each(true, false) { tab.reload() }
+    always(
+      () => not is_spoiled(tab),
+      () => {
+        tab.back()
+        wait(5s)
+      },
+    )
+
+    expect tab.address() == "/" and tab.texts(css("h3")) == ["Aksel"]
   })
 }
 
@@ -305,6 +326,21 @@ test "whatever is done about a spoiler, Back doesn't show it again, even for a m
   })
 }
 
+test "nor does Back show it again among a search's results" {
+  play(() => {
+    (librarian, ann) = (open_library(), reader_at("ann", 4))
+    id = write_note(librarian, "Holm", 2, "Has a boat.")
+    tab = ann.open_tab("/")
+    tab.type("Search the guide", "boat")
+    expect is_spoiled(tab)
+    tab.click("Circle")
+    librarian.send(Server.desk.move(seen(librarian, id), 12))
+    wait(15s)
+    always(() => not is_spoiled(tab), () => tab.back())
+    expect tab.value("Search the guide") == "boat" and tab.is_visible("Nothing up to chapter 4")
+  })
+}
+
 test "if the call that makes Back forget is lost, it still forgets, and she gets no notice" {
   play(() => {
     (librarian, ann) = (open_library(), reader_at("ann", 4))
@@ -361,7 +397,7 @@ test "after she signs out, neither a visitor nor the next reader finds anything 
     )
 
     // That was all the way back to her search, which only a reader's page clears from the address.
-    expect if is_bo { tab.address() == "/" } else { tab.address().starts_with("/?find=smuggler") }
+    expect if is_bo { tab.address() == "/" } else { tab.address().starts_with("/?search_id=") }
     expect tab.texts(css("h3")) == if is_bo { ["Aksel"] } else { [] }
   })
 }

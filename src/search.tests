@@ -48,6 +48,44 @@ test "a search keeps what's typed on a slow connection, and is still there after
   })
 }
 
+test "each search in the history comes back as it was, and the guide's link starts afresh"
+    with scenarios, test_tabs {
+  play(() => {
+    librarian = open_library()
+    names: List<Text> = ["Signe", "Nils"]
+    for name in names { _ = write_note(librarian, name, 1, "Keeps goats.") }
+    tab = librarian.open_tab("/")
+    for name in names {
+      tab.type("Search the guide", name)
+      tab.click(css(".entries a"))
+      tab.click("Guide")
+      expect tab.value("Search the guide") == "" and tab.count(css(".entries a")) == 2
+    }
+
+    for name in names.reversed() {
+      tab.back()
+      tab.back()
+      expect tab.value("Search the guide") == name and tab.texts(css(".entries a")) == [name]
+    }
+  })
+}
+
+test "a search that can't be made says so, and doesn't show the last one's results"
+    with scenarios, test_tabs {
+  play(() => {
+    librarian = open_library()
+    _ = write_note(librarian, "Signe", 1, "Keeps goats.")
+    tab = librarian.open_tab("/")
+    tab.type("Search the guide", "goats")
+    tab.set_network(:offline)
+    tab.type("Search the guide", "sheep")
+    expect becomes_true(40s, () => tab.count(css("main .alert")) == 1)
+    expect tab.count(css("h3")) == 0
+    tab.set_network(:ok)
+    expect becomes_true(40s, () => tab.is_visible("Nothing up to chapter 40"))
+  })
+}
+
 test "hidden notes don't use up a long list of results" with scenarios {
   play(() => {
     librarian = open_library()

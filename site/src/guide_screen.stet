@@ -11,26 +11,30 @@ import ./fjord { Fjord }
 import ./search_results { SearchResults }
 import ./shell { Shell }
 
-// `found_at` is the bookmark at which `find` was typed. The address outlasts a move back and a
-// sign-out, so words that were typed further on are dropped.
-view GuideScreen(
-  edit find: Terms = "",
-  edit found_at: Int = 0,
-  edit order: Order = :appearance,
-) at "/" in Shell {
+// `bookmark` is where hers was when she typed it.
+data Search { terms: Terms, bookmark: Int }
+
+// The browser's history has only a search's number. Its words are here, until a reload or a
+// sign-out.
+var searches = Map<Int, Search>()
+
+view GuideScreen(edit search_id: Int = 0, edit order: Order = :appearance) at "/" in Shell {
   live details = await Server.book.details()
   live progress = await Server.bookmarks.mine()
   live is_librarian = await Server.account.is_librarian()
   live summaries = await Server.entries.list()
-  live results = await Server.search.find(@find)
-  live is_from_further_on = @found_at > @progress.bookmark
-  live terms = if @is_from_further_on { "" } else { Text(@find) }
+  live terms = terms_of(@searches.get(@search_id), @progress.bookmark)
 
   task clear_address {
-    run while @is_from_further_on
+    run while @search_id != 0 and @terms.is_empty()
 
-    @find = ""
-    @found_at = 0
+    @search_id = 0
+  }
+
+  fn search_for(typed: Terms) {
+    // A counted number could still be in the history, from before a reload.
+    if @search_id == 0 { @search_id = 1 + Random.below(1_000_000_000) }
+    @searches[@search_id] = Search { terms: typed, bookmark: @progress.bookmark }
   }
 
   if @details is none { <NoBook is_librarian={@is_librarian}/> }
@@ -46,11 +50,9 @@ view GuideScreen(
         aria-label="Search the guide"
         placeholder="Search up to chapter {@progress.bookmark}"
         maxlength="100"
+        data-never-store=""
         value={@terms}
-        on.input={
-          @find = Terms.of(value) else return
-          @found_at = if value.is_empty() { 0 } else { @progress.bookmark }
-        }
+        on.input={search_for(Terms.of(value) else return)}
       />
       <select aria-label="Order" disabled={not @terms.is_blank()} value={edit @order}>
         for choice in Order.all {
@@ -63,8 +65,13 @@ view GuideScreen(
   if @terms.is_blank() {
     <EntryList summaries={@summaries} bookmark={@progress.bookmark} order={@order}/>
   } else {
-    <SearchResults results={@results} terms={@terms} bookmark={@progress.bookmark}/>
+    <SearchResults terms={@terms} bookmark={@progress.bookmark}/>
   }
+}
+
+// Words that she typed further on are dropped.
+fn terms_of(typed: Search?, bookmark: Int) -> Terms {
+  if typed is some(it) and it.bookmark <= bookmark { it.terms } else { "" }
 }
 
 view Cover(novel: book.Details, progress: Progress) {

@@ -1,10 +1,21 @@
 // What a search of the guide has found.
+import calls
 import icons { Icon }
-import ../../src/search { Results }
+import ../../src/search { Terms }
 import ./note_card { NoteList }
 import ./subject_views { EntryCards }
 
-pub view SearchResults(results: Results, terms: Str, bookmark: Int) {
+pub view SearchResults(terms: Terms, bookmark: Int) {
+  live latest = Server.search.find(terms)
+  live kept = calls.keep_previous(@latest)
+
+  if @latest.failure is some(error) {
+    <p class="alert" role="alert">{error.message}</p>
+    if @kept.is_stale { return }
+  }
+
+  results = @kept.value else return
+
   if results.entries.is_empty() and results.notes.is_empty() {
     <div class="empty" role="status">
       <Icon name={icons.search}/>
