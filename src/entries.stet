@@ -74,31 +74,41 @@ pub data EntryPage {
   connections: List<Subject>,
 }
 
-export query one(user: User, db: State, tag: Text) -> EntryPage {
-  spec reached = db.reached_by(user.id)
-  claim succeeds == any it in reached { tag_of(it.note.kind, words.key_of(it.note.name)) == tag }
-  claim if succeeds {
-    Subject { kind, key, .. } = result.summary.subject
-    cards.show_just(result.notes, reached, it => is_about(it, kind, key) and not it.is_replaced)
-  }
-
-  claim if succeeds {
-    Subject { kind, key, .. } = result.summary.subject
-    cards.show_just(
-      result.earlier_beliefs,
-      reached,
-      it => is_about(it, kind, key) and it.is_replaced,
-    )
-  }
-
-  claim if succeeds {
-    result.summary.sums_up(reached) and result.summary.subject.tag() == tag
-  }
-
-  page_of(Guide(db.reading(user)), tag)
+// It has just its subject's notes that stand, folds away just those that are replaced, and sums
+// them up.
+spec fn EntryPage.is_true_to(self, notes: [Reached]) -> Bool {
+  Subject { kind, key, .. } = @summary.subject
+  cards.show_just(@notes, notes, it => is_about(it, kind, key) and not it.is_replaced)
+    and cards.show_just(@earlier_beliefs, notes, it => is_about(it, kind, key) and it.is_replaced)
+    and @summary.sums_up(notes)
 }
 
-fn page_of(guide: Guide, tag: Str) -> EntryPage {
+export query one(user: User, db: State, tag: Text) -> EntryPage {
+  spec reached = db.reached_by(user.id)
+
+  // It opens just when she has reached a note about a subject that has this tag.
+  claim every it in reached {
+    if tag_of(it.note.kind, words.key_of(it.note.name)) returns own { own != tag or succeeds }
+  }
+
+  claim if succeeds {
+    Subject { kind, key, .. } = result.summary.subject
+    tag_of(kind, key) == tag and any it in reached { is_about(it, kind, key) }
+  }
+
+  claim if succeeds { result.is_true_to(reached) }
+
+  guide = Guide(db.reading(user))
+  entry = guide.entry_tagged(tag)
+    else fail calls.not_found("There's nobody and nowhere by that name in your guide.")
+  proof count_gathered(entry, guide.reading.notes, _ => true)
+  prove any it in reached { is_about(it, entry.subject.kind, entry.subject.key) }
+  page_of(guide, entry)
+}
+
+fn page_of(guide: Guide, entry: Entry) -> EntryPage {
+  proved require entry.gathers(guide.reading.notes)
+  claim result.summary.subject == entry.subject and result.is_true_to(guide.reading.notes)
   claim if succeeds {
     cards.show_just(
       result.mentioned_in,
@@ -107,9 +117,6 @@ fn page_of(guide: Guide, tag: Str) -> EntryPage {
     )
   }
 
-  found = guide.entries.keys().first_where(((kind, key)) => tag_of(kind, key) == tag)
-    else fail calls.not_found("There's nobody and nowhere by that name in your guide.")
-  entry = guide.entries.get(found) else panic("that's one of its keys")
   notes = cards_in(guide, entry)
   mentioned_in =
     cards.matching(guide, it => not it.is_replaced and names_subject(guide, it.note, entry.subject))

@@ -1,6 +1,6 @@
 // Assembles the guide from what one reader has reached. This is never given anything else, so
 // whatever it lists or counts is safe to show her.
-import ../share/subjects { Kind, Subject }
+import ../share/subjects { Kind, Subject, tag_of }
 import ./mentions { Finder, Mention }
 import ./state { Note, Reached, Reading }
 import ./words
@@ -87,6 +87,22 @@ pub fn Guide.subject_of(self, note: Note) -> Subject {
 
 pub fn Guide.entry_of(self, subject: Subject) -> read Entry {
   @entries.get((subject.kind, subject.key)) else panic("each subject has an entry")
+}
+
+pub fn Guide.entry_tagged(self, tag: Str) -> read Entry? {
+  claim every key, _ in @entries {
+    if tag_of(key.0, key.1) returns own { own != tag or result is not none }
+  }
+
+  claim if result is some(entry) {
+    entry.subject.tag() == tag and entry.notes.size > 0 and entry.gathers(@reading.notes)
+  }
+
+  for key, entry in @entries {
+    if tag_of(key.0, key.1) == tag { return entry }
+  }
+
+  none
 }
 
 pub fn Guide.subjects_named(self, text: Str) -> List<Subject> {
