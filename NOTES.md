@@ -5,6 +5,8 @@
 Nobody could be asked, so each has an answer for now.
 
 - **May someone test a guess against a subject's address?** Yes. If Bo already suspects "Holm", he can work out its address and compare the two. A secret key wouldn't stop that, since he can write a note on Holm and see where it lands.
+- **What if a note that goes along with a move is the one that introduces its own subject?** Only the first note's subject is followed. If Eva's only note goes with Holm's, the notes that name Eva stay where they are, unless the librarian moves Eva's note by itself first. The alternative is to list those too.
+- **Does "he fears holm" name Holm?** No, a move lists a note by the rule for links, so it misses a name without its capital, or one that links to an earlier namesake. A search still finds those. The alternative is to list whatever a search would find, such as Holmsen.
 
 ## Rules that always hold
 
@@ -23,6 +25,7 @@ A *visitor* can only join or sign in. A *reader* keeps a bookmark, reads the gui
 11. Only I, or a librarian who may change my account, can change my name.
 12. Nothing beyond a librarian's bookmark changes what her dialogs list, count or answer, and they touch no note beyond it.
 13. No address or title that the app makes spells out a name from the guide, or what was searched for.
+14. Notes that are moved together all move, or none does, and no other note changes.
 
 ## Other rules
 
@@ -45,6 +48,8 @@ A *visitor* can only join or sign in. A *reader* keeps a bookmark, reads the gui
 - If it's online, an open page follows within a few seconds when a bookmark is moved on another device, or a note is moved, revised or removed. Back then asks the server, and doesn't show the screen as it was. A page that's offline keeps what it had.
 - A report has no words, only an optional chapter, which a librarian sees even if it's beyond her bookmark. The note stays visible meanwhile. Moving it later closes the reports that asked for no more than that.
 - A librarian may move a note beyond her own bookmark, and then can't see it or move it back until she gets there. She can move one back only as far as the chapter that its writer chose.
+- When she moves a note later from the chapter where its subject enters her guide, the dialog lists the other notes that she has reached which are about that subject or link to it, and come before the chapter that she has typed. That includes earlier beliefs. None is ticked at first. Those that are listed and ticked move with it, and their reports close as for any move.
+- If one has changed since she ticked it, even so as to leave the list, nothing moves and she's told. Those that are still listed stay ticked for her next press.
 - A librarian can remove, in one step, the work of a disabled reader whose account she may change. It covers just the notes that the librarian has reached: those that the reader wrote, and the reader's marks between and reports on the rest. Each note goes as any removed note does.
 - She first confirms that, and is told how many notes will go, earlier beliefs included. Whenever her bookmark is short of the end, she's told that anything further on stays. If the count or her bookmark changes meanwhile, nothing goes until she confirms again.
 - A reader may call herself anything of up to 100 characters. A librarian can rename her, disabled or not, which doesn't stop her from changing it again.

@@ -122,6 +122,12 @@ dialog form > p { margin: 0 }
   .cover > .row > button { flex: 1 }
 }
 
+.left-behind { min-width: 0 }
+.left-behind legend { overflow-wrap: anywhere }
+.left-behind .list { max-height: 40dvh; overflow-y: auto }
+.left-behind li label { flex: 1; font-weight: 400 }
+.left-behind small { display: block }
+
 .note-form { max-width: 42rem }
 .note-form > div:not([class]) { display: grid; gap: .35rem }
 .warnings { display: grid; gap: .35rem }

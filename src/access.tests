@@ -8,6 +8,7 @@ import ./early_names
 import ./fixtures {
   open_library, read_to, reader_at, replace_note, seen, tag_for, wording, write_note,
 }
+import ./left_behind
 import ./main { play }
 import ./notes { Version, Wording }
 import ./people { invited }
@@ -71,10 +72,12 @@ test "nothing that a reader or a librarian does tells her what's beyond her book
         outsider.send(Server.replacements.mark(seen(outsider, belief), seen(outsider, doubt)))
         _ = outsider.send(Server.early_names.in_draft(:character, "Holm", "Sank Aksel's boat.", 1))
         outsider.send(Server.reports.send(seen(outsider, doubt), 6))
+        _ = outsider.post_call(Server.left_behind.related(belief))
         _ = outsider.post_call(Server.desk.move(seen(outsider, doubt), 6))
       }
 
-      librarian.send(Server.desk.move(seen(librarian, belief), 4))
+      mention = seen(ann, write_note(ann, "Signe", 2, "Misses Aksel."))
+      librarian.send(Server.desk.move(seen(librarian, belief), 4, [mention.value]))
       ann.send(Server.notes.remove(seen(ann, belief)))
     },
     except: ["POST /_calls/bookmarks/move"],
@@ -127,6 +130,7 @@ fn try_every_change(outsider: TestClient, hidden: Seen<Version>, belief: Str) {
   replies = [
     outsider.post_call(revision(hidden)),
     outsider.post_call(Server.desk.move(hidden, 7)),
+    outsider.post_call(Server.left_behind.related(id)),
     outsider.post_call(Server.notes.remove(hidden)),
     outsider.post_call(Server.notes.write(id, wording("Holm", 5, "Is rich."))),
     outsider.post_call(Server.replacements.mark(seen(outsider, belief), hidden)),
@@ -136,6 +140,7 @@ fn try_every_change(outsider: TestClient, hidden: Seen<Version>, belief: Str) {
   ]
 
   expect replies.all(reply => reply.status() == 404)
+  expect outsider.send(Server.desk.move(seen(outsider, belief), 7, [hidden.value])) fails _
 }
 
 test "a note's writer can't tell that it has been reported" with scenarios {
@@ -174,7 +179,10 @@ fn set_up_users(name: Str) -> Customer {
   Customer {
     people: [user],
     staff: [copy admin, copy clerk],  // They may see every user's data.
-    staff_only: ["/_calls/people/* /_calls/book/describe /_calls/desk/move /_calls/desk/work"],
+    staff_only: [
+      "/_calls/people/* /_calls/book/describe /_calls/desk/move /_calls/desk/work",
+      "/_calls/left_behind/*",
+    ],
     refused: [(signed_out, "/_calls/account/my_name"), (clerk, only_for_admins)],
     leavers: [(leaver, admin.new_call(Server.people.set_disabled(leaver_id, true)))],
   }

@@ -4,8 +4,9 @@ import server/backend { Staff, User }
 import ./cards { Card }
 import ./early_names
 import ./guide { Guide }
+import ./left_behind
 import ./notes { Version }
-import ./state { Chapter, Note, Reading, State }
+import ./state { Chapter, Reading, State }
 
 pub data Work { reported: List<Card>, early: List<Card>, moved: List<Card> }
 
@@ -29,16 +30,27 @@ export query waiting(user: User, db: State) -> Int {
 
 fn reported_ids(reading: Reading) -> Set<Text> { Set.of(reading.reports.map(it => it.note_id)) }
 
-// The chapter may be beyond her own bookmark, and the note then leaves her guide too.
-export mutation move(user: User, edit db: State, seen: Seen<Version>, to: Chapter) {
-  // Afterwards, it's in the guide of just those readers who have reached that chapter.
+// `ticked` are the notes that go along with it, as she saw them. The chapter may be beyond her own
+// bookmark, and they then leave her guide too.
+export mutation move(
+  user: User,
+  edit db: State,
+  seen: Seen<Version>,
+  to: Chapter,
+  ticked: List<Version> = [],
+) {
+  // Afterwards, each is in the guide of just those readers who have reached that chapter.
   claim if succeeds {
-    every reader_id: Text {
-      (db.known(reader_id, seen.value.id) is not none) == (db.bookmark_of(reader_id) >= to)
-    }
+    appears_from(db, seen.value.id, to) and every it in ticked { appears_from(db, it.id, to) }
   }
 
-  claim db.keeps_all_but(old db, seen.value.id)
+  // Nothing moves unless every one of them is in her guide, just as she saw it.
+  claim if succeeds {
+    is_as_seen(old db, user, seen.value) and every it in ticked { is_as_seen(old db, user, it) }
+  }
+
+  claim if fails { identical(db, old db) }
+  claim db.keeps_all_but(old db, [seen.value.id] + ticked.map(it => it.id))
 
   note = notes.as_seen(db, user, seen, :move)
   db.check_in_book(to)
@@ -49,12 +61,21 @@ export mutation move(user: User, edit db: State, seen: Seen<Version>, to: Chapte
     )
   }
 
-  db.put_note(seen.value.id, moved(note, to))
-  if to > note.chapter() { db.answer_reports(seen.value.id, to) }
+  if not ticked.is_empty() {
+    left_behind.check_listed(db.reading(user), seen.value, to, ticked)
+  }
+
+  var ids = ticked.map(it => it.id)
+  ids.push(seen.value.id)
+  db.move_notes(ids, to)
 }
 
-fn moved(note: Note, to: Chapter) -> Note {
-  claim if to >= note.written_for { result.chapter() == to }
+spec fn appears_from(db: State, id: Str, chapter: Int) -> Bool {
+  every reader_id: Text {
+    (db.known(reader_id, id) is not none) == (db.bookmark_of(reader_id) >= chapter)
+  }
+}
 
-  Note { ..note, held_until: if to > note.written_for { some(to) } else { none } }
+spec fn is_as_seen(db: State, user: User, version: Version) -> Bool {
+  db.known(user.id, version.id) is some(note) and Version(version.id, note) == version
 }

@@ -4,7 +4,7 @@ import server/backend { User }
 import ../share/subjects { Subject, tag_of }
 import ./cards { Card }
 import ./guide { Entry, Guide, count_gathered, is_about }
-import ./state { Note, Reached, State }
+import ./state { Reached, State }
 import ./words
 
 // `gist` is the first note that stands, which usually says who or where this is.
@@ -113,13 +113,13 @@ fn page_of(guide: Guide, entry: Entry) -> EntryPage {
     cards.show_just(
       result.mentioned_in,
       guide.reading.notes,
-      it => not it.is_replaced and names_subject(guide, it.note, result.summary.subject),
+      it => not it.is_replaced and guide.names_subject(it.note, result.summary.subject),
     )
   }
 
   notes = cards_in(guide, entry)
   mentioned_in =
-    cards.matching(guide, it => not it.is_replaced and names_subject(guide, it.note, entry.subject))
+    cards.matching(guide, it => not it.is_replaced and guide.names_subject(it.note, entry.subject))
   named = notes.flat_map(card => card.passages.filter_map(it => it.subject))
   connected = Set.of(named + mentioned_in.map(card => card.subject))
   EntryPage {
@@ -129,10 +129,6 @@ fn page_of(guide: Guide, entry: Entry) -> EntryPage {
     mentioned_in,
     connections: guide.subjects().filter(it => connected.has(it)),
   }
-}
-
-fn names_subject(guide: Guide, note: Note, subject: Subject) -> Bool {
-  guide.mentions_in(note).any(mention => mention.subject == subject)
 }
 
 fn cards_in(guide: Guide, entry: Entry, is_replaced: Bool = false) -> List<Card> {

@@ -115,6 +115,10 @@ pub fn Guide.mentions_in(self, note: Note) -> List<Mention> {
   @finder.find(note.text).filter(it => it.subject.key != own.key)
 }
 
+pub fn Guide.names_subject(self, note: Note, subject: Subject) -> Bool {
+  @mentions_in(note).any(mention => mention.subject == subject)
+}
+
 pub fn in_story_order(notes: [Reached]) -> List<Reached> {
   notes.sorted_by(it => (it.note.chapter(), it.note.written_at))
 }

@@ -1,11 +1,15 @@
+import calls { Edit }
+import tasks
 import test_tabs { BrowserTab, css }
-import server/scenarios { TestClient }
+import server/scenarios { TestClient, wait }
 import ../share/subjects { Kind }
+import ./desk
 import ./entries
 import ./fixtures {
-  open_library, page_for, read_to, reader_at, replace_note, seen, tag_for, write_note,
+  open_library, page_for, read_to, reader_at, replace_note, seen, tag_for, wording, write_note,
 }
 import ./main { play }
+import ./reports
 import ./search
 
 with scenarios, test_tabs
@@ -36,11 +40,34 @@ fn begin_move(librarian: TestClient, text: Str, to: Int) -> BrowserTab {
   tab
 }
 
+fn listed_in(tab: BrowserTab) -> List<Text> { tab.texts(css(".left-behind small")) }
+
+fn chapters_of(reader: TestClient, ids: [Text]) -> List<Int> {
+  ids.map(id => Int(seen(reader, id).value.chapter))
+}
+
+test "the dialog lists what would be left before the typed chapter, if the name enters here" {
+  play(() => {
+    (librarian, _, _) = write_about_holm()
+    tab = begin_move(librarian, "A smuggler.", 15)
+    expect listed_in(tab) == ["Aksel · Chapter 3", "Holm · Chapter 6", "Eva · Chapter 9"]
+    expect tab.texts(css(".left-behind .story"))
+      == ["He fears Holm.", "Owns a boat.", "Holm's niece."]
+    expect tab.count(css("dialog :checked")) == 0
+    tab.type(chapter_field, "6")
+    expect listed_in(tab) == ["Aksel · Chapter 3"]
+    expect listed_in(begin_move(librarian, "Owns a boat.", 15)) == []
+
+    _ = write_note(librarian, "Signe", 1, "Awaits Holm.")
+    expect listed_in(begin_move(librarian, "A smuggler.", 2)) == []
+  })
+}
+
 test "a name that's moved with the notes that give it away is gone until its new chapter" {
   play(() => {
     (librarian, ann, _) = write_about_holm()
     tab = begin_move(librarian, "A smuggler.", 15)
-    if tab.is_visible("All of them") { tab.click("All of them") }
+    tab.click("All of them")
     tab.click(css("dialog .primary"))
 
     read_to(ann, 14)
@@ -84,8 +111,121 @@ test "a move of all that's offered takes just the notes that she has reached whi
     }
 
     tab = begin_move(librarian, "A smuggler.", to)
-    if tab.is_visible("All of them") { tab.click("All of them") }
+    tab.click("All of them")
     tab.click(css("dialog .primary"))
-    expect expected.map(((id, _)) => Int(seen(ann, id).value.chapter)) == expected.map(it => it.1)
+    expect chapters_of(ann, expected.map(it => it.0)) == expected.map(it => it.1)
+  })
+}
+
+test "only the notes that are both listed and ticked move" {
+  play(() => {
+    (librarian, ann, ids) = write_about_holm()
+    (all, last) = (Text("All of them"), css(".left-behind li:last-child input"))
+    choices: List<(List<Text>, Int, List<Int>)> = [
+      ([], 15, [15, 3, 6, 8, 9, 20]),
+      ([last], 15, [15, 3, 6, 8, 15, 20]),
+      ([all, last], 15, [15, 15, 15, 8, 9, 20]),
+      ([all, all], 15, [15, 3, 6, 8, 9, 20]),
+      ([all], 6, [6, 6, 6, 8, 9, 20]),
+    ]
+
+    (presses, to, expected) = each(choices)
+    tab = begin_move(librarian, "A smuggler.", 15)
+    for target in presses { tab.click(target) }
+    tab.type(chapter_field, "{to}")
+    tab.click(css("dialog .primary"))
+    expect chapters_of(ann, ids) == expected
+  })
+}
+
+test "the reports on the notes that go along close as for any move" {
+  play(() => {
+    (librarian, ann, ids) = write_about_holm()
+    for (i, belongs_in) in [(1, none), (2, some(10)), (3, none), (4, some(11))] {
+      ann.send(Server.reports.send(seen(ann, ids[i]), belongs_in))
+    }
+
+    tab = begin_move(librarian, "A smuggler.", 10)
+    tab.click("All of them")
+    tab.click("Move 4 notes")
+    expect tab.is_visible("The notes now appear from chapter 10.")
+    expect librarian.send(Server.desk.work()).reported.map(it => it.id) == ids[3..5]
+  })
+}
+
+test "if a ticked note changes, nothing moves until she has been told and presses again" {
+  play(() => {
+    (librarian, ann, ids) = write_about_holm()
+    tab = begin_move(librarian, "A smuggler.", 15)
+    tab.click("All of them")
+
+    // The second of these takes it off the list, and her page may not have heard yet.
+    (text, ends_in) = each(("Holm's daughter.", 15), ("A niece.", 9))
+    change = Edit.of(wording("Eva", 9, "Holm's niece."), wording("Eva", 9, text))
+    has_heard = each(true, false)
+    if not has_heard {
+      tab.set_network(:late_request(2s), only: "/_calls/desk/move")
+      tab.click("Move 4 notes")
+    }
+
+    _ = ann.send(Server.notes.revise(ids[4], change))
+    wait(15s)
+    if has_heard { tab.click(css("dialog .primary")) }
+    expect tab.has_text(css("dialog"), "has changed since you saw it, so nothing was moved")
+    expect chapters_of(ann, ids) == [2, 3, 6, 8, 9, 20]
+
+    wait(1s)
+    tab.click(css("dialog .primary"))
+    wait(15s)
+    expect chapters_of(ann, ids) == [15, 15, 15, 8, ends_in, 20]
+  })
+}
+
+test "nor if the change is what brings a ticked note before the chapter that she then types" {
+  play(() => {
+    (librarian, ann, ids) = write_about_holm()
+    tab = begin_move(librarian, "A smuggler.", 15)
+    tab.click("All of them")
+    change = Edit.of(wording("Eva", 9, "Holm's niece."), wording("Eva", 4, "Holm's niece."))
+    _ = ann.send(Server.notes.revise(ids[4], change))
+    wait(15s)
+    tab.type(chapter_field, "6")
+    tab.click("Move 3 notes")
+    expect chapters_of(ann, ids) == [2, 3, 6, 8, 4, 20]
+  })
+}
+
+test "the server takes no note along that the dialog wouldn't list" {
+  play(() => {
+    (librarian, ann, ids) = write_about_holm()
+    shown = ids.map(id => seen(ann, id))
+    ann.send(Server.notes.remove(shown[4]))
+
+    // It's unrelated, gone, beyond her bookmark, not left behind, or not behind Holm's first note.
+    (moved, other, to) = each((0, 3, 30), (0, 4, 30), (0, 5, 30), (0, 2, 5), (2, 1, 30))
+    expect librarian.send(Server.desk.move(shown[moved], to, [
+      shown[1].value,
+      shown[other].value,
+    ])) fails e and e.code == "ticked_note_changed"
+    expect chapters_of(ann, ids[..4] + ids[5..]) == [2, 3, 6, 8, 20]
+    expect ann.send(Server.left_behind.related(ids[0])) fails e and e.kind is :forbidden
+  })
+}
+
+test "notes that are moved together all move or none does, whoever else acts at that moment" {
+  play(() => {
+    (librarian, ann, ids) = write_about_holm()
+    shown = ids.map(id => seen(ann, id))
+    moves = [
+      Server.desk.move(shown[0], 15, [1, 2, 4].map(i => shown[i].value)),
+      Server.desk.move(shown[4], 10),
+    ]
+
+    simulate(only: [], () => {
+      is_made = tasks.map_index(2, i => librarian.post_call(moves[i]).status() == 200)
+      expect is_made[0] != is_made[1]
+      expect chapters_of(ann, ids)
+        == if is_made[0] { [15, 15, 15, 8, 15, 20] } else { [2, 3, 6, 8, 10, 20] }
+    })
   })
 }

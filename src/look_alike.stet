@@ -44,9 +44,11 @@ pub spec fn State.has_mark(self, earlier_id: Str, later_id: Str) -> Bool {
   @marks.row((earlier_id, later_id)) is not none
 }
 
-// Every mark is as it was, and so is every note but this one.
-pub spec fn State.keeps_all_but(self, before: State, id: Str) -> Bool {
-  @notes.differs_only_at(before.notes, id) and identical(@marks, before.marks)
+// Every mark is as it was, and so is every note but these.
+pub spec fn State.keeps_all_but(self, before: State, ids: [Text]) -> Bool {
+  identical(@marks, before.marks) and every id: Text {
+    ids.has(id) or identical(@notes.row(id), before.notes.row(id))
+  }
 }
 
 proof fn notes_are_in_order(db: State, reader_id: Str) {

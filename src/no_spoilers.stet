@@ -14,6 +14,7 @@ import ./desk
 import ./early_names
 import ./edition
 import ./entries
+import ./left_behind
 import ./notes { NewNote, Version, Whereabouts, Wording }
 import ./replacements
 import ./reports
@@ -38,6 +39,7 @@ pub table Query   | route: Str {
   entry_list      | "entries/list"
   names           | "entries/names"
   entry           | "entries/one"
+  related_notes   | "left_behind/related"
   version         | "notes/version"
   whereabouts     | "notes/whereabouts"
   earlier_note    | "replacements/earlier_note"
@@ -85,6 +87,7 @@ pub fn no_query_spoils(
     :entry_list => agree(one, other, db => entries.list(user, db))
     :names => agree(one, other, db => entries.names(user, db))
     :entry => agree(one, other, db => entries.one(user, db, id))
+    :related_notes => agree(one, other, db => left_behind.related(user, db, id))
     :version => agree(one, other, db => notes.version(user, db, id))
     :whereabouts => agree(one, other, db => notes.whereabouts(user, db, id))
     :earlier_note => agree(one, other, db => replacements.earlier_note(user, db, id))
@@ -116,6 +119,7 @@ pub data MutationArguments {
   other_id: Text,
   seen: Seen<Version>,
   other_seen: Seen<Version>,
+  ticked: List<Version>,
   name: Edit<UserName>,
   details: Edit<Details?>,
   wording: Edit<Wording>,
@@ -142,7 +146,7 @@ fn send(
     :rename => reply = :name(account.rename(user, edit db, given.name))
     :describe_book => reply = :details(book.describe(staff, edit db, given.details))
     :move_bookmark => bookmarks.move(user, edit db, given.from, given.bookmark)
-    :move_note => desk.move(user, edit db, given.seen, given.chapter)
+    :move_note => desk.move(user, edit db, given.seen, given.chapter, given.ticked)
     :remove => notes.remove(user, edit db, given.seen)
     :revise => reply = :wording(notes.revise(user, edit db, given.id, given.wording))
     :write => reply = :written(given.new_note.save(user, edit db, edit tx))

@@ -249,6 +249,21 @@ test "a dialog or a form about a note goes with the note" {
   })
 }
 
+test "the list of notes that a move leaves behind loses it, even if it's ticked" {
+  play(() => {
+    (librarian, _) = read_to_the_twist()
+    _ = write_note(librarian, "Aksel", 1, "Fishes.")
+    tab = librarian.open_tab(page_for("Aksel"))
+    tab.click("Options for “Fishes.”")
+    tab.click("Move to another chapter…")
+    tab.type("Show it from chapter", "12")
+    tab.click("All of them")
+    expect tab.texts(css(".left-behind .story")) == ["Drowned.", "Fled from Holm."]
+    go_back_elsewhere(librarian, tab)
+    expect not is_spoiled(tab) and tab.is_visible("Move 2 notes")
+  })
+}
+
 test "Back and Forward don't bring back a screen from further on, even for a moment" {
   set_time_limit(3m)
   play(() => {

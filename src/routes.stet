@@ -11,6 +11,7 @@ import ./desk
 import ./early_names
 import ./edition
 import ./entries
+import ./left_behind
 import ./notes
 import ./people
 import ./replacements
@@ -37,6 +38,7 @@ pub fn add(edit router: backend.Router) {
   early_names.add_routes(edit router)
   edition.add_routes(edit router)
   entries.add_routes(edit router)
+  left_behind.add_routes(edit router)
   notes.add_routes(edit router)
   replacements.add_routes(edit router)
   reports.add_routes(edit router)

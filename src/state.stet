@@ -139,8 +139,22 @@ pub fn State.remove_note(edit self, id: Str) {
   }
 }
 
+pub fn State.move_notes(edit self, ids: [Text], to: Chapter) {
+  for id in ids {
+    note = @notes.get(id) else panic("the caller has found each of them")
+    @notes.put(id, moved(note, to))
+    if to > note.chapter() { @answer_reports(id, to) }
+  }
+}
+
+fn moved(note: Note, to: Chapter) -> Note {
+  claim if to >= note.written_for { result.chapter() == to }
+
+  Note { ..note, held_until: if to > note.written_for { some(to) } else { none } }
+}
+
 // Closes the reports that asked for no later a chapter than this.
-pub fn State.answer_reports(edit self, note_id: Str, chapter: Chapter) {
+fn State.answer_reports(edit self, note_id: Str, chapter: Chapter) {
   claim identical(self, State { ..old self, reports: @reports })
   claim every key: (Text, Text) {
     was = (old @reports).row(key)
