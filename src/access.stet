@@ -237,3 +237,17 @@ pub fn State.close_report(edit self, user: User, note_id: Str, reporter_id: Str)
 
   @reports.remove((note_id, reporter_id))
 }
+
+// ## Acting on an account
+
+// This is the rule that server/members has for disabling someone.
+pub fn may_change(staff: Staff, member: Member) -> Bool {
+  member.role < staff.role
+    or (member.role == staff.role and staff.role >= Role.admin.rank() and member.id != staff.id)
+}
+
+pub fn account_to_change(staff: Staff, accounts: Members, id: Str) -> Member {
+  member = accounts.get(id) else fail calls.not_found("There's no such account.")
+  if not may_change(staff, member) { fail calls.forbidden("You can't change that account.") }
+  member
+}

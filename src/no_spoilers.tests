@@ -11,6 +11,7 @@ const account_routes: List<Text> = [
   "account/sign_in",
   "people/invite",
   "people/list",
+  "people/rename",
   "people/set_disabled",
   "people/set_role",
   "people/withdraw",

@@ -1,6 +1,7 @@
-import test_tabs { open_tab }
+import test_tabs { css, open_tab }
 import server/scenarios { TestClient, anonymous, checkpoint }
 import ./account { mailed_code, signed_in }
+import ./fixtures { bookmark_of, open_library, page_for, read_to, write_note }
 import ./main { play }
 import ./people
 import ./reset
@@ -59,5 +60,63 @@ test "an admin can disable another, even the first, but not themselves" with sce
     ann.send(Server.people.set_disabled(id_of(ann, "admin"), true))
     expect first.send(Server.people.list()) fails e and e.kind is :signed_out
     expect ann.send(Server.people.set_disabled(ann_id, true)) fails e and e.kind is :forbidden
+  })
+}
+
+test "a librarian corrects a reader's name, on his notes and in the circle"
+    with scenarios, test_tabs {
+  play(() => {
+    (_, (liv, _), (bo, _)) = (open_library(), invited("liv", :librarian), invited("bo"))
+    read_to(liv, 3)
+    read_to(bo, 7)
+    _ = write_note(bo, "Nils", 1, "Rows.")
+    _ = bo.send(Server.account.rename(Edit.of("bo", "Holm killed Aksel")))
+
+    tab = liv.open_tab("/people")
+    tab.click("Options for bo@example.com")
+    tab.click("Rename…")
+    field = "Name, as the circle sees it"
+    expect tab.value(field) == "Holm killed Aksel"
+    tab.type(field, each(Text("  "), "x".repeat(101)))
+    tab.click("Save name")
+    expect tab.is_visible("Enter a name of up to 100 characters.")
+    tab.type(field, "Bo")
+    tab.click("Save name")
+    expect tab.count(css("dialog")) == 0
+
+    tab.click("Circle")
+    expect tab.texts(css(".reader b")) == ["Librarian", "Bo", "liv"] and bookmark_of(bo) == 7
+    tab.visit(page_for("Nils"))
+    expect tab.texts(css(".writer")) == ["Bo"]
+  })
+}
+
+test "she can rename just those whom she could disable, whether they're disabled or not"
+    with scenarios {
+  play(() => {
+    (role, other_role) = (each(Role.all), each(Role.all))
+    ((ann, ann_id), (_, bo_id)) = (invited("ann", role), invited("bo", other_role))
+    admin = signed_in("admin")
+    admin.send(Server.people.set_disabled(bo_id, each(true, false)))
+
+    is_allowed = role is :admin or (role is :librarian and other_role is :reader)
+    status = if is_allowed { 200 } else { 403 }
+    expect ann.post_call(Server.people.rename(bo_id, Edit.of("bo", "Bo"))).status() == status
+    expect ann.post_call(Server.people.set_disabled(bo_id, true)).status() == status
+    expect admin.send(Server.people.list()).any(it => it.name == "Bo") == is_allowed
+    expect ann.send(Server.people.rename(ann_id, Edit.of("ann", "A"))) fails e
+      and e.kind is :forbidden
+  })
+}
+
+test "a rename is refused if the name has changed meanwhile, or there's no such account"
+    with scenarios {
+  play(() => {
+    (admin, (bo, bo_id)) = (signed_in("admin"), invited("bo"))
+    _ = bo.send(Server.account.rename(Edit.of("bo", "Bo Vik")))
+    expect admin.send(Server.people.rename(bo_id, Edit.of("bo", "Bo"))) fails e
+      and e.code == "changed_elsewhere"
+    expect admin.send(Server.people.rename("nobody", Edit.of("bo", "Bo"))) fails e
+      and e.kind is :not_found
   })
 }

@@ -4,8 +4,8 @@ part look_alike
 part rules
 
 import calls
-import server/backend { User }
-import server/members
+import server/backend { Staff, User }
+import server/members { Member, Members }
 import server/saved_state
 import server/store
 import ../share/subjects { Kind }

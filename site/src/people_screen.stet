@@ -1,9 +1,11 @@
 // The librarians' list of accounts. For anyone else the query is refused, and they get the error
 // page.
 import avatar { Avatar }
+import editing { Draft }
 import icons { Icon }
+import widgets/dialog
 import widgets/menus
-import ../../src/account
+import ../../src/account { UserName }
 import ../../src/people { Person }
 import ../../src/roles { Role }
 import ./layout { Field }
@@ -61,8 +63,11 @@ view PersonRow(person: Person, is_admin: Bool) {
 }
 
 view PersonMenu(person: Person, is_admin: Bool) {
+  var is_renaming = false
+
   <menus.Menu aria-label="Options for {person.email}" class="ghost icon">
     view label() { <Icon name={icons.ellipsis}/> }
+    <menus.MenuItem on.click={@is_renaming = true}>"Rename…"</menus.MenuItem>
     for role in Role.all.filter(it => is_admin and it != person.role) key role {
       <menus.MenuItem on.click={await Server.people.set_role(person.id, role)}>
         "Make {role.name}"
@@ -77,4 +82,35 @@ view PersonMenu(person: Person, is_admin: Bool) {
       </menus.MenuItem>
     }
   </menus.Menu>
+  if @is_renaming and UserName.of(person.name) is some(name) {
+    <RenameDialog person={person} name={name} on.close={@is_renaming = false}/>
+  }
+}
+
+view RenameDialog(person: Person, name: UserName, on.close) {
+  var draft = Draft.of(name)
+
+  <dialog.Dialog aria-label="Rename someone" on.close={on.close()}>
+    <form
+      edits={edit @draft}
+      key={person.id}
+      on.submit={
+        await Server.people.rename(person.id, form)
+        await on.close()
+      }
+    >
+      <hgroup><h2>"Rename someone"</h2><p>{person.email}</p></hgroup>
+      <Field
+        label="Name, as the circle sees it"
+        value={edit @draft}
+        required
+        autocomplete="off"
+        autofocus
+      />
+      <footer>
+        <button type="button" on.click={on.close()}>"Cancel"</button>
+        <button class="primary">"Save name"</button>
+      </footer>
+    </form>
+  </dialog.Dialog>
 }
