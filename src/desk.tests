@@ -147,7 +147,9 @@ test "a note isn't moved unread if its writer revises it while the dialog is ope
   play(() => {
     (librarian, ann) = (open_library(), reader_at("ann", 30))
     id = write_note(ann, "Aksel", 3, "Is alive.")
-    tab = librarian.open_tab(page_for("Aksel"))
+    ann.send(Server.reports.send(seen(ann, id), none))
+    tab = librarian.open_tab(each(page_for("Aksel"), "/desk", "/"))
+    if tab.address() == "/" { tab.type("Search the guide", "aksel") }
     tab.click("Options for “Is alive.”")
     tab.click("Move to another chapter…")
     tab.type("Show it from chapter", "12")
