@@ -1,7 +1,7 @@
 import calls { Edit }
 import tasks
 import test_tabs { css }
-import server/scenarios { TestClient, becomes_true }
+import server/scenarios { TestClient, becomes_true, wait }
 import ./entries
 import ./fixtures {
   open_library, page_for, read_to, reader_at, replace_note, seen, tag_for, wording, write_note,
@@ -157,6 +157,26 @@ test "a note isn't moved unread if its writer revises it while the dialog is ope
     _ = ann.send(Server.notes.revise(id, change))
     expect becomes_true(15s, () => tab.has_text(css("dialog"), "Has red hair."))
     tab.click("Move the note")
+    expect tab.has_text(css("body"), "has changed since") and seen(ann, id).value.chapter == 3
+  })
+}
+
+test "on any screen, a decision about a note that has just been revised is stopped"
+    with scenarios, test_tabs {
+  set_time_limit(3m)
+  play(() => {
+    (librarian, ann) = (open_library(3), reader_at("ann", 30))
+    id = write_note(librarian, "Aksel", 3, "Is alive.")
+    ann.send(Server.reports.send(seen(ann, id), 12))
+    tab = librarian.open_tab(each(page_for("Aksel"), "/", "/chapters", "/my-notes", "/desk"))
+    if tab.address() == "/" { tab.type("Search the guide", "aksel") }
+    (choice, button) = each(("Remove…", "Remove"), ("Move to another chapter…", "Move the note"))
+    tab.click("Options for “Is alive.”")
+    tab.click(choice)
+    change = Edit.of(wording("Aksel", 3, "Is alive."), wording("Aksel", 3, "Has red hair."))
+    _ = librarian.send(Server.notes.revise(id, change))
+    wait(15s)
+    tab.click(button)
     expect tab.has_text(css("body"), "has changed since") and seen(ann, id).value.chapter == 3
   })
 }
