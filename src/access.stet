@@ -5,6 +5,12 @@ part of state
 
 pub fn is_librarian(user: User) -> Bool { user.role >= Role.librarian.rank() }
 
+// A query about notes calls this, and doesn't take `Staff`. If it did, a page would get its news
+// late, with the reply to `account.forget_screens`, and take someone else's change for her own.
+pub fn check_is_librarian(user: User) {
+  if not is_librarian(user) { fail calls.forbidden("You don't have permission to do that.") }
+}
+
 // ## Reading
 
 pub data Reached { id: Text, note: Note, is_replaced: Bool }

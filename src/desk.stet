@@ -1,6 +1,6 @@
 // What a librarian does about notes that give things away.
 import calls { Seen }
-import server/backend { Staff, User }
+import server/backend { User }
 import ./cards { Card }
 import ./early_names
 import ./guide { Guide }
@@ -10,8 +10,9 @@ import ./state { Chapter, Reading, State }
 
 pub data Work { reported: List<Card>, early: List<Card>, moved: List<Card> }
 
-export query work(staff: Staff, db: State) -> Work {
-  guide = Guide(db.reading(User.of_staff(staff)))
+export query work(user: User, db: State) -> Work {
+  state.check_is_librarian(user)
+  guide = Guide(db.reading(user))
   reported = reported_ids(guide.reading)
   Work {
     reported: cards.matching(guide, it => reported.has(it.id)),

@@ -61,13 +61,11 @@ pub fn no_query_spoils(
   one: State,
   other: State,
   user: User,
-  staff: Staff,
   accounts: Members,
   asked: Query,
   arguments: QueryArguments,
 ) -> ProofOnly<Bool> fails nothing {
   proved require one.looks_like(other, user)
-  proved require if asked is :desk_work { identical(User.of_staff(staff), user) }
   claim result
 
   proof state.same_reading(one, other, user)
@@ -80,7 +78,7 @@ pub fn no_query_spoils(
     :my_notes => agree(one, other, db => circle.my_notes(user, db))
     :readers => agree(one, other, db => circle.readers_in(user, db, accounts))
     :waiting_reports => agree(one, other, db => desk.waiting(user, db))
-    :desk_work => agree(one, other, db => desk.work(staff, db))
+    :desk_work => agree(one, other, db => desk.work(user, db))
     :early_names =>
       agree(one, other, db => early_names.in_draft(user, db, kind, name, text, chapter))
     :edition => agree(one, other, db => edition.current(user, db))

@@ -42,7 +42,6 @@ fn is_spoiled(tab: BrowserTab) -> Bool {
 fn move_elsewhere(reader: TestClient, tab: BrowserTab, to: Int) {
   read_to(reader, to)
   expect becomes_true(15s, () => tab.texts(css(".ribbon")) == ["Chapter {to}"])
-  wait(500ms)  // The desk is asked for again once the edition has changed.
 }
 
 fn go_back_elsewhere(reader: TestClient, tab: BrowserTab) { move_elsewhere(reader, tab, 4) }
