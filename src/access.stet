@@ -8,7 +8,9 @@ pub fn is_librarian(user: User) -> Bool { user.role >= Role.librarian.rank() }
 // A query about notes calls this, and doesn't take `Staff`. If it did, a page would get its news
 // late, with the reply to `account.forget_screens`, and take someone else's change for her own.
 pub fn check_is_librarian(user: User) {
-  if not is_librarian(user) { fail calls.forbidden("You don't have permission to do that.") }
+  if not is_librarian(user) {
+    fail calls.forbidden("You don't have permission to do that.")
+  }
 }
 
 // ## Reading
@@ -256,4 +258,14 @@ pub fn account_to_change(staff: Staff, accounts: Members, id: Str) -> Member {
   member = accounts.get(id) else fail calls.not_found("There's no such account.")
   if not may_change(staff, member) { fail calls.forbidden("You can't change that account.") }
   member
+}
+
+// Removes someone's notes, marks and reports, but only those that `user` has reached.
+pub fn State.remove_work(edit self, user: User, writer_id: Str) {
+  marked = @marks_reached(user.id).filter(((_, mark)) => mark.marked_by == writer_id)
+  reported = @reports_reached(user).filter(((key, _)) => key.1 == writer_id)
+  written = @notes_reached(user.id).filter(((_, note)) => note.writer_id == writer_id)
+  remove_rows(edit @marks, marked.map(it => it.0))
+  remove_rows(edit @reports, reported.map(it => it.0))
+  @remove_notes(written.map(it => it.0))
 }

@@ -12,6 +12,7 @@ import ./left_behind
 import ./main { play }
 import ./notes { Version, Wording }
 import ./people { invited }
+import ./removals { remove_work_of }
 import ./replacements
 import ./reports
 import ./entries
@@ -59,9 +60,14 @@ test "nothing that a reader or a librarian does tells her what's beyond her book
       (librarian, ann, ahead) = (open_library(5), reader_at("ann", 5), reader_at("bo", 30))
       belief = write_note(ann, "Aksel", 3, "Drowned.")
       _ = write_note(ann, "Signe", 1, "Fears Holm.")
+      (leaver, leaver_id) = invited("cy")
+      read_to(leaver, 2)
+      rumor = write_note(leaver, "Nils", 2, "Is rich.")
+      librarian.send(Server.people.set_disabled(leaver_id, true))
       _ = worlds.secretly(owner: ahead, outsiders: [ann, librarian], () => {
         culprit = write_note(ahead, "Holm", 6, "Sank Aksel's boat.")
         ahead.send(Server.reports.send(seen(ahead, culprit), 20))
+        _ = replace_note(ahead, rumor, "Nils", 7, "Is poor.")
         ahead.post_call(Server.notes.write(belief, wording("Aksel", 6, "Fled.")))
       })
 
@@ -78,6 +84,7 @@ test "nothing that a reader or a librarian does tells her what's beyond her book
 
       mention = seen(ann, write_note(ann, "Signe", 2, "Misses Aksel."))
       librarian.send(Server.desk.move(seen(librarian, belief), 4, [mention.value]))
+      remove_work_of(librarian, leaver_id)
       ann.send(Server.notes.remove(seen(ann, belief)))
     },
     except: ["POST /_calls/bookmarks/move"],
@@ -181,7 +188,7 @@ fn set_up_users(name: Str) -> Customer {
     staff: [copy admin, copy clerk],  // They may see every user's data.
     staff_only: [
       "/_calls/people/* /_calls/book/describe /_calls/desk/move /_calls/desk/work",
-      "/_calls/left_behind/*",
+      "/_calls/left_behind/* /_calls/removals/*",
     ],
     refused: [(signed_out, "/_calls/account/my_name"), (clerk, only_for_admins)],
     leavers: [(leaver, admin.new_call(Server.people.set_disabled(leaver_id, true)))],

@@ -16,6 +16,7 @@ import ./edition
 import ./entries
 import ./left_behind
 import ./notes { NewNote, Version, Whereabouts, Wording }
+import ./removals { Extent }
 import ./replacements
 import ./reports
 import ./search { Terms }
@@ -42,6 +43,7 @@ pub table Query   | route: Str {
   related_notes   | "left_behind/related"
   version         | "notes/version"
   whereabouts     | "notes/whereabouts"
+  removal_extent  | "removals/extent"
   earlier_note    | "replacements/earlier_note"
   search          | "search/find"
 }
@@ -88,6 +90,7 @@ pub fn no_query_spoils(
     :related_notes => agree(one, other, db => left_behind.related(user, db, id))
     :version => agree(one, other, db => notes.version(user, db, id))
     :whereabouts => agree(one, other, db => notes.whereabouts(user, db, id))
+    :removal_extent => agree(one, other, db => removals.extent(user, db, id))
     :earlier_note => agree(one, other, db => replacements.earlier_note(user, db, id))
     :search => agree(one, other, db => search.find(user, db, terms))
   }
@@ -106,6 +109,7 @@ pub table Mutation | route: Str {
   remove           | "notes/remove"
   revise           | "notes/revise"
   write            | "notes/write"
+  remove_work      | "removals/remove_work"
   mark             | "replacements/mark"
   unmark           | "replacements/unmark"
   close_report     | "reports/close"
@@ -126,6 +130,7 @@ pub data MutationArguments {
   bookmark: Bookmark,
   chapter: Chapter,
   belongs_in: Chapter?,
+  extent: Seen<Extent>,
 }
 
 type Reply = done | name(UserName) | details(Details?) | wording(Wording) | written(Whereabouts)
@@ -148,6 +153,7 @@ fn send(
     :remove => notes.remove(user, edit db, given.seen)
     :revise => reply = :wording(notes.revise(user, edit db, given.id, given.wording))
     :write => reply = :written(given.new_note.save(user, edit db, edit tx))
+    :remove_work => removals.remove_work(staff, edit db, edit tx, given.id, given.extent)
     :mark => replacements.mark(user, edit db, given.seen, given.other_seen)
     :unmark => replacements.unmark(user, edit db, given.id, given.other_id)
     :close_report => reports.close(user, edit db, given.id, given.other_id)
@@ -169,6 +175,7 @@ pub fn no_mutation_spoils(
   given: MutationArguments,
 ) -> ProofOnly<Bool> fails nothing {
   proved require one.looks_like(other, user)
+  proved require if sent is :remove_work { identical(User.of_staff(staff), user) }
   proved require if sent is :write {
     one.is_unused(given.new_note.id) and other.is_unused(given.new_note.id)
   }

@@ -14,6 +14,7 @@ import ./entries
 import ./left_behind
 import ./notes
 import ./people
+import ./removals
 import ./replacements
 import ./reports
 import ./reset
@@ -40,6 +41,7 @@ pub fn add(edit router: backend.Router) {
   entries.add_routes(edit router)
   left_behind.add_routes(edit router)
   notes.add_routes(edit router)
+  removals.add_routes(edit router)
   replacements.add_routes(edit router)
   reports.add_routes(edit router)
   search.add_routes(edit router)

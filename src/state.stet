@@ -106,36 +106,49 @@ pub fn State.furthest_bookmark(self) -> Int { @bookmarks.all().values().max() el
 pub fn State.add_note(edit self, id: Str, take note: Note) { @notes.insert(id, note) }
 pub fn State.put_note(edit self, id: Str, take note: Note) { @notes.put(id, note) }
 
-pub fn State.remove_note(edit self, id: Str) {
-  // Its marks and reports go with it, and nothing else does.
+pub fn State.remove_note(edit self, id: Text) { @remove_notes([id]) }
+
+// This goes through the marks and the reports once, however many notes there are.
+fn State.remove_notes(edit self, ids: [Text]) {
+  // Their marks and reports go with them, and nothing else does.
   claim identical(self, State { ..old self, notes: @notes, marks: @marks, reports: @reports })
-  claim @notes.row(id) is none and @notes.differs_only_at(old @notes, id)
+  claim every id: Text {
+    identical(@notes.row(id), if ids.has(id) { none } else { (old @notes).row(id) })
+  }
+
   claim every key: (Text, Text) {
     identical(
       @marks.row(key),
-      if key.0 == id or key.1 == id { none } else { (old @marks).row(key) },
+      if ids.has(key.0) or ids.has(key.1) { none } else { (old @marks).row(key) },
     )
   }
 
   claim every key: (Text, Text) {
-    identical(@reports.row(key), if key.0 == id { none } else { (old @reports).row(key) })
+    identical(@reports.row(key), if ids.has(key.0) { none } else { (old @reports).row(key) })
   }
 
-  @notes.remove(id)
-  for key in @marks.all().keys() {
-    if key.0 == id or key.1 == id { @marks.remove(key) }
+  gone = Set.of(ids)
+  marked = @marks.all().keys().filter(key => gone.has(key.0) or gone.has(key.1))
+  reported = @reports.all().keys().filter(key => gone.has(key.0))
+  remove_rows(edit @notes, ids)
+  remove_rows(edit @marks, marked)
+  remove_rows(edit @reports, reported)
+}
+
+fn remove_rows<K: store.SavedKey + Equal, V: Copy + Owned>(
+  edit rows: store.Table<K, V>,
+  keys: [K],
+) {
+  claim every key: K {
+    identical(rows.row(key), if keys.has(key) { none } else { (old rows).row(key) })
   }
 
-  reported = @reports.all().under(id).keys()
-  for done, key in reported {
-    invariant every it: (Text, Text) {
-      identical(
-        @reports.row(it),
-        if reported[..done].has(it) { none } else { (old @reports).row(it) },
-      )
+  for done, key in keys {
+    invariant every it: K {
+      identical(rows.row(it), if keys[..done].has(it) { none } else { (old rows).row(it) })
     }
 
-    @reports.remove(key)
+    rows.remove(key)
   }
 }
 

@@ -9,6 +9,7 @@ import ../../src/account { UserName }
 import ../../src/people { Person }
 import ../../src/roles { Role }
 import ./layout { Field }
+import ./removal_dialog { RemovalDialog }
 import ./shell { Shell }
 
 view PeopleScreen() at "/people" in Shell {
@@ -64,6 +65,7 @@ view PersonRow(person: Person, is_admin: Bool) {
 
 view PersonMenu(person: Person, is_admin: Bool) {
   var is_renaming = false
+  var is_removing = false
 
   <menus.Menu aria-label="Options for {person.email}" class="ghost icon">
     view label() { <Icon name={icons.ellipsis}/> }
@@ -76,12 +78,18 @@ view PersonMenu(person: Person, is_admin: Bool) {
     <menus.MenuItem on.click={await Server.people.set_disabled(person.id, not person.is_disabled)}>
       if person.is_disabled { "Enable" } else { "Disable" }
     </menus.MenuItem>
+    if person.is_disabled {
+      <menus.MenuItem on.click={@is_removing = true}>"Remove their work…"</menus.MenuItem>
+    }
     if person.is_invited {
       <menus.MenuItem on.click={await Server.people.withdraw(person.id)}>
         "Withdraw the invitation"
       </menus.MenuItem>
     }
   </menus.Menu>
+  if @is_removing {
+    <RemovalDialog person={person} on.close={@is_removing = false}/>
+  }
   if @is_renaming and UserName.of(person.name) is some(name) {
     <RenameDialog person={person} name={name} on.close={@is_renaming = false}/>
   }
