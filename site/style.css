@@ -124,7 +124,7 @@ dialog form > p { margin: 0 }
 
 .left-behind { min-width: 0 }
 .left-behind legend { overflow-wrap: anywhere }
-.left-behind .list { max-height: 40dvh; overflow-y: auto }
+.left-behind .list { max-height: 30dvh; overflow-y: auto }
 .left-behind li label { flex: 1; font-weight: 400 }
 .left-behind small { display: block }
 
