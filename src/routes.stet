@@ -35,7 +35,6 @@ pub fn add(edit router: backend.Router) {
   bookmarks.add_routes(edit router)
   chapters.add_routes(edit router)
   circle.add_routes(edit router)
-  desk.add_routes(edit router)
   early_names.add_routes(edit router)
   edition.add_routes(edit router)
   entries.add_routes(edit router)
@@ -45,6 +44,9 @@ pub fn add(edit router: backend.Router) {
   replacements.add_routes(edit router)
   reports.add_routes(edit router)
   search.add_routes(edit router)
+
+  // A move sends each ticked note back whole, and 4,000 of those would be over the usual 2 MB.
+  router.with(http.Options { max_body: 16 << 20 }, group => desk.add_routes(edit group))
 }
 
 // These use the accounts and the mail, so no_spoilers.stet can't call them. They have no way to

@@ -1,6 +1,9 @@
 #!/usr/bin/env python3
-"""Fills the built server with a long novel's guide, and checks what it shows halfway through."""
-import hashlib, http.client, json, os, subprocess, time
+"""Fills the built server with a long novel's guide, and checks what it shows halfway through.
+
+Then one reader swamps it, and the librarian moves his notes and removes them.
+"""
+import hashlib, http.client, json, os, re, subprocess, time
 
 CHAPTERS, NAMES, NOTES, BOOKMARK = 500, 400, 4000, 250
 PORT = int(os.environ["PORT"])
@@ -72,11 +75,58 @@ def check():
     assert sum(timed("chapters/recap", number=None)["note_counts"]) == standing
 
 
-settings = {"ADMIN_EMAIL": "liv@example.com", "ADMIN_PASSWORD": "a-long-password"}
+def join(name):
+    account = {"name": name, "email": f"{name}@example.com", "password": "a-long-password"}
+    del headers["cookie"]
+    call("account/join", **account, code=None)
+    for _ in range(100):
+        with open("server.log") as log:
+            if mailed := re.search(rf'to "{name}@.*\n.* mail: +(\S+)\n', log.read()):
+                return call("account/join", **account, code=mailed[1])
+        time.sleep(0.1)
+    raise SystemExit("no code was mailed")
+
+
+def check_swamped(name, moves_first):
+    def write(about, chapter, text):
+        wording = {"kind": "character", "name": about, "chapter": chapter, "text": text}
+        return call("notes/write", replaces=None, wording=wording)["id"]
+
+    def pages():
+        return [timed("entries/one", tag=tag_of("aksel")), timed("chapters/recap", number=1)]
+
+    for letter in "ABCDE":
+        write(letter, 1, "A letter.")
+    write("Aksel", 3, "Drowned.")
+    before = pages()
+
+    join(name)
+    call("bookmarks/move", **{"from": 0, "to": 1})
+    junk = [write("Aksel", 1, " ".join("ABCDE" * 50)) for _ in range(NOTES)]
+
+    sign_in()
+    first = call("replacements/earlier_note", id=junk[0])
+    ticked = [it["version"] for it in timed("left_behind/related", id=junk[0]) if it["version"]["chapter"] == 1]
+    assert len(ticked) == NOTES - 1
+    if moves_first:
+        timed("desk/move", seen=first, to=2, ticked=ticked)
+        assert call("chapters/recap", number=1)["notes"] == before[1]["notes"]
+
+    writer = next(it["id"] for it in call("people/list") if it["name"] == name)
+    call("people/set_disabled", id=writer, is_disabled=True)
+    extent = timed("removals/extent", id=writer)
+    assert extent["note_count"] == NOTES
+    timed("removals/remove_work", id=writer, seen=extent)
+    assert pages() == before
+
+
+settings = {"ADMIN_EMAIL": "liv@example.com", "ADMIN_PASSWORD": "a-long-password", "SMTP": "log"}
 with open("server.log", "w") as log:
     server = subprocess.Popen([os.environ["PROGRAM"]], env=os.environ | settings, stdout=log, stderr=log)
     try:
         check()
+        check_swamped("bo", moves_first=False)
+        check_swamped("cy", moves_first=True)
     finally:
         server.terminate()
         server.wait()
