@@ -249,23 +249,52 @@ pub fn State.close_report(edit self, user: User, note_id: Str, reporter_id: Str)
 // ## Acting on an account
 
 // This is the rule that server/members has for disabling someone.
-pub fn may_change(staff: Staff, member: Member) -> Bool {
-  member.role < staff.role
-    or (member.role == staff.role and staff.role >= Role.admin.rank() and member.id != staff.id)
+pub fn may_change(user: User, member: Member) -> Bool {
+  member.role < user.role
+    or (member.role == user.role and user.role >= Role.admin.rank() and member.id != user.id)
 }
 
-pub fn account_to_change(staff: Staff, accounts: Members, id: Str) -> Member {
+pub fn account_to_change(user: User, accounts: Members, id: Str) -> Member {
+  check_is_librarian(user)
   member = accounts.get(id) else fail calls.not_found("There's no such account.")
-  if not may_change(staff, member) { fail calls.forbidden("You can't change that account.") }
+  if not may_change(user, member) { fail calls.forbidden("You can't change that account.") }
   member
 }
 
 // Removes someone's notes, marks and reports, but only those that `user` has reached.
 pub fn State.remove_work(edit self, user: User, writer_id: Str) {
-  marked = @marks_reached(user.id).filter(((_, mark)) => mark.marked_by == writer_id)
-  reported = @reports_reached(user).filter(((key, _)) => key.1 == writer_id)
-  written = @notes_reached(user.id).filter(((_, note)) => note.writer_id == writer_id)
-  remove_rows(edit @marks, marked.map(it => it.0))
-  remove_rows(edit @reports, reported.map(it => it.0))
-  @remove_notes(written.map(it => it.0))
+  claim @lacks_work_of(old self, user.id, writer_id)
+
+  marked = @marks.all().keys().filter(key => {
+    @marks.get(key)?.marked_by == writer_id
+      and @has_reached(user.id, key.0)
+      and @has_reached(user.id, key.1)
+  })
+
+  reported =
+    @reports.all().keys().filter(key => key.1 == writer_id and @has_reached(user.id, key.0))
+  written = @notes.all()
+    .keys()
+    .filter(id => @notes.get(id)?.writer_id == writer_id and @has_reached(user.id, id))
+  prove every id: Text {
+    written.has(id) == (@known(user.id, id)?.writer_id == writer_id)
+  }
+
+  prove every key: (Text, Text) {
+    marked.has(key)
+      == (@marks.row(key)?.marked_by == writer_id
+        and @known(user.id, key.0) is not none
+        and @known(user.id, key.1) is not none)
+  }
+
+  prove every key: (Text, Text) {
+    reported.has(key)
+      == (@reports.row(key) is not none
+        and key.1 == writer_id
+        and @known(user.id, key.0) is not none)
+  }
+
+  remove_rows(edit @marks, marked)
+  remove_rows(edit @reports, reported)
+  @remove_notes(written)
 }

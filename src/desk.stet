@@ -50,8 +50,9 @@ export mutation move(
     is_as_seen(old db, user, seen.value) and every it in ticked { is_as_seen(old db, user, it) }
   }
 
-  claim if fails { identical(db, old db) }
-  claim db.keeps_all_but(old db, [seen.value.id] + ticked.map(it => it.id))
+  claim if succeeds { state.is_librarian(user) }
+  spec ids = [seen.value.id] + ticked.map(it => it.id)
+  claim if succeeds { db.has_moved(old db, ids, to) } else { identical(db, old db) }
 
   note = notes.as_seen(db, user, seen, :move)
   db.check_in_book(to)
@@ -66,9 +67,7 @@ export mutation move(
     left_behind.check_listed(db.reading(user), seen.value, to, ticked)
   }
 
-  var ids = ticked.map(it => it.id)
-  ids.push(seen.value.id)
-  db.move_notes(ids, to)
+  db.move_notes([seen.value.id] + ticked.map(it => it.id), to)
 }
 
 spec fn appears_from(db: State, id: Str, chapter: Int) -> Bool {

@@ -5,7 +5,7 @@ import ../share/moves { is_left_behind }
 import ../share/subjects { Subject }
 import ./guide { Guide, in_story_order }
 import ./notes { Version }
-import ./state { Reading, State }
+import ./state { Reached, Reading, State }
 
 pub data Related { subject: Subject, version: Version }
 
@@ -17,6 +17,8 @@ export query related(user: User, db: State, id: Text) -> List<Related> {
 
 // The other notes that are about this one's subject or name it, if it enters the guide here.
 fn related_in(take reading: Reading, id: Str) -> List<Related> {
+  claim every it in result { is_among(it.version, reading.notes) }
+
   guide = Guide(reading)
   subject = guide.subject_of(guide.note(id))
   if guide.note(id).chapter() > guide.entry_of(subject).first_chapter() { return [] }
@@ -30,6 +32,10 @@ fn related_in(take reading: Reading, id: Str) -> List<Related> {
 
 // Refuses a move unless each of `ticked` would be listed for it now, just as she saw it.
 pub fn check_listed(take reading: Reading, moved: Version, to: Int, ticked: [Version]) {
+  claim if succeeds {
+    every it in ticked { is_among(it, reading.notes) and it.chapter < to }
+  }
+
   listed = related_in(reading, moved.id)
     .filter(it => is_left_behind(it.version.chapter, moved.chapter, to))
   by_id = Map.of(listed, it => (it.version.id, it.version))
@@ -38,4 +44,8 @@ pub fn check_listed(take reading: Reading, moved: Version, to: Int, ticked: [Ver
       "A note that you ticked has changed since you saw it, so nothing was moved. Check the list, and try again."
     ).with_code("ticked_note_changed")
   }
+}
+
+spec fn is_among(version: Version, reached: [Reached]) -> Bool {
+  any it in reached { Version(it.id, it.note) == version }
 }

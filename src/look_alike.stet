@@ -44,11 +44,32 @@ pub spec fn State.has_mark(self, earlier_id: Str, later_id: Str) -> Bool {
   @marks.row((earlier_id, later_id)) is not none
 }
 
-// Every mark is as it was, and so is every note but these.
-pub spec fn State.keeps_all_but(self, before: State, ids: [Text]) -> Bool {
-  identical(@marks, before.marks) and every id: Text {
-    ids.has(id) or identical(@notes.row(id), before.notes.row(id))
-  }
+// Every mark is as it was, and so is every note but this one.
+pub spec fn State.keeps_all_but(self, before: State, id: Str) -> Bool {
+  @notes.differs_only_at(before.notes, id) and identical(@marks, before.marks)
+}
+
+// All of the writer's work that the librarian had reached is gone, and so are other people's marks
+// and reports on those notes. Nothing else has changed.
+pub spec fn State.lacks_work_of(self, before: State, librarian_id: Str, writer_id: Str) -> Bool {
+  identical(self, State { ..before, notes: @notes, marks: @marks, reports: @reports })
+    and (every id: Text {
+      is_gone = before.known(librarian_id, id)?.writer_id == writer_id
+      identical(@notes.row(id), if is_gone { none } else { before.notes.row(id) })
+    })
+    and (every key: (Text, Text) {
+      was = before.marks.row(key)
+      (earlier, later) = (before.known(librarian_id, key.0), before.known(librarian_id, key.1))
+      is_gone = earlier?.writer_id == writer_id
+        or later?.writer_id == writer_id
+        or (earlier is not none and later is not none and was?.marked_by == writer_id)
+      identical(@marks.row(key), if is_gone { none } else { was })
+    })
+    and (every key: (Text, Text) {
+      is_gone = before.known(librarian_id, key.0) is some(note)
+        and (note.writer_id == writer_id or key.1 == writer_id)
+      identical(@reports.row(key), if is_gone { none } else { before.reports.row(key) })
+    })
 }
 
 proof fn notes_are_in_order(db: State, reader_id: Str) {
@@ -87,4 +108,32 @@ pub proof fn same_reading(one: State, other: State, user: User) {
   same_notes(one, other, user)
   same_marks(one, other, user)
   same_reports(one, other, user)
+}
+
+pub proof fn alike_after_move(
+  one: State,
+  other: State,
+  after: State,
+  other_after: State,
+  user: User,
+  ids: [Text],
+  to: Chapter,
+) {
+  require one.looks_like(other, user)
+  require every id in ids { one.known(user.id, id) is not none }
+  require after.has_moved(one, ids, to) and other_after.has_moved(other, ids, to)
+  claim after.looks_like(other_after, user)
+}
+
+pub proof fn alike_after_removal(
+  one: State,
+  other: State,
+  after: State,
+  other_after: State,
+  user: User,
+  id: Str,
+) {
+  require one.looks_like(other, user)
+  require after.lacks_work_of(one, user.id, id) and other_after.lacks_work_of(other, user.id, id)
+  claim after.looks_like(other_after, user)
 }

@@ -153,7 +153,7 @@ fn send(
     :remove => notes.remove(user, edit db, given.seen)
     :revise => reply = :wording(notes.revise(user, edit db, given.id, given.wording))
     :write => reply = :written(given.new_note.save(user, edit db, edit tx))
-    :remove_work => removals.remove_work(staff, edit db, edit tx, given.id, given.extent)
+    :remove_work => removals.remove_work(user, edit db, edit tx, given.id, given.extent)
     :mark => replacements.mark(user, edit db, given.seen, given.other_seen)
     :unmark => replacements.unmark(user, edit db, given.id, given.other_id)
     :close_report => reports.close(user, edit db, given.id, given.other_id)
@@ -175,7 +175,6 @@ pub fn no_mutation_spoils(
   given: MutationArguments,
 ) -> ProofOnly<Bool> fails nothing {
   proved require one.looks_like(other, user)
-  proved require if sent is :remove_work { identical(User.of_staff(staff), user) }
   proved require if sent is :write {
     one.is_unused(given.new_note.id) and other.is_unused(given.new_note.id)
   }
@@ -187,13 +186,46 @@ pub fn no_mutation_spoils(
   second = outcome(other, db => send(db, user, staff, tx, sent, given))
   (:replied((reply, after, _)), :replied((other_reply, other_after, _))) = (first, second) else {
     // At least one was refused, which saves nothing.
-    prove identical(first, second)
+    prove if sent is :move_note { identical(first, second) }
+    prove if sent is :remove_work { identical(first, second) }
+    prove if sent is :rename { identical(first, second) }
+    prove if sent is :describe_book { identical(first, second) }
+    prove if sent is :move_bookmark { identical(first, second) }
+    prove if sent is :remove { identical(first, second) }
+    prove if sent is :revise { identical(first, second) }
+    prove if sent is :write { identical(first, second) }
+    prove if sent is :mark { identical(first, second) }
+    prove if sent is :unmark { identical(first, second) }
+    prove if sent is :close_report { identical(first, second) }
+    prove if sent is :report { identical(first, second) }
     return proof_only(identical(first, second))
   }
 
   reads_on = sent is :move_bookmark and given.bookmark > one.bookmark_of(user.id)
   prove identical(reply, other_reply)
-  prove reads_on or after.looks_like(other_after, user)
+  prove if sent is :remove_work { after.looks_like(other_after, user) } by {
+    if sent is :remove_work {
+      state.alike_after_removal(one, other, after, other_after, user, given.id)
+    }
+  }
+
+  prove if sent is :move_note { after.looks_like(other_after, user) } by {
+    ids = [given.seen.value.id] + given.ticked.map(it => it.id)
+    if sent is :move_note {
+      state.alike_after_move(one, other, after, other_after, user, ids, given.chapter)
+    }
+  }
+
+  prove if sent is :rename { reads_on or after.looks_like(other_after, user) }
+  prove if sent is :describe_book { reads_on or after.looks_like(other_after, user) }
+  prove if sent is :move_bookmark { reads_on or after.looks_like(other_after, user) }
+  prove if sent is :remove { reads_on or after.looks_like(other_after, user) }
+  prove if sent is :revise { reads_on or after.looks_like(other_after, user) }
+  prove if sent is :write { reads_on or after.looks_like(other_after, user) }
+  prove if sent is :mark { reads_on or after.looks_like(other_after, user) }
+  prove if sent is :unmark { reads_on or after.looks_like(other_after, user) }
+  prove if sent is :close_report { reads_on or after.looks_like(other_after, user) }
+  prove if sent is :report { reads_on or after.looks_like(other_after, user) }
   proof_only(identical(reply, other_reply) and (reads_on or after.looks_like(other_after, user)))
 }
 

@@ -119,7 +119,7 @@ export mutation revise(user: User, edit db: State, id: Text, change: Edit<Wordin
     }
   }
 
-  claim db.keeps_all_but(old db, [id])
+  claim db.keeps_all_but(old db, id)
 
   saved = db.note(user, id, :revise)
   Wording { kind, name, chapter, text } = checked(db, user, change.over(Wording(saved)))

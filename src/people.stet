@@ -5,7 +5,7 @@
 // Nothing here sets a password or an address, since whoever can do that can sign in as anyone, and
 // read what's private to them. People choose their own passwords, by a link that's mailed to them.
 import calls { Edit }
-import server/backend { After, Staff, Tx }
+import server/backend { After, Staff, Tx, User }
 import server/members
 import server/password_reset
 import ./account
@@ -45,7 +45,7 @@ export query list(staff: Staff) -> List<Person> {
     role: roles.with_rank(member.role),
     is_invited: member.invited,
     is_disabled: member.disabled,
-    may_change: state.may_change(staff, member),
+    may_change: state.may_change(User.of_staff(staff), member),
   })
 }
 
@@ -82,7 +82,15 @@ export mutation rename(
   id: Text,
   change: Edit<UserName>,
 ) -> UserName {
-  _ = state.account_to_change(staff, tx.members, id)
+  claim if succeeds {
+    (old tx).members.get(id) is some(member) and state.may_change(User.of_staff(staff), member)
+  }
+
+  claim if succeeds {
+    db.names.row(id) == result and db.names.differs_only_at(old db.names, id)
+  }
+
+  _ = state.account_to_change(User.of_staff(staff), tx.members, id)
   name = change.over(db.names.get(id) else panic("every account is given a name"))
   db.names.put(id, name)
   name

@@ -1,6 +1,6 @@
 // Removing all that a disabled reader has left in the guide, as far as the librarian has read.
 import calls { Seen }
-import server/backend { Staff, Tx, User }
+import server/backend { Tx, User }
 import ./state { State }
 
 // What she confirms. `stops_short` goes by her bookmark, and not by whether anything is further on.
@@ -20,18 +20,21 @@ export query extent(user: User, db: State, id: Text) -> Extent {
   }
 }
 
-export mutation remove_work(
-  staff: Staff,
-  edit db: State,
-  edit tx: Tx,
-  id: Text,
-  seen: Seen<Extent>,
-) {
-  if not state.account_to_change(staff, tx.members, id).disabled {
+export mutation remove_work(user: User, edit db: State, edit tx: Tx, id: Text, seen: Seen<Extent>) {
+  claim if succeeds { db.lacks_work_of(old db, user.id, id) }
+  claim if succeeds {
+    (old tx).members.get(id) is some(member) and member.disabled and state.may_change(user, member)
+  }
+
+  // She was told how many notes would go.
+  claim if succeeds {
+    seen.value.note_count == (old db).reached_by(user.id).count(it => it.note.writer_id == id)
+  }
+
+  if not state.account_to_change(user, tx.members, id).disabled {
     fail calls.invalid("Only a disabled reader's work can be removed.")
   }
 
-  user = User.of_staff(staff)
   seen.check_unchanged(extent(user, db, id))
   db.remove_work(user, id)
 }

@@ -4,7 +4,7 @@ part look_alike
 part rules
 
 import calls
-import server/backend { Staff, User }
+import server/backend { User }
 import server/members { Member, Members }
 import server/saved_state
 import server/store
@@ -106,26 +106,15 @@ pub fn State.furthest_bookmark(self) -> Int { @bookmarks.all().values().max() el
 pub fn State.add_note(edit self, id: Str, take note: Note) { @notes.insert(id, note) }
 pub fn State.put_note(edit self, id: Str, take note: Note) { @notes.put(id, note) }
 
-pub fn State.remove_note(edit self, id: Text) { @remove_notes([id]) }
+pub fn State.remove_note(edit self, id: Text) {
+  claim @has_lost(old self, it => it == id)
+
+  @remove_notes([id])
+}
 
 // This goes through the marks and the reports once, however many notes there are.
 fn State.remove_notes(edit self, ids: [Text]) {
-  // Their marks and reports go with them, and nothing else does.
-  claim identical(self, State { ..old self, notes: @notes, marks: @marks, reports: @reports })
-  claim every id: Text {
-    identical(@notes.row(id), if ids.has(id) { none } else { (old @notes).row(id) })
-  }
-
-  claim every key: (Text, Text) {
-    identical(
-      @marks.row(key),
-      if ids.has(key.0) or ids.has(key.1) { none } else { (old @marks).row(key) },
-    )
-  }
-
-  claim every key: (Text, Text) {
-    identical(@reports.row(key), if ids.has(key.0) { none } else { (old @reports).row(key) })
-  }
+  claim @has_lost(old self, it => ids.has(it))
 
   gone = Set.of(ids)
   marked = @marks.all().keys().filter(key => gone.has(key.0) or gone.has(key.1))
@@ -133,6 +122,21 @@ fn State.remove_notes(edit self, ids: [Text]) {
   remove_rows(edit @notes, ids)
   remove_rows(edit @marks, marked)
   remove_rows(edit @reports, reported)
+}
+
+// These notes are gone, with their marks and reports, and nothing else has changed.
+spec fn State.has_lost(self, before: State, is_gone: fn(Text) -> Bool) -> Bool {
+  identical(self, State { ..before, notes: @notes, marks: @marks, reports: @reports })
+    and (every id: Text {
+      identical(@notes.row(id), if is_gone(id) { none } else { before.notes.row(id) })
+    })
+    and (every key: (Text, Text) {
+      was = before.marks.row(key)
+      identical(@marks.row(key), if is_gone(key.0) or is_gone(key.1) { none } else { was })
+    })
+    and (every key: (Text, Text) {
+      identical(@reports.row(key), if is_gone(key.0) { none } else { before.reports.row(key) })
+    })
 }
 
 fn remove_rows<K: store.SavedKey + Equal, V: Copy + Owned>(
@@ -153,11 +157,35 @@ fn remove_rows<K: store.SavedKey + Equal, V: Copy + Owned>(
 }
 
 pub fn State.move_notes(edit self, ids: [Text], to: Chapter) {
-  for id in ids {
+  claim @has_moved(old self, ids, to)
+
+  for done, id in ids {
+    invariant @has_moved(old self, ids[..done], to)
+
     note = @notes.get(id) else panic("the caller has found each of them")
     @notes.put(id, moved(note, to))
     if to > note.chapter() { @answer_reports(id, to) }
   }
+}
+
+// These notes are moved, the reports that this answers are closed, and nothing else has changed.
+pub spec fn State.has_moved(self, before: State, ids: [Text], to: Chapter) -> Bool {
+  identical(self, State { ..before, notes: @notes, reports: @reports })
+    and (every id: Text {
+      was = before.notes.row(id)
+      identical(
+        @notes.row(id),
+        if ids.has(id) and was is some(note) { some(moved(note, to)) } else { was },
+      )
+    })
+    and (every key: (Text, Text) {
+      was = before.reports.row(key)
+      is_answered = ids.has(key.0)
+        and before.notes.row(key.0) is some(note)
+        and note.chapter() < to
+        and (was?.belongs_in else to) <= to
+      identical(@reports.row(key), if is_answered { none } else { was })
+    })
 }
 
 fn moved(note: Note, to: Chapter) -> Note {
