@@ -1,13 +1,13 @@
 # The Spoiler Safe Companion
 
-A reading circle's shared guide to a novel's characters and places, which shows each reader only what is known by her bookmark. Readers write short notes, each tied to a chapter, and mark the ones that replace an earlier belief. They can search the guide, follow the names in a note, look back over a chapter, and see how far it's safe to talk with each other. The librarian has a desk with reported notes and names that come too early, and moves them to a later chapter. NOTES.md has the rules.
+A reading circle's shared guide to a novel's characters and places, which shows each reader only what is known by her bookmark. Readers write short notes, each tied to a chapter, and mark the ones that replace an earlier belief. They can search the guide, follow the names in a note, look back over a chapter, and see how far it's safe to talk with each other. The librarian has a desk with reported notes and names that come too early, and moves them to a later chapter, along with any notes that would leave the name behind. NOTES.md has the rules.
 
     ADMIN_EMAIL=you@example.com ADMIN_PASSWORD=a-long-password stet run --watch
 
-Open http://127.0.0.1:8081, sign in as that first librarian, and describe the book. Anyone can then join, with a code that's mailed to her, which `stet run` prints. Librarians invite and disable readers. Admins also give roles, and can demote or disable each other. It needs Node 22.15 or later.
+Open http://127.0.0.1:8081, sign in as that first librarian, and describe the book. Anyone can then join, with a code that's mailed to her, which `stet run` prints. Librarians invite, rename and disable readers, and can remove a disabled reader's work in one step. Admins also give roles, and can demote or disable each other. It needs Node 22.15 or later.
 
     stet prove              # proves the claims
-    stet test --scripts     # runs the tests, and the built server with 4,000 notes
+    stet test --scripts     # runs the tests, and the built server with 8,000 notes
     stet accept             # records the stored types, after they change
 
 ## What's proved
@@ -22,7 +22,7 @@ These are about the server, unless they say otherwise. They trust Stet's store a
   - A subject's page, a chapter's recap and her own list have each of their notes that stands, once and with its whole text. They fold away just those that are replaced.
   - A search has each standing note that matches, and no other note. If over 50 match it has 50, and that those all differ is only tested.
   - The counts in the list of names, a search, the chapters and the circle are of just the notes that stand. A subject's summary quotes one of those, if it has any.
-  - A subject is listed once, and has a page, just when she has reached a note about it.
+  - A subject is listed once, and has a page, just when she has reached a note about it. That supposes that no two subjects share an address, which has 96 bits of a hash.
   - Whether two names are the same, whether a note matches a search, and which names it mentions are only tested.
 - **No change can break these,** including one that's added later (src/rules.stet):
   - Only she moves her bookmark, and it's never past the end of the book.
@@ -33,9 +33,11 @@ These are about the server, unless they say otherwise. They trust Stet's store a
   - A bookmark moves to any chapter of the book, unless it has been moved meanwhile.
   - A note that has been written or moved is in the guide of just the readers who have reached that chapter, and no note comes before the chapter that its writer chose.
   - A note that's written or revised has the kind, name, chapter and text that she typed. One that's removed is in nobody's guide.
-  - A mark is there once it's made, alone or with a new note, and gone once it's taken back. A move or a revision changes no mark, and no other note.
+  - A mark is there once it's made, alone or with a new note, and gone once it's taken back. A revision changes no mark, and no other note.
+  - A note and those that are ticked with it all move, or none does, and only if each is in her guide just as it was sent. The reports that this answers close, and no other note, mark or report changes.
+  - Removing a reader's work takes just those of her notes, marks and reports that the librarian has reached, and the marks and reports on those notes. It needs the reader to be disabled, and the confirmed count to be right.
 
-That only a librarian sets someone else's name is checked at each change, and isn't proved.
+Renaming someone and removing her work are refused unless `may_change` allows it. Whose accounts that allows is only tested. That nothing else lets a reader set someone else's name is checked at each change, and isn't proved.
 
 In the page's own code, no number or position can be out of range. The exception is where a search's matches are marked, which is checked each time.
 
@@ -44,6 +46,8 @@ In the page's own code, no number or position can be out of range. The exception
 - The order of lists, a subject's connections, the names that a search finds, the warnings about early names, and which notes are on the desk. The list, the pages and the counts are also compared with a plain model.
 - What the server adds to a reply, such as its headers, and that new ids don't count the notes. Scenes are played with and without hidden notes, and with those moved, revised and removed, and the replies are compared.
 - That other allowed changes are accepted, and that each is saved only once, through stale screens, races, lost replies and crashes.
+- That no address or title spells out a name or a search. src/addresses.tests follows every link, renames every subject, and compares.
+- Which notes a move offers to take along, and that the page sends those that she ticked, as she saw them.
 - That a mark is refused if it would close a ring of notes that she has reached.
 - What an open page still shows after its reader's bookmark goes back, a spoiler is taken out, or someone who is behind her signs in: its screens, title, search, suggestions and dialogs, and Back (src/open_pages.tests, in which one test needs Chromium). NOTES.md says what does stay.
 - That a half-written note never comes back under another chapter.
