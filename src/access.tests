@@ -3,13 +3,13 @@ import server/access_test { Customer }
 import server/scenarios { TestClient, anonymous }
 import server/two_worlds
 import ./account { joined, signed_in }
-import ./desk
 import ./early_names
 import ./fixtures {
   open_library, read_to, reader_at, replace_note, seen, tag_for, wording, write_note,
 }
 import ./left_behind
 import ./main { play }
+import ./moving
 import ./notes { Version, Wording }
 import ./people { invited }
 import ./removals { remove_work_of }
@@ -79,11 +79,11 @@ test "nothing that a reader or a librarian does tells her what's beyond her book
         _ = outsider.send(Server.early_names.in_draft(:character, "Holm", "Sank Aksel's boat.", 1))
         outsider.send(Server.reports.send(seen(outsider, doubt), 6))
         _ = outsider.post_call(Server.left_behind.related(belief))
-        _ = outsider.post_call(Server.desk.move(seen(outsider, doubt), 6))
+        _ = outsider.post_call(Server.moving.move(seen(outsider, doubt), 6))
       }
 
       mention = seen(ann, write_note(ann, "Signe", 2, "Misses Aksel."))
-      librarian.send(Server.desk.move(seen(librarian, belief), 4, [mention.value]))
+      librarian.send(Server.moving.move(seen(librarian, belief), 4, [mention.value]))
       remove_work_of(librarian, leaver_id)
       ann.send(Server.notes.remove(seen(ann, belief)))
     },
@@ -111,7 +111,7 @@ test "nobody can tell what has become of the notes that she has moved her bookma
       _ = worlds.secretly(owner: ahead, outsiders: [ann, librarian], () => {
         _ = ahead.send(revision(known[0]))
         ahead.send(Server.replacements.unmark(belief, known[0].value.id))
-        ahead.send(Server.desk.move(known[1], 20))
+        ahead.send(Server.moving.move(known[1], 20))
         ahead.post_call(Server.notes.remove(known[2]))
       })
 
@@ -136,7 +136,7 @@ fn try_every_change(outsider: TestClient, hidden: Seen<Version>, belief: Str) {
   id = hidden.value.id
   replies = [
     outsider.post_call(revision(hidden)),
-    outsider.post_call(Server.desk.move(hidden, 7)),
+    outsider.post_call(Server.moving.move(hidden, 7)),
     outsider.post_call(Server.left_behind.related(id)),
     outsider.post_call(Server.notes.remove(hidden)),
     outsider.post_call(Server.notes.write(id, wording("Holm", 5, "Is rich."))),
@@ -147,7 +147,7 @@ fn try_every_change(outsider: TestClient, hidden: Seen<Version>, belief: Str) {
   ]
 
   expect replies.all(reply => reply.status() == 404)
-  expect outsider.send(Server.desk.move(seen(outsider, belief), 7, [hidden.value])) fails _
+  expect outsider.send(Server.moving.move(seen(outsider, belief), 7, [hidden.value])) fails _
 }
 
 test "a note's writer can't tell that it has been reported" with scenarios {
@@ -160,7 +160,7 @@ test "a note's writer can't tell that it has been reported" with scenarios {
       outsiders: [ann],
       () => bo.post_call(Server.reports.send(shown, 9)),
     )
-    _ = ann.post_call(Server.desk.move(shown, 9))
+    _ = ann.post_call(Server.moving.move(shown, 9))
     _ = write_note(ann, "Aksel", 4, "Is thin.")
   })
 }
@@ -178,7 +178,7 @@ fn set_up_users(name: Str) -> Customer {
   read_to(user, name.size)
   belief = write_note(user, "Nils", 1, "A note by {name}")
   correction = replace_note(user, belief, "Nils", 2, "A correction by {name}")
-  admin.send(Server.desk.move(seen(admin, correction), 3))
+  admin.send(Server.moving.move(seen(admin, correction), 3))
   user.send(Server.reports.send(seen(user, belief), 2))
   expect signed_out.post("/_calls/sign_out", "").status() == 204
   ((clerk, _), (leaver, leaver_id)) =
@@ -187,7 +187,7 @@ fn set_up_users(name: Str) -> Customer {
     people: [user],
     staff: [copy admin, copy clerk],  // They may see every user's data.
     staff_only: [
-      "/_calls/people/* /_calls/book/describe /_calls/desk/move /_calls/desk/work",
+      "/_calls/people/* /_calls/book/describe /_calls/moving/move /_calls/desk/work",
       "/_calls/left_behind/* /_calls/removals/*",
     ],
     refused: [(signed_out, "/_calls/account/my_name"), (clerk, only_for_admins)],

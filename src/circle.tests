@@ -1,8 +1,8 @@
 import test_tabs { css }
 import server/scenarios { becomes_true }
-import ./desk
 import ./fixtures { open_library, page_for, read_to, reader_at, replace_note, seen, write_note }
 import ./main { play }
+import ./moving
 import ./people { invited }
 
 test "the circle shows each bookmark, and counts only the notes that the viewer has reached"
@@ -38,7 +38,7 @@ test "a writer's own list loses a note that's moved beyond her bookmark" with sc
     ferry = write_note(ann, "Nils", 1, "Rows.")
     _ = write_note(librarian, "Signe", 1, "Keeps the light.")
     expect becomes_true(15s, () => tab.texts(css("h3")) == ["Nils", "Holm"])
-    librarian.send(Server.desk.move(seen(librarian, guess), 11))
+    librarian.send(Server.moving.move(seen(librarian, guess), 11))
     expect becomes_true(15s, () => tab.texts(css("h3")) == ["Nils"])
     expect tab.texts(css("h1")) == ["Your notes 1"]
 

@@ -7,7 +7,9 @@ import ./fixtures {
   open_library, page_for, read_to, reader_at, replace_note, seen, tag_for, wording, write_note,
 }
 import ./main { play }
+import ./moving
 import ./reports
+import ./notes
 
 fn gists(reader: TestClient) -> List<Text?> {
   reader.send(Server.entries.list()).map(it => it.gist)
@@ -57,14 +59,14 @@ test "only a librarian moves a note, within the book, and can put it back" with 
   play(() => {
     (librarian, ann, bo) = (open_library(), reader_at("ann", 30), reader_at("bo", 3))
     id = write_note(ann, "Aksel", 3, "Is alive.")
-    expect each(copy ann, copy bo).send(Server.desk.move(seen(ann, id), 12)) fails e
+    expect each(copy ann, copy bo).send(Server.moving.move(seen(ann, id), 12)) fails e
       and e.kind is :forbidden
-    expect librarian.send(Server.desk.move(seen(ann, id), 41)) fails e
+    expect librarian.send(Server.moving.move(seen(ann, id), 41)) fails e
       and e.message == "The book ends at chapter 40."
-    librarian.send(Server.desk.move(seen(ann, id), 40))
+    librarian.send(Server.moving.move(seen(ann, id), 40))
     expect gists(ann).is_empty()
 
-    librarian.send(Server.desk.move(seen(librarian, id), 3))
+    librarian.send(Server.moving.move(seen(librarian, id), 3))
     expect gists(bo) == [some("Is alive.")]
   })
 }
@@ -73,7 +75,7 @@ test "revising a note doesn't undo the librarian's move" with scenarios {
   play(() => {
     (librarian, ann, bo) = (open_library(), reader_at("ann", 30), reader_at("bo", 11))
     id = write_note(ann, "Aksel", 3, "Is alive.")
-    librarian.send(Server.desk.move(seen(ann, id), 12))
+    librarian.send(Server.moving.move(seen(ann, id), 12))
     change = Edit.of(wording("Aksel", 3, "Is alive."), wording("Aksel", 1, "Lives!"))
     _ = ann.send(Server.notes.revise(id, change))
     expect gists(bo).is_empty()
@@ -88,10 +90,10 @@ test "a belief lasts longer if its replacement is moved, and stays replaced if i
     (librarian, ann) = (open_library(), reader_at("ann", 10))
     drowned = write_note(librarian, "Aksel", 3, "Drowned.")
     fled = replace_note(librarian, drowned, "Aksel", 8, "Fled.")
-    librarian.send(Server.desk.move(seen(librarian, fled), 11))
+    librarian.send(Server.moving.move(seen(librarian, fled), 11))
     expect gists(ann) == [some("Drowned.")]
 
-    librarian.send(Server.desk.move(seen(librarian, drowned), 15))
+    librarian.send(Server.moving.move(seen(librarian, drowned), 15))
     read_to(ann, 11)
     expect ann.send(Server.entries.one(tag_for("Aksel"))).notes[0].replaces.is_empty()
     read_to(ann, 15)
@@ -107,7 +109,7 @@ test "of several moves of the same note at once, one is made and the rest are re
     id = write_note(librarian, "Aksel", 3, "Is alive.")
     shown = seen(librarian, id)
     simulate(only: [], () => {
-      replies = tasks.map_index(3, i => librarian.post_call(Server.desk.move(shown, 10 + i)))
+      replies = tasks.map_index(3, i => librarian.post_call(Server.moving.move(shown, 10 + i)))
       expect replies.count(reply => reply.status() == 200) == 1
       expect replies[seen(librarian, id).value.chapter - 10].status() == 200
     })

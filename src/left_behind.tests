@@ -9,6 +9,7 @@ import ./fixtures {
   open_library, page_for, read_to, reader_at, replace_note, seen, tag_for, wording, write_note,
 }
 import ./main { play }
+import ./moving
 import ./reports
 import ./search
 
@@ -164,7 +165,7 @@ test "if a ticked note changes, nothing moves until she has been told and presse
     change = Edit.of(wording("Eva", 9, "Holm's niece."), wording("Eva", 9, text))
     has_heard = each(true, false)
     if not has_heard {
-      tab.set_network(:late_request(2s), only: "/_calls/desk/move")
+      tab.set_network(:late_request(2s), only: "/_calls/moving/move")
       tab.click("Move 4 notes")
     }
 
@@ -203,7 +204,7 @@ test "the server takes no note along that the dialog wouldn't list" {
 
     // It's unrelated, gone, beyond her bookmark, not left behind, or not behind Holm's first note.
     (moved, other, to) = each((0, 3, 30), (0, 4, 30), (0, 5, 30), (0, 2, 5), (2, 1, 30))
-    expect librarian.send(Server.desk.move(shown[moved], to, [
+    expect librarian.send(Server.moving.move(shown[moved], to, [
       shown[1].value,
       shown[other].value,
     ])) fails e and e.code == "ticked_note_changed"
@@ -217,8 +218,8 @@ test "notes that are moved together all move or none does, whoever else acts at 
     (librarian, ann, ids) = write_about_holm()
     shown = ids.map(id => seen(ann, id))
     moves = [
-      Server.desk.move(shown[0], 15, [1, 2, 4].map(i => shown[i].value)),
-      Server.desk.move(shown[4], 10),
+      Server.moving.move(shown[0], 15, [1, 2, 4].map(i => shown[i].value)),
+      Server.moving.move(shown[4], 10),
     ]
 
     simulate(only: [], () => {

@@ -15,6 +15,7 @@ import ./early_names
 import ./edition
 import ./entries
 import ./left_behind
+import ./moving
 import ./notes { NewNote, Version, Whereabouts, Wording }
 import ./removals { Extent }
 import ./replacements
@@ -105,7 +106,7 @@ pub table Mutation | route: Str {
   rename           | "account/rename"
   describe_book    | "book/describe"
   move_bookmark    | "bookmarks/move"
-  move_note        | "desk/move"
+  move_note        | "moving/move"
   remove           | "notes/remove"
   revise           | "notes/revise"
   write            | "notes/write"
@@ -149,7 +150,7 @@ fn send(
     :rename => reply = :name(account.rename(user, edit db, given.name))
     :describe_book => reply = :details(book.describe(staff, edit db, given.details))
     :move_bookmark => bookmarks.move(user, edit db, given.from, given.bookmark)
-    :move_note => desk.move(user, edit db, given.seen, given.chapter, given.ticked)
+    :move_note => moving.move(user, edit db, given.seen, given.chapter, given.ticked)
     :remove => notes.remove(user, edit db, given.seen)
     :revise => reply = :wording(notes.revise(user, edit db, given.id, given.wording))
     :write => reply = :written(given.new_note.save(user, edit db, edit tx))

@@ -5,12 +5,12 @@ import calls { Edit, Seen }
 import test_tabs { BrowserTab, css }
 import server/scenarios { TestClient, becomes_true, wait }
 import ./account { sign_in_by_form, signed_in }
-import ./desk
 import ./entries
 import ./fixtures {
   open_library, page_for, read_to, reader_at, replace_note, seen, tag_for, wording, write_note,
 }
 import ./main { play }
+import ./moving
 import ./notes { Version, Wording }
 import ./reports
 import ./search
@@ -240,7 +240,7 @@ test "a dialog or a form about a note goes with the note" {
       go_back_elsewhere(reader, tab)
     } else {
       fled = copy reader.send(Server.entries.one(tag_for("Aksel"))).notes[0].id
-      librarian.send(Server.desk.move(seen(librarian, fled), 12))
+      librarian.send(Server.moving.move(seen(librarian, fled), 12))
       wait(15s)
     }
 
@@ -294,7 +294,7 @@ test "Back doesn't bring back a name that a librarian has moved" {
     id = write_note(librarian, "Holm", 2, "A smuggler.")
     tab = ann.open_tab("/")
     tab.click("Circle")
-    librarian.send(Server.desk.move(seen(librarian, id), 12))
+    librarian.send(Server.moving.move(seen(librarian, id), 12))
     wait(15s)
     tab.set_network(:offline)
     tab.back()
@@ -318,7 +318,7 @@ test "whatever is done about a spoiler, Back doesn't show it again, even for a m
 
     shown = seen(librarian, written.id)
     match remedy {
-      :move => librarian.send(Server.desk.move(shown, 12))
+      :move => librarian.send(Server.moving.move(shown, 12))
       :postpone => revise(librarian, shown, wording("Aksel", 12, "Fled."))
       :reword => revise(librarian, shown, wording("Aksel", 2, "Drowned."))
       :rename => revise(librarian, shown, wording("A stranger", 2, "Rows."))
@@ -348,7 +348,7 @@ test "nor does Back show it again among a search's results" {
     tab.type("Search the guide", "boat")
     expect is_spoiled(tab)
     tab.click("Circle")
-    librarian.send(Server.desk.move(seen(librarian, id), 12))
+    librarian.send(Server.moving.move(seen(librarian, id), 12))
     wait(15s)
     always(() => not is_spoiled(tab), () => tab.back())
     expect tab.value("Search the guide") == "boat" and tab.is_visible("Nothing up to chapter 4")
@@ -362,7 +362,7 @@ test "if the call that makes Back forget is lost, it still forgets, and she gets
     tab = ann.open_tab("/")
     tab.click("Circle")
     tab.set_network(:lost_request(1000), only: "/_calls/account/forget_screens")
-    librarian.send(Server.desk.move(seen(librarian, id), 12))
+    librarian.send(Server.moving.move(seen(librarian, id), 12))
     always(() => not tab.is_visible("Dismiss"), () => wait(1m))
     tab.set_network(:offline)
     tab.back()

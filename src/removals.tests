@@ -4,6 +4,7 @@ import server/scenarios { TestClient, becomes_true, wait }
 import ./desk
 import ./fixtures { open_library, read_to, reader_at, replace_note, seen, write_note }
 import ./main { play }
+import ./moving
 import ./people { invited }
 import ./replacements
 import ./reports
@@ -76,7 +77,7 @@ test "his marks and reports further on stay, and so do other people's, unless th
     smells = write_note(bo, "Aksel", 2, "Smells.")
     _ = replace_note(ann, smells, "Aksel", 12, "Washes.")
     for id in [sails, smells] { ann.send(Server.reports.send(seen(ann, id), none)) }
-    librarian.send(Server.desk.move(seen(bo, write_note(bo, "Aksel", 1, "Did it.")), 20))
+    librarian.send(Server.moving.move(seen(bo, write_note(bo, "Aksel", 1, "Did it.")), 20))
 
     librarian.send(Server.people.set_disabled(bo_id, true))
     remove_work_of(librarian, bo_id)

@@ -1,10 +1,10 @@
 import test_tabs { css }
 import server/scenarios { TestClient }
 import ./cards { ShownReport }
-import ./desk
 import ./entries
 import ./fixtures { open_library, page_for, read_to, reader_at, seen, tag_for, write_note }
 import ./main { play }
+import ./moving
 
 fn reports_shown(reader: TestClient) -> List<ShownReport> {
   reader.send(Server.entries.one(tag_for("Aksel"))).notes[0].reports
@@ -61,9 +61,9 @@ test "a move closes the reports that it answers, and leaves the rest" with scena
       reader_at(name, 30).send(Server.reports.send(seen(librarian, id), belongs_in))
     }
 
-    librarian.send(Server.desk.move(seen(librarian, id), 3))
+    librarian.send(Server.moving.move(seen(librarian, id), 3))
     expect reports_shown(librarian).size == 3
-    librarian.send(Server.desk.move(seen(librarian, id), 12))
+    librarian.send(Server.moving.move(seen(librarian, id), 12))
     expect reports_shown(librarian).map(it => it.reporter) == ["cy"]
   })
 }

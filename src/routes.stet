@@ -12,6 +12,7 @@ import ./early_names
 import ./edition
 import ./entries
 import ./left_behind
+import ./moving
 import ./notes
 import ./people
 import ./removals
@@ -35,6 +36,7 @@ pub fn add(edit router: backend.Router) {
   bookmarks.add_routes(edit router)
   chapters.add_routes(edit router)
   circle.add_routes(edit router)
+  desk.add_routes(edit router)
   early_names.add_routes(edit router)
   edition.add_routes(edit router)
   entries.add_routes(edit router)
@@ -45,8 +47,9 @@ pub fn add(edit router: backend.Router) {
   reports.add_routes(edit router)
   search.add_routes(edit router)
 
-  // A move sends each ticked note back whole, and 4,000 of those would be over the usual 2 MB.
-  router.with(http.Options { max_body: 16 << 20 }, group => desk.add_routes(edit group))
+  // A move sends each ticked note back whole, and 4,000 of those would be over the usual 2 MB. Keep
+  // queries out of this group, or a page gets their news late (see `check_is_librarian`).
+  router.with(http.Options { max_body: 16 << 20 }, group => moving.add_routes(edit group))
 }
 
 // These use the accounts and the mail, so no_spoilers.stet can't call them. They have no way to

@@ -109,7 +109,7 @@ def check_swamped(name, moves_first):
     ticked = [it["version"] for it in timed("left_behind/related", id=junk[0]) if it["version"]["chapter"] == 1]
     assert len(ticked) == NOTES - 1
     if moves_first:
-        timed("desk/move", seen=first, to=2, ticked=ticked)
+        timed("moving/move", seen=first, to=2, ticked=ticked)
         assert call("chapters/recap", number=1)["notes"] == before[1]["notes"]
 
     writer = next(it["id"] for it in call("people/list") if it["name"] == name)

@@ -5,8 +5,8 @@ import widgets/toasts
 import ../../share/moves { is_left_behind }
 import ../../src/bookmarks { Progress }
 import ../../src/cards { Card }
-import ../../src/desk
 import ../../src/left_behind { Related }
+import ../../src/moving
 import ../../src/notes { Version }
 import ../../src/state { Chapter }
 
@@ -28,7 +28,7 @@ pub view MoveDialog(card: Card, decision: calls.deciding_on<Version>, on.close) 
     others = @ticked.values().filter(
       it => listed_ids.has(it.id) or is_left_behind(it.chapter, card.version.chapter, chapter)
     )
-    await Server.desk.move(decision.seen, chapter, others) catch error {
+    await Server.moving.move(decision.seen, chapter, others) catch error {
       // She has now been told, so her next press is for the notes as they're shown.
       if error.code == "ticked_note_changed" {
         kept = (@related else []).filter(it => @ticked.has(it.version.id))
