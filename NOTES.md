@@ -49,8 +49,8 @@ A *visitor* can only join or sign in. A *reader* keeps a bookmark, reads the gui
 - A report has no words, only an optional chapter, which a librarian sees even if it's beyond her bookmark. The note stays visible meanwhile. Moving it later closes the reports that asked for no more than that.
 - A librarian may move a note beyond her own bookmark, and then can't see it or move it back until she gets there. She can move one back only as far as the chapter that its writer chose.
 - When she moves a note later from the chapter where its subject enters her guide, the dialog lists the other notes that she has reached which are about that subject or link to it, and come before the chapter that she has typed. That includes earlier beliefs. None is ticked at first. Those that are listed and ticked move with it, and their reports close as for any move.
-- One move can carry 16 MB, which is some 25,000 notes of full length.
 - If a note has changed since she ticked it, even so as to leave the list, nothing moves and she's told. Those that are still listed stay ticked for her next press.
+- One move can carry 16 MB of ticked notes, which is some 25,000 of full length in a Latin script.
 - A librarian can remove, in one step, the work of a disabled reader whose account she may change. It covers just the notes that the librarian has reached: those that the reader wrote, and the reader's marks between and reports on the rest. Each note goes as any removed note does.
 - She first confirms that, and is told how many notes will go, earlier beliefs included. Whenever her bookmark is short of the end, she's told that anything further on stays. If the count or her bookmark changes meanwhile, nothing goes until she confirms again.
 - A reader may call herself anything of up to 100 characters. A librarian can rename her, disabled or not, which doesn't stop her from changing it again.

@@ -8,8 +8,8 @@ import ./fixtures {
 }
 import ./main { play }
 import ./moving
-import ./reports
 import ./notes
+import ./reports
 
 fn gists(reader: TestClient) -> List<Text?> {
   reader.send(Server.entries.list()).map(it => it.gist)

@@ -186,7 +186,8 @@ pub fn no_mutation_spoils(
   first = outcome(one, db => send(db, user, staff, tx, sent, given))
   second = outcome(other, db => send(db, user, staff, tx, sent, given))
   (:replied((reply, after, _)), :replied((other_reply, other_after, _))) = (first, second) else {
-    // At least one was refused, which saves nothing.
+    // At least one was refused, which saves nothing. Here and below, each mutation needs a step of
+    // its own, since the search gets lost if it takes them all at once.
     prove if sent is :move_note { identical(first, second) }
     prove if sent is :remove_work { identical(first, second) }
     prove if sent is :rename { identical(first, second) }
