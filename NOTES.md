@@ -4,9 +4,8 @@
 
 Nobody could be asked, so each has an answer for now.
 
-- **May someone test a guess against a subject's address?** Yes. If Bo already suspects "Holm", he can work out its address and compare the two. A secret key wouldn't stop that, since he can write a note on Holm and see where it lands.
-- **What if a note that goes along with a move is the one that introduces its own subject?** Only the first note's subject is followed. If Eva's only note goes with Holm's, the notes that name Eva stay where they are, unless the librarian moves Eva's note by itself first. The alternative is to list those too.
-- **Does "he fears holm" name Holm?** No, a move lists a note by the rule for links, so it misses a name without its capital, or one that links to an earlier namesake. A search still finds those. The alternative is to list whatever a search would find, such as Holmsen.
+- **Is a draft warned if its own "Also known as" makes the join?** Yes. The warning that readers take names for separate goes by the name in the Name field, and by the notes that are saved. So a draft for chapter 6 that says Aksel Berg is The Stranger is warned, since it would give chapter 12 away. The alternative is to count the draft's own join, and say nothing.
+- **Can a name come too early once it has left her guide?** Yes. If the only note that gave "Fru Berg" has been replaced, the name no longer links or opens anything, but warnings and the move dialog still go by it, since readers who are behind still have it. The alternative is to forget it, and a librarian at the end of the book would then miss those spoilers.
 
 ## Rules that always hold
 
@@ -26,16 +25,24 @@ A *visitor* can only join or sign in. A *reader* keeps a bookmark, reads the gui
 12. Nothing beyond a librarian's bookmark changes what her dialogs list, count or answer, and they touch no note beyond it.
 13. No address or title that the app makes spells out a name from the guide, or what was searched for.
 14. Notes that are moved together all move, or none does, and no other note changes.
+15. Two names are one subject for me just when notes that stand for me join them, directly or through other names.
+16. Nothing that I see or am told hints at a join that I haven't reached.
+17. Joining and parting lose no note. Each one that I've reached belongs to exactly one subject, with its words unchanged.
 
 ## Other rules
 
 - A site has one novel. Changing its title keeps its notes and bookmarks.
 - Anyone with an email address may join, and write without limit.
 - A bookmark is the last chapter that she has finished, and starts at 0. To look after the whole guide, a librarian puts hers at the end.
-- A note's text is shown as written, and a search finds it, even if it names someone who has no notes until later. Its writer and the librarians are warned, once they've reached that name.
-- A character or a place is in my guide from the first note about it that I've reached, and that note decides its spelling.
+- A note's text is shown as written, and a search finds it, even if it gives a name that enters the guide later. Its writer and the librarians are warned, once they've reached that name. That goes by the name, and not by its subject. A draft is also warned about the names in its two fields.
+- A name enters her guide with the first note that she has reached which has it in either field, even an earlier belief, and that note decides its spelling. A name with no notes of its own is in her guide only while it's joined.
+- A note may give one other name for its subject, under "Also known as". That can be any name but the note's own, and the field suggests those of the same kind in her guide. It's part of the note's words, so it's shown, revised, moved and removed with it. "Write what replaces it" fills in both names.
+- While that note stands for her, it *joins* its two names. Joins chain, and a repeat or a ring does no harm. A place never joins a character.
+- A joined subject is listed and counted once, and dates from its earliest note. It's headed by the name that its last standing joining note is written under, by chapter and then by time of writing. Its other names are on its page, and in its row as far as they fit, in the order that they entered. A note shows the name that it was written under, if that isn't the heading.
+- Any of a subject's names links to it, except in its own notes, and a search treats all of them as its name. Links to it have its heading's address. "Add a note" and "Add another name" fill in its heading.
+- A draft is warned if its subject has notes by the draft's chapter, earlier beliefs included, under names that aren't joined there to the one that she typed. One press switches to any of those, and clears "Also known as" if it had that name. She can still save.
 - Names with the same words are the same name, whatever their case and whatever is between the words. So Anne-Marie is Anne Marie, but not Annemarie. Accents count, except in a search. Two characters with one name need telling apart, as Old Nils and Young Nils.
-- A note links to a name that it gives in full. If the name's last word has a capital, it needs one in the note too. Punctuation is ignored, so "He was old. Nils came" links to Old Nils. If a character and a place share a name, it links to the one that comes first.
+- A note links to a name that it gives in full. If the name's last word has a capital, it needs one in the note too. Punctuation is ignored, so "He was old. Nils came" links to Old Nils. If a character and a place share a name, it links to the one that had the name first.
 - A name has up to 60 characters, a note up to 500, and a book up to 500 chapters. A search lists its first 50 notes, and counts them all.
 - Any reader may mark anyone's notes as replacing each other, even under different names. If several replace one note, the earliest counts.
 - Once she reaches its replacement, a note leaves the guide, the search and the counts. She can still unfold it, marked as an earlier belief.
@@ -43,12 +50,15 @@ A *visitor* can only join or sign in. A *reader* keeps a bookmark, reads the gui
 - A mark is refused if notes that she has reached would then replace each other in a ring. A ring can still form through a note that she hasn't reached, and is mended by taking back any of its marks.
 - A bookmark can go back, which hides those chapters again. Everyone in the circle can see where it is, until its reader is disabled.
 - Her own unsaved typing stays when her bookmark goes back. It's in its form, or is quoted in a notice if the form has gone or would now give it another chapter. Nobody else is shown it.
-- A subject's address is a row of digits that's worked out from its kind and its name. It opens the subject for anyone who has it in her guide, whichever of its notes are removed, and for anyone else it's like an address for nobody. Its tab is titled "Character" or "Place".
+- Each name has an address, a row of digits that's worked out from it and its kind. It opens the name's subject for anyone who has the name in her guide, whichever notes are removed, and for anyone else it's like an address for nobody. Its tab is titled "Character" or "Place".
+- Someone who already suspects a name can work out its address, and test the guess against one that he has been sent.
 - Back and Forward bring a search back. It's cleared by a reload or a sign-out, or if it was typed at a later bookmark than hers is now. A link to the form for a note only fills in a name that's in her guide.
 - If it's online, an open page follows within a few seconds when a bookmark is moved on another device, or a note is moved, revised or removed. Back then asks the server, and doesn't show the screen as it was. A page that's offline keeps what it had.
 - A report has no words, only an optional chapter, which a librarian sees even if it's beyond her bookmark. The note stays visible meanwhile. Moving it later closes the reports that asked for no more than that.
 - A librarian may move a note beyond her own bookmark, and then can't see it or move it back until she gets there. She can move one back only as far as the chapter that its writer chose.
-- When she moves a note later from the chapter where its subject enters her guide, the dialog lists the other notes that she has reached which are about that subject or link to it, and come before the chapter that she has typed. That includes earlier beliefs. None is ticked at first. Those that are listed and ticked move with it, and their reports close as for any move.
+- When she moves a note later, the dialog follows each of its names that enters her guide at its chapter. It lists the other notes that she has reached which have that name in either field or give it in their text, and come before the chapter that she has typed. That includes earlier beliefs. None is ticked at first. Those that are listed and ticked move with it, and their reports close as for any move.
+- Only the first note's names are followed. If Eva's only note goes along with Holm's, the notes that name Eva stay where they are, unless the librarian moves Eva's note by itself first.
+- A text gives a name by the rule for links. So the dialog misses "he fears holm", which has no capital, and a name that means an earlier namesake. A search still finds those.
 - If a note has changed since she ticked it, even so as to leave the list, nothing moves and she's told. Those that are still listed stay ticked for her next press.
 - One move can carry 16 MB of ticked notes, which is some 25,000 of full length in a Latin script.
 - A librarian can remove, in one step, the work of a disabled reader whose account she may change. It covers just the notes that the librarian has reached: those that the reader wrote, and the reader's marks between and reports on the rest. Each note goes as any removed note does.
