@@ -92,6 +92,7 @@ dialog form > p { margin: 0 }
 .note h3 a { color: inherit; text-decoration: none }
 .note h3 a:hover { text-decoration: underline }
 .note > .story { white-space: pre-line }
+.other-name { display: block; font: .9rem/1.4 var(--font-sans); color: var(--muted-foreground); overflow-wrap: anywhere }
 .note-actions { display: flex; flex-wrap: wrap; gap: .25rem; align-items: center; justify-content: end }
 .byline { display: flex; flex-wrap: wrap; gap: .35rem .6rem; align-items: center; font-size: .875rem; color: var(--muted-foreground) }
 

@@ -7,7 +7,14 @@ import ./notes { Version }
 import ./state { OpenReport, Reached, Replacement }
 
 // The note at the other end of a replacement.
-pub data Link { key id: Text, subject: Subject, chapter: Int, text: Text, may_unmark: Bool }
+pub data Link {
+  key id: Text,
+  subject: Subject,
+  chapter: Int,
+  text: Text,
+  other_name: Text?,
+  may_unmark: Bool,
+}
 
 pub data ShownReport { key reporter_id: Text, reporter: Text, is_mine: Bool, belongs_in: Int? }
 
@@ -31,6 +38,8 @@ pub spec fn Card.shows(self, reached: Reached) -> Bool {
   @id == id
     and @version.id == id
     and @version.chapter == note.chapter()
+    and @version.wording.name == note.name
+    and @version.wording.other_name == note.other_name
     and @version.wording.text == note.text
     and mentions.joined(@passages) == note.text.bytes
 }
@@ -109,6 +118,7 @@ fn link(guide: Guide, replacement: Replacement, id: Str) -> Link {
     subject: guide.subject_of(note),
     chapter: note.chapter(),
     text: note.text,
+    other_name: note.other_name,
     may_unmark: guide.reading.may_unmark(replacement),
   }
 }

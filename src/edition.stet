@@ -9,8 +9,9 @@ export query current(user: User, db: State) -> Text { edition_of(db.reading(user
 fn edition_of(reading: Reading) -> Text {
   var checksum = xxh.Xxh64.new()
   for reached in reading.notes {
-    Note { kind, name, text, .. } = reached.note
+    Note { kind, name, other_name, text, .. } = reached.note
     checksum.add("{reached.id} {reached.note.chapter()} {kind.name} {name}\n{text}\n")
+    if other_name is some(other) { checksum.add("{other}\n") }
   }
 
   "{reading.bookmark}-{checksum.digest()}"

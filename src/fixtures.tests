@@ -35,6 +35,11 @@ pub fn wording(name: Str, chapter: Int, text: Str, kind: Kind = :character) -> W
   Wording { kind, name, chapter, text }
 }
 
+// A note that gives `other_name` for a character.
+pub fn joining(name: Str, other_name: Str, chapter: Int, text: Str) -> Wording {
+  Wording { ..wording(name, chapter, text), other_name: some(other_name) }
+}
+
 // Returns the new note's id.
 pub fn write_note(
   writer: TestClient,
@@ -48,6 +53,10 @@ pub fn write_note(
 
 pub fn replace_note(writer: TestClient, id: Str, name: Str, chapter: Int, text: Str) -> Text {
   writer.send(Server.notes.write(id, wording(name, chapter, text))).id
+}
+
+pub fn join_names(writer: TestClient, name: Str, other_name: Str, chapter: Int, text: Str) -> Text {
+  writer.send(Server.notes.write(none, joining(name, other_name, chapter, text))).id
 }
 
 // A note as it is now, for a call that decides on it.

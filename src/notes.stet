@@ -9,7 +9,13 @@ import ./state { Chapter, Note, NoteText, State, SubjectName }
 import ./words
 
 // The part of a note that its writer chooses.
-pub data Wording { kind: Kind, name: SubjectName, chapter: Chapter, text: NoteText }
+pub data Wording {
+  kind: Kind,
+  name: SubjectName,
+  other_name: SubjectName? = none,
+  chapter: Chapter,
+  text: NoteText,
+}
 
 // A note as someone saw it when she decided what to do with it.
 pub data Version { id: Text, wording: Wording, chapter: Chapter }
@@ -18,7 +24,8 @@ pub data Version { id: Text, wording: Wording, chapter: Chapter }
 pub data Whereabouts { id: Text, tag: Text }
 
 pub fn Wording.new(note: Note) -> Wording {
-  Wording { kind: note.kind, name: note.name, chapter: note.written_for, text: note.text }
+  Note { kind, name, other_name, text, .. } = note
+  Wording { kind, name, other_name, chapter: note.written_for, text }
 }
 
 pub fn Version.new(id: Str, note: Note) -> Version {
@@ -38,13 +45,27 @@ pub fn as_seen(db: State, user: User, seen: Seen<Version>, action: state.NoteAct
 
 fn checked(db: State, user: User, wording: Wording) -> Wording {
   db.check_has_finished(user, wording.chapter)
-  if words.key_of(wording.name).is_empty() {
-    fail calls.invalid("A name needs at least one letter or digit.")
+  name = checked_name(wording.name)
+  other_name = if wording.other_name is some(typed) {
+    some(checked_name(typed, field: "other_name"))
+  } else {
+    none
   }
 
-  name = SubjectName.of(unicode.trim(wording.name)) else panic("it has a letter or a digit")
+  if other_name is some(other) and words.key_of(other) == words.key_of(name) {
+    fail calls.invalid("That's the name that this note is written under.", field: "other_name")
+  }
+
   text = NoteText.of(unicode.trim(wording.text)) else fail calls.invalid("The note is blank.")
-  Wording { ..wording, name, text }
+  Wording { ..wording, name, other_name, text }
+}
+
+fn checked_name(typed: SubjectName, field: Str? = none) -> SubjectName {
+  if words.key_of(typed).is_empty() {
+    fail calls.invalid("A name needs at least one letter or digit.", field: field)
+  }
+
+  SubjectName.of(unicode.trim(typed)) else panic("it has a letter or a digit")
 }
 
 // The note has the wording that was typed, apart from spaces at either end.
@@ -53,6 +74,10 @@ spec fn says(note: Note, typed: Wording) -> Bool {
     and note.written_for == typed.chapter
     and note.name == unicode.trim(typed.name)
     and note.text == unicode.trim(typed.text)
+    and match typed.other_name {
+      some(other) => note.other_name is some(saved) and saved == unicode.trim(other)
+      none => note.other_name is none
+    }
 }
 
 export query version(user: User, db: State, id: Text) -> Version {
@@ -93,8 +118,17 @@ pub NewNote is backend.Change {
 
     claim if succeeds and @replaces is some(earlier_id) { db.has_mark(earlier_id, @id) }
 
-    Wording { kind, name, chapter, text } = checked(db, user, @wording)
-    note = Note { writer_id: user.id, kind, name, text, written_for: chapter, written_at: tx.now }
+    Wording { kind, name, other_name, chapter, text } = checked(db, user, @wording)
+    note = Note {
+      writer_id: user.id,
+      kind,
+      name,
+      other_name,
+      text,
+      written_for: chapter,
+      written_at: tx.now,
+    }
+
     db.add_note(@id, note)
     if @replaces is some(earlier_id) { db.mark_replacement(user, earlier_id, @id) }
     Whereabouts(@id, note)
@@ -122,8 +156,8 @@ export mutation revise(user: User, edit db: State, id: Text, change: Edit<Wordin
   claim db.keeps_all_but(old db, id)
 
   saved = db.note(user, id, :revise)
-  Wording { kind, name, chapter, text } = checked(db, user, change.over(Wording(saved)))
-  revised = Note { ..saved, kind, name, text, written_for: chapter }
+  Wording { kind, name, other_name, chapter, text } = checked(db, user, change.over(Wording(saved)))
+  revised = Note { ..saved, kind, name, other_name, text, written_for: chapter }
   db.put_note(id, revised)
   Wording(revised)
 }

@@ -1,7 +1,10 @@
 import test_tabs { css }
 import server/scenarios { anonymous, kill, start, wait }
 import ./entries
-import ./fixtures { open_library, page_for, read_to, reader_at, seen, tag_for, wording, write_note }
+import ./fixtures {
+  join_names, joining, open_library, page_for, read_to, reader_at, seen, tag_for, wording,
+  write_note,
+}
 import ./main { play }
 
 test "a note is saved without stray spaces, and outlasts a restart" with scenarios {
@@ -150,5 +153,101 @@ test "a note is added once, whatever the network does" with scenarios, test_tabs
     wait(45s)
     expect ann.send(Server.entries.list()).map(it => it.note_count) == [1]
     expect tab.address() == page_for("Nils")
+  })
+}
+
+// ## Another name
+
+test "a note's other name is saved with its words, and a change to it counts as a revision"
+    with scenarios {
+  play(() => {
+    (librarian, ann) = (open_library(), reader_at("ann", 5))
+    id = join_names(ann, "Nils", " Old Nils ", 5, "Rows.")
+    kill()
+    start([])
+    shown = seen(ann, id)
+    expect shown.value.wording == joining("Nils", "Old Nils", 5, "Rows.")
+
+    revised = each(joining("Nils", "The Rower", 5, "Rows."), wording("Nils", 5, "Rows."))
+    expect ann.send(Server.notes.revise(id, Edit.of(shown.value.wording, revised))) == revised
+    expect librarian.send(Server.notes.remove(shown)) fails e and e.code == "changed_elsewhere"
+  })
+}
+
+test "the other name has a name's limits, and can't be the note's own" with scenarios, test_tabs {
+  play(() => {
+    (_, ann) = (open_library(), reader_at("ann", 12))
+    id = write_note(ann, "Aksel Berg", 1, "A ferryman.")
+    (address, button) = each(("/write", "Add to the guide"), ("/notes/{id}", "Save"))
+    tab = ann.open_tab(address)
+    tab.type("Name", "Aksel Berg")
+    tab.type("What do we learn?", "Rows.")
+    refusals: List<(Text, Text)> = [
+      ("AKSEL-BERG", "That's the name that this note is written under."),
+      ("?!", "A name needs at least one letter or digit."),
+      ("å".repeat(61), "Enter a name of up to 60 characters."),
+    ]
+
+    for (other_name, refusal) in refusals {
+      tab.type("Also known as", other_name)
+      tab.click(button)
+      expect tab.is_visible(refusal) and tab.is_focused("Also known as")
+    }
+
+    tab.type("Also known as", "å".repeat(60))
+    tab.click(button)
+    expect tab.texts(css(".note > .other-name")) == ["Also known as {"å".repeat(60)}"]
+  })
+}
+
+test "the other name is suggested from her own guide, among the names of that kind"
+    with scenarios, test_tabs {
+  play(() => {
+    librarian = open_library()
+    _ = write_note(librarian, "Skarvik", 2, "A village.", kind: :place)
+    for (name, chapter) in [("Skau", 1), ("Skjold", 7), ("Skipper Holm", 8)] {
+      _ = write_note(librarian, name, chapter, "Rows.")
+    }
+
+    tab = reader_at("ann", 7).open_tab("/write")
+    tab.type("Name", "skau")
+    tab.type("Also known as", "sk")
+    expect tab.texts(css("[role=option]")) == ["Skjold"]
+    tab.click("Place")
+    tab.type("Also known as", "s")
+    tab.click(css("[role=option]"))
+    expect tab.value("Also known as") == "Skarvik"
+  })
+}
+
+test "the forms for revising and replacing a note have both names, and she can clear the second"
+    with scenarios, test_tabs {
+  play(() => {
+    (_, ann) = (open_library(), reader_at("ann", 7))
+    id = join_names(ann, "Nils", "Old Nils", 5, "Rows.")
+    (address, button) = each(("/notes/{id}", "Save"), ("/notes/{id}/replace", "Add to the guide"))
+    tab = ann.open_tab(address)
+    expect tab.value("Name") == "Nils" and tab.value("Also known as") == "Old Nils"
+    tab.type("What do we learn?", "Sails.")
+    typed = each("Old Nils", "", "  ")
+    if typed != "Old Nils" { tab.type("Also known as", typed) }
+    tab.click(button)
+    saved = ann.send(Server.entries.one(tag_for("Nils"))).notes.map(it => it.version.wording)
+    expect saved.map(it => it.text) == ["Sails."]
+    expect saved[0].other_name == if typed.is_blank() { none } else { some("Old Nils") }
+  })
+}
+
+test "a reload doesn't put her text back beside an other name that she had cleared"
+    with scenarios, test_tabs {
+  play(() => {
+    (_, ann) = (open_library(), reader_at("ann", 7))
+    id = join_names(ann, "Nils", "Old Nils", 5, "Rows.")
+    tab = ann.open_tab(each("/notes/{id}", "/notes/{id}/replace"))
+    tab.type("What do we learn?", "Is another man.")
+    tab.type("Also known as", "")
+    tab.reload()
+    expect tab.value("What do we learn?") != "Is another man."
+    expect tab.screen().contains("You had typed: “Is another man.”")
   })
 }

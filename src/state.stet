@@ -40,7 +40,8 @@ pub data Note {
   name: SubjectName,
   text: NoteText,
   written_for: Chapter,
-  held_until: Chapter? = none,  // where a librarian has moved it
+  held_until: Chapter? = none,      // where a librarian has moved it
+  other_name: SubjectName? = none,  // what its subject is also known as
 }
 
 // The chapter that a reader has to have finished to see this note.

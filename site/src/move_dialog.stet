@@ -9,6 +9,7 @@ import ../../src/left_behind { Related }
 import ../../src/moving
 import ../../src/notes { Version }
 import ../../src/state { Chapter }
+import ./note_words { OtherName, Quote }
 
 pub view MoveDialog(card: Card, decision: calls.deciding_on<Version>, on.close) {
   live progress = Server.bookmarks.mine()
@@ -52,7 +53,7 @@ pub view MoveDialog(card: Card, decision: calls.deciding_on<Version>, on.close) 
       }
     >
       <h2>"Move this note"</h2>
-      <blockquote class="story">{card.version.wording.text}</blockquote>
+      <Quote wording={card.version.wording}/>
       <div>
         <label>
           "Show it from chapter"
@@ -108,6 +109,7 @@ view LeftBehind(name: Str, listed: [Related], edit ticked: Map<Text, Version>) {
             <span>
               <small>"{it.subject.name} · Chapter {it.version.chapter}"</small>
               <span class="story">{it.version.wording.text}</span>
+              <OtherName name={it.version.wording.other_name}/>
             </span>
           </label>
         </li>

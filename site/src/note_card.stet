@@ -7,6 +7,7 @@ import ../../src/cards { Card }
 import ../../src/notes
 import ./highlight { Highlighted }
 import ./move_dialog { MoveDialog }
+import ./note_words { OtherName }
 import ./replacement_views { MarkDialog, ReplacedBadge, ReplacedBelief }
 import ./report_views { EarlyNameLine, ReportDialog, ReportLine }
 import ./subject_views { address_of }
@@ -37,6 +38,7 @@ view NoteCard(card: Card, shows_subject: Bool, terms: Str) {
         <h3><a href={address_of(card.subject)}>{card.subject.name}</a></h3>
       }
       <NoteText card={card} terms={terms}/>
+      <OtherName name={card.version.wording.other_name}/>
       <div class="byline">
         <span class="writer">
           if card.is_mine { "You" } else { {card.writer} }

@@ -19,6 +19,7 @@ pub view NoteFields(edit draft: Draft<Wording>, known: [Subject], bookmark: Int,
     }
   </fieldset>
   <NameField draft={edit @draft} known={known}/>
+  <OtherNameField draft={edit @draft} known={known}/>
   <div>
     <label for="note-text">"What do we learn?"</label>
     <textarea id="note-text" class="story" rows="4" required value={edit @draft.text}></textarea>
@@ -84,6 +85,34 @@ view NameField(edit draft: Draft<Wording>, known: [Subject]) {
     </combobox.Combobox>
     <small class="muted">
       "Use the name that the book has given by the chapter you choose below."
+    </small>
+  </div>
+}
+
+view OtherNameField(edit draft: Draft<Wording>, known: [Subject]) {
+  live typed = @draft.other_name.text()
+  live others = known.filter(it => {
+    it.kind == @draft.kind.value() and not text_search.equals_no_case(it.name, @draft.name.text())
+  })
+
+  live matches = suggestions(@others, @typed)
+
+  <div>
+    <label for="note-other-name">"Also known as"</label>
+    <combobox.Combobox
+      id="note-other-name"
+      autocomplete="off"
+      form-part={edit @draft.other_name}
+      text={@typed}
+      options={@matches}
+      no_options=""
+      on.input={editing.enter(edit @draft.other_name, value)}
+      on.pick={editing.enter(edit @draft.other_name, value.name)}
+    >
+      view row(subject) { {subject.name} }
+    </combobox.Combobox>
+    <small class="muted">
+      "Optional. The two names become one entry, from the chapter you choose below."
     </small>
   </div>
 }

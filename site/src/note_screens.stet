@@ -9,6 +9,7 @@ import ../../src/notes { Version, Whereabouts, Wording }
 import ../../src/replacements
 import ./bookmark_dialog { BookmarkButton }
 import ./note_fields { NoteFields }
+import ./note_words { Quote }
 import ./shell { Shell }
 
 // `about` is the tag of a subject to fill in.
@@ -49,7 +50,7 @@ view ReplaceScreen(id: Text) at "/notes/{id}/replace" in Shell {
       "Readers keep this note from chapter {@earlier.chapter} until they reach the chapter of yours."
     </p>
   </hgroup>
-  <blockquote class="story note-form">{@belief.text}</blockquote>
+  <Quote wording={@belief} class="note-form"/>
   if @progress.bookmark <= @earlier.chapter {
     <ReadOnFirst progress={@progress}>
       "Only a later chapter can replace it, and you haven't finished one."
@@ -86,6 +87,7 @@ view NewNoteForm(
   var draft = Draft<Wording>.blank().preset((edit new) => {
     new.kind.set(kind)
     editing.enter(edit new.name, name)
+    new.other_name.set(earlier?.wording.other_name)
     editing.enter(edit new.chapter, "{@suggested}")
   })
 

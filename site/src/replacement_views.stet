@@ -4,13 +4,14 @@ import widgets/dialog
 import ../../src/cards { Card, Link }
 import ../../src/entries
 import ../../src/replacements
+import ./note_words { OtherName, Quote }
 import ./subject_views { address_of }
 
 // Folded away under the note that replaces it.
 pub view ReplacedBelief(earlier: Link, later_id: Str) {
   <details class="replaces">
     <summary>"Replaces what we believed in chapter {earlier.chapter}"</summary>
-    <p class="story"><del>{earlier.text}</del></p>
+    <p class="story"><del>{earlier.text}<OtherName name={earlier.other_name}/></del></p>
     if earlier.may_unmark {
       <button class="link" on.click={await Server.replacements.unmark(earlier.id, later_id)}>
         "It doesn't replace that"
@@ -34,7 +35,7 @@ pub view MarkDialog(later: Card, on.close) {
   <dialog.Dialog aria-label="Mark a replacement" on.close={on.close()}>
     <div class="stack">
       <h2>"Which belief does this replace?"</h2>
-      <blockquote class="story">{later.version.wording.text}</blockquote>
+      <Quote wording={later.version.wording}/>
       if @entry is some(page) {
         choices = (page.notes + page.earlier_beliefs).filter(it => could_replace(later, it))
         <p class="muted">
@@ -65,7 +66,11 @@ view Choice(earlier: Card, later: Card, on.done) {
   live text = earlier.version.wording.text
 
   <li>
-    <div><span class="story">{@text}</span><small>"Chapter {earlier.version.chapter}"</small></div>
+    <div>
+      <span class="story">{@text}</span>
+      <OtherName name={earlier.version.wording.other_name}/>
+      <small>"Chapter {earlier.version.chapter}"</small>
+    </div>
     <button
       aria-label="Replace “{@text}”"
       on.click={

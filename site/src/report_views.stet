@@ -6,6 +6,7 @@ import ../../src/cards { Card, ShownReport }
 import ../../src/early_names { EarlyName }
 import ../../src/notes { Version }
 import ../../src/reports
+import ./note_words { Quote }
 
 pub view ReportDialog(card: Card, decision: calls.deciding_on<Version>, on.close) {
   <dialog.Dialog aria-label="Report a spoiler" on.close={on.close()}>
@@ -16,7 +17,7 @@ pub view ReportDialog(card: Card, decision: calls.deciding_on<Version>, on.close
       }
     >
       <h2>"Does this give something away?"</h2>
-      <blockquote class="story">{card.version.wording.text}</blockquote>
+      <Quote wording={card.version.wording}/>
       <div>
         <label>
           "Which chapter does it belong in?"
