@@ -6,7 +6,7 @@ pub table Kind | label: Str  | plural: Str {
   place        | "Place"     | "Places"
 }
 
-// A character or a place. Notes are about the same one if their kinds and their names' keys match.
+// A character or a place, under one of its names. Names are the same if their kinds and keys match.
 pub data Subject { kind: Kind, key: Text, name: Text }
 
 // What stands for a subject in an address, which anyone may get to see. It comes from the name and

@@ -56,6 +56,8 @@ dialog form > p { margin: 0 }
 .entry-name a { color: inherit; text-decoration: none }
 .entry-name a::after { content: ""; position: absolute; inset: 0 }
 .entry-name .badge { margin-inline-start: auto }
+.other-names { color: var(--muted-foreground); overflow-wrap: anywhere }
+.entries .other-names { display: -webkit-box; -webkit-box-orient: vertical; -webkit-line-clamp: 2; overflow: hidden; font-size: .9rem }
 .gist { display: -webkit-box; -webkit-box-orient: vertical; -webkit-line-clamp: 3; overflow: hidden; font-size: 1.05rem }
 
 .entry-heading { display: flex; gap: 1rem; align-items: center }
@@ -92,7 +94,7 @@ dialog form > p { margin: 0 }
 .note h3 a { color: inherit; text-decoration: none }
 .note h3 a:hover { text-decoration: underline }
 .note > .story { white-space: pre-line }
-.other-name { display: block; font: .9rem/1.4 var(--font-sans); color: var(--muted-foreground); overflow-wrap: anywhere }
+.other-name, .written-under { display: block; font: .9rem/1.4 var(--font-sans); color: var(--muted-foreground); overflow-wrap: anywhere }
 .note-actions { display: flex; flex-wrap: wrap; gap: .25rem; align-items: center; justify-content: end }
 .byline { display: flex; flex-wrap: wrap; gap: .35rem .6rem; align-items: center; font-size: .875rem; color: var(--muted-foreground) }
 

@@ -1,7 +1,7 @@
 // A note as the page shows it.
 import ../share/subjects { Subject }
 import ./early_names { EarlyName }
-import ./guide { Guide, in_story_order }
+import ./guide { Guide, in_story_order, name_id, written_under }
 import ./mentions { Passage }
 import ./notes { Version }
 import ./state { OpenReport, Reached, Replacement }
@@ -22,6 +22,7 @@ pub data Card {
   key id: Text,
   version: Version,
   subject: Subject,
+  is_under_heading: Bool,  // or else it's written under another of its subject's names
   passages: List<Passage>,
   writer: Text,
   is_mine: Bool,
@@ -66,13 +67,15 @@ pub fn Card.new(guide: Guide, reached: Reached) -> Card {
   }
 
   Reached { id, note, .. } = reached
+  subject = guide.subject_of(note)
   replacements = guide.reading.replacements
   is_mine = note.writer_id == guide.reading.reader_id
   may_move = guide.reading.may(:move, note)
   Card {
     id,
     version: Version(id, note),
-    subject: guide.subject_of(note),
+    subject,
+    is_under_heading: written_under(note) == name_id(subject),
     passages: mentions.passages(note.text, guide.mentions_in(note)),
     writer: guide.name_of(note.writer_id),
     is_mine,

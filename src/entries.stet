@@ -3,13 +3,15 @@ import calls
 import server/backend { User }
 import ../share/subjects { Subject, tag_of }
 import ./cards { Card }
-import ./guide { Entry, Guide, count_gathered, is_about }
+import ./guide { Entry, Guide, count_gathered, is_about, joins_in }
+import ./joins { NameId, heading }
 import ./state { Reached, State }
 import ./words
 
 // `gist` is the first note that stands, which usually says who or where this is.
 pub data Summary {
   subject: Subject,
+  other_names: List<Text>,
   gist: Text?,
   note_count: Int,
   first_chapter: Int,
@@ -18,14 +20,14 @@ pub data Summary {
 
 // It counts the subject's notes that stand, and quotes one of them if there are any.
 pub spec fn Summary.sums_up(self, notes: [Reached]) -> Bool {
-  @note_count == notes.count(it => stands_under(it, @subject)) and match @gist {
-    some(text) => any it in notes { stands_under(it, @subject) and it.note.text == text }
+  @note_count == notes.count(it => stands_under(it, @subject, notes)) and match @gist {
+    some(text) => any it in notes { stands_under(it, @subject, notes) and it.note.text == text }
     none => @note_count == 0
   }
 }
 
-spec fn stands_under(reached: Reached, subject: Subject) -> Bool {
-  is_about(reached, subject.kind, subject.key) and not reached.is_replaced
+spec fn stands_under(reached: Reached, subject: Subject, notes: [Reached]) -> Bool {
+  is_about(reached, subject, notes) and not reached.is_replaced
 }
 
 pub fn Summary.new(guide: Guide, entry: Entry) -> Summary {
@@ -36,6 +38,7 @@ pub fn Summary.new(guide: Guide, entry: Entry) -> Summary {
   standing = entry.standing()
   Summary {
     subject: entry.subject,
+    other_names: guide.other_names_of(entry.subject).map(it => it.name),
     gist: standing.first()?.note.text,
     note_count: standing.size,
     first_chapter: entry.first_chapter(),
@@ -47,13 +50,13 @@ export query list(user: User, db: State) -> List<Summary> {
   spec reached = db.reached_by(user.id)
   claim succeeds and every summary in result { summary.sums_up(reached) }
   claim succeeds and every it in reached {
-    any summary in result { is_about(it, summary.subject.kind, summary.subject.key) }
+    any summary in result { is_about(it, summary.subject, reached) }
   }
 
   // No subject is listed twice, or without a note that she has reached.
   claim succeeds and every i, summary in result {
     (kind, key) = (summary.subject.kind, summary.subject.key)
-    (any it in reached { is_about(it, kind, key) }) and every j in 0..i {
+    (any it in reached { is_about(it, summary.subject, reached) }) and every j in 0..i {
       result[j].subject.kind != kind or result[j].subject.key != key
     }
   }
@@ -62,7 +65,9 @@ export query list(user: User, db: State) -> List<Summary> {
   guide.entries.map((_, entry) => Summary(guide, entry))
 }
 
-export query names(user: User, db: State) -> List<Subject> { Guide(db.reading(user)).subjects() }
+export query names(user: User, db: State) -> List<Subject> {
+  Guide(db.reading(user)).current_names()
+}
 
 // `mentioned_in` are other subjects' notes that name this one. `connections` are their subjects,
 // and those that this one's notes name. Neither draws on a note that has been replaced.
@@ -77,23 +82,36 @@ pub data EntryPage {
 // It has just its subject's notes that stand, folds away just those that are replaced, and sums
 // them up.
 spec fn EntryPage.is_true_to(self, notes: [Reached]) -> Bool {
-  Subject { kind, key, .. } = @summary.subject
-  cards.show_just(@notes, notes, it => is_about(it, kind, key) and not it.is_replaced)
-    and cards.show_just(@earlier_beliefs, notes, it => is_about(it, kind, key) and it.is_replaced)
+  subject = @summary.subject
+  cards.show_just(@notes, notes, it => is_about(it, subject, notes) and not it.is_replaced)
+    and cards.show_just(
+      @earlier_beliefs,
+      notes,
+      it => is_about(it, subject, notes) and it.is_replaced,
+    )
     and @summary.sums_up(notes)
 }
 
 export query one(user: User, db: State, tag: Text) -> EntryPage {
   spec reached = db.reached_by(user.id)
 
-  // It opens just when she has reached a note about a subject that has this tag.
+  spec joins = joins_in(reached)
+
+  // It opens for the name of any note that she has reached, and for any name that's joined.
   claim every it in reached {
     if tag_of(it.note.kind, words.key_of(it.note.name)) returns own { own != tag or succeeds }
   }
 
+  claim every join in joins {
+    if tag_of(join.other.0, join.other.1) returns own { own != tag or succeeds }
+  }
+
+  // What opens is the subject of a name that has this tag, and she has reached a note about it.
   claim if succeeds {
-    Subject { kind, key, .. } = result.summary.subject
-    tag_of(kind, key) == tag and any it in reached { is_about(it, kind, key) }
+    subject = result.summary.subject
+    (any name: NameId {
+      tag_of(name.0, name.1) == tag and heading(joins, name) == (subject.kind, subject.key)
+    }) and any it in reached { is_about(it, subject, reached) }
   }
 
   claim if succeeds { result.is_true_to(reached) }
@@ -102,7 +120,7 @@ export query one(user: User, db: State, tag: Text) -> EntryPage {
   entry = guide.entry_tagged(tag)
     else fail calls.not_found("There's nobody and nowhere by that name in your guide.")
   proof count_gathered(entry, guide.reading.notes, _ => true)
-  prove any it in reached { is_about(it, entry.subject.kind, entry.subject.key) }
+  prove any it in reached { is_about(it, entry.subject, reached) }
   page_of(guide, entry)
 }
 
@@ -136,7 +154,7 @@ fn cards_in(guide: Guide, entry: Entry, is_replaced: Bool = false) -> List<Card>
   claim cards.show_just(
     result,
     guide.reading.notes,
-    it => is_about(it, entry.subject.kind, entry.subject.key) and it.is_replaced == is_replaced,
+    it => is_about(it, entry.subject, guide.reading.notes) and it.is_replaced == is_replaced,
   )
 
   proof count_gathered(entry, guide.reading.notes, it => it.is_replaced == is_replaced)

@@ -59,6 +59,36 @@ pub fn join_names(writer: TestClient, name: Str, other_name: Str, chapter: Int, 
   writer.send(Server.notes.write(none, joining(name, other_name, chapter, text))).id
 }
 
+// Ann has reached the surprise that Aksel Berg is The Stranger, and Bo hasn't. `ids` are by
+// chapter.
+pub data Disguise { librarian: TestClient, ann: TestClient, bo: TestClient, ids: Map<Int, Text> }
+
+pub fn write_up_to_the_surprise() -> Disguise {
+  (librarian, ann, bo) = (open_library(), reader_at("ann", 12), reader_at("bo", 11))
+  story = [
+    wording("Aksel Berg", 1, "A ferryman."),
+    wording("Signe", 2, "Aksel's wife."),
+    wording("Aksel Berg", 3, "Drowned."),
+    wording("The Stranger", 5, "Watches Signe."),
+    wording("Signe", 7, "Fears the Stranger."),
+  ]
+
+  var ids = Map<Int, Text>()
+  for it in story { ids[it.chapter] = ann.send(Server.notes.write(none, it)).id }
+  Disguise { librarian, ann, bo, ids }
+}
+
+pub fn Disguise.unmask(edit self) {
+  surprise = joining("Aksel Berg", "The Stranger", 12, "Came back in disguise.")
+  @ids[12] = @ann.send(Server.notes.write(@ids[3], surprise)).id
+}
+
+pub fn write_disguise() -> Disguise {
+  var story = write_up_to_the_surprise()
+  story.unmask()
+  story
+}
+
 // A note as it is now, for a call that decides on it.
 pub fn seen(reader: TestClient, id: Str) -> Seen<Version> {
   Seen.of(reader.send(Server.replacements.earlier_note(id)))

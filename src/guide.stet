@@ -1,47 +1,69 @@
 // Assembles the guide from what one reader has reached. This is never given anything else, so
 // whatever it lists or counts is safe to show her.
-import ../share/subjects { Kind, Subject, tag_of }
+import ../share/subjects { Subject, tag_of }
+import ./joins { Headings, Join, NameId, heading }
 import ./mentions { Finder, Mention }
 import ./state { Note, Reached, Reading }
 import ./words
 
-// All that's known of one subject. There's at least one note, and they're in the story's order.
+// All that's known of one subject, under the name that heads it. There's at least one note, and
+// they're in the story's order.
 pub data Entry { subject: Subject, notes: List<Reached> }
 
 pub fn Entry.first_chapter(self) -> Int { @notes[0].note.chapter() }
 
 pub fn Entry.standing(self) -> List<Reached> { @notes.filter(it => not it.is_replaced) }
 
-pub spec fn is_about(reached: Reached, kind: Kind, key: Str) -> Bool {
-  reached.note.kind == kind and words.key_of(reached.note.name) == key
+// A name, as it's spelled by the first note that has it in either field.
+pub data Name { subject: Subject, first_chapter: Int }
+
+pub fn name_id(subject: Subject) -> NameId { (subject.kind, subject.key) }
+
+pub fn written_under(note: Note) -> NameId { (note.kind, words.key_of(note.name)) }
+
+pub fn also_known_as(note: Note) -> NameId? { (note.kind, words.key_of(try note.other_name)) }
+
+// The joins of those of `notes` that stand, in the story's order.
+pub fn joins_in(notes: [Reached]) -> List<Join> {
+  in_story_order(notes.filter(it => not it.is_replaced and it.note.other_name is not none))
+    .map(it => Join {
+      name: written_under(it.note),
+      other: also_known_as(it.note) else panic("it has just been picked for having one"),
+    })
+}
+
+// Whether one of `notes` belongs to the subject that has this heading, for a reader who has those.
+pub spec fn is_about(reached: Reached, subject: Subject, notes: [Reached]) -> Bool {
+  heading(joins_in(notes), written_under(reached.note)) == (subject.kind, subject.key)
 }
 
 // It has each of `notes` that's about its subject, once, and no other.
 pub spec fn Entry.gathers(self, notes: [Reached]) -> Bool {
-  is_permutation(@notes, notes.filter(it => is_about(it, @subject.kind, @subject.key)))
+  is_permutation(@notes, notes.filter(it => is_about(it, @subject, notes)))
 }
 
 pub proof fn count_gathered(entry: Entry, notes: [Reached], wanted: fn(Reached) -> Bool) {
   require entry.gathers(notes)
   claim entry.notes.count(wanted)
-    == notes.count(it => is_about(it, entry.subject.kind, entry.subject.key) and wanted(it))
-  claim every it in entry.notes {
-    notes.has(it) and is_about(it, entry.subject.kind, entry.subject.key)
-  }
-
+    == notes.count(it => is_about(it, entry.subject, notes) and wanted(it))
+  claim every it in entry.notes { notes.has(it) and is_about(it, entry.subject, notes) }
   claim every it in notes {
-    if is_about(it, entry.subject.kind, entry.subject.key) { entry.notes.has(it) }
+    if is_about(it, entry.subject, notes) { entry.notes.has(it) }
   }
 }
 
 pub type Guide {
   pub readonly reading: Reading,
-  pub readonly entries: Map<(Kind, Text), Entry>,  // in the order that the story introduces them
+  pub readonly entries: Map<NameId, Entry>,  // by heading, as the story introduces them
+  headings: Headings,
+  names: Map<NameId, Name>,  // all that she has reached, in the order that they enter
+  other_names: Map<NameId, List<Subject>>,  // by heading
   notes: Map<Text, Note>,
   finder: Finder,
 }
+  claim @headings.follow(joins_in(@reading.notes))
   // Each note is in its subject's entry, and there's no entry without one.
-  claim every it in @reading.notes { @entries.has((it.note.kind, words.key_of(it.note.name))) }
+  claim every it in @reading.notes { @entries.has(@headings.of(written_under(it.note))) }
   claim every key, entry in @entries {
     key == (entry.subject.kind, entry.subject.key)
       and entry.notes.size > 0
@@ -51,25 +73,61 @@ pub type Guide {
 pub fn Guide.new(take reading: Reading) -> Guide {
   claim identical(result.reading, reading)
 
-  var entries = Map<(Kind, Text), Entry>()
   story = in_story_order(reading.notes)
-  for done, reached in story {
-    invariant every it in story[..done] { entries.has((it.note.kind, words.key_of(it.note.name))) }
-    invariant every key, entry in entries {
-      key == (entry.subject.kind, entry.subject.key)
-        and entry.notes.size > 0
-        and identical(entry.notes[..], story[..done].filter(it => is_about(it, key.0, key.1)))
-    }
+  headings = Headings(joins_in(reading.notes))
+  names = names_in(story)
+  entries = entries_of(story, headings, names)
 
-    // The earliest note decides how a name is spelled.
-    (kind, name) = (reached.note.kind, reached.note.name)
-    subject = Subject { kind, key: words.key_of(name), name }
-    entries.get_or_insert((kind, subject.key), Entry { subject, notes: [] }).notes.push(reached)
+  var in_guide = List<Subject>(), other_names = Map<NameId, List<Subject>>()
+  for id, name in names {
+    head = headings.of(id)
+    if entries.has(head) { in_guide.push(name.subject) }
+    if head != id { other_names.get_or_insert(head, []).push(name.subject) }
   }
 
   notes = Map.of(reading.notes, it => (it.id, it.note))
-  finder = Finder(entries.map((_, entry) => entry.subject))
-  Guide { reading, entries, notes, finder }
+  Guide { reading, entries, headings, names, other_names, notes, finder: Finder(in_guide) }
+}
+
+fn names_in(story: [Reached]) -> Map<NameId, Name> {
+  var names = Map<NameId, Name>()
+  for reached in story {
+    add_name(edit names, reached.note, reached.note.name)
+    if reached.note.other_name is some(other) { add_name(edit names, reached.note, other) }
+  }
+
+  names
+}
+
+fn add_name(edit names: Map<NameId, Name>, note: Note, name: Str) {
+  subject = Subject { kind: note.kind, key: words.key_of(name), name }
+  _ = names.get_or_insert(name_id(subject), Name { subject, first_chapter: note.chapter() })
+}
+
+fn entries_of(
+  story: [Reached],
+  headings: Headings,
+  names: Map<NameId, Name>,
+) -> Map<NameId, Entry> {
+  var entries = Map<NameId, Entry>()
+  for done, reached in story {
+    invariant every it in story[..done] { entries.has(headings.of(written_under(it.note))) }
+    invariant every key, entry in entries {
+      key == (entry.subject.kind, entry.subject.key)
+        and entry.notes.size > 0
+        and identical(
+          entry.notes[..],
+          story[..done].filter(it => headings.of(written_under(it.note)) == key),
+        )
+    }
+
+    head = headings.of(written_under(reached.note))
+    name = names.get(head) else panic("a heading is the name of one of the notes")
+    subject = Subject { kind: head.0, key: head.1, name: name.subject.name }
+    entries.get_or_insert(head, Entry { subject, notes: [] }).notes.push(reached)
+  }
+
+  entries
 }
 
 pub fn Guide.note(self, id: Str) -> read Note {
@@ -80,26 +138,31 @@ pub fn Guide.name_of(self, reader_id: Str) -> Text { @reading.names.get(reader_i
 
 pub fn Guide.subjects(self) -> List<Subject> { @entries.map((_, entry) => entry.subject) }
 
+// Each subject under each of its names. A name that has no notes is here only while it's joined.
+pub fn Guide.current_names(self) -> List<Subject> {
+  @names.values().map(it => it.subject).filter(it => @entry_named(name_id(it)) is not none)
+}
+
+pub fn Guide.other_names_of(self, subject: Subject) -> List<Subject> {
+  @other_names.get(name_id(subject)) else []
+}
+
 pub fn Guide.subject_of(self, note: Note) -> Subject {
-  entry = @entries.get((note.kind, words.key_of(note.name))) else panic("each note has an entry")
+  entry = @entry_named(written_under(note)) else panic("each note has an entry")
   entry.subject
 }
 
+pub fn Guide.entry_named(self, name: NameId) -> read Entry? { @entries.get(@headings.of(name)) }
+
 pub fn Guide.entry_of(self, subject: Subject) -> read Entry {
-  @entries.get((subject.kind, subject.key)) else panic("each subject has an entry")
+  @entry_named(name_id(subject)) else panic("each subject has an entry")
 }
 
 pub fn Guide.entry_tagged(self, tag: Str) -> read Entry? {
-  claim every key, _ in @entries {
-    if tag_of(key.0, key.1) returns own { own != tag or result is not none }
-  }
+  claim if result is some(entry) { entry.notes.size > 0 and entry.gathers(@reading.notes) }
 
-  claim if result is some(entry) {
-    entry.subject.tag() == tag and entry.notes.size > 0 and entry.gathers(@reading.notes)
-  }
-
-  for key, entry in @entries {
-    if tag_of(key.0, key.1) == tag { return entry }
+  for id, _ in @names {
+    if tag_of(id.0, id.1) == tag and @entry_named(id) is some(entry) { return entry }
   }
 
   none
@@ -109,10 +172,14 @@ pub fn Guide.subjects_named(self, text: Str) -> List<Subject> {
   @finder.find(text).map(it => it.subject)
 }
 
-// The other subjects that a note names.
+// The other subjects that a note names, each under its heading. None of its own subject's names
+// counts, even where a namesake of the other kind came first.
 pub fn Guide.mentions_in(self, note: Note) -> List<Mention> {
-  own = @subject_of(note)
-  @finder.find(note.text).filter(it => it.subject.key != own.key)
+  own = @headings.of(written_under(note))
+  var found = @finder.find(note.text)
+  found.retain(it => @headings.of((note.kind, it.subject.key)) != own)
+  for edit mention in found { mention.subject = @entry_of(mention.subject).subject }
+  found
 }
 
 pub fn Guide.names_subject(self, note: Note, subject: Subject) -> Bool {

@@ -7,7 +7,8 @@ import server/scenarios { TestClient, becomes_true, wait }
 import ./account { sign_in_by_form, signed_in }
 import ./entries
 import ./fixtures {
-  open_library, page_for, read_to, reader_at, replace_note, seen, tag_for, wording, write_note,
+  joining, open_library, page_for, read_to, reader_at, replace_note, seen, tag_for, wording,
+  write_note,
 }
 import ./main { play }
 import ./moving
@@ -303,14 +304,19 @@ test "Back doesn't bring back a name that a librarian has moved" {
   })
 }
 
-type Remedy = move | postpone | reword | rename | remove
+type Remedy = move | postpone | reword | rename | part | remove
 
 test "whatever is done about a spoiler, Back doesn't show it again, even for a moment" {
   set_time_limit(3m)
   play(() => {
     (librarian, ann) = (open_library(), reader_at("ann", 4))
     remedy = each(Remedy.all)
-    was = if remedy is :rename { wording("Holm", 2, "Rows.") } else { wording("Aksel", 2, "Fled.") }
+    was = match remedy {
+      :rename => wording("Holm", 2, "Rows.")
+      :part => joining("Aksel", "Holm", 2, "Rows.")
+      else => wording("Aksel", 2, "Fled.")
+    }
+
     written = librarian.send(Server.notes.write(none, was))
     tab = ann.open_tab(each("/", "/chapters?number=2", "/guide/{written.tag}"))
     expect is_spoiled(tab)
@@ -322,6 +328,7 @@ test "whatever is done about a spoiler, Back doesn't show it again, even for a m
       :postpone => revise(librarian, shown, wording("Aksel", 12, "Fled."))
       :reword => revise(librarian, shown, wording("Aksel", 2, "Drowned."))
       :rename => revise(librarian, shown, wording("A stranger", 2, "Rows."))
+      :part => revise(librarian, shown, wording("Aksel", 2, "Rows."))
       :remove => librarian.send(Server.notes.remove(shown))
     }
 

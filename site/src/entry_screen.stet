@@ -3,7 +3,7 @@ import icons { Icon }
 import ../../src/entries
 import ./note_card { EarlierBeliefs, NoteList }
 import ./shell { Shell }
-import ./subject_views { Emblem, SubjectLinks }
+import ./subject_views { Emblem, OtherNames, SubjectLinks }
 
 view EntryScreen(tag: Text) at "/guide/{tag}" in Shell {
   live entry = await Server.entries.one(tag)
@@ -17,10 +17,11 @@ view EntryScreen(tag: Text) at "/guide/{tag}" in Shell {
       <h1>{@subject.name}</h1>
       <p>"{@subject.kind.label} · in the guide since chapter {@entry.summary.first_chapter}"</p>
     </hgroup>
-    <a class="button primary" href="/write?about={tag}">
+    <a class="button primary" href="/write?about={@subject.tag()}">
       <Icon name={icons.feather}/>"Add a note"
     </a>
   </header>
+  <OtherNames summary={@entry.summary}/>
   <div class="with-aside">
     <div class="stack">
       <h2>"What we know"</h2>

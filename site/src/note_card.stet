@@ -37,6 +37,9 @@ view NoteCard(card: Card, shows_subject: Bool, terms: Str) {
       if shows_subject {
         <h3><a href={address_of(card.subject)}>{card.subject.name}</a></h3>
       }
+      if not card.is_under_heading {
+        <small class="written-under">"Written under {card.version.wording.name}"</small>
+      }
       <NoteText card={card} terms={terms}/>
       <OtherName name={card.version.wording.other_name}/>
       <div class="byline">

@@ -13,6 +13,11 @@ pub view Emblem(subject: Subject) {
   }
 }
 
+pub view OtherNames(summary: Summary) {
+  if summary.other_names.is_empty() { return }
+  <p class="other-names">"Also known as {summary.other_names.join(", ")}"</p>
+}
+
 // A subject is new if the story introduces it in the chapter `bookmark`.
 pub view EntryCards(summaries: [Summary], bookmark: Int) {
   <ul class="entries">
@@ -23,6 +28,7 @@ pub view EntryCards(summaries: [Summary], bookmark: Int) {
           <h3><a href={address_of(summary.subject)}>{summary.subject.name}</a></h3>
           if summary.first_chapter == bookmark { <span class="badge warning">"New"</span> }
         </div>
+        <OtherNames summary={summary}/>
         <p class="story gist">{summary.gist else "What we believed has since been replaced."}</p>
         <small class="muted">
           "Since chapter {summary.first_chapter} · {summary.note_count.with_noun("note", "notes")}"
