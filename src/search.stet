@@ -1,9 +1,11 @@
 // Searching the guide as it stands at the reader's bookmark.
 import text_search
 import server/backend { User }
+import ../share/subjects { Subject }
 import ./cards { Card }
 import ./entries { Summary }
-import ./guide { Guide, in_story_order }
+import ./guide { Guide, in_story_order, name_id, written_under }
+import ./joins { NameId }
 import ./state { Note, Reached, State }
 
 const most_notes = 50
@@ -13,10 +15,10 @@ pub type Terms = Text where it.char_count() <= 100, "Search for up to 100 charac
 // `notes` has the first of the notes that match, and `note_count` counts them all.
 pub data Results { entries: List<Summary> = [], notes: List<Card> = [], note_count: Int = 0 }
 
-// Every word has to be in a name, or else in a note and its subject's name.
+// Every word has to be in a subject's names, or else in a note and its subject's names.
 export query find(user: User, db: State, terms: Terms) -> Results {
   spec reached = db.reached_by(user.id)
-  spec sought = words_in(terms)
+  spec sought = Sought(Guide(db.reading(user)), words_in(terms))
   claim succeeds
   claim if succeeds {
     result.note_count == reached.count(it => is_found(it, sought))
@@ -41,8 +43,10 @@ export query find(user: User, db: State, terms: Terms) -> Results {
   if wanted.is_empty() { return Results {} }
 
   guide = Guide(db.reading(user))
-  named = guide.entries.values().filter(it => has_all(it.subject.name, wanted))
-  matches = guide.reading.notes.filter(it => not it.is_replaced and note_has_all(it.note, wanted))
+  named =
+    guide.entries.values().filter(it => missing_from_names(guide, it.subject, wanted).is_empty())
+  search = Sought(guide, wanted)
+  matches = guide.reading.notes.filter(it => not it.is_replaced and search.is_in(it.note))
   Results {
     entries: named.map(it => Summary(guide, it)),
     notes: first_cards(guide, matches),
@@ -66,17 +70,39 @@ fn first_cards(guide: Guide, matches: [Reached]) -> List<Card> {
   cards.of(guide, story[..min(story.size, most_notes)])
 }
 
-spec fn is_found(reached: Reached, wanted: [Text]) -> Bool {
-  not reached.is_replaced and wanted.size > 0 and note_has_all(reached.note, wanted)
+spec fn is_found(reached: Reached, sought: Sought) -> Bool {
+  not reached.is_replaced and sought.words.size > 0 and sought.is_in(reached.note)
 }
 
 fn words_in(terms: Str) -> List<Text> {
   text_search.fold(terms).words().list().map(word => Text(word))
 }
 
-fn note_has_all(note: Note, wanted: [Text]) -> Bool { has_all("{note.name} {note.text}", wanted) }
+// `missing` has the words that are in none of a joined subject's names, under each of those names.
+// So the names are searched once, and not again for each note.
+data Sought { words: List<Text>, missing: Map<NameId, List<Text>> }
 
-fn has_all(text: Str, wanted: [Text]) -> Bool {
-  folded = text_search.fold(text)
-  wanted.all(word => folded.contains(word))
+fn Sought.new(guide: Guide, words: [Text]) -> Sought {
+  claim result.words == words
+
+  var missing = Map<NameId, List<Text>>()
+  for subject in guide.subjects() {
+    others = guide.other_names_of(subject)
+    if others.is_empty() { continue }
+    rest = missing_from_names(guide, subject, words)
+    for name in others + [subject] { missing[name_id(name)] = rest }
+  }
+
+  Sought { words, missing }
+}
+
+fn Sought.is_in(self, note: Note) -> Bool {
+  folded = text_search.fold("{note.name} {note.other_name else ""} {note.text}")
+  (@missing.get(written_under(note)) else @words).all(word => folded.contains(word))
+}
+
+fn missing_from_names(guide: Guide, subject: Subject, words: [Text]) -> List<Text> {
+  others = guide.other_names_of(subject).map(it => it.name)
+  folded = text_search.fold("{subject.name} {others.join(" ")}")
+  words.filter(word => not folded.contains(word))
 }

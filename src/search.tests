@@ -1,6 +1,8 @@
 import test_tabs { css }
 import server/scenarios { becomes_true }
-import ./fixtures { open_library, read_to, reader_at, replace_note, write_note }
+import ./fixtures {
+  Disguise, write_disguise, open_library, read_to, reader_at, replace_note, write_note,
+}
 import ./main { play }
 
 test "a search finds what stands at the bookmark, and nothing beyond it" with scenarios, test_tabs {
@@ -96,5 +98,27 @@ test "hidden notes don't use up a long list of results" with scenarios {
     results = reader_at("ann", 2).send(Server.search.find("waits"))
     expect Set.of(results.notes.map(it => it.id)).size == 50
     expect results.notes.size == 50 and results.note_count == 51
+  })
+}
+
+test "a search treats all of a subject's names as its name, for a reader who has reached the join"
+    with scenarios, test_tabs {
+  play(() => {
+    Disguise { ann, bo, .. } = write_disguise()
+    searches: List<(Text, List<Text>, List<Text>)> = [
+      ("stranger", ["Names 1", "Notes 4"], ["Names 1", "Notes 2"]),
+      ("berg", ["Names 1", "Notes 3"], ["Names 1", "Notes 2"]),
+      ("stranger berg", ["Names 1", "Notes 3"], ["Nothing up to chapter 11"]),
+      ("stranger ferryman", ["Notes 1"], ["Nothing up to chapter 11"]),
+      ("stranger drowned", ["Nothing up to chapter 12"], ["Nothing up to chapter 11"]),
+      ("bergthe", ["Nothing up to chapter 12"], ["Nothing up to chapter 11"]),
+    ]
+
+    (ahead, behind) = (ann.open_tab("/"), bo.open_tab("/"))
+    for (terms, for_ann, for_bo) in searches {
+      ahead.type("Search the guide", terms)
+      behind.type("Search the guide", terms)
+      expect ahead.texts(css("main h2")) == for_ann and behind.texts(css("main h2")) == for_bo
+    }
   })
 }
