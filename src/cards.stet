@@ -1,7 +1,7 @@
 // A note as the page shows it.
 import ../share/subjects { Subject }
-import ./early_names { EarlyName }
-import ./guide { Guide, in_story_order, name_id, written_under }
+import ./early_names
+import ./guide { Guide, Name, in_story_order, name_id, written_under }
 import ./mentions { Passage }
 import ./notes { Version }
 import ./state { OpenReport, Reached, Replacement }
@@ -31,7 +31,7 @@ pub data Card {
   replaces: List<Link>,
   replaced_by: Link?,  // the earliest, if there are several
   reports: List<ShownReport>,
-  early_names: List<EarlyName>,  // only for someone who could do something about them
+  early_names: List<Name>,  // only for someone who could do something about them
 }
 
 pub spec fn Card.shows(self, reached: Reached) -> Bool {

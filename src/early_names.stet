@@ -1,26 +1,23 @@
 // Spotting a note that uses a name before the chapter where the guide introduces it. That's only a
 // hint, since the book may give the name sooner than anyone has written about it.
 import server/backend { User }
-import ../share/subjects { Kind, Subject }
-import ./guide { Guide }
+import ../share/subjects { Kind }
+import ./guide { Guide, Name }
 import ./state { Note, State }
 import ./words
 
-pub data EarlyName { subject: Subject, first_chapter: Int }
-
-// Those of `subjects` that have no note by `chapter`, once each.
-fn among(guide: Guide, subjects: [Subject], chapter: Int) -> List<EarlyName> {
-  var early = Map<Text, EarlyName>()
-  for subject in subjects {
-    first_chapter = guide.entry_of(subject).first_chapter()
-    if first_chapter > chapter { early[subject.key] = EarlyName { subject, first_chapter } }
+// Those of `names` that haven't entered the guide by `chapter`, once each.
+fn among(names: [Name], chapter: Int) -> List<Name> {
+  var early = Map<Text, Name>()
+  for name in names {
+    if name.first_chapter > chapter { early[name.subject.key] = name }
   }
 
   early.values()
 }
 
-pub fn in_note(guide: Guide, note: Note) -> List<EarlyName> {
-  among(guide, guide.subjects_named(note.text), note.chapter())
+pub fn in_note(guide: Guide, note: Note) -> List<Name> {
+  among(guide.names_given(note.text), note.chapter())
 }
 
 // For a note that's being typed. This knows only the names that its writer has reached.
@@ -31,16 +28,13 @@ export query in_draft(
   name: Text,
   text: Text,
   chapter: Int,
-) -> List<EarlyName> {
+  other_name: Text = "",
+) -> List<Name> {
   guide = Guide(db.reading(user))
-  key = words.key_of(name)
-  var subjects = guide.subjects_named(text).filter(it => it.key != key)
+  keys = [words.key_of(name), words.key_of(other_name)]
 
-  // If only the other kind has this name, the note would still bring the name forward.
-  namesakes = guide.subjects().filter(it => it.key == key)
-  if (namesakes.first_where(it => it.kind == kind) else namesakes.first()) is some(own) {
-    subjects.insert(0, own)
-  }
-
-  among(guide, subjects, chapter)
+  // If only the other kind has one of its names, the note would still bring that name forward.
+  other_kind = if kind is :character { Kind.place } else { Kind.character }
+  own = keys.filter_map(key => guide.name((kind, key)) else guide.name((other_kind, key)))
+  among(own + guide.names_given(text).filter(it => not keys.has(it.subject.key)), chapter)
 }

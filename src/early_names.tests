@@ -1,7 +1,10 @@
 import test_tabs { css }
 import server/scenarios
 import ./desk
-import ./fixtures { open_library, reader_at, seen, tag_for, write_note }
+import ./fixtures {
+  Disguise, join_names, replace_note, write_disguise, open_library, reader_at, seen, tag_for,
+  write_note,
+}
 import ./main { play }
 import ./reports
 
@@ -105,5 +108,65 @@ test "if the book does give the name sooner, a note on it clears the warning"
     expect tab.is_visible("Place · in the guide since chapter 1")
     tab.visit("/desk")
     expect tab.is_visible("No note uses a name before the guide introduces it.")
+  })
+}
+
+// ## Other names
+
+test "a warning goes by the name, though its subject has been there for longer"
+    with scenarios, test_tabs {
+  play(() => {
+    Disguise { librarian, ann, .. } = write_disguise()
+    _ = join_names(ann, "Signe", "Fru Berg", 10, "Takes his name.")
+    warning: List<Text> = ["Fru Berg isn't in the guide until chapter 10."]
+    tab = ann.open_tab("/write?about={tag_for("Aksel Berg")}&chapter=6")
+    tab.type("Name", "The Stranger")
+    tab.type("What do we learn?", "Asks after Fru Berg.")
+    expect tab.texts(css(".early-name span")) == warning
+    tab.click("Add to the guide")
+    expect tab.texts(css(".early-name span")) == warning
+    expect librarian.open_tab("/desk").texts(css("#early .early-name span")) == warning
+    tab.click(css(".story a", text: "Fru Berg"))
+    expect tab.texts(css("h1")) == ["Signe"]
+
+    behind = reader_at("cy", 9).open_tab("/chapters?number=6")
+    expect behind.is_visible("Asks after Fru Berg.") and behind.count(css(".story a")) == 0
+
+    tab.back()
+    tab.click("Introduce the name sooner")
+    expect tab.value("Name") == "Fru Berg"
+  })
+}
+
+test "a draft is warned if its other name would come forward" with scenarios, test_tabs {
+  play(() => {
+    Disguise { ann, .. } = write_disguise()
+    tab = ann.open_tab("/write?about={tag_for("Signe")}&chapter=4")
+    tab.type("Also known as", "the stranger")
+    tab.type("What do we learn?", "Is the Stranger.")
+    expect tab.texts(css(".early-name span"))
+      == ["The Stranger isn't in the guide until chapter 5."]
+    tab.type("Which chapter reveals it?", "5")
+    expect tab.texts(css(".early-name span")) == []
+  })
+}
+
+test "a name still enters with a note that has since been replaced" with scenarios, test_tabs {
+  play(() => {
+    librarian = open_library()
+    _ = write_note(librarian, "Signe", 1, "Keeps the light.")
+    wedding = join_names(librarian, "Signe", "Fru Berg", 10, "Takes his name.")
+    _ = replace_note(librarian, wedding, "Signe", 15, "Never married.")
+    for chapter in [9, 10] {
+      _ = write_note(librarian, "Nils", chapter, "Sees Fru Berg in {chapter}.")
+    }
+
+    if each(true, false) {
+      _ = write_note(librarian, "FRU BERG", 20, "Is someone else.")
+    }
+
+    tab = librarian.open_tab("/desk")
+    expect tab.texts(css("#early .story")) == ["Sees Fru Berg in 9."]
+    expect tab.texts(css(".early-name span")) == ["Fru Berg isn't in the guide until chapter 10."]
   })
 }

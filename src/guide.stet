@@ -23,6 +23,11 @@ pub fn written_under(note: Note) -> NameId { (note.kind, words.key_of(note.name)
 
 pub fn also_known_as(note: Note) -> NameId? { (note.kind, words.key_of(try note.other_name)) }
 
+pub fn names_of(note: Note) -> List<NameId> {
+  own = written_under(note)
+  if also_known_as(note) is some(other) { [own, other] } else { [own] }
+}
+
 // The joins of those of `notes` that stand, in the story's order.
 pub fn joins_in(notes: [Reached]) -> List<Join> {
   in_story_order(notes.filter(it => not it.is_replaced and it.note.other_name is not none))
@@ -59,7 +64,8 @@ pub type Guide {
   names: Map<NameId, Name>,  // all that she has reached, in the order that they enter
   other_names: Map<NameId, List<Subject>>,  // by heading
   notes: Map<Text, Note>,
-  finder: Finder,
+  link_finder: Finder,
+  name_finder: Finder,  // This also finds a name that has left her guide, since others still have it.
 }
   claim @headings.follow(joins_in(@reading.notes))
   // Each note is in its subject's entry, and there's no entry without one.
@@ -86,7 +92,8 @@ pub fn Guide.new(take reading: Reading) -> Guide {
   }
 
   notes = Map.of(reading.notes, it => (it.id, it.note))
-  Guide { reading, entries, headings, names, other_names, notes, finder: Finder(in_guide) }
+  (link_finder, name_finder) = (Finder(in_guide), Finder(names.map((_, name) => name.subject)))
+  Guide { reading, entries, headings, names, other_names, notes, link_finder, name_finder }
 }
 
 fn names_in(story: [Reached]) -> Map<NameId, Name> {
@@ -168,15 +175,17 @@ pub fn Guide.entry_tagged(self, tag: Str) -> read Entry? {
   none
 }
 
-pub fn Guide.subjects_named(self, text: Str) -> List<Subject> {
-  @finder.find(text).map(it => it.subject)
+pub fn Guide.name(self, id: NameId) -> Name? { @names.get(id) }
+
+pub fn Guide.names_given(self, text: Str) -> List<Name> {
+  @name_finder.find(text).map(it => @names[name_id(it.subject)])
 }
 
 // The other subjects that a note names, each under its heading. None of its own subject's names
 // counts, even where a namesake of the other kind came first.
 pub fn Guide.mentions_in(self, note: Note) -> List<Mention> {
   own = @headings.of(written_under(note))
-  var found = @finder.find(note.text)
+  var found = @link_finder.find(note.text)
   found.retain(it => @headings.of((note.kind, it.subject.key)) != own)
   for edit mention in found { mention.subject = @entry_of(mention.subject).subject }
   found

@@ -3,11 +3,12 @@ import calls
 import server/backend { User }
 import ../share/moves { is_left_behind }
 import ../share/subjects { Subject }
-import ./guide { Guide, in_story_order }
+import ./guide { Guide, Name, in_story_order, name_id, names_of, written_under }
 import ./notes { Version }
-import ./state { Reached, Reading, State }
+import ./state { Note, Reached, Reading, State }
 
-pub data Related { subject: Subject, version: Version }
+// `subject` has the name that it's written under, and `gives_away` are the moved note's names.
+pub data Related { subject: Subject, version: Version, gives_away: List<Text> }
 
 // These are from all of her chapters. The page narrows them as she types one.
 export query related(user: User, db: State, id: Text) -> List<Related> {
@@ -15,19 +16,32 @@ export query related(user: User, db: State, id: Text) -> List<Related> {
   related_in(db.reading(user), id)
 }
 
-// The other notes that are about this one's subject or name it, if it enters the guide here.
+// The other notes that have or give one of this one's names, if that name enters the guide here.
 fn related_in(take reading: Reading, id: Str) -> List<Related> {
   claim every it in result { is_among(it.version, reading.notes) }
 
   guide = Guide(reading)
-  subject = guide.subject_of(guide.note(id))
-  if guide.note(id).chapter() > guide.entry_of(subject).first_chapter() { return [] }
-  found = guide.reading.notes.filter(it => {
-    it.id != id and (guide.subject_of(it.note) == subject or guide.names_subject(it.note, subject))
+  entering = names_of(guide.note(id))
+    .filter_map(it => guide.name(it))
+    .filter(it => it.first_chapter == guide.note(id).chapter())
+  if entering.is_empty() { return [] }
+  in_story_order(guide.reading.notes).filter_map(it => {
+    gives_away = given_away(guide, it.note, entering)
+    if it.id == id or gives_away.is_empty() { return none }
+    own = guide.name(written_under(it.note)) else panic("she has reached each note's name")
+    Related { subject: own.subject, version: Version(it.id, it.note), gives_away }
   })
+}
 
-  in_story_order(found)
-    .map(it => Related { subject: guide.subject_of(it.note), version: Version(it.id, it.note) })
+// A note's own name in its text doesn't mean a namesake of the other kind.
+fn given_away(guide: Guide, note: Note, names: [Name]) -> List<Text> {
+  (in_fields, in_text) = (names_of(note), guide.names_given(note.text))
+  names
+    .filter(
+      it => in_fields.has(name_id(it.subject))
+        or (in_text.has(it) and it.subject.key != in_fields[0].1)
+    )
+    .map(it => it.subject.name)
 }
 
 // Refuses a move unless each of `ticked` would be listed for it now, just as she saw it.

@@ -1,12 +1,13 @@
 import calls { Edit }
 import tasks
 import test_tabs { BrowserTab, css }
-import server/scenarios { TestClient, wait }
+import server/scenarios { TestClient, becomes_true, wait }
 import ../share/subjects { Kind }
 import ./desk
 import ./entries
 import ./fixtures {
-  open_library, page_for, read_to, reader_at, replace_note, seen, tag_for, wording, write_note,
+  Disguise, join_names, write_disguise, open_library, page_for, read_to, reader_at, replace_note,
+  seen, tag_for, wording, write_note,
 }
 import ./main { play }
 import ./moving
@@ -33,8 +34,8 @@ fn write_about_holm() -> (TestClient, TestClient, List<Text>) {
   (librarian, ann, ids)
 }
 
-fn begin_move(librarian: TestClient, text: Str, to: Int) -> BrowserTab {
-  tab = librarian.open_tab(page_for("Holm"))
+fn begin_move(librarian: TestClient, text: Str, to: Int, about: Str = "Holm") -> BrowserTab {
+  tab = librarian.open_tab(page_for(about))
   tab.click("Options for “{text}”")
   tab.click("Move to another chapter…")
   tab.type(chapter_field, "{to}")
@@ -228,5 +229,63 @@ test "notes that are moved together all move or none does, whoever else acts at 
       expect chapters_of(ann, ids)
         == if is_made[0] { [15, 15, 15, 8, 15, 20] } else { [2, 3, 6, 8, 10, 20] }
     })
+  })
+}
+
+// ## Other names
+
+test "the dialog goes by the name, and moving a join parts its names until the new chapter" {
+  play(() => {
+    Disguise { librarian, ann, .. } = write_disguise()
+    open = ann.open_tab(page_for("Aksel Berg"))
+    tab = begin_move(librarian, "Watches Signe.", 9, about: "Aksel Berg")
+    expect listed_in(tab) == ["Signe · Chapter 7"]
+    expect tab.is_visible("These notes would still give The Stranger away. Move them too?")
+    tab.type(chapter_field, "15")
+    expect listed_in(tab)
+      == ["Signe · Chapter 7", "Aksel Berg · Chapter 12", "Also known as The Stranger"]
+    tab.click("Cancel")
+
+    tab.click("Options for “Came back in disguise.”")
+    tab.click("Move to another chapter…")
+    tab.type(chapter_field, "15")
+    expect listed_in(tab) == []
+    tab.click("Move the note")
+    expect becomes_true(15s, () => open.texts(css(".note > .story")) == ["A ferryman.", "Drowned."])
+    expect not open.screen().contains("Stranger") and ann.send(Server.entries.list()).size == 3
+  })
+}
+
+test "each name that enters with a note is followed, even into its own subject's notes" {
+  play(() => {
+    librarian = open_library()
+    is_new = each(true, false)
+    if not is_new { _ = write_note(librarian, "Holm", 1, "A smuggler.") }
+    join = join_names(librarian, "Holm", "The Fox", 2, "Has a nickname.")
+    _ = write_note(librarian, "Holm", 3, "Is proud to be the Fox.")
+    _ = write_note(librarian, "Holm", 4, "Owns a boat.")
+    _ = write_note(librarian, "Eva", 5, "Fears the Fox.")
+    _ = join_names(librarian, "Nils", "THE FOX", 6, "Is him.")
+    _ = write_note(librarian, "The Fox", 7, "An inn, called The Fox.", kind: :place)
+
+    // Once the join is replaced, The Fox may have left her own guide.
+    related = librarian.send(Server.left_behind.related(join))
+    expect related.map(it => Int(it.version.chapter))
+      == if is_new { [3, 4, 5, 6] } else { [3, 5, 6] }
+    for id in [join, related[related.size - 1].version.id] {
+      _ = replace_note(librarian, id, "Eva", 30, "Knows better.")
+    }
+
+    expect librarian.send(Server.left_behind.related(join)) == related
+    tab = librarian.open_tab(page_for("Holm"))
+    tab.click("What we used to believe")
+    tab.click("Options for “Has a nickname.”")
+    tab.click("Move to another chapter…")
+    tab.type(chapter_field, "9")
+    names = if is_new { "Holm and The Fox" } else { "The Fox" }
+    expect tab.is_visible("These notes would still give {names} away. Move them too?")
+    tab.click("All of them")
+    tab.click(css("dialog .primary"))
+    expect chapters_of(librarian, related.map(it => it.version.id)).all(it => it == 9)
   })
 }

@@ -54,6 +54,7 @@ pub data QueryArguments {
   id: Text,
   kind: Kind,
   name: Text,
+  other_name: Text,
   text: Text,
   terms: Terms,
   chapter: Int,
@@ -72,7 +73,7 @@ pub fn no_query_spoils(
   claim result
 
   proof state.same_reading(one, other, user)
-  QueryArguments { id, kind, name, text, terms, chapter, number } = arguments
+  QueryArguments { id, kind, name, other_name, text, terms, chapter, number } = arguments
   is_same = match asked {
     :my_name => agree(one, other, db => account.my_name(user, db))
     :book_details => agree(one, other, db => book.details(user, db))
@@ -83,7 +84,7 @@ pub fn no_query_spoils(
     :waiting_reports => agree(one, other, db => desk.waiting(user, db))
     :desk_work => agree(one, other, db => desk.work(user, db))
     :early_names =>
-      agree(one, other, db => early_names.in_draft(user, db, kind, name, text, chapter))
+      agree(one, other, db => early_names.in_draft(user, db, kind, name, text, chapter, other_name))
     :edition => agree(one, other, db => edition.current(user, db))
     :entry_list => agree(one, other, db => entries.list(user, db))
     :names => agree(one, other, db => entries.names(user, db))

@@ -74,7 +74,7 @@ pub view MoveDialog(card: Card, decision: calls.deciding_on<Version>, on.close) 
         <p class="alert">"The notes that it may leave behind can't be listed. {error.message}"</p>
       }
       if not @listed.is_empty() {
-        <LeftBehind name={card.subject.name} listed={@listed} ticked={edit @ticked}/>
+        <LeftBehind listed={@listed} ticked={edit @ticked}/>
       }
       <footer>
         <button type="button" on.click={on.close()}>"Cancel"</button>
@@ -86,9 +86,11 @@ pub view MoveDialog(card: Card, decision: calls.deciding_on<Version>, on.close) 
   </dialog.Dialog>
 }
 
-view LeftBehind(name: Str, listed: [Related], edit ticked: Map<Text, Version>) {
+view LeftBehind(listed: [Related], edit ticked: Map<Text, Version>) {
+  live names = Set.of(listed.flat_map(it => it.gives_away)).keys().join(" and ")
+
   <fieldset class="left-behind">
-    <legend>"These notes would still give {name} away. Move them too?"</legend>
+    <legend>"These notes would still give {@names} away. Move them too?"</legend>
     <label>
       <input
         type="checkbox"

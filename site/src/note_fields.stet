@@ -39,13 +39,14 @@ pub view NoteFields(edit draft: Draft<Wording>, known: [Subject], bookmark: Int,
   <EarlyNameWarning
     kind={@draft.kind.value() else :character}
     name={@draft.name.text()}
+    other_name={@draft.other_name.text()}
     text={@draft.text.text()}
     chapter={@draft.chapter.value() else bookmark}
   />
 }
 
-view EarlyNameWarning(kind: Kind, name: Str, text: Str, chapter: Int) {
-  live latest = Server.early_names.in_draft(kind, name, text, chapter)
+view EarlyNameWarning(kind: Kind, name: Str, other_name: Str, text: Str, chapter: Int) {
+  live latest = Server.early_names.in_draft(kind, name, text, chapter, other_name)
   live kept = calls.keep_previous(@latest)
   live found = @kept.value else []
 

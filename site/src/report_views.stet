@@ -3,7 +3,7 @@ import calls
 import icons { Icon }
 import widgets/dialog
 import ../../src/cards { Card, ShownReport }
-import ../../src/early_names { EarlyName }
+import ../../src/guide { Name }
 import ../../src/notes { Version }
 import ../../src/reports
 import ./note_words { Quote }
@@ -49,7 +49,7 @@ pub view ReportLine(report: ShownReport, note_id: Str) {
   </div>
 }
 
-pub view EarlyNameLine(early: EarlyName, children: view()) {
+pub view EarlyNameLine(early: Name, children: view()) {
   <div class="report early-name">
     <Icon name={icons.triangle_alert}/>
     <span>"{early.subject.name} isn't in the guide until chapter {early.first_chapter}."</span>
