@@ -28,6 +28,7 @@ test "each route keeps users apart" with scenarios {
     :shared(
       "/_calls/entries/* /_calls/search/* /_calls/early_names/* /_calls/notes/whereabouts /_calls/replacements/*"
     ),
+    :shared("/_calls/separate_names/*"),
     :shared("/_calls/reports/send"),
     :shared_input("POST /_calls/reports/close", "note_id"),
     :shared_input("POST /_calls/notes/write", "replaces"),

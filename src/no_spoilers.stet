@@ -21,6 +21,7 @@ import ./removals { Extent }
 import ./replacements
 import ./reports
 import ./search { Terms }
+import ./separate_names
 import ./state { Bookmark, Chapter, State, UserName }
 
 // ## Queries
@@ -47,6 +48,7 @@ pub table Query   | route: Str {
   removal_extent  | "removals/extent"
   earlier_note    | "replacements/earlier_note"
   search          | "search/find"
+  separate_names  | "separate_names/in_draft"
 }
 
 // Each query takes the ones that it needs.
@@ -95,6 +97,8 @@ pub fn no_query_spoils(
     :removal_extent => agree(one, other, db => removals.extent(user, db, id))
     :earlier_note => agree(one, other, db => replacements.earlier_note(user, db, id))
     :search => agree(one, other, db => search.find(user, db, terms))
+    :separate_names =>
+      agree(one, other, db => separate_names.in_draft(user, db, kind, name, chapter))
   }
 
   prove is_same by { cases asked }

@@ -20,6 +20,7 @@ import ./replacements
 import ./reports
 import ./reset
 import ./search
+import ./separate_names
 import ./state { database, State }
 
 // To keep one user from filling the server, add `calls_per_tenant` (`stet doc OVERLOAD`).
@@ -46,6 +47,7 @@ pub fn add(edit router: backend.Router) {
   replacements.add_routes(edit router)
   reports.add_routes(edit router)
   search.add_routes(edit router)
+  separate_names.add_routes(edit router)
 
   // A move sends each ticked note back whole, and 4,000 of those would be over the usual 2 MB. Keep
   // queries out of this group, or a page gets their news late (see `check_is_librarian`).

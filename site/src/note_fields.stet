@@ -1,11 +1,13 @@
 // The fields of a note, for writing one and for revising it.
 import calls
 import editing { Draft }
+import icons { Icon }
 import text_search
 import widgets/combobox
 import ../../share/subjects { Kind, Subject }
 import ../../src/early_names
 import ../../src/notes { Wording }
+import ../../src/separate_names
 import ./report_views { EarlyNameLine }
 
 // `known` are the subjects in the writer's own guide, and `first` is the earliest chapter to offer.
@@ -43,6 +45,36 @@ pub view NoteFields(edit draft: Draft<Wording>, known: [Subject], bookmark: Int,
     text={@draft.text.text()}
     chapter={@draft.chapter.value() else bookmark}
   />
+  <SeparateNameWarning draft={edit @draft} chapter={@draft.chapter.value() else bookmark}/>
+}
+
+view SeparateNameWarning(edit draft: Draft<Wording>, chapter: Int) {
+  live kind = @draft.kind.value() else Kind.character
+  live typed = Text(@draft.name.text().trim())
+  live found = Server.separate_names.in_draft(@kind, @typed, chapter)
+
+  fn switch_to(name: Str) {
+    editing.enter(edit @draft.name, name)
+    if text_search.equals_no_case(@draft.other_name.text().trim(), name) {
+      editing.enter(edit @draft.other_name, "")
+    }
+
+    Window.focus("note-name")
+  }
+
+  <div role="status" class="warnings">
+    for other in @found else [] key other.key {
+      <div class="report separate-name">
+        <Icon name={icons.triangle_alert}/>
+        <span>
+          "Readers at chapter {chapter} take {@typed} and {other.name} for separate {@kind.name}s."
+        </span>
+        <button type="button" class="link" on.click={switch_to(other.name)}>
+          "Write under {other.name}"
+        </button>
+      </div>
+    }
+  </div>
 }
 
 view EarlyNameWarning(kind: Kind, name: Str, other_name: Str, text: Str, chapter: Int) {
