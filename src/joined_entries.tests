@@ -115,6 +115,24 @@ test "a name with no notes links and opens only while it's joined" {
   })
 }
 
+test "a subject's page opens the form at the field for another name, with its heading filled in" {
+  play(() => {
+    Disguise { ann, bo, .. } = write_disguise()
+    tab = ann.open_tab(page_for(each("Aksel Berg", "The Stranger")))
+    tab.click("Add a note")
+    expect tab.value("Name") == "Aksel Berg" and not tab.is_focused("Also known as")
+    tab.back()
+    tab.click("Add another name")
+    expect tab.value("Name") == "Aksel Berg" and tab.is_focused("Also known as")
+    tab.type("Also known as", "Aksel")
+    tab.type("What do we learn?", "Aksel to his friends.")
+    tab.type("Which chapter reveals it?", "1")
+    tab.click("Add to the guide")
+    expect tab.texts(css(".other-names")) == ["Also known as Aksel, The Stranger"]
+    expect bo.open_tab(page_for("Aksel")).texts(css(".other-names")) == ["Also known as Aksel"]
+  })
+}
+
 test "a join ends at its note's replacement, unless that joins them again" {
   play(() => {
     Disguise { librarian, ann, ids, .. } = write_disguise()

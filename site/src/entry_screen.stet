@@ -17,6 +17,7 @@ view EntryScreen(tag: Text) at "/guide/{tag}" in Shell {
       <h1>{@subject.name}</h1>
       <p>"{@subject.kind.label} · in the guide since chapter {@entry.summary.first_chapter}"</p>
     </hgroup>
+    <a class="button" href="/write?about={@subject.tag()}&adds_name=true">"Add another name"</a>
     <a class="button primary" href="/write?about={@subject.tag()}">
       <Icon name={icons.feather}/>"Add a note"
     </a>

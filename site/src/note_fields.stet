@@ -11,7 +11,7 @@ import ../../src/separate_names
 import ./report_views { EarlyNameLine }
 
 // `known` are the subjects in the writer's own guide, and `first` is the earliest chapter to offer.
-pub view NoteFields(edit draft: Draft<Wording>, known: [Subject], bookmark: Int, first: Int = 1) {
+pub view NoteFields(edit draft: Draft<Wording>, known: [Subject], bookmark: Int, first: Int = 1, adds_name: Bool = false) {
   <fieldset class="row">
     <legend>"This note is about a"</legend>
     for kind in Kind.all {
@@ -21,7 +21,7 @@ pub view NoteFields(edit draft: Draft<Wording>, known: [Subject], bookmark: Int,
     }
   </fieldset>
   <NameField draft={edit @draft} known={known}/>
-  <OtherNameField draft={edit @draft} known={known}/>
+  <OtherNameField draft={edit @draft} known={known} has_focus={adds_name}/>
   <div>
     <label for="note-text">"What do we learn?"</label>
     <textarea id="note-text" class="story" rows="4" required value={edit @draft.text}></textarea>
@@ -122,7 +122,7 @@ view NameField(edit draft: Draft<Wording>, known: [Subject]) {
   </div>
 }
 
-view OtherNameField(edit draft: Draft<Wording>, known: [Subject]) {
+view OtherNameField(edit draft: Draft<Wording>, known: [Subject], has_focus: Bool) {
   live typed = @draft.other_name.text()
   live others = known.filter(it => {
     it.kind == @draft.kind.value() and not text_search.equals_no_case(it.name, @draft.name.text())
@@ -134,6 +134,7 @@ view OtherNameField(edit draft: Draft<Wording>, known: [Subject]) {
     <label for="note-other-name">"Also known as"</label>
     <combobox.Combobox
       id="note-other-name"
+      autofocus={has_focus}
       autocomplete="off"
       form-part={edit @draft.other_name}
       text={@typed}

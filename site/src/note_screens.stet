@@ -12,8 +12,8 @@ import ./note_fields { NoteFields }
 import ./note_words { Quote }
 import ./shell { Shell }
 
-// `about` is the tag of a subject to fill in.
-view WriteScreen(about: Text? = none, chapter: Int? = none) at "/write" in Shell {
+// `about` is the tag of a name to fill in, and `adds_name` starts her at the field for another.
+view WriteScreen(about: Text? = none, chapter: Int? = none, adds_name: Bool = false) at "/write" in Shell {
   live progress = await Server.bookmarks.mine()
   live known = await Server.entries.names()
 
@@ -31,6 +31,7 @@ view WriteScreen(about: Text? = none, chapter: Int? = none) at "/write" in Shell
       kind={@subject?.kind else :character}
       name={@subject?.name else ""}
       chapter={chapter}
+      adds_name={adds_name}
       known={@known}
       bookmark={@progress.bookmark}
     />
@@ -82,6 +83,7 @@ view NewNoteForm(
   bookmark: Int,
   chapter: Int? = none,
   earlier: Version? = none,
+  adds_name: Bool = false,
 ) {
   live suggested = min(max(chapter else bookmark, 1), bookmark)
   var draft = Draft<Wording>.blank().preset((edit new) => {
@@ -113,6 +115,7 @@ view NewNoteForm(
       known={known}
       bookmark={bookmark}
       first={(earlier?.chapter else 0) + 1}
+      adds_name={adds_name}
     />
     <footer>
       <button type="button" on.click={router.push("/")}>"Cancel"</button>
