@@ -5,7 +5,7 @@ import server/two_worlds
 import ./account { joined, signed_in }
 import ./early_names
 import ./fixtures {
-  open_library, read_to, reader_at, replace_note, seen, tag_for, wording, write_note,
+  join_names, open_library, read_to, reader_at, replace_note, seen, tag_for, wording, write_note,
 }
 import ./left_behind
 import ./main { play }
@@ -16,6 +16,7 @@ import ./removals { remove_work_of }
 import ./replacements
 import ./reports
 import ./entries
+import ./separate_names
 
 // This fails if a user can see or change what's another's, or use what's only for staff. It finds
 // each export by itself. What the whole circle is meant to share is listed here.
@@ -61,6 +62,7 @@ test "nothing that a reader or a librarian does tells her what's beyond her book
       (librarian, ann, ahead) = (open_library(5), reader_at("ann", 5), reader_at("bo", 30))
       belief = write_note(ann, "Aksel", 3, "Drowned.")
       _ = write_note(ann, "Signe", 1, "Fears Holm.")
+      nickname = join_names(ann, "Signe", "The Keeper", 2, "Keeps the light.")
       (leaver, leaver_id) = invited("cy")
       read_to(leaver, 2)
       rumor = write_note(leaver, "Nils", 2, "Is rich.")
@@ -68,12 +70,16 @@ test "nothing that a reader or a librarian does tells her what's beyond her book
       _ = worlds.secretly(owner: ahead, outsiders: [ann, librarian], () => {
         culprit = write_note(ahead, "Holm", 6, "Sank Aksel's boat.")
         ahead.send(Server.reports.send(seen(ahead, culprit), 20))
+        _ = join_names(ahead, "Aksel", "Signe", 6, "Wore her coat.")
+        _ = replace_note(ahead, nickname, "Signe", 6, "Isn't the keeper.")
         _ = replace_note(ahead, rumor, "Nils", 7, "Is poor.")
         ahead.post_call(Server.notes.write(belief, wording("Aksel", 6, "Fled.")))
       })
 
       for outsider in [copy ann, copy librarian] {
         _ = outsider.post_call(Server.entries.one(tag_for("Holm")))
+        _ = outsider.send(Server.entries.one(tag_for("The Keeper")))
+        _ = outsider.send(Server.separate_names.in_draft(:character, "Aksel", 3))
         _ = write_note(outsider, "Holm", 4, "Is rich.")
         doubt = replace_note(outsider, belief, "Aksel", 5, "Is missing.")
         outsider.send(Server.replacements.mark(seen(outsider, belief), seen(outsider, doubt)))
@@ -121,6 +127,7 @@ test "nobody can tell what has become of the notes that she has moved her bookma
         expect read_to(outsider, 41) fails e and e.message == "The book ends at chapter 40."
         for shown in known { try_every_change(outsider, shown, belief) }
         _ = outsider.send(Server.early_names.in_draft(:character, "Holm", "Signe met Mons.", 1))
+        _ = outsider.send(Server.separate_names.in_draft(:character, "Holm", 3))
       }
 
       ann.send(Server.notes.remove(seen(ann, belief)))

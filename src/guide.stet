@@ -65,7 +65,8 @@ pub type Guide {
   other_names: Map<NameId, List<Subject>>,  // by heading
   notes: Map<Text, Note>,
   link_finder: Finder,
-  name_finder: Finder,  // This also finds a name that has left her guide, since others still have it.
+  // This also finds a name that has left her guide, since others still have it.
+  name_finder: Finder,
 }
   claim @headings.follow(joins_in(@reading.notes))
   // Each note is in its subject's entry, and there's no entry without one.

@@ -7,8 +7,8 @@ import server/scenarios { TestClient, becomes_true, wait }
 import ./account { sign_in_by_form, signed_in }
 import ./entries
 import ./fixtures {
-  joining, open_library, page_for, read_to, reader_at, replace_note, seen, tag_for, wording,
-  write_note,
+  Disguise, write_disguise, joining, open_library, page_for, read_to, reader_at, replace_note, seen,
+  tag_for, wording, write_note,
 }
 import ./main { play }
 import ./moving
@@ -159,6 +159,34 @@ test "what she's typing stays, but its warning goes, and it isn't given an earli
     expect tab.count(css(".early-name")) == 0 and tab.value("What do we learn?") == "Fears Holm."
     tab.click("Add to the guide")
     expect ann.send(Server.entries.names()).map(it => it.name) == ["Aksel"]
+  })
+}
+
+test "a page, a list or a draft's warning loses a join, and Back doesn't bring it back" {
+  play(() => {
+    Disguise { ann, .. } = write_disguise()
+    tab = ann.open_tab(page_for("The Stranger"))
+    tab.click("Guide")
+    tab.click("Aksel Berg")
+    tab.click("Add another name")
+    tab.type("Which chapter reveals it?", "6")
+    expect tab.is_visible("Write under The Stranger")
+    steps = each(0..4)
+    for _ in 0..steps { tab.back() }
+    move_elsewhere(ann, tab, 11)
+    always(
+      () => ["Also known as The", "Written under", "Write under"].all(
+        it => not tab.screen().contains(it)
+      ),
+      () => {
+        for _ in steps..3 {
+          tab.back()
+          wait(3s)
+        }
+      },
+    )
+
+    expect tab.texts(css("h1")) == ["The Stranger"]
   })
 }
 
