@@ -203,3 +203,20 @@ test "a name that a place had first links to the place, except in the notes of t
     expect tab.texts(css("#mentions .story")) == ["Sees Holm."]
   })
 }
+
+test "a ring of 1,000 names is one entry, whose row still fits a phone" {
+  set_time_limit(3m)  // It needs Chromium.
+  play(() => {
+    Disguise { ann, .. } = write_disguise()
+    for n in 0..1000 {
+      _ = join_names(ann, "Alias {n}", "Alias {(n + 1) % 1000}", 1, "Is new.")
+    }
+
+    tab = ann.open_tab("/")
+    tab.resize(390, 800)
+    expect tab.texts(css("main h2")) == ["Characters 3"]
+    expect tab.texts(css(".entries small"))[1] == "Since chapter 1 · 1,000 notes"
+    expect tab.bounding_boxes(css(".entries > li")).all(it => it.width <= 390 and it.height <= 250)
+    expect not tab.overflows_horizontally(css("html"))
+  })
+}

@@ -26,7 +26,8 @@ fn related_in(take reading: Reading, id: Str) -> List<Related> {
     .filter(it => it.first_chapter == guide.note(id).chapter())
   if entering.is_empty() { return [] }
   in_story_order(guide.reading.notes).filter_map(it => {
-    gives_away = given_away(guide, it.note, entering)
+    gives_away =
+      entering.filter(name => has_or_gives(guide, it.note, name)).map(name => name.subject.name)
     if it.id == id or gives_away.is_empty() { return none }
     own = guide.name(written_under(it.note)) else panic("she has reached each note's name")
     Related { subject: own.subject, version: Version(it.id, it.note), gives_away }
@@ -34,14 +35,9 @@ fn related_in(take reading: Reading, id: Str) -> List<Related> {
 }
 
 // A note's own name in its text doesn't mean a namesake of the other kind.
-fn given_away(guide: Guide, note: Note, names: [Name]) -> List<Text> {
-  (in_fields, in_text) = (names_of(note), guide.names_given(note.text))
-  names
-    .filter(
-      it => in_fields.has(name_id(it.subject))
-        or (in_text.has(it) and it.subject.key != in_fields[0].1)
-    )
-    .map(it => it.subject.name)
+fn has_or_gives(guide: Guide, note: Note, name: Name) -> Bool {
+  names_of(note).has(name_id(name.subject))
+    or (guide.names_given(note.text).has(name) and written_under(note).1 != name.subject.key)
 }
 
 // Refuses a move unless each of `ticked` would be listed for it now, just as she saw it.

@@ -1,11 +1,12 @@
 #!/usr/bin/env python3
 """Fills the built server with a long novel's guide, and checks what it shows halfway through.
 
-Then one reader swamps it, and the librarian moves his notes and removes them.
+Then one reader swamps it, and the librarian moves his notes and removes them. Last, one
+character is given a thousand names.
 """
 import hashlib, http.client, json, os, re, subprocess, time
 
-CHAPTERS, NAMES, NOTES, BOOKMARK = 500, 400, 4000, 250
+CHAPTERS, NAMES, NOTES, BOOKMARK, RING = 500, 400, 4000, 250, 1000
 PORT = int(os.environ["PORT"])
 headers = {"content-type": "application/json", "origin": f"http://127.0.0.1:{PORT}"}
 
@@ -120,6 +121,36 @@ def check_swamped(name, moves_first):
     assert pages() == before
 
 
+# Each note has a name of its own, of the greatest length, and gives the next one's.
+def check_ring():
+    def name(n):
+        return f"Alias {n % RING:04} ".ljust(60, "x")
+
+    def within_a_second(export, **arguments):
+        start = time.monotonic()
+        result = timed(export, **arguments)
+        assert time.monotonic() - start < 1, export
+        return result
+
+    before = len(call("entries/list"))
+    ids = []
+    for n in range(RING):
+        text = f"Was called {name(n + 2)}. " + "They spoke of salt. " * 21
+        wording = {"kind": "character", "name": name(n), "other_name": name(n + 1), "chapter": 1, "text": text}
+        ids.append(call("notes/write", replaces=None, wording=wording)["id"])
+
+    listed = within_a_second("entries/list")
+    assert len(listed) == before + 1
+    assert [(it["note_count"], len(it["other_names"])) for it in listed if it["other_names"]] == [(RING, RING - 1)]
+    assert len(within_a_second("entries/one", tag=tag_of(name(7).lower().replace(" ", "-")))["notes"]) == RING
+    found = within_a_second("search/find", terms=name(500))
+    assert (len(found["entries"]), found["note_count"]) == (1, RING)
+    assert timed("separate_names/in_draft", kind="character", name=name(7), chapter=1) == []
+    related = timed("left_behind/related", id=ids[7])
+    assert sorted(ids.index(it["version"]["id"]) for it in related) == [5, 6, 8]
+    timed("entries/names")
+
+
 settings = {"ADMIN_EMAIL": "liv@example.com", "ADMIN_PASSWORD": "a-long-password", "SMTP": "log"}
 with open("server.log", "w") as log:
     server = subprocess.Popen([os.environ["PROGRAM"]], env=os.environ | settings, stdout=log, stderr=log)
@@ -127,6 +158,7 @@ with open("server.log", "w") as log:
         check()
         check_swamped("bo", moves_first=False)
         check_swamped("cy", moves_first=True)
+        check_ring()
     finally:
         server.terminate()
         server.wait()
