@@ -56,7 +56,7 @@ dialog form > p { margin: 0 }
 .entry-name a { color: inherit; text-decoration: none }
 .entry-name a::after { content: ""; position: absolute; inset: 0 }
 .entry-name .badge { margin-inline-start: auto }
-.other-names { color: var(--muted-foreground); overflow-wrap: anywhere }
+.other-names { max-height: 10rem; overflow-y: auto; color: var(--muted-foreground); overflow-wrap: anywhere }
 .entries .other-names { display: -webkit-box; -webkit-box-orient: vertical; -webkit-line-clamp: 2; overflow: hidden; font-size: .9rem }
 .gist { display: -webkit-box; -webkit-box-orient: vertical; -webkit-line-clamp: 3; overflow: hidden; font-size: 1.05rem }
 
