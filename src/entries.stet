@@ -46,23 +46,34 @@ pub fn Summary.new(guide: Guide, entry: Entry) -> Summary {
   }
 }
 
+// Each note's subject is summed up, and none is listed twice or without a note.
+spec fn lists_just(summaries: [Summary], notes: [Reached]) -> Bool {
+  (every summary in summaries { summary.sums_up(notes) })
+    and (every it in notes {
+      any summary in summaries { is_about(it, summary.subject, notes) }
+    })
+    and (every i, summary in summaries {
+      (kind, key) = (summary.subject.kind, summary.subject.key)
+      (any it in notes { is_about(it, summary.subject, notes) }) and every j in 0..i {
+        summaries[j].subject.kind != kind or summaries[j].subject.key != key
+      }
+    })
+}
+
 export query list(user: User, db: State) -> List<Summary> {
-  spec reached = db.reached_by(user.id)
-  claim succeeds and every summary in result { summary.sums_up(reached) }
-  claim succeeds and every it in reached {
-    any summary in result { is_about(it, summary.subject, reached) }
-  }
+  claim succeeds and lists_just(result, db.reached_by(user.id))
 
-  // No subject is listed twice, or without a note that she has reached.
-  claim succeeds and every i, summary in result {
-    (kind, key) = (summary.subject.kind, summary.subject.key)
-    (any it in reached { is_about(it, summary.subject, reached) }) and every j in 0..i {
-      result[j].subject.kind != kind or result[j].subject.key != key
-    }
-  }
+  summaries_in(Guide(db.reading(user)))
+}
 
-  guide = Guide(db.reading(user))
-  guide.entries.map((_, entry) => Summary(guide, entry))
+fn summaries_in(guide: Guide) -> List<Summary> {
+  claim lists_just(result, guide.reading.notes)
+
+  summaries = guide.entries.map((_, entry) => Summary(guide, entry))
+  prove summaries.size == guide.entries.size
+  prove every i, summary in summaries { summary.subject == guide.entries.values()[i].subject }
+  prove every summary in summaries { summary.sums_up(guide.reading.notes) }
+  summaries
 }
 
 export query names(user: User, db: State) -> List<Subject> {
@@ -117,6 +128,7 @@ export query one(user: User, db: State, tag: Text) -> EntryPage {
   claim if succeeds { result.is_true_to(reached) }
 
   guide = Guide(db.reading(user))
+  proof guide.knows_joined_names()
   entry = guide.entry_tagged(tag)
     else fail calls.not_found("There's nobody and nowhere by that name in your guide.")
   proof count_gathered(entry, guide.reading.notes, _ => true)

@@ -19,7 +19,12 @@ pub data Name { subject: Subject, first_chapter: Int }
 
 pub fn name_id(subject: Subject) -> NameId { (subject.kind, subject.key) }
 
-pub fn written_under(note: Note) -> NameId { (note.kind, words.key_of(note.name)) }
+pub fn written_under(note: Note) -> NameId {
+  // The claims and the code both call this, so only this claim would notice a mistake in it.
+  claim result.0 == note.kind and result.1 == words.key_of(note.name)
+
+  (note.kind, words.key_of(note.name))
+}
 
 pub fn also_known_as(note: Note) -> NameId? { (note.kind, words.key_of(try note.other_name)) }
 
@@ -30,11 +35,27 @@ pub fn names_of(note: Note) -> List<NameId> {
 
 // The joins of those of `notes` that stand, in the story's order.
 pub fn joins_in(notes: [Reached]) -> List<Join> {
+  claim every it in notes {
+    if not it.is_replaced and it.note.other_name is not none {
+      any join in result { is_made_by(join, it.note) }
+    }
+  }
+
+  claim every join in result {
+    any it in notes { not it.is_replaced and is_made_by(join, it.note) }
+  }
+
   in_story_order(notes.filter(it => not it.is_replaced and it.note.other_name is not none))
     .map(it => Join {
       name: written_under(it.note),
       other: also_known_as(it.note) else panic("it has just been picked for having one"),
     })
+}
+
+spec fn is_made_by(join: Join, note: Note) -> Bool {
+  join.name == (note.kind, words.key_of(note.name))
+    and note.other_name is some(other)
+    and join.other == (note.kind, words.key_of(other))
 }
 
 // Whether one of `notes` belongs to the subject that has this heading, for a reader who has those.
@@ -69,6 +90,7 @@ pub type Guide {
   name_finder: Finder,
 }
   claim @headings.follow(joins_in(@reading.notes))
+  claim every it in @reading.notes { has_names_of(@names, it.note) }
   // Each note is in its subject's entry, and there's no entry without one.
   claim every it in @reading.notes { @entries.has(@headings.of(written_under(it.note))) }
   claim every key, entry in @entries {
@@ -79,6 +101,7 @@ pub type Guide {
 
 pub fn Guide.new(take reading: Reading) -> Guide {
   claim identical(result.reading, reading)
+  claim joins_in(reading.notes) returns _
 
   story = in_story_order(reading.notes)
   headings = Headings(joins_in(reading.notes))
@@ -97,9 +120,18 @@ pub fn Guide.new(take reading: Reading) -> Guide {
   Guide { reading, entries, headings, names, other_names, notes, link_finder, name_finder }
 }
 
+spec fn has_names_of(names: Map<NameId, Name>, note: Note) -> Bool {
+  names.has((note.kind, words.key_of(note.name)))
+    and if note.other_name is some(other) { names.has((note.kind, words.key_of(other))) }
+}
+
 fn names_in(story: [Reached]) -> Map<NameId, Name> {
+  claim every it in story { has_names_of(result, it.note) }
+
   var names = Map<NameId, Name>()
-  for reached in story {
+  for done, reached in story {
+    invariant every it in story[..done] { has_names_of(names, it.note) }
+
     add_name(edit names, reached.note, reached.note.name)
     if reached.note.other_name is some(other) { add_name(edit names, reached.note, other) }
   }
@@ -117,6 +149,13 @@ fn entries_of(
   headings: Headings,
   names: Map<NameId, Name>,
 ) -> Map<NameId, Entry> {
+  claim every it in story { result.has(headings.of(written_under(it.note))) }
+  claim every key, entry in result {
+    key == (entry.subject.kind, entry.subject.key)
+      and entry.notes.size > 0
+      and identical(entry.notes[..], story.filter(it => headings.of(written_under(it.note)) == key))
+  }
+
   var entries = Map<NameId, Entry>()
   for done, reached in story {
     invariant every it in story[..done] { entries.has(headings.of(written_under(it.note))) }
@@ -166,8 +205,26 @@ pub fn Guide.entry_of(self, subject: Subject) -> read Entry {
   @entry_named(name_id(subject)) else panic("each subject has an entry")
 }
 
+pub proof fn Guide.knows_joined_names(self) {
+  claim every join in joins_in(@reading.notes) {
+    @names.has(join.other) and @entries.has(@headings.of(join.other))
+  }
+
+  joins.joined_names_share_a_heading(joins_in(@reading.notes))
+}
+
 pub fn Guide.entry_tagged(self, tag: Str) -> read Entry? {
-  claim if result is some(entry) { entry.notes.size > 0 and entry.gathers(@reading.notes) }
+  claim every id, _ in @names {
+    if tag_of(id.0, id.1) returns own {
+      own != tag or not @entries.has(@headings.of(id)) or result is not none
+    }
+  }
+
+  claim if result is some(entry) {
+    entry.notes.size > 0 and entry.gathers(@reading.notes) and any id, _ in @names {
+      tag_of(id.0, id.1) == tag and @headings.of(id) == name_id(entry.subject)
+    }
+  }
 
   for id, _ in @names {
     if tag_of(id.0, id.1) == tag and @entry_named(id) is some(entry) { return entry }

@@ -18,34 +18,28 @@ pub data Results { entries: List<Summary> = [], notes: List<Card> = [], note_cou
 // Every word has to be in a subject's names, or else in a note and its subject's names.
 export query find(user: User, db: State, terms: Terms) -> Results {
   spec reached = db.reached_by(user.id)
-  spec sought = Sought(Guide(db.reading(user)), words_in(terms))
   claim succeeds
-  claim if succeeds {
+  claim if succeeds and Sought(Guide(db.reading(user)), words_in(terms)) returns sought {
     result.note_count == reached.count(it => is_found(it, sought))
       and result.notes.size == min(result.note_count, 50)
-  }
-
-  claim if succeeds and result.note_count <= 50 {
-    cards.show_just(result.notes, reached, it => is_found(it, sought))
-  }
-
-  claim if succeeds {
-    every card in result.notes {
-      any it in reached { is_found(it, sought) and card.shows(it) }
-    }
+      and (if result.note_count <= 50 {
+        cards.show_just(result.notes, reached, it => is_found(it, sought))
+      })
+      and every card in result.notes {
+        any it in reached { is_found(it, sought) and card.shows(it) }
+      }
   }
 
   claim if succeeds {
     every summary in result.entries { summary.sums_up(reached) }
   }
 
-  wanted = words_in(terms)
+  (guide, wanted) = (Guide(db.reading(user)), words_in(terms))
+  search = Sought(guide, wanted)
   if wanted.is_empty() { return Results {} }
 
-  guide = Guide(db.reading(user))
   named =
     guide.entries.values().filter(it => missing_from_names(guide, it.subject, wanted).is_empty())
-  search = Sought(guide, wanted)
   matches = guide.reading.notes.filter(it => not it.is_replaced and search.is_in(it.note))
   Results {
     entries: named.map(it => Summary(guide, it)),

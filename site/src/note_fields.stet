@@ -11,7 +11,13 @@ import ../../src/separate_names
 import ./report_views { EarlyNameLine }
 
 // `known` are the subjects in the writer's own guide, and `first` is the earliest chapter to offer.
-pub view NoteFields(edit draft: Draft<Wording>, known: [Subject], bookmark: Int, first: Int = 1, adds_name: Bool = false) {
+pub view NoteFields(
+  edit draft: Draft<Wording>,
+  known: [Subject],
+  bookmark: Int,
+  first: Int = 1,
+  adds_name: Bool = false,
+) {
   <fieldset class="row">
     <legend>"This note is about a"</legend>
     for kind in Kind.all {

@@ -13,7 +13,11 @@ import ./note_words { Quote }
 import ./shell { Shell }
 
 // `about` is the tag of a name to fill in, and `adds_name` starts her at the field for another.
-view WriteScreen(about: Text? = none, chapter: Int? = none, adds_name: Bool = false) at "/write" in Shell {
+view WriteScreen(
+  about: Text? = none,
+  chapter: Int? = none,
+  adds_name: Bool = false,
+) at "/write" in Shell {
   live progress = await Server.bookmarks.mine()
   live known = await Server.entries.names()
 
