@@ -1,13 +1,13 @@
 # The Spoiler Safe Companion
 
-A reading circle's shared guide to a novel's characters and places, which shows each reader only what is known by her bookmark. Readers write short notes, each tied to a chapter, and mark the ones that replace an earlier belief. They can search the guide, follow the names in a note, look back over a chapter, and see how far it's safe to talk with each other. The librarian has a desk with reported notes and names that come too early, and moves them to a later chapter, along with any notes that would leave the name behind. NOTES.md has the rules.
+A reading circle's shared guide to a novel's characters and places, which shows each reader only what is known by her bookmark. Readers write short notes, each tied to a chapter, and mark the ones that replace an earlier belief. A note can give another name for its subject, and the two are one entry for those who have reached it. Readers can search the guide, follow the names in a note, look back over a chapter, and see how far it's safe to talk with each other. The librarian has a desk with reported notes and names that come too early, and moves them to a later chapter, along with any notes that would leave the name behind. NOTES.md has the rules.
 
     ADMIN_EMAIL=you@example.com ADMIN_PASSWORD=a-long-password stet run --watch
 
 Open http://127.0.0.1:8081, sign in as that first librarian, and describe the book. Anyone can then join, with a code that's mailed to her, which `stet run` prints. Librarians invite, rename and disable readers, and can remove a disabled reader's work in one step. Admins also give roles, and can demote or disable each other. It needs Node 22.15 or later.
 
     stet prove              # proves the claims
-    stet test --scripts     # runs the tests, and the built server with 8,000 notes
+    stet test --scripts     # runs the tests, and the built server with 9,000 notes
     stet accept             # records the stored types, after they change
 
 ## What's proved
@@ -15,15 +15,19 @@ Open http://127.0.0.1:8081, sign in as that first librarian, and describe the bo
 These are about the server, unless they say otherwise. They trust Stet's store and its sign-in, and say nothing of a call that panics or of how long a reply takes.
 
 - **Nothing beyond a reader's bookmark changes what she's told** (src/no_spoilers.stet). Take two stores that differ only in notes that she hasn't reached and the marks and reports on those, and, unless she's a librarian, in other readers' reports.
-  - Every list, page, search, count and refusal is the same from both, for a librarian too.
+  - Every list, page, search, count, warning and refusal is the same from both, for a librarian too. So nothing hints at a join that she hasn't reached, or at its end.
   - So is the reply to every change that she makes. The stores then still look the same to her, unless she has moved her bookmark on. That supposes that a new note's random id isn't in use.
   - The routes for accounts aren't compared, and can't call the functions that give out notes. A test fails if any other route is left out of the proof.
 - **A replaced note stays until she reaches its replacement, and no longer.** A note *stands* if she has reached it, and hasn't reached one that's marked as replacing it.
   - A subject's page, a chapter's recap and her own list have each of their notes that stands, once and with its whole text. They fold away just those that are replaced.
   - A search has each standing note that matches, and no other note. If over 50 match it has 50, and that those all differ is only tested.
   - The counts in the list of names, a search, the chapters and the circle are of just the notes that stand. A subject's summary quotes one of those, if it has any.
-  - A subject is listed once, and has a page, just when she has reached a note about it. That supposes that no two subjects share an address, which has 96 bits of a hash.
+  - A subject is listed once, and has a page, just when she has reached a note about it. That supposes that no two names share an address, which has 96 bits of a hash.
   - Whether two names are the same, whether a note matches a search, and which names it mentions are only tested.
+- **Two names are one subject just when notes that stand for her join them,** directly or through other names (src/joins.stet).
+  - Each note that she has reached belongs to exactly one listed subject, and is on its page with its text and both of its names unchanged.
+  - The address of a name opens its subject if she has reached a note under it, or it's joined. No other address opens anything.
+  - The last joining note gives the heading. Putting those notes in order is only tested, and so are the other names that a page or a row shows.
 - **No change can break these,** including one that's added later (src/rules.stet):
   - Only she moves her bookmark, and it's never past the end of the book.
   - Nobody writes for a chapter that she hasn't finished, or changes or removes a note that's beyond her bookmark, or a mark or a report on one. The exception is a mark whose other note is gone.
@@ -32,7 +36,7 @@ These are about the server, unless they say otherwise. They trust Stet's store a
 - **A change that's accepted does what she asked.**
   - A bookmark moves to any chapter of the book, unless it has been moved meanwhile.
   - A note that has been written or moved is in the guide of just the readers who have reached that chapter, and no note comes before the chapter that its writer chose.
-  - A note that's written or revised has the kind, name, chapter and text that she typed. One that's removed is in nobody's guide.
+  - A note that's written or revised has the kind, names, chapter and text that she typed. One that's removed is in nobody's guide.
   - A mark is there once it's made, alone or with a new note, and gone once it's taken back. A revision changes no mark, and no other note.
   - A note and those that are ticked with it all move, or none does, and only if each is in her guide just as it was sent. The reports that this answers close, and no other note, mark or report changes.
   - Removing a reader's work takes just those of her notes, marks and reports that the librarian has reached, and the marks and reports on those notes. It needs the reader to be disabled, and the confirmed count to be right.
@@ -43,7 +47,9 @@ In the page's own code, no number or position can be out of range. The exception
 
 ## What's only tested
 
-- The order of lists, a subject's connections, the names that a search finds, the warnings about early names, and which notes are on the desk. The list, the pages and the counts are also compared with a plain model.
+- The order of lists, a subject's connections, the names that a search finds, the warnings about early names and separate ones, and which notes are on the desk. The list, the pages, the counts, the joins and the names that a draft is offered are also compared with a plain model.
+- Which note a name enters with and takes its spelling from, and that a note's own name is refused as its other one.
+- That a ring of 1,000 names is answered within a second, and that its row fits a phone, which needs Chromium.
 - What the server adds to a reply, such as its headers, and that new ids don't count the notes. Scenes are played with and without hidden notes, and with those moved, revised and removed, and the replies are compared.
 - That other allowed changes are accepted, and that each is saved only once, through stale screens, races, lost replies and crashes.
 - That no address or title spells out a name or a search. src/addresses.tests follows every link, renames every subject, and compares.
@@ -57,14 +63,14 @@ No program can tell that a note's words give away more than its chapter does. Th
 
 ## Finding your way
 
-src/state.stet has the saved data. Its tables of notes, marks and reports are private fields, so other modules get their rows only from src/access.stet. (They aren't `Private` rows, since what hides a note is its chapter and not its owner.) src/guide.stet assembles a reader's guide, and most other files in src/ export what the screens in site/src/ call.
+src/state.stet has the saved data. Its tables of notes, marks and reports are private fields, so other modules get their rows only from src/access.stet. (They aren't `Private` rows, since what hides a note is its chapter and not its owner.) src/guide.stet assembles a reader's guide, and src/joins.stet works out which of her names are one subject. No join is saved, apart from its note. Most other files in src/ export what the screens in site/src/ call.
 
 The page uses Stet's look, dialogs, menus, toasts, combobox, avatars, icons and data table. It leaves out `SearchableSelect`, since a name may be new, and hover cards, since a link also works on a phone. Notes and accounts are lists of things to read or act on, with no columns to compare, so they aren't data tables.
 
 ## Putting it online
 Stet's pages are experimental.
 
-For a hosting service, run `stet release --verify --target x86_64-linux-gnu` and then `stet deploy docker`, which adds a Dockerfile and out/backup. Ship everything in out/, and give it these settings. `stet doc DEPLOY BACKUPS` has the rest.
+For a hosting service, run `stet release --verify --target x86_64-linux-gnu` and then `stet deploy docker`, which adds a Dockerfile and out/backup. Ship everything in out/, and give it these settings. `stet doc DEPLOY BACKUPS` has the rest. Back up before upgrading from a release that had no "Also known as", since that release can't read what this one saves.
 - HOST=0.0.0.0 serves other machines, and PORT is 8080 by default. HOSTS lists the names that people call it by, separated by commas, such as notes.example.com or a router's nas.lan or nas.fritz.box. The server refuses any other, apart from an address or a local name such as localhost.
 - STET_BEHIND_PROXY=https says that a proxy in front of it handles TLS. With no proxy, as on a local network, set it to `none`. Passwords and cookies then travel unencrypted.
 - DATA is the folder that it saves in, which has to be on a disk that lasts. After the first start, set DATA_THERE=1, so that it won't start empty if that disk is missing. Back it up with `out/backup --from FOLDER --to NEW_FOLDER`, and never with cp.

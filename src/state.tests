@@ -104,6 +104,9 @@ test "only a librarian moves a note, and that's all that she changes" {
   expect not is_allowed(each("ann", "bo"), current => current.notes.put("3", moved))
   expect not is_allowed("ann", current => current.notes.put("new", moved))
   expect not is_allowed("liv", current => current.notes.put("3", Note { ..moved, text: "Sails." }))
+  joining = Note { ..note_by("ann", 3), other_name: "Holm" }
+  expect is_allowed("ann", current => current.notes.put("3", joining))
+  expect not is_allowed(each("bo", "liv"), current => current.notes.put("3", joining))
   expect not is_allowed("liv", current => current.notes.put("3", note_by("ann", 1)))
 }
 
