@@ -4,8 +4,9 @@
 
 Nobody could be asked, so each has an answer for now.
 
-- **Is a draft warned if its own "Also known as" makes the join?** Yes. The warning that readers take names for separate goes by the name in the Name field, and by the notes that are saved. So a draft for chapter 6 that says Aksel Berg is The Stranger is warned, since it would give chapter 12 away. The alternative is to count the draft's own join, and say nothing.
-- **Can a name come too early once it has left her guide?** Yes. If the only note that gave "Fru Berg" has been replaced, the name no longer links or opens anything, but warnings and the move dialog still go by it, since readers who are behind still have it. The alternative is to forget it, and a librarian at the end of the book would then miss those spoilers.
+- **Is a librarian mailed about a note that's beyond her bookmark?** No. The ticket mails every librarian, but rule 1 outranks it, and even a mail with no details would count a hidden note. She isn't mailed when she gets there either, since she's then signed in and her desk has it. So if no librarian has reached a note, nobody hears of its report. The alternative is to keep the mail until she has reached the note.
+- **Does a mail that's still waiting count toward the ten?** Yes, for as long as she could still be sent it, and then for 24 hours from when it's sent. So the end of a long outage brings her ten of a reader's at most, which are his first. The alternative is to go by when he reported, and she could then get twenty at once.
+- **If a first report closes before its mail is sent, is a second one on that note mailed?** No. The ticket drops the one mail and sends none for further reports, so the note is only on the desk. The alternative is to mail the report that's left.
 
 ## Rules that always hold
 
@@ -28,6 +29,8 @@ A *visitor* can only join or sign in. A *reader* keeps a bookmark, reads the gui
 15. Two names are one subject for me just when notes that stand for me join them, directly or through other names.
 16. Nothing that I see or am told hints at a join that I haven't reached.
 17. Joining and parting lose no note. Each one that I've reached belongs to exactly one subject, with its words unchanged.
+18. My report is saved, and gets the same answer, whatever becomes of its mail.
+19. One report never brings a librarian two mails, unless a failure leaves it unknown whether the first was sent.
 
 ## Other rules
 
@@ -35,12 +38,13 @@ A *visitor* can only join or sign in. A *reader* keeps a bookmark, reads the gui
 - Anyone with an email address may join, and write without limit.
 - A bookmark is the last chapter that she has finished, and starts at 0. To look after the whole guide, a librarian puts hers at the end.
 - A note's text is shown as written, and a search finds it, even if it gives a name that enters the guide later. Its writer and the librarians are warned, once they've reached that name. That goes by the name, and not by its subject. A draft is also warned about the names in its two fields.
+- A name that only a replaced note gave as its other one no longer links or opens anything. Warnings and the move dialog still go by it, since readers who are behind still have it.
 - A name enters her guide with the first note that she has reached which has it in either field, even an earlier belief, and that note decides its spelling. A name with no notes of its own is in her guide only while it's joined.
 - A note may give one other name for its subject, under "Also known as". That can be any name but the note's own, and the field suggests those of the same kind in her guide. It's part of the note's words, so it's shown, revised, moved and removed with it. "Write what replaces it" fills in both names.
 - While that note stands for her, it *joins* its two names. Joins chain, and a repeat or a ring does no harm. A place never joins a character.
 - A joined subject is listed and counted once, and dates from its earliest note. It's headed by the name that its last standing joining note is written under, by chapter and then by time of writing. Its other names are on its page, and in its row as far as they fit, in the order that they entered. A note shows the name that it was written under, if that isn't the heading.
 - Any of a subject's names links to it, except in its own notes, and a search treats all of them as its name. Links to it have its heading's address. "Add a note" and "Add another name" fill in its heading.
-- A draft is warned if its subject has notes by the draft's chapter, earlier beliefs included, under names that aren't joined there to the one that she typed. One press switches to any of those, and clears "Also known as" if it had that name. She can still save.
+- A draft is warned if its subject has notes by the draft's chapter, earlier beliefs included, under names that aren't joined there to the one that she typed. One press switches to any of those, and clears "Also known as" if it had that name. She can still save. That goes by the Name field and the saved notes, so a draft is warned even if its own "Also known as" makes the join.
 - Names with the same words are the same name, whatever their case and whatever is between the words. So Anne-Marie is Anne Marie, but not Annemarie. Accents count, except in a search. Two characters with one name need telling apart, as Old Nils and Young Nils.
 - A note links to a name that it gives in full. If the name's last word has a capital, it needs one in the note too. Punctuation is ignored, so "He was old. Nils came" links to Old Nils. If a character and a place share a name, it links to the one that had the name first.
 - A name has up to 60 characters, a note up to 500, and a book up to 500 chapters. A search lists its first 50 notes, and counts them all.
@@ -55,6 +59,10 @@ A *visitor* can only join or sign in. A *reader* keeps a bookmark, reads the gui
 - Back and Forward bring a search back. It's cleared by a reload or a sign-out, or if it was typed at a later bookmark than hers is now. A link to the form for a note only fills in a name that's in her guide.
 - If it's online, an open page follows within a few seconds when a bookmark is moved on another device, or a note is moved, revised or removed. Back then asks the server, and doesn't show the screen as it was. A page that's offline keeps what it had.
 - A report has no words, only an optional chapter, which a librarian sees even if it's beyond her bookmark. The note stays visible meanwhile. Moving it later closes the reports that asked for no more than that.
+- When a note that has no open report gets one, each librarian who has reached the note is sent a mail of her own, unless she's the reporter or is disabled. A further report or a changed one sends nothing, and nor does one that was saved before the app mailed them.
+- The mail's subject is "A note was reported in" and the book's title. It gives the name that the note is written under and any other, its chapter and text, the reporter, any chapter that she suggests, and a link to the desk. Those are as they are when it's sent.
+- A librarian gets at most ten of these mails in 24 hours for one reader's reports, and the rest are never mailed. One that's dropped unsent doesn't count, and one that has to be repeated counts once.
+- A mail that can't be sent, even because mail isn't set up, is tried again for as long as its report is open. It's dropped if by then that has closed, even if its reporter has made another, or if the librarian has been disabled or made a reader, or the note is beyond her bookmark.
 - A librarian may move a note beyond her own bookmark, and then can't see it or move it back until she gets there. She can move one back only as far as the chapter that its writer chose.
 - When she moves a note later, the dialog follows each of its names that enters her guide at its chapter. It lists the other notes that she has reached which have that name in either field or give it in their text, and come before the chapter that she has typed. That includes earlier beliefs. None is ticked at first. Those that are listed and ticked move with it, and their reports close as for any move.
 - Only the first note's names are followed. If Eva's only note goes along with Holm's, the notes that name Eva stay where they are, unless the librarian moves Eva's note by itself first.
