@@ -231,9 +231,31 @@ fn may_handle_report(user: User, reporter_id: Str) -> Bool {
   reporter_id == user.id or is_librarian(user)
 }
 
-pub fn State.add_report(edit self, user: User, note_id: Str, belongs_in: Chapter?) {
+// Returns true if the note had no open report, which the reporter mustn't be told. If she's
+// changing her report, it keeps its id.
+pub fn State.add_report(
+  edit self,
+  user: User,
+  note_id: Str,
+  belongs_in: Chapter?,
+  new_id: Text,
+) -> Bool {
   _ = @note(user, note_id, :read)
-  @reports.put((note_id, user.id), Report { belongs_in })
+  is_first = @reports.all().under(note_id).keys().is_empty()
+  id = if @reports.get((note_id, user.id)) is some(earlier) { earlier.id } else { some(new_id) }
+  @reports.put((note_id, user.id), Report { belongs_in, id })
+  is_first
+}
+
+pub data Reported { note: Note, belongs_in: Chapter? }
+
+// What a mail may tell this member about a report, or none if she isn't to get one.
+pub fn State.reported_to(self, member: Member, about: ReportRef) -> Reported? {
+  if member.role < Role.librarian.rank() or member.disabled { return none }
+  if member.id == about.reporter_id or not @has_reached(member.id, about.note_id) { return none }
+  report = try @reports.get((about.note_id, about.reporter_id))
+  if report.id != about.id { return none }
+  Reported { note: try @notes.get(about.note_id), belongs_in: report.belongs_in }
 }
 
 // The answer doesn't depend on whether there's such a report, so it can't be used to look for one.

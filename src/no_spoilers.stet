@@ -163,7 +163,7 @@ fn send(
     :mark => replacements.mark(user, edit db, given.seen, given.other_seen)
     :unmark => replacements.unmark(user, edit db, given.id, given.other_id)
     :close_report => reports.close(user, edit db, given.id, given.other_id)
-    :report => reports.send(user, edit db, given.seen, given.belongs_in)
+    :report => reports.send(user, edit db, edit tx, given.seen, given.belongs_in)
   }
 
   (reply, db, tx)

@@ -1,12 +1,19 @@
 // A reader's report to the librarians that a note gives something away. It has no words of its
 // own, since those could spoil the book for a librarian who is still reading it.
 import calls { Seen }
-import server/backend { User }
+import server/backend { Tx, User }
 import ./notes { Version }
-import ./state { Chapter, State }
+import ./report_mail
+import ./state { Chapter, ReportRef, State }
 
 // Reporting a note again replaces her earlier report.
-export mutation send(user: User, edit db: State, seen: Seen<Version>, belongs_in: Chapter?) {
+export mutation send(
+  user: User,
+  edit db: State,
+  edit tx: Tx,
+  seen: Seen<Version>,
+  belongs_in: Chapter?,
+) {
   note = notes.as_seen(db, user, seen, :read)
   if belongs_in is some(chapter) {
     db.check_in_book(chapter)
@@ -18,7 +25,9 @@ export mutation send(user: User, edit db: State, seen: Seen<Version>, belongs_in
     }
   }
 
-  db.add_report(user, seen.value.id, belongs_in)
+  report = ReportRef { note_id: seen.value.id, reporter_id: user.id, id: tx.new_id() }
+  is_first = db.add_report(user, report.note_id, belongs_in, report.id)
+  if is_first { report_mail.queue(db, edit tx, report) }
 }
 
 // The reporter withdraws it, or a librarian dismisses it.

@@ -17,6 +17,7 @@ import ./notes
 import ./people
 import ./removals
 import ./replacements
+import ./report_mail
 import ./reports
 import ./reset
 import ./search
@@ -48,6 +49,7 @@ pub fn add(edit router: backend.Router) {
   reports.add_routes(edit router)
   search.add_routes(edit router)
   separate_names.add_routes(edit router)
+  router.background(() => report_mail.send_queued())
 
   // A move sends each ticked note back whole, and 4,000 of those would be over the usual 2 MB. Keep
   // queries out of this group, or a page gets their news late (see `check_is_librarian`).
@@ -59,6 +61,7 @@ pub fn add(edit router: backend.Router) {
 fn add_account_routes(edit router: backend.Router) {
   claim never uses State.reading
   claim never uses State.note
+  claim never uses State.reported_to
 
   account.add_routes(edit router)
   people.add_routes(edit router)

@@ -4,6 +4,7 @@ part look_alike
 part rules
 
 import calls
+import json { Json }
 import server/backend { User }
 import server/members { Member, Members }
 import server/saved_state
@@ -53,7 +54,13 @@ pub fn Note.chapter(self) -> Chapter {
 }
 
 pub data Mark { marked_by: Text }
-pub data Report { belongs_in: Chapter? }
+
+// The id tells it from its reporter's earlier ones on that note. It's none in a report that was
+// saved before they were mailed.
+pub data Report { belongs_in: Chapter?, id: Text? = none }
+pub data ReportRef { note_id: Text, reporter_id: Text, id: Text }
+
+pub ReportRef is Json
 
 pub type State {
   // By user id. Show these to others, and not email addresses.
