@@ -86,5 +86,10 @@ fn try_to_send(mailer: Mailer, desk: Href, job: jobs.Job<Delivery>) {
   }
 
   // With the key, her mailbox can hide a second copy, which is as well even if it's worded anew.
-  jobs.require_sent(mail.try_send_smtp(mailer.relay, job.idempotency_key, message))
+  verdict = mail.try_send_smtp_if(mailer.relay, job.idempotency_key, message, () => {
+    // A slow relay may have taken a minute to get this far.
+    letter_for(database.state(), database.members(), job.value) == letter
+  })
+
+  jobs.require_sent(verdict)
 }

@@ -1,11 +1,15 @@
 import calls { Edit }
+import tasks
 import test_tabs { css }
-import server/scenarios { Checkpoint, OutgoingCall, TestClient, checkpoint, wait }
+import server/scenarios {
+  Checkpoint, OutgoingCall, PeerResponse, TestClient, becomes_true, checkpoint, day, kill, set_peer,
+  start, wait,
+}
 import ./account { signed_in }
 import ./book { Details }
 import ./desk
 import ./fixtures { joining, read_to, seen, wording, write_note }
-import ./main { play }
+import ./main { play, usual_settings }
 import ./moving
 import ./notes
 import ./people { invited }
@@ -182,5 +186,163 @@ test "no title or note can keep a mail from being sent, or add to its headers" w
     mail = circle.mails_to("cara")[0]
     expect mail.header("subject").ends_with(" Bcc: bo@example.com")
     expect body_of(mail).ends_with("Reported by: Bo{link_lines}")
+  })
+}
+
+// ## When mail can't be sent
+
+// Longer than the longest wait between two tries.
+const retry_time = 15m
+
+fn Circle.texts_to(self, name: Str) -> List<Text> {
+  @mails_to(name).map(mail => Text(body_of(mail).lines()[3]))
+}
+
+test "a mail outlasts an outage and a restart, unless its report has closed" with scenarios {
+  play(() => {
+    circle = Circle()
+    Circle { ann, bo, bo_id, note, .. } = circle
+    second = write_note(ann, "Aksel Berg", 3, "Has a second boat.")
+    set_peer("smtp", :down)
+    for id in [note, second] { report(bo, id) }
+    expect circle.on_desk() == 2
+    bo.send(Server.reports.close(second, bo_id))
+    wait(each(1s, day * 5))
+    kill()
+    set_peer("smtp", :ok)
+    start([])
+    expect circle.mail_counts(after: retry_time) == (1, 1)
+    expect circle.texts_to("admin") == [drowning] and circle.texts_to("cara") == [drowning]
+  })
+}
+
+test "with no mail set up, a report gets the usual answer, and its mail waits" with scenarios {
+  play(() => {
+    circle = Circle()
+    reporting = Server.reports.send(seen(circle.bo, circle.note), 9)
+    usual = circle.bo.post_call(reporting)
+    expect circle.mail_counts() == (1, 1)
+    circle.bo.send(Server.reports.close(circle.note, circle.bo_id))
+
+    // With no settings at all, a test's build prints its mail. test/report_mail.py covers that.
+    start([each(Text("SMTP="), "MAIL_FROM=", "SITE_URL=")])
+    reply = circle.bo.post_call(reporting)
+    expect (reply.status(), reply.body) == (200, usual.body) and circle.on_desk() == 1
+    expect circle.mail_counts(after: retry_time) == (1, 1)
+    start(usual_settings())
+    expect circle.mail_counts() == (2, 2)
+  })
+}
+
+type Mishap = dismissed | removed | moved_later | revised_later | bookmark_back | demoted | disabled
+
+// Returns how many mails Liv is still to get about Bo's report. Cara is at 5, and is to get none.
+fn Circle.undergo(self, mishap: Mishap) -> Int {
+  match mishap {
+    :dismissed => @liv.send(Server.reports.close(@note, @bo_id))
+    :removed => @ann.send(Server.notes.remove(seen(@ann, @note)))
+    :moved_later => @liv.send(Server.moving.move(seen(@liv, @note), 6))
+    :revised_later => {
+      was = wording("Aksel Berg", 3, drowning)
+      _ = @ann.send(Server.notes.revise(@note, Edit.of(was, wording("Aksel Berg", 6, drowning))))
+    }
+    :bookmark_back => read_to(@cara, 2)
+    :demoted => @liv.send(Server.people.set_role(@cara_id, :reader))
+    :disabled => @liv.send(Server.people.set_disabled(@cara_id, true))
+  }
+
+  if mishap is :dismissed | :removed { 0 } else { 1 }
+}
+
+test "a waiting mail is dropped if she's no longer to see its report" with scenarios {
+  play(() => {
+    circle = Circle()
+    read_to(circle.cara, 5)
+    set_peer("smtp", :down)
+    report(circle.bo, circle.note, 9)
+    wait(5s)
+    to_liv = circle.undergo(each(Mishap.all))
+    set_peer("smtp", :ok, optional: true)
+    expect circle.mail_counts(after: retry_time) == (to_liv, 0)
+  })
+}
+
+test "a waiting mail says what's so when it's sent, and isn't revived by a new report"
+    with scenarios {
+  play(() => {
+    circle = Circle()
+    Circle { ann, bo, bo_id, note, .. } = circle
+    set_peer("smtp", :down)
+    report(bo, note, 9)
+    story = each("changed", "made again", "made again after Ann's")
+    if story == "made again after Ann's" { report(ann, note) }
+    if story != "changed" { bo.send(Server.reports.close(note, bo_id)) }
+    report(bo, note, 10)
+    wait(5s)
+    set_peer("smtp", :ok, optional: true)
+    count = if story == "made again after Ann's" { 0 } else { 1 }
+    expect circle.mail_counts(after: retry_time) == (count, count)
+    expect circle.mails_to("cara").all(mail => mail.contains("Suggested chapter: 10"))
+  })
+}
+
+test "a relay that refuses a mail or is slow to confirm it gets it once" with scenarios {
+  play(() => {
+    circle = Circle()
+    (restarts, delay) = each((false, 5m), (true, 20s))  // A shutdown waits for 25 s.
+    set_peer("smtp", each(PeerResponse.status(451), :status(550), :slow(delay)))
+    report(circle.bo, circle.note)
+    wait(5s)
+    set_peer("smtp", :ok)
+    if restarts { start([]) }
+    expect circle.mail_counts(after: retry_time) == (1, 1)
+  })
+}
+
+test "a mail that may have been sent is repeated under the same id" with scenarios {
+  play(() => {
+    circle = Circle()
+    relay = each(PeerResponse.drop, :slow(5m))
+    set_peer("smtp", relay)
+    report(circle.bo, circle.note)
+    expect becomes_true(20s, () => circle.since.outgoing_calls("MAIL").size >= 2)
+    set_peer("smtp", :ok)
+    if relay is :slow(_) { start([]) }
+    expect circle.mail_counts(after: retry_time) == (2, 2)
+    ids = ["admin", "cara"].map(name => circle.mails_to(name).map(it => it.header("message-id")))
+    expect ids.all(it => it[0] == it[1]) and ids[0] != ids[1]
+  })
+}
+
+test "of several reports on a note at once, one is mailed" with scenarios {
+  play(() => {
+    circle = Circle()
+    reporting = Server.reports.send(seen(circle.bo, circle.note), none)
+    readers = [circle.ann, circle.bo, circle.bo]
+    simulate(only: [], () => {
+      expect tasks.map_index(3, i => readers[i].post_call(reporting).status()) == [200, 200, 200]
+    })
+
+    expect circle.mail_counts() == (1, 1)
+  })
+}
+
+test "whatever fails, a saved report is mailed, and any second copy has the first one's id"
+    with scenarios {
+  set_time_limit(5m)
+  play(() => {
+    circle = Circle()
+    reporting = Server.reports.send(seen(circle.bo, circle.note), 9)
+    reply = simulate(() => {
+      sent = circle.cara.post_call(reporting)
+      wait(1s)
+      sent
+    })
+
+    if reply.end is :status(200) { expect circle.on_desk() == 1 }
+    wait(retry_time, jumps: 5)
+    ids = circle.mails_to("admin").map(mail => mail.header("message-id"))
+    expect Set.of(ids).size == circle.on_desk()
+    expect circle.since.outgoing_calls("MAIL").size == ids.size
   })
 }
