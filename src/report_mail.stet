@@ -7,10 +7,11 @@ import smtp
 import server/jobs
 import server/mail
 import server/members { Members }
+import server/rules
 import server/saved_state { Tx }
 import ./account
 import ./mail_settings { Mailer }
-import ./state { database, Reported, ReportRef, State }
+import ./state { CountedMail, database, Reported, ReportRef, State }
 
 pub data Delivery { librarian_id: Text, report: ReportRef }
 
@@ -24,9 +25,9 @@ Deliveries is jobs.Queue {
 }
 
 // Call this in the change that saves a note's first report.
-pub fn queue(db: State, edit tx: Tx, report: ReportRef) {
+pub fn queue(edit db: State, edit tx: Tx, report: ReportRef) {
   for member in tx.members.list().items {
-    if db.reported_to(member, report) is not none {
+    if db.reserve_mail(member, report, tx.now) {
       Deliveries {}.add(edit tx, member.id, Delivery { librarian_id: member.id, report })
     }
   }
@@ -66,16 +67,20 @@ pub fn send_queued() {
   }
 
   desk: Href = "{site_url}/desk"
-  Deliveries {}.run_calls(
+  Deliveries {}.run(
     database,
     :one_peer,
     job => try_to_send(mailer, desk, job),
+    finish,
     options: jobs.Options { give_up: :not_ever },
   )
 }
 
-fn try_to_send(mailer: Mailer, desk: Href, job: jobs.Job<Delivery>) {
-  letter = letter_for(database.state(), database.members(), job.value) else return
+// Returns false if the mail is dropped, and fails if it's to be tried again.
+fn try_to_send(mailer: Mailer, desk: Href, job: jobs.Job<Delivery>) -> Bool {
+  Delivery { librarian_id, report } = job.value
+  counted = database.state().counted_mail(librarian_id, report) else return false
+  letter = letter_for(database.state(), database.members(), job.value) else return false
   address = smtp.Address.parse_international(letter.to)
     else fail jobs.give_up(error.other("the librarian's address isn't valid"))
   message = smtp.Mail {
@@ -86,10 +91,33 @@ fn try_to_send(mailer: Mailer, desk: Href, job: jobs.Job<Delivery>) {
   }
 
   // With the key, her mailbox can hide a second copy, which is as well even if it's worded anew.
+  var is_released = false
   verdict = mail.try_send_smtp_if(mailer.relay, job.idempotency_key, message, () => {
-    // A slow relay may have taken a minute to get this far.
-    letter_for(database.state(), database.members(), job.value) == letter
+    is_released =
+      database.change(rules.no_caller(), (db, tx) => release(edit db, tx, job.value, letter))
+    is_released
   })
 
+  // The relay has refused it after all, so this try doesn't count.
+  if is_released and verdict is not :done(_) | :outcome_unknown(_) {
+    database.change(rules.no_caller(), (db, _) => db.update_mail(librarian_id, counted))
+  }
+
   jobs.require_sent(verdict)
+  true
+}
+
+// Says whether the relay may have the letter's last line, which it can take a minute to be ready
+// for. The mail counts as sent from here, since a crash could leave that unknown.
+fn release(edit db: State, tx: Tx, delivery: Delivery, letter: Letter) -> Bool {
+  counted = db.counted_mail(delivery.librarian_id, delivery.report) else return false
+  if letter_for(db, tx.members, delivery) != letter { return false }
+  db.update_mail(delivery.librarian_id, CountedMail { ..counted, sent_at: tx.now })
+  true
+}
+
+fn finish(edit db: State, edit tx: Tx, delivery: Delivery, was_sent: Bool) {
+  counted = db.counted_mail(delivery.librarian_id, delivery.report) else return
+  sent_at = if was_sent { some(tx.now) } else { counted.sent_at }
+  db.update_mail(delivery.librarian_id, CountedMail { ..counted, is_waiting: false, sent_at })
 }

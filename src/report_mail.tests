@@ -2,8 +2,8 @@ import calls { Edit }
 import tasks
 import test_tabs { css }
 import server/scenarios {
-  Checkpoint, OutgoingCall, PeerResponse, TestClient, becomes_true, checkpoint, day, kill, set_peer,
-  start, wait,
+  Checkpoint, OutgoingCall, PeerResponse, TestClient, becomes_true, checkpoint, day, kill,
+  move_clock, set_peer, start, wait,
 }
 import ./account { signed_in }
 import ./book { Details }
@@ -344,5 +344,126 @@ test "whatever fails, a saved report is mailed, and any second copy has the firs
     ids = circle.mails_to("admin").map(mail => mail.header("message-id"))
     expect Set.of(ids).size == circle.on_desk()
     expect circle.since.outgoing_calls("MAIL").size == ids.size
+  })
+}
+
+// ## Ten a day
+
+// Returns the ids of these notes, whose texts are their numbers.
+fn Circle.write_numbered(self, count: Size) -> List<Text> {
+  List.filled_by(count, i => write_note(@ann, "Aksel Berg", 3, "{i}"))
+}
+
+fn Circle.numbers_to(self, name: Str) -> List<Int> {
+  @texts_to(name).map(text => text.to_int() else panic("it isn't numbered")).sorted()
+}
+
+const first_ten: List<Int> = [0, 1, 2, 3, 4, 5, 6, 7, 8, 9]
+
+test "a librarian is mailed a reader's first ten reports in 24 hours, and never the rest"
+    with scenarios {
+  play(() => {
+    circle = Circle()
+    ids = circle.write_numbered(14)
+    gap = each(0s, 4m)
+    for id in ids[..12] {
+      report(circle.bo, id)
+      if gap > 0s { wait(gap) }
+    }
+
+    expect circle.on_desk() == 12 and circle.mail_counts() == (10, 10)
+    report(circle.ann, ids[12])
+    expect circle.mail_counts() == (11, 11)
+    wait(25h)
+    report(circle.bo, ids[13])
+    expect circle.mail_counts() == (12, 12)
+    for name in ["admin", "cara"] { expect circle.numbers_to(name) == first_ten + [12, 13] }
+  })
+}
+
+test "a mail counts for 24 hours, through a restart and though its report is withdrawn"
+    with scenarios {
+  play(() => {
+    circle = Circle()
+    Circle { bo, bo_id, note, .. } = circle
+    for (pause, tries, total) in [(0s, 1, 1), (20h, 11, 10), (230m, 1, 10), (10m, 3, 11)] {
+      kill()
+      move_clock(pause)
+      start([])
+      for _ in 0..tries {
+        report(bo, note)
+        wait(1s)
+        bo.send(Server.reports.close(note, bo_id))
+      }
+
+      expect circle.mail_counts() == (total, total)
+    }
+  })
+}
+
+test "an outage doesn't save up more than ten, and they count from when they're sent"
+    with scenarios {
+  play(() => {
+    circle = Circle()
+    ids = circle.write_numbered(14)
+    set_peer("smtp", :down)
+    for id in ids[..11] { report(circle.bo, id) }
+    wait(25h)
+    report(circle.bo, ids[11])
+    set_peer("smtp", :ok)
+    expect circle.mail_counts(after: 23h) == (10, 10)
+    report(circle.bo, ids[12])
+    expect circle.mail_counts(after: 2h) == (10, 10)
+    report(circle.bo, ids[13])
+    expect circle.mail_counts() == (11, 11) and circle.numbers_to("cara") == first_ten + [13]
+  })
+}
+
+test "a mail that's dropped unsent doesn't count, and one that may have been sent does"
+    with scenarios {
+  play(() => {
+    circle = Circle()
+    Circle { cara, cara_id, note, .. } = circle
+    relay = each(PeerResponse.down, :drop, :slow(10s))
+    for _ in 0..9 {
+      report(cara, note)
+      wait(1s)
+      cara.send(Server.reports.close(note, cara_id))
+    }
+
+    set_peer("smtp", relay)
+    report(cara, note)
+    wait(200ms)
+    cara.send(Server.reports.close(note, cara_id))
+    set_peer("smtp", :ok)
+    report(cara, note, 9)
+    expect circle.mail_counts(after: retry_time) == (10, 0)
+    expect circle.mails_to("admin")[9].contains("Suggested chapter: 9") == (relay is :down)
+  })
+}
+
+test "each librarian has her own ten, which notes beyond her bookmark don't use up" with scenarios {
+  play(() => {
+    circle = Circle()
+    read_to(circle.cara, 3)
+    for _ in 0..10 {
+      report(circle.bo, write_note(circle.ann, "Holm", 4, "Did it."))
+    }
+
+    report(circle.bo, circle.note)
+    expect circle.mail_counts() == (10, 1) and circle.texts_to("cara") == [drowning]
+  })
+}
+
+test "reports that are made at once can't get past the ten" with scenarios {
+  play(() => {
+    circle = Circle()
+    reporting = circle.write_numbered(12).map(id => Server.reports.send(seen(circle.bo, id), none))
+    for call in reporting[..9] { circle.bo.send(call) }
+    simulate(only: [], () => {
+      _ = tasks.map_index(3, i => circle.bo.post_call(reporting[9 + i]))
+    })
+
+    expect circle.on_desk() == 12 and circle.mail_counts() == (10, 10)
   })
 }

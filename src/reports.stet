@@ -27,7 +27,7 @@ export mutation send(
 
   report = ReportRef { note_id: seen.value.id, reporter_id: user.id, id: tx.new_id() }
   is_first = db.add_report(user, report.note_id, belongs_in, report.id)
-  if is_first { report_mail.queue(db, edit tx, report) }
+  if is_first { report_mail.queue(edit db, edit tx, report) }
 }
 
 // The reporter withdraws it, or a librarian dismisses it.

@@ -62,6 +62,7 @@ fn add_account_routes(edit router: backend.Router) {
   claim never uses State.reading
   claim never uses State.note
   claim never uses State.reported_to
+  claim never uses State.counted_mail
 
   account.add_routes(edit router)
   people.add_routes(edit router)

@@ -8,7 +8,7 @@ pub State is saved_state.Stored {
   staff_role = Role.librarian.rank()  // The lowest rank for an export that takes `Staff`.
 
   fn rules(before: State, after: State, edit tx: saved_state.Tx) {
-    State { names, book, bookmarks, notes, marks, reports } = after
+    State { names, book, bookmarks, notes, marks, reports, report_mails } = after
     by_librarian = tx.role >= Role.librarian.rank()
     bookmark = before.bookmark_of(tx.user_id)
 
@@ -89,6 +89,15 @@ pub State is saved_state.Stored {
     kept_own_reports =
       tx.keeps_rule("a report is its reporter's, until a librarian closes it", only_own_reports)
     proved require kept_own_reports
+
+    // With the ten places that their type allows, this is the limit on a reader's mails.
+    keeps_counting = report_mails.all_changes(before.report_mails, (_, was, counted) => {
+      (was else []).all(mail => {
+        not mail.is_recent(tx.now) or (counted else []).any(it => it.report == mail.report)
+      })
+    })
+
+    tx.guard_rule("a mail keeps its place for 24 hours after it's sent", keeps_counting)
   }
 
   fn invariants(before: State, after: State, edit checks: saved_state.Checks) {

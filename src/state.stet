@@ -1,6 +1,7 @@
 // What the server saves. rules.stet says how it may change, and access.stet who may see what.
 part access
 part look_alike
+part mail_limit
 part rules
 
 import calls
@@ -74,6 +75,9 @@ pub type State {
 
   // By the id of the note, and then of the reader who has reported it.
   reports: store.Table<(Text, Text), Report> = store.Table(),
+
+  // By the id of the librarian, and then of the reporter.
+  report_mails: store.Table<(Text, Text), CountedMails> = store.Table(),
 }
 
 pub State is store.Tables

@@ -144,6 +144,26 @@ test "a librarian closes a note's reports as she moves it beyond her own bookmar
   })
 }
 
+test "a mail keeps its place for 24 hours after it's sent" {
+  (age, is_kept) = each((24h - 1ms, true), (24h, false), (-1h, true))
+  sent = CountedMail {
+    report: ReportRef { note_id: "8", reporter_id: "bo", id: "first" },
+    sent_at: Moment.epoch(),
+  }
+
+  var before = sample_state()
+  before.report_mails.put(("liv", "bo"), [sent])
+  var after = copy before, tx = saved_state.fake_tx("bo", Moment.epoch() + age)
+  if each(true, false) {
+    after.report_mails.remove(("liv", "bo"))
+  } else {
+    after.report_mails.put(("liv", "bo"), [])
+  }
+
+  saved_state.run_rules(before, after, edit tx)
+  expect (tx.broken_rule is not none) == is_kept
+}
+
 test "moving a bookmark doesn't open a note to the rest of the same change" {
   expect not is_allowed("bo", current => {
     current.bookmarks.put("bo", 15)
