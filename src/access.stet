@@ -240,17 +240,35 @@ pub fn State.add_report(
   belongs_in: Chapter?,
   new_id: Text,
 ) -> Bool {
+  claim if succeeds { result != (old self).is_reported(note_id) }
+
   _ = @note(user, note_id, :read)
-  is_first = @reports.all().under(note_id).keys().is_empty()
+  open = @reports.all().under(note_id).keys()
+  prove every reporter_id: Text {
+    open.has((note_id, reporter_id)) == (@reports.row((note_id, reporter_id)) is not none)
+  }
+
+  prove if open.first() is some(key) { @reports.row((note_id, key.1)) is not none }
   id = if @reports.get((note_id, user.id)) is some(earlier) { earlier.id } else { some(new_id) }
   @reports.put((note_id, user.id), Report { belongs_in, id })
-  is_first
+  open.is_empty()
 }
 
 pub data Reported { note: Note, belongs_in: Chapter? }
 
 // What a mail may tell this member about a report, or none if she isn't to get one.
 pub fn State.reported_to(self, member: Member, about: ReportRef) -> Reported? {
+  spec open = @reports.row((about.note_id, about.reporter_id))
+  claim (result is not none)
+    == (member.role >= Role.librarian.rank()
+      and not member.disabled
+      and member.id != about.reporter_id
+      and @known(member.id, about.note_id) is not none
+      and open?.id == about.id)
+  claim if result is some(told) {
+    @known(member.id, about.note_id) == told.note and told.belongs_in == open?.belongs_in
+  }
+
   if member.role < Role.librarian.rank() or member.disabled { return none }
   if member.id == about.reporter_id or not @has_reached(member.id, about.note_id) { return none }
   report = try @reports.get((about.note_id, about.reporter_id))

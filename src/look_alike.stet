@@ -44,6 +44,20 @@ pub spec fn State.has_mark(self, earlier_id: Str, later_id: Str) -> Bool {
   @marks.row((earlier_id, later_id)) is not none
 }
 
+pub spec fn State.is_reported(self, note_id: Str) -> Bool {
+  any reporter_id: Text { @reports.row((note_id, reporter_id)) is not none }
+}
+
+// This report is saved, under its earlier id if it's only been changed. Apart from the mails,
+// nothing else has changed.
+pub spec fn State.has_added(self, before: State, report: ReportRef, belongs_in: Chapter?) -> Bool {
+  key = (report.note_id, report.reporter_id)
+  id = if before.reports.row(key) is some(earlier) { earlier.id } else { some(report.id) }
+  identical(self, State { ..before, reports: @reports, report_mails: @report_mails })
+    and @reports.differs_only_at(before.reports, key)
+    and identical(@reports.row(key), some(Report { belongs_in, id }))
+}
+
 // Every mark is as it was, and so is every note but this one.
 pub spec fn State.keeps_all_but(self, before: State, id: Str) -> Bool {
   @notes.differs_only_at(before.notes, id) and identical(@marks, before.marks)
@@ -135,5 +149,20 @@ pub proof fn alike_after_removal(
 ) {
   require one.looks_like(other, user)
   require after.lacks_work_of(one, user.id, id) and other_after.lacks_work_of(other, user.id, id)
+  claim after.looks_like(other_after, user)
+}
+
+pub proof fn alike_after_report(
+  one: State,
+  other: State,
+  after: State,
+  other_after: State,
+  user: User,
+  report: ReportRef,
+  belongs_in: Chapter?,
+) {
+  require one.looks_like(other, user) and report.reporter_id == user.id
+  require after.has_added(one, report, belongs_in)
+  require other_after.has_added(other, report, belongs_in)
   claim after.looks_like(other_after, user)
 }

@@ -19,6 +19,7 @@ import ./moving
 import ./notes { NewNote, Version, Whereabouts, Wording }
 import ./removals { Extent }
 import ./replacements
+import ./report_mail { Delivery }
 import ./reports
 import ./search { Terms }
 import ./separate_names
@@ -204,6 +205,7 @@ pub fn no_mutation_spoils(
     prove if sent is :mark { identical(first, second) }
     prove if sent is :unmark { identical(first, second) }
     prove if sent is :close_report { identical(first, second) }
+    proof same_answer_to_report(one, other, user, given.seen, given.belongs_in)
     prove if sent is :report { identical(first, second) }
     return proof_only(identical(first, second))
   }
@@ -232,8 +234,49 @@ pub fn no_mutation_spoils(
   prove if sent is :mark { reads_on or after.looks_like(other_after, user) }
   prove if sent is :unmark { reads_on or after.looks_like(other_after, user) }
   prove if sent is :close_report { reads_on or after.looks_like(other_after, user) }
-  prove if sent is :report { reads_on or after.looks_like(other_after, user) }
+  prove if sent is :report { after.looks_like(other_after, user) } by {
+    report = reports.next_report(user, tx, given.seen)
+    if sent is :report {
+      state.alike_after_report(one, other, after, other_after, user, report, given.belongs_in)
+    }
+  }
+
   proof_only(identical(reply, other_reply) and (reads_on or after.looks_like(other_after, user)))
+}
+
+proof fn same_answer_to_report(
+  one: State,
+  other: State,
+  user: User,
+  seen: Seen<Version>,
+  belongs_in: Chapter?,
+) {
+  require one.looks_like(other, user)
+  claim if reports.check_report(one, user, seen, belongs_in) succeeds {
+    reports.check_report(other, user, seen, belongs_in) succeeds
+  }
+
+  claim if reports.check_report(one, user, seen, belongs_in) fails refusal {
+    reports.check_report(other, user, seen, belongs_in) fails it and identical(it, refusal)
+  }
+}
+
+// ## Mail
+
+// Both stores give her the same mail about a report, or neither gives her one.
+pub proof fn no_mail_spoils(
+  one: State,
+  other: State,
+  user: User,
+  accounts: Members,
+  delivery: Delivery,
+) {
+  require one.looks_like(other, user)
+  require accounts.get(delivery.librarian_id) is some(member)
+    and member.id == user.id
+    and member.role == user.role
+  claim report_mail.letter_for(one, accounts, delivery)
+    == report_mail.letter_for(other, accounts, delivery)
 }
 
 // ## Comparing outcomes

@@ -11,6 +11,7 @@ import server/rules
 import server/saved_state { Tx }
 import ./account
 import ./mail_settings { Mailer }
+import ./roles { Role }
 import ./state { CountedMail, database, Reported, ReportRef, State }
 
 pub data Delivery { librarian_id: Text, report: ReportRef }
@@ -26,7 +27,12 @@ Deliveries is jobs.Queue {
 
 // Call this in the change that saves a note's first report.
 pub fn queue(edit db: State, edit tx: Tx, report: ReportRef) {
+  claim succeeds
+  claim db.keeps_recent_mails(old db, old tx.now)
+
   for member in tx.members.list().items {
+    invariant db.keeps_recent_mails(old db, tx.now) and tx.now == old tx.now
+
     if db.reserve_mail(member, report, tx.now) {
       Deliveries {}.add(edit tx, member.id, Delivery { librarian_id: member.id, report })
     }
@@ -110,6 +116,19 @@ fn try_to_send(mailer: Mailer, desk: Href, job: jobs.Job<Delivery>) -> Bool {
 // Says whether the relay may have the letter's last line, which it can take a minute to be ready
 // for. The mail counts as sent from here, since a crash could leave that unknown.
 fn release(edit db: State, tx: Tx, delivery: Delivery, letter: Letter) -> Bool {
+  // It never goes to someone who isn't a librarian by then, or for whom it would be a spoiler.
+  claim if result {
+    tx.members.get(delivery.librarian_id) is some(member)
+      and letter.to == member.name
+      and member.role >= Role.librarian.rank()
+      and not member.disabled
+      and (old db).known(member.id, delivery.report.note_id) is not none
+  }
+
+  claim if result {
+    db.counted_mail(delivery.librarian_id, delivery.report)?.sent_at == tx.now
+  }
+
   counted = db.counted_mail(delivery.librarian_id, delivery.report) else return false
   if letter_for(db, tx.members, delivery) != letter { return false }
   db.update_mail(delivery.librarian_id, CountedMail { ..counted, sent_at: tx.now })

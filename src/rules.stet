@@ -97,7 +97,9 @@ pub State is saved_state.Stored {
       })
     })
 
-    tx.guard_rule("a mail keeps its place for 24 hours after it's sent", keeps_counting)
+    kept_counting =
+      tx.keeps_rule("a mail keeps its place for 24 hours after it's sent", keeps_counting)
+    proved require kept_counting
   }
 
   fn invariants(before: State, after: State, edit checks: saved_state.Checks) {
