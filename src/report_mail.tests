@@ -1,11 +1,11 @@
 import calls { Edit }
 import tasks
-import test_tabs { css }
+import test_tabs { css, open_tab }
 import server/scenarios {
   Checkpoint, OutgoingCall, PeerResponse, TestClient, becomes_true, checkpoint, day, kill,
   move_clock, set_peer, start, wait,
 }
-import ./account { signed_in }
+import ./account { sign_in_by_form, signed_in }
 import ./book { Details }
 import ./desk
 import ./fixtures { joining, read_to, seen, wording, write_note }
@@ -92,7 +92,10 @@ test "each librarian gets her own mail, with a link to the desk" with scenarios,
         """
     }
 
-    expect circle.cara.open_tab("/desk").texts(css("#reported h3")) == ["Aksel Berg"]
+    // She may not have signed in for weeks.
+    tab = open_tab("/desk")
+    sign_in_by_form(tab, "cara", "a-password")
+    expect tab.texts(css("#reported h3")) == ["Aksel Berg"]
   })
 }
 

@@ -164,6 +164,12 @@ test "a mail keeps its place for 24 hours after it's sent" {
   expect (tx.broken_rule is not none) == is_kept
 }
 
+test "a report from before they were mailed keeps later ones from being a first" {
+  var db = sample_state()
+  expect not db.add_report(backend.fake_user(each("ann", "bo")), "8", 9, "new")
+  expect db.reports.get(("8", "bo"))?.id is none
+}
+
 test "moving a bookmark doesn't open a note to the rest of the same change" {
   expect not is_allowed("bo", current => {
     current.bookmarks.put("bo", 15)
