@@ -1,13 +1,13 @@
 # The Spoiler Safe Companion
 
-A reading circle's shared guide to a novel's characters and places, which shows each reader only what is known by her bookmark. Readers write short notes, each tied to a chapter, and mark the ones that replace an earlier belief. A note can give another name for its subject, and the two are one entry for those who have reached it. Readers can search the guide, follow the names in a note, look back over a chapter, and see how far it's safe to talk with each other. The librarian has a desk with reported notes and names that come too early, and moves them to a later chapter, along with any notes that would leave the name behind. NOTES.md has the rules.
+A reading circle's shared guide to a novel's characters and places, which shows each reader only what is known by her bookmark. Readers write short notes, each tied to a chapter, and mark the ones that replace an earlier belief. A note can give another name for its subject, and the two are one entry for those who have reached it. Readers can search the guide, follow the names in a note, look back over a chapter, and see how far it's safe to talk with each other. The librarian has a desk with reported notes and names that come too early, and moves them to a later chapter, along with any notes that would leave the name behind. She's mailed when a note that she has reached gets its first report. NOTES.md has the rules.
 
     ADMIN_EMAIL=you@example.com ADMIN_PASSWORD=a-long-password stet run --watch
 
 Open http://127.0.0.1:8081, sign in as that first librarian, and describe the book. Anyone can then join, with a code that's mailed to her, which `stet run` prints. Librarians invite, rename and disable readers, and can remove a disabled reader's work in one step. Admins also give roles, and can demote or disable each other. It needs Node 22.15 or later.
 
     stet prove              # proves the claims
-    stet test --scripts     # runs the tests, and the built server with 9,000 notes
+    stet test --scripts     # runs the tests, and the built server with 9,000 notes and a mail relay
     stet accept             # records the stored types, after they change
 
 ## What's proved
@@ -17,6 +17,7 @@ These are about the server, unless they say otherwise. They trust Stet's store a
 - **Nothing beyond a reader's bookmark changes what she's told** (src/no_spoilers.stet). Take two stores that differ only in notes that she hasn't reached and the marks and reports on those, and, unless she's a librarian, in other readers' reports.
   - Every list, page, search, count, warning and refusal is the same from both, for a librarian too. So nothing hints at a join that she hasn't reached, or at its end.
   - So is the reply to every change that she makes. The stores then still look the same to her, unless she has moved her bookmark on. That supposes that a new note's random id isn't in use.
+  - So is the mail that's worked out for her about a report, and whether there is one.
   - The routes for accounts aren't compared, and can't call the functions that give out notes. A test fails if any other route is left out of the proof.
 - **A replaced note stays until she reaches its replacement, and no longer.** A note *stands* if she has reached it, and hasn't reached one that's marked as replacing it.
   - A subject's page, a chapter's recap and her own list have each of their notes that stands, once and with its whole text. They fold away just those that are replaced.
@@ -40,6 +41,11 @@ These are about the server, unless they say otherwise. They trust Stet's store a
   - A mark is there once it's made, alone or with a new note, and gone once it's taken back. A revision changes no mark, and no other note.
   - A note and those that are ticked with it all move, or none does, and only if each is in her guide just as it was sent. The reports that this answers close, and no other note, mark or report changes.
   - Removing a reader's work takes just those of her notes, marks and reports that the librarian has reached, and the marks and reports on those notes. It needs the reader to be disabled, and the confirmed count to be right.
+- **A report doesn't depend on its mail** (src/reports.stet, src/report_mail.stet, src/mail_limit.stet).
+  - Whether it's refused, and why, has nothing to do with mail. One that's accepted is saved with the chapter that she suggested.
+  - Mail is only queued for an accepted report on a note that had none open.
+  - There's a mail to write only while that same report is open, and only for a librarian who has reached its note, and isn't its reporter or disabled. The check that's made before a mail's last line passes only for such a librarian's own address. That no mail leaves without that check is only tested.
+  - A librarian has ten places for each reader's mails. A mail is given one just if fewer than ten are taken, by those that were sent in the last 24 hours or are still to go. No change frees the place of one that's marked as sent in that time. That each librarian is considered, and that the mark stays once a mail has gone, are only tested.
 
 Renaming someone and removing her work are refused unless `may_change` allows it. Whose accounts that allows is only tested. That nothing else lets a reader set someone else's name is checked at each change, and isn't proved.
 
@@ -57,22 +63,23 @@ In the page's own code, no number or position can be out of range. The exception
 - That a mark is refused if it would close a ring of notes that she has reached.
 - What an open page still shows after its reader's bookmark goes back, a spoiler is taken out, or someone who is behind her signs in: its screens, title, search, suggestions and dialogs, and Back (src/open_pages.tests, in which one test needs Chromium). NOTES.md says what does stay.
 - That a half-written note never comes back under another chapter.
+- What a report's mail says, and that it arrives, once, through refusals, outages, restarts and races. After a crash or a lost confirmation it may come again, with the same Message-ID (src/report_mail.tests, test/report_mail.py).
 - Accounts, and all else that the page draws.
 
 No program can tell that a note's words give away more than its chapter does. The warnings about early names, the reports and the librarian are for that.
 
 ## Finding your way
 
-src/state.stet has the saved data. Its tables of notes, marks and reports are private fields, so other modules get their rows only from src/access.stet. (They aren't `Private` rows, since what hides a note is its chapter and not its owner.) src/guide.stet assembles a reader's guide, and src/joins.stet works out which of her names are one subject. No join is saved, apart from its note. Most other files in src/ export what the screens in site/src/ call.
+src/state.stet has the saved data. Its tables of notes, marks and reports are private fields, so other modules get their rows only from src/access.stet. (They aren't `Private` rows, since what hides a note is its chapter and not its owner.) src/guide.stet assembles a reader's guide, and src/joins.stet works out which of her names are one subject. No join is saved, apart from its note. src/report_mail.stet queues and sends the mail about reports, and src/mail_limit.stet counts it. Most other files in src/ export what the screens in site/src/ call.
 
 The page uses Stet's look, dialogs, menus, toasts, combobox, avatars, icons and data table. It leaves out `SearchableSelect`, since a name may be new, and hover cards, since a link also works on a phone. Notes and accounts are lists of things to read or act on, with no columns to compare, so they aren't data tables.
 
 ## Putting it online
 Stet's pages are experimental.
 
-For a hosting service, run `stet release --verify --target x86_64-linux-gnu` and then `stet deploy docker`, which adds a Dockerfile and out/backup. Ship everything in out/, and give it these settings. `stet doc DEPLOY BACKUPS` has the rest. Back up before upgrading from a release that had no "Also known as", since that release can't read what this one saves.
+For a hosting service, run `stet release --verify --target x86_64-linux-gnu` and then `stet deploy docker`, which adds a Dockerfile and out/backup. Ship everything in out/, and give it these settings. `stet doc DEPLOY BACKUPS` has the rest. Back up before upgrading from a release that didn't mail reports, since that release can't read what this one saves.
 - HOST=0.0.0.0 serves other machines, and PORT is 8080 by default. HOSTS lists the names that people call it by, separated by commas, such as notes.example.com or a router's nas.lan or nas.fritz.box. The server refuses any other, apart from an address or a local name such as localhost.
 - STET_BEHIND_PROXY=https says that a proxy in front of it handles TLS. With no proxy, as on a local network, set it to `none`. Passwords and cookies then travel unencrypted.
 - DATA is the folder that it saves in, which has to be on a disk that lasts. After the first start, set DATA_THERE=1, so that it won't start empty if that disk is missing. Back it up with `out/backup --from FOLDER --to NEW_FOLDER`, and never with cp.
 - ADMIN_EMAIL and ADMIN_PASSWORD add an admin, who is the first librarian. Use an address that's yours, since its mail can reset the password. If no admin can sign in, a new address adds another.
-- SMTP is the mail relay's HOST:PORT, and SMTP_LOGIN is user:password@HOST if it needs a login. MAIL_FROM is the sender's address, and SITE_URL is where a mail's links lead.
+- SMTP is the mail relay's HOST:PORT, and SMTP_LOGIN is user:password@HOST if it needs a login. MAIL_FROM is the sender's address, and SITE_URL is where a mail's links lead. Without them, reports still work, and their mails wait for a start that has them.

@@ -76,7 +76,7 @@ pub type State {
   // By the id of the note, and then of the reader who has reported it.
   reports: store.Table<(Text, Text), Report> = store.Table(),
 
-  // By the id of the librarian, and then of the reporter.
+  // The mails that count toward a limit, by the id of the librarian and then of the reporter.
   report_mails: store.Table<(Text, Text), CountedMails> = store.Table(),
 }
 
