@@ -45,6 +45,11 @@ pub data Letter { to: Text, subject: Text, text: Text }
 
 // Returns none if she's no longer to get it.
 pub fn letter_for(db: State, accounts: Members, delivery: Delivery) -> Letter? {
+  claim (result is not none)
+    == (db.book is not none
+      and accounts.get(delivery.librarian_id) is some(member)
+      and db.reported_to(member, delivery.report) is not none)
+
   librarian = try accounts.get(delivery.librarian_id)
   reported = try db.reported_to(librarian, delivery.report)
   Letter {

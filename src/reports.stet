@@ -33,6 +33,7 @@ export mutation send(
   if is_first { report_mail.queue(edit db, edit tx, report) }
 }
 
+// The report that `send` would make in this change.
 pub spec fn next_report(user: User, given_tx: Tx, seen: Seen<Version>) -> ReportRef {
   var tx = copy given_tx
   id = tx.new_id()
