@@ -14,24 +14,24 @@ Open http://127.0.0.1:8081, sign in as that first librarian, and describe the bo
 
 These are about the server, unless they say otherwise. They trust Stet's store and its sign-in, and say nothing of a call that panics or of how long a reply takes.
 
-- **Nothing beyond a reader's bookmark changes what she's told** (src/no_spoilers.stet). Take two stores that differ only in notes that she hasn't reached and the marks and reports on those, and, unless she's a librarian, in other readers' reports.
-  - Every list, page, search, count, warning and refusal is the same from both, for a librarian too. So nothing hints at a join that she hasn't reached, or at its end.
-  - So is the reply to every change that she makes. The stores then still look the same to her, unless she has moved her bookmark on. That supposes that a new note's random id isn't in use.
-  - So is the mail that's worked out for her about a report, and whether there is one.
-  - The routes for accounts aren't compared, and can't call the functions that give out notes. A test fails if any other route is left out of the proof.
+- **Nothing beyond a reader's bookmark changes what she's told** (src/no_spoilers.stet). That goes for librarians too. The notes that she hasn't reached, with their marks and reports, make no difference to any of the following. Nor do other readers' reports, unless she's a librarian.
+  - Every list, page, search, count, warning and refusal. So nothing hints that two names will turn out to be one subject, or two again.
+  - The reply to each change that she makes, and all that she's told afterwards, until she moves her bookmark on. That supposes that a new note's random id isn't in use.
+  - What a mail tells her about a report. That hidden notes don't affect which mails she gets is only tested.
+  - This proof leaves out signing in and looking after accounts, which can't call the functions that give out notes. A test fails if anything else is left out.
 - **A replaced note stays until she reaches its replacement, and no longer.** A note *stands* if she has reached it, and hasn't reached one that's marked as replacing it.
-  - A subject's page, a chapter's recap and her own list have each of their notes that stands, once and with its whole text. They fold away just those that are replaced.
-  - A search has each standing note that matches, and no other note. If over 50 match it has 50, and that those all differ is only tested.
-  - The counts in the list of names, a search, the chapters and the circle are of just the notes that stand. A subject's summary quotes one of those, if it has any.
-  - A subject is listed once, and has a page, just when she has reached a note about it. That supposes that no two names share an address, which has 96 bits of a hash.
+  - A subject's page, a chapter's recap and her own list show each of their standing notes once, with its whole text. They fold away just those that are replaced.
+  - A search has each standing note that matches, and no other note. If over 50 match, it shows 50. That none of those is a repeat is only tested.
+  - The list of names, a search, the chapters and the circle count just the notes that stand. A subject's summary quotes one of those, if it has any.
+  - A subject is listed once, and has a page, just when she has reached a note about it. That supposes that no two names get the same address by chance, which is very unlikely.
   - Whether two names are the same, whether a note matches a search, and which names it mentions are only tested.
 - **Two names are one subject just when notes that stand for her join them,** directly or through other names (src/joins.stet).
   - Each note that she has reached belongs to exactly one listed subject, and is on its page with its text and both of its names unchanged.
-  - The address of a name opens its subject if she has reached a note under it, or it's joined. No other address opens anything.
-  - The last joining note gives the heading. Putting those notes in order is only tested, and so are the other names that a page or a row shows.
+  - The address of a name opens its subject if she has reached a note under it, or a standing note joins it to another. No other address opens anything.
+  - A subject is headed by the name that its last joining note is written under. Which note is last is only tested, and so are the other names that a page or a row shows.
 - **No change can break these,** including one that's added later (src/rules.stet):
   - Only she moves her bookmark, and it's never past the end of the book.
-  - Nobody writes for a chapter that she hasn't finished, or changes or removes a note that's beyond her bookmark, or a mark or a report on one. The exception is a mark whose other note is gone.
+  - Nobody writes for a chapter that she hasn't finished, or changes or removes a note that's beyond her bookmark, or a mark or a report on one. The exception is that removing a note takes all of its marks with it.
   - A note's words are its writer's own. Only she or a librarian removes it, and only a librarian holds it back to a later chapter or changes the book.
   - A mark is only made from a note to one in a later chapter, though a move or a revision may then turn them round. Marks and reports are made in one's own name, and only their maker or a librarian removes them while their notes exist.
 - **A change that's accepted does what she asked.**
@@ -39,17 +39,18 @@ These are about the server, unless they say otherwise. They trust Stet's store a
   - A note that has been written or moved is in the guide of just the readers who have reached that chapter, and no note comes before the chapter that its writer chose.
   - A note that's written or revised has the kind, names, chapter and text that she typed. One that's removed is in nobody's guide.
   - A mark is there once it's made, alone or with a new note, and gone once it's taken back. A revision changes no mark, and no other note.
-  - A note and those that are ticked with it all move, or none does, and only if each is in her guide just as it was sent. The reports that this answers close, and no other note, mark or report changes.
+  - A note and those that are ticked with it all move, or none does. They move only if each is in the librarian's guide, and unchanged since she saw it. The reports that this answers close, and no other note, mark or report changes.
   - Removing a reader's work takes just those of her notes, marks and reports that the librarian has reached, and the marks and reports on those notes. It needs the reader to be disabled, and the confirmed count to be right.
-- **A report doesn't depend on its mail** (src/reports.stet, src/report_mail.stet, src/mail_limit.stet).
+- **A report doesn't depend on its mail** (src/reports.stet).
   - Whether it's refused, and why, has nothing to do with mail. One that's accepted is saved with the chapter that she suggested.
   - Mail is only queued for an accepted report on a note that had none open.
-  - There's a mail to write only while that same report is open, and only for a librarian who has reached its note, and isn't its reporter or disabled. The check that's made before a mail's last line passes only for such a librarian's own address. That no mail leaves without that check is only tested.
-  - A librarian has ten places for each reader's mails. A mail is given one just if fewer than ten are taken, by those that were sent in the last 24 hours or are still to go. No change frees the place of one that's marked as sent in that time. That each librarian is considered, and that the mark stays once a mail has gone, are only tested.
+- **A report is mailed only to a librarian who may see it, and at most ten of one reader's in 24 hours** (src/report_mail.stet, src/mail_limit.stet). Here the decisions are proved. That the sending obeys them, considers every librarian and keeps a true record of what has gone is only tested.
+  - A mail is allowed only while its report is open, and only for a librarian who has reached the note, didn't report it and isn't disabled. A last check before it leaves passes only for such a librarian's own address.
+  - It's within her limit just if fewer than ten about that reader's reports are waiting for her, or are recorded as sent in the last 24 hours.
 
-Renaming someone and removing her work are refused unless `may_change` allows it. Whose accounts that allows is only tested. That nothing else lets a reader set someone else's name is checked at each change, and isn't proved.
+Renaming someone and removing her work are refused unless the librarian may change that account. Which accounts she may change is only tested. That a reader can't otherwise set someone else's name is checked at each change, and isn't proved.
 
-In the page's own code, no number or position can be out of range. The exception is where a search's matches are marked, which is checked each time.
+The page's own code can't fail because a number that someone types, or a position in a list, is out of range. The exception is the highlighting of a search's matches, which is checked each time.
 
 ## What's only tested
 
@@ -66,7 +67,7 @@ In the page's own code, no number or position can be out of range. The exception
 - What a report's mail says, and that it arrives, once, through refusals, outages, restarts and races. After a crash or a lost confirmation it may come again, with the same Message-ID (src/report_mail.tests, test/report_mail.py).
 - Accounts, and all else that the page draws.
 
-No program can tell that a note's words give away more than its chapter does. The warnings about early names, the reports and the librarian are for that.
+No program can tell that a note's words give away more than its chapter does, or that a reader's name gives something away. The warnings about early names, the reports and the librarian are for that.
 
 ## Finding your way
 
