@@ -34,3 +34,38 @@ I saw each of these, apart from the librarian's menu in the last, which I read i
 8. **Beliefs can end up wrong with nobody told.** If B replaces A and C replaces B, removing B leaves A standing beside C. A ring of marks through a note that the marker hasn't reached leaves none of its notes standing for those who have.
 9. **The book's length can stick, or hide notes.** A disabled reader's bookmark at 40 stops anyone from shortening it to 35. And once it's shortened, a note that was moved to 40 is in nobody's guide and on no desk, with no warning.
 10. **Two small things on the page.** A librarian's menu has no "Report a spoiler…", though the ticket's case 3 has Cara report a note. And a report by someone whose name is 100 letters with no space makes its note over twice as wide as a phone.
+
+## 2027-01-09, second review, at 53757eb
+
+One small bug, in the form that revises a note. I looked where the review above didn't, and don't repeat its findings, none of which has been mended.
+
+**Tried on the built server:** upgrading data from three earlier commits, and going back, which is refused with nothing lost; inviting someone again, at another rank or in another case; a disabled invitee's link; a new ADMIN_EMAIL; Norwegian and Sámi letters in a search; a relay's permanent refusals (each mail came once, within five minutes); 20,000 withdrawn reports with no mail set up (the one open report was then mailed at once); and 50,000 notes, half of them replaced and reported (the desk took 9 seconds, and removing them all took under one).
+
+**Tried on the page, in scenes and in Chromium:** half-written notes and revisions that come back after their subject, chapter or belief has changed; Back for the next reader on a shared browser; whether an open page still follows after a restart, an outage or hours of idling; a circle of 61; odd addresses; and a held Enter and a double click on the bookmark.
+
+I didn't try a release or its backups.
+
+### Bugs
+
+**1. A half-written revision comes back under an earlier chapter, and Save then shows it to readers there.** Ann is at chapter 9, and Bo at 4.
+
+1. Ann writes "A ferrywoman." under Eva at chapter 9.
+2. She chooses Revise, and changes the text to "A ferrywoman, and the killer." The form says chapter 9. She doesn't save, and closes the tab.
+3. On her phone she revises the saved note, which is still harmless, to chapter 2.
+4. On the first device she chooses Revise again, and presses Save.
+
+The right answer is that her text is quoted in a notice at step 4, and isn't put in the form. README.md says that "a half-written note never comes back under another chapter". NOTES.md says that her typing is quoted if the form "would now give it another chapter", and a new note's form does that.
+
+Instead the form has "A ferrywoman, and the killer." with chapter 2 chosen, and says only "What you had typed here has been put back." The first press of Save is accepted, and Bo's guide says that Eva is the killer. It's the same, with no notice at all, if at step 2 she leaves the tab open and later reloads it, or follows a link and later presses Back. If she leaves the form open and doesn't reload, Save is stopped with "This changed while you were editing", as it should be.
+
+### For the owner to decide
+
+I saw each of these. None clearly breaks a written rule, but each could hurt someone.
+
+1. **A name inside another name is left behind.** Holm enters at 2, and there are notes at 3 under "Holm's farm" and "Captain Holm" whose texts don't name him. The librarian moves Holm to 20, with all that the dialog offers. It offers neither of those, the desk doesn't list them, and a reader at 11 still has both names on her first screen. Nor is a draft under "Holm's quay" at chapter 1 warned.
+2. **A reader can write as someone else, to all appearances.** Mal renames himself "Ann", and his notes are then signed just as hers are. Nothing on a note tells even a librarian whose account wrote it, so she could disable the wrong Ann and remove her work, which can't be undone.
+3. **Nobody is shown who made a mark.** Mal marks Bo's note as replacing Ann's. It then looks like Bo's doing, even to a librarian, who can undo the mark but can't tell whom to disable.
+4. **A writer can keep his own spoiler from being mailed.** Mal writes "Rows.", reports it himself by calling the server, and then revises it to "Is the killer." The librarian is mailed the harmless text, and decides that it can wait. Bo's report on the spoiler isn't a first, so it's only on the desk.
+5. **A half-written replacement can come back under other names.** Ann types "Lives." to replace a note on Aksel, and its writer revises that note to be about Signe, also known as Eva. After a reload, Ann's text is in the form under Signe and Eva, with no notice.
+6. **A report can outlast a move to the chapter that it asked for.** Bo says that a note belongs in 9, and its writer revises it to 9. The librarian's move to 9 is accepted, but the report stays on the desk until she dismisses it.
+7. **An invisible character splits a name.** "Aksel" with a soft hyphen in it, as pasted text may have, gets a second entry beside Aksel's.
