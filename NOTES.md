@@ -2,11 +2,7 @@
 
 ## Open questions
 
-Nobody could be asked, so each has an answer for now.
-
-- **Is a librarian mailed about a note that's beyond her bookmark?** No. The ticket mails every librarian, but rule 1 outranks it, and even a mail with no details would count a hidden note. She isn't mailed when she gets there either, since she's then signed in and her desk has it. So if no librarian has reached a note, nobody hears of its report. The alternative is to keep the mail until she has reached the note.
-- **Does a mail that's still waiting count toward the ten?** Yes, for as long as she could still be sent it, and then for 24 hours from when it's sent. So the end of a long outage brings her ten of a reader's at most, which are his first. The alternative is to go by when he reported, and she could then get twenty at once.
-- **If a first report closes before its mail is sent, is a second one on that note mailed?** No. The ticket drops the one mail and sends none for further reports, so the note is only on the desk. The alternative is to mail the report that's left.
+None.
 
 ## Rules that always hold
 
@@ -60,8 +56,11 @@ A *visitor* can only join or sign in. A *reader* keeps a bookmark, reads the gui
 - If it's online, an open page follows within a few seconds when a bookmark is moved on another device, or a note is moved, revised or removed. Back then asks the server, and doesn't show the screen as it was. A page that's offline keeps what it had.
 - A report has no words, only an optional chapter, which a librarian sees even if it's beyond her bookmark. The note stays visible meanwhile. Moving it later closes the reports that asked for no more than that.
 - When a note that has no open report gets one, each librarian who has reached the note is sent a mail of her own, unless she's the reporter or is disabled. A further report or a changed one sends nothing, and nor does one that was saved before the app mailed them.
+- A librarian who hasn't reached the note isn't mailed when she gets there either, since her desk then has it. So if no librarian has reached a note, nobody hears of its report.
+- If a first report closes before its mail is sent, a second one on that note isn't mailed in its place, and the note is only on the desk.
 - The mail's subject is "A note was reported in" and the book's title. It gives the name that the note is written under and any other, its chapter and text, the reporter, any chapter that she suggests, and a link to the desk. Those are as they are when it's sent.
 - A librarian gets at most ten of these mails in 24 hours for one reader's reports, and the rest are never mailed. One that's dropped unsent doesn't count, and one that has to be repeated counts once.
+- A mail that's waiting counts toward the ten for as long as she could still be sent it, and then for 24 hours from when it's sent. So the end of a long outage brings her ten of a reader's at most, which are his first.
 - A mail that can't be sent, even because mail isn't set up, is tried again for as long as its report is open. It's dropped if by then that has closed, even if its reporter has made another, or if the librarian has been disabled or made a reader, or the note is beyond her bookmark.
 - A librarian may move a note beyond her own bookmark, and then can't see it or move it back until she gets there. She can move one back only as far as the chapter that its writer chose.
 - When she moves a note later, the dialog follows each of its names that enters her guide at its chapter. It lists the other notes that she has reached which have that name in either field or give it in their text, and come before the chapter that she has typed. That includes earlier beliefs. None is ticked at first. Those that are listed and ticked move with it, and their reports close as for any move.
