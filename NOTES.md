@@ -27,6 +27,7 @@ A *visitor* can only join or sign in. A *reader* keeps a bookmark, reads the gui
 17. Joining and parting lose no note. Each one that I've reached belongs to exactly one subject, with its words unchanged.
 18. My report is saved, and gets the same answer, whatever becomes of its mail.
 19. One report never brings a librarian two mails, unless a failure leaves it unknown whether the first was sent.
+20. My unsaved typing never comes back in a form with another chapter, kind or names than it had when I left it.
 
 ## Other rules
 
@@ -49,7 +50,8 @@ A *visitor* can only join or sign in. A *reader* keeps a bookmark, reads the gui
 - A mark outlasts a move or a revision, and counts even when it's then out of order, so that its belief never stands. Removing a replacement brings the belief back.
 - A mark is refused if notes that she has reached would then replace each other in a ring. A ring can still form through a note that she hasn't reached, and is mended by taking back any of its marks.
 - A bookmark can go back, which hides those chapters again. Everyone in the circle can see where it is, until its reader is disabled.
-- Her own unsaved typing stays when her bookmark goes back. It's in its form, or is quoted in a notice if the form has gone or would now give it another chapter. Nobody else is shown it.
+- Her own unsaved typing stays when her bookmark goes back, and nobody else is shown it. When she returns to a note's form, by a reload, Back or a new tab, it's put back if the form has the chapter, kind and names that she left. Otherwise it's quoted in a notice.
+- It's also quoted if she picked a suggested name, or if her note's chapter, kind or names were revised elsewhere while she was typing. It may be if she left the suggestions open, or chose a chapter or a kind and the guide has changed since.
 - Each name has an address, a row of digits that's worked out from it and its kind. It opens the name's subject for anyone who has the name in her guide, whichever notes are removed, and for anyone else it's like an address for nobody. Its tab is titled "Character" or "Place".
 - Someone who already suspects a name can work out its address, and test the guess against one that he has been sent.
 - Back and Forward bring a search back. It's cleared by a reload or a sign-out, or if it was typed at a later bookmark than hers is now. A link to the form for a note only fills in a name that's in her guide.

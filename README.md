@@ -63,7 +63,7 @@ The page's own code can't fail because a number that someone types, or a positio
 - Which notes a move offers to take along, and that the page sends those that she ticked, as she saw them.
 - That a mark is refused if it would close a ring of notes that she has reached.
 - What an open page still shows after its reader's bookmark goes back, a spoiler is taken out, or someone who is behind her signs in: its screens, title, search, suggestions and dialogs, and Back (src/open_pages.tests, in which one test needs Chromium). NOTES.md says what does stay.
-- That a half-written note never comes back under another chapter.
+- That a half-written note, revision or replacement never comes back under another chapter, kind or names (src/half_written.tests).
 - What a report's mail says, and that it arrives, once, through refusals, outages, restarts and races. After a crash or a lost confirmation it may come again, with the same Message-ID (src/report_mail.tests, test/report_mail.py).
 - Accounts, and all else that the page draws.
 
@@ -73,7 +73,7 @@ No program can tell that a note's words give away more than its chapter does, or
 
 src/state.stet has the saved data. Its tables of notes, marks and reports are private fields, so other modules get their rows only from src/access.stet. (They aren't `Private` rows, since what hides a note is its chapter and not its owner.) src/guide.stet assembles a reader's guide, and src/joins.stet works out which of her names are one subject. No join is saved, apart from its note. src/report_mail.stet queues and sends the mail about reports, and src/mail_limit.stet counts it. Most other files in src/ export what the screens in site/src/ call.
 
-The page uses Stet's look, dialogs, menus, toasts, combobox, avatars, icons and data table. It leaves out `SearchableSelect`, since a name may be new, and hover cards, since a link also works on a phone. Notes and accounts are lists of things to read or act on, with no columns to compare, so they aren't data tables.
+The page uses Stet's look, dialogs, menus, toasts, combobox list, avatars, icons and data table. That list hangs off a plain field, since what's typed in a `Combobox` isn't put back after a reload. It leaves out `SearchableSelect`, since a name may be new, and hover cards, since a link also works on a phone. Notes and accounts are lists of things to read or act on, with no columns to compare, so they aren't data tables.
 
 ## Putting it online
 Stet's pages are experimental.

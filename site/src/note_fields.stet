@@ -104,15 +104,11 @@ view NameField(edit draft: Draft<Wording>, known: [Subject]) {
 
   <div>
     <label for="note-name">"Name"</label>
-    <combobox.Combobox
+    <NameInput
       id="note-name"
       required
-      autocomplete="off"
-      form-part={edit @draft.name}
-      text={@typed}
+      value={edit @draft.name}
       options={@matches}
-      no_options=""
-      on.input={editing.enter(edit @draft.name, value)}
       on.pick={
         editing.enter(edit @draft.name, value.name)
         @draft.kind.set(value.kind)
@@ -121,7 +117,7 @@ view NameField(edit draft: Draft<Wording>, known: [Subject]) {
       view row(subject) {
         "{subject.name} " <small class="muted">{subject.kind.label}</small>
       }
-    </combobox.Combobox>
+    </NameInput>
     <small class="muted">
       "Use the name that the book has given by the chapter you choose below."
     </small>
@@ -138,23 +134,43 @@ view OtherNameField(edit draft: Draft<Wording>, known: [Subject], has_focus: Boo
 
   <div>
     <label for="note-other-name">"Also known as"</label>
-    <combobox.Combobox
+    <NameInput
       id="note-other-name"
       autofocus={has_focus}
-      autocomplete="off"
-      form-part={edit @draft.other_name}
-      text={@typed}
+      value={edit @draft.other_name}
       options={@matches}
-      no_options=""
-      on.input={editing.enter(edit @draft.other_name, value)}
       on.pick={editing.enter(edit @draft.other_name, value.name)}
     >
       view row(subject) { {subject.name} }
-    </combobox.Combobox>
+    </NameInput>
     <small class="muted">
       "Optional. The two names become one entry, from the chapter you choose below."
     </small>
   </div>
+}
+
+// The page doesn't restore a field whose `on.input` changes a record or a list, as a Combobox's
+// does, though it restores the rest of the form. So this opens its list `on.beforeinput`.
+view NameInput(options: [Subject], on.pick: Subject, row: view(Subject), ...input) {
+  live list = combobox.choices(options, on.pick: on.pick(value))
+
+  <input
+    type="text"
+    role="combobox"
+    autocomplete="off"
+    aria-autocomplete="list"
+    aria-expanded={@list.is_showing}
+    aria-controls={@list.id}
+    aria-activedescendant={@list.active_id}
+    on.click={@list.open()}
+    on.beforeinput={@list.start_over()}
+    on.keydown={_ = @list.press(event)}
+    on.blur={@list.close()}
+    ...
+  />
+  <combobox.Listbox list={@list}>
+    view row(subject) { row(subject) }
+  </combobox.Listbox>
 }
 
 fn suggestions(known: [Subject], typed: Str) -> List<Subject> {

@@ -97,21 +97,18 @@ view NewNoteForm(
     editing.enter(edit new.chapter, "{@suggested}")
   })
 
-  // A reload or Back restores only the fields that she changed. With this as the form's key, her
-  // text is quoted instead if it would otherwise come back under another chapter.
-  var begun_for = @suggested
-  task follow_preset {
-    run while not form_state.is_dirty("new-note")
-    restart on @suggested
-
-    @begun_for = @suggested
-  }
+  live start = starting_point("new-note", Setting {
+    chapter: @suggested,
+    kind,
+    name,
+    other_name: earlier?.wording.other_name,
+  })
 
   <form
     id="new-note"
     class="card note-form"
     edits={edit @draft}
-    key={@begun_for}
+    key={@start.key}
     on.submit={show(await Server.notes.write(earlier?.id, form))}
   >
     <NoteFields
@@ -133,6 +130,7 @@ view ReviseScreen(id: Text) at "/notes/{id}" in Shell {
   live progress = await Server.bookmarks.mine()
   live known = await Server.entries.names()
   var draft = Draft.of(@saved.wording)
+  live start = starting_point("revision", setting_of(@saved.wording))
 
   <title>"Revise your note"</title>
   <h1>"Revise your note"</h1>
@@ -142,20 +140,57 @@ view ReviseScreen(id: Text) at "/notes/{id}" in Shell {
     </p>
   }
   <form
+    id="revision"
     class="card note-form"
     edits={edit @draft}
-    key={id}
+    key={(id, @start.key)}
     on.submit={
       await Server.notes.revise(id, form)
       show(await Server.notes.whereabouts(id))
     }
   >
-    <NoteFields draft={edit @draft} known={@known} bookmark={@progress.bookmark}/>
+    // These follow the saved note even once she has begun, and the form's key then no longer says
+    // what they had. With a key that a fresh form never has, her typing is always quoted.
+    <NoteFields
+      key={@start.is_outdated}
+      draft={edit @draft}
+      known={@known}
+      bookmark={@progress.bookmark}
+    />
     <footer>
       <button type="button" on.click={show(await Server.notes.whereabouts(id))}>"Cancel"</button>
       <button class="primary">"Save"</button>
     </footer>
   </form>
+}
+
+// What a form gives a note's text, unless she changes it.
+data Setting { chapter: Int, kind: Kind, name: Text, other_name: Text? }
+
+fn setting_of(wording: Wording) -> Setting {
+  Wording { chapter, kind, name, other_name, .. } = wording
+  Setting { chapter, kind, name, other_name }
+}
+
+// When she comes back to a form, the page restores only the fields that she changed, and quotes
+// them instead if the form's key is different. So the key is the setting that she began typing
+// with. It stays while she has unsaved changes, since a new key would empty the form.
+helper starting_point(form_id: Str, setting: Setting) {
+  var begun_with = setting
+  var has_changed = false
+  pub live key = @begun_with
+  pub live is_outdated = @has_changed  // even if the setting has since changed back
+
+  task follow_setting {
+    restart on (setting, form_state.is_dirty(form_id))
+
+    if not form_state.is_dirty(form_id) {
+      @begun_with = setting
+      @has_changed = false
+    } else if setting != @begun_with {
+      @has_changed = true
+    }
+  }
 }
 
 fn show(note: Whereabouts) { router.replace("/guide/{note.tag}") }
