@@ -232,6 +232,47 @@ test "notes that are moved together all move or none does, whoever else acts at 
   })
 }
 
+// ## Inside longer names
+
+test "a name isn't left behind inside longer ones" {
+  play(() => {
+    (librarian, ann) = (open_library(), reader_at("ann", 30))
+    _ = write_note(ann, "Holm", 2, "A smuggler.")
+    _ = write_note(ann, "Captain Holm", 3, "Sails north.")
+    _ = write_note(ann, "Holm's farm", 3, "Lies by the river.", kind: :place)
+    _ = write_note(ann, "Holmen", 3, "An islet.", kind: :place)
+    _ = join_names(ann, "Signe", "Mrs Holm", 4, "A widow.")
+    _ = write_note(ann, "Aksel", 6, "Fears Captain Holm.")
+    _ = write_note(ann, "Aksel", 7, "Rows to Holmen.")
+
+    tab = begin_move(librarian, "A smuggler.", 4)
+    expect tab.texts(css(".left-behind .story")) == ["Sails north.", "Lies by the river."]
+    tab.type(chapter_field, "20")
+    expect tab.texts(css(".left-behind .story"))
+      == ["Sails north.", "Lies by the river.", "A widow.", "Fears Captain Holm."]
+    tab.click("All of them")
+    tab.click("Move 5 notes")
+    listed = reader_at("cara", 11).send(Server.entries.list())
+    expect listed.map(it => (it.subject.name, it.note_count)) == [("Holmen", 1), ("Aksel", 1)]
+  })
+}
+
+test "a text is listed whether or not she has reached the longer name, to which it still links" {
+  play(() => {
+    (librarian, ann) = (open_library(10), reader_at("ann", 30))
+    _ = write_note(ann, "Holm", 5, "A smuggler.")
+    _ = write_note(ann, "Aksel", 6, "Fears Captain Holm.")
+    _ = write_note(ann, "Captain Holm", 12, "Sails north.")
+    expect listed_in(begin_move(librarian, "A smuggler.", 20)) == ["Aksel · Chapter 6"]
+
+    read_to(librarian, 12)
+    expect listed_in(begin_move(librarian, "A smuggler.", 20))
+      == ["Aksel · Chapter 6", "Captain Holm · Chapter 12"]
+    tab = librarian.open_tab(page_for("Aksel"))
+    expect tab.attribute(css(".story a", text: "Captain Holm"), "href") == page_for("Captain Holm")
+  })
+}
+
 // ## Other names
 
 test "the dialog goes by the name, and moving a join parts its names until the new chapter" {
