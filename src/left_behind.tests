@@ -1,6 +1,7 @@
 import calls { Edit }
 import tasks
 import test_tabs { BrowserTab, css }
+import server/backend
 import server/scenarios { TestClient, becomes_true, wait }
 import ../share/subjects { Kind }
 import ./desk
@@ -329,4 +330,77 @@ test "each name that enters with a note is followed, even into its own subject's
     tab.click(css("dialog .primary"))
     expect chapters_of(librarian, related.map(it => it.version.id)).all(it => it == 9)
   })
+}
+
+// ## A plain model, on names and texts that are made of the same few words
+
+table Stem | capitalized: Str {
+  holm     | "Holm"
+  holmen   | "Holmen"
+  captain  | "Captain"
+}
+
+table Gap | text: Str {
+  space   | " "
+  hyphen  | "-"
+  stop    | ". "
+}
+
+data Token { stem: Stem, has_capital: Bool, gap: Gap }
+type Phrase = List<Token> where 1 <= it.size <= 3
+data Sketch { kind: Kind, name: Phrase, other_name: Phrase?, text: Phrase }
+
+fn spelled(phrase: Phrase) -> Text {
+  phrase
+    .map(it => "{if it.has_capital { it.stem.capitalized } else { it.stem.name }}{it.gap.text}")
+    .join("")
+}
+
+fn note_from(sketch: Sketch, written_for: state.Chapter) -> Note {
+  Note {
+    writer_id: "ann",
+    written_at: Moment.epoch(),
+    kind: sketch.kind,
+    name: spelled(sketch.name),
+    other_name: if sketch.other_name is some(other) { some(spelled(other)) } else { none },
+    text: spelled(sketch.text),
+    written_for,
+  }
+}
+
+fn has_in_a_row(phrase: Phrase, name: Phrase, needs_capital: Bool = false) -> Bool {
+  for end in name.size..=phrase.size {
+    is_same = phrase[end - name.size..end].map(it => it.stem) == name.map(it => it.stem)
+    if is_same and (phrase[end - 1].has_capital or not needs_capital) { return true }
+  }
+
+  false
+}
+
+fn gives_away(sketch: Sketch, name: Phrase) -> Bool {
+  has_in_a_row(sketch.name, name)
+    or (sketch.other_name is some(other) and has_in_a_row(other, name))
+    or has_in_a_row(sketch.text, name, needs_capital: name[name.size - 1].has_capital)
+}
+
+test "a note is listed just if it has a moved name's words in a row, whatever other names there are" (
+  moved: Sketch,
+  others: List<Sketch>,
+) {
+  // The server refuses a note's own name as its other one.
+  if moved.other_name?.map(it => it.stem) == moved.name.map(it => it.stem) { return }
+
+  var db = state.empty_state(), expected = List<Text>()
+  db.bookmarks.put("liv", 2)
+  db.add_note("moved", note_from(moved, 1))
+  for i, sketch in others {
+    db.add_note("{i}", note_from(sketch, 2))
+    if gives_away(sketch, moved.name)
+        or (moved.other_name is some(other) and gives_away(sketch, other)) {
+      expected.push("{i}")
+    }
+  }
+
+  listed = related_in(db.reading(backend.fake_user("liv")), "moved")
+  expect listed.map(it => it.version.id).sorted() == expected.sorted()
 }
