@@ -65,9 +65,9 @@ A *visitor* can only join or sign in. A *reader* keeps a bookmark, reads the gui
 - A mail that's waiting counts toward the ten for as long as she could still be sent it, and then for 24 hours from when it's sent. So the end of a long outage brings her ten of a reader's at most, which are his first.
 - A mail that can't be sent, even because mail isn't set up, is tried again for as long as its report is open. It's dropped if by then that has closed, even if its reporter has made another, or if the librarian has been disabled or made a reader, or the note is beyond her bookmark.
 - A librarian may move a note beyond her own bookmark, and then can't see it or move it back until she gets there. She can move one back only as far as the chapter that its writer chose.
-- When she moves a note later, the dialog follows each of its names that enters her guide at its chapter. It lists the other notes that she has reached which have that name in either field or give it in their text, and come before the chapter that she has typed. That includes earlier beliefs. None is ticked at first. Those that are listed and ticked move with it, and their reports close as for any move.
+- When she moves a note later, the dialog follows each of its names that enters her guide at its chapter. It lists the other notes that she has reached which have that name's words in a row, in either of their names or in their text, and come before the chapter that she has typed. That includes earlier beliefs. None is ticked at first. Those that are listed and ticked move with it, and their reports close as for any move.
 - Only the first note's names are followed. If Eva's only note goes along with Holm's, the notes that name Eva stay where they are, unless the librarian moves Eva's note by itself first.
-- A text gives a name by the rule for links. So the dialog misses "he fears holm", which has no capital, and a name that means an earlier namesake. A search still finds those.
+- Those words count even as part of a longer name, or as a namesake's, so moving Holm lists "Captain Holm", "Holm's farm" and a place called Holm, but not "Holmen". If the name's last word has a capital, it needs one in a text, as for a link.
 - If a note has changed since she ticked it, even so as to leave the list, nothing moves and she's told. Those that are still listed stay ticked for her next press.
 - One move can carry 16 MB of ticked notes, which is some 25,000 of full length in a Latin script.
 - A librarian can remove, in one step, the work of a disabled reader whose account she may change. It covers just the notes that the librarian has reached: those that the reader wrote, and the reader's marks between and reports on the rest. Each note goes as any removed note does.

@@ -60,14 +60,14 @@ The page's own code can't fail because a number that someone types, or a positio
 - What the server adds to a reply, such as its headers, and that new ids don't count the notes. Scenes are played with and without hidden notes, and with those moved, revised and removed, and the replies are compared.
 - That other allowed changes are accepted, and that each is saved only once, through stale screens, races, lost replies and crashes.
 - That no address or title spells out a name or a search. src/addresses.tests follows every link, renames every subject, and compares.
-- Which notes a move offers to take along, and that the page sends those that she ticked, as she saw them.
+- Which notes a move offers to take along, which is also compared with a plain model, and that the page sends those that she ticked, as she saw them.
 - That a mark is refused if it would close a ring of notes that she has reached.
 - What an open page still shows after its reader's bookmark goes back, a spoiler is taken out, or someone who is behind her signs in: its screens, title, search, suggestions and dialogs, and Back (src/open_pages.tests, in which one test needs Chromium). NOTES.md says what does stay.
 - That a half-written note, revision or replacement never comes back under another chapter, kind or names (src/half_written.tests).
 - What a report's mail says, and that it arrives, once, through refusals, outages, restarts and races. After a crash or a lost confirmation it may come again, with the same Message-ID (src/report_mail.tests, test/report_mail.py).
 - Accounts, and all else that the page draws.
 
-No program can tell that a note's words give away more than its chapter does, or that a reader's name gives something away. The warnings about early names, the reports and the librarian are for that.
+No program can tell that a note's words give away more than its chapter does, or that a reader's name gives something away. The warnings about early names, the reports and the librarian are for that. Nor can it tell whom a name means, so the move dialog only looks for a name's words in a row. When Holm is moved, it misses "Holms båt" and "he fears holm", which a search finds.
 
 ## Finding your way
 

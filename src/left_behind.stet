@@ -3,9 +3,11 @@ import calls
 import server/backend { User }
 import ../share/moves { is_left_behind }
 import ../share/subjects { Subject }
-import ./guide { Guide, Name, in_story_order, name_id, names_of, written_under }
+import ./guide { Guide, in_story_order, names_of, written_under }
+import ./mentions { Finder }
 import ./notes { Version }
 import ./state { Note, Reached, Reading, State }
+import ./words
 
 // `subject` has the name that it's written under, and `gives_away` are the moved note's names.
 pub data Related { subject: Subject, version: Version, gives_away: List<Text> }
@@ -24,20 +26,20 @@ fn related_in(take reading: Reading, id: Str) -> List<Related> {
   entering = names_of(guide.note(id))
     .filter_map(it => guide.name(it))
     .filter(it => it.first_chapter == guide.note(id).chapter())
+    .map(it => it.subject)
   if entering.is_empty() { return [] }
   in_story_order(guide.reading.notes).filter_map(it => {
-    gives_away =
-      entering.filter(name => has_or_gives(guide, it.note, name)).map(name => name.subject.name)
+    gives_away = entering.filter(name => has_or_gives(it.note, name)).map(name => name.name)
     if it.id == id or gives_away.is_empty() { return none }
     own = guide.name(written_under(it.note)) else panic("she has reached each note's name")
     Related { subject: own.subject, version: Version(it.id, it.note), gives_away }
   })
 }
 
-// A note's own name in its text doesn't mean a namesake of the other kind.
-fn has_or_gives(guide: Guide, note: Note, name: Name) -> Bool {
-  names_of(note).has(name_id(name.subject))
-    or (guide.names_given(note.text).has(name) and written_under(note).1 != name.subject.key)
+// No rule can tell whom a name means, so it counts inside a longer name, or as a namesake's.
+fn has_or_gives(note: Note, name: Subject) -> Bool {
+  names_of(note).any(it => words.is_within(name.key, it.1))
+    or not Finder([name]).find(note.text).is_empty()
 }
 
 // Refuses a move unless each of `ticked` would be listed for it now, just as she saw it.

@@ -86,12 +86,12 @@ test "a name that's moved with the notes that give it away is gone until its new
   })
 }
 
-// A note's kind, name and text, and whether it gives the character Holm away.
+// A note's kind, name and text, and whether it may give the character Holm away.
 const samples: List<(Kind, Text, Text, Bool)> = [
   (:character, "HOLM", "Is rich.", true),
   (:character, "Eva", "Is Holm's niece.", true),
   (:place, "Skarvik", "Here lives (HOLM).", true),
-  (:place, "Holm", "A farm.", false),
+  (:place, "Holm", "A farm.", true),
   (:character, "Holmsen", "Rows.", false),
   (:character, "Eva", "Loves Holmsen.", false),
 ]
@@ -313,8 +313,8 @@ test "each name that enters with a note is followed, even into its own subject's
     // Once the join is replaced, The Fox may have left her own guide.
     related = librarian.send(Server.left_behind.related(join))
     expect related.map(it => Int(it.version.chapter))
-      == if is_new { [3, 4, 5, 6] } else { [3, 5, 6] }
-    for id in [join, related[related.size - 1].version.id] {
+      == if is_new { [3, 4, 5, 6, 7] } else { [3, 5, 6, 7] }
+    for id in [join, related[related.size - 2].version.id] {
       _ = replace_note(librarian, id, "Eva", 30, "Knows better.")
     }
 

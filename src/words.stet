@@ -27,6 +27,9 @@ fn begins_word(c: Char) -> Bool { unicode.is_word_char(c) and unicode.mark_categ
 // Two names with the same key are the same name.
 pub fn key_of(name: Str) -> Text { split(name).map(word => word.key).join("-") }
 
+// Whether the name with the key `whole` has the other's words in a row.
+pub fn is_within(key: Str, whole: Str) -> Bool { "-{whole}-".contains("-{key}-") }
+
 expect key_of("  Old  NILS ") == "old-nils"
 expect key_of("St. Olav's") == key_of("St Olav’s")
 expect key_of("Åse") == key_of("A\u{30a}SE")
