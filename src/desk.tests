@@ -1,7 +1,7 @@
 import calls { Edit }
 import tasks
 import test_tabs { css }
-import server/scenarios { TestClient, becomes_true, wait }
+import server/scenarios { TestClient, becomes_true, kill, start, wait }
 import ./entries
 import ./fixtures {
   open_library, page_for, read_to, reader_at, replace_note, seen, tag_for, wording, write_note,
@@ -81,6 +81,28 @@ test "revising a note doesn't undo the librarian's move" with scenarios {
     expect gists(bo).is_empty()
     read_to(bo, 12)
     expect gists(bo) == [some("Lives!")]
+  })
+}
+
+test "nor does it undo a move to the chapter that its writer had chosen" with scenarios, test_tabs {
+  play(() => {
+    (librarian, ann, bo) = (open_library(), reader_at("ann", 30), reader_at("bo", 4))
+    id = write_note(ann, "Eva", 3, "Is the killer.")
+    for (moved_to, revised_to) in [(12, 9), (9, 3)] {
+      librarian.send(Server.moving.move(seen(librarian, id), moved_to))
+      change = Edit.of(seen(ann, id).value.wording, wording("Eva", revised_to, "Is the killer."))
+      _ = ann.send(Server.notes.revise(id, change))
+    }
+
+    tab = ann.open_tab(page_for("Eva"))
+    expect tab.texts(css(".chapter")) == ["Chapter 9"] and tab.is_visible("Moved from chapter 3")
+    expect gists(bo).is_empty()
+    kill()
+    start([])
+    expect gists(bo).is_empty()
+
+    librarian.send(Server.moving.move(seen(librarian, id), 3))
+    expect gists(bo) == [some("Is the killer.")]
   })
 }
 
