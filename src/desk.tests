@@ -106,6 +106,41 @@ test "nor does it undo a move to the chapter that its writer had chosen" with sc
   })
 }
 
+type Few = Int where 1 <= it <= 3
+type Step = move(Few) | revise(Few)
+type Steps = List<Step> where it.size <= 12
+
+test "a note appears from the later of its writer's chapter and the last that it was moved to" (
+  first: Few,
+  is_her_own: Bool,
+  steps: Steps,
+) with scenarios {
+  play(() => {
+    librarian = open_library()
+    writer = if is_her_own { copy librarian } else { reader_at("ann", 30) }
+    id = write_note(writer, "Eva", first, "Rows.")
+    var chosen: Int = first, moved_to = 0
+    for step in steps {
+      shown = seen(writer, id)
+      match step {
+        :move(to) => {
+          expect (librarian.post_call(Server.moving.move(shown, to)).status() == 200)
+            == (to >= chosen)
+          if to >= chosen { moved_to = to }
+        }
+        :revise(to) => {
+          _ = writer.send(
+            Server.notes.revise(id, Edit.of(shown.value.wording, wording("Eva", to, "Rows.")))
+          )
+          chosen = to
+        }
+      }
+
+      expect seen(writer, id).value.chapter == max(chosen, moved_to)
+    }
+  })
+}
+
 test "a belief lasts longer if its replacement is moved, and stays replaced if it's moved itself"
     with scenarios {
   play(() => {

@@ -40,6 +40,8 @@ pub spec fn State.known(self, reader_id: Str, id: Str) -> Note? {
   if note.written_for <= bookmark and (note.held_until else 0) <= bookmark { note } else { none }
 }
 
+pub spec fn State.hold_on(self, id: Str) -> Chapter? { @notes.row(id)?.held_until }
+
 pub spec fn State.has_mark(self, earlier_id: Str, later_id: Str) -> Bool {
   @marks.row((earlier_id, later_id)) is not none
 }

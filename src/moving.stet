@@ -19,6 +19,11 @@ export mutation move(
     appears_from(db, seen.value.id, to) and every it in ticked { appears_from(db, it.id, to) }
   }
 
+  // Each is held there, and `notes.revise` claims to keep that, whatever chapter its writer chooses.
+  claim if succeeds {
+    db.hold_on(seen.value.id) == to and every it in ticked { db.hold_on(it.id) == to }
+  }
+
   // Nothing moves unless every one of them is in her guide, just as she saw it.
   claim if succeeds {
     is_as_seen(old db, user, seen.value) and every it in ticked { is_as_seen(old db, user, it) }

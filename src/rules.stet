@@ -63,6 +63,13 @@ pub State is saved_state.Stored {
     kept_moves = tx.keeps_rule("only a librarian moves a note", moves_nothing or by_librarian)
     proved require kept_moves
 
+    lifts_no_hold = notes.all_changes(before.notes, (_, old_note, new_note) => {
+      new_note is none or old_note?.held_until is none or new_note?.held_until is not none
+    })
+
+    kept_holds = tx.keeps_rule("a note that has been moved is always held", lifts_no_hold)
+    proved require kept_holds
+
     only_earlier_beliefs = marks.all_changes(before.marks, (key, _, mark) => {
       mark is none or (mark?.marked_by == tx.user_id and after.are_in_order(key.0, key.1, bookmark))
     })

@@ -110,6 +110,16 @@ test "only a librarian moves a note, and that's all that she changes" {
   expect not is_allowed("liv", current => current.notes.put("3", note_by("ann", 1)))
 }
 
+test "a note that has been moved is always held" {
+  (held_until, is_kept) = each<(Chapter?, Bool)>((3, true), (none, false))
+  var before = sample_state()
+  before.notes.put("3", Note { ..note_by("ann", 3), held_until: 9 })
+  var after = copy before, tx = saved_state.fake_tx("liv", Moment.epoch(), Role.librarian.rank())
+  after.notes.put("3", Note { ..note_by("ann", 3), held_until })
+  saved_state.run_rules(before, after, edit tx)
+  expect (tx.broken_rule is none) == is_kept
+}
+
 test "a report is its reporter's, until a librarian closes it or its note goes" {
   report = Report { belongs_in: 12 }
   expect is_allowed("bo", current => current.reports.put((each("3", "8"), "bo"), report))
