@@ -14,7 +14,7 @@ A *visitor* can only join or sign in. A *reader* keeps a bookmark, reads the gui
 4. Only I can move my bookmark, and it's never past the end of the book.
 5. I can only write about chapters that I've finished, and can't touch a note that's beyond my bookmark, or a mark or a report on one. If I remove a note, all its marks go with it.
 6. Nobody else can write in my name or change my words. Only I or a librarian can remove my note.
-7. A note never appears before the chapter that its writer chose. Only a librarian can hold it back to a later one, and no revision undoes that.
+7. A note never appears before the chapter that its writer chose, or before the one to which a librarian last moved it, even if that was its writer's own choice at the time. Only a librarian can move it, and no revision undoes that.
 8. A note can only be marked as replacing one that's in an earlier chapter at the time. Only whoever marked it, or a librarian, can take that back.
 9. Only librarians see what I've reported, and nobody can report in my name.
 10. Only a librarian can change the book's details.
@@ -64,7 +64,8 @@ A *visitor* can only join or sign in. A *reader* keeps a bookmark, reads the gui
 - A librarian gets at most ten of these mails in 24 hours for one reader's reports, and the rest are never mailed. One that's dropped unsent doesn't count, and one that has to be repeated counts once.
 - A mail that's waiting counts toward the ten for as long as she could still be sent it, and then for 24 hours from when it's sent. So the end of a long outage brings her ten of a reader's at most, which are his first.
 - A mail that can't be sent, even because mail isn't set up, is tried again for as long as its report is open. It's dropped if by then that has closed, even if its reporter has made another, or if the librarian has been disabled or made a reader, or the note is beyond her bookmark.
-- A librarian may move a note beyond her own bookmark, and then can't see it or move it back until she gets there. She can move one back only as far as the chapter that its writer chose.
+- A librarian may move a note beyond her own bookmark, and then can't see it or move it back until she gets there. She can move one back only as far as the chapter that its writer now has.
+- Earlier releases didn't record a move to the writer's own chapter, so such a note isn't held until it's moved again.
 - When she moves a note later, the dialog follows each of its names that enters her guide at its chapter. It lists the other notes that she has reached which have that name's words in a row, in either of their names or in their text, and come before the chapter that she has typed. That includes earlier beliefs. None is ticked at first. Those that are listed and ticked move with it, and their reports close as for any move.
 - Only the first note's names are followed. If Eva's only note goes along with Holm's, the notes that name Eva stay where they are, unless the librarian moves Eva's note by itself first.
 - Those words count even as part of a longer name, or as a namesake's, so moving Holm lists "Captain Holm", "Holm's farm" and a place called Holm, but not "Holmen". If the name's last word has a capital, it needs one in a text, as for a link.

@@ -32,11 +32,12 @@ These are about the server, unless they say otherwise. They trust Stet's store a
 - **No change can break these,** including one that's added later (src/rules.stet):
   - Only she moves her bookmark, and it's never past the end of the book.
   - Nobody writes for a chapter that she hasn't finished, or changes or removes a note that's beyond her bookmark, or a mark or a report on one. The exception is that removing a note takes all of its marks with it.
-  - A note's words are its writer's own. Only she or a librarian removes it, and only a librarian holds it back to a later chapter or changes the book.
+  - A note's words are its writer's own. Only she or a librarian removes it, and only a librarian holds it back to a later chapter or changes the book. Once a note has been moved, it's always held at some chapter.
   - A mark is only made from a note to one in a later chapter, though a move or a revision may then turn them round. Marks and reports are made in one's own name, and only their maker or a librarian removes them while their notes exist.
 - **A change that's accepted does what she asked.**
   - A bookmark moves to any chapter of the book, unless it has been moved meanwhile.
   - A note that has been written or moved is in the guide of just the readers who have reached that chapter, and no note comes before the chapter that its writer chose.
+  - A move holds a note at that chapter, even if it's the one that its writer chose. A revision keeps the hold where it is, so it can't make the note appear sooner.
   - A note that's written or revised has the kind, names, chapter and text that she typed. One that's removed is in nobody's guide.
   - A mark is there once it's made, alone or with a new note, and gone once it's taken back. A revision changes no mark, and no other note.
   - A note and those that are ticked with it all move, or none does. They move only if each is in the librarian's guide, and unchanged since she saw it. The reports that this answers close, and no other note, mark or report changes.

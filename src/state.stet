@@ -42,7 +42,7 @@ pub data Note {
   name: SubjectName,
   text: NoteText,
   written_for: Chapter,
-  held_until: Chapter? = none,      // where a librarian has moved it
+  held_until: Chapter? = none,      // where a librarian last moved it
   other_name: SubjectName? = none,  // what its subject is also known as
 }
 
@@ -203,7 +203,7 @@ pub spec fn State.has_moved(self, before: State, ids: [Text], to: Chapter) -> Bo
 fn moved(note: Note, to: Chapter) -> Note {
   claim if to >= note.written_for { result.chapter() == to }
 
-  Note { ..note, held_until: if to > note.written_for { some(to) } else { none } }
+  Note { ..note, held_until: some(to) }
 }
 
 // Closes the reports that asked for no later a chapter than this.
