@@ -51,6 +51,35 @@ test "only staff can tell what a member's email address is" with scenarios {
   })
 }
 
+// The outsiders try every word from the scene, which has her password, so they could sign in as
+// her.
+test "nor what a writer's address is, even from her note" with scenarios {
+  set_time_limit(5m)
+  two_worlds.run(
+    play,
+    worlds => {
+      (admin, cara) = (open_library(), reader_at("cara", 5))
+      _ = worlds.secretly_either(
+        owner: admin,
+        outsiders: [cara, anonymous()],
+        () => write_as_ann("ann"),
+        () => write_as_ann("amy"),
+      )
+
+      note = copy cara.send(Server.entries.one(tag_for("Eva"))).notes[0]
+      expect note.writer == "Ann"
+    },
+    except: ["POST /_calls/account/sign_in"],
+  )
+}
+
+fn write_as_ann(account_name: Str) -> scenarios.Reply {
+  (writer, _) = invited(account_name)
+  _ = writer.send(Server.account.rename(Edit.of(account_name, "Ann")))
+  read_to(writer, 5)
+  writer.post_call(Server.notes.write(none, wording("Eva", 2, "Sews.")))
+}
+
 // no_spoilers.stet proves this of the queries and the mutations. This test and the next add what
 // the server does round them, such as the ids that it makes and the headers that it sends.
 test "nothing that a reader or a librarian does tells her what's beyond her bookmark"

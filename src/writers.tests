@@ -1,9 +1,11 @@
 import calls { Edit }
 import test_tabs { BrowserTab, css }
 import server/scenarios { TestClient }
-import ./fixtures { open_library, page_for, read_to, reader_at, write_note }
+import ./fixtures { open_library, page_for, read_to, reader_at, replace_note, seen, write_note }
 import ./main { play }
+import ./moving
 import ./people { invited }
+import ./reports
 import ./account
 
 with scenarios, test_tabs
@@ -38,5 +40,32 @@ test "a librarian can tell which of two Anns wrote a note, and a reader can't" {
     cara = reader_at("cara", 5).open_tab(page_for("Eva"))
     cara.click("Options for “Sews.”")
     expect cara.texts(css(".writer")) == ["Ann", "Ann"] and not cara.is_visible("Who wrote it?")
+  })
+}
+
+test "on every screen, each note leads to its writer's address, though everyone has one name" {
+  set_time_limit(3m)
+  play(() => {
+    (librarian, (ann, _), (bo, _)) = (open_library(3), another_ann("ann"), another_ann("bo"))
+    _ = librarian.send(Server.account.rename(Edit.of("Librarian", "Ann")))
+    belief = write_note(ann, "Eva", 1, "Sews for Nils.")
+    moved = replace_note(bo, belief, "Eva", 2, "Rows with Nils.")
+    reported = write_note(librarian, "Nils", 3, "Loves Eva.")
+    librarian.send(Server.moving.move(seen(librarian, moved), 3))
+    ann.send(Server.reports.send(seen(ann, reported), none))
+    writers: List<(Text, Text)> = [
+      ("Sews for Nils.", "ann"), ("Rows with Nils.", "bo"), ("Loves Eva.", "admin"),
+    ]
+
+    address = each(page_for("Eva"), "/", "/chapters", "/chapters?number=1", "/my-notes", "/desk")
+    tab = librarian.open_tab(address)
+    if address == "/" { tab.type("Search the guide", "nils") }
+    if tab.is_visible("What we used to believe") { tab.click("What we used to believe") }
+    shown = tab.texts(css(".note > .story"))
+    expect not shown.is_empty()
+    for text in shown {
+      (_, account) = writers.first_where(it => it.0 == text) else panic("there's no other note")
+      expect writer_shown(tab, text) == ["Ann · {account}@example.com"]
+    }
   })
 }
