@@ -28,6 +28,7 @@ A *visitor* can only join or sign in. A *reader* keeps a bookmark, reads the gui
 18. My report is saved, and gets the same answer, whatever becomes of its mail.
 19. One report never brings a librarian two mails, unless a failure leaves it unknown whether the first was sent.
 20. My unsaved typing never comes back in a form with another chapter, kind or names than it had when I left it.
+21. Only librarians are sent my email address.
 
 ## Other rules
 
@@ -73,5 +74,6 @@ A *visitor* can only join or sign in. A *reader* keeps a bookmark, reads the gui
 - One move can carry 16 MB of ticked notes, which is some 25,000 of full length in a Latin script.
 - A librarian can remove, in one step, the work of a disabled reader whose account she may change. It covers just the notes that the librarian has reached: those that the reader wrote, and the reader's marks between and reports on the rest. Each note goes as any removed note does.
 - She first confirms that, and is told how many notes will go, earlier beliefs included. Whenever her bookmark is short of the end, she's told that anything further on stays. If the count or her bookmark changes meanwhile, nothing goes until she confirms again.
-- A reader may call herself anything of up to 100 characters. A librarian can rename her, disabled or not, which doesn't stop her from changing it again.
+- On any note in her guide, a librarian can choose "Who wrote it?", which gives its writer's name and email address, even if he's disabled.
+- A reader may call herself anything of up to 100 characters, even someone else's name. A librarian can rename her, disabled or not, which doesn't stop her from changing it again.
 - The book can't be shortened past anyone's bookmark, even a disabled reader's. Notes don't stop it, since that would reveal them, so any beyond the new end wait until it's lengthened.

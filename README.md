@@ -4,7 +4,7 @@ A reading circle's shared guide to a novel's characters and places, which shows 
 
     ADMIN_EMAIL=you@example.com ADMIN_PASSWORD=a-long-password stet run --watch
 
-Open http://127.0.0.1:8081, sign in as that first librarian, and describe the book. Anyone can then join, with a code that's mailed to her, which `stet run` prints. Librarians invite, rename and disable readers, and can remove a disabled reader's work in one step. Admins also give roles, and can demote or disable each other. It needs Node 22.15 or later.
+Open http://127.0.0.1:8081, sign in as that first librarian, and describe the book. Anyone can then join, with a code that's mailed to her, which `stet run` prints. Librarians invite, rename and disable readers, and can remove a disabled reader's work in one step. Two people may have the same name, so a librarian should check a note's "Who wrote it?", which gives its writer's email address, before she disables anyone. Admins also give roles, and can demote or disable each other. It needs Node 22.15 or later.
 
     stet prove              # proves the claims
     stet test --scripts     # runs the tests, and the built server with 9,000 notes and a mail relay
@@ -42,6 +42,7 @@ These are about the server, unless they say otherwise. They trust Stet's store a
   - A mark is there once it's made, alone or with a new note, and gone once it's taken back. A revision changes no mark, and no other note.
   - A note and those that are ticked with it all move, or none does. They move only if each is in the librarian's guide, and unchanged since she saw it. The reports that this answers close, and no other note, mark or report changes.
   - Removing a reader's work takes just those of her notes, marks and reports that the librarian has reached, and the marks and reports on those notes. It needs the reader to be disabled, and the confirmed count to be right.
+- **"Who wrote it?" gives the address of the account that wrote the note** (src/writers.stet). It answers just a librarian who has reached that note. That no other reply gives a reader an address is only tested.
 - **A report doesn't depend on its mail** (src/reports.stet).
   - Whether it's refused, and why, has nothing to do with mail. One that's accepted is saved with the chapter that she suggested.
   - Mail is only queued for an accepted report on a note that had none open.

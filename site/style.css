@@ -97,6 +97,7 @@ dialog form > p { margin: 0 }
 .other-name, .written-under { display: block; font: .9rem/1.4 var(--font-sans); color: var(--muted-foreground); overflow-wrap: anywhere }
 .note-actions { display: flex; flex-wrap: wrap; gap: .25rem; align-items: center; justify-content: end }
 .byline { display: flex; flex-wrap: wrap; gap: .35rem .6rem; align-items: center; font-size: .875rem; color: var(--muted-foreground) }
+.account dd { overflow-wrap: anywhere }
 
 .notes > .replaced { border-style: dashed; background: none }
 .replaced .chapter, .replaced .story, .replaces .story { color: var(--muted-foreground) }

@@ -130,7 +130,7 @@ fn State.reports_reached(self, user: User) -> List<((Text, Text), Report)> {
 
 // ## Acting on a note
 
-pub type NoteAction = read | revise | remove | move
+pub type NoteAction = read | revise | remove | move | identify_writer
 
 // Returns why someone may not do `action` to a note that she can see, or none if she may. The first
 // row that matches wins.
@@ -142,6 +142,8 @@ table refusal(action: NoteAction, is_writer: Bool, is_librarian: Bool) -> Str? {
   :remove            | false | false => "Only a note's writer or a librarian can remove it."
   :move              | _     | true  => none
   :move              | _     | false => "Only a librarian can move a note."
+  :identify_writer | _ | true => none
+  :identify_writer | _ | false => "Only a librarian can see a writer's address."
 }
 
 // The page offers only what the server would allow.
@@ -162,7 +164,7 @@ pub fn State.note(self, user: User, id: Str, action: NoteAction) -> Note {
       :read => true
       :revise => is_writer
       :remove => is_writer or has_rank
-      :move => has_rank
+      :move | :identify_writer => has_rank
     })
 
   if not @has_reached(user.id, id) {

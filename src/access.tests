@@ -17,6 +17,7 @@ import ./replacements
 import ./reports
 import ./entries
 import ./separate_names
+import ./writers
 
 // This fails if a user can see or change what's another's, or use what's only for staff. It finds
 // each export by itself. What the whole circle is meant to share is listed here.
@@ -68,6 +69,7 @@ test "nor what a writer's address is, even from her note" with scenarios {
 
       note = copy cara.send(Server.entries.one(tag_for("Eva"))).notes[0]
       expect note.writer == "Ann"
+      expect cara.send(Server.writers.of_note(note.id)) fails e and e.kind is :forbidden
     },
     except: ["POST /_calls/account/sign_in"],
   )
@@ -175,6 +177,7 @@ fn try_every_change(outsider: TestClient, hidden: Seen<Version>, belief: Str) {
     outsider.post_call(revision(hidden)),
     outsider.post_call(Server.moving.move(hidden, 7)),
     outsider.post_call(Server.left_behind.related(id)),
+    outsider.post_call(Server.writers.of_note(id)),
     outsider.post_call(Server.notes.remove(hidden)),
     outsider.post_call(Server.notes.write(id, wording("Holm", 5, "Is rich."))),
     outsider.post_call(Server.replacements.mark(seen(outsider, belief), hidden)),
@@ -225,7 +228,7 @@ fn set_up_users(name: Str) -> Customer {
     staff: [copy admin, copy clerk],  // They may see every user's data.
     staff_only: [
       "/_calls/people/* /_calls/book/describe /_calls/moving/move /_calls/desk/work",
-      "/_calls/left_behind/* /_calls/removals/*",
+      "/_calls/left_behind/* /_calls/removals/* /_calls/writers/*",
     ],
     refused: [(signed_out, "/_calls/account/my_name"), (clerk, only_for_admins)],
     leavers: [(leaver, admin.new_call(Server.people.set_disabled(leaver_id, true)))],

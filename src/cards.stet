@@ -28,6 +28,7 @@ pub data Card {
   is_mine: Bool,
   may_remove: Bool,
   may_move: Bool,
+  may_identify_writer: Bool,
   replaces: List<Link>,
   replaced_by: Link?,  // the earliest, if there are several
   reports: List<ShownReport>,
@@ -81,6 +82,7 @@ pub fn Card.new(guide: Guide, reached: Reached) -> Card {
     is_mine,
     may_remove: guide.reading.may(:remove, note),
     may_move,
+    may_identify_writer: guide.reading.may(:identify_writer, note),
     replaces: replacements
       .filter(it => it.later_id == id)
       .map(it => link(guide, it, it.earlier_id))

@@ -24,7 +24,7 @@ test "a note offers its writer, a librarian and anyone else just what each may d
 
     anyone: List<Text> = ["Write what replaces it", "It replaces an earlier note…"]
     expect menu_for(ann) == anyone + ["Revise", "Remove…"]
-    expect menu_for(librarian) == anyone + ["Move to another chapter…", "Remove…"]
+    expect menu_for(librarian) == anyone + ["Move to another chapter…", "Who wrote it?", "Remove…"]
     expect menu_for(bo) == anyone + ["Report a spoiler…"]
 
     shown = [card_for(ann), card_for(librarian), card_for(bo)]

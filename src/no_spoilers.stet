@@ -24,6 +24,7 @@ import ./reports
 import ./search { Terms }
 import ./separate_names
 import ./state { Bookmark, Chapter, State, UserName }
+import ./writers
 
 // ## Queries
 
@@ -50,6 +51,7 @@ pub table Query   | route: Str {
   earlier_note    | "replacements/earlier_note"
   search          | "search/find"
   separate_names  | "separate_names/in_draft"
+  writer          | "writers/of_note"
 }
 
 // Each query takes the ones that it needs.
@@ -100,6 +102,7 @@ pub fn no_query_spoils(
     :search => agree(one, other, db => search.find(user, db, terms))
     :separate_names =>
       agree(one, other, db => separate_names.in_draft(user, db, kind, name, chapter))
+    :writer => agree(one, other, db => writers.writer_in(user, db, accounts, id))
   }
 
   prove is_same by { cases asked }

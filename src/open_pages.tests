@@ -258,6 +258,7 @@ test "a dialog or a form about a note goes with the note" {
       (copy ann, "Revise"),
       (copy ann, "Remove…"),
       (copy librarian, "Move to another chapter…"),
+      (copy librarian, "Who wrote it?"),
       (reader_at("cy", 9), "Report a spoiler…"),
     )
 

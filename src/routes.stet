@@ -23,6 +23,7 @@ import ./reset
 import ./search
 import ./separate_names
 import ./state { database, State }
+import ./writers
 
 // To keep one user from filling the server, add `calls_per_tenant` (`stet doc OVERLOAD`).
 pub fn config() -> http.Config {
@@ -49,6 +50,7 @@ pub fn add(edit router: backend.Router) {
   reports.add_routes(edit router)
   search.add_routes(edit router)
   separate_names.add_routes(edit router)
+  writers.add_routes(edit router)
   router.background(() => report_mail.send_queued())
 
   // A move sends each ticked note back whole, and 4,000 of those would be over the usual 2 MB. Keep

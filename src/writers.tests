@@ -1,6 +1,6 @@
 import calls { Edit }
 import test_tabs { BrowserTab, css }
-import server/scenarios { TestClient }
+import server/scenarios { TestClient, becomes_true }
 import ./fixtures { open_library, page_for, read_to, reader_at, replace_note, seen, write_note }
 import ./main { play }
 import ./moving
@@ -21,7 +21,7 @@ fn another_ann(name: Str) -> (TestClient, Text) {
 fn writer_shown(tab: BrowserTab, text: Str) -> List<Text> {
   tab.click("Options for “{text}”")
   tab.click("Who wrote it?")
-  shown = tab.texts(css("dialog [role=status]"))
+  shown = tab.texts(css("dialog dd"))
   tab.click("Close")
   shown
 }
@@ -34,8 +34,8 @@ test "a librarian can tell which of two Anns wrote a note, and a reader can't" {
     librarian.send(Server.people.set_disabled(bo_id, each(false, true)))
 
     tab = librarian.open_tab(page_for("Eva"))
-    expect writer_shown(tab, "Sews.") == ["Ann · ann@example.com"]
-    expect writer_shown(tab, "Is the killer.") == ["Ann · bo@example.com"]
+    expect writer_shown(tab, "Sews.") == ["Ann", "ann@example.com"]
+    expect writer_shown(tab, "Is the killer.") == ["Ann", "bo@example.com"]
 
     cara = reader_at("cara", 5).open_tab(page_for("Eva"))
     cara.click("Options for “Sews.”")
@@ -65,7 +65,21 @@ test "on every screen, each note leads to its writer's address, though everyone 
     expect not shown.is_empty()
     for text in shown {
       (_, account) = writers.first_where(it => it.0 == text) else panic("there's no other note")
-      expect writer_shown(tab, text) == ["Ann · {account}@example.com"]
+      expect writer_shown(tab, text) == ["Ann", "{account}@example.com"]
     }
+  })
+}
+
+test "an open dialog loses the address if she's made a reader" {
+  play(() => {
+    (admin, (liv, liv_id)) = (open_library(), invited("liv", :librarian))
+    read_to(liv, 40)
+    _ = write_note(reader_at("ann", 30), "Eva", 2, "Sews.")
+    tab = liv.open_tab(page_for("Eva"))
+    tab.click("Options for “Sews.”")
+    tab.click("Who wrote it?")
+    expect tab.screen().contains("ann@example.com")
+    admin.send(Server.people.set_role(liv_id, :reader))
+    expect becomes_true(40s, () => not tab.screen().contains("ann@example.com"))
   })
 }

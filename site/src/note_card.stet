@@ -11,6 +11,7 @@ import ./note_words { OtherName }
 import ./replacement_views { MarkDialog, ReplacedBadge, ReplacedBelief }
 import ./report_views { EarlyNameLine, ReportDialog, ReportLine }
 import ./subject_views { address_of }
+import ./writer_dialog { WriterDialog }
 
 // On a subject's own page, each note is headed by its chapter. Elsewhere it needs the name too.
 // `terms` are the words of a search, to mark.
@@ -81,6 +82,7 @@ view NoteText(card: Card, terms: Str) {
 view NoteActions(card: Card) {
   live text = card.version.wording.text
   live decision = calls.deciding_on(card.version)
+  var is_identifying = false
   var is_marking = false
   var is_moving = false
   var is_reporting = false
@@ -126,6 +128,11 @@ view NoteActions(card: Card) {
           <Icon name={icons.flag}/>"Report a spoiler…"
         </menus.MenuItem>
       }
+      if card.may_identify_writer {
+        <menus.MenuItem on.click={@is_identifying = true}>
+          <Icon name={icons.user}/>"Who wrote it?"
+        </menus.MenuItem>
+      }
       if card.may_remove {
         <menus.MenuItem on.click={remove()}><Icon name={icons.trash}/>"Remove…"</menus.MenuItem>
       }
@@ -136,6 +143,9 @@ view NoteActions(card: Card) {
   }
   if @is_reporting {
     <ReportDialog card={card} decision={@decision} on.close={@is_reporting = false}/>
+  }
+  if @is_identifying {
+    <WriterDialog card={card} on.close={@is_identifying = false}/>
   }
   if @is_marking {
     <MarkDialog later={card} on.close={@is_marking = false}/>
