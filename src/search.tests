@@ -122,3 +122,51 @@ test "a search treats all of a subject's names as its name, for a reader who has
     }
   })
 }
+
+// ## Punctuation
+
+test "a name is found with all of its notes, however it's punctuated" with scenarios, test_tabs {
+  play(() => {
+    (_, ann) = (open_library(), reader_at("ann", 30))
+    _ = write_note(ann, "St. Olav's", 1, "A church.", kind: :place)
+    _ = write_note(ann, "St Olav's", 2, "Burns down.", kind: :place)
+    _ = write_note(ann, "Anne Marie", 1, "Rows.")
+    _ = write_note(ann, "Anne-Marie", 2, "Sings.")
+    searches: List<(Text, List<Text>, List<Text>)> = [
+      ("St. Olav's", ["St. Olav's"], ["A church.", "Burns down."]),
+      ("St Olav’s", ["St. Olav's"], ["A church.", "Burns down."]),
+      ("Anne-Marie", ["Anne Marie"], ["Rows.", "Sings."]),
+      ("anne marie", ["Anne Marie"], ["Rows.", "Sings."]),
+      ("Annemarie", [], []),
+    ]
+
+    tab = ann.open_tab("/")
+    for (terms, names, texts) in searches {
+      tab.type("Search the guide", terms)
+      expect tab.texts(css(".entries h3")) == names and tab.texts(css(".note > .story")) == texts
+    }
+  })
+}
+
+test "punctuation only separates a search's words, each of which is marked"
+    with scenarios, test_tabs {
+  play(() => {
+    (_, ann) = (open_library(), reader_at("ann", 30))
+    _ = write_note(ann, "Bjørn Åsen", 1, "A smith.")
+    searches: List<(Text, List<Text>, List<Text>)> = [
+      ("åsen,", ["Names 1", "Notes 1"], []),
+      ("asen", ["Names 1", "Notes 1"], []),
+      ("\"smith\"", ["Notes 1"], ["smith"]),
+      ("mit", ["Notes 1"], ["mit"]),
+      ("Åsen's smith", ["Notes 1"], ["smith"]),
+      ("?!", ["Nothing up to chapter 30"], []),
+      (".", ["Nothing up to chapter 30"], []),
+    ]
+
+    tab = ann.open_tab("/")
+    for (terms, headings, marked) in searches {
+      tab.type("Search the guide", terms)
+      expect tab.texts(css("main h2")) == headings and tab.texts(css("mark")) == marked
+    }
+  })
+}
