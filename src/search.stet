@@ -7,6 +7,7 @@ import ./entries { Summary }
 import ./guide { Guide, in_story_order, name_id, written_under }
 import ./joins { NameId }
 import ./state { Note, Reached, State }
+import ./words
 
 const most_notes = 50
 
@@ -45,6 +46,13 @@ export query find(user: User, db: State, terms: Terms) -> Results {
     entries: named.map(it => Summary(guide, it)),
     notes: first_cards(guide, matches),
     note_count: matches.size,
+  }
+}
+
+pub proof fn spelling_changes_nothing(user: User, db: State, one: Terms, other: Terms) {
+  require words.key_of(one) == words.key_of(other)
+  claim if find(user, db, one) returns found {
+    find(user, db, other) returns it and identical(it, found)
   }
 }
 

@@ -1,4 +1,6 @@
 import test_tabs { css }
+import unicode
+import server/backend
 import server/scenarios { becomes_true }
 import ./fixtures {
   Disguise, write_disguise, open_library, read_to, reader_at, replace_note, write_note,
@@ -169,4 +171,48 @@ test "punctuation only separates a search's words, each of which is marked"
       expect tab.texts(css("main h2")) == headings and tab.texts(css("mark")) == marked
     }
   })
+}
+
+// The last few have letters whose case isn't simple.
+const stems: List<Text> = ["Anne", "Åse", "s", "7", "Οδός", "Straße", "Ɫa", "ᾠδή", "Երևան"]
+
+type StemIndex = Int where 0 <= it < 9
+type Case = as_written | lower | upper
+
+// A gap is a sign, or a space if the sign could be part of a word.
+data Respelled { stem: StemIndex, cases: (Case, Case), signs: (Char, Char) }
+type Spellings = List<Respelled> where 1 <= it.size <= 4
+
+fn spelled(stem: Str, case: Case, sign: Char) -> Text {
+  gap: Text = if unicode.is_word_char(sign) { " " } else { "{sign}" }
+  match case {
+    :as_written => "{stem}{gap}"
+    :lower => "{unicode.lower(stem)}{gap}"
+    :upper => "{unicode.upper(stem)}{gap}"
+  }
+}
+
+test "either spelling of a name finds its entry, and the notes under both" (parts: Spellings) {
+  names = [
+    parts.map(it => spelled(stems[it.stem], it.cases.0, it.signs.0)).join(""),
+    parts.map(it => spelled(stems[it.stem], it.cases.1, it.signs.1)).join(""),
+  ]
+
+  var db = state.empty_state()
+  db.bookmarks.put("ann", 1)
+  for i, name in names {
+    db.add_note("{i}", Note {
+      writer_id: "ann",
+      written_at: Moment.epoch(),
+      kind: :character,
+      name,
+      text: "Rows.",
+      written_for: 1,
+    })
+  }
+
+  for name in names {
+    found = find(backend.fake_user("ann"), db, name)
+    expect found.entries.size == 1 and found.note_count == 2
+  }
 }
