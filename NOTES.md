@@ -29,6 +29,7 @@ A *visitor* can only join or sign in. A *reader* keeps a bookmark, reads the gui
 19. One report never brings a librarian two mails, unless a failure leaves it unknown whether the first was sent.
 20. My unsaved typing never comes back in a form with another chapter, kind or names than it had when I left it.
 21. Only librarians are sent my email address.
+22. Two spellings of one name get the same results from a search, if they differ only in case or in what's between their words.
 
 ## Other rules
 
@@ -44,6 +45,7 @@ A *visitor* can only join or sign in. A *reader* keeps a bookmark, reads the gui
 - Any of a subject's names links to it, except in its own notes, and a search treats all of them as its name. Links to it have its heading's address. "Add a note" and "Add another name" fill in its heading.
 - A draft is warned if its subject has notes by the draft's chapter, earlier beliefs included, under names that aren't joined there to the one that she typed. One press switches to any of those, and clears "Also known as" if it had that name. She can still save. That goes by the Name field and the saved notes, so a draft is warned even if its own "Also known as" makes the join.
 - Names with the same words are the same name, whatever their case and whatever is between the words. So Anne-Marie is Anne Marie, but not Annemarie. Accents count, except in a search. Two characters with one name need telling apart, as Old Nils and Young Nils.
+- Punctuation in a search only separates its words, as it does in a name, and a search with no words finds nothing. Each word may be any part of a longer one, and is marked in the notes' texts. So "Olav's" also looks for "s", and marks each one.
 - A note links to a name that it gives in full. If the name's last word has a capital, it needs one in the note too. Punctuation is ignored, so "He was old. Nils came" links to Old Nils. If a character and a place share a name, it links to the one that had the name first.
 - A name has up to 60 characters, a note up to 500, and a book up to 500 chapters. A search lists its first 50 notes, and counts them all.
 - Any reader may mark anyone's notes as replacing each other, even under different names. If several replace one note, the earliest counts.

@@ -22,6 +22,7 @@ These are about the server, unless they say otherwise. They trust Stet's store a
 - **A replaced note stays until she reaches its replacement, and no longer.** A note *stands* if she has reached it, and hasn't reached one that's marked as replacing it.
   - A subject's page, a chapter's recap and her own list show each of their standing notes once, with its whole text. They fold away just those that are replaced.
   - A search has each standing note that matches, and no other note. If over 50 match, it shows 50. That none of those is a repeat is only tested.
+  - Two spellings of one name get the same results from a search.
   - The list of names, a search, the chapters and the circle count just the notes that stand. A subject's summary quotes one of those, if it has any.
   - A subject is listed once, and has a page, just when she has reached a note about it. That supposes that no two names get the same address by chance, which is very unlikely.
   - Whether two names are the same, whether a note matches a search, and which names it mentions are only tested.

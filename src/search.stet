@@ -1,5 +1,6 @@
 // Searching the guide as it stands at the reader's bookmark.
 import text_search
+import unicode
 import server/backend { User }
 import ../share/subjects { Subject }
 import ./cards { Card }
@@ -13,8 +14,14 @@ const most_notes = 50
 
 pub type Terms = Text where it.char_count() <= 100, "Search for up to 100 characters."
 
-// `notes` has the first of the notes that match, and `note_count` counts them all.
-pub data Results { entries: List<Summary> = [], notes: List<Card> = [], note_count: Int = 0 }
+// `notes` has the first of the notes that match, and `note_count` counts them all. `words` are
+// those that were looked for, for the page to mark.
+pub data Results {
+  entries: List<Summary> = [],
+  notes: List<Card> = [],
+  note_count: Int = 0,
+  words: List<Text> = [],
+}
 
 // Every word has to be in a subject's names, or else in a note and its subject's names.
 export query find(user: User, db: State, terms: Terms) -> Results {
@@ -46,6 +53,7 @@ export query find(user: User, db: State, terms: Terms) -> Results {
     entries: named.map(it => Summary(guide, it)),
     notes: first_cards(guide, matches),
     note_count: matches.size,
+    words: wanted,
   }
 }
 
@@ -77,34 +85,38 @@ spec fn is_found(reached: Reached, sought: Sought) -> Bool {
 }
 
 fn words_in(terms: Str) -> List<Text> {
-  text_search.fold(terms).words().list().map(word => Text(word))
+  text_search.fold(words.key_of(terms)).replace("-", " ").words().list().map(word => Text(word))
 }
+
+// A text in the form that `words_in` gives. A name's key knows the case of more letters than
+// `fold`.
+fn folded(text: Str) -> Text { text_search.fold(unicode.name_key(text)) }
 
 // `missing` has the words that are in none of a joined subject's names, under each of those names.
 // So the names are searched once, and not again for each note.
 data Sought { words: List<Text>, missing: Map<NameId, List<Text>> }
 
-fn Sought.new(guide: Guide, words: [Text]) -> Sought {
-  claim result.words == words
+fn Sought.new(guide: Guide, wanted: [Text]) -> Sought {
+  claim result.words == wanted
 
   var missing = Map<NameId, List<Text>>()
   for subject in guide.subjects() {
     others = guide.other_names_of(subject)
     if others.is_empty() { continue }
-    rest = missing_from_names(guide, subject, words)
+    rest = missing_from_names(guide, subject, wanted)
     for name in others + [subject] { missing[name_id(name)] = rest }
   }
 
-  Sought { words, missing }
+  Sought { words: wanted, missing }
 }
 
 fn Sought.is_in(self, note: Note) -> Bool {
-  folded = text_search.fold("{note.name} {note.other_name else ""} {note.text}")
-  (@missing.get(written_under(note)) else @words).all(word => folded.contains(word))
+  searched = folded("{note.name} {note.other_name else ""} {note.text}")
+  (@missing.get(written_under(note)) else @words).all(word => searched.contains(word))
 }
 
-fn missing_from_names(guide: Guide, subject: Subject, words: [Text]) -> List<Text> {
+fn missing_from_names(guide: Guide, subject: Subject, wanted: [Text]) -> List<Text> {
   others = guide.other_names_of(subject).map(it => it.name)
-  folded = text_search.fold("{subject.name} {others.join(" ")}")
-  words.filter(word => not folded.contains(word))
+  searched = folded("{subject.name} {others.join(" ")}")
+  wanted.filter(word => not searched.contains(word))
 }

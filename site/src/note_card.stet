@@ -15,7 +15,7 @@ import ./writer_dialog { WriterDialog }
 
 // On a subject's own page, each note is headed by its chapter. Elsewhere it needs the name too.
 // `terms` are the words of a search, to mark.
-pub view NoteList(cards: [Card], shows_subject: Bool = false, terms: Str = "") {
+pub view NoteList(cards: [Card], shows_subject: Bool = false, terms: [Text] = []) {
   <ol class="notes">
     for card in cards {
       <NoteCard card={card} shows_subject={shows_subject} terms={terms}/>
@@ -31,7 +31,7 @@ pub view EarlierBeliefs(cards: [Card], shows_subject: Bool = false) {
   </details>
 }
 
-view NoteCard(card: Card, shows_subject: Bool, terms: Str) {
+view NoteCard(card: Card, shows_subject: Bool, terms: [Text]) {
   <li tabindex="-1" class.replaced={card.replaced_by is not none}>
     <span class="chapter"><small>"Chapter "</small>{card.version.chapter}</span>
     <div class="note">
@@ -66,7 +66,7 @@ view NoteCard(card: Card, shows_subject: Bool, terms: Str) {
   </li>
 }
 
-view NoteText(card: Card, terms: Str) {
+view NoteText(card: Card, terms: [Text]) {
   <p class="story">
     for i, passage in card.passages key i {
       match passage.subject {
