@@ -73,6 +73,7 @@ def check():
     standing = BOOKMARK * 10 - 45 - (BOOKMARK - 1)
     assert len(timed("entries/list")) == BOOKMARK
     assert timed("search/find", terms="salt")["note_count"] == standing
+    assert timed("search/find", terms="s.a-l,t!" * 12 + "salt")["note_count"] == standing
     assert sum(timed("chapters/recap", number=None)["note_counts"]) == standing
 
 
@@ -109,6 +110,7 @@ def check_swamped(name, moves_first):
     first = call("replacements/earlier_note", id=junk[0])
     ticked = [it["version"] for it in timed("left_behind/related", id=junk[0]) if it["version"]["chapter"] == 1]
     assert len(ticked) == NOTES - 1
+    assert timed("writers/of_note", id=junk[0]) == {"name": name, "email": f"{name}@example.com"}
     if moves_first:
         timed("moving/move", seen=first, to=2, ticked=ticked)
         assert call("chapters/recap", number=1)["notes"] == before[1]["notes"]
