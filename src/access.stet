@@ -142,8 +142,8 @@ table refusal(action: NoteAction, is_writer: Bool, is_librarian: Bool) -> Str? {
   :remove            | false | false => "Only a note's writer or a librarian can remove it."
   :move              | _     | true  => none
   :move              | _     | false => "Only a librarian can move a note."
-  :identify_writer | _ | true => none
-  :identify_writer | _ | false => "Only a librarian can see a writer's address."
+  :identify_writer   | _     | true  => none
+  :identify_writer   | _     | false => "Only a librarian can see a writer's address."
 }
 
 // The page offers only what the server would allow.

@@ -19,7 +19,8 @@ export mutation move(
     appears_from(db, seen.value.id, to) and every it in ticked { appears_from(db, it.id, to) }
   }
 
-  // Each is held there, and `notes.revise` claims to keep that, whatever chapter its writer chooses.
+  // Each is held there, and `notes.revise` claims to keep that, whatever chapter its writer
+  // chooses.
   claim if succeeds {
     db.hold_on(seen.value.id) == to and every it in ticked { db.hold_on(it.id) == to }
   }
