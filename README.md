@@ -70,7 +70,7 @@ The page's own code can't fail because a number that someone types, or a positio
 - What a report's mail says, and that it arrives, once, through refusals, outages, restarts and races. After a crash or a lost confirmation it may come again, with the same Message-ID (src/report_mail.tests, test/report_mail.py).
 - Accounts, and all else that the page draws.
 
-No program can tell that a note's words give away more than its chapter does, or that a reader's name gives something away. The warnings about early names, the reports and the librarian are for that. Nor can it tell whom a name means, so the move dialog only looks for a name's words in a row. When Holm is moved, it misses "Holms båt" and "he fears holm", which a search finds.
+No program can tell that a note's words give away more than its chapter does, or that a reader's name gives something away. The warnings about early names, the reports and the librarian are for that. Nor can it tell whom a name means, so the move dialog only looks for a name's words in a row. When Holm is moved, it misses "Holms båt" and "he fears holm", which a search finds. Someone who already suspects a name can work out its address, and test the guess against one that he has been sent.
 
 ## Finding your way
 
@@ -81,7 +81,7 @@ The page uses Stet's look, dialogs, menus, toasts, combobox list, avatars, icons
 ## Putting it online
 Stet's pages are experimental.
 
-For a hosting service, run `stet release --verify --target x86_64-linux-gnu` and then `stet deploy docker`, which adds a Dockerfile and out/backup. Ship everything in out/, and give it these settings. `stet doc DEPLOY BACKUPS` has the rest. Back up before upgrading from a release that didn't mail reports, since that release can't read what this one saves.
+For a hosting service, run `stet release --verify --target x86_64-linux-gnu` and then `stet deploy docker`, which adds a Dockerfile and out/backup. Ship everything in out/, and give it these settings. `stet doc DEPLOY BACKUPS` has the rest. Back up before upgrading from a release that didn't mail reports, since that release can't read what this one saves. Reports from that release are never mailed. Earlier releases also didn't record a move to the writer's own chapter, so such a note isn't held until it's moved again.
 - HOST=0.0.0.0 serves other machines, and PORT is 8080 by default. HOSTS lists the names that people call it by, separated by commas, such as notes.example.com or a router's nas.lan or nas.fritz.box. The server refuses any other, apart from an address or a local name such as localhost.
 - STET_BEHIND_PROXY=https says that a proxy in front of it handles TLS. With no proxy, as on a local network, set it to `none`. Passwords and cookies then travel unencrypted.
 - DATA is the folder that it saves in, which has to be on a disk that lasts. After the first start, set DATA_THERE=1, so that it won't start empty if that disk is missing. Back it up with `out/backup --from FOLDER --to NEW_FOLDER`, and never with cp.
