@@ -5,7 +5,8 @@ import server/two_worlds
 import ./account { joined, signed_in }
 import ./early_names
 import ./fixtures {
-  join_names, open_library, read_to, reader_at, replace_note, seen, tag_for, wording, write_note,
+  another_ann, invited_at, join_names, move_note, open_library, read_to, reader_at, replace_note,
+  report_note, seen, tag_for, wording, write_note,
 }
 import ./left_behind
 import ./main { play }
@@ -60,11 +61,12 @@ test "nor what a writer's address is, even from her note" with scenarios {
     play,
     worlds => {
       (admin, cara) = (open_library(), reader_at("cara", 5))
+      writing = Server.notes.write(none, wording("Eva", 2, "Sews."))
       _ = worlds.secretly_either(
         owner: admin,
         outsiders: [cara, anonymous()],
-        () => write_as_ann("ann"),
-        () => write_as_ann("amy"),
+        () => another_ann("ann").0.post_call(writing),
+        () => another_ann("amy").0.post_call(writing),
       )
 
       note = copy cara.send(Server.entries.one(tag_for("Eva"))).notes[0]
@@ -73,13 +75,6 @@ test "nor what a writer's address is, even from her note" with scenarios {
     },
     except: ["POST /_calls/account/sign_in"],
   )
-}
-
-fn write_as_ann(account_name: Str) -> scenarios.Reply {
-  (writer, _) = invited(account_name)
-  _ = writer.send(Server.account.rename(Edit.of(account_name, "Ann")))
-  read_to(writer, 5)
-  writer.post_call(Server.notes.write(none, wording("Eva", 2, "Sews.")))
 }
 
 // no_spoilers.stet proves this of the queries and the mutations. This test and the next add what
@@ -94,13 +89,12 @@ test "nothing that a reader or a librarian does tells her what's beyond her book
       belief = write_note(ann, "Aksel", 3, "Drowned.")
       _ = write_note(ann, "Signe", 1, "Fears Holm.")
       nickname = join_names(ann, "Signe", "The Keeper", 2, "Keeps the light.")
-      (leaver, leaver_id) = invited("cy")
-      read_to(leaver, 2)
+      (leaver, leaver_id) = invited_at("cy", 2)
       rumor = write_note(leaver, "Nils", 2, "Is rich.")
       librarian.send(Server.people.set_disabled(leaver_id, true))
       _ = worlds.secretly(owner: ahead, outsiders: [ann, librarian], () => {
         culprit = write_note(ahead, "Holm", 6, "Sank Aksel's boat.")
-        ahead.send(Server.reports.send(seen(ahead, culprit), 20))
+        report_note(ahead, culprit, 20)
         _ = join_names(ahead, "Aksel", "Signe", 6, "Wore her coat.")
         _ = replace_note(ahead, nickname, "Signe", 6, "Isn't the keeper.")
         _ = replace_note(ahead, rumor, "Nils", 7, "Is poor.")
@@ -115,7 +109,7 @@ test "nothing that a reader or a librarian does tells her what's beyond her book
         doubt = replace_note(outsider, belief, "Aksel", 5, "Is missing.")
         outsider.send(Server.replacements.mark(seen(outsider, belief), seen(outsider, doubt)))
         _ = outsider.send(Server.early_names.in_draft(:character, "Holm", "Sank Aksel's boat.", 1))
-        outsider.send(Server.reports.send(seen(outsider, doubt), 6))
+        report_note(outsider, doubt, 6)
         _ = outsider.post_call(Server.left_behind.related(belief))
         _ = outsider.post_call(Server.moving.move(seen(outsider, doubt), 6))
       }
@@ -138,8 +132,7 @@ test "nobody can tell what has become of the notes that she has moved her bookma
     play,
     worlds => {
       (librarian, ann, (ahead, _)) =
-        (open_library(), reader_at("ann", 9), invited("bo", :librarian))
-      read_to(ahead, 30)
+        (open_library(), reader_at("ann", 9), invited_at("bo", 30, :librarian))
       belief = write_note(ann, "Aksel", 3, "Drowned.")
       known = ["Holm", "Nils", "Signe"].map(
         name => seen(ann, replace_note(ahead, belief, name, 6, "Hid Aksel."))
@@ -218,8 +211,8 @@ fn set_up_users(name: Str) -> Customer {
   read_to(user, name.size)
   belief = write_note(user, "Nils", 1, "A note by {name}")
   correction = replace_note(user, belief, "Nils", 2, "A correction by {name}")
-  admin.send(Server.moving.move(seen(admin, correction), 3))
-  user.send(Server.reports.send(seen(user, belief), 2))
+  move_note(admin, correction, 3)
+  report_note(user, belief, 2)
   expect signed_out.post("/_calls/sign_out", "").status() == 204
   ((clerk, _), (leaver, leaver_id)) =
     (invited("clerk-{name}", :librarian), invited("left-{name}", :librarian))

@@ -2,7 +2,7 @@
 import calls { Edit }
 import test_tabs { BrowserTab, css }
 import server/scenarios { TestClient }
-import ./fixtures { open_library, page_for, reader_at, seen, wording, write_note }
+import ./fixtures { open_library, page_for, reader_at, revise_note, seen, wording, write_note }
 import ./main { play }
 import ./notes { Wording }
 import ./replacements
@@ -98,10 +98,7 @@ test "whatever the names are, the titles are the same, and the addresses differ 
     (linked, others) = (linked_screens(librarian), other_screens(librarian, before[1]))
     expect linked.count(it => it.starts_with("/guide/")) == 3
 
-    for i, id in ids {
-      _ = librarian.send(Server.notes.revise(id, Edit.of(before[i], after[i])))
-    }
-
+    for i, id in ids { revise_note(librarian, id, after[i]) }
     expect linked_screens(librarian) == linked
     expect other_screens(librarian, after[1]) == others
   })

@@ -1,8 +1,9 @@
 import test_tabs { css }
 import server/scenarios { becomes_true }
-import ./fixtures { open_library, page_for, read_to, reader_at, replace_note, seen, write_note }
+import ./fixtures {
+  invited_at, move_note, open_library, page_for, read_to, reader_at, replace_note, write_note,
+}
 import ./main { play }
-import ./moving
 import ./people { invited }
 
 test "the circle shows each bookmark, and counts only the notes that the viewer has reached"
@@ -14,8 +15,7 @@ test "the circle shows each bookmark, and counts only the notes that the viewer 
     _ = write_note(librarian, "Nils", 10, "Rows.")
     _ = write_note(librarian, "Nils", 11, "Drowns.")
     _ = replace_note(ann, rumor, "Nils", 2, "Is poor.")
-    (leaver, leaver_id) = invited("di")
-    read_to(leaver, 7)
+    (leaver, leaver_id) = invited_at("di", 7)
     librarian.send(Server.people.set_disabled(leaver_id, true))
 
     tab = ann.open_tab("/circle")
@@ -38,7 +38,7 @@ test "a writer's own list loses a note that's moved beyond her bookmark" with sc
     ferry = write_note(ann, "Nils", 1, "Rows.")
     _ = write_note(librarian, "Signe", 1, "Keeps the light.")
     expect becomes_true(15s, () => tab.texts(css("h3")) == ["Nils", "Holm"])
-    librarian.send(Server.moving.move(seen(librarian, guess), 11))
+    move_note(librarian, guess, 11)
     expect becomes_true(15s, () => tab.texts(css("h3")) == ["Nils"])
     expect tab.texts(css("h1")) == ["Your notes 1"]
 

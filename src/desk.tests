@@ -4,11 +4,11 @@ import test_tabs { css }
 import server/scenarios { TestClient, becomes_true, kill, start, wait }
 import ./entries
 import ./fixtures {
-  open_library, page_for, read_to, reader_at, replace_note, seen, tag_for, wording, write_note,
+  move_note, open_library, page_for, read_to, reader_at, replace_note, report_note, revise_note,
+  seen, tag_for, wording, write_note,
 }
 import ./main { play }
 import ./moving
-import ./notes
 import ./reports
 
 fn gists(reader: TestClient) -> List<Text?> {
@@ -61,12 +61,11 @@ test "only a librarian moves a note, within the book, and can put it back" with 
     id = write_note(ann, "Aksel", 3, "Is alive.")
     expect each(copy ann, copy bo).send(Server.moving.move(seen(ann, id), 12)) fails e
       and e.kind is :forbidden
-    expect librarian.send(Server.moving.move(seen(ann, id), 41)) fails e
-      and e.message == "The book ends at chapter 40."
-    librarian.send(Server.moving.move(seen(ann, id), 40))
+    expect move_note(librarian, id, 41) fails e and e.message == "The book ends at chapter 40."
+    move_note(librarian, id, 40)
     expect gists(ann).is_empty()
 
-    librarian.send(Server.moving.move(seen(librarian, id), 3))
+    move_note(librarian, id, 3)
     expect gists(bo) == [some("Is alive.")]
   })
 }
@@ -75,9 +74,8 @@ test "revising a note doesn't undo the librarian's move" with scenarios {
   play(() => {
     (librarian, ann, bo) = (open_library(), reader_at("ann", 30), reader_at("bo", 11))
     id = write_note(ann, "Aksel", 3, "Is alive.")
-    librarian.send(Server.moving.move(seen(ann, id), 12))
-    change = Edit.of(wording("Aksel", 3, "Is alive."), wording("Aksel", 1, "Lives!"))
-    _ = ann.send(Server.notes.revise(id, change))
+    move_note(librarian, id, 12)
+    revise_note(ann, id, wording("Aksel", 1, "Lives!"))
     expect gists(bo).is_empty()
     read_to(bo, 12)
     expect gists(bo) == [some("Lives!")]
@@ -89,9 +87,8 @@ test "nor does it undo a move to the chapter that its writer had chosen" with sc
     (librarian, ann, bo) = (open_library(), reader_at("ann", 30), reader_at("bo", 4))
     id = write_note(ann, "Eva", 3, "Is the killer.")
     for (moved_to, revised_to) in [(12, 9), (9, 3)] {
-      librarian.send(Server.moving.move(seen(librarian, id), moved_to))
-      change = Edit.of(seen(ann, id).value.wording, wording("Eva", revised_to, "Is the killer."))
-      _ = ann.send(Server.notes.revise(id, change))
+      move_note(librarian, id, moved_to)
+      revise_note(ann, id, wording("Eva", revised_to, "Is the killer."))
     }
 
     tab = ann.open_tab(page_for("Eva"))
@@ -101,7 +98,7 @@ test "nor does it undo a move to the chapter that its writer had chosen" with sc
     start([])
     expect gists(bo).is_empty()
 
-    librarian.send(Server.moving.move(seen(librarian, id), 3))
+    move_note(librarian, id, 3)
     expect gists(bo) == [some("Is the killer.")]
   })
 }
@@ -129,9 +126,7 @@ test "a note appears from the later of its writer's chapter and the last that it
           if to >= chosen { moved_to = to }
         }
         :revise(to) => {
-          _ = writer.send(
-            Server.notes.revise(id, Edit.of(shown.value.wording, wording("Eva", to, "Rows.")))
-          )
+          revise_note(writer, id, wording("Eva", to, "Rows."))
           chosen = to
         }
       }
@@ -147,10 +142,10 @@ test "a belief lasts longer if its replacement is moved, and stays replaced if i
     (librarian, ann) = (open_library(), reader_at("ann", 10))
     drowned = write_note(librarian, "Aksel", 3, "Drowned.")
     fled = replace_note(librarian, drowned, "Aksel", 8, "Fled.")
-    librarian.send(Server.moving.move(seen(librarian, fled), 11))
+    move_note(librarian, fled, 11)
     expect gists(ann) == [some("Drowned.")]
 
-    librarian.send(Server.moving.move(seen(librarian, drowned), 15))
+    move_note(librarian, drowned, 15)
     read_to(ann, 11)
     expect ann.send(Server.entries.one(tag_for("Aksel"))).notes[0].replaces.is_empty()
     read_to(ann, 15)
@@ -181,7 +176,7 @@ test "the desk lists and counts reported notes up to the librarian's own bookmar
     _ = write_note(ann, "Signe", 2, "Keeps the light.")
     ann.send(Server.reports.send(early, 9))
     bo.send(Server.reports.send(early, 12))
-    bo.send(Server.reports.send(seen(ann, write_note(ann, "Holm", 21, "Did it.")), none))
+    report_note(bo, write_note(ann, "Holm", 21, "Did it."))
     expect bo.send(Server.desk.work()) fails e and e.kind is :forbidden
     expect bo.send(Server.desk.waiting()) == 0
 
@@ -206,14 +201,13 @@ test "a note isn't moved unread if its writer revises it while the dialog is ope
   play(() => {
     (librarian, ann) = (open_library(), reader_at("ann", 30))
     id = write_note(ann, "Aksel", 3, "Is alive.")
-    ann.send(Server.reports.send(seen(ann, id), none))
+    report_note(ann, id)
     tab = librarian.open_tab(each(page_for("Aksel"), "/desk", "/"))
     if tab.address() == "/" { tab.type("Search the guide", "aksel") }
     tab.click("Options for “Is alive.”")
     tab.click("Move to another chapter…")
     tab.type("Show it from chapter", "12")
-    change = Edit.of(wording("Aksel", 3, "Is alive."), wording("Aksel", 3, "Has red hair."))
-    _ = ann.send(Server.notes.revise(id, change))
+    revise_note(ann, id, wording("Aksel", 3, "Has red hair."))
     expect becomes_true(15s, () => tab.has_text(css("dialog"), "Has red hair."))
     tab.click("Move the note")
     expect tab.has_text(css("body"), "has changed since") and seen(ann, id).value.chapter == 3
@@ -226,14 +220,13 @@ test "on any screen, a decision about a note that has just been revised is stopp
   play(() => {
     (librarian, ann) = (open_library(3), reader_at("ann", 30))
     id = write_note(librarian, "Aksel", 3, "Is alive.")
-    ann.send(Server.reports.send(seen(ann, id), 12))
+    report_note(ann, id, 12)
     tab = librarian.open_tab(each(page_for("Aksel"), "/", "/chapters", "/my-notes", "/desk"))
     if tab.address() == "/" { tab.type("Search the guide", "aksel") }
     (choice, button) = each(("Remove…", "Remove"), ("Move to another chapter…", "Move the note"))
     tab.click("Options for “Is alive.”")
     tab.click(choice)
-    change = Edit.of(wording("Aksel", 3, "Is alive."), wording("Aksel", 3, "Has red hair."))
-    _ = librarian.send(Server.notes.revise(id, change))
+    revise_note(librarian, id, wording("Aksel", 3, "Has red hair."))
     wait(15s)
     tab.click(button)
     expect tab.has_text(css("body"), "has changed since") and seen(ann, id).value.chapter == 3

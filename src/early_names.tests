@@ -2,11 +2,10 @@ import test_tabs { css }
 import server/scenarios
 import ./desk
 import ./fixtures {
-  Disguise, join_names, replace_note, write_disguise, open_library, reader_at, seen, tag_for,
+  Disguise, join_names, open_library, reader_at, replace_note, report_note, tag_for, write_disguise,
   write_note,
 }
 import ./main { play }
-import ./reports
 
 test "a writer is warned of a name that comes before its chapter, if she has reached it"
     with scenarios, test_tabs {
@@ -88,7 +87,7 @@ test "a note that's reported too is on the desk only once" with scenarios {
     (librarian, ann) = (open_library(), reader_at("ann", 20))
     _ = write_note(librarian, "Aksel", 12, "Her brother.")
     id = write_note(librarian, "Signe", 11, "Misses Aksel.")
-    ann.send(Server.reports.send(seen(ann, id), none))
+    report_note(ann, id)
     work = librarian.send(Server.desk.work())
     expect work.reported.size == 1 and work.early.is_empty()
   })

@@ -1,13 +1,20 @@
-// What the scenes share: a book, and people who have read some of it.
+// What the scenes share: a book, people who have read some of it, and the things that they do.
 import calls { Edit, Seen }
 import server/scenarios { TestClient }
 import ../share/subjects { Kind, tag_of }
 import ./account { joined, signed_in }
 import ./book { Details }
 import ./bookmarks
+import ./moving
 import ./notes { Version, Wording }
+import ./people { invited }
 import ./replacements
+import ./reports
+import ./roles { Role }
+import ./state { Chapter, UserName }
 import ./words
+
+// ## People
 
 // Describes a book of 40 chapters, and returns the librarian.
 pub fn open_library(bookmark: Int = 40) -> TestClient {
@@ -25,11 +32,31 @@ pub fn reader_at(name: Str, bookmark: Int) -> TestClient {
   reader
 }
 
+// For a scene that needs her account's id too, or a role.
+pub fn invited_at(name: Str, bookmark: Int, role: Role = :reader) -> (TestClient, Text) {
+  (reader, id) = invited(name, role)
+  read_to(reader, bookmark)
+  (reader, id)
+}
+
+// Someone at chapter 30 who calls herself Ann, whatever her address is.
+pub fn another_ann(account_name: Str) -> (TestClient, Text) {
+  (reader, id) = invited_at(account_name, 30)
+  take_name(reader, "Ann")
+  (reader, id)
+}
+
+pub fn take_name(reader: TestClient, name: UserName) {
+  _ = reader.send(Server.account.rename(Edit.of(reader.send(Server.account.my_name()), name)))
+}
+
 pub fn bookmark_of(reader: TestClient) -> Int { reader.send(Server.bookmarks.mine()).bookmark }
 
 pub fn read_to(reader: TestClient, chapter: Int) {
   reader.send(Server.bookmarks.move(Seen.of(bookmark_of(reader)), chapter))
 }
+
+// ## Notes
 
 pub fn wording(name: Str, chapter: Int, text: Str, kind: Kind = :character) -> Wording {
   Wording { kind, name, chapter, text }
@@ -58,6 +85,31 @@ pub fn replace_note(writer: TestClient, id: Str, name: Str, chapter: Int, text: 
 pub fn join_names(writer: TestClient, name: Str, other_name: Str, chapter: Int, text: Str) -> Text {
   writer.send(Server.notes.write(none, joining(name, other_name, chapter, text))).id
 }
+
+// A note as it is now, for a call that decides on it.
+pub fn seen(reader: TestClient, id: Str) -> Seen<Version> {
+  Seen.of(reader.send(Server.replacements.earlier_note(id)))
+}
+
+pub fn revise_note(writer: TestClient, id: Str, now: Wording) {
+  _ = writer.send(Server.notes.revise(id, Edit.of(seen(writer, id).value.wording, now)))
+}
+
+pub fn move_note(librarian: TestClient, id: Str, to: Chapter) {
+  librarian.send(Server.moving.move(seen(librarian, id), to))
+}
+
+pub fn report_note(reader: TestClient, id: Str, belongs_in: Chapter? = none) {
+  reader.send(Server.reports.send(seen(reader, id), belongs_in))
+}
+
+// ## The page
+
+pub fn tag_for(name: Str, kind: Kind = :character) -> Text { tag_of(kind, words.key_of(name)) }
+
+pub fn page_for(name: Str, kind: Kind = :character) -> Text { "/guide/{tag_for(name, kind)}" }
+
+// ## A story with a disguise
 
 // Ann has reached the surprise that Aksel Berg is The Stranger, and Bo hasn't. `ids` are by
 // chapter.
@@ -88,12 +140,3 @@ pub fn write_disguise() -> Disguise {
   story.unmask()
   story
 }
-
-// A note as it is now, for a call that decides on it.
-pub fn seen(reader: TestClient, id: Str) -> Seen<Version> {
-  Seen.of(reader.send(Server.replacements.earlier_note(id)))
-}
-
-pub fn tag_for(name: Str, kind: Kind = :character) -> Text { tag_of(kind, words.key_of(name)) }
-
-pub fn page_for(name: Str, kind: Kind = :character) -> Text { "/guide/{tag_for(name, kind)}" }

@@ -3,8 +3,8 @@ import calls { Edit }
 import test_tabs { BrowserTab, css }
 import server/scenarios { TestClient, wait }
 import ./fixtures {
-  bookmark_of, joining, open_library, page_for, read_to, reader_at, seen, tag_for, wording,
-  write_note,
+  bookmark_of, joining, open_library, page_for, read_to, reader_at, revise_note, seen, tag_for,
+  wording, write_note,
 }
 import ./main { play }
 import ./notes { Wording }
@@ -15,15 +15,12 @@ with scenarios, test_tabs
 const text_field = "What do we learn?"
 const chapter_field = "Which chapter reveals it?"
 
+// Long enough for an open page to hear of a change that's made on another device.
+const time_to_hear = 15s
+
 fn choose(tab: BrowserTab, text: Str, choice: Str) {
   tab.click("Options for “{text}”")
   tab.click(choice)
-}
-
-// She does this on another device, and any open page has time to hear of it.
-fn revise(writer: TestClient, id: Str, now: Wording) {
-  _ = writer.send(Server.notes.revise(id, Edit.of(seen(writer, id).value.wording, now)))
-  wait(15s)
 }
 
 // The notice also has any names that she typed.
@@ -44,7 +41,11 @@ test "a half-written revision is quoted if the note has gone to another chapter,
     wait(1m)
     if way is :back { tab.click("Circle") }
     if way is :new_tab { tab.close() }
-    if is_revised { revise(ann, id, wording("Eva", 2, "A ferrywoman.")) }
+    if is_revised {
+      revise_note(ann, id, wording("Eva", 2, "A ferrywoman."))
+      wait(time_to_hear)
+    }
+
     match way {
       :reload => tab.reload()
       :back => tab.back()
@@ -71,7 +72,8 @@ test "a half-written replacement is quoted if its belief has been renamed" {
     tab = ann.open_tab(page_for("Aksel"))
     choose(tab, "Drowned.", "Write what replaces it")
     tab.type(text_field, "Lives.")
-    revise(bo, id, joining("Signe", "Eva", 3, "Drowned."))
+    revise_note(bo, id, joining("Signe", "Eva", 3, "Drowned."))
+    wait(time_to_hear)
     tab.reload()
     expect tab.value(text_field) == "" and quotes(tab, "Lives.")
   })
@@ -83,7 +85,8 @@ test "a form that stays open keeps her text, and Save is stopped if the note has
     id = write_note(ann, "Eva", 9, "A ferrywoman.")
     tab = ann.open_tab("/notes/{id}")
     tab.type(text_field, "A ferrywoman, and the killer.")
-    revise(ann, id, wording("Eva", 2, "A ferrywoman."))
+    revise_note(ann, id, wording("Eva", 2, "A ferrywoman."))
+    wait(time_to_hear)
     tab.click("Save")
     expect tab.screen().contains("This changed while you were editing")
     expect tab.value(text_field) == "A ferrywoman, and the killer."
@@ -137,7 +140,8 @@ fn make(change: Change?, writer: TestClient, id: Str) {
     :bookmark => read_to(writer, if bookmark_of(writer) == 30 { 8 } else { 30 })
   }
 
-  revise(writer, id, now)
+  revise_note(writer, id, now)
+  wait(time_to_hear)
 }
 
 // The chapter, the kind and the names. A chapter that's now beyond her bookmark isn't shown, but

@@ -4,11 +4,10 @@ import test_tabs { BrowserTab, css }
 import server/scenarios { TestClient, becomes_true, wait }
 import ./entries
 import ./fixtures {
-  Disguise, join_names, joining, open_library, page_for, read_to, reader_at, replace_note, seen,
-  tag_for, wording, write_disguise, write_note, write_up_to_the_surprise,
+  Disguise, join_names, joining, move_note, open_library, page_for, read_to, replace_note,
+  revise_note, seen, tag_for, write_disguise, write_note, write_up_to_the_surprise,
 }
 import ./main { play }
-import ./moving
 import ./notes
 
 with scenarios, test_tabs
@@ -145,8 +144,7 @@ test "a join ends at its note's replacement, unless that joins them again" {
     tab = ann.open_tab(page_for("The Stranger"))
     expect tab.texts(css("{standing} .story a")) == ["Signe", "Aksel Berg"]
 
-    rejoined = joining("The Stranger", "Aksel Berg", 20, "Is Aksel Berg's twin.")
-    _ = librarian.send(Server.notes.revise(twin, Edit.of(seen(ann, twin).value.wording, rejoined)))
+    revise_note(librarian, twin, joining("The Stranger", "Aksel Berg", 20, "Is Aksel Berg's twin."))
     expect headings(ann) == ["The Stranger", "Signe"]
     expect chapters_under(ann, "Aksel Berg") == ([1, 5, 20], [3, 12])
     expect becomes_true(15s, () => tab.texts(css("{standing} .story a")) == ["Signe"])
@@ -187,7 +185,7 @@ test "the last join heads a subject, by chapter and then by time, in its first n
 
     _ = join_names(librarian, "the rower", "Nils", 6, "Is tired.")
     expect headings(librarian) == ["The Rower"]
-    librarian.send(Server.moving.move(seen(librarian, last), 7))
+    move_note(librarian, last, 7)
     expect headings(librarian) == ["OLD NILS"]
   })
 }

@@ -7,12 +7,11 @@ import ../share/subjects { Kind }
 import ./desk
 import ./entries
 import ./fixtures {
-  Disguise, join_names, write_disguise, open_library, page_for, read_to, reader_at, replace_note,
-  seen, tag_for, wording, write_note,
+  Disguise, join_names, open_library, page_for, read_to, reader_at, replace_note, report_note,
+  revise_note, seen, tag_for, wording, write_disguise, write_note,
 }
 import ./main { play }
 import ./moving
-import ./reports
 import ./search
 
 with scenarios, test_tabs
@@ -145,7 +144,7 @@ test "the reports on the notes that go along close as for any move" {
   play(() => {
     (librarian, ann, ids) = write_about_holm()
     for (i, belongs_in) in [(1, none), (2, some(10)), (3, none), (4, some(11))] {
-      ann.send(Server.reports.send(seen(ann, ids[i]), belongs_in))
+      report_note(ann, ids[i], belongs_in)
     }
 
     tab = begin_move(librarian, "A smuggler.", 10)
@@ -164,14 +163,13 @@ test "if a ticked note changes, nothing moves until she has been told and presse
 
     // The second of these takes it off the list, and her page may not have heard yet.
     (text, ends_in) = each(("Holm's daughter.", 15), ("A niece.", 9))
-    change = Edit.of(wording("Eva", 9, "Holm's niece."), wording("Eva", 9, text))
     has_heard = each(true, false)
     if not has_heard {
       tab.set_network(:late_request(2s), only: "/_calls/moving/move")
       tab.click("Move 4 notes")
     }
 
-    _ = ann.send(Server.notes.revise(ids[4], change))
+    revise_note(ann, ids[4], wording("Eva", 9, text))
     wait(15s)
     if has_heard { tab.click(css("dialog .primary")) }
     expect tab.has_text(css("dialog"), "has changed since you saw it, so nothing was moved")
@@ -189,8 +187,7 @@ test "nor if the change is what brings a ticked note before the chapter that she
     (librarian, ann, ids) = write_about_holm()
     tab = begin_move(librarian, "A smuggler.", 15)
     tab.click("All of them")
-    change = Edit.of(wording("Eva", 9, "Holm's niece."), wording("Eva", 4, "Holm's niece."))
-    _ = ann.send(Server.notes.revise(ids[4], change))
+    revise_note(ann, ids[4], wording("Eva", 4, "Holm's niece."))
     wait(15s)
     tab.type(chapter_field, "6")
     tab.click("Move 3 notes")

@@ -7,13 +7,12 @@ import server/scenarios { TestClient, becomes_true, wait }
 import ./account { sign_in_by_form, signed_in }
 import ./entries
 import ./fixtures {
-  Disguise, write_disguise, joining, open_library, page_for, read_to, reader_at, replace_note, seen,
-  tag_for, wording, write_note,
+  Disguise, joining, move_note, open_library, page_for, read_to, reader_at, replace_note,
+  report_note, revise_note, seen, tag_for, wording, write_disguise, write_note,
 }
 import ./main { play }
 import ./moving
 import ./notes { Version, Wording }
-import ./reports
 import ./search
 
 with scenarios, test_tabs
@@ -29,7 +28,7 @@ fn read_to_the_twist() -> (TestClient, TestClient) {
   belief = write_note(ann, "Aksel", 3, "Drowned.")
   fled = replace_note(ann, belief, "Aksel", 8, "Fled from Holm.")
   _ = write_note(ann, "Holm", 9, "A smuggler.")
-  librarian.send(Server.reports.send(seen(librarian, fled), 12))
+  report_note(librarian, fled, 12)
   (librarian, ann)
 }
 
@@ -270,7 +269,7 @@ test "a dialog or a form about a note goes with the note" {
       go_back_elsewhere(reader, tab)
     } else {
       fled = copy reader.send(Server.entries.one(tag_for("Aksel"))).notes[0].id
-      librarian.send(Server.moving.move(seen(librarian, fled), 12))
+      move_note(librarian, fled, 12)
       wait(15s)
     }
 
@@ -324,7 +323,7 @@ test "Back doesn't bring back a name that a librarian has moved" {
     id = write_note(librarian, "Holm", 2, "A smuggler.")
     tab = ann.open_tab("/")
     tab.click("Circle")
-    librarian.send(Server.moving.move(seen(librarian, id), 12))
+    move_note(librarian, id, 12)
     wait(15s)
     tab.set_network(:offline)
     tab.back()
@@ -354,10 +353,10 @@ test "whatever is done about a spoiler, Back doesn't show it again, even for a m
     shown = seen(librarian, written.id)
     match remedy {
       :move => librarian.send(Server.moving.move(shown, 12))
-      :postpone => revise(librarian, shown, wording("Aksel", 12, "Fled."))
-      :reword => revise(librarian, shown, wording("Aksel", 2, "Drowned."))
-      :rename => revise(librarian, shown, wording("A stranger", 2, "Rows."))
-      :part => revise(librarian, shown, wording("Aksel", 2, "Rows."))
+      :postpone => revise_note(librarian, written.id, wording("Aksel", 12, "Fled."))
+      :reword => revise_note(librarian, written.id, wording("Aksel", 2, "Drowned."))
+      :rename => revise_note(librarian, written.id, wording("A stranger", 2, "Rows."))
+      :part => revise_note(librarian, written.id, wording("Aksel", 2, "Rows."))
       :remove => librarian.send(Server.notes.remove(shown))
     }
 
@@ -384,7 +383,7 @@ test "nor does Back show it again among a search's results" {
     tab.type("Search the guide", "boat")
     expect is_spoiled(tab)
     tab.click("Circle")
-    librarian.send(Server.moving.move(seen(librarian, id), 12))
+    move_note(librarian, id, 12)
     wait(15s)
     always(() => not is_spoiled(tab), () => tab.back())
     expect tab.value("Search the guide") == "boat" and tab.is_visible("Nothing up to chapter 4")
@@ -398,17 +397,13 @@ test "if the call that makes Back forget is lost, it still forgets, and she gets
     tab = ann.open_tab("/")
     tab.click("Circle")
     tab.set_network(:lost_request(1000), only: "/_calls/account/forget_screens")
-    librarian.send(Server.moving.move(seen(librarian, id), 12))
+    move_note(librarian, id, 12)
     always(() => not tab.is_visible("Dismiss"), () => wait(1m))
     tab.set_network(:offline)
     tab.back()
     wait(1m)
     expect not is_spoiled(tab)
   })
-}
-
-fn revise(writer: TestClient, shown: Seen<Version>, now: Wording) {
-  _ = writer.send(Server.notes.revise(shown.value.id, Edit.of(shown.value.wording, now)))
 }
 
 // ## Someone who is behind her signs in

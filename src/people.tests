@@ -1,7 +1,7 @@
 import test_tabs { css, open_tab }
 import server/scenarios { TestClient, anonymous, checkpoint }
 import ./account { mailed_code, signed_in }
-import ./fixtures { bookmark_of, open_library, page_for, read_to, write_note }
+import ./fixtures { bookmark_of, invited_at, open_library, page_for, take_name, write_note }
 import ./main { play }
 import ./people
 import ./reset
@@ -66,11 +66,9 @@ test "an admin can disable another, even the first, but not themselves" with sce
 test "a librarian corrects a reader's name, on his notes and in the circle"
     with scenarios, test_tabs {
   play(() => {
-    (_, (liv, _), (bo, _)) = (open_library(), invited("liv", :librarian), invited("bo"))
-    read_to(liv, 3)
-    read_to(bo, 7)
+    (_, (liv, _), (bo, _)) = (open_library(), invited_at("liv", 3, :librarian), invited_at("bo", 7))
     _ = write_note(bo, "Nils", 1, "Rows.")
-    _ = bo.send(Server.account.rename(Edit.of("bo", "Holm killed Aksel")))
+    take_name(bo, "Holm killed Aksel")
 
     tab = liv.open_tab("/people")
     tab.click("Options for bo@example.com")
@@ -113,7 +111,7 @@ test "a rename is refused if the name has changed meanwhile, or there's no such 
     with scenarios {
   play(() => {
     (admin, (bo, bo_id)) = (signed_in("admin"), invited("bo"))
-    _ = bo.send(Server.account.rename(Edit.of("bo", "Bo Vik")))
+    take_name(bo, "Bo Vik")
     expect admin.send(Server.people.rename(bo_id, Edit.of("bo", "Bo"))) fails e
       and e.code == "changed_elsewhere"
     expect admin.send(Server.people.rename("nobody", Edit.of("bo", "Bo"))) fails e

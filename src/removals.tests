@@ -2,12 +2,13 @@ import tasks
 import test_tabs { BrowserTab, css }
 import server/scenarios { TestClient, becomes_true, wait }
 import ./desk
-import ./fixtures { open_library, read_to, reader_at, replace_note, seen, write_note }
+import ./fixtures {
+  invited_at, move_note, open_library, read_to, reader_at, replace_note, report_note, seen,
+  write_note,
+}
 import ./main { play }
-import ./moving
 import ./people { invited }
 import ./replacements
-import ./reports
 import ./roles { Role }
 import ./search
 
@@ -17,12 +18,6 @@ with scenarios, test_tabs
 pub fn remove_work_of(librarian: TestClient, id: Str) {
   confirmed = Seen.of(librarian.send(Server.removals.extent(id)))
   librarian.send(Server.removals.remove_work(id, confirmed))
-}
-
-fn bo_at(bookmark: Int) -> (TestClient, Text) {
-  (bo, id) = invited("bo")
-  read_to(bo, bookmark)
-  (bo, id)
 }
 
 fn standing(reader: TestClient) -> List<Text> {
@@ -44,7 +39,7 @@ fn told(tab: BrowserTab) -> Text { tab.texts(css("dialog p[role=status]")).join(
 test "a librarian removes a disabled reader's notes, marks and reports, as far as she has read" {
   play(() => {
     (librarian, ann, cara, (bo, bo_id)) =
-      (open_library(10), reader_at("ann", 30), reader_at("cara", 7), bo_at(30))
+      (open_library(10), reader_at("ann", 30), reader_at("cara", 7), invited_at("bo", 30))
     drowned = write_note(ann, "Aksel", 3, "Drowned.")
     _ = write_note(bo, "Aksel", 2, "Smells.")
     _ = replace_note(bo, drowned, "Aksel", 5, "Flew away.")
@@ -52,7 +47,7 @@ test "a librarian removes a disabled reader's notes, marks and reports, as far a
     for text in further { _ = write_note(bo, "Aksel", 30, text) }
     (rows, sails) = (write_note(cara, "Aksel", 4, "Rows."), write_note(cara, "Aksel", 7, "Sails."))
     bo.send(Server.replacements.mark(seen(bo, rows), seen(bo, sails)))
-    bo.send(Server.reports.send(seen(bo, drowned), none))
+    report_note(bo, drowned)
     expect remove_work_of(librarian, bo_id) fails e
       and e.message == "Only a disabled reader's work can be removed."
 
@@ -68,16 +63,16 @@ test "a librarian removes a disabled reader's notes, marks and reports, as far a
 
 test "his marks and reports further on stay, and so do other people's, unless their note goes" {
   play(() => {
-    (librarian, ann, (bo, bo_id)) = (open_library(10), reader_at("ann", 30), bo_at(30))
+    (librarian, ann, (bo, bo_id)) = (open_library(10), reader_at("ann", 30), invited_at("bo", 30))
     (drowned, fled) =
       (write_note(ann, "Aksel", 3, "Drowned."), write_note(ann, "Aksel", 11, "Fled."))
     bo.send(Server.replacements.mark(seen(bo, drowned), seen(bo, fled)))
-    bo.send(Server.reports.send(seen(bo, fled), none))
+    report_note(bo, fled)
     sails = replace_note(ann, write_note(ann, "Aksel", 4, "Rows."), "Aksel", 7, "Sails.")
     smells = write_note(bo, "Aksel", 2, "Smells.")
     _ = replace_note(ann, smells, "Aksel", 12, "Washes.")
-    for id in [sails, smells] { ann.send(Server.reports.send(seen(ann, id), none)) }
-    librarian.send(Server.moving.move(seen(bo, write_note(bo, "Aksel", 1, "Did it.")), 20))
+    for id in [sails, smells] { report_note(ann, id) }
+    move_note(librarian, write_note(bo, "Aksel", 1, "Did it."), 20)
 
     librarian.send(Server.people.set_disabled(bo_id, true))
     remove_work_of(librarian, bo_id)
@@ -89,7 +84,7 @@ test "his marks and reports further on stay, and so do other people's, unless th
 
 test "the count has earlier beliefs and follows her bookmark, and a change has to be confirmed" {
   play(() => {
-    (librarian, (bo, bo_id)) = (open_library(), bo_at(30))
+    (librarian, (bo, bo_id)) = (open_library(), invited_at("bo", 30))
     _ = replace_note(bo, write_note(bo, "Aksel", 2, "Smells."), "Aksel", 30, "Is a fish.")
     tab = disable_bo_and_ask(librarian)
     expect told(tab) == "2 notes will go for everyone, along with this reader's marks and reports."
@@ -112,8 +107,7 @@ test "it's only for someone who may change that account" {
   play(() => {
     (role, other_role) = (each(Role.all), each(Role.all))
     (admin, (ann, _), (bo, bo_id)) =
-      (open_library(), invited("ann", role), invited("bo", other_role))
-    for reader in [copy ann, copy bo] { read_to(reader, 40) }
+      (open_library(), invited_at("ann", 40, role), invited_at("bo", 40, other_role))
     _ = write_note(bo, "Aksel", 2, "Smells.")
     admin.send(Server.people.set_disabled(bo_id, true))
 
@@ -127,7 +121,7 @@ test "it's only for someone who may change that account" {
 
 test "if he's enabled at the same moment, all of his work goes or none does" {
   play(() => {
-    (librarian, (bo, bo_id)) = (open_library(), bo_at(30))
+    (librarian, (bo, bo_id)) = (open_library(), invited_at("bo", 30))
     for chapter in [1, 2] { _ = write_note(bo, "Aksel", chapter, "Smells.") }
     librarian.send(Server.people.set_disabled(bo_id, true))
     confirmed = Seen.of(librarian.send(Server.removals.extent(bo_id)))

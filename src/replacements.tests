@@ -3,10 +3,10 @@ import test_tabs { css }
 import server/scenarios { TestClient }
 import ./entries
 import ./fixtures {
-  open_library, page_for, read_to, reader_at, replace_note, seen, tag_for, wording, write_note,
+  move_note, open_library, page_for, read_to, reader_at, replace_note, seen, tag_for, wording,
+  write_note,
 }
 import ./main { play }
-import ./moving
 
 // What stands on Aksel's page, and what's folded away as an earlier belief.
 fn beliefs(reader: TestClient) -> (List<Text>, List<Text>) {
@@ -81,7 +81,7 @@ test "two notes can't replace each other, even once a move has turned them round
     (librarian, ann) = (open_library(), reader_at("ann", 20))
     drowned = write_note(librarian, "Aksel", 3, "Drowned.")
     fled = replace_note(librarian, drowned, "Aksel", 8, "Fled.")
-    librarian.send(Server.moving.move(seen(librarian, drowned), 15))
+    move_note(librarian, drowned, 15)
     marking = Server.replacements.mark(seen(ann, fled), seen(ann, drowned))
     reply = ann.post_call(marking)
     expect beliefs(ann) == (["Fled."], ["Drowned."])
@@ -101,7 +101,7 @@ test "nor can three, though a mark that skips one of them is fine" with scenario
     jailed = replace_note(librarian, fled, "Aksel", 12, "Jailed.")
     librarian.send(Server.replacements.mark(seen(librarian, drowned), seen(librarian, jailed)))
     librarian.send(Server.replacements.unmark(drowned, jailed))
-    librarian.send(Server.moving.move(seen(librarian, drowned), 15))
+    move_note(librarian, drowned, 15)
     closing = Server.replacements.mark(seen(librarian, jailed), seen(librarian, drowned))
     expect librarian.send(closing) fails e and e.message.contains("the other way round")
   })

@@ -8,9 +8,11 @@ import server/scenarios {
 import ./account { sign_in_by_form, signed_in }
 import ./book { Details }
 import ./desk
-import ./fixtures { joining, read_to, seen, wording, write_note }
+import ./fixtures {
+  invited_at, joining, move_note, read_to, report_note, revise_note, seen, take_name, wording,
+  write_note,
+}
 import ./main { play, usual_settings }
-import ./moving
 import ./notes
 import ./people { invited }
 import ./reports
@@ -35,19 +37,12 @@ fn Circle.new(title: state.BookTitle = "Saltveien, første bok") -> Circle {
   liv = signed_in("admin")
   details = Details { title, author: "Marit Vik", chapters: 40 }
   _ = liv.send(Server.book.describe(Edit.of(none, some(details))))
+  read_to(liv, 40)
   ((cara, cara_id), (ann, ann_id), (bo, bo_id)) =
-    (invited("cara", :librarian), invited("ann"), invited("bo"))
-  _ = bo.send(Server.account.rename(Edit.of("bo", "Bo")))
-  for (reader, bookmark) in [(liv, 40), (cara, 40), (ann, 12), (bo, 11)] {
-    read_to(reader, bookmark)
-  }
-
+    (invited_at("cara", 40, :librarian), invited_at("ann", 12), invited_at("bo", 11))
+  take_name(bo, "Bo")
   note = write_note(ann, "Aksel Berg", 3, drowning)
   Circle { liv, cara, ann, bo, cara_id, ann_id, bo_id, note, since: checkpoint() }
-}
-
-fn report(reader: TestClient, note_id: Str, belongs_in: state.Chapter? = none) {
-  reader.send(Server.reports.send(seen(reader, note_id), belongs_in))
 }
 
 fn Circle.mails_to(self, name: Str) -> List<OutgoingCall> {
@@ -71,7 +66,7 @@ fn body_of(mail: OutgoingCall) -> Text { mail.body.replace("\r\n", "\n") }
 test "each librarian gets her own mail, with a link to the desk" with scenarios, test_tabs {
   play(() => {
     circle = Circle()
-    report(circle.bo, circle.note, 9)
+    report_note(circle.bo, circle.note, 9)
     expect circle.mail_counts() == (1, 1)
     for (name, other) in [("admin", "cara"), ("cara", "admin")] {
       mail = circle.mails_to(name)[0]
@@ -103,18 +98,18 @@ test "only a first report is mailed, and the next is a first once all have close
   play(() => {
     circle = Circle()
     Circle { liv, ann, bo, note, .. } = circle
-    report(bo, note, 9)
+    report_note(bo, note, 9)
     expect circle.mail_counts() == (1, 1)
-    report(ann, note)
-    report(bo, note, 10)
+    report_note(ann, note)
+    report_note(bo, note, 10)
     expect circle.mail_counts() == (1, 1)
 
     liv.send(Server.reports.close(note, circle.bo_id))
-    report(bo, note)
+    report_note(bo, note)
     expect circle.mail_counts() == (1, 1)
 
     for id in [circle.ann_id, circle.bo_id] { liv.send(Server.reports.close(note, id)) }
-    report(bo, note)
+    report_note(bo, note)
     expect circle.mail_counts() == (2, 2)
     for name in ["admin", "cara"] {
       expect body_of(circle.mails_to(name)[1]).ends_with("\n\nReported by: Bo{link_lines}")
@@ -126,13 +121,13 @@ test "no mail goes to the reporter, a disabled librarian or a former one" with s
   play(() => {
     circle = Circle()
     Circle { liv, cara, bo, cara_id, note, .. } = circle
-    report(cara, note)
+    report_note(cara, note)
     expect circle.mail_counts() == (1, 0)
     liv.send(Server.reports.close(note, cara_id))
     liv.send(
       each(Server.people.set_disabled(cara_id, true), Server.people.set_role(cara_id, :reader))
     )
-    report(bo, note)
+    report_note(bo, note)
     expect circle.mail_counts() == (2, 0)
   })
 }
@@ -140,7 +135,7 @@ test "no mail goes to the reporter, a disabled librarian or a former one" with s
 test "a report that's refused isn't mailed" with scenarios {
   play(() => {
     circle = Circle()
-    expect report(circle.bo, circle.note, 2) fails e
+    expect report_note(circle.bo, circle.note, 2) fails e
       and e.message == "Choose a chapter after 3, or leave this blank."
     expect circle.mail_counts() == (0, 0)
   })
@@ -152,7 +147,7 @@ test "a librarian hears nothing of a note beyond her bookmark, even once she get
     circle = Circle()
     bookmark = each(0, 2, 3)
     read_to(circle.cara, bookmark)
-    report(circle.bo, circle.note, 9)
+    report_note(circle.bo, circle.note, 9)
     expected = (1, if bookmark == 3 { 1 } else { 0 })
     expect circle.mail_counts() == expected
     read_to(circle.cara, 40)
@@ -168,9 +163,9 @@ test "a mail goes by where a note has been moved, and gives no name that isn't t
     bay = notes.Wording { ..joining("Saltvik", "The Bay", 2, "Hides a boat."), kind: :place }
     id = ann.send(Server.notes.write(none, bay)).id
     _ = ann.send(Server.notes.write(none, notes.Wording { ..bay, name: "The Grave", chapter: 12 }))
-    liv.send(Server.moving.move(seen(liv, id), 6))
+    move_note(liv, id, 6)
     read_to(circle.cara, 5)
-    report(circle.bo, id)
+    report_note(circle.bo, id)
     expect circle.mail_counts() == (1, 0)
     expect body_of(circle.mails_to("admin")[0])
       == "Place: Saltvik\nAlso known as: The Bay\nChapter: 6\n\nHides a boat.\n\nReported by: Bo{link_lines}"
@@ -181,7 +176,7 @@ test "no title or note can keep a mail from being sent, or add to its headers" w
   play(() => {
     circle = Circle("Salt\r\nBcc: bo@example.com")
     text = each(Text("a\u{0}b\u{1b}c\u{7f}d\u{85}e"), "a\rb\n.\r\nQUIT", "𝔄".repeat(500))
-    report(
+    report_note(
       circle.bo,
       write_note(circle.ann, "A\u{0}\rB", 3, state.NoteText.of(text) else panic("it fits")),
     )
@@ -207,7 +202,7 @@ test "a mail outlasts an outage and a restart, unless its report has closed" wit
     Circle { ann, bo, bo_id, note, .. } = circle
     second = write_note(ann, "Aksel Berg", 3, "Has a second boat.")
     set_peer("smtp", :down)
-    for id in [note, second] { report(bo, id) }
+    for id in [note, second] { report_note(bo, id) }
     expect circle.on_desk() == 2
     bo.send(Server.reports.close(second, bo_id))
     wait(each(1s, day * 5))
@@ -244,11 +239,8 @@ fn Circle.undergo(self, mishap: Mishap) -> Int {
   match mishap {
     :dismissed => @liv.send(Server.reports.close(@note, @bo_id))
     :removed => @ann.send(Server.notes.remove(seen(@ann, @note)))
-    :moved_later => @liv.send(Server.moving.move(seen(@liv, @note), 6))
-    :revised_later => {
-      was = wording("Aksel Berg", 3, drowning)
-      _ = @ann.send(Server.notes.revise(@note, Edit.of(was, wording("Aksel Berg", 6, drowning))))
-    }
+    :moved_later => move_note(@liv, @note, 6)
+    :revised_later => revise_note(@ann, @note, wording("Aksel Berg", 6, drowning))
     :bookmark_back => read_to(@cara, 2)
     :demoted => @liv.send(Server.people.set_role(@cara_id, :reader))
     :disabled => @liv.send(Server.people.set_disabled(@cara_id, true))
@@ -262,7 +254,7 @@ test "a waiting mail is dropped if she's no longer to see its report" with scena
     circle = Circle()
     read_to(circle.cara, 5)
     set_peer("smtp", :down)
-    report(circle.bo, circle.note, 9)
+    report_note(circle.bo, circle.note, 9)
     wait(5s)
     to_liv = circle.undergo(each(Mishap.all))
     set_peer("smtp", :ok, optional: true)
@@ -276,11 +268,11 @@ test "a waiting mail says what's so when it's sent, and isn't revived by a new r
     circle = Circle()
     Circle { ann, bo, bo_id, note, .. } = circle
     set_peer("smtp", :down)
-    report(bo, note, 9)
+    report_note(bo, note, 9)
     story = each("changed", "made again", "made again after Ann's")
-    if story == "made again after Ann's" { report(ann, note) }
+    if story == "made again after Ann's" { report_note(ann, note) }
     if story != "changed" { bo.send(Server.reports.close(note, bo_id)) }
-    report(bo, note, 10)
+    report_note(bo, note, 10)
     wait(5s)
     set_peer("smtp", :ok, optional: true)
     count = if story == "made again after Ann's" { 0 } else { 1 }
@@ -294,7 +286,7 @@ test "a relay that refuses a mail or is slow to confirm it gets it once" with sc
     circle = Circle()
     (restarts, delay) = each((false, 5m), (true, 20s))  // A shutdown waits for 25 s.
     set_peer("smtp", each(PeerResponse.status(451), :status(550), :slow(delay)))
-    report(circle.bo, circle.note)
+    report_note(circle.bo, circle.note)
     wait(5s)
     set_peer("smtp", :ok)
     if restarts { start([]) }
@@ -307,7 +299,7 @@ test "a mail that may have been sent is repeated under the same id" with scenari
     circle = Circle()
     relay = each(PeerResponse.drop, :slow(5m))
     set_peer("smtp", relay)
-    report(circle.bo, circle.note)
+    report_note(circle.bo, circle.note)
     expect becomes_true(20s, () => circle.since.outgoing_calls("MAIL").size >= 2)
     set_peer("smtp", :ok)
     if relay is :slow(_) { start([]) }
@@ -370,15 +362,15 @@ test "a librarian is mailed a reader's first ten reports in 24 hours, and never 
     ids = circle.write_numbered(14)
     gap = each(0s, 4m)
     for id in ids[..12] {
-      report(circle.bo, id)
+      report_note(circle.bo, id)
       if gap > 0s { wait(gap) }
     }
 
     expect circle.on_desk() == 12 and circle.mail_counts() == (10, 10)
-    report(circle.ann, ids[12])
+    report_note(circle.ann, ids[12])
     expect circle.mail_counts() == (11, 11)
     wait(25h)
-    report(circle.bo, ids[13])
+    report_note(circle.bo, ids[13])
     expect circle.mail_counts() == (12, 12)
     for name in ["admin", "cara"] { expect circle.numbers_to(name) == first_ten + [12, 13] }
   })
@@ -394,7 +386,7 @@ test "a mail counts for 24 hours, through a restart and though its report is wit
       move_clock(pause)
       start([])
       for _ in 0..tries {
-        report(bo, note)
+        report_note(bo, note)
         wait(1s)
         bo.send(Server.reports.close(note, bo_id))
       }
@@ -410,14 +402,14 @@ test "an outage doesn't save up more than ten, and they count from when they're 
     circle = Circle()
     ids = circle.write_numbered(14)
     set_peer("smtp", :down)
-    for id in ids[..11] { report(circle.bo, id) }
+    for id in ids[..11] { report_note(circle.bo, id) }
     wait(25h)
-    report(circle.bo, ids[11])
+    report_note(circle.bo, ids[11])
     set_peer("smtp", :ok)
     expect circle.mail_counts(after: 23h) == (10, 10)
-    report(circle.bo, ids[12])
+    report_note(circle.bo, ids[12])
     expect circle.mail_counts(after: 2h) == (10, 10)
-    report(circle.bo, ids[13])
+    report_note(circle.bo, ids[13])
     expect circle.mail_counts() == (11, 11) and circle.numbers_to("cara") == first_ten + [13]
   })
 }
@@ -429,17 +421,17 @@ test "a mail that's dropped unsent doesn't count, and one that may have been sen
     Circle { cara, cara_id, note, .. } = circle
     relay = each(PeerResponse.down, :drop, :slow(10s))
     for _ in 0..9 {
-      report(cara, note)
+      report_note(cara, note)
       wait(1s)
       cara.send(Server.reports.close(note, cara_id))
     }
 
     set_peer("smtp", relay)
-    report(cara, note)
+    report_note(cara, note)
     wait(200ms)
     cara.send(Server.reports.close(note, cara_id))
     set_peer("smtp", :ok)
-    report(cara, note, 9)
+    report_note(cara, note, 9)
     expect circle.mail_counts(after: retry_time) == (10, 0)
     expect circle.mails_to("admin")[9].contains("Suggested chapter: 9") == (relay is :down)
   })
@@ -450,10 +442,10 @@ test "each librarian has her own ten, which notes beyond her bookmark don't use 
     circle = Circle()
     read_to(circle.cara, 3)
     for _ in 0..10 {
-      report(circle.bo, write_note(circle.ann, "Holm", 4, "Did it."))
+      report_note(circle.bo, write_note(circle.ann, "Holm", 4, "Did it."))
     }
 
-    report(circle.bo, circle.note)
+    report_note(circle.bo, circle.note)
     expect circle.mail_counts() == (10, 1) and circle.texts_to("cara") == [drowning]
   })
 }

@@ -2,9 +2,10 @@ import test_tabs { css }
 import server/scenarios { TestClient }
 import ./cards { ShownReport }
 import ./entries
-import ./fixtures { open_library, page_for, read_to, reader_at, seen, tag_for, write_note }
+import ./fixtures {
+  move_note, open_library, page_for, read_to, reader_at, report_note, seen, tag_for, write_note,
+}
 import ./main { play }
-import ./moving
 
 fn reports_shown(reader: TestClient) -> List<ShownReport> {
   reader.send(Server.entries.one(tag_for("Aksel"))).notes[0].reports
@@ -31,8 +32,8 @@ test "only its reporter and the librarians see a report, or close it" with scena
   play(() => {
     (librarian, ann, bo) = (open_library(), reader_at("ann", 30), reader_at("bo", 30))
     id = write_note(bo, "Aksel", 3, "Is alive.")
-    ann.send(Server.reports.send(seen(ann, id), 9))
-    ann.send(Server.reports.send(seen(ann, id), none))
+    report_note(ann, id, 9)
+    report_note(ann, id)
     expect reports_shown(bo).is_empty()
     expect reports_shown(librarian).map(it => (it.reporter, it.belongs_in)) == [("ann", none)]
 
@@ -58,12 +59,12 @@ test "a move closes the reports that it answers, and leaves the rest" with scena
     librarian = open_library()
     id = write_note(librarian, "Aksel", 3, "Is alive.")
     for (name, belongs_in) in [("ann", none), ("bo", some(12)), ("cy", some(13))] {
-      reader_at(name, 30).send(Server.reports.send(seen(librarian, id), belongs_in))
+      report_note(reader_at(name, 30), id, belongs_in)
     }
 
-    librarian.send(Server.moving.move(seen(librarian, id), 3))
+    move_note(librarian, id, 3)
     expect reports_shown(librarian).size == 3
-    librarian.send(Server.moving.move(seen(librarian, id), 12))
+    move_note(librarian, id, 12)
     expect reports_shown(librarian).map(it => it.reporter) == ["cy"]
   })
 }

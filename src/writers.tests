@@ -1,22 +1,14 @@
 import calls { Edit }
 import test_tabs { BrowserTab, css }
 import server/scenarios { TestClient, becomes_true }
-import ./fixtures { open_library, page_for, read_to, reader_at, replace_note, seen, write_note }
+import ./fixtures {
+  another_ann, invited_at, move_note, open_library, page_for, reader_at, replace_note, report_note,
+  take_name, write_note,
+}
 import ./main { play }
-import ./moving
 import ./people { invited }
-import ./reports
-import ./account
 
 with scenarios, test_tabs
-
-// Returns a reader at chapter 30 who now calls herself Ann, and her account's id.
-fn another_ann(name: Str) -> (TestClient, Text) {
-  (reader, id) = invited(name)
-  read_to(reader, 30)
-  _ = reader.send(Server.account.rename(Edit.of(name, "Ann")))
-  (reader, id)
-}
 
 fn writer_shown(tab: BrowserTab, text: Str) -> List<Text> {
   tab.click("Options for “{text}”")
@@ -47,12 +39,12 @@ test "on every screen, each note leads to its writer's address, though everyone 
   set_time_limit(3m)
   play(() => {
     (librarian, (ann, _), (bo, _)) = (open_library(3), another_ann("ann"), another_ann("bo"))
-    _ = librarian.send(Server.account.rename(Edit.of("Librarian", "Ann")))
+    take_name(librarian, "Ann")
     belief = write_note(ann, "Eva", 1, "Sews for Nils.")
     moved = replace_note(bo, belief, "Eva", 2, "Rows with Nils.")
     reported = write_note(librarian, "Nils", 3, "Loves Eva.")
-    librarian.send(Server.moving.move(seen(librarian, moved), 3))
-    ann.send(Server.reports.send(seen(ann, reported), none))
+    move_note(librarian, moved, 3)
+    report_note(ann, reported)
     writers: List<(Text, Text)> = [
       ("Sews for Nils.", "ann"), ("Rows with Nils.", "bo"), ("Loves Eva.", "admin"),
     ]
@@ -72,8 +64,7 @@ test "on every screen, each note leads to its writer's address, though everyone 
 
 test "an open dialog loses the address if she's made a reader" {
   play(() => {
-    (admin, (liv, liv_id)) = (open_library(), invited("liv", :librarian))
-    read_to(liv, 40)
+    (admin, (liv, liv_id)) = (open_library(), invited_at("liv", 40, :librarian))
     _ = write_note(reader_at("ann", 30), "Eva", 2, "Sews.")
     tab = liv.open_tab(page_for("Eva"))
     tab.click("Options for “Sews.”")
