@@ -2,7 +2,9 @@
 import calls { Edit }
 import test_tabs { BrowserTab, css }
 import server/scenarios { TestClient }
-import ./fixtures { open_library, page_for, reader_at, revise_note, seen, wording, write_note }
+import ./fixtures {
+  menu_of, open_library, page_for, reader_at, revise_note, seen, wording, write_note,
+}
 import ./main { play }
 import ./notes { Wording }
 import ./replacements
@@ -63,7 +65,7 @@ fn other_screens(reader: TestClient, note: Wording) -> List<Text> {
   tab = reader.open_tab("/")
   tab.type("Search the guide", note.name)
   var screens: List<Text> = [history_entry(tab)]
-  menu: Text = "Options for “{note.text}”"
+  menu = menu_of(note.text)
   presses: List<Text> = [
     css(".entries a"),
     menu,

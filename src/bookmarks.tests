@@ -3,10 +3,8 @@ import test_tabs { css }
 import server/scenarios { anonymous, kill, start, wait }
 import ./account { joined }
 import ./book
-import ./fixtures { bookmark_of, open_library, read_to, reader_at }
+import ./fixtures { bookmark_field, bookmark_of, open_library, read_to, reader_at }
 import ./main { play }
-
-const field = "The last chapter that I've finished"
 
 test "a reader is told what a move will open or hide, and the boat follows her"
     with scenarios, test_tabs {
@@ -16,9 +14,9 @@ test "a reader is told what a move will open or hide, and the boat follows her"
     expect tab.is_visible("You haven't finished a chapter yet")
     tab.click("Move my bookmark")
     expect tab.is_visible("This opens the notes on chapter 1.")
-    tab.type(field, "41")
+    tab.type(bookmark_field, "41")
     expect tab.is_visible("Enter a number from 0 to 40.") and tab.is_disabled("Move it")
-    tab.type(field, "9")
+    tab.type(bookmark_field, "9")
     tab.click("One chapter on")
     expect tab.is_visible("This opens the notes on chapters 1 to 10.")
     tab.click("Move it")
@@ -26,7 +24,7 @@ test "a reader is told what a move will open or hide, and the boat follows her"
     expect tab.attribute(css(".fjord"), "style")?.contains("25%") == true
 
     tab.click("Move my bookmark")
-    tab.type(field, "7")
+    tab.type(bookmark_field, "7")
     expect tab.is_visible("This hides the notes on chapters 8 to 10 again.")
     tab.click("Cancel")
     expect tab.is_visible("You've finished chapter 10 of 40")

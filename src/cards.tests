@@ -1,13 +1,13 @@
 import test_tabs { css }
 import server/scenarios { TestClient }
 import ./entries
-import ./fixtures { open_library, page_for, reader_at, replace_note, tag_for, write_note }
+import ./fixtures { menu_of, open_library, page_for, reader_at, replace_note, tag_for, write_note }
 import ./main { play }
 
 // What someone is offered for the one note on Signe that stands.
 fn menu_for(reader: TestClient) -> List<Text> {
   tab = reader.open_tab(page_for("Signe"))
-  tab.click("Options for “Misses Aksel.”")
+  tab.click(menu_of("Misses Aksel."))
   tab.texts(css("[role=menuitem]"))
 }
 

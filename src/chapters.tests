@@ -1,6 +1,8 @@
 import test_tabs { BrowserTab, css }
 import server/scenarios
-import ./fixtures { open_library, reader_at, replace_note, write_note }
+import ./fixtures {
+  bookmark_field, note_chapter_field, open_library, reader_at, replace_note, write_note,
+}
 import ./main { play }
 
 fn has_contents(tab: BrowserTab, labels: [Str]) -> Bool {
@@ -21,7 +23,7 @@ test "a reader who moves on is shown what each new chapter adds" with scenarios,
     expect has_contents(tab, ["Chapter 1, 2 notes"]) and not tab.is_visible("Next chapter")
 
     tab.click(css(".ribbon"))
-    tab.type("The last chapter that I've finished", "3")
+    tab.type(bookmark_field, "3")
     tab.click("Move it")
     tab.click("See what's new")
     expect tab.texts(css("h1")) == ["Chapter 2"] and tab.texts(css("aside li a")) == ["Utvær"]
@@ -34,7 +36,7 @@ test "a reader who moves on is shown what each new chapter adds" with scenarios,
     tab.click("What we used to believe")
     expect tab.is_visible("Is rich.")
     tab.click("Write a note")
-    expect tab.value("Which chapter reveals it?") == "1"
+    expect tab.value(note_chapter_field) == "1"
   })
 }
 

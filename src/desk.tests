@@ -4,8 +4,8 @@ import test_tabs { css }
 import server/scenarios { TestClient, becomes_true, kill, start, wait }
 import ./entries
 import ./fixtures {
-  move_note, open_library, page_for, read_to, reader_at, replace_note, report_note, revise_note,
-  seen, tag_for, wording, write_note,
+  choose, move_chapter_field, move_note, open_library, page_for, read_to, reader_at, replace_note,
+  report_note, revise_note, seen, tag_for, wording, write_note,
 }
 import ./main { play }
 import ./moving
@@ -24,14 +24,13 @@ test "a moved note takes its name out of the guide of a reader who is looking at
     expect behind.is_visible("Aksel")
 
     tab = librarian.open_tab(page_for("Aksel"))
-    tab.click("Options for “Is alive.”")
-    tab.click("Move to another chapter…")
-    tab.type("Show it from chapter", "2")
+    choose(tab, "Is alive.", "Move to another chapter…")
+    tab.type(move_chapter_field, "2")
     tab.click("Move the note")
     expect tab.is_visible("Its writer chose chapter 3, so it can't appear sooner.")
-    tab.type("Show it from chapter", "21")
+    tab.type(move_chapter_field, "21")
     expect tab.has_text(css("dialog"), "That's beyond your own bookmark")
-    tab.type("Show it from chapter", "12")
+    tab.type(move_chapter_field, "12")
     tab.click("Move the note")
     expect tab.texts(css(".chapter")) == ["Chapter 12"] and tab.is_visible("Moved from chapter 3")
     expect becomes_true(15s, () => not behind.screen().contains("Aksel"))
@@ -44,12 +43,11 @@ test "a librarian who mistypes the chapter is told so, and can try again"
     librarian = open_library()
     id = write_note(librarian, "Aksel", 3, "Is alive.")
     tab = librarian.open_tab(page_for("Aksel"))
-    tab.click("Options for “Is alive.”")
-    tab.click("Move to another chapter…")
-    tab.type("Show it from chapter", each("0", "-3", "1212"))
+    choose(tab, "Is alive.", "Move to another chapter…")
+    tab.type(move_chapter_field, each("0", "-3", "1212"))
     tab.click("Move the note")
     expect tab.is_visible("Enter a number from 1 to 500.")
-    tab.type("Show it from chapter", "12")
+    tab.type(move_chapter_field, "12")
     tab.click("Move the note")
     expect seen(librarian, id).value.chapter == 12
   })
@@ -184,7 +182,7 @@ test "the desk lists and counts reported notes up to the librarian's own bookmar
     expect tab.texts(css("nav .badge")) == ["1"] and tab.texts(css("#reported h3")) == ["Aksel"]
     expect tab.is_visible("bo says that this belongs in chapter 12.")
     tab.click("Move “Is alive.”")
-    expect tab.value("Show it from chapter") == "12"
+    expect tab.value(move_chapter_field) == "12"
     tab.click("Move the note")
     expect tab.is_visible("No reports are waiting.") and tab.count(css("nav .badge")) == 0
     expect tab.texts(css("#moved h3")) == ["Aksel"]
@@ -204,9 +202,8 @@ test "a note isn't moved unread if its writer revises it while the dialog is ope
     report_note(ann, id)
     tab = librarian.open_tab(each(page_for("Aksel"), "/desk", "/"))
     if tab.address() == "/" { tab.type("Search the guide", "aksel") }
-    tab.click("Options for “Is alive.”")
-    tab.click("Move to another chapter…")
-    tab.type("Show it from chapter", "12")
+    choose(tab, "Is alive.", "Move to another chapter…")
+    tab.type(move_chapter_field, "12")
     revise_note(ann, id, wording("Aksel", 3, "Has red hair."))
     expect becomes_true(15s, () => tab.has_text(css("dialog"), "Has red hair."))
     tab.click("Move the note")
@@ -224,8 +221,7 @@ test "on any screen, a decision about a note that has just been revised is stopp
     tab = librarian.open_tab(each(page_for("Aksel"), "/", "/chapters", "/my-notes", "/desk"))
     if tab.address() == "/" { tab.type("Search the guide", "aksel") }
     (choice, button) = each(("Remove…", "Remove"), ("Move to another chapter…", "Move the note"))
-    tab.click("Options for “Is alive.”")
-    tab.click(choice)
+    choose(tab, "Is alive.", choice)
     revise_note(librarian, id, wording("Aksel", 3, "Has red hair."))
     wait(15s)
     tab.click(button)

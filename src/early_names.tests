@@ -2,8 +2,8 @@ import test_tabs { css }
 import server/scenarios
 import ./desk
 import ./fixtures {
-  Disguise, join_names, open_library, reader_at, replace_note, report_note, tag_for, write_disguise,
-  write_note,
+  Disguise, join_names, move_chapter_field, note_chapter_field, open_library, reader_at,
+  replace_note, report_note, tag_for, text_field, write_disguise, write_note,
 }
 import ./main { play }
 
@@ -15,12 +15,12 @@ test "a writer is warned of a name that comes before its chapter, if she has rea
     _ = write_note(librarian, "Holm", 21, "A smuggler.")
 
     tab = reader_at("ann", 20).open_tab("/write")
-    tab.type("What do we learn?", "Misses Aksel, and fears Holm and Aksel's debts.")
-    tab.type("Which chapter reveals it?", "12")
+    tab.type(text_field, "Misses Aksel, and fears Holm and Aksel's debts.")
+    tab.type(note_chapter_field, "12")
     expect tab.count(css(".early-name span")) == 0
-    tab.type("Which chapter reveals it?", "11")
+    tab.type(note_chapter_field, "11")
     expect tab.texts(css(".early-name span")) == ["Aksel isn't in the guide until chapter 12."]
-    tab.type("What do we learn?", "Wears a hood.")
+    tab.type(text_field, "Wears a hood.")
     expect tab.count(css(".early-name span")) == 0
     tab.type("Name", "aksel")
     expect tab.texts(css(".early-name span")) == ["Aksel isn't in the guide until chapter 12."]
@@ -57,7 +57,7 @@ test "a draft is warned just when it would bring its subject, or a new name, for
       tab.click(kind)
       begins = own else other else 0
       for chapter in [2, 3, 5, 6] {
-        tab.type("Which chapter reveals it?", "{chapter}")
+        tab.type(note_chapter_field, "{chapter}")
         warning: Text = "Holm isn't in the guide until chapter {begins}."
         expect tab.texts(css(".early-name span")) == if chapter < begins { [warning] } else { [] }
       }
@@ -76,7 +76,7 @@ test "the desk lists a note with an early name until it's moved" with scenarios,
     expect tab.texts(css("#early h3")) == ["Signe"]
     expect tab.texts(css(".early-name span")) == ["Aksel isn't in the guide until chapter 12."]
     tab.click("Move “Misses Aksel.”")
-    expect tab.value("Show it from chapter") == "12"
+    expect tab.value(move_chapter_field) == "12"
     tab.click("Move the note")
     expect tab.count(css("#early li")) == 0
   })
@@ -102,7 +102,7 @@ test "if the book does give the name sooner, a note on it clears the warning"
 
     tab = librarian.open_tab("/desk")
     tab.click("Introduce the name sooner")
-    tab.type("What do we learn?", "An island.")
+    tab.type(text_field, "An island.")
     tab.click("Add to the guide")
     expect tab.is_visible("Place · in the guide since chapter 1")
     tab.visit("/desk")
@@ -120,7 +120,7 @@ test "a warning goes by the name, though its subject has been there for longer"
     warning: List<Text> = ["Fru Berg isn't in the guide until chapter 10."]
     tab = ann.open_tab("/write?about={tag_for("Aksel Berg")}&chapter=6")
     tab.type("Name", "The Stranger")
-    tab.type("What do we learn?", "Asks after Fru Berg.")
+    tab.type(text_field, "Asks after Fru Berg.")
     expect tab.texts(css(".early-name span")) == warning
     tab.click("Add to the guide")
     expect tab.texts(css(".early-name span")) == warning
@@ -142,10 +142,10 @@ test "a draft is warned if its other name would come forward" with scenarios, te
     Disguise { ann, .. } = write_disguise()
     tab = ann.open_tab("/write?about={tag_for("Signe")}&chapter=4")
     tab.type("Also known as", "the stranger")
-    tab.type("What do we learn?", "Is the Stranger.")
+    tab.type(text_field, "Is the Stranger.")
     expect tab.texts(css(".early-name span"))
       == ["The Stranger isn't in the guide until chapter 5."]
-    tab.type("Which chapter reveals it?", "5")
+    tab.type(note_chapter_field, "5")
     expect tab.texts(css(".early-name span")) == []
   })
 }

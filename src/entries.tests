@@ -1,6 +1,6 @@
 import test_tabs { css }
 import server/scenarios { becomes_true, wait }
-import ./fixtures { open_library, page_for, read_to, reader_at, replace_note, write_note }
+import ./fixtures { choose, open_library, page_for, read_to, reader_at, replace_note, write_note }
 import ./main { play }
 
 test "the guide lists and counts only what the reader has reached" with scenarios, test_tabs {
@@ -76,8 +76,7 @@ test "a subject's page has its notes in the story's order, with their writers"
     expect tab.texts(css(".chapter")) == ["Chapter 2", "Chapter 2", "Chapter 9"]
     expect tab.texts(css(".writer")) == ["You", "Librarian", "Librarian"]
 
-    tab.click("Options for “A widow.”")
-    tab.click("Remove…")
+    choose(tab, "A widow.", "Remove…")
     tab.click("Remove")
     expect tab.texts(css(".note > .story")) == ["Has a dog.", "Sells the boat."]
   })

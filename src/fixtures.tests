@@ -1,5 +1,6 @@
 // What the scenes share: a book, people who have read some of it, and the things that they do.
 import calls { Edit, Seen }
+import test_tabs { BrowserTab }
 import server/scenarios { TestClient }
 import ../share/subjects { Kind, tag_of }
 import ./account { joined, signed_in }
@@ -104,6 +105,19 @@ pub fn report_note(reader: TestClient, id: Str, belongs_in: Chapter? = none) {
 }
 
 // ## The page
+
+pub const text_field = "What do we learn?"
+pub const note_chapter_field = "Which chapter reveals it?"
+pub const move_chapter_field = "Show it from chapter"
+pub const bookmark_field = "The last chapter that I've finished"
+
+// The button that opens the menu of the note with this text.
+pub fn menu_of(text: Str) -> Text { "Options for “{text}”" }
+
+pub fn choose(tab: BrowserTab, text: Str, choice: Str) {
+  tab.click(menu_of(text))
+  tab.click(choice)
+}
 
 pub fn tag_for(name: Str, kind: Kind = :character) -> Text { tag_of(kind, words.key_of(name)) }
 

@@ -3,8 +3,8 @@ import calls { Edit }
 import test_tabs { BrowserTab, css }
 import server/scenarios { TestClient, wait }
 import ./fixtures {
-  bookmark_of, joining, open_library, page_for, read_to, reader_at, revise_note, seen, tag_for,
-  wording, write_note,
+  bookmark_of, choose, joining, note_chapter_field, open_library, page_for, read_to, reader_at,
+  revise_note, seen, tag_for, text_field, wording, write_note,
 }
 import ./main { play }
 import ./notes { Wording }
@@ -12,16 +12,8 @@ import ./search
 
 with scenarios, test_tabs
 
-const text_field = "What do we learn?"
-const chapter_field = "Which chapter reveals it?"
-
 // Long enough for an open page to hear of a change that's made on another device.
 const time_to_hear = 15s
-
-fn choose(tab: BrowserTab, text: Str, choice: Str) {
-  tab.click("Options for “{text}”")
-  tab.click(choice)
-}
 
 // The notice also has any names that she typed.
 fn quotes(tab: BrowserTab, text: Str) -> Bool {
@@ -55,7 +47,7 @@ test "a half-written revision is quoted if the note has gone to another chapter,
       }
     }
 
-    expect (tab.value(text_field), tab.value(chapter_field))
+    expect (tab.value(text_field), tab.value(note_chapter_field))
       == if is_revised { ("A ferrywoman.", "2") } else { ("A ferrywoman, and the killer.", "9") }
     expect quotes(tab, "A ferrywoman, and the killer.") == is_revised
     tab.click("Save")
@@ -116,7 +108,7 @@ data Visit {
 
 fn enter(entry: Entry?, tab: BrowserTab) {
   match entry else return {
-    :chapter => tab.type(chapter_field, "7")
+    :chapter => tab.type(note_chapter_field, "7")
     :kind => tab.click(if tab.is_checked("Place") { "Character" } else { "Place" })
     :name => tab.type("Name", "Nils")
     :part_of_a_name => tab.type("Name", "Skar")
@@ -147,10 +139,10 @@ fn make(change: Change?, writer: TestClient, id: Str) {
 // The chapter, the kind and the names. A chapter that's now beyond her bookmark isn't shown, but
 // the form still has it.
 fn other_fields(tab: BrowserTab, last_chapter: Str) -> (Text, Bool, Text, Text) {
-  chapter = if tab.value(chapter_field) == "" {
+  chapter = if tab.value(note_chapter_field) == "" {
     Text(last_chapter)
   } else {
-    tab.value(chapter_field)
+    tab.value(note_chapter_field)
   }
 
   (chapter, tab.is_checked("Place"), tab.value("Name"), tab.value("Also known as"))
@@ -172,7 +164,7 @@ fn leave_and_return(visit: Visit) -> Bool {
   make(visit.before, ann, id)
   if not visit.enters_last { enter(visit.entry, tab) }
   tab.type(text_field, "Is the killer.")
-  typed_for = tab.value(chapter_field)
+  typed_for = tab.value(note_chapter_field)
   make(visit.while_open, ann, id)
   if visit.enters_last { enter(visit.entry, tab) }
 

@@ -4,8 +4,9 @@ import test_tabs { BrowserTab, css }
 import server/scenarios { TestClient, becomes_true, wait }
 import ./entries
 import ./fixtures {
-  Disguise, join_names, joining, move_note, open_library, page_for, read_to, replace_note,
-  revise_note, seen, tag_for, write_disguise, write_note, write_up_to_the_surprise,
+  Disguise, choose, join_names, joining, move_note, note_chapter_field, open_library, page_for,
+  read_to, replace_note, revise_note, seen, tag_for, text_field, write_disguise, write_note,
+  write_up_to_the_surprise,
 }
 import ./main { play }
 import ./notes
@@ -52,8 +53,7 @@ test "a reader who has reached a join has one entry, with all of its story" {
     tab.click("What we used to believe")
     expect tab.texts(css(".earlier-beliefs .story")) == ["Drowned."]
 
-    tab.click("Options for “Watches Signe.”")
-    tab.click("Revise")
+    choose(tab, "Watches Signe.", "Revise")
     expect tab.value("Name") == "The Stranger" and tab.value("Also known as") == ""
   })
 }
@@ -124,8 +124,8 @@ test "a subject's page opens the form at the field for another name, with its he
     tab.click("Add another name")
     expect tab.value("Name") == "Aksel Berg" and tab.is_focused("Also known as")
     tab.type("Also known as", "Aksel")
-    tab.type("What do we learn?", "Aksel to his friends.")
-    tab.type("Which chapter reveals it?", "1")
+    tab.type(text_field, "Aksel to his friends.")
+    tab.type(note_chapter_field, "1")
     tab.click("Add to the guide")
     expect tab.texts(css(".other-names")) == ["Also known as Aksel, The Stranger"]
     expect bo.open_tab(page_for("Aksel")).texts(css(".other-names")) == ["Also known as Aksel"]

@@ -7,16 +7,14 @@ import ../share/subjects { Kind }
 import ./desk
 import ./entries
 import ./fixtures {
-  Disguise, join_names, open_library, page_for, read_to, reader_at, replace_note, report_note,
-  revise_note, seen, tag_for, wording, write_disguise, write_note,
+  Disguise, choose, join_names, move_chapter_field, open_library, page_for, read_to, reader_at,
+  replace_note, report_note, revise_note, seen, tag_for, wording, write_disguise, write_note,
 }
 import ./main { play }
 import ./moving
 import ./search
 
 with scenarios, test_tabs
-
-const chapter_field = "Show it from chapter"
 
 // Returns the librarian, who is at 10, the writer, and the ids of her notes in the story's order.
 fn write_about_holm() -> (TestClient, TestClient, List<Text>) {
@@ -36,9 +34,8 @@ fn write_about_holm() -> (TestClient, TestClient, List<Text>) {
 
 fn begin_move(librarian: TestClient, text: Str, to: Int, about: Str = "Holm") -> BrowserTab {
   tab = librarian.open_tab(page_for(about))
-  tab.click("Options for “{text}”")
-  tab.click("Move to another chapter…")
-  tab.type(chapter_field, "{to}")
+  choose(tab, text, "Move to another chapter…")
+  tab.type(move_chapter_field, "{to}")
   tab
 }
 
@@ -56,7 +53,7 @@ test "the dialog lists what would be left before the typed chapter, if the name 
     expect tab.texts(css(".left-behind .story"))
       == ["He fears Holm.", "Owns a boat.", "Holm's niece."]
     expect tab.count(css("dialog :checked")) == 0
-    tab.type(chapter_field, "6")
+    tab.type(move_chapter_field, "6")
     expect listed_in(tab) == ["Aksel · Chapter 3"]
     expect listed_in(begin_move(librarian, "Owns a boat.", 15)) == []
 
@@ -134,7 +131,7 @@ test "only the notes that are both listed and ticked move" {
     (presses, to, expected) = each(choices)
     tab = begin_move(librarian, "A smuggler.", 15)
     for target in presses { tab.click(target) }
-    tab.type(chapter_field, "{to}")
+    tab.type(move_chapter_field, "{to}")
     tab.click(css("dialog .primary"))
     expect chapters_of(ann, ids) == expected
   })
@@ -189,7 +186,7 @@ test "nor if the change is what brings a ticked note before the chapter that she
     tab.click("All of them")
     revise_note(ann, ids[4], wording("Eva", 4, "Holm's niece."))
     wait(15s)
-    tab.type(chapter_field, "6")
+    tab.type(move_chapter_field, "6")
     tab.click("Move 3 notes")
     expect chapters_of(ann, ids) == [2, 3, 6, 8, 4, 20]
   })
@@ -245,7 +242,7 @@ test "a name isn't left behind inside longer ones" {
 
     tab = begin_move(librarian, "A smuggler.", 4)
     expect tab.texts(css(".left-behind .story")) == ["Sails north.", "Lies by the river."]
-    tab.type(chapter_field, "20")
+    tab.type(move_chapter_field, "20")
     expect tab.texts(css(".left-behind .story"))
       == ["Sails north.", "Lies by the river.", "A widow.", "Fears Captain Holm."]
     tab.click("All of them")
@@ -280,14 +277,13 @@ test "the dialog goes by the name, and moving a join parts its names until the n
     tab = begin_move(librarian, "Watches Signe.", 9, about: "Aksel Berg")
     expect listed_in(tab) == ["Signe · Chapter 7"]
     expect tab.is_visible("These notes would still give The Stranger away. Move them too?")
-    tab.type(chapter_field, "15")
+    tab.type(move_chapter_field, "15")
     expect listed_in(tab)
       == ["Signe · Chapter 7", "Aksel Berg · Chapter 12", "Also known as The Stranger"]
     tab.click("Cancel")
 
-    tab.click("Options for “Came back in disguise.”")
-    tab.click("Move to another chapter…")
-    tab.type(chapter_field, "15")
+    choose(tab, "Came back in disguise.", "Move to another chapter…")
+    tab.type(move_chapter_field, "15")
     expect listed_in(tab) == []
     tab.click("Move the note")
     expect becomes_true(15s, () => open.texts(css(".note > .story")) == ["A ferryman.", "Drowned."])
@@ -318,9 +314,8 @@ test "each name that enters with a note is followed, even into its own subject's
     expect librarian.send(Server.left_behind.related(join)) == related
     tab = librarian.open_tab(page_for("Holm"))
     tab.click("What we used to believe")
-    tab.click("Options for “Has a nickname.”")
-    tab.click("Move to another chapter…")
-    tab.type(chapter_field, "9")
+    choose(tab, "Has a nickname.", "Move to another chapter…")
+    tab.type(move_chapter_field, "9")
     names = if is_new { "Holm and The Fox" } else { "The Fox" }
     expect tab.is_visible("These notes would still give {names} away. Move them too?")
     tab.click("All of them")

@@ -2,8 +2,8 @@ import test_tabs { css }
 import server/scenarios { anonymous, kill, start, wait }
 import ./entries
 import ./fixtures {
-  join_names, joining, open_library, page_for, read_to, reader_at, seen, tag_for, wording,
-  write_note,
+  choose, join_names, joining, note_chapter_field, open_library, page_for, read_to, reader_at, seen,
+  tag_for, text_field, wording, write_note,
 }
 import ./main { play }
 
@@ -92,25 +92,24 @@ test "a reader writes a note, adds another to the same name, and revises it"
     _ = open_library()
     tab = reader_at("ann", 7).open_tab("/")
     tab.click("Write a note")
-    expect tab.value("Which chapter reveals it?") == "7"
+    expect tab.value(note_chapter_field) == "7"
     tab.click("Place")
     tab.type("Name", "Utvær")
-    tab.type("What do we learn?", "An island.")
-    tab.type("Which chapter reveals it?", "3")
+    tab.type(text_field, "An island.")
+    tab.type(note_chapter_field, "3")
     tab.click("Add to the guide")
     expect tab.is_visible("Place · in the guide since chapter 3")
 
     tab.click("Add a note")
     expect tab.value("Name") == "Utvær" and tab.is_checked("Place")
-    tab.type("What do we learn?", "x".repeat(501))
+    tab.type(text_field, "x".repeat(501))
     tab.click("Add to the guide")
     expect tab.is_visible("Write a note of up to 500 characters.")
-    tab.type("What do we learn?", "Has a light.")
+    tab.type(text_field, "Has a light.")
     tab.click("Add to the guide")
     expect tab.texts(css(".note > .story")) == ["An island.", "Has a light."]
 
-    tab.click("Options for “Has a light.”")
-    tab.click("Revise")
+    choose(tab, "Has a light.", "Revise")
     tab.type("Name", "The lighthouse")
     tab.click("Save")
     expect tab.address() == page_for("The lighthouse", kind: :place)
@@ -138,7 +137,7 @@ test "someone who hasn't finished a chapter is told why she can't write" with sc
     expect tab.is_visible("You can write about a chapter once you've finished it.")
     tab.click("Move my bookmark")
     tab.click("Move it")
-    expect tab.value("Which chapter reveals it?") == "1"
+    expect tab.value(note_chapter_field) == "1"
   })
 }
 
@@ -147,7 +146,7 @@ test "a note is added once, whatever the network does" with scenarios, test_tabs
     (_, ann) = (open_library(), reader_at("ann", 7))
     tab = ann.open_tab("/write")
     tab.type("Name", "Nils")
-    tab.type("What do we learn?", "Rows.")
+    tab.type(text_field, "Rows.")
     tab.set_network(each(:lost_request(1), :lost_reply(1), :repeat(5s)))
     tab.click("Add to the guide")
     wait(45s)
@@ -181,7 +180,7 @@ test "the other name has a name's limits, and can't be the note's own" with scen
     (address, button) = each(("/write", "Add to the guide"), ("/notes/{id}", "Save"))
     tab = ann.open_tab(address)
     tab.type("Name", "Aksel Berg")
-    tab.type("What do we learn?", "Rows.")
+    tab.type(text_field, "Rows.")
     refusals: List<(Text, Text)> = [
       ("AKSEL-BERG", "That's the name that this note is written under."),
       ("?!", "A name needs at least one letter or digit."),
@@ -228,7 +227,7 @@ test "the forms for revising and replacing a note have both names, and she can c
     (address, button) = each(("/notes/{id}", "Save"), ("/notes/{id}/replace", "Add to the guide"))
     tab = ann.open_tab(address)
     expect tab.value("Name") == "Nils" and tab.value("Also known as") == "Old Nils"
-    tab.type("What do we learn?", "Sails.")
+    tab.type(text_field, "Sails.")
     typed = each("Old Nils", "", "  ")
     if typed != "Old Nils" { tab.type("Also known as", typed) }
     tab.click(button)
@@ -244,10 +243,10 @@ test "a reload doesn't put her text back beside an other name that she had clear
     (_, ann) = (open_library(), reader_at("ann", 7))
     id = join_names(ann, "Nils", "Old Nils", 5, "Rows.")
     tab = ann.open_tab(each("/notes/{id}", "/notes/{id}/replace"))
-    tab.type("What do we learn?", "Is another man.")
+    tab.type(text_field, "Is another man.")
     tab.type("Also known as", "")
     tab.reload()
-    expect tab.value("What do we learn?") != "Is another man."
+    expect tab.value(text_field) != "Is another man."
     expect tab.screen().contains("You had typed: “Is another man.”")
   })
 }

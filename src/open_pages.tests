@@ -7,8 +7,9 @@ import server/scenarios { TestClient, becomes_true, wait }
 import ./account { sign_in_by_form, signed_in }
 import ./entries
 import ./fixtures {
-  Disguise, joining, move_note, open_library, page_for, read_to, reader_at, replace_note,
-  report_note, revise_note, seen, tag_for, wording, write_disguise, write_note,
+  Disguise, bookmark_field, choose, joining, move_chapter_field, move_note, note_chapter_field,
+  open_library, page_for, read_to, reader_at, replace_note, report_note, revise_note, seen, tag_for,
+  text_field, wording, write_disguise, write_note,
 }
 import ./main { play }
 import ./moving
@@ -48,7 +49,7 @@ fn go_back_elsewhere(reader: TestClient, tab: BrowserTab) { move_elsewhere(reade
 
 fn go_back_here(tab: BrowserTab) {
   tab.click(css(".ribbon"))
-  tab.type("The last chapter that I've finished", "4")
+  tab.type(bookmark_field, "4")
   tab.click("Move it")
   expect tab.texts(css(".ribbon")) == ["Chapter 4"]
 }
@@ -131,7 +132,7 @@ test "a form that she hasn't begun loses the name that it was opened for" {
     tab.click("Add a note")
     expect tab.value("Name") == "Holm"
     if each(true, false) { go_back_here(tab) } else { go_back_elsewhere(ann, tab) }
-    expect not is_spoiled(tab) and tab.value("Which chapter reveals it?") == "4"
+    expect not is_spoiled(tab) and tab.value(note_chapter_field) == "4"
   })
 }
 
@@ -151,11 +152,11 @@ test "what she's typing stays, but its warning goes, and it isn't given an earli
     (_, ann) = read_to_the_twist()
     tab = ann.open_tab("/write")
     tab.type("Name", "Signe")
-    tab.type("What do we learn?", "Fears Holm.")
-    tab.type("Which chapter reveals it?", "7")
+    tab.type(text_field, "Fears Holm.")
+    tab.type(note_chapter_field, "7")
     expect tab.is_visible("Holm isn't in the guide until chapter 9.")
     go_back_elsewhere(ann, tab)
-    expect tab.count(css(".early-name")) == 0 and tab.value("What do we learn?") == "Fears Holm."
+    expect tab.count(css(".early-name")) == 0 and tab.value(text_field) == "Fears Holm."
     tab.click("Add to the guide")
     expect ann.send(Server.entries.names()).map(it => it.name) == ["Aksel"]
   })
@@ -168,7 +169,7 @@ test "a page, a list or a draft's warning loses a join, and Back doesn't bring i
     tab.click("Guide")
     tab.click("Aksel Berg")
     tab.click("Add another name")
-    tab.type("Which chapter reveals it?", "6")
+    tab.type(note_chapter_field, "6")
     expect tab.is_visible("Write under The Stranger")
     steps = each(0..4)
     for _ in 0..steps { tab.back() }
@@ -193,7 +194,7 @@ test "what she has typed isn't given an earlier chapter by a reload" {
   play(() => {
     (_, ann) = read_to_the_twist()
     tab = ann.open_tab(about_aksel)
-    tab.type("What do we learn?", "Is the killer.")
+    tab.type(text_field, "Is the killer.")
     go_back_elsewhere(ann, tab)
     tab.reload()
     expect tab.screen().contains("Is the killer.")
@@ -214,8 +215,8 @@ test "however she comes back to a note, its text is for the chapter that she typ
     (typed_at, returns_at) = each((9, 9), (9, 4), (14, 9))
     var tab = ann.open_tab(address)
     move_elsewhere(ann, tab, typed_at)
-    tab.type("What do we learn?", "Is the killer.")
-    chapter = tab.value("Which chapter reveals it?")
+    tab.type(text_field, "Is the killer.")
+    chapter = tab.value(note_chapter_field)
     move_elsewhere(ann, tab, returns_at)
     match each(Return.all) {
       :reload => tab.reload()
@@ -229,8 +230,8 @@ test "however she comes back to a note, its text is for the chapter that she typ
       }
     }
 
-    if tab.value("What do we learn?") != "" {
-      expect tab.value("Which chapter reveals it?") == chapter
+    if tab.value(text_field) != "" {
+      expect tab.value(note_chapter_field) == chapter
     } else {
       expect tab.screen().contains("You had typed: “Is the killer.”")
     }
@@ -242,9 +243,9 @@ test "a reload keeps her text in its form, if the chapter is still the same" {
     (_, ann) = read_to_the_twist()
     tab = ann.open_tab(about_aksel)
     move_elsewhere(ann, tab, each(9, 14))
-    tab.type("What do we learn?", "Is the killer.")
+    tab.type(text_field, "Is the killer.")
     tab.reload()
-    expect tab.value("What do we learn?") == "Is the killer."
+    expect tab.value(text_field) == "Is the killer."
   })
 }
 
@@ -262,8 +263,7 @@ test "a dialog or a form about a note goes with the note" {
     )
 
     tab = reader.open_tab(page_for("Aksel"))
-    tab.click("Options for “Fled from Holm.”")
-    tab.click(choice)
+    choose(tab, "Fled from Holm.", choice)
     expect is_spoiled(tab)
     if each(true, false) {
       go_back_elsewhere(reader, tab)
@@ -282,9 +282,8 @@ test "the list of notes that a move leaves behind loses it, even if it's ticked"
     (librarian, _) = read_to_the_twist()
     _ = write_note(librarian, "Aksel", 1, "Fishes.")
     tab = librarian.open_tab(page_for("Aksel"))
-    tab.click("Options for “Fishes.”")
-    tab.click("Move to another chapter…")
-    tab.type("Show it from chapter", "12")
+    choose(tab, "Fishes.", "Move to another chapter…")
+    tab.type(move_chapter_field, "12")
     tab.click("All of them")
     expect tab.texts(css(".left-behind .story")) == ["Drowned.", "Fled from Holm."]
     go_back_elsewhere(librarian, tab)
@@ -414,7 +413,7 @@ fn browse(tab: BrowserTab) -> Int {
   tab.type("Search the guide", "smuggler holm")
   tab.click(css("h3 a", text: "Holm"))
   tab.click("Add a note")
-  tab.type("What do we learn?", "Fled too.")
+  tab.type(text_field, "Fled too.")
   tab.click("My notes")
   tab.click("Chapters")
   tab.click("Circle")
@@ -458,11 +457,10 @@ test "a tab that she has left open shows nothing once her session ends, or to th
     depth = each(0..4)
     if depth > 0 { tab.click(css(".entries a")) }
     if depth == 2 {
-      tab.click("Options for “A smuggler.”")
-      tab.click("Remove…")
+      choose(tab, "A smuggler.", "Remove…")
     } else if depth == 3 {
       tab.click("Add a note")
-      tab.type("What do we learn?", "Fled too.")
+      tab.type(text_field, "Fled too.")
     }
 
     expect is_spoiled(tab)

@@ -3,8 +3,8 @@ import test_tabs { css }
 import server/scenarios { TestClient }
 import ./entries
 import ./fixtures {
-  move_note, open_library, page_for, read_to, reader_at, replace_note, seen, tag_for, wording,
-  write_note,
+  choose, move_note, open_library, page_for, read_to, reader_at, replace_note, seen, tag_for,
+  text_field, wording, write_note,
 }
 import ./main { play }
 
@@ -177,11 +177,10 @@ test "a reader writes a replacement, of which someone behind her sees no sign"
     before = behind.screen()
 
     tab = reader_at("ann", 5).open_tab(page_for("The stranger"))
-    tab.click("Options for “A peddler.”")
-    tab.click("Write what replaces it")
+    choose(tab, "A peddler.", "Write what replaces it")
     expect tab.texts(css("#note-chapter option")) == ["Chapter 5", "Chapter 4"]
     tab.type("Name", "Aksel")
-    tab.type("What do we learn?", "He was the stranger.")
+    tab.type(text_field, "He was the stranger.")
     tab.click("Add to the guide")
     expect tab.texts(css(standing_notes)) == ["He was the stranger."]
     tab.click("Replaces what we believed in chapter 3")
@@ -206,8 +205,7 @@ test "a reader marks a note that's already there, and takes that back" with scen
     }
 
     tab = reader_at("ann", 12).open_tab(page_for("Aksel"))
-    tab.click("Options for “Fled.”")
-    tab.click("It replaces an earlier note…")
+    choose(tab, "Fled.", "It replaces an earlier note…")
     expect tab.texts(css("dialog li .story")) == ["Drowned."]
     tab.click("Replace “Drowned.”")
     expect tab.texts(css(standing_notes)).sorted() == ["Fled.", "Is thin."]
@@ -215,8 +213,7 @@ test "a reader marks a note that's already there, and takes that back" with scen
     tab.click("It doesn't replace that")
     expect tab.texts(css(standing_notes)).sorted() == ["Drowned.", "Fled.", "Is thin."]
 
-    tab.click("Options for “Fled.”")
-    tab.click("Write what replaces it")
+    choose(tab, "Fled.", "Write what replaces it")
     expect tab.is_visible("Only a later chapter can replace it, and you haven't finished one.")
   })
 }

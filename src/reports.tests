@@ -3,7 +3,8 @@ import server/scenarios { TestClient }
 import ./cards { ShownReport }
 import ./entries
 import ./fixtures {
-  move_note, open_library, page_for, read_to, reader_at, report_note, seen, tag_for, write_note,
+  choose, move_note, open_library, page_for, read_to, reader_at, report_note, seen, tag_for,
+  write_note,
 }
 import ./main { play }
 
@@ -15,8 +16,7 @@ test "a reader reports a note, and withdraws the report" with scenarios, test_ta
   play(() => {
     _ = write_note(open_library(), "Aksel", 3, "Is alive.")
     tab = reader_at("ann", 30).open_tab(page_for("Aksel"))
-    tab.click("Options for “Is alive.”")
-    tab.click("Report a spoiler…")
+    choose(tab, "Is alive.", "Report a spoiler…")
     tab.type("Which chapter does it belong in?", "3")
     tab.click("Tell the librarian")
     expect tab.is_visible("Choose a chapter after 3, or leave this blank.")

@@ -1,17 +1,18 @@
 import test_tabs { BrowserTab, css }
 import server/scenarios { TestClient }
-import ./fixtures { Disguise, join_names, page_for, read_to, replace_note, write_disguise }
+import ./fixtures {
+  Disguise, join_names, note_chapter_field, page_for, read_to, replace_note, text_field,
+  write_disguise,
+}
 import ./main { play }
 
 with scenarios, test_tabs
 
-const chapter_field = "Which chapter reveals it?"
-
 fn begin_draft(writer: TestClient, name: Str, chapter: Int) -> BrowserTab {
   tab = writer.open_tab("/write")
   tab.type("Name", name)
-  tab.type("What do we learn?", "Buys a knife.")
-  tab.type(chapter_field, "{chapter}")
+  tab.type(text_field, "Buys a knife.")
+  tab.type(note_chapter_field, "{chapter}")
   tab
 }
 
@@ -23,18 +24,18 @@ test "a writer who knows the secret is warned, and one press switches to the oth
     expect offers_in(begin_draft(bo, "Aksel Berg", 6)) == []
     tab = begin_draft(ann, "Aksel Berg", 6)
     for chapter in [4, 12] {
-      tab.type(chapter_field, "{chapter}")
+      tab.type(note_chapter_field, "{chapter}")
       expect offers_in(tab) == []
     }
 
-    tab.type(chapter_field, "6")
+    tab.type(note_chapter_field, "6")
     expect tab.texts(css(".separate-name span"))
       == ["Readers at chapter 6 take Aksel Berg and The Stranger for separate characters."]
     does_switch = each(true, false)
     if does_switch { tab.click("Write under The Stranger") }
     name = if does_switch { "The Stranger" } else { "Aksel Berg" }
     expect tab.value("Name") == name
-    expect tab.value("What do we learn?") == "Buys a knife." and tab.value(chapter_field) == "6"
+    expect tab.value(text_field) == "Buys a knife." and tab.value(note_chapter_field) == "6"
     tab.click("Add to the guide")
     for page in ["The Stranger", "Aksel Berg"] {
       expect bo.open_tab(page_for(page)).is_visible("Buys a knife.") == (page == name)

@@ -2,8 +2,8 @@ import calls { Edit }
 import test_tabs { BrowserTab, css }
 import server/scenarios { TestClient, becomes_true }
 import ./fixtures {
-  another_ann, invited_at, move_note, open_library, page_for, reader_at, replace_note, report_note,
-  take_name, write_note,
+  another_ann, choose, invited_at, menu_of, move_note, open_library, page_for, reader_at,
+  replace_note, report_note, take_name, write_note,
 }
 import ./main { play }
 import ./people { invited }
@@ -11,8 +11,7 @@ import ./people { invited }
 with scenarios, test_tabs
 
 fn writer_shown(tab: BrowserTab, text: Str) -> List<Text> {
-  tab.click("Options for “{text}”")
-  tab.click("Who wrote it?")
+  choose(tab, text, "Who wrote it?")
   shown = tab.texts(css("dialog dd"))
   tab.click("Close")
   shown
@@ -30,7 +29,7 @@ test "a librarian can tell which of two Anns wrote a note, and a reader can't" {
     expect writer_shown(tab, "Is the killer.") == ["Ann", "bo@example.com"]
 
     cara = reader_at("cara", 5).open_tab(page_for("Eva"))
-    cara.click("Options for “Sews.”")
+    cara.click(menu_of("Sews."))
     expect cara.texts(css(".writer")) == ["Ann", "Ann"] and not cara.is_visible("Who wrote it?")
   })
 }
@@ -67,8 +66,7 @@ test "an open dialog loses the address if she's made a reader" {
     (admin, (liv, liv_id)) = (open_library(), invited_at("liv", 40, :librarian))
     _ = write_note(reader_at("ann", 30), "Eva", 2, "Sews.")
     tab = liv.open_tab(page_for("Eva"))
-    tab.click("Options for “Sews.”")
-    tab.click("Who wrote it?")
+    choose(tab, "Sews.", "Who wrote it?")
     expect tab.screen().contains("ann@example.com")
     admin.send(Server.people.set_role(liv_id, :reader))
     expect becomes_true(40s, () => not tab.screen().contains("ann@example.com"))
