@@ -4,10 +4,10 @@
 That's to pause before a mail's last line, and to refuse a mail after it. This also starts the
 server with no mail settings at all, mails the longest note, and has a reader report 4,000.
 """
-import email, email.policy, http.client, json, os, socketserver, subprocess, threading, time
+import email, email.policy, socketserver, threading, time
+from built_server import LIBRARIAN, describe_book, join, liv, running, wait_for
 
 NOTES, TITLE = 4000, ("Saltveien, første bok 𝔄 " * 7)[:150]
-PORT = int(os.environ["PORT"])
 
 
 class Relay(socketserver.StreamRequestHandler):
@@ -38,38 +38,16 @@ class Relay(socketserver.StreamRequestHandler):
         return b""
 
 
-class Client:
-    def __init__(self):
-        self.headers = {"content-type": "application/json", "origin": f"http://127.0.0.1:{PORT}"}
-
-    def call(self, export, **arguments):
-        connection = http.client.HTTPConnection("127.0.0.1", PORT, timeout=30)
-        connection.request("POST", f"/_calls/{export}", json.dumps(arguments), self.headers)
-        reply = connection.getresponse()
-        body = reply.read()
-        connection.close()
-        assert reply.status == 200, (export, reply.status, body)
-        for cookie in reply.headers.get_all("set-cookie", []):
-            if cookie.startswith("s="):
-                self.headers["cookie"] = cookie.split(";")[0]
-        return json.loads(body)
-
-    def report(self, text, belongs_in=None, **names):
-        wording = {"kind": "character", "name": "Aksel", "chapter": 3, "text": text} | names
-        note_id = self.call("notes/write", replaces=None, wording=wording)["id"]
-        seen = self.call("replacements/earlier_note", id=note_id)
-        assert self.call("reports/send", seen=seen, belongs_in=belongs_in) is None
-        return note_id
-
-    def withdraw(self, note_id):
-        self.call("reports/close", note_id=note_id, reporter_id=self.id)
+# Writes a note and reports it. Returns its id.
+def report(reader, text, belongs_in=None, name="Aksel", other_name=None):
+    note_id = reader.write(name, 3, text, other_name)
+    seen = reader.call("replacements/earlier_note", id=note_id)
+    assert reader.call("reports/send", seen=seen, belongs_in=belongs_in) is None
+    return note_id
 
 
-def wait_for(condition):
-    deadline = time.monotonic() + 30
-    while not condition():
-        assert time.monotonic() < deadline, "waited too long"
-        time.sleep(0.02)
+def withdraw(reader, note_id):
+    reader.call("reports/close", note_id=note_id, reporter_id=reader.id)
 
 
 def text_of(mail):
@@ -89,44 +67,17 @@ def notes_mailed(count):
     return sorted(text_of(it).split("\n\n")[1] for it in take_mails(count))
 
 
-def is_listening():
-    try:
-        liv.call("account/sign_in", email="liv@example.com", password="a-long-password")
-        return True
-    except ConnectionRefusedError:
-        return False
-
-
-def stop():
-    if server:
-        server.terminate()
-        server.wait()
-
-
-def restart(settings):
-    global server
-    stop()
-    admin = {"ADMIN_EMAIL": "liv@example.com", "ADMIN_PASSWORD": "a-long-password"}
-    with open("server.log", "a") as log:
-        server = subprocess.Popen([os.environ["PROGRAM"]], env=os.environ | admin | settings, stdout=log, stderr=log)
-    wait_for(is_listening)
-
-
-def join(address, name):
-    reader = Client()
-    account = {"name": name, "email": address, "password": "a-long-password"}
-    reader.call("account/join", **account, code=None)
-    reader.call("account/join", **account, code=text_of(take_mails(1)[0]).split()[0])
-    reader.call("bookmarks/move", **{"from": 0, "to": 3})
-    reader.id = next(it["id"] for it in liv.call("people/list") if it["email"] == address)
-    return reader
+def relayed_code(address):
+    [mail] = take_mails(1)
+    assert mail["to"] == address
+    return text_of(mail).split()[0]
 
 
 def check_longest():
     reporter, name, other_name, text = "Å" * 100, "Æ" * 60, "Ø" * 60, ".\n" + "𝔄" * 498
-    join("ann@example.com", reporter).report(text, 500, name=name, other_name=other_name)
+    report(join(reporter, "ann@example.com", 3, relayed_code), text, 500, name=name, other_name=other_name)
     [mail] = take_mails(1)
-    assert (mail["to"], mail["subject"]) == ("liv@example.com", f"A note was reported in {TITLE}")
+    assert (mail["to"], mail["subject"]) == (LIBRARIAN, f"A note was reported in {TITLE}")
     assert text_of(mail) == (
         f"Character: {name}\nAlso known as: {other_name}\nChapter: 3\n\n{text}\n\n"
         f"Reported by: {reporter}\nSuggested chapter: 500\n\nThe librarian's desk:\nhttps://app.example/desk\n"
@@ -136,41 +87,40 @@ def check_longest():
 def check_last_moment(bo):
     Relay.is_ready.clear()
     begun = Relay.drafts
-    withdrawn = bo.report("Withdrawn.")
-    bo.report("Kept.")
+    withdrawn = report(bo, "Withdrawn.")
+    report(bo, "Kept.")
     wait_for(lambda: Relay.drafts == begun + 2)
-    bo.withdraw(withdrawn)
+    withdraw(bo, withdrawn)
     Relay.is_ready.set()
     assert notes_mailed(1) == ["Kept."]
 
 
 def check_not_set_up(bo, settings):
-    restart({})
-    waiting = liv.call("desk/waiting")
-    bo.report("Made with no mail.")
-    assert liv.call("desk/waiting") == waiting + 1
-    restart(settings)
-    assert notes_mailed(1) == ["Made with no mail."]
+    with running({}):
+        waiting = liv.call("desk/waiting")
+        report(bo, "Made with no mail.")
+        assert liv.call("desk/waiting") == waiting + 1
+    with running(settings):
+        assert notes_mailed(1) == ["Made with no mail."]
 
 
 # The mail that's refused after its last line leaves him all of his ten.
 def check_flood(cy):
     Relay.is_refusing = True
-    refused = cy.report("Refused.")
+    refused = report(cy, "Refused.")
     wait_for(lambda: Relay.refusals == 1)
     Relay.is_refusing = False
     time.sleep(1)
-    cy.withdraw(refused)
+    withdraw(cy, refused)
 
     waiting, start = liv.call("desk/waiting"), time.monotonic()
     for n in range(NOTES):
-        cy.report(f"{n}")
+        report(cy, f"{n}")
     print(f"writing, reading and reporting a note: {1000 * (time.monotonic() - start) / NOTES:.1f} ms")
     assert liv.call("desk/waiting") == waiting + NOTES
     assert notes_mailed(10) == [f"{n}" for n in range(10)]
 
 
-liv, server = Client(), None
 with socketserver.ThreadingTCPServer(("127.0.0.1", 0), Relay) as relay:
     relay.daemon_threads = True
     threading.Thread(target=relay.serve_forever, daemon=True).start()
@@ -180,14 +130,11 @@ with socketserver.ThreadingTCPServer(("127.0.0.1", 0), Relay) as relay:
         "MAIL_FROM": "app@example.com",
         "SITE_URL": "https://app.example",
     }
-    try:
-        restart(settings)
-        liv.call("book/describe", change={"was": None, "now": {"title": TITLE, "author": "Vik", "chapters": 500}})
-        liv.call("bookmarks/move", **{"from": 0, "to": 500})
+    with running(settings):
+        describe_book(TITLE, 500)
         check_longest()
-        bo = join("bo@example.com", "Bo")
+        bo = join("Bo", "bo@example.com", 3, relayed_code)
         check_last_moment(bo)
-        check_not_set_up(bo, settings)
-        check_flood(join("cy@example.com", "Cy"))
-    finally:
-        stop()
+    check_not_set_up(bo, settings)
+    with running(settings):
+        check_flood(join("Cy", "cy@example.com", 3, relayed_code))
