@@ -66,7 +66,7 @@ The page's own code can't fail because a number that someone types, or a positio
 - Which notes a move offers to take along, which is also compared with a plain model, and that the page sends those that she ticked, as she saw them.
 - That a mark is refused if it would close a ring of notes that she has reached.
 - What an open page still shows after its reader's bookmark goes back, a spoiler is taken out, or someone who is behind her signs in: its screens, title, search, suggestions and dialogs, and Back (src/open_pages.tests, in which one test needs Chromium). NOTES.md says what does stay.
-- That a half-written note, revision or replacement never comes back under another chapter, kind or names (src/half_written.tests).
+- That a half-written note, revision or replacement never comes back under another chapter, kind or names (src/unsaved_typing.tests).
 - What a report's mail says, and that it arrives, once, through refusals, outages, restarts and races. After a crash or a lost confirmation it may come again, with the same Message-ID (src/report_mail.tests, test/report_mail.py).
 - Accounts, and all else that the page draws.
 

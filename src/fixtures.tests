@@ -1,7 +1,7 @@
 // What the scenes share: a book, people who have read some of it, and the things that they do.
 import calls { Edit, Seen }
-import test_tabs { BrowserTab }
-import server/scenarios { TestClient }
+import test_tabs { BrowserTab, css }
+import server/scenarios { TestClient, becomes_true }
 import ../share/subjects { Kind, tag_of }
 import ./account { joined, signed_in }
 import ./book { Details }
@@ -122,6 +122,12 @@ pub fn choose(tab: BrowserTab, text: Str, choice: Str) {
 pub fn tag_for(name: Str, kind: Kind = :character) -> Text { tag_of(kind, words.key_of(name)) }
 
 pub fn page_for(name: Str, kind: Kind = :character) -> Text { "/guide/{tag_for(name, kind)}" }
+
+// Moves her bookmark from another device, and gives the tab time to hear of it.
+pub fn move_elsewhere(reader: TestClient, tab: BrowserTab, to: Int) {
+  read_to(reader, to)
+  expect becomes_true(15s, () => tab.texts(css(".ribbon")) == ["Chapter {to}"])
+}
 
 // ## A story with a disguise
 

@@ -236,17 +236,3 @@ test "the forms for revising and replacing a note have both names, and she can c
     expect saved[0].other_name == if typed.is_blank() { none } else { some("Old Nils") }
   })
 }
-
-test "a reload doesn't put her text back beside an other name that she had cleared"
-    with scenarios, test_tabs {
-  play(() => {
-    (_, ann) = (open_library(), reader_at("ann", 7))
-    id = join_names(ann, "Nils", "Old Nils", 5, "Rows.")
-    tab = ann.open_tab(each("/notes/{id}", "/notes/{id}/replace"))
-    tab.type(text_field, "Is another man.")
-    tab.type("Also known as", "")
-    tab.reload()
-    expect tab.value(text_field) != "Is another man."
-    expect tab.screen().contains("You had typed: “Is another man.”")
-  })
-}

@@ -1,15 +1,15 @@
 // What a page that's already open still shows once its reader's bookmark has gone back, a spoiler
 // has been taken out, or someone who is further behind has signed in on it. The server can't take
-// back what it has sent.
+// back what it has sent. What becomes of her own typing is in unsaved_typing.tests.
 import calls { Edit, Seen }
 import test_tabs { BrowserTab, css }
 import server/scenarios { TestClient, becomes_true, wait }
 import ./account { sign_in_by_form, signed_in }
 import ./entries
 import ./fixtures {
-  Disguise, bookmark_field, choose, joining, move_chapter_field, move_note, note_chapter_field,
-  open_library, page_for, read_to, reader_at, replace_note, report_note, revise_note, seen, tag_for,
-  text_field, wording, write_disguise, write_note,
+  Disguise, bookmark_field, choose, joining, move_chapter_field, move_elsewhere, move_note,
+  note_chapter_field, open_library, page_for, reader_at, replace_note, report_note, revise_note,
+  seen, tag_for, text_field, wording, write_disguise, write_note,
 }
 import ./main { play }
 import ./moving
@@ -20,8 +20,6 @@ with scenarios, test_tabs
 
 // All that a reader at chapter 4 mustn't see.
 const spoilers: List<Text> = ["holm", "fled", "smuggler"]
-
-const about_aksel: Text = "/write?about={tag_for("Aksel")}"
 
 // Returns the librarian and Ann, who have both finished chapter 9.
 fn read_to_the_twist() -> (TestClient, TestClient) {
@@ -37,12 +35,6 @@ fn read_to_the_twist() -> (TestClient, TestClient) {
 fn is_spoiled(tab: BrowserTab) -> Bool {
   shown = "{tab.title()} {tab.screen()}".lower_ascii()
   spoilers.any(word => shown.contains(word))
-}
-
-// Moves her bookmark from another device, and gives the tab time to hear of it.
-fn move_elsewhere(reader: TestClient, tab: BrowserTab, to: Int) {
-  read_to(reader, to)
-  expect becomes_true(15s, () => tab.texts(css(".ribbon")) == ["Chapter {to}"])
 }
 
 fn go_back_elsewhere(reader: TestClient, tab: BrowserTab) { move_elsewhere(reader, tab, 4) }
@@ -147,21 +139,6 @@ test "the open list of suggested names loses it" {
   })
 }
 
-test "what she's typing stays, but its warning goes, and it isn't given an earlier chapter" {
-  play(() => {
-    (_, ann) = read_to_the_twist()
-    tab = ann.open_tab("/write")
-    tab.type("Name", "Signe")
-    tab.type(text_field, "Fears Holm.")
-    tab.type(note_chapter_field, "7")
-    expect tab.is_visible("Holm isn't in the guide until chapter 9.")
-    go_back_elsewhere(ann, tab)
-    expect tab.count(css(".early-name")) == 0 and tab.value(text_field) == "Fears Holm."
-    tab.click("Add to the guide")
-    expect ann.send(Server.entries.names()).map(it => it.name) == ["Aksel"]
-  })
-}
-
 test "a page, a list or a draft's warning loses a join, and Back doesn't bring it back" {
   play(() => {
     Disguise { ann, .. } = write_disguise()
@@ -187,65 +164,6 @@ test "a page, a list or a draft's warning loses a join, and Back doesn't bring i
     )
 
     expect tab.texts(css("h1")) == ["The Stranger"]
-  })
-}
-
-test "what she has typed isn't given an earlier chapter by a reload" {
-  play(() => {
-    (_, ann) = read_to_the_twist()
-    tab = ann.open_tab(about_aksel)
-    tab.type(text_field, "Is the killer.")
-    go_back_elsewhere(ann, tab)
-    tab.reload()
-    expect tab.screen().contains("Is the killer.")
-    tab.click("Add to the guide")
-    expect reader_at("bo", 4).send(Server.search.find("killer")).note_count == 0
-  })
-}
-
-type Return = reload | back | new_tab
-
-// Her bookmark is at 9 when she opens the form. It may move before she types, and again after.
-test "however she comes back to a note, its text is for the chapter that she typed it for" {
-  set_time_limit(3m)
-  play(() => {
-    (_, ann) = read_to_the_twist()
-    belief = copy ann.send(Server.entries.one(tag_for("Aksel"))).earlier_beliefs[0].id
-    address = each(about_aksel, "{about_aksel}&chapter=7", "/notes/{belief}/replace")
-    (typed_at, returns_at) = each((9, 9), (9, 4), (14, 9))
-    var tab = ann.open_tab(address)
-    move_elsewhere(ann, tab, typed_at)
-    tab.type(text_field, "Is the killer.")
-    chapter = tab.value(note_chapter_field)
-    move_elsewhere(ann, tab, returns_at)
-    match each(Return.all) {
-      :reload => tab.reload()
-      :back => {
-        tab.click("Circle")
-        tab.back()
-      }
-      :new_tab => {
-        tab.close()
-        tab = ann.open_tab(address)
-      }
-    }
-
-    if tab.value(text_field) != "" {
-      expect tab.value(note_chapter_field) == chapter
-    } else {
-      expect tab.screen().contains("You had typed: “Is the killer.”")
-    }
-  })
-}
-
-test "a reload keeps her text in its form, if the chapter is still the same" {
-  play(() => {
-    (_, ann) = read_to_the_twist()
-    tab = ann.open_tab(about_aksel)
-    move_elsewhere(ann, tab, each(9, 14))
-    tab.type(text_field, "Is the killer.")
-    tab.reload()
-    expect tab.value(text_field) == "Is the killer."
   })
 }
 

@@ -2,9 +2,11 @@
 import calls { Edit }
 import test_tabs { BrowserTab, css }
 import server/scenarios { TestClient, wait }
+import ./entries
 import ./fixtures {
-  bookmark_of, choose, joining, note_chapter_field, open_library, page_for, read_to, reader_at,
-  revise_note, seen, tag_for, text_field, wording, write_note,
+  bookmark_of, choose, join_names, joining, move_elsewhere, note_chapter_field, open_library,
+  page_for, read_to, reader_at, replace_note, revise_note, seen, tag_for, text_field, wording,
+  write_note,
 }
 import ./main { play }
 import ./notes { Wording }
@@ -22,30 +24,61 @@ fn quotes(tab: BrowserTab, text: Str) -> Bool {
 
 type Return = reload | back | new_tab
 
+// Returns the tab in which she has her form again. She doesn't leave before a reload, so her form
+// then hears of what's done `while_away`.
+fn leave_and_return(
+  take tab: BrowserTab,
+  way: Return,
+  open_form: fn() -> BrowserTab,
+  while_away: fn(),
+) -> BrowserTab {
+  match way {
+    :reload => {
+      while_away()
+      tab.reload()
+    }
+    :back => {
+      tab.click("Circle")
+      while_away()
+      tab.back()
+    }
+    :new_tab => {
+      tab.close()
+      while_away()
+      return open_form()
+    }
+  }
+
+  tab
+}
+
+fn begin_revising(writer: TestClient, name: Str, text: Str) -> BrowserTab {
+  tab = writer.open_tab(page_for(name))
+  choose(tab, text, "Revise")
+  tab
+}
+
+// ## Her note, or the one that she's replacing, is revised
+
 test "a half-written revision is quoted if the note has gone to another chapter, and else put back" {
   play(() => {
     (_, ann, bo) = (open_library(), reader_at("ann", 30), reader_at("bo", 4))
     id = write_note(ann, "Eva", 9, "A ferrywoman.")
     (way, is_revised) = (each(Return.all), each(true, false))
-    var tab = ann.open_tab(page_for("Eva"))
-    choose(tab, "A ferrywoman.", "Revise")
+    var tab = begin_revising(ann, "Eva", "A ferrywoman.")
     tab.type(text_field, "A ferrywoman, and the killer.")
     wait(1m)
-    if way is :back { tab.click("Circle") }
-    if way is :new_tab { tab.close() }
-    if is_revised {
-      revise_note(ann, id, wording("Eva", 2, "A ferrywoman."))
-      wait(time_to_hear)
-    }
-
-    match way {
-      :reload => tab.reload()
-      :back => tab.back()
-      :new_tab => {
-        tab = ann.open_tab(page_for("Eva"))
-        choose(tab, "A ferrywoman.", "Revise")
-      }
-    }
+    tab = leave_and_return(
+      tab,
+      way,
+      () => begin_revising(ann, "Eva", "A ferrywoman."),
+      () => {
+        if is_revised {
+          revise_note(ann, id, wording("Eva", 2, "A ferrywoman."))
+          wait(time_to_hear)
+        }
+      },
+    )
 
     expect (tab.value(text_field), tab.value(note_chapter_field))
       == if is_revised { ("A ferrywoman.", "2") } else { ("A ferrywoman, and the killer.", "9") }
@@ -83,6 +116,72 @@ test "a form that stays open keeps her text, and Save is stopped if the note has
     expect tab.screen().contains("This changed while you were editing")
     expect tab.value(text_field) == "A ferrywoman, and the killer."
     expect bo.send(Server.search.find("killer")).note_count == 0
+  })
+}
+
+// ## Her bookmark moves
+
+test "when her bookmark goes back, her typing stays, loses its warning and gets no earlier chapter" {
+  play(() => {
+    (_, ann) = (open_library(), reader_at("ann", 9))
+    _ = write_note(ann, "Aksel", 3, "Drowned.")
+    _ = write_note(ann, "Holm", 9, "A smuggler.")
+    tab = ann.open_tab("/write")
+    tab.type("Name", "Signe")
+    tab.type(text_field, "Fears Holm.")
+    tab.type(note_chapter_field, "7")
+    expect tab.is_visible("Holm isn't in the guide until chapter 9.")
+    move_elsewhere(ann, tab, 4)
+    expect tab.count(css(".early-name")) == 0 and tab.value(text_field) == "Fears Holm."
+    tab.click("Add to the guide")
+    expect ann.send(Server.entries.names()).map(it => it.name) == ["Aksel"]
+  })
+}
+
+// Her bookmark is at 9 when she opens the form. It may move before she types, and again after.
+test "a new note's text is put back just if its form starts at the chapter that she typed it for" {
+  set_time_limit(3m)
+  play(() => {
+    (_, ann, bo) = (open_library(), reader_at("ann", 9), reader_at("bo", 4))
+    belief = write_note(ann, "Aksel", 3, "Drowned.")
+    _ = replace_note(ann, belief, "Aksel", 8, "Fled.")
+    about_aksel: Text = "/write?about={tag_for("Aksel")}"
+    (address, latest_chapter) =
+      each((copy about_aksel, 40), ("{about_aksel}&chapter=7", 7), ("/notes/{belief}/replace", 40))
+
+    (typed_at, returns_at) = each((9, 9), (14, 14), (9, 4), (14, 9))
+    var tab = ann.open_tab(address)
+    move_elsewhere(ann, tab, typed_at)
+    tab.type(text_field, "Is the killer.")
+    typed_for = tab.value(note_chapter_field)
+    move_elsewhere(ann, tab, returns_at)
+    tab = leave_and_return(tab, each(Return.all), () => ann.open_tab(address), () => {})
+
+    if min(typed_at, latest_chapter) == min(returns_at, latest_chapter) {
+      expect tab.value(text_field) == "Is the killer."
+        and tab.value(note_chapter_field) == typed_for
+    } else {
+      expect tab.value(text_field) == ""
+      expect tab.screen().contains("You had typed: “Is the killer.”")
+    }
+
+    tab.click("Add to the guide")
+    expect bo.send(Server.search.find("killer")).note_count == 0
+  })
+}
+
+// ## She changes another field
+
+test "a reload doesn't put her text back beside an other name that she had cleared" {
+  play(() => {
+    (_, ann) = (open_library(), reader_at("ann", 7))
+    id = join_names(ann, "Nils", "Old Nils", 5, "Rows.")
+    tab = ann.open_tab(each("/notes/{id}", "/notes/{id}/replace"))
+    tab.type(text_field, "Is another man.")
+    tab.type("Also known as", "")
+    tab.reload()
+    expect tab.value(text_field) != "Is another man."
+    expect tab.screen().contains("You had typed: “Is another man.”")
   })
 }
 
@@ -149,7 +248,7 @@ fn other_fields(tab: BrowserTab, last_chapter: Str) -> (Text, Bool, Text, Text) 
 }
 
 // Returns true if her text is put back, and false if it's quoted.
-fn leave_and_return(visit: Visit) -> Bool {
+fn play_visit(visit: Visit) -> Bool {
   (_, ann) = (open_library(), reader_at("ann", 30))
   _ = write_note(ann, "Skarvik", 1, "A village.", kind: :place)
   id = ann.send(Server.notes.write(none, joining("Eva", "The Widow", 3, "Rows."))).id
@@ -168,23 +267,18 @@ fn leave_and_return(visit: Visit) -> Bool {
   make(visit.while_open, ann, id)
   if visit.enters_last { enter(visit.entry, tab) }
 
-  // She doesn't leave before a reload, so her form hears of both changes.
+  // Before a reload her form hears of both changes, so they're part of what she leaves.
   if visit.way is :reload { make(visit.while_away, ann, id) }
   wait(1m)
   left_with = other_fields(tab, typed_for)
-  match visit.way {
-    :reload => tab.reload()
-    :back => {
-      tab.click("Circle")
-      make(visit.while_away, ann, id)
-      tab.back()
-    }
-    :new_tab => {
-      tab.close()
-      make(visit.while_away, ann, id)
-      tab = ann.open_tab(address)
-    }
-  }
+  tab = leave_and_return(
+    tab,
+    visit.way,
+    () => ann.open_tab(address),
+    () => {
+      if visit.way is not :reload { make(visit.while_away, ann, id) }
+    },
+  )
 
   wait(5s)
   is_put_back = tab.value(text_field) == "Is the killer."
@@ -197,22 +291,22 @@ test "her typing comes back with the chapter, kind and names that she left, or e
   visit: Visit,
 ) {
   set_time_limit(5m)
-  play(() => { _ = leave_and_return(visit) })
+  play(() => { _ = play_visit(visit) })
 }
 
-test "that holds if a change is made while her form is open, and undone once she has left it" {
+test "typing gets no other fields from a change that's made before she leaves and undone after" {
   set_time_limit(5m)
   play(() => {
     (form, change, way) = (each(Form.all), each(Change.all), each(:back, Return.new_tab))
-    _ = leave_and_return(Visit { form, while_open: change, while_away: change, way })
+    _ = play_visit(Visit { form, while_open: change, while_away: change, way })
   })
 }
 
-test "and if her revision's form hears of both, after she has changed another field" {
+test "a half-written revision gets no other fields if its note is changed and changed back" {
   set_time_limit(5m)
   play(() => {
     (entry, change) = (each(Entry.all), each(:chapter, Change.kind))
-    _ = leave_and_return(Visit {
+    _ = play_visit(Visit {
       form: :revision,
       entry,
       while_open: change,
@@ -226,6 +320,6 @@ test "if nothing has changed, all that she typed is put back, unless she picked 
   set_time_limit(5m)
   play(() => {
     (form, entry, way) = (each(Form.all), each(Entry.all), each(Return.all))
-    expect leave_and_return(Visit { form, entry, way }) == (entry is not :suggested_name)
+    expect play_visit(Visit { form, entry, way }) == (entry is not :suggested_name)
   })
 }
