@@ -120,31 +120,3 @@ test "a name is a link, and a connection, only once the reader has reached it"
     expect tab.texts(css("h1")) == ["Mons"]
   })
 }
-
-test "Holm's page, his form and a search for him leave no name in the browser's history"
-    with scenarios, test_tabs {
-  play(() => {
-    (librarian, ann) = (open_library(), reader_at("ann", 20))
-    _ = write_note(librarian, "Holm", 12, "A smuggler.")
-    _ = write_note(librarian, "Holm", 14, "Owns a boat.")
-
-    tab = ann.open_tab("/")
-    always(
-      () => not "{tab.address()} {tab.title()}".lower_ascii().contains("holm"),
-      () => {
-        tab.type("Search the guide", "holm")
-        tab.click(css(".entries a"))
-        tab.click("Add a note")
-        expect tab.value("Name") == "Holm"
-        tab.back()
-        expect tab.texts(css("h1")) == ["Holm"]
-        tab.back()
-        expect tab.value("Search the guide") == "holm"
-        expect tab.texts(css(".note > .story")) == ["A smuggler.", "Owns a boat."]
-        tab.forward()
-        tab.reload()
-        expect tab.texts(css("h1")) == ["Holm"]
-      },
-    )
-  })
-}

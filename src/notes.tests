@@ -2,8 +2,8 @@ import test_tabs { css }
 import server/scenarios { anonymous, kill, start, wait }
 import ./entries
 import ./fixtures {
-  choose, join_names, joining, note_chapter_field, open_library, page_for, read_to, reader_at, seen,
-  tag_for, text_field, wording, write_note,
+  choose, join_names, joining, note_chapter_field, open_library, page_for, read_to, reader_at,
+  report_note, revise_note, seen, tag_for, text_field, wording, write_note,
 }
 import ./main { play }
 
@@ -152,6 +152,24 @@ test "a note is added once, whatever the network does" with scenarios, test_tabs
     wait(45s)
     expect ann.send(Server.entries.list()).map(it => it.note_count) == [1]
     expect tab.address() == page_for("Nils")
+  })
+}
+
+test "on any screen, a decision about a note that has just been revised is stopped"
+    with scenarios, test_tabs {
+  set_time_limit(3m)
+  play(() => {
+    (librarian, ann) = (open_library(3), reader_at("ann", 30))
+    id = write_note(librarian, "Aksel", 3, "Is alive.")
+    report_note(ann, id, 12)
+    tab = librarian.open_tab(each(page_for("Aksel"), "/", "/chapters", "/my-notes", "/desk"))
+    if tab.address() == "/" { tab.type("Search the guide", "aksel") }
+    (choice, button) = each(("Remove…", "Remove"), ("Move to another chapter…", "Move the note"))
+    choose(tab, "Is alive.", choice)
+    revise_note(librarian, id, wording("Aksel", 3, "Has red hair."))
+    wait(15s)
+    tab.click(button)
+    expect tab.has_text(css("body"), "has changed since") and seen(ann, id).value.chapter == 3
   })
 }
 
