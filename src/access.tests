@@ -55,7 +55,7 @@ test "only staff can tell what a member's email address is" with scenarios {
 
 // The outsiders try every word from the scene, which has her password, so they could sign in as
 // her.
-test "nor what a writer's address is, even from her note" with scenarios {
+test "only staff can tell what a writer's address is, even from her note" with scenarios {
   set_time_limit(5m)
   two_worlds.run(
     play,

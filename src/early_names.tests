@@ -82,7 +82,7 @@ test "the desk lists a note with an early name until it's moved" with scenarios,
   })
 }
 
-test "a note that's reported too is on the desk only once" with scenarios {
+test "a note with an early name and a report is on the desk only once" with scenarios {
   play(() => {
     (librarian, ann) = (open_library(), reader_at("ann", 20))
     _ = write_note(librarian, "Aksel", 12, "Her brother.")

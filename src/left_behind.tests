@@ -45,7 +45,7 @@ fn chapters_of(reader: TestClient, ids: [Text]) -> List<Int> {
   ids.map(id => Int(seen(reader, id).value.chapter))
 }
 
-test "the dialog lists what would be left before the typed chapter, if the name enters here" {
+test "the move dialog lists what would be left before the typed chapter, if the name enters here" {
   play(() => {
     (librarian, _, _) = write_about_holm()
     tab = begin_move(librarian, "A smuggler.", 15)
@@ -93,7 +93,7 @@ const samples: List<(Kind, Text, Text, Bool)> = [
 ]
 
 // In each chapter there's one of every sample. Those before chapter 4 are earlier beliefs.
-test "a move of all that's offered takes just the notes that she has reached which give him away" {
+test "a move of all that's offered takes just the reached notes that give the name away" {
   set_time_limit(3m)
   play(() => {
     (bookmark, to) = (each(4, 40), each(3, 4, 15))
@@ -179,7 +179,7 @@ test "if a ticked note changes, nothing moves until she has been told and presse
   })
 }
 
-test "nor if the change is what brings a ticked note before the chapter that she then types" {
+test "nothing moves if a revision has brought a ticked note before the chapter that she then types" {
   play(() => {
     (librarian, ann, ids) = write_about_holm()
     tab = begin_move(librarian, "A smuggler.", 15)
@@ -252,7 +252,7 @@ test "a name isn't left behind inside longer ones" {
   })
 }
 
-test "a text is listed whether or not she has reached the longer name, to which it still links" {
+test "a move lists a text with a longer name, reached or not, and the text still links to that" {
   play(() => {
     (librarian, ann) = (open_library(10), reader_at("ann", 30))
     _ = write_note(ann, "Holm", 5, "A smuggler.")
@@ -270,7 +270,7 @@ test "a text is listed whether or not she has reached the longer name, to which 
 
 // ## Other names
 
-test "the dialog goes by the name, and moving a join parts its names until the new chapter" {
+test "the move dialog goes by the name, and moving a join parts its names until the new chapter" {
   play(() => {
     Disguise { librarian, ann, .. } = write_disguise()
     open = ann.open_tab(page_for("Aksel Berg"))

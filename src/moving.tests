@@ -9,7 +9,6 @@ import ./fixtures {
 }
 import ./main { play }
 import ./moving
-import ./reports
 
 fn gists(reader: TestClient) -> List<Text?> {
   reader.send(Server.entries.list()).map(it => it.gist)

@@ -14,7 +14,6 @@ import ./fixtures {
 import ./main { play }
 import ./moving
 import ./notes { Version, Wording }
-import ./search
 
 with scenarios, test_tabs
 
@@ -68,7 +67,7 @@ test "each screen and its title lose what's now beyond her bookmark" {
   })
 }
 
-test "a search's results lose it, and the belief that it replaced is found again" {
+test "when her bookmark goes back, a search loses a later note and finds its belief again" {
   play(() => {
     (_, ann) = read_to_the_twist()
     tab = ann.open_tab("/")
@@ -117,7 +116,7 @@ test "Back doesn't bring back a search that she made further on, even after a re
   })
 }
 
-test "a form that she hasn't begun loses the name that it was opened for" {
+test "a form that she hasn't begun loses a name that's now beyond her bookmark" {
   play(() => {
     (_, ann) = read_to_the_twist()
     tab = ann.open_tab(page_for("Holm"))
@@ -128,7 +127,7 @@ test "a form that she hasn't begun loses the name that it was opened for" {
   })
 }
 
-test "the open list of suggested names loses it" {
+test "the open list of suggested names loses one that's now beyond her bookmark" {
   play(() => {
     (_, ann) = read_to_the_twist()
     tab = ann.open_tab("/write")
@@ -139,7 +138,7 @@ test "the open list of suggested names loses it" {
   })
 }
 
-test "a page, a list or a draft's warning loses a join, and Back doesn't bring it back" {
+test "when her bookmark goes back, each screen loses a join, and Back doesn't bring it back" {
   play(() => {
     Disguise { ann, .. } = write_disguise()
     tab = ann.open_tab(page_for("The Stranger"))
@@ -195,7 +194,7 @@ test "a dialog or a form about a note goes with the note" {
   })
 }
 
-test "the list of notes that a move leaves behind loses it, even if it's ticked" {
+test "the move dialog loses a note that's now beyond her bookmark, even if it's ticked" {
   play(() => {
     (librarian, _) = read_to_the_twist()
     _ = write_note(librarian, "Aksel", 1, "Fishes.")
@@ -292,7 +291,7 @@ test "whatever is done about a spoiler, Back doesn't show it again, even for a m
   })
 }
 
-test "nor does Back show it again among a search's results" {
+test "Back doesn't show a moved note again among a search's results" {
   play(() => {
     (librarian, ann) = (open_library(), reader_at("ann", 4))
     id = write_note(librarian, "Holm", 2, "Has a boat.")

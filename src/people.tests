@@ -89,7 +89,7 @@ test "a librarian corrects a reader's name, on his notes and in the circle"
   })
 }
 
-test "she can rename just those whom she could disable, whether they're disabled or not"
+test "a librarian can rename just those whom she could disable, whether they're disabled or not"
     with scenarios {
   play(() => {
     (role, other_role) = (each(Role.all), each(Role.all))

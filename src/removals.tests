@@ -61,7 +61,7 @@ test "a librarian removes a disabled reader's notes, marks and reports, as far a
   })
 }
 
-test "his marks and reports further on stay, and so do other people's, unless their note goes" {
+test "a removal leaves the marks and reports further on, and other people's, unless their note goes" {
   play(() => {
     (librarian, ann, (bo, bo_id)) = (open_library(10), reader_at("ann", 30), invited_at("bo", 30))
     (drowned, fled) =
@@ -82,7 +82,7 @@ test "his marks and reports further on stay, and so do other people's, unless th
   })
 }
 
-test "the count has earlier beliefs and follows her bookmark, and a change has to be confirmed" {
+test "a removal's count has earlier beliefs and follows her bookmark, and a change is confirmed" {
   play(() => {
     (librarian, (bo, bo_id)) = (open_library(), invited_at("bo", 30))
     _ = replace_note(bo, write_note(bo, "Aksel", 2, "Smells."), "Aksel", 30, "Is a fish.")
@@ -103,7 +103,7 @@ test "the count has earlier beliefs and follows her bookmark, and a change has t
   })
 }
 
-test "it's only for someone who may change that account" {
+test "a reader's work is only removed by someone who may change his account" {
   play(() => {
     (role, other_role) = (each(Role.all), each(Role.all))
     (admin, (ann, _), (bo, bo_id)) =
@@ -119,7 +119,7 @@ test "it's only for someone who may change that account" {
   })
 }
 
-test "if he's enabled at the same moment, all of his work goes or none does" {
+test "if a reader is enabled as his work is being removed, all of it goes or none does" {
   play(() => {
     (librarian, (bo, bo_id)) = (open_library(), invited_at("bo", 30))
     for chapter in [1, 2] { _ = write_note(bo, "Aksel", chapter, "Smells.") }

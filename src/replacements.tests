@@ -93,7 +93,8 @@ test "two notes can't replace each other, even once a move has turned them round
   })
 }
 
-test "nor can three, though a mark that skips one of them is fine" with scenarios {
+test "three notes can't replace each other in a ring, though a mark that skips one is fine"
+    with scenarios {
   play(() => {
     librarian = open_library()
     drowned = write_note(librarian, "Aksel", 3, "Drowned.")

@@ -18,7 +18,7 @@ import ./people { invited }
 import ./reports
 import ./state
 
-// The ticket's circle. Liv is the admin, Cara is a librarian, and `note` is the id of Ann's note.
+// Two librarians, of whom Liv is the admin, and two readers. `note` is the id of Ann's note.
 data Circle {
   liv: TestClient,
   cara: TestClient,
@@ -249,7 +249,7 @@ fn Circle.undergo(self, mishap: Mishap) -> Int {
   if mishap is :dismissed | :removed { 0 } else { 1 }
 }
 
-test "a waiting mail is dropped if she's no longer to see its report" with scenarios {
+test "a waiting mail is dropped if its librarian is no longer to see the report" with scenarios {
   play(() => {
     circle = Circle()
     read_to(circle.cara, 5)
@@ -396,7 +396,7 @@ test "a mail counts for 24 hours, through a restart and though its report is wit
   })
 }
 
-test "an outage doesn't save up more than ten, and they count from when they're sent"
+test "an outage doesn't save up more than ten mails, and they count from when they're sent"
     with scenarios {
   play(() => {
     circle = Circle()
@@ -437,7 +437,8 @@ test "a mail that's dropped unsent doesn't count, and one that may have been sen
   })
 }
 
-test "each librarian has her own ten, which notes beyond her bookmark don't use up" with scenarios {
+test "each librarian has her own ten mails, which notes beyond her bookmark don't use up"
+    with scenarios {
   play(() => {
     circle = Circle()
     read_to(circle.cara, 3)
@@ -450,7 +451,7 @@ test "each librarian has her own ten, which notes beyond her bookmark don't use 
   })
 }
 
-test "reports that are made at once can't get past the ten" with scenarios {
+test "reports that are made at once can't get past the limit of ten mails" with scenarios {
   play(() => {
     circle = Circle()
     reporting = circle.write_numbered(12).map(id => Server.reports.send(seen(circle.bo, id), none))

@@ -18,7 +18,7 @@ fn begin_draft(writer: TestClient, name: Str, chapter: Int) -> BrowserTab {
 
 fn offers_in(tab: BrowserTab) -> List<Text> { tab.texts(css(".separate-name button")) }
 
-test "a writer who knows the secret is warned, and one press switches to the other name" {
+test "a writer who knows of a later join is warned, and one press switches to the other name" {
   play(() => {
     Disguise { ann, bo, .. } = write_disguise()
     expect offers_in(begin_draft(bo, "Aksel Berg", 6)) == []
@@ -43,7 +43,7 @@ test "a writer who knows the secret is warned, and one press switches to the oth
   })
 }
 
-test "she's offered each name that has notes by then, and isn't joined there to hers" {
+test "a draft is offered each name that has notes by its chapter, and isn't joined there to its own" {
   play(() => {
     Disguise { ann, ids, .. } = write_disguise()
     read_to(ann, 30)
@@ -73,7 +73,7 @@ test "she's offered each name that has notes by then, and isn't joined there to 
   })
 }
 
-test "a draft that would give the join away is warned too, and switching takes the join out" {
+test "a draft that would give a join away is warned, and switching takes the join out" {
   play(() => {
     Disguise { ann, .. } = write_disguise()
     tab = begin_draft(ann, "Aksel Berg", 6)

@@ -61,7 +61,7 @@ test "on every screen, each note leads to its writer's address, though everyone 
   })
 }
 
-test "an open dialog loses the address if she's made a reader" {
+test "an open dialog loses a writer's address if its librarian is made a reader" {
   play(() => {
     (admin, (liv, liv_id)) = (open_library(), invited_at("liv", 40, :librarian))
     _ = write_note(reader_at("ann", 30), "Eva", 2, "Sews.")
