@@ -227,6 +227,28 @@ test "notes that are moved together all move or none does, whoever else acts at 
   })
 }
 
+test "a move follows only its own note's name, and only where a text has it whole with a capital" {
+  play(() => {
+    (liv, ann, bo) = (open_library(), reader_at("ann", 30), reader_at("bo", 4))
+    _ = write_note(ann, "Holm", 2, "A smuggler.")
+    _ = write_note(ann, "Eva", 3, "Holm's niece.")
+    for text in ["Loves Eva.", "Ror Holms båt.", "he fears holm"] {
+      _ = write_note(ann, "Aksel", 4, text)
+      wait(1s)
+    }
+
+    tab = begin_move(liv, "A smuggler.", 20)
+    expect tab.texts(css(".left-behind .story")) == ["Holm's niece."]
+    tab.click(css(".left-behind li input"))
+    tab.click("Move 2 notes")
+    expect bo.send(Server.entries.list()).map(it => (it.subject.name, it.note_count))
+      == [("Aksel", 3)]
+    expect bo.send(Server.search.find("holm")).notes.map(it => it.version.wording.text)
+      == ["Ror Holms båt.", "he fears holm"]
+    expect liv.open_tab("/desk").texts(css("#early .note > .story")) == ["Loves Eva."]
+  })
+}
+
 // ## Inside longer names
 
 test "a name isn't left behind inside longer ones" {

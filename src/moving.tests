@@ -4,8 +4,8 @@ import test_tabs { css }
 import server/scenarios { TestClient, becomes_true, kill, start, wait }
 import ./entries
 import ./fixtures {
-  choose, move_chapter_field, move_note, open_library, page_for, read_to, reader_at, replace_note,
-  report_note, revise_note, seen, tag_for, wording, write_note,
+  choose, move_chapter_field, move_note, note_chapter_field, open_library, page_for, read_to,
+  reader_at, replace_note, report_note, revise_note, seen, tag_for, wording, write_note,
 }
 import ./main { play }
 import ./moving
@@ -98,6 +98,26 @@ test "revising a note doesn't undo a move to the chapter that its writer had cho
 
     move_note(librarian, id, 3)
     expect gists(bo) == [some("Is the killer.")]
+  })
+}
+
+test "a moved note's form keeps its writer's chapter, and its row dates from the librarian's"
+    with scenarios, test_tabs {
+  play(() => {
+    (liv, ann) = (open_library(), reader_at("ann", 30))
+    id = write_note(ann, "Eva", 3, "Sews.")
+    move_note(liv, id, 12)
+    tab = ann.open_tab("/notes/{id}")
+    expect tab.value(note_chapter_field) == "3"
+    expect tab.is_visible(
+      "A librarian has moved this note to chapter 12. It won't appear before that, whichever chapter you choose."
+    )
+
+    _ = replace_note(ann, id, "Signe", 15, "Was Eva all along.")
+    tab.visit("/")
+    expect tab.texts(css("h3")) == ["Eva", "Signe"]
+    expect tab.texts(css(".gist"))[0] == "What we believed has since been replaced."
+    expect tab.texts(css(".entries small"))[0] == "Since chapter 12 · 0 notes"
   })
 }
 

@@ -130,6 +130,18 @@ test "the form suggests only the names that the writer has reached" with scenari
   })
 }
 
+test "the form suggests at most eight names, in the order that they entered the guide"
+    with scenarios, test_tabs {
+  play(() => {
+    (_, ann) = (open_library(), reader_at("ann", 30))
+    for n in 1..=10 { _ = write_note(ann, "Nils {n}", 11 - n, "Rows.") }
+    tab = ann.open_tab("/write")
+    tab.type("Name", "nils")
+    expect tab.texts(css("[role=option]"))
+      == [10, 9, 8, 7, 6, 5, 4, 3].map(n => "Nils {n} Character")
+  })
+}
+
 test "someone who hasn't finished a chapter is told why she can't write" with scenarios, test_tabs {
   play(() => {
     _ = open_library()

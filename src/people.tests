@@ -1,6 +1,6 @@
 import test_tabs { css, open_tab }
 import server/scenarios { TestClient, anonymous, checkpoint }
-import ./account { mailed_code, signed_in }
+import ./account { join_by_form, mailed_code, signed_in }
 import ./fixtures { bookmark_of, invited_at, open_library, page_for, take_name, write_note }
 import ./main { play }
 import ./people
@@ -40,6 +40,25 @@ test "an admin invites someone as a librarian, demotes them, and disables them"
     office.click("Options for ann@example.com")
     office.click("Disable")
     expect ann.send(Server.people.list()) fails e and e.kind is :signed_out
+  })
+}
+
+test "a withdrawn invitation's link stops working, and its address is free to join with"
+    with scenarios, test_tabs {
+  play(() => {
+    (liv, since) = (open_library(), checkpoint())
+    liv.send(Server.people.invite("Cara", "cara@example.com", :reader))
+    code = mailed_code("cara", since)
+    office = liv.open_tab("/people")
+    office.click("Options for cara@example.com")
+    office.click("Withdraw the invitation")
+    expect office.texts(css(".list small")) == ["admin@example.com"]
+    expect anonymous().send(Server.reset.set_password(code, "a-password")) fails e
+      and e.kind is :invalid
+
+    tab = open_tab("/")
+    join_by_form(tab, "cara")
+    expect tab.is_visible("You haven't finished a chapter yet")
   })
 }
 

@@ -108,6 +108,24 @@ test "three notes can't replace each other in a ring, though a mark that skips o
   })
 }
 
+test "a ring can form through a note that she hasn't reached, and taking back a mark mends it"
+    with scenarios {
+  play(() => {
+    (liv, ann) = (open_library(), reader_at("ann", 30))
+    drowned = write_note(ann, "Aksel", 3, "Drowned.")
+    fled = replace_note(ann, drowned, "Aksel", 8, "Fled.")
+    jailed = replace_note(ann, fled, "Aksel", 12, "Jailed.")
+    move_note(liv, drowned, 15)
+    move_note(liv, fled, 35)
+    ann.send(Server.replacements.mark(seen(ann, jailed), seen(ann, drowned)))
+    expect beliefs(ann) == (["Drowned."], ["Jailed."])
+    expect beliefs(liv) == ([], ["Jailed.", "Drowned.", "Fled."])
+
+    liv.send(Server.replacements.unmark(jailed, drowned))
+    expect beliefs(liv) == (["Jailed."], ["Drowned.", "Fled."])
+  })
+}
+
 test "any reader marks two notes, and only she or a librarian takes it back" with scenarios {
   play(() => {
     (librarian, ann, bo) = (open_library(), reader_at("ann", 12), reader_at("bo", 12))

@@ -103,6 +103,20 @@ test "hidden notes don't use up a long list of results" with scenarios {
   })
 }
 
+test "a search shows the first 50 notes in the story's order, and says that there are more"
+    with scenarios, test_tabs {
+  play(() => {
+    (_, ann) = (open_library(), reader_at("ann", 30))
+    _ = write_note(ann, "Ola", 2, "Waits longest.")
+    for _ in 0..50 { _ = write_note(ann, "Ola", 1, "Waits.") }
+    tab = ann.open_tab("/")
+    tab.type("Search the guide", "waits")
+    expect tab.texts(css("main h2")) == ["Notes 51"]
+    expect tab.texts(css(".note > .story")) == List.filled(50, Text("Waits."))
+    expect tab.is_visible("These are the first 50. Add a word to narrow them down.")
+  })
+}
+
 test "a search treats all of a subject's names as its name, for a reader who has reached the join"
     with scenarios, test_tabs {
   play(() => {
@@ -162,6 +176,7 @@ test "punctuation only separates a search's words, each of which is marked"
       ("mit", ["Notes 1"], ["mit"]),
       ("Åsen's smith", ["Notes 1"], ["smith"]),
       ("?!", ["Nothing up to chapter 30"], []),
+      ("\u{640}", ["Nothing up to chapter 30"], []),  // A letter that a search ignores.
       (".", ["Nothing up to chapter 30"], []),
     ]
 
