@@ -6,14 +6,18 @@ pub table Kind | label: Str  | plural: Str {
   place        | "Place"     | "Places"
 }
 
-// A character or a place, under one of its names. Names are the same if their kinds and keys match.
+// Two names are the same if their ids are. `key` comes from `words.key_of`, and `kind` keeps a
+// place from being taken for a character.
+pub data NameId { kind: Kind, key: Text }
+
+// A character or a place, under one of its names.
 pub data Subject { kind: Kind, key: Text, name: Text }
 
 // What stands for a subject in an address, which anyone may get to see. It comes from the name and
 // not from a note, so it outlasts any of them. It has only digits, since hex could spell Ada.
-pub fn tag_of(kind: Kind, key: Str) -> Text {
-  digest = sha256.sha256("{kind.name}/{key}")
+pub fn NameId.tag(self) -> Text {
+  digest = sha256.sha256("{@kind.name}/{@key}")
   digest[..12].map(byte => byte.zero_pad(3)).join("")
 }
 
-pub fn Subject.tag(self) -> Text { tag_of(@kind, @key) }
+pub fn Subject.tag(self) -> Text { NameId { kind: @kind, key: @key }.tag() }

@@ -1,7 +1,7 @@
 // Spotting a note that uses a name before the chapter where the guide introduces it. That's only a
 // hint, since the book may give the name sooner than anyone has written about it.
 import server/backend { User }
-import ../share/subjects { Kind }
+import ../share/subjects { Kind, NameId }
 import ./guide { Guide, Name }
 import ./state { Note, State }
 import ./words
@@ -35,6 +35,7 @@ export query in_draft(
 
   // If only the other kind has one of its names, the note would still bring that name forward.
   other_kind = if kind is :character { Kind.place } else { Kind.character }
-  own = keys.filter_map(key => guide.name((kind, key)) else guide.name((other_kind, key)))
+  own = keys.filter_map(key => guide.name(NameId { kind, key })
+    else guide.name(NameId { kind: other_kind, key }))
   among(own + guide.names_given(text).filter(it => not keys.has(it.subject.key)), chapter)
 }

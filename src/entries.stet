@@ -1,10 +1,10 @@
 // The guide's list of characters and places, and the page of each.
 import calls
 import server/backend { User }
-import ../share/subjects { Subject, tag_of }
+import ../share/subjects { NameId, Subject }
 import ./cards { Card }
 import ./guide { Entry, Guide, count_gathered, is_about, joins_in }
-import ./joins { NameId, heading }
+import ./joins { heading }
 import ./state { Reached, State }
 import ./words
 
@@ -110,18 +110,19 @@ export query one(user: User, db: State, tag: Text) -> EntryPage {
 
   // It opens for the name of any note that she has reached, and for any name that's joined.
   claim every it in reached {
-    if tag_of(it.note.kind, words.key_of(it.note.name)) returns own { own != tag or succeeds }
+    name = NameId { kind: it.note.kind, key: words.key_of(it.note.name) }
+    if name.tag() returns own { own != tag or succeeds }
   }
 
   claim every join in joins {
-    if tag_of(join.other.0, join.other.1) returns own { own != tag or succeeds }
+    if join.other.tag() returns own { own != tag or succeeds }
   }
 
   // What opens is the subject of a name that has this tag, and she has reached a note about it.
   claim if succeeds {
     subject = result.summary.subject
     (any name: NameId {
-      tag_of(name.0, name.1) == tag and heading(joins, name) == (subject.kind, subject.key)
+      name.tag() == tag and heading(joins, name) == NameId { kind: subject.kind, key: subject.key }
     }) and any it in reached { is_about(it, subject, reached) }
   }
 

@@ -2,10 +2,11 @@
 import calls { Edit, Seen }
 import test_tabs { BrowserTab, css }
 import server/scenarios { TestClient, becomes_true }
-import ../share/subjects { Kind, tag_of }
+import ../share/subjects { Kind }
 import ./account { joined, signed_in }
 import ./book { Details }
 import ./bookmarks
+import ./guide
 import ./moving
 import ./notes { Version, Wording }
 import ./people { invited }
@@ -13,7 +14,6 @@ import ./replacements
 import ./reports
 import ./roles { Role }
 import ./state { Chapter, UserName }
-import ./words
 
 // ## People
 
@@ -119,7 +119,7 @@ pub fn choose(tab: BrowserTab, text: Str, choice: Str) {
   tab.click(choice)
 }
 
-pub fn tag_for(name: Str, kind: Kind = :character) -> Text { tag_of(kind, words.key_of(name)) }
+pub fn tag_for(name: Str, kind: Kind = :character) -> Text { guide.id_of(kind, name).tag() }
 
 pub fn page_for(name: Str, kind: Kind = :character) -> Text { "/guide/{tag_for(name, kind)}" }
 

@@ -1,7 +1,7 @@
 // Assembles the guide from what one reader has reached. This is never given anything else, so
 // whatever it lists or counts is safe to show her.
-import ../share/subjects { Subject, tag_of }
-import ./joins { Headings, Join, NameId, heading }
+import ../share/subjects { Kind, NameId, Subject }
+import ./joins { Headings, Join, heading }
 import ./mentions { Finder, Mention }
 import ./state { Note, Reached, Reading }
 import ./words
@@ -17,16 +17,18 @@ pub fn Entry.standing(self) -> List<Reached> { @notes.filter(it => not it.is_rep
 // A name, as it's spelled by the first note that has it in either field.
 pub data Name { subject: Subject, first_chapter: Int }
 
-pub fn name_id(subject: Subject) -> NameId { (subject.kind, subject.key) }
+pub fn name_id(subject: Subject) -> NameId { NameId { kind: subject.kind, key: subject.key } }
+
+pub fn id_of(kind: Kind, name: Str) -> NameId { NameId { kind, key: words.key_of(name) } }
 
 pub fn written_under(note: Note) -> NameId {
   // The claims and the code both call this, so only this claim would notice a mistake in it.
-  claim result.0 == note.kind and result.1 == words.key_of(note.name)
+  claim result.kind == note.kind and result.key == words.key_of(note.name)
 
-  (note.kind, words.key_of(note.name))
+  id_of(note.kind, note.name)
 }
 
-pub fn also_known_as(note: Note) -> NameId? { (note.kind, words.key_of(try note.other_name)) }
+pub fn also_known_as(note: Note) -> NameId? { id_of(note.kind, try note.other_name) }
 
 pub fn names_of(note: Note) -> List<NameId> {
   own = written_under(note)
@@ -53,14 +55,15 @@ pub fn joins_in(notes: [Reached]) -> List<Join> {
 }
 
 spec fn is_made_by(join: Join, note: Note) -> Bool {
-  join.name == (note.kind, words.key_of(note.name))
+  join.name == NameId { kind: note.kind, key: words.key_of(note.name) }
     and note.other_name is some(other)
-    and join.other == (note.kind, words.key_of(other))
+    and join.other == NameId { kind: note.kind, key: words.key_of(other) }
 }
 
 // Whether one of `notes` belongs to the subject that has this heading, for a reader who has those.
 pub spec fn is_about(reached: Reached, subject: Subject, notes: [Reached]) -> Bool {
-  heading(joins_in(notes), written_under(reached.note)) == (subject.kind, subject.key)
+  heading(joins_in(notes), written_under(reached.note))
+    == NameId { kind: subject.kind, key: subject.key }
 }
 
 // It has each of `notes` that's about its subject, once, and no other.
@@ -94,7 +97,7 @@ pub type Guide {
   // Each note is in its subject's entry, and there's no entry without one.
   claim every it in @reading.notes { @entries.has(@headings.of(written_under(it.note))) }
   claim every key, entry in @entries {
-    key == (entry.subject.kind, entry.subject.key)
+    key == NameId { kind: entry.subject.kind, key: entry.subject.key }
       and entry.notes.size > 0
       and entry.gathers(@reading.notes)
   }
@@ -121,8 +124,10 @@ pub fn Guide.new(take reading: Reading) -> Guide {
 }
 
 spec fn has_names_of(names: Map<NameId, Name>, note: Note) -> Bool {
-  names.has((note.kind, words.key_of(note.name)))
-    and if note.other_name is some(other) { names.has((note.kind, words.key_of(other))) }
+  names.has(NameId { kind: note.kind, key: words.key_of(note.name) })
+    and if note.other_name is some(other) {
+      names.has(NameId { kind: note.kind, key: words.key_of(other) })
+    }
 }
 
 fn names_in(story: [Reached]) -> Map<NameId, Name> {
@@ -151,7 +156,7 @@ fn entries_of(
 ) -> Map<NameId, Entry> {
   claim every it in story { result.has(headings.of(written_under(it.note))) }
   claim every key, entry in result {
-    key == (entry.subject.kind, entry.subject.key)
+    key == NameId { kind: entry.subject.kind, key: entry.subject.key }
       and entry.notes.size > 0
       and identical(entry.notes[..], story.filter(it => headings.of(written_under(it.note)) == key))
   }
@@ -160,7 +165,7 @@ fn entries_of(
   for done, reached in story {
     invariant every it in story[..done] { entries.has(headings.of(written_under(it.note))) }
     invariant every key, entry in entries {
-      key == (entry.subject.kind, entry.subject.key)
+      key == NameId { kind: entry.subject.kind, key: entry.subject.key }
         and entry.notes.size > 0
         and identical(
           entry.notes[..],
@@ -170,7 +175,7 @@ fn entries_of(
 
     head = headings.of(written_under(reached.note))
     name = names.get(head) else panic("a heading is the name of one of the notes")
-    subject = Subject { kind: head.0, key: head.1, name: name.subject.name }
+    subject = Subject { kind: head.kind, key: head.key, name: name.subject.name }
     entries.get_or_insert(head, Entry { subject, notes: [] }).notes.push(reached)
   }
 
@@ -199,7 +204,11 @@ pub fn Guide.subject_of(self, note: Note) -> Subject {
   entry.subject
 }
 
-pub fn Guide.entry_named(self, name: NameId) -> read Entry? { @entries.get(@headings.of(name)) }
+pub fn Guide.entry_named(self, name: NameId) -> read Entry? {
+  from self
+
+  @entries.get(@headings.of(name))
+}
 
 pub fn Guide.entry_of(self, subject: Subject) -> read Entry {
   @entry_named(name_id(subject)) else panic("each subject has an entry")
@@ -215,19 +224,19 @@ pub proof fn Guide.knows_joined_names(self) {
 
 pub fn Guide.entry_tagged(self, tag: Str) -> read Entry? {
   claim every id, _ in @names {
-    if tag_of(id.0, id.1) returns own {
+    if id.tag() returns own {
       own != tag or not @entries.has(@headings.of(id)) or result is not none
     }
   }
 
   claim if result is some(entry) {
     entry.notes.size > 0 and entry.gathers(@reading.notes) and any id, _ in @names {
-      tag_of(id.0, id.1) == tag and @headings.of(id) == name_id(entry.subject)
+      id.tag() == tag and @headings.of(id) == name_id(entry.subject)
     }
   }
 
   for id, _ in @names {
-    if tag_of(id.0, id.1) == tag and @entry_named(id) is some(entry) { return entry }
+    if id.tag() == tag and @entry_named(id) is some(entry) { return entry }
   }
 
   none
@@ -244,7 +253,7 @@ pub fn Guide.names_given(self, text: Str) -> List<Name> {
 pub fn Guide.mentions_in(self, note: Note) -> List<Mention> {
   own = @headings.of(written_under(note))
   var found = @link_finder.find(note.text)
-  found.retain(it => @headings.of((note.kind, it.subject.key)) != own)
+  found.retain(it => @headings.of(NameId { kind: note.kind, key: it.subject.key }) != own)
   for edit mention in found { mention.subject = @entry_of(mention.subject).subject }
   found
 }

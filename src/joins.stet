@@ -1,9 +1,6 @@
 // Working out which names are one subject, and which of them heads it.
 import graph
-import ../share/subjects { Kind }
-
-// A name's kind and its key, so a place can't be taken for a character.
-pub type NameId = (Kind, Text)
+import ../share/subjects { NameId }
 
 // The two names of a note. `name` is the one that it's written under.
 pub data Join { name: NameId, other: NameId }

@@ -1,6 +1,6 @@
 type Letter = a | b | c | d | e | f
 
-fn id_of(letter: Letter) -> NameId { (:character, letter.name) }
+fn id_of(letter: Letter) -> NameId { NameId { kind: :character, key: letter.name } }
 
 // The names that a chain of joins leads to from this one, in either direction.
 fn joined_to(start: Letter, pairs: [(Letter, Letter)]) -> Set<Letter> {
@@ -23,7 +23,8 @@ test "names share a heading just when joins connect them, and the last of those 
     group = joined_to(letter, pairs)
     expected = pairs.last_where(it => group.has(it.0))?.0 else letter
     expect headings.of(id_of(letter)) == id_of(expected)
-    expect headings.of((:place, letter.name)) == (:place, letter.name)
+    namesake = NameId { kind: :place, key: letter.name }
+    expect headings.of(namesake) == namesake
     for other in Letter.all {
       expect (headings.of(id_of(letter)) == headings.of(id_of(other))) == group.has(other)
     }

@@ -38,7 +38,7 @@ fn related_in(take reading: Reading, id: Str) -> List<Related> {
 
 // No rule can tell whom a name means, so it counts inside a longer name, or as a namesake's.
 fn has_or_gives(note: Note, name: Subject) -> Bool {
-  names_of(note).any(it => words.is_within(name.key, it.1))
+  names_of(note).any(it => words.is_within(name.key, it.key))
     or not Finder([name]).find(note.text).is_empty()
 }
 

@@ -4,7 +4,8 @@ import codec
 import unicode
 import server/backend { After, Tx, User }
 import server/saved_state
-import ../share/subjects { Kind, tag_of }
+import ../share/subjects { Kind }
+import ./guide
 import ./state { Chapter, Note, NoteText, State, SubjectName }
 import ./words
 
@@ -33,7 +34,7 @@ pub fn Version.new(id: Str, note: Note) -> Version {
 }
 
 fn Whereabouts.new(id: Str, note: Note) -> Whereabouts {
-  Whereabouts { id, tag: tag_of(note.kind, words.key_of(note.name)) }
+  Whereabouts { id, tag: guide.written_under(note).tag() }
 }
 
 // Returns the note if it's still as the user saw it, and she may do `action` to it.

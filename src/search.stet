@@ -2,11 +2,10 @@
 import text_search
 import unicode
 import server/backend { User }
-import ../share/subjects { Subject }
+import ../share/subjects { NameId, Subject }
 import ./cards { Card }
 import ./entries { Summary }
 import ./guide { Guide, in_story_order, name_id, written_under }
-import ./joins { NameId }
 import ./state { Note, Reached, State }
 import ./words
 

@@ -2,10 +2,9 @@
 // chapter, whose readers don't know that.
 import server/backend { User }
 import ../share/subjects { Kind, Subject }
-import ./guide { Guide, joins_in, written_under }
+import ./guide { Guide, id_of, joins_in, written_under }
 import ./joins { Headings }
 import ./state { Reached, State }
-import ./words
 
 // The names that her draft's subject has notes under by `chapter`, and that aren't joined there to
 // the one that she has typed.
@@ -17,7 +16,7 @@ export query in_draft(
   chapter: Int,
 ) -> List<Subject> {
   guide = Guide(db.reading(user))
-  typed = (kind, words.key_of(name))
+  typed = id_of(kind, name)
   entry = guide.entry_named(typed) else return []
   there = Headings(joins_in(reached_at(guide, chapter)))
   used =
