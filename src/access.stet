@@ -24,7 +24,7 @@ pub type Reading {
   pub readonly reader_id: Text,
   pub readonly is_librarian: Bool,
   pub readonly bookmark: Int,
-  pub readonly names: Map<Text, UserName>,
+  pub readonly reader_names: Map<Text, UserName>,
   pub readonly notes: List<Reached>,
   pub readonly replacements: List<Replacement>,
   pub readonly reports: List<OpenReport>,
@@ -32,6 +32,8 @@ pub type Reading {
   claim every it in @notes {
     it.is_replaced == any mark in @replacements { mark.earlier_id == it.id }
   }
+
+pub fn Reading.reader_name(self, reader_id: Str) -> Text { @reader_names.get(reader_id) else "" }
 
 // The notes that she has reached, each of which is replaced once she has also reached a note that's
 // marked as replacing it. The queries' claims say what they show in terms of this.
@@ -84,7 +86,7 @@ pub fn State.reading(self, user: User) -> Reading {
     reader_id: user.id,
     is_librarian: is_librarian(user),
     bookmark: @bookmark_of(user.id),
-    names: @names.all().to_map(),
+    reader_names: @names.all().to_map(),
     notes: with_replaced(@notes_reached(user.id), marks),
     replacements: marks.map(((key, mark)) => Replacement {
       earlier_id: key.0,

@@ -1,7 +1,7 @@
 // A note as the page shows it.
 import ../share/subjects { Subject }
 import ./early_names
-import ./guide { Guide, Name, in_story_order, name_id, written_under }
+import ./guide { Guide, Introduction, in_story_order, written_under }
 import ./mentions { Passage }
 import ./notes { Version }
 import ./state { OpenReport, Reached, Replacement }
@@ -32,7 +32,7 @@ pub data Card {
   replaces: List<Link>,
   replaced_by: Link?,  // the earliest, if there are several
   reports: List<ShownReport>,
-  early_names: List<Name>,  // only for someone who could do something about them
+  early_names: List<Introduction>,  // only for someone who could do something about them
 }
 
 pub spec fn Card.shows(self, reached: Reached) -> Bool {
@@ -76,9 +76,9 @@ pub fn Card.new(guide: Guide, reached: Reached) -> Card {
     id,
     version: Version(id, note),
     subject,
-    is_under_heading: written_under(note) == name_id(subject),
+    is_under_heading: written_under(note) == subject.heading(),
     passages: mentions.passages(note.text, guide.mentions_in(note)),
-    writer: guide.name_of(note.writer_id),
+    writer: guide.reading.reader_name(note.writer_id),
     is_mine,
     may_remove: guide.reading.may(:remove, note),
     may_move,
@@ -131,7 +131,7 @@ fn link(guide: Guide, replacement: Replacement, id: Str) -> Link {
 fn shown(guide: Guide, report: OpenReport) -> ShownReport {
   ShownReport {
     reporter_id: report.reporter_id,
-    reporter: guide.name_of(report.reporter_id),
+    reporter: guide.reading.reader_name(report.reporter_id),
     is_mine: report.reporter_id == guide.reading.reader_id,
     belongs_in: report.belongs_in,
   }

@@ -48,7 +48,7 @@ fn with_bookmarks(user: User, db: State) -> List<Reader> {
   reading = db.reading(user)
   db.bookmarks.all().to_list().map(((id, bookmark)) => Reader {
     id,
-    name: reading.names.get(id) else "",
+    name: reading.reader_name(id),
     is_me: id == user.id,
     bookmark,
     safe_chapter: min(bookmark, reading.bookmark),

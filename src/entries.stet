@@ -1,7 +1,7 @@
 // The guide's list of characters and places, and the page of each.
 import calls
 import server/backend { User }
-import ../share/subjects { NameId, Subject }
+import ../share/subjects { Name, NameId, Subject }
 import ./cards { Card }
 import ./guide { Entry, Guide, count_gathered, is_about, joins_in }
 import ./joins { heading }
@@ -38,7 +38,7 @@ pub fn Summary.new(guide: Guide, entry: Entry) -> Summary {
   standing = entry.standing()
   Summary {
     subject: entry.subject,
-    other_names: guide.other_names_of(entry.subject).map(it => it.name),
+    other_names: guide.other_names_of(entry.subject).map(it => it.spelling),
     gist: standing.first()?.note.text,
     note_count: standing.size,
     first_chapter: entry.first_chapter(),
@@ -76,9 +76,7 @@ fn summaries_in(guide: Guide) -> List<Summary> {
   summaries
 }
 
-export query names(user: User, db: State) -> List<Subject> {
-  Guide(db.reading(user)).current_names()
-}
+export query names(user: User, db: State) -> List<Name> { Guide(db.reading(user)).current_names() }
 
 // `mentioned_in` are other subjects' notes that name this one. `connections` are their subjects,
 // and those that this one's notes name. Neither draws on a note that has been replaced.
@@ -122,7 +120,7 @@ export query one(user: User, db: State, tag: Text) -> EntryPage {
   claim if succeeds {
     subject = result.summary.subject
     (any name: NameId {
-      name.tag() == tag and heading(joins, name) == NameId { kind: subject.kind, key: subject.key }
+      name.tag() == tag and heading(joins, name) == subject.heading()
     }) and any it in reached { is_about(it, subject, reached) }
   }
 
@@ -144,13 +142,15 @@ fn page_of(guide: Guide, entry: Entry) -> EntryPage {
     cards.show_just(
       result.mentioned_in,
       guide.reading.notes,
-      it => not it.is_replaced and guide.names_subject(it.note, result.summary.subject),
+      it => not it.is_replaced and guide.mentions_subject(it.note, result.summary.subject),
     )
   }
 
   notes = cards_in(guide, entry)
-  mentioned_in =
-    cards.matching(guide, it => not it.is_replaced and guide.names_subject(it.note, entry.subject))
+  mentioned_in = cards.matching(
+    guide,
+    it => not it.is_replaced and guide.mentions_subject(it.note, entry.subject),
+  )
   named = notes.flat_map(card => card.passages.filter_map(it => it.subject))
   connected = Set.of(named + mentioned_in.map(card => card.subject))
   EntryPage {

@@ -1,6 +1,8 @@
 import test_tabs { css }
 import server/scenarios { becomes_true, wait }
 import ./fixtures { choose, open_library, page_for, read_to, reader_at, replace_note, write_note }
+import ./early_names
+import ./left_behind
 import ./main { play }
 
 test "the guide lists and counts only what the reader has reached" with scenarios, test_tabs {
@@ -118,5 +120,18 @@ test "a name is a link, and a connection, only once the reader has reached it"
     expect tab.texts(css("aside a")) == ["Utvær", "Mons", "Holm"]
     tab.click(css(".story a", text: "Mons"))
     expect tab.texts(css("h1")) == ["Mons"]
+  })
+}
+
+test "a reply gives a name in the fields that a page from an earlier release reads" with scenarios {
+  play(() => {
+    librarian = open_library()
+    first = write_note(librarian, "Holm", 2, "A smuggler.")
+    _ = write_note(librarian, "Holm", 3, "Owns a boat.")
+    holm = `{"kind":"character","key":"holm","name":"Holm"}`
+    expect librarian.post_call(Server.entries.names()).body == "[{holm}]"
+    expect librarian.post_call(Server.early_names.in_draft(:character, "Holm", "", 1)).body
+      == "[\{\"subject\":{holm},\"first_chapter\":2}]"
+    expect librarian.post_call(Server.left_behind.related(first)).contains("\"subject\":{holm}")
   })
 }

@@ -1,6 +1,7 @@
 // Assembles the guide from what one reader has reached. This is never given anything else, so
 // whatever it lists or counts is safe to show her.
-import ../share/subjects { Kind, NameId, Subject }
+import json { Json }
+import ../share/subjects { Kind, Name, NameId, Subject }
 import ./joins { Headings, Join, heading }
 import ./mentions { Finder, Mention }
 import ./state { Note, Reached, Reading }
@@ -14,10 +15,11 @@ pub fn Entry.first_chapter(self) -> Int { @notes[0].note.chapter() }
 
 pub fn Entry.standing(self) -> List<Reached> { @notes.filter(it => not it.is_replaced) }
 
-// A name, as it's spelled by the first note that has it in either field.
-pub data Name { subject: Subject, first_chapter: Int }
+// A name enters the guide with the first note that has it in either field, and is spelled as it is
+// there.
+pub data Introduction { name: Name, first_chapter: Int }
 
-pub fn name_id(subject: Subject) -> NameId { NameId { kind: subject.kind, key: subject.key } }
+pub Introduction is Json { name as "subject" }  // for pages that are already open
 
 pub fn id_of(kind: Kind, name: Str) -> NameId { NameId { kind, key: words.key_of(name) } }
 
@@ -30,7 +32,8 @@ pub fn written_under(note: Note) -> NameId {
 
 pub fn also_known_as(note: Note) -> NameId? { id_of(note.kind, try note.other_name) }
 
-pub fn names_of(note: Note) -> List<NameId> {
+// The one that it's written under, and any other that it gives its subject.
+pub fn own_names(note: Note) -> List<NameId> {
   own = written_under(note)
   if also_known_as(note) is some(other) { [own, other] } else { [own] }
 }
@@ -62,8 +65,7 @@ spec fn is_made_by(join: Join, note: Note) -> Bool {
 
 // Whether one of `notes` belongs to the subject that has this heading, for a reader who has those.
 pub spec fn is_about(reached: Reached, subject: Subject, notes: [Reached]) -> Bool {
-  heading(joins_in(notes), written_under(reached.note))
-    == NameId { kind: subject.kind, key: subject.key }
+  heading(joins_in(notes), written_under(reached.note)) == subject.heading()
 }
 
 // It has each of `notes` that's about its subject, once, and no other.
@@ -85,21 +87,19 @@ pub type Guide {
   pub readonly reading: Reading,
   pub readonly entries: Map<NameId, Entry>,  // by heading, as the story introduces them
   headings: Headings,
-  names: Map<NameId, Name>,  // all that she has reached, in the order that they enter
-  other_names: Map<NameId, List<Subject>>,  // by heading
+  introductions: Map<NameId, Introduction>,  // of each name that she has reached, in order
+  other_names: Map<NameId, List<Name>>,      // by heading
   notes: Map<Text, Note>,
   link_finder: Finder,
   // This also finds a name that has left her guide, since others still have it.
   name_finder: Finder,
 }
   claim @headings.follow(joins_in(@reading.notes))
-  claim every it in @reading.notes { has_names_of(@names, it.note) }
+  claim every it in @reading.notes { introduces_names_of(@introductions, it.note) }
   // Each note is in its subject's entry, and there's no entry without one.
   claim every it in @reading.notes { @entries.has(@headings.of(written_under(it.note))) }
   claim every key, entry in @entries {
-    key == NameId { kind: entry.subject.kind, key: entry.subject.key }
-      and entry.notes.size > 0
-      and entry.gathers(@reading.notes)
+    key == entry.subject.heading() and entry.notes.size > 0 and entry.gathers(@reading.notes)
   }
 
 pub fn Guide.new(take reading: Reading) -> Guide {
@@ -108,55 +108,56 @@ pub fn Guide.new(take reading: Reading) -> Guide {
 
   story = in_story_order(reading.notes)
   headings = Headings(joins_in(reading.notes))
-  names = names_in(story)
-  entries = entries_of(story, headings, names)
+  introductions = introductions_in(story)
+  entries = entries_of(story, headings, introductions)
 
-  var in_guide = List<Subject>(), other_names = Map<NameId, List<Subject>>()
-  for id, name in names {
+  var in_guide = List<Name>(), other_names = Map<NameId, List<Name>>()
+  for id, introduced in introductions {
     head = headings.of(id)
-    if entries.has(head) { in_guide.push(name.subject) }
-    if head != id { other_names.get_or_insert(head, []).push(name.subject) }
+    if entries.has(head) { in_guide.push(introduced.name) }
+    if head != id { other_names.get_or_insert(head, []).push(introduced.name) }
   }
 
   notes = Map.of(reading.notes, it => (it.id, it.note))
-  (link_finder, name_finder) = (Finder(in_guide), Finder(names.map((_, name) => name.subject)))
-  Guide { reading, entries, headings, names, other_names, notes, link_finder, name_finder }
+  link_finder = Finder(in_guide)
+  name_finder = Finder(introductions.map((_, it) => it.name))
+  Guide { reading, entries, headings, introductions, other_names, notes, link_finder, name_finder }
 }
 
-spec fn has_names_of(names: Map<NameId, Name>, note: Note) -> Bool {
-  names.has(NameId { kind: note.kind, key: words.key_of(note.name) })
+spec fn introduces_names_of(introductions: Map<NameId, Introduction>, note: Note) -> Bool {
+  introductions.has(NameId { kind: note.kind, key: words.key_of(note.name) })
     and if note.other_name is some(other) {
-      names.has(NameId { kind: note.kind, key: words.key_of(other) })
+      introductions.has(NameId { kind: note.kind, key: words.key_of(other) })
     }
 }
 
-fn names_in(story: [Reached]) -> Map<NameId, Name> {
-  claim every it in story { has_names_of(result, it.note) }
+fn introductions_in(story: [Reached]) -> Map<NameId, Introduction> {
+  claim every it in story { introduces_names_of(result, it.note) }
 
-  var names = Map<NameId, Name>()
+  var introductions = Map<NameId, Introduction>()
   for done, reached in story {
-    invariant every it in story[..done] { has_names_of(names, it.note) }
+    invariant every it in story[..done] { introduces_names_of(introductions, it.note) }
 
-    add_name(edit names, reached.note, reached.note.name)
-    if reached.note.other_name is some(other) { add_name(edit names, reached.note, other) }
+    introduce(edit introductions, reached.note, reached.note.name)
+    if reached.note.other_name is some(other) { introduce(edit introductions, reached.note, other) }
   }
 
-  names
+  introductions
 }
 
-fn add_name(edit names: Map<NameId, Name>, note: Note, name: Str) {
-  subject = Subject { kind: note.kind, key: words.key_of(name), name }
-  _ = names.get_or_insert(name_id(subject), Name { subject, first_chapter: note.chapter() })
+fn introduce(edit introductions: Map<NameId, Introduction>, note: Note, spelling: Str) {
+  name = Name { kind: note.kind, key: words.key_of(spelling), spelling }
+  _ = introductions.get_or_insert(name.id(), Introduction { name, first_chapter: note.chapter() })
 }
 
 fn entries_of(
   story: [Reached],
   headings: Headings,
-  names: Map<NameId, Name>,
+  introductions: Map<NameId, Introduction>,
 ) -> Map<NameId, Entry> {
   claim every it in story { result.has(headings.of(written_under(it.note))) }
   claim every key, entry in result {
-    key == NameId { kind: entry.subject.kind, key: entry.subject.key }
+    key == entry.subject.heading()
       and entry.notes.size > 0
       and identical(entry.notes[..], story.filter(it => headings.of(written_under(it.note)) == key))
   }
@@ -165,7 +166,7 @@ fn entries_of(
   for done, reached in story {
     invariant every it in story[..done] { entries.has(headings.of(written_under(it.note))) }
     invariant every key, entry in entries {
-      key == NameId { kind: entry.subject.kind, key: entry.subject.key }
+      key == entry.subject.heading()
         and entry.notes.size > 0
         and identical(
           entry.notes[..],
@@ -174,8 +175,8 @@ fn entries_of(
     }
 
     head = headings.of(written_under(reached.note))
-    name = names.get(head) else panic("a heading is the name of one of the notes")
-    subject = Subject { kind: head.kind, key: head.key, name: name.subject.name }
+    introduced = introductions.get(head) else panic("a heading is the name of one of the notes")
+    subject = Subject { kind: head.kind, key: head.key, name: introduced.name.spelling }
     entries.get_or_insert(head, Entry { subject, notes: [] }).notes.push(reached)
   }
 
@@ -186,21 +187,21 @@ pub fn Guide.note(self, id: Str) -> read Note {
   @notes.get(id) else panic("a reading refers only to its own notes")
 }
 
-pub fn Guide.name_of(self, reader_id: Str) -> Text { @reading.names.get(reader_id) else "" }
-
 pub fn Guide.subjects(self) -> List<Subject> { @entries.map((_, entry) => entry.subject) }
 
-// Each subject under each of its names. A name that has no notes is here only while it's joined.
-pub fn Guide.current_names(self) -> List<Subject> {
-  @names.values().map(it => it.subject).filter(it => @entry_named(name_id(it)) is not none)
+// Every name of every subject. One that has no notes is here only while it's joined.
+pub fn Guide.current_names(self) -> List<Name> {
+  @introductions.values().map(it => it.name).filter(it => @entry_named(it.id()) is not none)
 }
 
-pub fn Guide.other_names_of(self, subject: Subject) -> List<Subject> {
-  @other_names.get(name_id(subject)) else []
+pub fn Guide.other_names_of(self, subject: Subject) -> List<Name> {
+  @other_names.get(subject.heading()) else []
 }
 
-pub fn Guide.subject_of(self, note: Note) -> Subject {
-  entry = @entry_named(written_under(note)) else panic("each note has an entry")
+pub fn Guide.subject_of(self, note: Note) -> Subject { @subject_named(written_under(note)) }
+
+fn Guide.subject_named(self, name: NameId) -> Subject {
+  entry = @entry_named(name) else panic("each note, and each name that's linked, has an entry")
   entry.subject
 }
 
@@ -211,41 +212,42 @@ pub fn Guide.entry_named(self, name: NameId) -> read Entry? {
 }
 
 pub fn Guide.entry_of(self, subject: Subject) -> read Entry {
-  @entry_named(name_id(subject)) else panic("each subject has an entry")
+  @entry_named(subject.heading()) else panic("each subject has an entry")
 }
 
 pub proof fn Guide.knows_joined_names(self) {
   claim every join in joins_in(@reading.notes) {
-    @names.has(join.other) and @entries.has(@headings.of(join.other))
+    @introductions.has(join.other) and @entries.has(@headings.of(join.other))
   }
 
   joins.joined_names_share_a_heading(joins_in(@reading.notes))
 }
 
 pub fn Guide.entry_tagged(self, tag: Str) -> read Entry? {
-  claim every id, _ in @names {
+  claim every id, _ in @introductions {
     if id.tag() returns own {
       own != tag or not @entries.has(@headings.of(id)) or result is not none
     }
   }
 
   claim if result is some(entry) {
-    entry.notes.size > 0 and entry.gathers(@reading.notes) and any id, _ in @names {
-      id.tag() == tag and @headings.of(id) == name_id(entry.subject)
+    entry.notes.size > 0 and entry.gathers(@reading.notes) and any id, _ in @introductions {
+      id.tag() == tag and @headings.of(id) == entry.subject.heading()
     }
   }
 
-  for id, _ in @names {
+  for id, _ in @introductions {
     if id.tag() == tag and @entry_named(id) is some(entry) { return entry }
   }
 
   none
 }
 
-pub fn Guide.name(self, id: NameId) -> Name? { @names.get(id) }
+pub fn Guide.introduction_of(self, name: NameId) -> Introduction? { @introductions.get(name) }
 
-pub fn Guide.names_given(self, text: Str) -> List<Name> {
-  @name_finder.find(text).map(it => @names[name_id(it.subject)])
+// There's one for each time that the text gives a name.
+pub fn Guide.introductions_for(self, text: Str) -> List<Introduction> {
+  @name_finder.find(text).map(it => @introductions[it.name])
 }
 
 // The other subjects that a note names, each under its heading. None of its own subject's names
@@ -253,12 +255,11 @@ pub fn Guide.names_given(self, text: Str) -> List<Name> {
 pub fn Guide.mentions_in(self, note: Note) -> List<Mention> {
   own = @headings.of(written_under(note))
   var found = @link_finder.find(note.text)
-  found.retain(it => @headings.of(NameId { kind: note.kind, key: it.subject.key }) != own)
-  for edit mention in found { mention.subject = @entry_of(mention.subject).subject }
-  found
+  found.retain(it => @headings.of(NameId { kind: note.kind, key: it.name.key }) != own)
+  found.map(it => Mention { subject: @subject_named(it.name), start: it.start, end: it.end })
 }
 
-pub fn Guide.names_subject(self, note: Note, subject: Subject) -> Bool {
+pub fn Guide.mentions_subject(self, note: Note, subject: Subject) -> Bool {
   @mentions_in(note).any(mention => mention.subject == subject)
 }
 

@@ -122,7 +122,7 @@ test "the list, the pages, the search and the counts agree with the model" (
       .min()
     summary = listed.first_where(it => it.subject.name == head.name)
     expect summary?.first_chapter == first_chapter
-    expect entries.names(ann, db).any(it => it.name == person.name) == (summary is not none)
+    expect entries.names(ann, db).any(it => it.spelling == person.name) == (summary is not none)
     if summary is none {
       expect entries.one(ann, db, tag_for(person.name)) fails _
       continue
@@ -171,7 +171,7 @@ test "the names that a draft is offered agree with the model" (plans: List<Plan>
 
       offered =
         separate_names.in_draft(backend.fake_user("ann"), db, :character, typed.name, chapter)
-      expect offered.map(it => it.name).sorted() == apart.map(it => Text(it.name)).sorted()
+      expect offered.map(it => it.spelling).sorted() == apart.map(it => Text(it.name)).sorted()
     }
   }
 }

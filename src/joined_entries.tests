@@ -109,7 +109,7 @@ test "a name with no notes links and opens only while it's joined" {
     expect tab.texts(css("body")) == gone
     tab.visit(page_for("Signe"))
     expect tab.texts(css("{standing} .story a")) == ["the Stranger"]
-    expect ann.send(Server.entries.names()).map(it => it.name)
+    expect ann.send(Server.entries.names()).map(it => it.spelling)
       == ["Aksel Berg", "Signe", "The Stranger"]
   })
 }

@@ -1,16 +1,19 @@
 // The notes that would still give a name away, once the note that introduces it has been moved.
 import calls
+import json { Json }
 import server/backend { User }
 import ../share/moves { is_left_behind }
-import ../share/subjects { Subject }
-import ./guide { Guide, in_story_order, names_of, written_under }
+import ../share/subjects { Name }
+import ./guide { Guide, in_story_order, own_names, written_under }
 import ./mentions { Finder }
 import ./notes { Version }
 import ./state { Note, Reached, Reading, State }
 import ./words
 
-// `subject` has the name that it's written under, and `gives_away` are the moved note's names.
-pub data Related { subject: Subject, version: Version, gives_away: List<Text> }
+// `gives_away` are the moved note's names.
+pub data Related { written_under: Name, version: Version, gives_away: List<Text> }
+
+pub Related is Json { written_under as "subject" }  // for pages that are already open
 
 // These are from all of her chapters. The page narrows them as she types one.
 export query related(user: User, db: State, id: Text) -> List<Related> {
@@ -23,22 +26,23 @@ fn related_in(take reading: Reading, id: Str) -> List<Related> {
   claim every it in result { is_among(it.version, reading.notes) }
 
   guide = Guide(reading)
-  entering = names_of(guide.note(id))
-    .filter_map(it => guide.name(it))
+  entering = own_names(guide.note(id))
+    .filter_map(it => guide.introduction_of(it))
     .filter(it => it.first_chapter == guide.note(id).chapter())
-    .map(it => it.subject)
+    .map(it => it.name)
   if entering.is_empty() { return [] }
   in_story_order(guide.reading.notes).filter_map(it => {
-    gives_away = entering.filter(name => has_or_gives(it.note, name)).map(name => name.name)
+    gives_away = entering.filter(name => has_or_gives(it.note, name)).map(name => name.spelling)
     if it.id == id or gives_away.is_empty() { return none }
-    own = guide.name(written_under(it.note)) else panic("she has reached each note's name")
-    Related { subject: own.subject, version: Version(it.id, it.note), gives_away }
+    own = guide.introduction_of(written_under(it.note))
+      else panic("she has reached each note's name")
+    Related { written_under: own.name, version: Version(it.id, it.note), gives_away }
   })
 }
 
 // No rule can tell whom a name means, so it counts inside a longer name, or as a namesake's.
-fn has_or_gives(note: Note, name: Subject) -> Bool {
-  names_of(note).any(it => words.is_within(name.key, it.key))
+fn has_or_gives(note: Note, name: Name) -> Bool {
+  own_names(note).any(it => words.is_within(name.key, it.key))
     or not Finder([name]).find(note.text).is_empty()
 }
 

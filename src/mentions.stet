@@ -1,37 +1,37 @@
 // Finding the names of characters and places in a note's text.
-import ../share/subjects { Subject }
+import ../share/subjects { Name, NameId, Subject }
 import ./words { Word }
 
-// `start` and `end` are offsets in bytes.
-pub data Mention { subject: Subject, start: Size, end: Size }
+// Where a text gives a name. `start` and `end` are offsets in bytes.
+pub data Occurrence { name: NameId, start: Size, end: Size }
 
 // `is_proper` is true of a name whose last word has a capital, which a mention then needs too. So
 // "hope" doesn't mean Hope, though "the lighthouse" means The lighthouse.
-data Name { subject: Subject, is_proper: Bool }
+data Pattern { name: NameId, is_proper: Bool }
 
-pub type Finder { names: Map<Text, Name> = Map(), most_words: Int = 0 }
+pub type Finder { by_key: Map<Text, Pattern> = Map(), most_words: Int = 0 }
 
 // If a character and a place share a name, it means the one that's listed first.
-pub fn Finder.new(subjects: [Subject]) -> Finder {
+pub fn Finder.new(names: [Name]) -> Finder {
   var finder = Finder {}
-  for subject in subjects {
-    parts = words.split(subject.name)
+  for name in names {
+    parts = words.split(name.spelling)
     is_proper = parts.last()?.is_capitalized == true
-    _ = finder.names.get_or_insert(subject.key, Name { subject, is_proper })
+    _ = finder.by_key.get_or_insert(name.key, Pattern { name: name.id(), is_proper })
     finder.most_words = max(finder.most_words, parts.size)
   }
 
   finder
 }
 
-// The mentions are in order and don't overlap.
-pub fn Finder.find(self, text: Str) -> List<Mention> {
+// They're in order and don't overlap.
+pub fn Finder.find(self, text: Str) -> List<Occurrence> {
   all = words.split(text)
-  var found = List<Mention>()
+  var found = List<Occurrence>()
   for i, word in all {
     if word.start < (found.last()?.end else 0) { continue }
-    if @longest_name(all[i..min(all.size, i + @most_words)]) is some(mention) {
-      found.push(mention)
+    if @longest_name(all[i..min(all.size, i + @most_words)]) is some(occurrence) {
+      found.push(occurrence)
     }
   }
 
@@ -39,18 +39,21 @@ pub fn Finder.find(self, text: Str) -> List<Mention> {
 }
 
 // The longest name that `run` begins with.
-fn Finder.longest_name(self, run: [Word]) -> Mention? {
-  var key = "", longest: Mention? = none
+fn Finder.longest_name(self, run: [Word]) -> Occurrence? {
+  var key = "", longest: Occurrence? = none
   for word in run {
     if not key.is_empty() { key.add("-") }
     key.add(word.key)
-    if @names.get(key) is some(name) and (word.is_capitalized or not name.is_proper) {
-      longest = Mention { subject: name.subject, start: run[0].start, end: word.end }
+    if @by_key.get(key) is some(pattern) and (word.is_capitalized or not pattern.is_proper) {
+      longest = Occurrence { name: pattern.name, start: run[0].start, end: word.end }
     }
   }
 
   longest
 }
+
+// An occurrence of any of a subject's names.
+pub data Mention { subject: Subject, start: Size, end: Size }
 
 // A stretch of a note's text, which links to `subject` if it's a name.
 pub data Passage { text: Text, subject: Subject? = none }

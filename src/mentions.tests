@@ -2,12 +2,23 @@ import unicode
 
 fn finder() -> Finder {
   names = ["Nils", "Old Nils", "Nils Holm", "Hope", "The lighthouse", "Åse"]
-  Finder(names.map(name => Subject { kind: :character, key: words.key_of(name), name }))
+  Finder(names.map(name => Name { kind: :character, key: words.key_of(name), spelling: name }))
+}
+
+// Here each name is a subject of its own.
+fn passages_of(text: Str) -> List<Passage> {
+  found = finder().find(text).map(it => Mention {
+    subject: Subject { kind: it.name.kind, key: it.name.key, name: it.name.key },
+    start: it.start,
+    end: it.end,
+  })
+
+  passages(text, found)
 }
 
 // Puts brackets round each name that's found.
 fn marked(text: Str) -> Text {
-  parts = passages(text, finder().find(text))
+  parts = passages_of(text)
   parts.map(it => if it.subject is none { it.text } else { "[{it.text}]" }).join("")
 }
 
@@ -22,7 +33,7 @@ test "splitting a text into passages loses none of it" (pieces: List<(Text, Bool
   text = pieces
     .map(((piece, is_old)) => if is_old { "{piece} Old Åse" } else { "{piece}Nils " })
     .join("")
-  expect passages(text, finder().find(text)).map(it => it.text).join("") == text
+  expect passages_of(text).map(it => it.text).join("") == text
 }
 
 // Many emoji end in U+FE0F, which is a combining mark.

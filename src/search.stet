@@ -5,7 +5,7 @@ import server/backend { User }
 import ../share/subjects { NameId, Subject }
 import ./cards { Card }
 import ./entries { Summary }
-import ./guide { Guide, in_story_order, name_id, written_under }
+import ./guide { Guide, in_story_order, written_under }
 import ./state { Note, Reached, State }
 import ./words
 
@@ -103,7 +103,8 @@ fn Sought.new(guide: Guide, wanted: [Text]) -> Sought {
     others = guide.other_names_of(subject)
     if others.is_empty() { continue }
     rest = missing_from_names(guide, subject, wanted)
-    for name in others + [subject] { missing[name_id(name)] = rest }
+    for name in others { missing[name.id()] = rest }
+    missing[subject.heading()] = rest
   }
 
   Sought { words: wanted, missing }
@@ -115,7 +116,7 @@ fn Sought.is_in(self, note: Note) -> Bool {
 }
 
 fn missing_from_names(guide: Guide, subject: Subject, wanted: [Text]) -> List<Text> {
-  others = guide.other_names_of(subject).map(it => it.name)
+  others = guide.other_names_of(subject).map(it => it.spelling)
   searched = folded("{subject.name} {others.join(" ")}")
   wanted.filter(word => not searched.contains(word))
 }

@@ -1,20 +1,14 @@
 // A reader who knows that two names are one subject may write under the wrong one for an earlier
 // chapter, whose readers don't know that.
 import server/backend { User }
-import ../share/subjects { Kind, Subject }
+import ../share/subjects { Kind, Name }
 import ./guide { Guide, id_of, joins_in, written_under }
 import ./joins { Headings }
 import ./state { Reached, State }
 
 // The names that her draft's subject has notes under by `chapter`, and that aren't joined there to
 // the one that she has typed.
-export query in_draft(
-  user: User,
-  db: State,
-  kind: Kind,
-  name: Text,
-  chapter: Int,
-) -> List<Subject> {
+export query in_draft(user: User, db: State, kind: Kind, name: Text, chapter: Int) -> List<Name> {
   guide = Guide(db.reading(user))
   typed = id_of(kind, name)
   entry = guide.entry_named(typed) else return []
@@ -23,7 +17,7 @@ export query in_draft(
     Set.of(entry.notes.filter(it => it.note.chapter() <= chapter).map(it => written_under(it.note)))
   used.keys()
     .filter(it => there.of(it) != there.of(typed))
-    .filter_map(it => guide.name(it)?.subject)
+    .filter_map(it => guide.introduction_of(it)?.name)
 }
 
 // Her notes as they are for a reader whose bookmark is at `chapter`.

@@ -64,7 +64,8 @@ test "a draft is offered each name that has notes by its chapter, and isn't join
     ]
 
     for (name, chapter, offered) in drafts {
-      expect ann.send(Server.separate_names.in_draft(:character, name, chapter)).map(it => it.name)
+      expect ann.send(Server.separate_names.in_draft(:character, name, chapter))
+          .map(it => it.spelling)
         == offered
     }
 

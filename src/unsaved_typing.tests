@@ -134,7 +134,7 @@ test "when her bookmark goes back, her typing stays, loses its warning and gets 
     move_elsewhere(ann, tab, 4)
     expect tab.count(css(".early-name")) == 0 and tab.value(text_field) == "Fears Holm."
     tab.click("Add to the guide")
-    expect ann.send(Server.entries.names()).map(it => it.name) == ["Aksel"]
+    expect ann.send(Server.entries.names()).map(it => it.spelling) == ["Aksel"]
   })
 }
 

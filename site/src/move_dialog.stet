@@ -109,7 +109,7 @@ view LeftBehind(listed: [Related], edit ticked: Map<Text, Version>) {
               on.change={tick(edit @ticked, it.version, checked)}
             />
             <span>
-              <small>"{it.subject.name} · Chapter {it.version.chapter}"</small>
+              <small>"{it.written_under.spelling} · Chapter {it.version.chapter}"</small>
               <span class="story">{it.version.wording.text}</span>
               <OtherName name={it.version.wording.other_name}/>
             </span>

@@ -54,9 +54,9 @@ view NoteCard(card: Card, shows_subject: Bool, terms: [Text]) {
       </div>
       for earlier in card.replaces { <ReplacedBelief earlier={earlier} later_id={card.id}/> }
       for report in card.reports { <ReportLine report={report} note_id={card.id}/> }
-      for early in card.early_names key early.subject.key {
+      for early in card.early_names key early.name.key {
         <EarlyNameLine early={early}>
-          <a href="/write?about={early.subject.tag()}&chapter={card.version.chapter}">
+          <a href="/write?about={early.name.id().tag()}&chapter={card.version.chapter}">
             "Introduce the name sooner"
           </a>
         </EarlyNameLine>

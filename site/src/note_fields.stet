@@ -4,16 +4,16 @@ import editing { Draft }
 import icons { Icon }
 import text_search
 import widgets/combobox
-import ../../share/subjects { Kind, Subject }
+import ../../share/subjects { Kind, Name }
 import ../../src/early_names
 import ../../src/notes { Wording }
 import ../../src/separate_names
 import ./report_views { EarlyNameLine }
 
-// `known` are the subjects in the writer's own guide, and `first` is the earliest chapter to offer.
+// `known` are the names in the writer's own guide, and `first` is the earliest chapter to offer.
 pub view NoteFields(
   edit draft: Draft<Wording>,
-  known: [Subject],
+  known: [Name],
   bookmark: Int,
   first: Int = 1,
   adds_name: Bool = false,
@@ -73,10 +73,10 @@ view SeparateNameWarning(edit draft: Draft<Wording>, chapter: Int) {
       <div class="report separate-name">
         <Icon name={icons.triangle_alert}/>
         <span>
-          "Readers at chapter {chapter} take {@typed} and {other.name} for separate {@kind.name}s."
+          "Readers at chapter {chapter} take {@typed} and {other.spelling} for separate {@kind.name}s."
         </span>
-        <button type="button" class="link" on.click={switch_to(other.name)}>
-          "Write under {other.name}"
+        <button type="button" class="link" on.click={switch_to(other.spelling)}>
+          "Write under {other.spelling}"
         </button>
       </div>
     }
@@ -89,7 +89,7 @@ view EarlyNameWarning(kind: Kind, name: Str, other_name: Str, text: Str, chapter
   live found = @kept.value else []
 
   <div role="status" class="warnings">
-    for early in @found key early.subject.key { <EarlyNameLine early={early}/> }
+    for early in @found key early.name.key { <EarlyNameLine early={early}/> }
     if not @found.is_empty() {
       <small class="muted">
         "If the book hasn't given the name by chapter {chapter}, choose a later one."
@@ -98,7 +98,7 @@ view EarlyNameWarning(kind: Kind, name: Str, other_name: Str, text: Str, chapter
   </div>
 }
 
-view NameField(edit draft: Draft<Wording>, known: [Subject]) {
+view NameField(edit draft: Draft<Wording>, known: [Name]) {
   live typed = @draft.name.text()
   live matches = suggestions(known, @typed)
 
@@ -110,12 +110,12 @@ view NameField(edit draft: Draft<Wording>, known: [Subject]) {
       value={edit @draft.name}
       options={@matches}
       on.pick={
-        editing.enter(edit @draft.name, value.name)
+        editing.enter(edit @draft.name, value.spelling)
         @draft.kind.set(value.kind)
       }
     >
-      view row(subject) {
-        "{subject.name} " <small class="muted">{subject.kind.label}</small>
+      view row(name) {
+        "{name.spelling} " <small class="muted">{name.kind.label}</small>
       }
     </NameInput>
     <small class="muted">
@@ -124,10 +124,11 @@ view NameField(edit draft: Draft<Wording>, known: [Subject]) {
   </div>
 }
 
-view OtherNameField(edit draft: Draft<Wording>, known: [Subject], has_focus: Bool) {
+view OtherNameField(edit draft: Draft<Wording>, known: [Name], has_focus: Bool) {
   live typed = @draft.other_name.text()
   live others = known.filter(it => {
-    it.kind == @draft.kind.value() and not text_search.equals_no_case(it.name, @draft.name.text())
+    it.kind == @draft.kind.value()
+      and not text_search.equals_no_case(it.spelling, @draft.name.text())
   })
 
   live matches = suggestions(@others, @typed)
@@ -139,9 +140,9 @@ view OtherNameField(edit draft: Draft<Wording>, known: [Subject], has_focus: Boo
       autofocus={has_focus}
       value={edit @draft.other_name}
       options={@matches}
-      on.pick={editing.enter(edit @draft.other_name, value.name)}
+      on.pick={editing.enter(edit @draft.other_name, value.spelling)}
     >
-      view row(subject) { {subject.name} }
+      view row(name) { {name.spelling} }
     </NameInput>
     <small class="muted">
       "Optional. The two names become one entry, from the chapter you choose below."
@@ -151,7 +152,7 @@ view OtherNameField(edit draft: Draft<Wording>, known: [Subject], has_focus: Boo
 
 // The page doesn't restore a field whose `on.input` changes a record or a list, as a Combobox's
 // does, though it restores the rest of the form. So this opens its list `on.beforeinput`.
-view NameInput(options: [Subject], on.pick: Subject, row: view(Subject), ...input) {
+view NameInput(options: [Name], on.pick: Name, row: view(Name), ...input) {
   live list = combobox.choices(options, on.pick: on.pick(value))
 
   <input
@@ -169,12 +170,12 @@ view NameInput(options: [Subject], on.pick: Subject, row: view(Subject), ...inpu
     ...
   />
   <combobox.Listbox list={@list}>
-    view row(subject) { row(subject) }
+    view row(name) { row(name) }
   </combobox.Listbox>
 }
 
-fn suggestions(known: [Subject], typed: Str) -> List<Subject> {
-  var matches = known.filter(it => text_search.contains(it.name, typed))
+fn suggestions(known: [Name], typed: Str) -> List<Name> {
+  var matches = known.filter(it => text_search.contains(it.spelling, typed))
   matches.truncate(8)
   matches
 }

@@ -2,7 +2,7 @@
 import editing { Draft }
 import form_state
 import router
-import ../../share/subjects { Kind, Subject }
+import ../../share/subjects { Kind, Name }
 import ../../src/bookmarks { Progress }
 import ../../src/entries
 import ../../src/notes { Version, Whereabouts, Wording }
@@ -22,7 +22,7 @@ view WriteScreen(
   live known = await Server.entries.names()
 
   // The address may be from further on, or from whoever was signed in before.
-  live subject = @known.first_where(it => it.tag() == about)
+  live given = @known.first_where(it => it.id().tag() == about)
 
   <title>"Write a note"</title>
   <h1>"Write a note"</h1>
@@ -32,8 +32,8 @@ view WriteScreen(
     </ReadOnFirst>
   } else {
     <NewNoteForm
-      kind={@subject?.kind else :character}
-      name={@subject?.name else ""}
+      kind={@given?.kind else :character}
+      name={@given?.spelling else ""}
       chapter={chapter}
       adds_name={adds_name}
       known={@known}
@@ -83,7 +83,7 @@ view ReadOnFirst(progress: Progress, children: view()) {
 view NewNoteForm(
   kind: Kind,
   name: Str,
-  known: [Subject],
+  known: [Name],
   bookmark: Int,
   chapter: Int? = none,
   earlier: Version? = none,

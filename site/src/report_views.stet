@@ -3,7 +3,7 @@ import calls
 import icons { Icon }
 import widgets/dialog
 import ../../src/cards { Card, ShownReport }
-import ../../src/guide { Name }
+import ../../src/guide { Introduction }
 import ../../src/notes { Version }
 import ../../src/reports
 import ./note_words { Quote }
@@ -49,10 +49,10 @@ pub view ReportLine(report: ShownReport, note_id: Str) {
   </div>
 }
 
-pub view EarlyNameLine(early: Name, children: view()) {
+pub view EarlyNameLine(early: Introduction, children: view()) {
   <div class="report early-name">
     <Icon name={icons.triangle_alert}/>
-    <span>"{early.subject.name} isn't in the guide until chapter {early.first_chapter}."</span>
+    <span>"{early.name.spelling} isn't in the guide until chapter {early.first_chapter}."</span>
     children()
   </div>
 }
