@@ -42,8 +42,7 @@ pub fn Finder.find(self, text: Str) -> List<Occurrence> {
 fn Finder.longest_name(self, run: [Word]) -> Occurrence? {
   var key = "", longest: Occurrence? = none
   for word in run {
-    if not key.is_empty() { key.add("-") }
-    key.add(word.key)
+    words.extend_key(edit key, word)
     if @by_key.get(key) is some(pattern) and (word.is_capitalized or not pattern.is_proper) {
       longest = Occurrence { name: pattern.name, start: run[0].start, end: word.end }
     }

@@ -61,6 +61,8 @@ pub proof fn spelling_changes_nothing(user: User, db: State, one: Terms, other: 
   claim if find(user, db, one) returns found {
     find(user, db, other) returns it and identical(it, found)
   }
+
+  words.same_key_has_same_words(one, other)
 }
 
 fn first_cards(guide: Guide, matches: [Reached]) -> List<Card> {
@@ -83,8 +85,9 @@ spec fn is_found(reached: Reached, sought: Sought) -> Bool {
   not reached.is_replaced and sought.words.size > 0 and sought.is_in(reached.note)
 }
 
+// Folding leaves nothing of a word that's only a mark for stretching Arabic letters.
 fn words_in(terms: Str) -> List<Text> {
-  text_search.fold(words.key_of(terms)).replace("-", " ").words().list().map(word => Text(word))
+  words.word_keys(terms).map(key => text_search.fold(key)).filter(word => not word.is_empty())
 }
 
 // A text in the form that `words_in` gives. A name's key knows the case of more letters than
