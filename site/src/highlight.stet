@@ -1,8 +1,8 @@
 // Text in which the words of a search are marked.
 import text_search
 
-pub view Highlighted(text: Str, terms: [Text]) {
-  for i, piece in pieces(text, terms) key i {
+pub view Highlighted(text: Str, marked_words: [Text]) {
+  for i, piece in pieces(text, marked_words) key i {
     if piece.is_match { <mark>{piece.text}</mark> } else { "{piece.text}" }
   }
 }
@@ -10,8 +10,8 @@ pub view Highlighted(text: Str, terms: [Text]) {
 data Piece { text: Text, is_match: Bool }
 
 // Matches that overlap are marked as one, so that the "s" of "Olav's" doesn't hide a longer word.
-fn pieces(text: Str, terms: [Text]) -> List<Piece> {
-  spans = terms.flat_map(word => text_search.find_all(text, word))
+fn pieces(text: Str, marked_words: [Text]) -> List<Piece> {
+  spans = marked_words.flat_map(word => text_search.find_all(text, word))
   var found = List<Piece>(), done = 0, marked_from = 0
   for span in spans.sorted_by(it => it.start) {
     if span.start < done {

@@ -14,11 +14,11 @@ import ./subject_views { address_of }
 import ./writer_dialog { WriterDialog }
 
 // On a subject's own page, each note is headed by its chapter. Elsewhere it needs the name too.
-// `terms` are the words of a search, to mark.
-pub view NoteList(cards: [Card], shows_subject: Bool = false, terms: [Text] = []) {
+// `marked_words` are those that a search looked for.
+pub view NoteList(cards: [Card], shows_subject: Bool = false, marked_words: [Text] = []) {
   <ol class="notes">
     for card in cards {
-      <NoteCard card={card} shows_subject={shows_subject} terms={terms}/>
+      <NoteCard card={card} shows_subject={shows_subject} marked_words={marked_words}/>
     }
   </ol>
 }
@@ -31,7 +31,7 @@ pub view EarlierBeliefs(cards: [Card], shows_subject: Bool = false) {
   </details>
 }
 
-view NoteCard(card: Card, shows_subject: Bool, terms: [Text]) {
+view NoteCard(card: Card, shows_subject: Bool, marked_words: [Text]) {
   <li tabindex="-1" class.replaced={card.replaced_by is not none}>
     <span class="chapter"><small>"Chapter "</small>{card.version.chapter}</span>
     <div class="note">
@@ -41,7 +41,7 @@ view NoteCard(card: Card, shows_subject: Bool, terms: [Text]) {
       if not card.is_under_heading {
         <small class="written-under">"Written under {card.version.wording.name}"</small>
       }
-      <NoteText card={card} terms={terms}/>
+      <NoteText card={card} marked_words={marked_words}/>
       <OtherName name={card.version.wording.other_name}/>
       <div class="byline">
         <span class="writer">
@@ -66,14 +66,14 @@ view NoteCard(card: Card, shows_subject: Bool, terms: [Text]) {
   </li>
 }
 
-view NoteText(card: Card, terms: [Text]) {
+view NoteText(card: Card, marked_words: [Text]) {
   <p class="story">
     for i, passage in card.passages key i {
       match passage.subject {
         some(subject) => <a href={address_of(subject)}>
-          <Highlighted text={passage.text} terms={terms}/>
+          <Highlighted text={passage.text} marked_words={marked_words}/>
         </a>
-        none => <Highlighted text={passage.text} terms={terms}/>
+        none => <Highlighted text={passage.text} marked_words={marked_words}/>
       }
     }
   </p>

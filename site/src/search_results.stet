@@ -32,7 +32,7 @@ pub view SearchResults(terms: Terms, bookmark: Int) {
   if not results.notes.is_empty() {
     <div class="stack">
       <h2>"Notes " <span class="count">{results.note_count}</span></h2>
-      <NoteList cards={results.notes} shows_subject={true} terms={results.words}/>
+      <NoteList cards={results.notes} shows_subject={true} marked_words={results.words}/>
       if results.note_count > results.notes.size {
         <p class="muted">
           "These are the first {results.notes.size}. Add a word to narrow them down."
