@@ -35,6 +35,14 @@ pub type Reading {
 
 pub fn Reading.reader_name(self, reader_id: Str) -> Text { @reader_names.get(reader_id) else "" }
 
+// The note, if she has reached it. This doesn't call the code's own tests, or a mistake in one
+// would change the rule along with it.
+pub spec fn State.known(self, reader_id: Str, id: Str) -> Note? {
+  note = try @notes.row(id)
+  bookmark = @bookmarks.row(reader_id) else 0
+  if note.written_for <= bookmark and (note.held_until else 0) <= bookmark { note } else { none }
+}
+
 // The notes that she has reached, each of which is replaced once she has also reached a note that's
 // marked as replacing it. The queries' claims say what they show in terms of this.
 pub spec fn State.reached_by(self, reader_id: Str) -> [Reached] {
@@ -193,69 +201,28 @@ pub fn State.check_has_finished(self, user: User, chapter: Chapter) {
   }
 }
 
-// ## Replacing a note
-
-pub fn State.mark_replacement(edit self, user: User, earlier_id: Str, later_id: Str) {
-  // Any reader may mark two notes that she has reached, if they're in order.
-  claim succeeds
-    == ((old self).known(user.id, earlier_id) is some(earlier)
-      and (old self).known(user.id, later_id) is some(later)
-      and earlier.chapter() < later.chapter())
-  claim if succeeds { @marks.row((earlier_id, later_id)) is not none }
-
-  begins = @note(user, earlier_id, :read).chapter()
-  if @note(user, later_id, :read).chapter() <= begins {
-    fail calls.invalid("A replacement has to come after chapter {begins}, where the belief begins.")
-  }
-
-  if @marks.has((earlier_id, later_id)) { return }
-  @marks.insert((earlier_id, later_id), Mark { marked_by: user.id })
-}
+// ## Acting on a mark
 
 pub fn Reading.may_unmark(self, replacement: Replacement) -> Bool {
   replacement.marked_by == @reader_id or @is_librarian
 }
 
-pub fn State.unmark_replacement(edit self, user: User, earlier_id: Str, later_id: Str) {
-  claim if succeeds { @marks.row((earlier_id, later_id)) is none }
-
-  _ = @note(user, earlier_id, :read)
-  _ = @note(user, later_id, :read)
-  mark = @marks.get((earlier_id, later_id)) else return
+fn check_may_unmark(user: User, mark: Mark) {
   if mark.marked_by != user.id and not is_librarian(user) {
     fail calls.forbidden("Only whoever marked this replacement, or a librarian, can undo it.")
   }
-
-  @marks.remove((earlier_id, later_id))
 }
 
-// ## Reporting a note
+// ## Acting on a report
 
 fn may_handle_report(user: User, reporter_id: Str) -> Bool {
   reporter_id == user.id or is_librarian(user)
 }
 
-// Returns true if the note had no open report, which the reporter mustn't be told. If she's
-// changing her report, it keeps its id.
-pub fn State.add_report(
-  edit self,
-  user: User,
-  note_id: Str,
-  belongs_in: Chapter?,
-  new_id: Text,
-) -> Bool {
-  claim if succeeds { result != (old self).is_reported(note_id) }
-
-  _ = @note(user, note_id, :read)
-  open = @reports.all().under(note_id).keys()
-  prove every reporter_id: Text {
-    open.has((note_id, reporter_id)) == (@reports.row((note_id, reporter_id)) is not none)
+fn check_may_close_report(user: User, reporter_id: Str) {
+  if not may_handle_report(user, reporter_id) {
+    fail calls.forbidden("Only a librarian can dismiss someone else's report.")
   }
-
-  prove if open.first() is some(key) { @reports.row((note_id, key.1)) is not none }
-  id = if @reports.get((note_id, user.id)) is some(earlier) { earlier.id } else { some(new_id) }
-  @reports.put((note_id, user.id), Report { belongs_in, id })
-  open.is_empty()
 }
 
 pub data Reported { note: Note, belongs_in: Chapter? }
@@ -280,16 +247,6 @@ pub fn State.reported_to(self, member: Member, about: ReportRef) -> Reported? {
   Reported { note: try @notes.get(about.note_id), belongs_in: report.belongs_in }
 }
 
-// The answer doesn't depend on whether there's such a report, so it can't be used to look for one.
-pub fn State.close_report(edit self, user: User, note_id: Str, reporter_id: Str) {
-  _ = @note(user, note_id, :read)
-  if not may_handle_report(user, reporter_id) {
-    fail calls.forbidden("Only a librarian can dismiss someone else's report.")
-  }
-
-  @reports.remove((note_id, reporter_id))
-}
-
 // ## Acting on an account
 
 // This is the rule that server/members has for disabling someone.
@@ -303,42 +260,4 @@ pub fn account_to_change(user: User, accounts: Members, id: Str) -> Member {
   member = accounts.get(id) else fail calls.not_found("There's no such account.")
   if not may_change(user, member) { fail calls.forbidden("You can't change that account.") }
   member
-}
-
-// Removes someone's notes, marks and reports, but only those that `user` has reached.
-pub fn State.remove_work(edit self, user: User, writer_id: Str) {
-  claim @lacks_work_of(old self, user.id, writer_id)
-
-  marked = @marks.all().keys().filter(key => {
-    @marks.get(key)?.marked_by == writer_id
-      and @has_reached(user.id, key.0)
-      and @has_reached(user.id, key.1)
-  })
-
-  reported =
-    @reports.all().keys().filter(key => key.1 == writer_id and @has_reached(user.id, key.0))
-  written = @notes.all()
-    .keys()
-    .filter(id => @notes.get(id)?.writer_id == writer_id and @has_reached(user.id, id))
-  prove every id: Text {
-    written.has(id) == (@known(user.id, id)?.writer_id == writer_id)
-  }
-
-  prove every key: (Text, Text) {
-    marked.has(key)
-      == (@marks.row(key)?.marked_by == writer_id
-        and @known(user.id, key.0) is not none
-        and @known(user.id, key.1) is not none)
-  }
-
-  prove every key: (Text, Text) {
-    reported.has(key)
-      == (@reports.row(key) is not none
-        and key.1 == writer_id
-        and @known(user.id, key.0) is not none)
-  }
-
-  remove_rows(edit @marks, marked)
-  remove_rows(edit @reports, reported)
-  @remove_notes(written)
 }

@@ -22,72 +22,6 @@ pub spec fn State.looks_like(self, other: State, user: User) -> Bool {
     })
 }
 
-// No row has this id, as is true of one that has just been drawn at random.
-pub spec fn State.is_unused(self, id: Str) -> Bool {
-  @notes.row(id) is none
-    and (every key: (Text, Text) {
-      if key.0 == id or key.1 == id { @marks.row(key) is none }
-    })
-    and (every key: (Text, Text) {
-      if key.0 == id { @reports.row(key) is none }
-    })
-}
-
-// This doesn't call the code's own tests, or a mistake in one would change the rule along with it.
-pub spec fn State.known(self, reader_id: Str, id: Str) -> Note? {
-  note = try @notes.row(id)
-  bookmark = @bookmarks.row(reader_id) else 0
-  if note.written_for <= bookmark and (note.held_until else 0) <= bookmark { note } else { none }
-}
-
-pub spec fn State.hold_on(self, id: Str) -> Chapter? { @notes.row(id)?.held_until }
-
-pub spec fn State.has_mark(self, earlier_id: Str, later_id: Str) -> Bool {
-  @marks.row((earlier_id, later_id)) is not none
-}
-
-pub spec fn State.is_reported(self, note_id: Str) -> Bool {
-  any reporter_id: Text { @reports.row((note_id, reporter_id)) is not none }
-}
-
-// This report is saved, under its earlier id if it's only been changed. Apart from the mails,
-// nothing else has changed.
-pub spec fn State.has_added(self, before: State, report: ReportRef, belongs_in: Chapter?) -> Bool {
-  key = (report.note_id, report.reporter_id)
-  id = if before.reports.row(key) is some(earlier) { earlier.id } else { some(report.id) }
-  identical(self, State { ..before, reports: @reports, report_mails: @report_mails })
-    and @reports.differs_only_at(before.reports, key)
-    and identical(@reports.row(key), some(Report { belongs_in, id }))
-}
-
-// Every mark is as it was, and so is every note but this one.
-pub spec fn State.keeps_all_but(self, before: State, id: Str) -> Bool {
-  @notes.differs_only_at(before.notes, id) and identical(@marks, before.marks)
-}
-
-// All of the writer's work that the librarian had reached is gone, and so are other people's marks
-// and reports on those notes. Nothing else has changed.
-pub spec fn State.lacks_work_of(self, before: State, librarian_id: Str, writer_id: Str) -> Bool {
-  identical(self, State { ..before, notes: @notes, marks: @marks, reports: @reports })
-    and (every id: Text {
-      is_gone = before.known(librarian_id, id)?.writer_id == writer_id
-      identical(@notes.row(id), if is_gone { none } else { before.notes.row(id) })
-    })
-    and (every key: (Text, Text) {
-      was = before.marks.row(key)
-      (earlier, later) = (before.known(librarian_id, key.0), before.known(librarian_id, key.1))
-      is_gone = earlier?.writer_id == writer_id
-        or later?.writer_id == writer_id
-        or (earlier is not none and later is not none and was?.marked_by == writer_id)
-      identical(@marks.row(key), if is_gone { none } else { was })
-    })
-    and (every key: (Text, Text) {
-      is_gone = before.known(librarian_id, key.0) is some(note)
-        and (note.writer_id == writer_id or key.1 == writer_id)
-      identical(@reports.row(key), if is_gone { none } else { before.reports.row(key) })
-    })
-}
-
 proof fn notes_are_in_order(db: State, reader_id: Str) {
   claim db.notes_reached(reader_id).strictly_sorted((a, b) => a.0 < b.0)
 

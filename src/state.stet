@@ -1,5 +1,7 @@
-// What the server saves. rules.stet says how it may change, and access.stet who may see what.
+// What the server saves. access.stet says who may see and do what, changes.stet makes the changes
+// and says what each one promises, and rules.stet says what none of them may do.
 part access
+part changes
 part look_alike
 part mail_limit
 part rules
@@ -112,116 +114,3 @@ pub fn State.bookmark_of(self, reader_id: Str) -> Bookmark {
 }
 
 pub fn State.furthest_bookmark(self) -> Int { @bookmarks.all().values().max() else 0 }
-
-// ## Changing the private tables
-
-pub fn State.add_note(edit self, id: Str, take note: Note) { @notes.insert(id, note) }
-pub fn State.put_note(edit self, id: Str, take note: Note) { @notes.put(id, note) }
-
-pub fn State.remove_note(edit self, id: Text) {
-  claim @has_lost(old self, it => it == id)
-
-  @remove_notes([id])
-}
-
-// This goes through the marks and the reports once, however many notes there are.
-fn State.remove_notes(edit self, ids: [Text]) {
-  claim @has_lost(old self, it => ids.has(it))
-
-  gone = Set.of(ids)
-  marked = @marks.all().keys().filter(key => gone.has(key.0) or gone.has(key.1))
-  reported = @reports.all().keys().filter(key => gone.has(key.0))
-  remove_rows(edit @notes, ids)
-  remove_rows(edit @marks, marked)
-  remove_rows(edit @reports, reported)
-}
-
-// These notes are gone, with their marks and reports, and nothing else has changed.
-spec fn State.has_lost(self, before: State, is_gone: fn(Text) -> Bool) -> Bool {
-  identical(self, State { ..before, notes: @notes, marks: @marks, reports: @reports })
-    and (every id: Text {
-      identical(@notes.row(id), if is_gone(id) { none } else { before.notes.row(id) })
-    })
-    and (every key: (Text, Text) {
-      was = before.marks.row(key)
-      identical(@marks.row(key), if is_gone(key.0) or is_gone(key.1) { none } else { was })
-    })
-    and (every key: (Text, Text) {
-      identical(@reports.row(key), if is_gone(key.0) { none } else { before.reports.row(key) })
-    })
-}
-
-fn remove_rows<K: store.SavedKey + Equal, V: Copy + Owned>(
-  edit rows: store.Table<K, V>,
-  keys: [K],
-) {
-  claim every key: K {
-    identical(rows.row(key), if keys.has(key) { none } else { (old rows).row(key) })
-  }
-
-  for done, key in keys {
-    invariant every it: K {
-      identical(rows.row(it), if keys[..done].has(it) { none } else { (old rows).row(it) })
-    }
-
-    rows.remove(key)
-  }
-}
-
-pub fn State.move_notes(edit self, ids: [Text], to: Chapter) {
-  claim @has_moved(old self, ids, to)
-
-  for done, id in ids {
-    invariant @has_moved(old self, ids[..done], to)
-
-    note = @notes.get(id) else panic("the caller has found each of them")
-    @notes.put(id, moved(note, to))
-    if to > note.chapter() { @answer_reports(id, to) }
-  }
-}
-
-// These notes are moved, the reports that this answers are closed, and nothing else has changed.
-pub spec fn State.has_moved(self, before: State, ids: [Text], to: Chapter) -> Bool {
-  identical(self, State { ..before, notes: @notes, reports: @reports })
-    and (every id: Text {
-      was = before.notes.row(id)
-      identical(
-        @notes.row(id),
-        if ids.has(id) and was is some(note) { some(moved(note, to)) } else { was },
-      )
-    })
-    and (every key: (Text, Text) {
-      was = before.reports.row(key)
-      is_answered = ids.has(key.0)
-        and before.notes.row(key.0) is some(note)
-        and note.chapter() < to
-        and (was?.belongs_in else to) <= to
-      identical(@reports.row(key), if is_answered { none } else { was })
-    })
-}
-
-fn moved(note: Note, to: Chapter) -> Note {
-  claim if to >= note.written_for { result.chapter() == to }
-
-  Note { ..note, held_until: some(to) }
-}
-
-// Closes the reports that asked for no later a chapter than this.
-fn State.answer_reports(edit self, note_id: Str, chapter: Chapter) {
-  claim identical(self, State { ..old self, reports: @reports })
-  claim every key: (Text, Text) {
-    was = (old @reports).row(key)
-    is_answered = key.0 == note_id and (was?.belongs_in else chapter) <= chapter
-    identical(@reports.row(key), if is_answered { none } else { was })
-  }
-
-  open = @reports.all().under(note_id).to_list()
-  for done, (key, report) in open {
-    invariant every it: (Text, Text) {
-      is_closed = any (k, r) in open[..done] { k == it and (r.belongs_in else chapter) <= chapter }
-      identical(@reports.row(it), if is_closed { none } else { (old @reports).row(it) })
-    }
-
-    if (report.belongs_in else chapter) <= chapter { @reports.remove(key) }
-  }
-}
