@@ -8,115 +8,92 @@ pub State is saved_state.Stored {
   staff_role = Role.librarian.rank()  // The lowest rank for an export that takes `Staff`.
 
   fn rules(before: State, after: State, edit tx: saved_state.Tx) {
-    State { names, book, bookmarks, notes, marks, reports, report_mails } = after
-    by_librarian = tx.role >= Role.librarian.rank()
-    bookmark = before.bookmark_of(tx.user_id)
+    // A new table won't compile until it's listed here, as a reminder to give it rules.
+    State { names: _, book: _, bookmarks: _, notes: _, marks: _, reports: _, report_mails: _ } =
+      after
 
-    only_own_name = names.all_changes(before.names, (member_id, _, _) => member_id == tx.user_id)
-    tx.guard_rule("only a librarian can set someone else's name", only_own_name or by_librarian)
-
-    kept_book =
-      tx.keeps_rule("only a librarian changes the book", book == before.book or by_librarian)
-    proved require kept_book
-
-    only_own_bookmark =
-      bookmarks.all_changes(before.bookmarks, (reader_id, _, _) => reader_id == tx.user_id)
-    kept_own_bookmark = tx.keeps_rule("only she can move her bookmark", only_own_bookmark)
-    proved require kept_own_bookmark
-
-    only_read_chapters = notes.all_old_rows(before.notes, note => note.chapter() <= bookmark)
-      and notes.all_new_values(before.notes, note => note.written_for, it => it <= bookmark)
-    kept_read_chapters =
-      tx.keeps_rule("nobody writes or touches a note beyond her bookmark", only_read_chapters)
-    proved require kept_read_chapters
-
-    // A belief's marks go with it, even those whose replacements she hasn't reached. Refusing would
-    // tell her that it has one.
-    only_reached_marks = marks.all_changes(before.marks, (key, _, mark) => {
-      (mark is none and not (notes.has(key.0) and notes.has(key.1)))
-        or not (before.is_beyond(key.0, bookmark) or before.is_beyond(key.1, bookmark))
-    })
-
-    kept_reached_marks =
-      tx.keeps_rule("nobody touches a mark on a note beyond her bookmark", only_reached_marks)
-    proved require kept_reached_marks
-
-    only_reached_reports = reports.all_changes(before.reports, (key, _, report) => {
-      not before.is_beyond(key.0, bookmark) and (report is none or notes.has(key.0))
-    })
-
-    kept_reached_reports =
-      tx.keeps_rule("nobody touches a report on a note beyond her bookmark", only_reached_reports)
-    proved require kept_reached_reports
-
-    only_own_words = notes.all_changes(before.notes, (_, old_note, new_note) => {
-      respects_writer(old_note, new_note, tx.user_id, by_librarian)
-    })
-
-    kept_own_words = tx.keeps_rule("a note's words are its writer's own", only_own_words)
-    proved require kept_own_words
-
-    moves_nothing = notes.all_changes(before.notes, (_, old_note, new_note) => {
-      new_note is none or new_note?.held_until == old_note?.held_until
-    })
-
-    kept_moves = tx.keeps_rule("only a librarian moves a note", moves_nothing or by_librarian)
-    proved require kept_moves
-
-    lifts_no_hold = notes.all_changes(before.notes, (_, old_note, new_note) => {
-      new_note is none or old_note?.held_until is none or new_note?.held_until is not none
-    })
-
-    kept_holds = tx.keeps_rule("a note that has been moved is always held", lifts_no_hold)
-    proved require kept_holds
-
-    only_earlier_beliefs = marks.all_changes(before.marks, (key, _, mark) => {
-      mark is none or (mark?.marked_by == tx.user_id and after.are_in_order(key.0, key.1, bookmark))
-    })
-
-    kept_earlier_beliefs =
-      tx.keeps_rule("a reader marks a note as replacing an earlier one", only_earlier_beliefs)
-    proved require kept_earlier_beliefs
-
-    only_own_marks = marks.all_changes(before.marks, (key, mark, _) => {
-      mark is none
-        or mark?.marked_by == tx.user_id
-        or by_librarian
-        or not notes.has(key.0)
-        or not notes.has(key.1)
-    })
-
-    kept_own_marks = tx.keeps_rule("only its maker or a librarian undoes a mark", only_own_marks)
-    proved require kept_own_marks
-
-    only_own_reports = reports.all_changes(before.reports, (key, _, report) => {
-      key.1 == tx.user_id or (report is none and (by_librarian or not notes.has(key.0)))
-    })
-
-    kept_own_reports =
-      tx.keeps_rule("a report is its reporter's, until a librarian closes it", only_own_reports)
-    proved require kept_own_reports
-
-    // With the ten places that their type allows, this is the limit on a reader's mails.
-    keeps_counting = report_mails.all_changes(before.report_mails, (_, was, counted) => {
-      (was else []).all(mail => {
-        not mail.is_recent(tx.now) or (counted else []).any(it => it.report == mail.report)
-      })
-    })
-
-    kept_counting =
-      tx.keeps_rule("a mail keeps its place for 24 hours after it's sent", keeps_counting)
-    proved require kept_counting
+    rules_for_the_circle(before, after, edit tx)
+    rules_for_notes(before, after, edit tx)
+    rules_for_marks(before, after, edit tx)
+    rules_for_reports(before, after, edit tx)
+    rules_for_mails(before, after, edit tx)
   }
 
   fn invariants(before: State, after: State, edit checks: saved_state.Checks) {
     // This can be broken by moving a bookmark, or by shortening the book.
     last = after.last_chapter()
-    is_in_book = after.bookmarks.all_new_values(before.bookmarks, it => it, it => it <= last)
-      and (last >= before.last_chapter() or after.furthest_bookmark() <= last)
-    kept_in_book = checks.keeps_rule("no bookmark is past the end of the book", is_in_book)
-    proved require kept_in_book
+    is_in_book = checks.keeps_rule(
+      "no bookmark is past the end of the book",
+      after.bookmarks.all_new_values(before.bookmarks, it => it, it => it <= last)
+        and (last >= before.last_chapter() or after.furthest_bookmark() <= last),
+    )
+    proved require is_in_book
   }
+}
+
+fn is_by_librarian(tx: saved_state.Tx) -> Bool { tx.role >= Role.librarian.rank() }
+
+fn State.is_beyond(self, note_id: Str, bookmark: Int) -> Bool {
+  @notes.get(note_id) is some(note) and note.chapter() > bookmark
+}
+
+// ## Readers' names, the book and bookmarks
+
+fn rules_for_the_circle(before: State, after: State, edit tx: saved_state.Tx) {
+  tx.guard_rule(
+    "only a librarian can set someone else's name",
+    after.names.all_changes(before.names, (member_id, _, _) => member_id == tx.user_id)
+      or is_by_librarian(tx),
+  )
+
+  may_change_book = tx.keeps_rule(
+    "only a librarian changes the book",
+    after.book == before.book or is_by_librarian(tx),
+  )
+  proved require may_change_book
+
+  is_own_bookmark = tx.keeps_rule(
+    "only she can move her bookmark",
+    after.bookmarks.all_changes(before.bookmarks, (reader_id, _, _) => reader_id == tx.user_id),
+  )
+  proved require is_own_bookmark
+}
+
+// ## Notes
+
+fn rules_for_notes(before: State, after: State, edit tx: saved_state.Tx) {
+  bookmark = before.bookmark_of(tx.user_id)
+
+  is_reached = tx.keeps_rule(
+    "nobody writes or touches a note beyond her bookmark",
+    after.notes.all_old_rows(before.notes, note => note.chapter() <= bookmark)
+      and after.notes.all_new_values(before.notes, note => note.written_for, it => it <= bookmark),
+  )
+  proved require is_reached
+
+  is_own_words = tx.keeps_rule(
+    "a note's words are its writer's own",
+    after.notes.all_changes(before.notes, (_, old_note, new_note) => {
+      respects_writer(old_note, new_note, tx.user_id, is_by_librarian(tx))
+    }),
+  )
+  proved require is_own_words
+
+  may_move = tx.keeps_rule(
+    "only a librarian moves a note",
+    after.notes.all_changes(before.notes, (_, old_note, new_note) => {
+      new_note is none or new_note?.held_until == old_note?.held_until
+    }) or is_by_librarian(tx),
+  )
+  proved require may_move
+
+  stays_held = tx.keeps_rule(
+    "a note that has been moved is always held",
+    after.notes.all_changes(before.notes, (_, old_note, new_note) => {
+      new_note is none or old_note?.held_until is none or new_note?.held_until is not none
+    }),
+  )
+  proved require stays_held
 }
 
 // A note is none before it's written, and after it's removed.
@@ -132,12 +109,82 @@ fn respects_writer(old_note: Note?, new_note: Note?, user_id: Str, by_librarian:
   }
 }
 
-fn State.is_beyond(self, note_id: Str, bookmark: Int) -> Bool {
-  @notes.get(note_id) is some(note) and note.chapter() > bookmark
+// ## Marks
+
+fn rules_for_marks(before: State, after: State, edit tx: saved_state.Tx) {
+  bookmark = before.bookmark_of(tx.user_id)
+
+  // A belief's marks go with it, even those whose replacements she hasn't reached. Refusing would
+  // tell her that it has one.
+  is_reached = tx.keeps_rule(
+    "nobody touches a mark on a note beyond her bookmark",
+    after.marks.all_changes(before.marks, (key, _, new_mark) => {
+      (new_mark is none and not (after.notes.has(key.0) and after.notes.has(key.1)))
+        or not (before.is_beyond(key.0, bookmark) or before.is_beyond(key.1, bookmark))
+    }),
+  )
+  proved require is_reached
+
+  may_mark = tx.keeps_rule(
+    "a reader marks a note as replacing an earlier one",
+    after.marks.all_changes(before.marks, (key, _, new_mark) => {
+      new_mark is none
+        or (new_mark?.marked_by == tx.user_id and after.are_in_order(key.0, key.1, bookmark))
+    }),
+  )
+  proved require may_mark
+
+  may_undo = tx.keeps_rule(
+    "only its maker or a librarian undoes a mark",
+    after.marks.all_changes(before.marks, (key, old_mark, _) => {
+      old_mark is none
+        or old_mark?.marked_by == tx.user_id
+        or is_by_librarian(tx)
+        or not after.notes.has(key.0)
+        or not after.notes.has(key.1)
+    }),
+  )
+  proved require may_undo
 }
 
 fn State.are_in_order(self, earlier_id: Str, later_id: Str, bookmark: Int) -> Bool {
   @notes.get(earlier_id) is some(earlier)
     and @notes.get(later_id) is some(later)
     and earlier.chapter() < later.chapter() <= bookmark
+}
+
+// ## Reports and their mails
+
+fn rules_for_reports(before: State, after: State, edit tx: saved_state.Tx) {
+  bookmark = before.bookmark_of(tx.user_id)
+
+  is_reached = tx.keeps_rule(
+    "nobody touches a report on a note beyond her bookmark",
+    after.reports.all_changes(before.reports, (key, _, new_report) => {
+      not before.is_beyond(key.0, bookmark) and (new_report is none or after.notes.has(key.0))
+    }),
+  )
+  proved require is_reached
+
+  is_own_report = tx.keeps_rule(
+    "a report is its reporter's, until a librarian closes it",
+    after.reports.all_changes(before.reports, (key, _, new_report) => {
+      key.1 == tx.user_id
+        or (new_report is none and (is_by_librarian(tx) or not after.notes.has(key.0)))
+    }),
+  )
+  proved require is_own_report
+}
+
+fn rules_for_mails(before: State, after: State, edit tx: saved_state.Tx) {
+  // With the ten places that their type allows, this is the limit on a reader's mails.
+  still_counts = tx.keeps_rule(
+    "a mail keeps its place for 24 hours after it's sent",
+    after.report_mails.all_changes(before.report_mails, (_, was, counted) => {
+      (was else []).all(mail => {
+        not mail.is_recent(tx.now) or (counted else []).any(it => it.report == mail.report)
+      })
+    }),
+  )
+  proved require still_counts
 }
