@@ -150,8 +150,7 @@ view OtherNameField(edit draft: Draft<Wording>, known: [Name], has_focus: Bool) 
   </div>
 }
 
-// The page doesn't restore a field whose `on.input` changes a record or a list, as a Combobox's
-// does, though it restores the rest of the form. So this opens its list `on.beforeinput`.
+// This isn't a Combobox, and has no `on.input`, for the reason in unsaved_typing.stet.
 view NameInput(options: [Name], on.pick: Name, row: view(Name), ...input) {
   live list = combobox.choices(options, on.pick: on.pick(value))
 

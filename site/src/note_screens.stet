@@ -1,6 +1,5 @@
 // Writing a new note, writing one that replaces another, and revising one.
 import editing { Draft }
-import form_state
 import router
 import ../../share/subjects { Kind, Name }
 import ../../src/bookmarks { Progress }
@@ -11,6 +10,7 @@ import ./bookmark_dialog { BookmarkButton }
 import ./note_fields { NoteFields }
 import ./note_words { Quote }
 import ./shell { Shell }
+import ./unsaved_typing { typing_guard }
 
 // `about` is the tag of a name to fill in, and `adds_name` starts her at the field for another.
 view WriteScreen(
@@ -90,28 +90,25 @@ view NewNoteForm(
   adds_name: Bool = false,
 ) {
   live suggested = min(max(chapter else bookmark, 1), bookmark)
+  live other_name = earlier?.wording.other_name
   var draft = Draft<Wording>.blank().preset((edit new) => {
     new.kind.set(kind)
     editing.enter(edit new.name, name)
-    new.other_name.set(earlier?.wording.other_name)
+    new.other_name.set(@other_name)
     editing.enter(edit new.chapter, "{@suggested}")
   })
 
-  live start = starting_point("new-note", Setting {
-    chapter: @suggested,
-    kind,
-    name,
-    other_name: earlier?.wording.other_name,
-  })
+  live guard = typing_guard("new-note", @suggested, kind, name, @other_name, follows_note: false)
 
   <form
-    id="new-note"
+    id={@guard.form_id}
     class="card note-form"
     edits={edit @draft}
-    key={@start.key}
+    key={@guard.form_key}
     on.submit={show(await Server.notes.write(earlier?.id, form))}
   >
     <NoteFields
+      key={@guard.fields_key}
       draft={edit @draft}
       known={known}
       bookmark={bookmark}
@@ -130,7 +127,14 @@ view ReviseScreen(id: Text) at "/notes/{id}" in Shell {
   live progress = await Server.bookmarks.mine()
   live known = await Server.entries.names()
   var draft = Draft.of(@saved.wording)
-  live start = starting_point("revision", setting_of(@saved.wording))
+  live guard = typing_guard(
+    "revision",
+    @saved.wording.chapter,
+    @saved.wording.kind,
+    @saved.wording.name,
+    @saved.wording.other_name,
+    follows_note: true,
+  )
 
   <title>"Revise your note"</title>
   <h1>"Revise your note"</h1>
@@ -140,19 +144,17 @@ view ReviseScreen(id: Text) at "/notes/{id}" in Shell {
     </p>
   }
   <form
-    id="revision"
+    id={@guard.form_id}
     class="card note-form"
     edits={edit @draft}
-    key={(id, @start.key)}
+    key={(id, @guard.form_key)}
     on.submit={
       await Server.notes.revise(id, form)
       show(await Server.notes.whereabouts(id))
     }
   >
-    // These follow the saved note even once she has begun, and the form's key then no longer says
-    // what they had. With a key that a fresh form never has, her typing is always quoted.
     <NoteFields
-      key={@start.is_outdated}
+      key={@guard.fields_key}
       draft={edit @draft}
       known={@known}
       bookmark={@progress.bookmark}
@@ -162,35 +164,6 @@ view ReviseScreen(id: Text) at "/notes/{id}" in Shell {
       <button class="primary">"Save"</button>
     </footer>
   </form>
-}
-
-// What a form gives a note's text, unless she changes it.
-data Setting { chapter: Int, kind: Kind, name: Text, other_name: Text? }
-
-fn setting_of(wording: Wording) -> Setting {
-  Wording { chapter, kind, name, other_name, .. } = wording
-  Setting { chapter, kind, name, other_name }
-}
-
-// When she comes back to a form, the page restores only the fields that she changed, and quotes
-// them instead if the form's key is different. So the key is the setting that she began typing
-// with. It stays while she has unsaved changes, since a new key would empty the form.
-helper starting_point(form_id: Str, setting: Setting) {
-  var begun_with = setting
-  var has_changed = false
-  pub live key = @begun_with
-  pub live is_outdated = @has_changed  // even if the setting has since changed back
-
-  task follow_setting {
-    restart on (setting, form_state.is_dirty(form_id))
-
-    if not form_state.is_dirty(form_id) {
-      @begun_with = setting
-      @has_changed = false
-    } else if setting != @begun_with {
-      @has_changed = true
-    }
-  }
 }
 
 fn show(note: Whereabouts) { router.replace("/guide/{note.tag}") }
