@@ -12,11 +12,30 @@ pub State is saved_state.Stored {
     State { names: _, book: _, bookmarks: _, notes: _, marks: _, reports: _, report_mails: _ } =
       after
 
-    rules_for_the_circle(before, after, edit tx)
     rules_for_notes(before, after, edit tx)
     rules_for_marks(before, after, edit tx)
     rules_for_reports(before, after, edit tx)
     rules_for_mails(before, after, edit tx)
+
+    // The rest are about readers' names, the book and bookmarks. They stay here, since the prover
+    // only takes the rules above on to each mutation if this has a `proved require` of its own.
+    tx.guard_rule(
+      "only a librarian can set someone else's name",
+      after.names.all_changes(before.names, (member_id, _, _) => member_id == tx.user_id)
+        or is_by_librarian(tx),
+    )
+
+    may_change_book = tx.keeps_rule(
+      "only a librarian changes the book",
+      after.book == before.book or is_by_librarian(tx),
+    )
+    proved require may_change_book
+
+    is_own_bookmark = tx.keeps_rule(
+      "only she can move her bookmark",
+      after.bookmarks.all_changes(before.bookmarks, (reader_id, _, _) => reader_id == tx.user_id),
+    )
+    proved require is_own_bookmark
   }
 
   fn invariants(before: State, after: State, edit checks: saved_state.Checks) {
@@ -35,28 +54,6 @@ fn is_by_librarian(tx: saved_state.Tx) -> Bool { tx.role >= Role.librarian.rank(
 
 fn State.is_beyond(self, note_id: Str, bookmark: Int) -> Bool {
   @notes.get(note_id) is some(note) and note.chapter() > bookmark
-}
-
-// ## Readers' names, the book and bookmarks
-
-fn rules_for_the_circle(before: State, after: State, edit tx: saved_state.Tx) {
-  tx.guard_rule(
-    "only a librarian can set someone else's name",
-    after.names.all_changes(before.names, (member_id, _, _) => member_id == tx.user_id)
-      or is_by_librarian(tx),
-  )
-
-  may_change_book = tx.keeps_rule(
-    "only a librarian changes the book",
-    after.book == before.book or is_by_librarian(tx),
-  )
-  proved require may_change_book
-
-  is_own_bookmark = tx.keeps_rule(
-    "only she can move her bookmark",
-    after.bookmarks.all_changes(before.bookmarks, (reader_id, _, _) => reader_id == tx.user_id),
-  )
-  proved require is_own_bookmark
 }
 
 // ## Notes
