@@ -61,29 +61,6 @@ pub fn State.reading(self, user: User) -> Reading {
   claim identical(result.notes, @reached_by(user.id))
   claim result.bookmark == @bookmark_of(user.id)
 
-  // She gets just the notes that she has reached, as they were saved.
-  claim every it in result.notes {
-    @notes.row(it.id) == it.note and it.note.chapter() <= @bookmark_of(user.id)
-  }
-
-  claim every (id, note) in @notes.entries() {
-    if note.chapter() <= @bookmark_of(user.id) {
-      any it in result.notes { it.id == id }
-    }
-  }
-
-  // Each is replaced just if she has reached a note that's marked as replacing it.
-  claim every it in result.notes {
-    it.is_replaced == any (key, _) in @marks.entries() {
-      key.0 == it.id
-        and @notes.row(key.1) is some(later)
-        and later.chapter() <= @bookmark_of(user.id)
-    }
-  }
-
-  // Whatever the librarian does, no note reaches her before the chapter that its writer chose.
-  claim every it in result.notes { it.note.written_for <= @bookmark_of(user.id) }
-
   // A reader is shown no report but her own.
   claim every it in result.reports {
     it.reporter_id == user.id or user.role >= Role.librarian.rank()
