@@ -55,7 +55,7 @@ A *visitor* can only join or sign in. A *reader* keeps a bookmark, reads the gui
 ### Reports and their mail
 
 - A report has no words, only an optional chapter, which a librarian sees even if it's beyond her bookmark. The note stays visible meanwhile. Moving it later closes the reports that asked for no more than that.
-- Only a report on a note that has no open one is mailed, to each librarian who has reached the note by then. One who gets there later has it on her desk, so if no librarian has reached a note, nobody hears of its report. A further report or a changed one sends nothing, even if the first closes before its mail is sent.
+- Only a report on a note that has no open one is mailed. Each librarian who has reached the note by then gets a mail of her own, unless she's the reporter or is disabled. One who gets there later has it on her desk, so if no librarian has reached a note, nobody hears of its report. A further report or a changed one sends nothing, even if the first closes before its mail is sent.
 - The mail's subject is "A note was reported in" and the book's title. It gives the name that the note is written under and any other, its chapter and text, the reporter, any chapter that she suggests, and a link to the desk. Those are as they are when it's sent.
 - A mail that can't be sent is tried again for as long as its report is open. It's dropped if by then that has closed, even if its reporter has made another, or if the librarian has been disabled or made a reader, or the note is beyond her bookmark.
 - A librarian gets at most ten mails in 24 hours for one reader's reports, and the rest are never mailed. A mail counts for as long as she could still be sent it, and then for 24 hours from when it's sent, so the end of a long outage brings her his first ten at most. One that's dropped unsent doesn't count, and one that has to be repeated counts once.

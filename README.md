@@ -1,23 +1,56 @@
 # The Spoiler Safe Companion
 
-A reading circle's shared guide to a novel's characters and places, which shows each reader only what is known by her bookmark. Readers write short notes, each tied to a chapter, and mark the ones that replace an earlier belief. A note can give another name for its subject, and the two are one entry for those who have reached it. Readers can search the guide, follow the names in a note, look back over a chapter, and see how far it's safe to talk with each other. The librarian has a desk with reported notes and names that come too early, and moves them to a later chapter, along with any notes that would leave the name behind. She's mailed when a note that she has reached gets its first report. NOTES.md has the rules.
+The Companion is a web app for a reading circle whose members read the same novel months apart. Together they keep a guide to its characters and places, and each of them is shown only what is known by the chapter that she has reached.
+
+Readers write short *notes*, and tie each one to the chapter that reveals it. Everyone sets her own *bookmark*, which is the last chapter that she has finished. When the story overturns a belief, a later note *replaces* the earlier one, but only for those who have read that far.
+
+## Try it
+
+You need Stet, and Node 22.15 or later. Start the server from this folder:
 
     ADMIN_EMAIL=you@example.com ADMIN_PASSWORD=a-long-password stet run --watch
 
-Open http://127.0.0.1:8081, sign in as that first librarian, and describe the book. Anyone can then join, with a code that's mailed to her, which `stet run` prints. Librarians invite, rename and disable readers, and can remove a disabled reader's work in one step. Two people may have the same name, so a librarian should check a note's "Who wrote it?", which gives its writer's email address, before she disables anyone. Admins also give roles, and can demote or disable each other. It needs Node 22.15 or later.
+1. Open http://127.0.0.1:8081, and sign in with that address and password. You're the circle's first librarian.
+2. Press **Describe the book**. Enter `The Salt Road` by `Marit Vik`, with `40` chapters, and press **Save**.
+3. Press **Move my bookmark**, enter `12`, and press **Move it**. You can only write about chapters that you've finished.
+4. Press **Write a note**. Enter the name `Aksel` and the text `Drowned in the storm.`, choose chapter 3, and press **Add to the guide**.
+5. Open that note's **⋯** menu, and choose **Write what replaces it**. Enter `Fled to the mainland.`, choose chapter 8, and press **Add to the guide**.
+6. Press **Guide**, and move your bookmark to each of these chapters in turn.
 
-    stet prove              # proves the claims
-    stet test --scripts     # runs the tests, and the built server with 9,000 notes and a mail relay
-    stet accept             # records the stored types, after they change
+| With your bookmark at | The guide says |
+|-|-|
+| 2 | No notes up to chapter 2 |
+| 5 | Aksel: Drowned in the storm. |
+| 8 | Aksel: Fled to the mainland. |
+
+At chapter 2 even Aksel's name is hidden, and at chapter 5 nothing hints that he survives. From chapter 8, his page keeps the first note folded away, under "What we used to believe".
+
+Stop the server with Ctrl-C. What you wrote is saved in the folder data/.
+
+## What else it does
+
+Anyone can join, with a code that's mailed to her. When you run it as above, the server prints its mail and doesn't send it.
+
+**A reader** can search the guide, follow the names in a note, look back over a chapter, and see how far it's safe to talk with each of the others. Her note can give another name for a character or a place, and the two names are then one entry for those who have reached that note. If a note gives something away, she can report it.
+
+**A librarian** has a desk, which lists the reported notes and the names that may come too early. She can move a note to a later chapter, along with any others that would still give its name away. She's mailed when a note that she has reached gets its first report. Her own bookmark protects her too, so to look after the whole guide she puts it at the end.
+
+A librarian also invites, renames and disables readers, and can remove a disabled reader's work in one step. Two people may have the same name, so before she disables anyone she should check a note's "Who wrote it?", which gives its writer's email address.
+
+**An admin** is a librarian who also gives out roles. The first librarian is one, and admins can demote or disable each other.
+
+NOTES.md has the rules in detail.
 
 ## What's proved
 
-These are about the server, unless they say otherwise. They trust Stet's store and its sign-in, and say nothing of a call that panics or of how long a reply takes.
+`stet prove` shows that each of these holds for every input. They're about the server, unless they say otherwise. A *subject* is a character or a place, and a *mark* records that one note replaces another.
 
-- **Nothing beyond a reader's bookmark changes what she's told** (src/no_spoilers.stet). That goes for librarians too. The notes that she hasn't reached, with their marks and reports, make no difference to any of the following. Nor do other readers' reports, unless she's a librarian.
-  - Every list, page, search, count, warning and refusal. So nothing hints that two names will turn out to be one subject, or two again.
-  - The reply to each change that she makes, and all that she's told afterwards, until she moves her bookmark on. That supposes that a new note's random id isn't in use.
-  - What a mail tells her about a report. That hidden notes don't affect which mails she gets is only tested.
+The proofs trust Stet's store and its sign-in, and say nothing of a call that panics or of how long a reply takes.
+
+- **Nothing beyond a reader's bookmark changes what she's told** (src/no_spoilers.stet). That goes for librarians too. The notes that she hasn't reached, with their marks and reports, make no difference to her. Nor do other readers' reports, unless she's a librarian.
+  - They change no list, page, search, count, warning or refusal. So nothing hints that two names will turn out to be one subject, or two again.
+  - They don't change the reply to any change that she makes, or anything that she's told afterwards, until she moves her bookmark on. That supposes that a new note's random id isn't in use.
+  - They don't change what a mail tells her about a report. That hidden notes don't affect which mails she gets is only tested.
   - This proof leaves out signing in and looking after accounts, which can't call the functions that give out notes. A test fails if anything else is left out.
 - **A replaced note stays until she reaches its replacement, and no longer.** A note *stands* if she has reached it, and hasn't reached one that's marked as replacing it.
   - A subject's page, a chapter's recap and her own list show each of their standing notes once, with its whole text. They fold away just those that are replaced.
@@ -57,24 +90,40 @@ The page's own code can't fail because a number that someone types, or a positio
 
 ## What's only tested
 
-- The order of lists, a subject's connections, the names that a search finds, the warnings about early names and separate ones, and which notes are on the desk. The list, the pages, the counts, the joins and the names that a draft is offered are also compared with a plain model.
-- Which note a name enters with and takes its spelling from, and that a note's own name is refused as its other one.
-- That a ring of 1,000 names is answered within a second, and that its row fits a phone, which needs Chromium.
-- What the server adds to a reply, such as its headers, and that new ids don't count the notes. Scenes are played with and without hidden notes, and with those moved, revised and removed, and the replies are compared.
-- That other allowed changes are accepted, and that each is saved only once, through stale screens, races, lost replies and crashes.
-- That no address or title spells out a name or a search. src/addresses.tests follows every link, renames every subject, and compares.
-- Which notes a move offers to take along, which is also compared with a plain model, and that the page sends those that she ticked, as she saw them.
-- That a mark is refused if it would close a ring of notes that she has reached.
-- What an open page still shows after its reader's bookmark goes back, a spoiler is taken out, or someone who is behind her signs in: its screens, title, search, suggestions and dialogs, and Back (src/open_pages.tests, in which one test needs Chromium). NOTES.md says what does stay.
-- That a half-written note, revision or replacement never comes back under another chapter, kind or names (src/unsaved_typing.tests).
-- What a report's mail says, and that it arrives, once, through refusals, outages, restarts and races. After a crash or a lost confirmation it may come again, with the same Message-ID (src/report_mail.tests, test/report_mail.py).
-- Accounts, and all else that the page draws.
+These are checked on examples and on generated inputs, so a rare case could be missed.
 
-No program can tell that a note's words give away more than its chapter does, or that a reader's name gives something away. The warnings about early names, the reports and the librarian are for that. Nor can it tell whom a name means, so the move dialog only looks for a name's words in a row. When Holm is moved, it misses "Holms båt" and "he fears holm", which a search finds. Someone who already suspects a name can work out its address, and test the guess against one that he has been sent.
+- Tests check the order of lists, a subject's connections, the names that a search finds, the warnings about early names and separate ones, and which notes are on the desk. They also compare the list, the pages, the counts, the joins and the names that a draft is offered with a plain model.
+- They check which note a name enters with and takes its spelling from, and that a note's own name is refused as its other one.
+- What the server adds to a reply, such as its headers, gives nothing away, and new ids don't count the notes. Scenes are played with and without hidden notes, and with those moved, revised and removed, and the replies are compared.
+- Allowed changes other than a bookmark's are accepted, and each is saved only once, through stale screens, races, lost replies and crashes.
+- No address or title spells out a name or a search. src/addresses.tests follows every link, renames every subject, and compares.
+- A move offers to take the right notes along, which is also compared with a plain model. The page sends those that she ticked, as she saw them.
+- A mark is refused if it would close a ring of notes that she has reached.
+- An open page loses what its reader may no longer see, after her bookmark goes back, a spoiler is taken out, or someone who is behind her signs in. That covers its screens, title, search, suggestions and dialogs, and Back (src/open_pages.tests, in which one test needs Chromium). NOTES.md says what does stay.
+- A half-written note, revision or replacement never comes back under another chapter, kind or names (src/unsaved_typing.tests).
+- A report's mail says the right things, and arrives once, through refusals, outages, restarts and races. After a crash or a lost confirmation it may come again, with the same Message-ID (src/report_mail.tests, test/report_mail.py).
+- A ring of 1,000 names is answered within a second, and its row fits a phone, which needs Chromium.
+- Accounts, all else that the page draws, and the example above are only tested too.
 
-## Finding your way
+## What it can't do
 
-src/state.stet has the saved data. Its tables of notes, marks and reports are private fields, so other modules get their rows only from src/access.stet. (They aren't `Private` rows, since what hides a note is its chapter and not its owner.) src/guide.stet assembles a reader's guide, and src/joins.stet works out which of her names are one subject. No join is saved, apart from its note. src/report_mail.stet queues and sends the mail about reports, and src/mail_limit.stet counts it. Most other files in src/ export what the screens in site/src/ call.
+No program can tell that a note's words give away more than its chapter does, or that a reader's name gives something away. The warnings about early names, the reports and the librarian are for that. Nor can it tell whom a name means, so the move dialog only looks for a name's words in a row. When Holm is moved, it misses "Holms båt" and "he fears holm", which a search finds.
+
+Someone who already suspects a name can work out the address of its page, and test the guess against one that he has been sent.
+
+## Working on it
+
+    stet prove              # proves the claims
+    stet test --scripts     # runs the tests, and the built server with 9,000 notes and a mail relay
+    stet accept             # records the stored types, after they change
+
+The server is in src/, the page is in site/src/, and what they both use is in share/. AGENTS.md says what to keep in mind when you change them.
+
+- src/state.stet has the saved data. Its tables of notes, marks and reports are private fields, so other modules get their rows only from src/access.stet, which says who may see and do what. They aren't `Private` rows, since what hides a note is its chapter and not its owner.
+- src/changes.stet makes each change to those tables, and says what it promises. src/rules.stet says what no change may do.
+- src/guide.stet assembles a reader's guide, and src/joins.stet works out which of her names are one subject. No join is saved, apart from its note.
+- src/report_mail.stet queues and sends the mail about reports, and src/mail_limit.stet counts it.
+- Most other files in src/ export what the screens call, and have their tests beside them.
 
 The page uses Stet's look, dialogs, menus, toasts, combobox list, avatars, icons and data table. That list hangs off a plain field, since what's typed in a `Combobox` isn't put back after a reload. It leaves out `SearchableSelect`, since a name may be new, and hover cards, since a link also works on a phone. Notes and accounts are lists of things to read or act on, with no columns to compare, so they aren't data tables.
 
